@@ -1,12 +1,17 @@
 // Who is calling, and which tables they may change. Everyone who is signed in works for the same
 // service, so they may all read its offices, buses and parcels.
 
+import error
 import json { Json }
 import keys
 import sql { Row }
 import server/auth
-import server/http { Staff }
+import server/db { Tx }
+import server/http { SignedIn, Staff }
+import server/row
+import server/row_ids
 import server/tables
+import server/verbs
 
 // ## Callers
 
@@ -36,9 +41,51 @@ pub fn sign_in(request: http.SignInRequest, admin_token: keys.Key) -> auth.SignI
   })
 }
 
+// Someone who is making a change, and whose turn it is. Changes take turns across all copies of the
+// server, so what one has read is still true when it commits. Apart from the accounts, a table can
+// only be written by way of a Worker, so a handler can't leave out the lock.
+pub check Worker { pub readonly id: Int, role: Role, office_id: Int? }
+
+data Account is Row { id: Int, role: Role, office_id: Int? }
+
+fn take_turn(by: SignedIn<Text>, edit tx: Tx, roles: [Role]) -> Worker {
+  if not roles.any(role => Int(role) == by.role) { fail error.forbidden() }
+  _ = row.required(tx.one<Int>("select id from {Turn.rows()} for update"))
+  id = by.id.to_int() else panic("sign_in gives an account's id")
+  account = row.required(tx.find<Account>(Accounts.rows(), id))
+  Worker { id, role: account.role, office_id: account.office_id }
+}
+
+// The admin may dispatch too.
+pub check Dispatcher { pub readonly worker: Worker }
+
+pub Dispatcher is verbs.Caller<Text> {
+  checks = ["dispatcher"]
+  fn admit(take by: SignedIn<Text>, _given: (), edit tx: Tx) -> Dispatcher {
+    Dispatcher { worker: take_turn(by, edit tx, [:dispatcher, :admin]) }
+  }
+}
+
 // ## Tables
+
+pub type Writable<T> = sql.Writable<T, sql.Everyone>
+
+// Its one row is the lock that changes take turns by.
+type Turn {}
+Turn is tables.Shared { name = "turn" }
 
 pub type Accounts {}
 Accounts is tables.Shared { name = "account" }
 
-pub fn accounts(_: Staff<Text>) -> sql.Writable<Accounts, sql.Everyone> { Accounts.rows() }
+pub fn accounts(_: Staff<Text>) -> Writable<Accounts> { Accounts.rows() }
+
+pub type Offices {}
+Offices is tables.Shared { name = "office" }
+
+pub Offices is row_ids.Table {
+  Key = Int
+  fn column() -> row_ids.Column { Offices.whole().ids_in("id") }
+}
+
+pub fn offices() -> sql.Rows<Offices> { Offices.rows().read_only() }
+pub fn Dispatcher.offices(self) -> Writable<Offices> { Offices.rows() }

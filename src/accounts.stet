@@ -1,4 +1,5 @@
 // The admin adds accounts, and hands out their tokens.
+import error
 import json { Json }
 import sql { Row }
 import server/auth
@@ -7,6 +8,7 @@ import server/http { Created, Staff }
 import server/row
 import server/verbs { Verbs }
 import ./access { Role }
+import ./offices
 
 pub fn add_routes(edit router: http.Router<Text>) {
   router.change("POST /accounts", add_account)
@@ -17,13 +19,18 @@ pub fn add_routes(edit router: http.Router<Text>) {
 
 type Name = Text where 1 <= it.char_count() <= 100
 
-data NewAccount is Json { name: Name, role: Role }
+data NewAccount is Json { name: Name, role: Role, office_id: Int? }
 data Added is Json, Row { id: Int }
 
 fn add_account(admin: Staff<Text>, edit tx: Tx, new: NewAccount) -> Created<Added> {
+  if (new.role == :clerk) != (new.office_id is not none) {
+    fail error.bad_request("A clerk needs an office_id, and nobody else has one.")
+  }
+
+  if new.office_id is some(office_id) { offices.require_known(edit tx, [office_id]) }
   Created(row.required(tx.execute_one<Added>("""
-    insert into {access.accounts(admin)} (name, role) values ({new.name}, {new.role})
-    returning *
+    insert into {access.accounts(admin)} (name, role, office_id)
+    values ({new.name}, {new.role}, {new.office_id}) returning *
     """)))
 }
 

@@ -22,5 +22,21 @@ pub Migrations is db.Schema {
         insert into account (name, role) values ('admin', 'admin')
         """,
     ),
+    db.step(
+      "create_office",
+      """
+        create table turn (id bigint primary key);
+        insert into turn values (1);
+        create table office (
+          id bigserial primary key,
+          name text not null unique,
+          mon text, tue text, wed text, thu text, fri text, sat text, sun text,
+          handling_minutes bigint not null,
+          has_storeroom boolean not null);
+        alter table account
+          add office_id bigint references office,
+          add constraint only_clerks_have_offices check ((role = 'clerk') = (office_id is not null))
+        """,
+    ),
   ]
 }

@@ -1,0 +1,30 @@
+import keys
+import server/scenarios { anonymous }
+import ./stations { add_offices, add_worker, admin, with_server }
+
+with scenarios
+with Keys, keys.KeyChecks = stations.test_keys()
+
+test "only the admin hands out tokens, and a new token ends the last one" {
+  with_server(() => {
+    conductor = add_worker("conductor")
+    expect anonymous().post("/accounts/2/token", "").status() == 401
+    expect conductor.post("/accounts/2/token", "").status() == 403
+    expect admin().post("/accounts/2/token", "").status() == 201
+    expect conductor.post("/accounts/2/token", "").status() == 401
+  })
+}
+
+test "a clerk works at an office that exists, and nobody else has one" {
+  with_server(() => {
+    add_offices()
+    for (body, status) in [
+      (`{"name":"Amina","role":"clerk","office_id":1}`, 201),
+      (`{"name":"Amina","role":"clerk","office_id":9}`, 400),
+      (`{"name":"Amina","role":"clerk"}`, 400),
+      (`{"name":"Otieno","role":"conductor","office_id":1}`, 400),
+    ] {
+      expect admin().post("/accounts", body).status() == status
+    }
+  })
+}

@@ -1,0 +1,52 @@
+// Helpers for the scenes, which run the real server beside an empty database, on a simulated
+// network and clock. A scene starts on Monday 1 March 2027, just after noon in Kenya.
+import json
+import keys { FakeKeys }
+import server/db { Schema }
+import server/scenarios { Reply, TestClient, as_user }
+import server/test_db
+import ./database
+import ./hours
+import ./main as server
+
+const admin_token: Str = "the admin's token for tests"
+
+// The test database accepts any client, so its password is empty.
+pub fn test_keys() -> FakeKeys {
+  FakeKeys.with_keys([("DATABASE_URL", "".bytes), ("ADMIN_TOKEN", admin_token.bytes)])
+}
+
+pub fn with_server(scene: fn()) { test_db.run(server.main, database.Migrations.steps, scene) }
+
+fn with_token(name: Str, token: Str) -> TestClient {
+  as_user(name).with_header("authorization", "Bearer {token}")
+}
+
+pub fn admin() -> TestClient { with_token("admin", admin_token) }
+
+pub fn add_worker(role: Str, office_id: Int? = none) -> TestClient {
+  body = json.object().put("name", role).put("role", role).put("office_id", office_id).finish()
+  id = admin().post("/accounts", body).int_at("id")
+  with_token("{role}{id}", admin().post("/accounts/{id}/token", "").text_at("token"))
+}
+
+pub fn office_json(name: Str, has_storeroom: Bool, open: Str = "06:00-22:00") -> Text {
+  json.object()
+    .put("name", name)
+    .put("hours", hours.daily(open))
+    .put("handling_minutes", 30)
+    .put("has_storeroom", has_storeroom)
+    .finish()
+}
+
+pub const mombasa = 1
+pub const voi = 2
+pub const nairobi = 3
+pub const kisumu = 4
+
+// Each is open from 06:00 to 22:00, and needs 30 minutes. Only Voi has no storeroom.
+pub fn add_offices() {
+  for name in ["Mombasa", "Voi", "Nairobi", "Kisumu"] {
+    expect admin().post("/offices", office_json(name, name != "Voi")).status() == 201
+  }
+}
