@@ -89,3 +89,20 @@ pub Offices is row_ids.Table {
 
 pub fn offices() -> sql.Rows<Offices> { Offices.rows().read_only() }
 pub fn Dispatcher.offices(self) -> Writable<Offices> { Offices.rows() }
+
+pub type Departures {}
+Departures is tables.Shared { name = "departure" }
+
+pub Departures is row_ids.Table {
+  Key = Int
+  fn column() -> row_ids.Column { Departures.whole().ids_in("id") }
+}
+
+pub fn departures() -> sql.Rows<Departures> { Departures.rows().read_only() }
+pub fn Dispatcher.departures(self) -> Writable<Departures> { Departures.rows() }
+
+pub type Stops {}
+Stops is tables.Shared { name = "stop" }
+
+pub fn stops() -> sql.Rows<Stops> { Stops.rows().read_only() }
+pub fn Dispatcher.stops(self) -> Writable<Stops> { Stops.rows() }

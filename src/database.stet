@@ -38,5 +38,26 @@ pub Migrations is db.Schema {
           add constraint only_clerks_have_offices check ((role = 'clerk') = (office_id is not null))
         """,
     ),
+    // A stop also stands for the stretch of road from it to the next one.
+    db.step(
+      "create_departure",
+      """
+        create table departure (
+          id bigserial primary key,
+          bus text not null,
+          allowance_grams bigint not null,
+          status text not null default 'scheduled',
+          withdrawn_at timestamptz,
+          check ((status = 'scheduled') = (withdrawn_at is null)));
+        create table stop (
+          departure_id bigint not null references departure,
+          position bigint not null,
+          office_id bigint not null references office,
+          arrives_at timestamptz not null,
+          leaves_at timestamptz not null check (leaves_at >= arrives_at),
+          primary key (departure_id, position));
+        create index stop_by_time on stop (leaves_at)
+        """,
+    ),
   ]
 }

@@ -1,6 +1,6 @@
 // Helpers for the scenes, which run the real server beside an empty database, on a simulated
 // network and clock. A scene starts on Monday 1 March 2027, just after noon in Kenya.
-import json
+import json { Json }
 import keys { FakeKeys }
 import server/db { Schema }
 import server/scenarios { Reply, TestClient, as_user }
@@ -49,4 +49,21 @@ pub fn add_offices() {
   for name in ["Mombasa", "Voi", "Nairobi", "Kisumu"] {
     expect admin().post("/offices", office_json(name, name != "Voi")).status() == 201
   }
+}
+
+// Writes out a day of March and a time, such as "01 14:30".
+pub fn stamp(at: Str) -> Text { "2027-03-{at.replace(" ", "T")}:00+03:00" }
+
+data Call is Json { office_id: Int, leaves_at: Text }
+
+pub fn bus_json(allowance_grams: Int, stops: [(Int, Str)]) -> Text {
+  json.object()
+    .put("bus", "KDA 123A")
+    .put("allowance_grams", allowance_grams)
+    .put("stops", stops.map(((office_id, at)) => Call { office_id, leaves_at: stamp(at) }))
+    .finish()
+}
+
+pub fn add_bus(allowance_grams: Int, stops: [(Int, Str)]) -> Int {
+  admin().post("/departures", bus_json(allowance_grams, stops)).int_at("id")
 }
