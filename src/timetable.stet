@@ -1,0 +1,155 @@
+// The offices and buses as the planner sees them, and which routes a parcel may take through them.
+
+import ./hours { Office, Wait, may_hand_on, open_at }
+import ./kenyan_time { Time }
+
+pub data Stop {
+  departure_id: Int,
+  position: Int,
+  office_id: Int,
+  arrives_at: Time,
+  leaves_at: Time,
+} where arrives_at <= leaves_at
+
+// A bus's way from one of its stops to the next.
+pub data Stretch { from: Stop, to: Stop } where from.leaves_at < to.arrives_at
+
+pub data Timetable { offices: Map<Int, Office>, stretches: List<Stretch> }
+  where every i in 1..stretches.size {
+    stretches[i - 1].from.leaves_at <= stretches[i].from.leaves_at
+  }
+
+// The stretches that a parcel rides, in order, as indexes into a timetable's.
+pub type Route = List<Size>
+
+// The grams that can still be booked on each of a timetable's stretches.
+pub type Room = List<Int>
+
+// A parcel reached this office at `since`, and is there at `now`. It's in the hold of `bus`, or
+// else in the office itself.
+pub data Place { office_id: Int, since: Time, now: Time, bus: Stop? }
+
+pub fn Place.aboard(stop: Stop) -> Place {
+  Place { office_id: stop.office_id, since: stop.arrives_at, now: stop.arrives_at, bus: stop }
+}
+
+// What a route is wanted for. It can't use a stretch that leaves earlier than `not_before`.
+pub data Trip { start: Place, destination_id: Int, grams: Int, not_before: Time }
+
+// When the office could hand the parcel on. It's none if it's closed as the bus arrives, or would
+// have to keep the parcel overnight with no storeroom.
+pub fn Timetable.wait_at(self, place: Place) -> Wait? {
+  claim if result is some(wait) { @may_leave(place, wait.ready_at) }
+  claim every at: Time {
+    @may_leave(place, at)
+      == (@opens(place.office_id, at) and result is some(wait) and wait.covers(at))
+  }
+
+  office = try @offices.get(place.office_id)
+  if place.bus is not none and not office.is_open(place.since) { return none }
+  office.wait(place.since, place.now)
+}
+
+pub fn Timetable.can_load_at(self, stop: Stop) -> Bool {
+  claim result == @opens(stop.office_id, stop.leaves_at)
+
+  @offices.get(stop.office_id) is some(office) and office.is_open(stop.leaves_at)
+}
+
+// When the parcel can be collected if it takes this route, or none if the route breaks a rule.
+pub fn Timetable.collection_time(self, room: [Int], trip: Trip, route: [Size]) -> Time? {
+  require room.size == @stretches.size
+
+  claim if result is some(at) { @delivers(room, trip, route, at) }
+  claim every at: Time {
+    if @delivers(room, trip, route, at) { result is some(first) and first <= at }
+  }
+
+  var place = trip.start
+  for step, index in route {
+    invariant place == @place_after(trip, route, step)
+    invariant every done in 0..step {
+      @may_ride(room, trip, @place_after(trip, route, done), route[done])
+    }
+
+    Stretch { from, to } = @stretches[index]
+    if room[index] < trip.grams or from.leaves_at < trip.not_before { return none }
+    if place.bus != some(from) {
+      if place.office_id != from.office_id or not @can_load_at(from) { return none }
+      if not (try @wait_at(place)).covers(from.leaves_at) { return none }
+    }
+
+    place = Place.aboard(to)
+  }
+
+  if place.office_id != trip.destination_id { return none }
+  @wait_at(place)?.ready_at
+}
+
+// ## The rules, as the claims state them
+
+// The route breaks no rule, and the parcel could be collected at its destination at this time.
+pub spec fn Timetable.delivers(self, room: [Int], trip: Trip, route: [Size], at: Int) -> Bool {
+  end = @place_after(trip, route, route.size)
+  @allows(room, trip, route) and end.office_id == trip.destination_id and @may_leave(end, at)
+}
+
+pub spec fn Timetable.allows(self, room: [Int], trip: Trip, route: [Size]) -> Bool {
+  every step in 0..route.size {
+    @may_ride(room, trip, @place_after(trip, route, step), route[step])
+  }
+}
+
+pub spec fn Timetable.place_after(self, trip: Trip, route: [Size], steps: Int) -> Place {
+  index = route.get(steps - 1) else return trip.start
+  stretch = @stretches.get(index) else return trip.start
+  Place.aboard(stretch.to)
+}
+
+pub spec fn Timetable.may_ride(self, room: [Int], trip: Trip, place: Place, index: Int) -> Bool {
+  @stretches.get(index) is some(stretch)
+    and room.get(index) is some(free_grams)
+    and trip.grams <= free_grams
+    and trip.not_before <= stretch.from.leaves_at
+    and @may_board(place, stretch.from)
+}
+
+// The parcel stays in the hold, or the office loads it.
+pub spec fn Timetable.may_board(self, place: Place, stop: Stop) -> Bool {
+  place.bus == some(stop)
+    or (place.office_id == stop.office_id and @may_leave(place, stop.leaves_at))
+}
+
+// The office was open to take the parcel in, and may hand it on at this time.
+pub spec fn Timetable.may_leave(self, place: Place, at: Int) -> Bool {
+  @offices.get(place.office_id) is some(office)
+    and (place.bus is none or open_at(office.hours, place.since))
+    and may_hand_on(office, place.since, place.now, at)
+}
+
+pub spec fn Timetable.opens(self, office_id: Int, at: Int) -> Bool {
+  @offices.get(office_id) is some(office) and open_at(office.hours, at)
+}
+
+// What those rules are for. Wherever an allowed route changes bus, the second bus leaves from the
+// same office, someone is there for both, they aren't rushed, and nothing is left out for the
+// night.
+pub proof fn transfers_are_safe(
+  timetable: Timetable,
+  room: [Int],
+  trip: Trip,
+  route: [Size],
+  step: Int,
+) {
+  require timetable.allows(room, trip, route), 1 <= step < route.size
+
+  claim timetable.stretches.get(route[step - 1]) is some(Stretch { to: off, .. })
+    and timetable.stretches.get(route[step]) is some(Stretch { from: on, .. })
+    and (off == on
+      or (off.office_id == on.office_id
+        and timetable.offices.get(off.office_id) is some(office)
+        and open_at(office.hours, off.arrives_at)
+        and open_at(office.hours, on.leaves_at)
+        and on.leaves_at - off.arrives_at >= office.handling_minutes * 60
+        and (office.has_storeroom or hours.date(on.leaves_at) == hours.date(off.arrives_at))))
+}
