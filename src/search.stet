@@ -1,0 +1,213 @@
+// Finds the route that gets a parcel to its destination first.
+//
+// It goes through the stretches in the order that they leave, and notes each place that the parcel
+// could have reached. It can't keep just the first arrival at an office, as a passenger's planner
+// would: where there's no storeroom, Monday's arrival is no good for Tuesday's bus.
+
+import ./hours { Wait }
+import ./kenyan_time { Time }
+import ./timetable { Place, Route, Stop, Timetable, Trip }
+
+pub data Found { route: Route, buses: Int, collect_at: Time }
+
+// Of routes that are equally early, it takes the one with the fewest buses, and then stretches.
+pub fn earliest(timetable: Timetable, room: [Int], trip: Trip) -> Found? {
+  require room.size == timetable.stretches.size
+
+  claim if result is some(found) {
+    timetable.delivers(room, trip, found.route, found.collect_at)
+  }
+
+  claim every rival: Route, at: Time {
+    if timetable.delivers(room, trip, rival, at) {
+      result is some(found) and found.collect_at <= at
+    }
+  } by {
+    ends_reachably(timetable, room, trip, rival, rival.size)
+  }
+
+  first = Trail { route: [], buses: 0, end: trip.start, wait: timetable.wait_at(trip.start) }
+  var best = first.delivery(trip), reached = Reached {}
+  reached.add(first)
+
+  for index, stretch in timetable.stretches {
+    invariant reached.is_filed()
+    invariant every trail: Trail {
+      if reached.holds(trail) { trail.is_sound(timetable, room, trip) }
+    }
+
+    invariant if best is some(found) {
+      timetable.delivers(room, trip, found.route, found.collect_at)
+    }
+
+    invariant accounts_for(timetable, trip, reached, best, trip.start)
+    invariant every earlier in 0..index {
+      if is_reachable(timetable, room, trip, earlier) {
+        accounts_for(timetable, trip, reached, best, Place.aboard(timetable.stretches[earlier].to))
+      }
+    }
+
+    if best is some(found) and found.collect_at <= stretch.from.leaves_at { break }
+    if room[index] < trip.grams or stretch.from.leaves_at < trip.not_before { continue }
+    before =
+      reached.simplest_way_onto(stretch.from, timetable.can_load_at(stretch.from)) else continue
+
+    end = Place.aboard(stretch.to)
+    trail = Trail {
+      route: before.route + [index],
+      buses: before.cost_onto(stretch.from).0,
+      end,
+      wait: timetable.wait_at(end),
+    }
+
+    if trail.delivery(trip) is some(found)
+        and not (best is some(other) and other.rank() <= found.rank()) {
+      best = found
+    }
+
+    reached.add(trail)
+  }
+
+  best
+}
+
+fn Found.rank(self) -> (Time, Int, Int) { (@collect_at, @buses, @route.size) }
+
+// A way to get from the trip's start to `end`, and when the office there could hand the parcel on.
+data Trail { route: Route, buses: Int, end: Place, wait: Wait? }
+
+fn Trail.delivery(self, trip: Trip) -> Found? {
+  if @end.office_id != trip.destination_id { return none }
+  Found { route: @route, buses: @buses, collect_at: (try @wait).ready_at }
+}
+
+// The buses and stretches that the parcel has used once it's on the bus at this stop.
+fn Trail.cost_onto(self, stop: Stop) -> (Int, Int) {
+  (if @end.bus == some(stop) { @buses } else { @buses + 1 }, @route.size)
+}
+
+fn Trail.waits_at(self, at: Time) -> Bool { @wait is some(wait) and wait.covers(at) }
+
+// Of two trails to one office, this one is no less simple, and catches every bus that the other
+// does.
+fn Trail.is_as_good_as(self, other: Trail) -> Bool {
+  (some(mine), some(theirs)) = (@wait, other.wait) else return false
+  mine.ready_at <= theirs.ready_at
+    and mine.until == theirs.until
+    and (@buses, @route.size) <= (other.buses, other.route.size)
+}
+
+// The trails so far, by the hold that they end in, and by the office that could take the parcel.
+type Reached { aboard: Map<Stop, Trail> = Map(), waiting: Map<Int, List<Trail>> = Map() }
+
+fn Reached.add(edit self, trail: Trail) {
+  proved require @is_filed()
+
+  claim @is_filed()
+  claim every other: Trail {
+    if @holds(other) { other == trail or (old self).holds(other) }
+  }
+
+  claim every stop: Stop {
+    @aboard.has(stop) == ((old @aboard).has(stop) or trail.end.bus == some(stop))
+  }
+
+  claim every office_id: Int, at: Time {
+    if (old self).waits_at(office_id, at)
+        or (trail.end.office_id == office_id and trail.waits_at(at)) {
+      @waits_at(office_id, at)
+    }
+  }
+
+  if trail.end.bus is some(stop) { @aboard[stop] = trail }
+  if trail.wait is none { return }
+  edit others = @waiting.get_or_insert(trail.end.office_id, [])
+  if not others.any(other => other.is_as_good_as(trail)) { others.push(trail) }
+}
+
+fn Reached.simplest_way_onto(self, stop: Stop, can_load: Bool) -> read Trail? {
+  proved require @is_filed()
+
+  claim (result is not none)
+    == (@aboard.has(stop) or (can_load and @waits_at(stop.office_id, stop.leaves_at)))
+  claim if result is some(trail) {
+    @holds(trail)
+      and (trail.end.bus == some(stop)
+        or (can_load and trail.end.office_id == stop.office_id and trail.waits_at(stop.leaves_at)))
+  }
+
+  var simplest: read Trail? = @aboard.get(stop)
+  if not can_load { return simplest }
+  trails = @waiting.get(stop.office_id) else return simplest
+  for trail in trails {
+    if not trail.waits_at(stop.leaves_at) { continue }
+    if simplest is some(other) and other.cost_onto(stop) <= trail.cost_onto(stop) { continue }
+    simplest = trail
+  }
+
+  simplest
+}
+
+// ## Why the search is right
+
+spec fn Reached.is_filed(self) -> Bool {
+  (every stop, trail in @aboard { trail.end.bus == some(stop) })
+    and every office_id, trails in @waiting {
+      every trail in trails { trail.end.office_id == office_id }
+    }
+}
+
+spec fn Reached.holds(self, trail: Trail) -> Bool {
+  (trail.end.bus is some(stop) and @aboard.get(stop) == some(trail))
+    or (@waiting.get(trail.end.office_id) is some(trails) and trails.has(trail))
+}
+
+spec fn Reached.waits_at(self, office_id: Int, at: Time) -> Bool {
+  @waiting.get(office_id) is some(trails) and any trail in trails { trail.waits_at(at) }
+}
+
+spec fn Trail.is_sound(self, timetable: Timetable, room: [Int], trip: Trip) -> Bool {
+  timetable.allows(room, trip, @route)
+    and @end == timetable.place_after(trip, @route, @route.size)
+    and (if @wait is some(wait) { timetable.may_leave(@end, wait.ready_at) })
+    and every at: Time {
+      if timetable.opens(@end.office_id, at) and @waits_at(at) { timetable.may_leave(@end, at) }
+    }
+}
+
+// The search knows of every bus that a parcel at this place could go on by, and of its delivery.
+spec fn accounts_for(
+  timetable: Timetable,
+  trip: Trip,
+  reached: Reached,
+  best: Found?,
+  place: Place,
+) -> Bool {
+  (if place.bus is some(stop) { reached.aboard.has(stop) }) and every at: Time {
+    if timetable.may_leave(place, at) {
+      reached.waits_at(place.office_id, at)
+        and (place.office_id != trip.destination_id
+          or (best is some(found) and found.collect_at <= at))
+    }
+  }
+}
+
+spec fn is_reachable(timetable: Timetable, room: [Int], trip: Trip, index: Int) -> Bool {
+  decreases max(index, 0)
+
+  if index < 0 or index >= timetable.stretches.size { return false }
+  timetable.may_ride(room, trip, trip.start, index) or any earlier in 0..index {
+    is_reachable(timetable, room, trip, earlier)
+      and timetable.may_ride(room, trip, Place.aboard(timetable.stretches[earlier].to), index)
+  }
+}
+
+// Time only goes forward, so an allowed route takes its stretches in the order that they're
+// searched.
+proof fn ends_reachably(timetable: Timetable, room: [Int], trip: Trip, route: [Size], steps: Int) {
+  claim if timetable.allows(room, trip, route) and 1 <= steps <= route.size {
+    is_reachable(timetable, room, trip, route[steps - 1])
+  }
+
+  if steps > 1 { ends_reachably(timetable, room, trip, route, steps - 1) }
+}
