@@ -1,4 +1,3 @@
-import ./hours { march }
 import ./timetable { noon_trip, with_buses }
 
 // The bus of each stretch on the route from office 1 to office 4.

@@ -1,0 +1,150 @@
+// Compares the search with a model that tries every route. The model is written from the spec's
+// words, counts in whole hours from midnight on Monday, and goes by arrival and not by collection.
+import random { Rng }
+import ./hours { Office, Opening, Week, march }
+import ./search
+import ./timetable { Place, Stop, Stretch, Timetable, Trip }
+
+data Station { open_hours: List<(Int, Int)>, handling_hours: Int, has_storeroom: Bool }
+data Call { station: Int, arrives: Int, leaves: Int, has_room_to_next: Bool }
+data World { stations: List<Station>, buses: List<List<Call>> }
+
+const destination = 3
+
+fn random_world(edit rng: Rng) -> World {
+  stations = List.filled_by(4, _ => Station {
+    open_hours: List.filled_by(7, _ => [(0, 24), (0, 24), (4, 22), (8, 18), (0, 0)][rng.below(5)]),
+    handling_hours: rng.below(3),
+    has_storeroom: rng.below(3) > 0,
+  })
+
+  World { stations, buses: List.filled_by(16, _ => random_bus(edit rng)) }
+}
+
+// It goes between neighbors along one road, so that most trips need a connection.
+fn random_bus(edit rng: Rng) -> List<Call> {
+  var calls = List<Call>(), station: Int = rng.below(3), arrives: Int = rng.below(60)
+  for _ in 0..2 + rng.below(3) {
+    leaves = arrives + rng.below(2)
+    calls.push(Call { station, arrives, leaves, has_room_to_next: rng.below(8) > 0 })
+    station += if station == 0 or (station < 3 and rng.below(4) > 0) { 1 } else { -1 }
+    arrives = leaves + 1 + rng.below(3)
+  }
+
+  calls
+}
+
+fn Station.is_open(self, hour: Int) -> Bool {
+  (opens, closes) = @open_hours[hour / 24 % 7]
+  opens <= hour % 24 < closes
+}
+
+fn Station.can_hand_on(self, came: Int, goes: Int) -> Bool {
+  var worked = 0
+  for hour in came..goes {
+    if @is_open(hour) { worked += 1 }
+  }
+
+  came <= goes
+    and @is_open(goes)
+    and worked >= @handling_hours
+    and (@has_storeroom or came / 24 == goes / 24)
+}
+
+// The hour of arrival, and the buses and stretches, of every route from a station.
+fn World.arrivals(
+  self,
+  at: Int,
+  since: Int,
+  buses: Int = 0,
+  stretches: Int = 0,
+) -> List<(Int, Int, Int)> {
+  var found = List<(Int, Int, Int)>()
+  if at == destination
+      and List
+        .filled_by(24 * 8, i => since + i)
+        .any(hour => @stations[at].can_hand_on(since, hour)) {
+    found.push((since, buses, stretches))
+  }
+
+  for calls in @buses {
+    for on, call in calls {
+      if call.station != at or not @stations[at].can_hand_on(since, call.leaves) { continue }
+      for off in on + 1..calls.size {
+        if not calls[off - 1].has_room_to_next { break }
+        Call { station, arrives, .. } = calls[off]
+        if @stations[station].is_open(arrives) {
+          found += @arrivals(station, arrives, buses + 1, stretches + off - on)
+        }
+      }
+    }
+  }
+
+  found
+}
+
+fn time_of(hour: Int) -> Int { march("01 00:00") + hour * 3600 }
+
+fn Station.office(self) -> Office {
+  days = @open_hours.map(
+    ((opens, closes)) => Opening.read("{opens.zero_pad(2)}:00-{closes.zero_pad(2)}:00")
+  )
+  [mon, tue, wed, thu, fri, sat, sun] = days else panic("a week has seven days")
+  Office {
+    hours: Week { mon, tue, wed, thu, fri, sat, sun },
+    handling_minutes: @handling_hours * 60,
+    has_storeroom: @has_storeroom,
+  }
+}
+
+fn Call.stop(self, departure_id: Int, position: Int) -> Stop {
+  Stop {
+    departure_id,
+    position,
+    office_id: @station,
+    arrives_at: time_of(@arrives),
+    leaves_at: time_of(@leaves),
+  }
+}
+
+// A stretch has room for 1,000 grams, or for 999.
+fn World.for_planner(self) -> (Timetable, List<Int>) {
+  var all = List<(Stretch, Int)>()
+  for id, calls in @buses {
+    for i in 1..calls.size {
+      stretch = Stretch { from: calls[i - 1].stop(id, i - 1), to: calls[i].stop(id, i) }
+      all.push((stretch, if calls[i - 1].has_room_to_next { 1000 } else { 999 }))
+    }
+  }
+
+  all.sort_by(pair => pair.0.from.leaves_at)
+  offices = Map.of([0, 1, 2, 3], id => (id, @stations[id].office()))
+  (Timetable { offices, stretches: all.map(pair => pair.0) }, all.map(pair => pair.1))
+}
+
+test "the search finds the earliest arrival, by the fewest buses and then stretches" {
+  var rng = random.new(1), connections = 0, refusals = 0
+  for _ in 0..1000 {
+    (world, hour) = (random_world(edit rng), rng.below(24))
+    (buses, room) = world.for_planner()
+    now = time_of(hour)
+    start = Place { office_id: 0, since: now, now, bus: none }
+    found = search.earliest(buses, room, Trip {
+      start,
+      destination_id: destination,
+      grams: 1000,
+      not_before: now,
+    })
+
+    summary = found.map(best => {
+      arrives_at = buses.stretches[best.route[best.route.size - 1]].to.arrives_at
+      ((arrives_at - time_of(0)) / 3600, best.buses, Int(best.route.size))
+    })
+
+    expect summary == world.arrivals(0, hour).min()
+    if found is none { refusals += 1 }
+    if found is some(best) and best.buses > 1 { connections += 1 }
+  }
+
+  expect connections > 100 and refusals > 100
+}
