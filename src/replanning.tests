@@ -1,0 +1,86 @@
+import ./hours { march }
+import ./timetable { with_buses }
+
+// A kilogram for office 4, which was last scanned at office 1 at noon on Monday.
+fn journey(route: Route, promised: Str?, is_aboard: Bool = false) -> Journey {
+  Journey {
+    grams: 1000,
+    destination_id: 4,
+    last_scan: LastScan { office_id: 1, at: march("01 12:00"), is_aboard },
+    plan: plan(route, promised),
+  }
+}
+
+fn plan(route: Route, collect_at: Str?) -> Plan {
+  Plan { route, collect_at: collect_at.map(at => march(at)) }
+}
+
+fn new_plans(buses: Timetable, edit room: Room, journeys: [Journey], now: Time) -> List<Plan> {
+  rebook(buses, edit room, journeys, now).map(rebooked => copy rebooked.plan)
+}
+
+fn two_direct_buses() -> Timetable {
+  with_buses([[(1, "01 13:00"), (4, "01 18:00")], [(1, "01 14:00"), (4, "01 19:00")]])
+}
+
+test "a parcel that has to move doesn't take the space of one that doesn't" {
+  var room: Room = [0, 1000]
+  plans = new_plans(
+    two_direct_buses(),
+    edit room,
+    [journey([], none), journey([0], "01 18:30")],
+    march("01 12:00"),
+  )
+  expect plans == [plan([1], "01 19:30"), plan([0], "01 18:30")] and room == [0, 0]
+}
+
+test "on a bus that has shrunk, the parcel that's aboard stays, though it was booked later" {
+  var room: Room = [-1, 1000]
+  journeys = [journey([0], "01 18:30"), journey([0], "01 18:30", is_aboard: true)]
+  plans = new_plans(two_direct_buses(), edit room, journeys, march("01 12:00"))
+  expect plans == [plan([1], "01 19:30"), plan([0], "01 18:30")] and room == [999, 0]
+}
+
+test "a bus can't shrink below what's aboard" {
+  var room: Room = [-1, 1000]
+  aboard = journey([0], "01 18:30", is_aboard: true)
+  expect new_plans(two_direct_buses(), edit room, [aboard], march("01 12:00")) fails Overloaded {}
+}
+
+test "a promised bus may be late, but a new plan never uses one that should have left" {
+  var room: Room = [0, 1000]
+  plans = new_plans(
+    two_direct_buses(),
+    edit room,
+    [journey([0], "01 18:30"), journey([0], none)],
+    march("01 13:10"),
+  )
+  expect plans == [plan([0], "01 18:30"), plan([1], "01 19:30")] and room == [1000, 0]
+}
+
+test "a parcel that's aboard gets off early only at a stop that's still ahead" {
+  buses = with_buses([
+    [(1, "01 13:00"), (2, "01 14:00"), (3, "01 15:00")],
+    [(2, "01 16:00"), (4, "01 19:00")],
+  ])
+  aboard = journey([0, 1], none, is_aboard: true)
+  (now, expected, left) = each(
+    ("01 13:30", plan([0, 2], "01 19:30"), [0, 1000, 0]),
+    ("01 14:30", plan([0, 1], none), [0, 0, 1000]),
+  )
+
+  var room: Room = [0, 0, 1000]
+  expect new_plans(buses, edit room, [aboard], march(now)) == [expected] and room == left
+}
+
+test "a parcel on an overdue bus gets its handling time from now" {
+  buses = with_buses([
+    [(1, "01 13:00"), (3, "01 15:00")],
+    [(3, "01 16:00"), (4, "01 19:00")],
+    [(3, "01 17:00"), (4, "01 20:00")],
+  ])
+
+  var room: Room = [0, 0, 1000]
+  aboard = journey([0, 1], "01 19:30", is_aboard: true)
+  expect new_plans(buses, edit room, [aboard], march("01 15:45")) == [plan([0, 2], "01 20:30")]
+}
