@@ -66,6 +66,17 @@ pub Dispatcher is verbs.Caller<Text> {
   }
 }
 
+pub check Clerk { pub readonly worker: Worker, pub readonly office_id: Int }
+
+pub Clerk is verbs.Caller<Text> {
+  checks = ["clerk"]
+  fn admit(take by: SignedIn<Text>, _given: (), edit tx: Tx) -> Clerk {
+    worker = take_turn(by, edit tx, [:clerk])
+    office_id = worker.office_id else panic("a constraint gives every clerk an office")
+    Clerk { worker, office_id }
+  }
+}
+
 // ## Tables
 
 pub type Writable<T> = sql.Writable<T, sql.Everyone>
@@ -106,3 +117,26 @@ Stops is tables.Shared { name = "stop" }
 
 pub fn stops() -> sql.Rows<Stops> { Stops.rows().read_only() }
 pub fn Dispatcher.stops(self) -> Writable<Stops> { Stops.rows() }
+
+pub type Parcels {}
+Parcels is tables.Shared { name = "parcel" }
+
+pub Parcels is row_ids.Table {
+  Key = Int
+  fn column() -> row_ids.Column { Parcels.whole().ids_in("id") }
+}
+
+pub fn parcels() -> sql.Rows<Parcels> { Parcels.rows().read_only() }
+pub fn Worker.parcels(self) -> Writable<Parcels> { Parcels.rows() }
+
+pub type Scans {}
+Scans is tables.Shared { name = "scan" }
+
+pub fn scans() -> sql.Rows<Scans> { Scans.rows().read_only() }
+pub fn Worker.scans(self) -> Writable<Scans> { Scans.rows() }
+
+pub type Bookings {}
+Bookings is tables.Shared { name = "booking" }
+
+pub fn bookings() -> sql.Rows<Bookings> { Bookings.rows().read_only() }
+pub fn Worker.bookings(self) -> Writable<Bookings> { Bookings.rows() }

@@ -1,5 +1,6 @@
 // The tables, and the rules that the database itself keeps.
 import server/db
+import server/db_rules
 import server/idempotency_sql
 
 pub type Migrations {}
@@ -57,6 +58,51 @@ pub Migrations is db.Schema {
           leaves_at timestamptz not null check (leaves_at >= arrives_at),
           primary key (departure_id, position));
         create index stop_by_time on stop (leaves_at)
+        """,
+    ),
+    // A booking is the space that one parcel holds on one stretch. `step` orders a parcel's.
+    db.step(
+      "create_parcel",
+      """
+        create table parcel (
+          id bigserial primary key,
+          grams bigint not null check (grams > 0),
+          origin_id bigint not null references office,
+          destination_id bigint not null references office,
+          status text not null,
+          collect_at timestamptz,
+          unique (id, grams));
+        create index parcel_by_status on parcel (status, id);
+        create index parcel_by_destination on parcel (destination_id, status, id);
+        create table scan (
+          id bigserial primary key,
+          parcel_id bigint not null references parcel,
+          kind text not null,
+          office_id bigint not null references office,
+          departure_id bigint references departure,
+          account_id bigint not null references account,
+          at timestamptz not null,
+          check ((kind = 'loaded') = (departure_id is not null)));
+        create index scan_by_parcel on scan (parcel_id, id);
+        create table booking (
+          parcel_id bigint not null,
+          step bigint not null,
+          departure_id bigint not null,
+          position bigint not null,
+          grams bigint not null,
+          primary key (parcel_id, step),
+          unique (departure_id, position, parcel_id),
+          foreign key (parcel_id, grams) references parcel (id, grams),
+          foreign key (departure_id, position) references stop)
+        """,
+    ),
+    db_rules.always(
+      "within_allowance",
+      "stop",
+      """
+        (select allowance_grams from departure where id = stop.departure_id) >= (
+          select coalesce(sum(grams), 0) from booking
+          where departure_id = stop.departure_id and position = stop.position)
         """,
     ),
   ]

@@ -10,14 +10,18 @@ import server/db { Db, Tx }
 import server/http
 import ./access { Role }
 import ./accounts
+import ./counter
 import ./database
 import ./departures
 import ./offices
+import ./tracking
 
 fn add_routes(edit router: http.Router<Text>) {
   accounts.add_routes(edit router)
   offices.add_routes(edit router)
   departures.add_routes(edit router)
+  counter.add_routes(edit router)
+  tracking.add_routes(edit router)
   router.health("/healthz", () => true)
 }
 

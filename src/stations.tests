@@ -67,3 +67,19 @@ pub fn bus_json(allowance_grams: Int, stops: [(Int, Str)]) -> Text {
 pub fn add_bus(allowance_grams: Int, stops: [(Int, Str)]) -> Int {
   admin().post("/departures", bus_json(allowance_grams, stops)).int_at("id")
 }
+
+pub fn send(clerk: TestClient, grams: Int, destination_id: Int) -> Reply {
+  clerk.post(
+    "/parcels",
+    json.object().put("grams", grams).put("destination_id", destination_id).finish(),
+  )
+}
+
+// The grams that are booked on each of a bus's stretches, straight from the database.
+pub fn held(departure_id: Int) -> List<Int> {
+  rows = test_db.rows("""
+    select coalesce(sum(grams), 0) from stop left join booking using (departure_id, position)
+    where departure_id = {departure_id} group by position order by position
+    """)
+  rows[..rows.size - 1].map(row => row[0]?.to_int() else panic("not a sum"))
+}

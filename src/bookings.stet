@@ -1,0 +1,195 @@
+// Loads what the planner needs from the database, and saves the plans that it makes.
+
+import error
+import json { Json }
+import sql { Row }
+import server/db { Tx }
+import ./access { Worker }
+import ./hours { Office }
+import ./kenyan_time { Stamp, Time, day }
+import ./replanning { Journey, LastScan, Plan }
+import ./timetable { Room, Stop, Stretch, Timetable }
+
+pub type Status = booked | stranded | arrived | collected | canceled
+pub Status is Json
+pub Status is Row
+
+// A parcel whose route or collection time has changed. With no time, it's stranded.
+pub data Change { parcel_id: Int, was_collect_at: Stamp?, collect_at: Stamp? }
+
+// Most parcels keep their plans or arrive within days, so the timetable is read this far ahead, and
+// only further if that doesn't settle them all. The last has every departure that can be entered.
+const look_aheads = [0, 2 * day, 8 * day, 400 * day]
+
+// Checks these parcels' plans, and replaces each that's missing, breaks a rule or has become later.
+pub fn rebook(worker: Worker, edit tx: Tx, parcel_ids: [Int], now: Time) -> List<Change> {
+  parcels = load_parcels(edit tx, parcel_ids)
+  offices =
+    Map.of(tx.all<OfficeRow>("select * from {access.offices()}"), row => (row.id, row.office))
+
+  for attempt, look_ahead in look_aheads {
+    horizon = now + look_ahead
+    rows = load_stretches(edit tx, parcel_ids, Stamp { time: now }, Stamp { time: horizon })
+    buses = Timetable { offices: copy offices, stretches: rows.map(row => row.stretch()) }
+    var room: Room = rows.map(row => row.free_grams)
+    var indexes = Map<(Int, Int), Size>()
+    for index, row in rows { indexes[(row.departure_id, row.position)] = index }
+
+    before = parcels.map(parcel => parcel.journey(indexes))
+    after = replanning.rebook(buses, edit room, before, now) catch replanning.Overloaded(_) {
+      fail error.conflict("More than that is already aboard.", code: "already_aboard")
+    }
+
+    if attempt == look_aheads.size - 1 or are_settled(before, after, horizon) {
+      return save(worker, edit tx, buses, parcels, before, after)
+    }
+  }
+
+  panic("the last attempt is always saved")
+}
+
+// No bus that leaves after the horizon could change any of the new plans.
+fn are_settled(before: [Journey], after: [Journey], horizon: Time) -> Bool {
+  for i, journey in after {
+    is_within_horizon = journey.plan.collect_at is some(at) and at <= horizon
+    if not (is_within_horizon or journey.plan.keeps_promise_of(before[i].plan)) { return false }
+  }
+
+  true
+}
+
+data OfficeRow is Row { id: Int, office: Office }
+
+data StretchRow is Row {
+  departure_id: Int,
+  position: Int,
+  from_id: Int,
+  from_arrives_at: Moment,
+  from_leaves_at: Moment,
+  to_id: Int,
+  to_arrives_at: Moment,
+  to_leaves_at: Moment,
+  free_grams: Int,
+}
+
+fn StretchRow.stretch(self) -> Stretch {
+  Stretch {
+    from: Stop {
+      departure_id: @departure_id,
+      position: @position,
+      office_id: @from_id,
+      arrives_at: @from_arrives_at.seconds(),
+      leaves_at: @from_leaves_at.seconds(),
+    },
+    to: Stop {
+      departure_id: @departure_id,
+      position: @position + 1,
+      office_id: @to_id,
+      arrives_at: @to_arrives_at.seconds(),
+      leaves_at: @to_leaves_at.seconds(),
+    },
+  }
+}
+
+// The stretches of running buses that leave between these times, or that these parcels hold.
+fn load_stretches(edit tx: Tx, parcel_ids: [Int], from: Stamp, to: Stamp) -> List<StretchRow> {
+  tx.all<StretchRow>("""
+    select here.departure_id, here.position,
+      here.office_id as from_id, here.arrives_at as from_arrives_at, here.leaves_at as from_leaves_at,
+      next.office_id as to_id, next.arrives_at as to_arrives_at, next.leaves_at as to_leaves_at,
+      bus.allowance_grams - coalesce((
+        select sum(held.grams) from {access.bookings()} held
+        where held.departure_id = here.departure_id and held.position = here.position
+      ), 0)::bigint as free_grams
+    from (
+      select departure_id, position from {access.stops()} where leaves_at >= {from} and leaves_at < {to}
+      union
+      select departure_id, position from {access.bookings()} where parcel_id = any({parcel_ids})
+    ) wanted
+    join {access.stops()} here using (departure_id, position)
+    join {access.stops()} next on next.departure_id = here.departure_id and next.position = here.position + 1
+    join {access.departures()} bus on bus.id = here.departure_id and bus.status = 'scheduled'
+    order by here.leaves_at, here.departure_id
+    """)
+}
+
+data ParcelRow is Row {
+  id: Int,
+  grams: Size,
+  destination_id: Int,
+  collect_at: Stamp?,
+  scan_office_id: Int,
+  scanned_at: Stamp,
+  is_aboard: Bool,
+  departure_ids: List<Int>,
+  positions: List<Int>,
+}
+
+fn load_parcels(edit tx: Tx, ids: [Int]) -> List<ParcelRow> {
+  tx.all<ParcelRow>("""
+    select parcel.id, parcel.grams, parcel.destination_id, parcel.collect_at,
+      latest.office_id as scan_office_id, latest.at as scanned_at,
+      coalesce(latest.kind = 'loaded' and bus.status = 'scheduled', false) as is_aboard,
+      array(select departure_id from {access.bookings()} where parcel_id = parcel.id order by step) as departure_ids,
+      array(select position from {access.bookings()} where parcel_id = parcel.id order by step) as positions
+    from {access.parcels()}
+    cross join lateral (
+      select * from {access.scans()} where parcel_id = parcel.id order by id desc limit 1
+    ) latest
+    left join {access.departures()} bus on bus.id = latest.departure_id
+    where parcel.id = any({ids})
+    order by parcel.id
+    """)
+}
+
+// A bus that isn't running has no stretches in `indexes`, so it leaves a gap in the route.
+fn ParcelRow.journey(self, indexes: Map<(Int, Int), Size>) -> Journey {
+  held = List.filled_by(@positions.size, step => (@departure_ids[step], @positions[step]))
+  Journey {
+    grams: @grams,
+    destination_id: @destination_id,
+    last_scan: LastScan { office_id: @scan_office_id, at: @scanned_at.time, is_aboard: @is_aboard },
+    plan: Plan { route: held.filter_map(key => indexes.get(key)), collect_at: @collect_at?.time },
+  }
+}
+
+data Booking is Row { parcel_id: Int, step: Int, departure_id: Int, position: Int, grams: Int }
+
+fn save(
+  worker: Worker,
+  edit tx: Tx,
+  buses: Timetable,
+  parcels: [ParcelRow],
+  before: [Journey],
+  after: [Journey],
+) -> List<Change> {
+  var changes = List<Change>(), bookings = List<Booking>()
+  for i, parcel in parcels {
+    plan = after[i].plan
+    has_lost_a_bus = before[i].plan.route.size < parcel.positions.size
+    if plan == before[i].plan and not has_lost_a_bus { continue }
+
+    collect_at = plan.collect_at.map(time => Stamp { time })
+    status: Status = if collect_at is none { :stranded } else { :booked }
+    tx.must_change(
+      "update {worker.parcels()} set status = {status}, collect_at = {collect_at} where id = {parcel.id}"
+    )
+    changes.push(Change { parcel_id: parcel.id, was_collect_at: parcel.collect_at, collect_at })
+
+    for step, index in plan.route {
+      Stop { departure_id, position, .. } = buses.stretches[index].from
+      bookings.push(Booking {
+        parcel_id: parcel.id,
+        step,
+        departure_id,
+        position,
+        grams: parcel.grams,
+      })
+    }
+  }
+
+  changed_ids = changes.map(change => change.parcel_id)
+  tx.execute("delete from {worker.bookings()} where parcel_id = any({changed_ids})")
+  _ = tx.insert_all(worker.bookings(), bookings)
+  changes
+}

@@ -1,0 +1,45 @@
+// What a clerk does at an office's counter.
+
+import error
+import json { Json }
+import server/db { Tx }
+import server/http { Created }
+import server/row
+import server/verbs { Verbs }
+import ./access { Clerk }
+import ./bookings
+import ./kenyan_time { Stamp }
+import ./offices
+import ./tracking { ParcelView, Scan }
+
+pub fn add_routes(edit router: http.Router<Text>) { router.change("POST /parcels", book) }
+
+type Grams = Int where 1 <= it <= 100_000_000
+data NewParcel is Json { grams: Grams, destination_id: Int }
+
+// The parcel is scanned in at the clerk's office, and then planned as any other that has no route.
+fn book(clerk: Clerk, edit tx: Tx, new: NewParcel) -> Created<ParcelView> {
+  (worker, office_id, now) = (clerk.worker, clerk.office_id, kenyan_time.now())
+  if new.destination_id == office_id {
+    fail error.bad_request("The parcel is already at that office.", code: "same_office")
+  }
+
+  offices.require_known(edit tx, [new.destination_id])
+  id = row.required(tx.execute_one<Int>("""
+    insert into {worker.parcels()} (grams, origin_id, destination_id, status)
+    values ({new.grams}, {office_id}, {new.destination_id}, 'stranded') returning id
+    """))
+  tx.insert(worker.scans(), Scan {
+    parcel_id: id,
+    kind: :accepted,
+    office_id,
+    account_id: worker.id,
+    at: Stamp { time: now },
+  })
+
+  if not bookings.rebook(worker, edit tx, [id], now).any(change => change.collect_at is not none) {
+    fail error.conflict("No buses with room can take it there.", code: "no_route")
+  }
+
+  Created(tracking.view(edit tx, id))
+}
