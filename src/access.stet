@@ -77,6 +77,30 @@ pub Clerk is verbs.Caller<Text> {
   }
 }
 
+pub check Conductor { pub readonly worker: Worker }
+
+pub Conductor is verbs.Caller<Text> {
+  checks = ["conductor"]
+  fn admit(take by: SignedIn<Text>, _given: (), edit tx: Tx) -> Conductor {
+    Conductor { worker: take_turn(by, edit tx, [:conductor]) }
+  }
+}
+
+pub check Unloader { worker: Worker }
+
+pub Unloader is verbs.Caller<Text> {
+  checks = ["clerk or conductor"]
+  fn admit(take by: SignedIn<Text>, _given: (), edit tx: Tx) -> Unloader {
+    Unloader { worker: take_turn(by, edit tx, [:clerk, :conductor]) }
+  }
+}
+
+// A conductor scans a parcel in at any office, and a clerk only at their own.
+pub fn Unloader.at(self, office_id: Int) -> read Worker {
+  if @worker.role != :conductor and @worker.office_id != office_id { fail error.forbidden() }
+  @worker
+}
+
 // ## Tables
 
 pub type Writable<T> = sql.Writable<T, sql.Everyone>

@@ -58,7 +58,28 @@ fn are_settled(before: [Journey], after: [Journey], horizon: Time) -> Bool {
   true
 }
 
+// Gives back the space on the steps of its route that a parcel has got past.
+pub fn release_before(worker: Worker, edit tx: Tx, parcel_id: Int, step: Int) {
+  tx.execute("delete from {worker.bookings()} where parcel_id = {parcel_id} and step < {step}")
+}
+
+// Ends a parcel's travels, and gives back all of its space.
+pub fn finish(worker: Worker, edit tx: Tx, parcel_id: Int, status: Status, collect_at: Stamp?) {
+  tx.execute("delete from {worker.bookings()} where parcel_id = {parcel_id}")
+  set_status(worker, edit tx, parcel_id, status, collect_at)
+}
+
+fn set_status(worker: Worker, edit tx: Tx, id: Int, status: Status, collect_at: Stamp?) {
+  tx.must_change(
+    "update {worker.parcels()} set status = {status}, collect_at = {collect_at} where id = {id}"
+  )
+}
+
 data OfficeRow is Row { id: Int, office: Office }
+
+pub fn office(edit tx: Tx, id: Int) -> Office {
+  error.found(tx.find<OfficeRow>(access.offices(), id)).office
+}
 
 data StretchRow is Row {
   departure_id: Int,
@@ -117,6 +138,7 @@ data ParcelRow is Row {
   id: Int,
   grams: Size,
   destination_id: Int,
+  status: Status,
   collect_at: Stamp?,
   scan_office_id: Int,
   scanned_at: Stamp,
@@ -127,7 +149,7 @@ data ParcelRow is Row {
 
 fn load_parcels(edit tx: Tx, ids: [Int]) -> List<ParcelRow> {
   tx.all<ParcelRow>("""
-    select parcel.id, parcel.grams, parcel.destination_id, parcel.collect_at,
+    select parcel.id, parcel.grams, parcel.destination_id, parcel.status, parcel.collect_at,
       latest.office_id as scan_office_id, latest.at as scanned_at,
       coalesce(latest.kind = 'loaded' and bus.status = 'scheduled', false) as is_aboard,
       array(select departure_id from {access.bookings()} where parcel_id = parcel.id order by step) as departure_ids,
@@ -166,14 +188,12 @@ fn save(
   var changes = List<Change>(), bookings = List<Booking>()
   for i, parcel in parcels {
     plan = after[i].plan
+    status: Status = if plan.collect_at is none { :stranded } else { :booked }
     has_lost_a_bus = before[i].plan.route.size < parcel.positions.size
-    if plan == before[i].plan and not has_lost_a_bus { continue }
+    if plan == before[i].plan and status == parcel.status and not has_lost_a_bus { continue }
 
     collect_at = plan.collect_at.map(time => Stamp { time })
-    status: Status = if collect_at is none { :stranded } else { :booked }
-    tx.must_change(
-      "update {worker.parcels()} set status = {status}, collect_at = {collect_at} where id = {parcel.id}"
-    )
+    set_status(worker, edit tx, parcel.id, status, collect_at)
     changes.push(Change { parcel_id: parcel.id, was_collect_at: parcel.collect_at, collect_at })
 
     for step, index in plan.route {

@@ -8,9 +8,10 @@ import server/row
 import server/verbs { Verbs }
 import ./access { Clerk }
 import ./bookings
-import ./kenyan_time { Stamp }
+import ./kenyan_time
 import ./offices
-import ./tracking { ParcelView, Scan }
+import ./scanning
+import ./tracking { ParcelView }
 
 pub fn add_routes(edit router: http.Router<Text>) { router.change("POST /parcels", book) }
 
@@ -29,13 +30,7 @@ fn book(clerk: Clerk, edit tx: Tx, new: NewParcel) -> Created<ParcelView> {
     insert into {worker.parcels()} (grams, origin_id, destination_id, status)
     values ({new.grams}, {office_id}, {new.destination_id}, 'stranded') returning id
     """))
-  tx.insert(worker.scans(), Scan {
-    parcel_id: id,
-    kind: :accepted,
-    office_id,
-    account_id: worker.id,
-    at: Stamp { time: now },
-  })
+  scanning.record(worker, edit tx, id, :accepted, office_id, now)
 
   if not bookings.rebook(worker, edit tx, [id], now).any(change => change.collect_at is not none) {
     fail error.conflict("No buses with room can take it there.", code: "no_route")

@@ -14,6 +14,7 @@ import ./counter
 import ./database
 import ./departures
 import ./offices
+import ./scanning
 import ./tracking
 
 fn add_routes(edit router: http.Router<Text>) {
@@ -22,6 +23,7 @@ fn add_routes(edit router: http.Router<Text>) {
   departures.add_routes(edit router)
   counter.add_routes(edit router)
   tracking.add_routes(edit router)
+  scanning.add_routes(edit router)
   router.health("/healthz", () => true)
 }
 

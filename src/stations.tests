@@ -83,3 +83,26 @@ pub fn held(departure_id: Int) -> List<Int> {
     """)
   rows[..rows.size - 1].map(row => row[0]?.to_int() else panic("not a sum"))
 }
+
+pub fn scan_on(conductor: TestClient, parcel_id: Int, departure_id: Int, office_id: Int) -> Reply {
+  body = json.object().put("departure_id", departure_id).put("office_id", office_id).finish()
+  conductor.post("/parcels/{parcel_id}/load", body)
+}
+
+pub fn scan_off(worker: TestClient, parcel_id: Int, office_id: Int) -> Reply {
+  worker.post("/parcels/{parcel_id}/unload", json.object().put("office_id", office_id).finish())
+}
+
+pub const coast_bus = 1
+pub const lake_bus = 2
+pub const late_lake_bus = 3
+
+// Adds the offices and three buses, and returns the id of a parcel of 1,000 grams from Mombasa to
+// Kisumu. It changes from the coast bus to the lake bus in Nairobi, and is promised for 19:30.
+pub fn book_across_kenya() -> Int {
+  add_offices()
+  _ = add_bus(5000, [(mombasa, "01 13:00"), (voi, "01 14:00"), (nairobi, "01 15:00")])
+  _ = add_bus(5000, [(nairobi, "01 16:00"), (kisumu, "01 19:00")])
+  _ = add_bus(1500, [(nairobi, "01 18:00"), (kisumu, "01 21:00")])
+  send(add_worker("clerk", mombasa), 1000, kisumu).int_at("id")
+}

@@ -6,6 +6,7 @@ import json { Json }
 import sql { Row }
 import server/db { Tx }
 import server/http { SignedIn }
+import server/row
 import server/row_ids { Id }
 import server/verbs { Verbs }
 import ./access { Parcels }
@@ -49,7 +50,23 @@ pub data Leg is Json, Row {
 
 pub data ParcelView is Json { parcel: format.Flat<Parcel>, legs: List<Leg>, scans: List<Scan> }
 
-pub fn find(edit tx: Tx, id: Int) -> Parcel { error.found(tx.find<Parcel>(access.parcels(), id)) }
+fn find(edit tx: Tx, id: Int) -> Parcel { error.found(tx.find<Parcel>(access.parcels(), id)) }
+
+pub fn find_with_status(edit tx: Tx, id: Int, allowed: [Status]) -> Parcel {
+  parcel = find(edit tx, id)
+  if not allowed.has(parcel.status) {
+    fail error.conflict("The parcel's status is {parcel.status}.", code: "wrong_status")
+  }
+
+  parcel
+}
+
+// Every parcel has one, from when it was accepted.
+pub fn last_scan(edit tx: Tx, id: Int) -> Scan {
+  row.required(
+    tx.one<Scan>("select * from {access.scans()} where parcel_id = {id} order by id desc limit 1")
+  )
+}
 
 pub fn view(edit tx: Tx, id: Int) -> ParcelView {
   parcel = find(edit tx, id)

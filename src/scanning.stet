@@ -1,0 +1,84 @@
+// The routes for scanning a parcel on and off buses. Each scan gives back the space behind it.
+
+import error
+import json { Json }
+import server/db { Tx }
+import server/http
+import server/verbs { Verbs }
+import ./access { Conductor, Unloader, Worker }
+import ./bookings
+import ./kenyan_time { Stamp, Time }
+import ./offices
+import ./tracking { Parcel, ParcelView, Scan, ScanKind }
+
+pub fn add_routes(edit router: http.Router<Text>) {
+  router.change("POST /parcels/:id/load", load)
+  router.change("POST /parcels/:id/unload", unload)
+}
+
+data Loading is Json { departure_id: Int, office_id: Int }
+
+// A conductor may scan a parcel again at each stop that it rides through.
+fn load(conductor: Conductor, edit tx: Tx, id: Int, loading: Loading) -> ParcelView {
+  Loading { departure_id, office_id } = loading
+  _ = find_in_care(edit tx, id)
+  held = tracking.held_by(edit tx, id)
+  boarded = held.first_where(
+    next => next.leg.departure_id == departure_id and next.leg.from_id == office_id
+  ) else fail error.conflict("It isn't booked on that bus from that office.", code: "not_booked")
+
+  last = tracking.last_scan(edit tx, id)
+  if last.departure_id != departure_id or last.office_id != office_id {
+    record(conductor.worker, edit tx, id, :loaded, office_id, kenyan_time.now(), departure_id)
+    bookings.release_before(conductor.worker, edit tx, id, boarded.step)
+  }
+
+  tracking.view(edit tx, id)
+}
+
+data Unloading is Json { office_id: Int }
+
+// This is accepted at any office, planned or not, since that's where the parcel is.
+fn unload(unloader: Unloader, edit tx: Tx, id: Int, unloading: Unloading) -> ParcelView {
+  (office_id, now) = (unloading.office_id, kenyan_time.now())
+  worker = unloader.at(office_id)
+  parcel = find_in_care(edit tx, id)
+  offices.require_known(edit tx, [office_id])
+
+  // A second scan at the same office doesn't start the handling time again.
+  last = tracking.last_scan(edit tx, id)
+  if last.kind != :loaded and last.office_id == office_id { return tracking.view(edit tx, id) }
+
+  record(worker, edit tx, id, :unloaded, office_id, now)
+  if office_id == parcel.destination_id {
+    ready_at = bookings.office(edit tx, office_id).handled_at(now)
+    bookings.finish(worker, edit tx, id, :arrived, ready_at.map(time => Stamp { time }))
+  } else {
+    held = tracking.held_by(edit tx, id)
+    if held.last_where(next => next.leg.from_id == office_id) is some(onward) {
+      bookings.release_before(worker, edit tx, id, onward.step)
+    }
+
+    _ = bookings.rebook(worker, edit tx, [id], now)
+  }
+
+  tracking.view(edit tx, id)
+}
+
+fn find_in_care(edit tx: Tx, id: Int) -> Parcel {
+  tracking.find_with_status(edit tx, id, [:booked, :stranded, :arrived])
+}
+
+pub fn record(
+  worker: Worker,
+  edit tx: Tx,
+  parcel_id: Int,
+  kind: ScanKind,
+  office_id: Int,
+  now: Time,
+  departure_id: Int? = none,
+) {
+  at = Stamp { time: now }
+  scan = Scan { parcel_id, kind, office_id, departure_id, account_id: worker.id, at }
+  tx.insert(worker.scans(), scan)
+}

@@ -1,0 +1,87 @@
+import keys
+import server/scenarios { wait }
+import ./stations {
+  add_bus, add_worker, book_across_kenya, coast_bus, held, kisumu, lake_bus, late_lake_bus, mombasa,
+  nairobi, scan_off, scan_on, stamp, voi, with_server,
+}
+
+with scenarios
+with Keys, keys.KeyChecks = stations.test_keys()
+
+test "each scan along the planned route releases the space behind it" {
+  with_server(() => {
+    (parcel, conductor) = (book_across_kenya(), add_worker("conductor"))
+    wait(1h)
+    expect scan_on(conductor, parcel, coast_bus, mombasa).status() == 200
+    expect held(coast_bus) == [1000, 1000]
+
+    wait(1h)
+    expect scan_on(conductor, parcel, coast_bus, voi).status() == 200
+      and held(coast_bus) == [0, 1000]
+
+    wait(1h)
+    expect scan_off(conductor, parcel, nairobi).text_at("collect_at") == stamp("01 19:30")
+    expect held(coast_bus) == [0, 0] and held(lake_bus) == [1000]
+
+    wait(1h)
+    expect scan_on(conductor, parcel, lake_bus, nairobi).status() == 200
+
+    wait(2h)
+    early = scan_off(conductor, parcel, kisumu)
+    expect early.text_at("status") == "arrived" and early.text_at("collect_at").contains("01T18:30")
+    expect held(lake_bus) == [0] and early.int_at("scans.size") == 6
+  })
+}
+
+test "a parcel that comes too late to be handled is moved to the next bus" {
+  with_server(() => {
+    parcel = book_across_kenya()
+    wait(3h + 31m)
+    expect scan_off(add_worker("clerk", nairobi), parcel, nairobi).text_at("collect_at")
+      == stamp("01 21:30")
+    expect held(coast_bus) == [0, 0] and held(lake_bus) == [0] and held(late_lake_bus) == [1000]
+  })
+}
+
+test "a repeated scan changes nothing" {
+  with_server(() => {
+    (parcel, conductor) = (book_across_kenya(), add_worker("conductor"))
+    loaded = scan_on(conductor, parcel, coast_bus, mombasa)
+    expect scan_on(conductor, parcel, coast_bus, mombasa).body == loaded.body
+
+    wait(3h)
+    unloaded = scan_off(conductor, parcel, nairobi)
+    wait(45m)
+    expect scan_off(conductor, parcel, nairobi).body == unloaded.body
+  })
+}
+
+test "a parcel that's put off at the wrong office is replanned from there, but not overnight" {
+  with_server(() => {
+    parcel = book_across_kenya()
+    (day, status, grams) = each(("01", "booked", 1000), ("02", "stranded", 0))
+    direct = add_bus(5000, [(voi, "{day} 15:00"), (kisumu, "{day} 20:00")])
+    wait(2h)
+    expect scan_off(add_worker("conductor"), parcel, voi).text_at("status") == status
+    expect held(coast_bus) == [0, 0] and held(lake_bus) == [0] and held(direct) == [grams]
+  })
+}
+
+test "a parcel is only loaded where it's booked, even if earlier scans were missed" {
+  with_server(() => {
+    (parcel, conductor) = (book_across_kenya(), add_worker("conductor"))
+    expect scan_on(conductor, parcel, late_lake_bus, nairobi).text_at("code") == "not_booked"
+    expect scan_on(conductor, parcel, coast_bus, nairobi).text_at("code") == "not_booked"
+    expect scan_on(conductor, 9, coast_bus, mombasa).status() == 404
+    expect scan_on(conductor, parcel, lake_bus, nairobi).status() == 200
+    expect held(coast_bus) == [0, 0] and held(lake_bus) == [1000]
+  })
+}
+
+test "a clerk only scans parcels in at their own office" {
+  with_server(() => {
+    parcel = book_across_kenya()
+    expect scan_off(add_worker("clerk", voi), parcel, nairobi).status() == 403
+    expect scan_off(add_worker("conductor"), parcel, 9).status() == 400
+  })
+}
