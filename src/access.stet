@@ -164,3 +164,9 @@ Bookings is tables.Shared { name = "booking" }
 
 pub fn bookings() -> sql.Rows<Bookings> { Bookings.rows().read_only() }
 pub fn Worker.bookings(self) -> Writable<Bookings> { Bookings.rows() }
+
+pub type Rebookings {}
+Rebookings is tables.Shared { name = "rebooking" }
+
+pub fn rebookings() -> sql.Rows<Rebookings> { Rebookings.rows().read_only() }
+pub fn Worker.rebookings(self) -> Writable<Rebookings> { Rebookings.rows() }

@@ -14,8 +14,8 @@ pub type Status = booked | stranded | arrived | collected | canceled
 pub Status is Json
 pub Status is Row
 
-// A parcel whose route or collection time has changed. With no time, it's stranded.
-pub data Change { parcel_id: Int, was_collect_at: Stamp?, collect_at: Stamp? }
+// A parcel as it was before its plan changed, and its new time. With none, it's stranded.
+pub data Change { parcel: ParcelRow, collect_at: Stamp? }
 
 // Most parcels keep their plans or arrive within days, so the timetable is read this far ahead, and
 // only further if that doesn't settle them all. The last has every departure that can be entered.
@@ -134,12 +134,13 @@ fn load_stretches(edit tx: Tx, parcel_ids: [Int], from: Stamp, to: Stamp) -> Lis
     """)
 }
 
-data ParcelRow is Row {
+pub data ParcelRow is Row {
   id: Int,
   grams: Size,
   destination_id: Int,
   status: Status,
   collect_at: Stamp?,
+  is_provisional: Bool,
   scan_office_id: Int,
   scanned_at: Stamp,
   is_aboard: Bool,
@@ -147,10 +148,12 @@ data ParcelRow is Row {
   positions: List<Int>,
 }
 
+// A parcel in a withdrawn bus is taken to be back where it was last scanned, as of the withdrawal.
 fn load_parcels(edit tx: Tx, ids: [Int]) -> List<ParcelRow> {
   tx.all<ParcelRow>("""
     select parcel.id, parcel.grams, parcel.destination_id, parcel.status, parcel.collect_at,
-      latest.office_id as scan_office_id, latest.at as scanned_at,
+      parcel.is_provisional, latest.office_id as scan_office_id,
+      coalesce(bus.withdrawn_at, latest.at) as scanned_at,
       coalesce(latest.kind = 'loaded' and bus.status = 'scheduled', false) as is_aboard,
       array(select departure_id from {access.bookings()} where parcel_id = parcel.id order by step) as departure_ids,
       array(select position from {access.bookings()} where parcel_id = parcel.id order by step) as positions
@@ -194,7 +197,7 @@ fn save(
 
     collect_at = plan.collect_at.map(time => Stamp { time })
     set_status(worker, edit tx, parcel.id, status, collect_at)
-    changes.push(Change { parcel_id: parcel.id, was_collect_at: parcel.collect_at, collect_at })
+    changes.push(Change { parcel, collect_at })
 
     for step, index in plan.route {
       Stop { departure_id, position, .. } = buses.stretches[index].from
@@ -208,7 +211,7 @@ fn save(
     }
   }
 
-  changed_ids = changes.map(change => change.parcel_id)
+  changed_ids = changes.map(change => change.parcel.id)
   tx.execute("delete from {worker.bookings()} where parcel_id = any({changed_ids})")
   _ = tx.insert_all(worker.bookings(), bookings)
   changes

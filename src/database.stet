@@ -105,5 +105,29 @@ pub Migrations is db.Schema {
           where departure_id = stop.departure_id and position = stop.position)
         """,
     ),
+    db.step(
+      "create_rebooking",
+      """
+        alter table parcel add is_provisional boolean not null default false;
+        create table rebooking (
+          id bigserial primary key,
+          parcel_id bigint not null references parcel,
+          destination_id bigint not null references office,
+          last_scan_office_id bigint not null references office,
+          was_collect_at timestamptz,
+          collect_at timestamptz,
+          is_provisional boolean not null,
+          cause text not null,
+          departure_id bigint references departure,
+          at timestamptz not null);
+        create index rebooking_by_departure on rebooking (departure_id, id);
+        create index rebooking_by_destination on rebooking (destination_id, id)
+        """,
+    ),
+    db_rules.always(
+      "withdrawn_bus_is_empty",
+      "departure",
+      "status = 'scheduled' or not exists (select 1 from booking where departure_id = departure.id)",
+    ),
   ]
 }

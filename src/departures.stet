@@ -94,6 +94,13 @@ fn list_departures(
 
 // ## Changing
 
+pub fn require_running(edit tx: Tx, id: Int) {
+  status = find(edit tx, id).status
+  if status != :scheduled {
+    fail error.conflict("The departure's status is {status}.", code: "wrong_status")
+  }
+}
+
 type BusName = Text where it.char_count() <= 100 and not it.is_blank()
 type Allowance = Int where 0 <= it <= 100_000_000
 

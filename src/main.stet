@@ -13,7 +13,9 @@ import ./accounts
 import ./counter
 import ./database
 import ./departures
+import ./disruptions
 import ./offices
+import ./rebookings
 import ./scanning
 import ./tracking
 
@@ -24,6 +26,8 @@ fn add_routes(edit router: http.Router<Text>) {
   counter.add_routes(edit router)
   tracking.add_routes(edit router)
   scanning.add_routes(edit router)
+  disruptions.add_routes(edit router)
+  rebookings.add_routes(edit router)
   router.health("/healthz", () => true)
 }
 

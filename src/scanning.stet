@@ -9,6 +9,7 @@ import ./access { Conductor, Unloader, Worker }
 import ./bookings
 import ./kenyan_time { Stamp, Time }
 import ./offices
+import ./rebookings
 import ./tracking { Parcel, ParcelView, Scan, ScanKind }
 
 pub fn add_routes(edit router: http.Router<Text>) {
@@ -59,7 +60,7 @@ fn unload(unloader: Unloader, edit tx: Tx, id: Int, unloading: Unloading) -> Par
       bookings.release_before(worker, edit tx, id, onward.step)
     }
 
-    _ = bookings.rebook(worker, edit tx, [id], now)
+    _ = rebookings.review(worker, edit tx, [id], now, :scan)
   }
 
   tracking.view(edit tx, id)
@@ -81,4 +82,5 @@ pub fn record(
   at = Stamp { time: now }
   scan = Scan { parcel_id, kind, office_id, departure_id, account_id: worker.id, at }
   tx.insert(worker.scans(), scan)
+  tx.must_change("update {worker.parcels()} set is_provisional = false where id = {parcel_id}")
 }

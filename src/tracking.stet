@@ -22,6 +22,7 @@ pub data Parcel is Row {
   destination_id: Int,
   status: Status,
   collect_at: Stamp?,
+  is_provisional: Bool,  // It was last scanned onto a bus that has since been withdrawn.
 }
 
 pub Parcel is Json { writes_null = true }

@@ -1,0 +1,52 @@
+// The routes by which a dispatcher upsets parcels' plans. Each rebooks those parcels in the same
+// transaction, and replies with their new collection times.
+
+import server/db { Tx }
+import server/http
+import server/verbs { Verbs }
+import ./access { Dispatcher }
+import ./departures
+import ./kenyan_time { Stamp }
+import ./rebookings { Cause, Rebooked }
+
+pub fn add_routes(edit router: http.Router<Text>) {
+  router.change("POST /departures/:id/breakdown", report_breakdown)
+  router.change("POST /departures/:id/cancel", cancel_departure)
+}
+
+fn report_breakdown(dispatcher: Dispatcher, edit tx: Tx, id: Int) -> Rebooked {
+  withdraw(dispatcher, edit tx, id, :broken_down, :breakdown)
+}
+
+fn cancel_departure(dispatcher: Dispatcher, edit tx: Tx, id: Int) -> Rebooked {
+  withdraw(dispatcher, edit tx, id, :canceled, :cancellation)
+}
+
+fn withdraw(
+  dispatcher: Dispatcher,
+  edit tx: Tx,
+  id: Int,
+  status: departures.Status,
+  cause: Cause,
+) -> Rebooked {
+  departures.require_running(edit tx, id)
+  now = Stamp { time: kenyan_time.now() }
+  tx.must_change(
+    "update {dispatcher.departures()} set status = {status}, withdrawn_at = {now} where id = {id}"
+  )
+
+  // Nobody knows where the parcels in its hold will turn up, until they're scanned again.
+  parcel_ids = parcels_on(edit tx, id)
+  tx.execute("""
+    update {dispatcher.worker.parcels()} set is_provisional = true
+    where id = any({parcel_ids}) and {id} = (
+      select scan.departure_id from {access.scans()}
+      where scan.parcel_id = parcel.id order by scan.id desc limit 1)
+    """)
+
+  rebookings.review(dispatcher.worker, edit tx, parcel_ids, now.time, cause, id)
+}
+
+fn parcels_on(edit tx: Tx, id: Int) -> List<Int> {
+  tx.all<Int>("select distinct parcel_id from {access.bookings()} where departure_id = {id}")
+}

@@ -1,0 +1,118 @@
+import keys
+import tasks
+import server/scenarios { Reply, wait }
+import ./stations {
+  add_bus, add_worker, admin, book_across_kenya, coast_bus, held, kisumu, lake_bus, late_lake_bus,
+  mombasa, nairobi, scan_off, scan_on, send, stamp, voi, with_server,
+}
+
+with scenarios
+with Keys, keys.KeyChecks = stations.test_keys()
+
+fn break_down(bus: Int) -> Reply { admin().post("/departures/{bus}/breakdown", "") }
+
+test "a breakdown rebooks the oldest parcel first, strands what doesn't fit, and lists both" {
+  with_server(() => {
+    first = book_across_kenya()
+    clerk = add_worker("clerk", mombasa)
+    second = send(clerk, 1000, kisumu).int_at("id")
+    expect send(clerk, 300, voi).status() == 201
+
+    (action, cause) = each(("breakdown", "breakdown"), ("cancel", "cancellation"))
+    reply = admin().post("/departures/{lake_bus}/{action}", "")
+    expect reply.int_at("rebooked.size") == 2 and reply.int_at("rebooked.0.parcel_id") == first
+    expect reply.text_at("rebooked.0.was_collect_at") == stamp("01 19:30")
+    expect reply.text_at("rebooked.0.collect_at") == stamp("01 21:30")
+    expect reply.json_at("rebooked.1.collect_at") == "null"
+    expect reply.text_at("rebooked.1.cause") == cause
+    expect admin().get("/parcels/{second}").text_at("status") == "stranded"
+    expect held(coast_bus) == [1300, 1000]
+      and held(lake_bus) == [0]
+      and held(late_lake_bus) == [1000]
+
+    listed = clerk.get("/rebookings?departure_id={lake_bus}&destination_id={kisumu}")
+    expect listed.int_at("items.size") == 2
+      and listed.json_at("items.1") == reply.json_at("rebooked.0")
+    expect clerk.get("/rebookings?destination_id={voi}").int_at("items.size") == 0
+    expect clerk.get("/rebookings?departure_id={coast_bus}").int_at("items.size") == 0
+    expect send(clerk, 1000, kisumu).text_at("code") == "no_route"
+    expect break_down(lake_bus).status() == 409 and break_down(9).status() == 404
+  })
+}
+
+test "a parcel is rebooked from its last scan, and not from where it was handed in" {
+  with_server(() => {
+    parcel = book_across_kenya()
+    from_origin = add_bus(5000, [(mombasa, "01 16:00"), (kisumu, "01 20:00")])
+    wait(3h)
+    _ = scan_off(add_worker("conductor"), parcel, nairobi)
+    expect break_down(lake_bus).int_at("rebooked.0.last_scan_office_id") == nairobi
+    expect held(from_origin) == [0] and held(late_lake_bus) == [1000]
+  })
+}
+
+test "a parcel that's on the road keeps the space that it's in, even if it's stranded" {
+  with_server(() => {
+    parcel = book_across_kenya()
+    _ = scan_on(add_worker("conductor"), parcel, coast_bus, mombasa)
+    wait(90m)
+    reply = break_down(lake_bus)
+    expect reply.text_at("rebooked.0.collect_at") == stamp("01 21:30")
+    expect reply.json_at("rebooked.0.is_provisional") == "false"
+    expect break_down(late_lake_bus).json_at("rebooked.0.collect_at") == "null"
+    expect held(coast_bus) == [1000, 1000]
+
+    expect break_down(coast_bus).int_at("rebooked.0.parcel_id") == parcel
+    expect held(coast_bus) == [0, 0]
+  })
+}
+
+test "a parcel in the broken bus has a provisional plan, until it's scanned again" {
+  with_server(() => {
+    (parcel, conductor) = (book_across_kenya(), add_worker("conductor"))
+    too_soon = add_bus(5000, [(mombasa, "01 13:45"), (kisumu, "01 18:00")])
+    from_mombasa = add_bus(5000, [(mombasa, "01 15:00"), (nairobi, "01 17:00")])
+    from_voi = add_bus(5000, [(voi, "01 14:30"), (nairobi, "01 15:30")])
+    _ = scan_on(conductor, parcel, coast_bus, mombasa)
+    wait(90m)
+
+    reply = break_down(coast_bus)
+    expect reply.text_at("rebooked.0.collect_at") == stamp("01 21:30")
+    expect reply.json_at("rebooked.0.is_provisional") == "true"
+    expect held(coast_bus) == [0, 0] and held(too_soon) == [0] and held(from_mombasa) == [1000]
+
+    found = scan_off(conductor, parcel, voi)
+    expect found.text_at("collect_at") == stamp("01 19:30")
+      and found.json_at("is_provisional") == "false"
+    expect held(from_mombasa) == [0] and held(from_voi) == [1000] and held(late_lake_bus) == [0]
+  })
+}
+
+test "a booking, a scan and a breakdown at once leave nothing on the broken bus" {
+  with_server(() => {
+    parcel = book_across_kenya()
+    (clerk, conductor) = (add_worker("clerk", nairobi), add_worker("conductor"))
+    shift = each(0..3)
+    statuses = tasks.map_index(3, i => match (i + shift) % 3 {
+      0 => send(clerk, 500, kisumu).status()
+      1 => scan_off(conductor, parcel, nairobi).status()
+      else => break_down(lake_bus).status()
+    })
+
+    expect statuses.sorted() == [200, 200, 201]
+    expect held(coast_bus) == [0, 0] and held(lake_bus) == [0] and held(late_lake_bus) == [1500]
+  })
+}
+
+test "whatever fails, a breakdown is saved whole, and a retry gets its list" {
+  set_time_limit(5m)
+  with_server(() => {
+    _ = book_across_kenya()
+    (dispatcher, path) =
+      (admin().with_header("idempotency-key", "k"), "/departures/{lake_bus}/breakdown")
+    _ = simulate(() => dispatcher.post(path, ""))
+    expect dispatcher.post(path, "").text_at("rebooked.0.collect_at") == stamp("01 21:30")
+    expect held(lake_bus) == [0] and held(late_lake_bus) == [1000]
+    expect admin().get("/rebookings").int_at("items.size") == 1
+  })
+}

@@ -1,0 +1,76 @@
+// The list of changes to parcels' plans, from which clerks tell people their new collection times.
+
+import json { Json }
+import sql { Row }
+import server/db { Page, Tx }
+import server/http { SignedIn }
+import server/owned
+import server/row_ids { Id }
+import server/verbs { Verbs }
+import ./access { Parcels, Worker }
+import ./bookings
+import ./kenyan_time { Stamp, Time }
+
+pub fn add_routes(edit router: http.Router<Text>) {
+  router.read("GET /rebookings", list_rebookings)
+}
+
+pub type Cause = breakdown | cancellation | scan
+pub Cause is Json
+pub Cause is Row
+
+pub data Rebooking is Row {
+  parcel_id: Id<Parcels>,
+  destination_id: Int,
+  last_scan_office_id: Int,
+  was_collect_at: Stamp?,
+  collect_at: Stamp?,
+  is_provisional: Bool,
+  cause: Cause,
+  departure_id: Int?,  // the bus that caused it
+  at: Stamp,
+}
+
+pub Rebooking is Json { writes_null = true }
+
+pub data Rebooked is Json { rebooked: List<Rebooking> }
+
+// Rebooks those of these parcels that need it, and lists them.
+pub fn review(
+  worker: Worker,
+  edit tx: Tx,
+  parcel_ids: [Int],
+  now: Time,
+  cause: Cause,
+  departure_id: Int? = none,
+) -> Rebooked {
+  rebooked = bookings.rebook(worker, edit tx, parcel_ids, now).map(change => Rebooking {
+    parcel_id: Id<Parcels>(change.parcel.id),
+    destination_id: change.parcel.destination_id,
+    last_scan_office_id: change.parcel.scan_office_id,
+    was_collect_at: change.parcel.collect_at,
+    collect_at: change.collect_at,
+    is_provisional: change.parcel.is_provisional,
+    cause,
+    departure_id,
+    at: Stamp { time: now },
+  })
+
+  _ = tx.insert_all(worker.rebookings(), rebooked)
+  Rebooked { rebooked }
+}
+
+data Entry is Row { id: Int, rebooking: Rebooking }
+data Filter is http.Query { departure_id: Int? = none, destination_id: Int? = none }
+
+fn list_rebookings(
+  _: SignedIn<Text>,
+  filter: Filter,
+  paging: owned.Wanted<100>,
+) -> Page<Rebooking> {
+  var rows = access.rebookings()
+  if filter.departure_id is some(id) { rows = rows.where("departure_id = {id}") }
+  if filter.destination_id is some(id) { rows = rows.where("destination_id = {id}") }
+  page = db.page<Entry>(rows, "id desc", paging.page())
+  Page { items: page.items.map(entry => entry.rebooking), next: page.next }
+}
