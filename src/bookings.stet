@@ -24,6 +24,21 @@ const look_aheads = [0, 2 * day, 8 * day, 400 * day]
 // Checks these parcels' plans, and replaces each that's missing, breaks a rule or has become later.
 pub fn rebook(worker: Worker, edit tx: Tx, parcel_ids: [Int], now: Time) -> List<Change> {
   parcels = load_parcels(edit tx, parcel_ids)
+  var changes = reroute(worker, edit tx, parcels.filter(parcel => parcel.status != :arrived), now)
+
+  // A parcel that has arrived only has its handling left.
+  for parcel in parcels.filter(parcel => parcel.status == :arrived) {
+    collect_at = ready_time(edit tx, parcel.destination_id, parcel.scanned_at.time)
+    if collect_at == parcel.collect_at { continue }
+    set_status(worker, edit tx, parcel.id, :arrived, collect_at)
+    changes.push(Change { parcel, collect_at })
+  }
+
+  changes
+}
+
+fn reroute(worker: Worker, edit tx: Tx, parcels: [ParcelRow], now: Time) -> List<Change> {
+  parcel_ids = parcels.map(parcel => parcel.id)
   offices =
     Map.of(tx.all<OfficeRow>("select * from {access.offices()}"), row => (row.id, row.office))
 
@@ -77,8 +92,10 @@ fn set_status(worker: Worker, edit tx: Tx, id: Int, status: Status, collect_at: 
 
 data OfficeRow is Row { id: Int, office: Office }
 
-pub fn office(edit tx: Tx, id: Int) -> Office {
-  error.found(tx.find<OfficeRow>(access.offices(), id)).office
+// When a parcel that came to its destination at `since` can be collected.
+pub fn ready_time(edit tx: Tx, office_id: Int, since: Time) -> Stamp? {
+  office = error.found(tx.find<OfficeRow>(access.offices(), office_id)).office
+  office.handled_at(since).map(time => Stamp { time })
 }
 
 data StretchRow is Row {

@@ -10,7 +10,7 @@ import server/row
 import server/row_ids { Id }
 import server/verbs { Verbs }
 import ./access { Departures, Dispatcher }
-import ./kenyan_time { Stamp, day }
+import ./kenyan_time { Stamp, Time, day }
 import ./offices
 
 pub fn add_routes(edit router: http.Router<Text>) {
@@ -105,14 +105,14 @@ type BusName = Text where it.char_count() <= 100 and not it.is_blank()
 type Allowance = Int where 0 <= it <= 100_000_000
 
 // If only one of the times is given, the other is the same.
-data NewStop is Json { office_id: Int, arrives_at: Stamp?, leaves_at: Stamp? }
+pub data NewStop is Json { office_id: Int, arrives_at: Stamp?, leaves_at: Stamp? }
 type NewStops = List<NewStop> where 2 <= it.size <= 100
-data Schedule is Json { bus: BusName, allowance_grams: Allowance, stops: NewStops }
+pub data Schedule is Json { bus: BusName, allowance_grams: Allowance, stops: NewStops }
 
 // This catches a mistyped year, which would otherwise hold parcels until then.
 const furthest_ahead = 366 * day
 
-fn Schedule.stop_rows(self, departure_id: Int, now: kenyan_time.Time) -> List<StopRow> {
+fn Schedule.stop_rows(self, departure_id: Int, now: Time) -> List<StopRow> {
   var rows = List<StopRow>()
   for position, stop in @stops {
     arrives_at = (stop.arrives_at else stop.leaves_at)
@@ -145,4 +145,35 @@ fn add_departure(dispatcher: Dispatcher, edit tx: Tx, new: Schedule) -> Created<
     """))
   _ = tx.insert_all(dispatcher.stops(), new.stop_rows(id, kenyan_time.now()))
   Created(view(edit tx, id))
+}
+
+// Bookings refer to a stop by its position, so the offices have to stay as they are.
+pub fn reschedule(dispatcher: Dispatcher, edit tx: Tx, id: Int, new: Schedule, now: Time) {
+  require_running(edit tx, id)
+  (old_stops, new_stops) = (view(edit tx, id).stops, new.stop_rows(id, now))
+  if old_stops.map(stop => stop.office_id) != new_stops.map(stop => stop.office_id) {
+    fail error.conflict(
+      "To change a bus's offices, cancel it and add another.",
+      code: "other_stops",
+    )
+  }
+
+  tx.must_change("""
+    update {dispatcher.departures()} set bus = {new.bus}, allowance_grams = {new.allowance_grams}
+    where id = {id}
+    """)
+
+  for position, stop in new_stops {
+    // Its parcels would wait for a bus that has gone, since one that's overdue counts as late.
+    if stop.leaves_at.time < min(now, old_stops[position].leaves_at.time) {
+      fail error.bad_request(
+        "stops[{position}] can't be brought forward to a time that has passed."
+      )
+    }
+
+    tx.must_change("""
+      update {dispatcher.stops()} set arrives_at = {stop.arrives_at}, leaves_at = {stop.leaves_at}
+      where departure_id = {id} and position = {position}
+      """)
+  }
 }

@@ -7,11 +7,14 @@ import server/verbs { Verbs }
 import ./access { Dispatcher }
 import ./departures
 import ./kenyan_time { Stamp }
+import ./offices
 import ./rebookings { Cause, Rebooked }
 
 pub fn add_routes(edit router: http.Router<Text>) {
   router.change("POST /departures/:id/breakdown", report_breakdown)
   router.change("POST /departures/:id/cancel", cancel_departure)
+  router.change("PUT /departures/:id", change_departure)
+  router.change("PUT /offices/:id", change_office)
 }
 
 fn report_breakdown(dispatcher: Dispatcher, edit tx: Tx, id: Int) -> Rebooked {
@@ -45,6 +48,41 @@ fn withdraw(
     """)
 
   rebookings.review(dispatcher.worker, edit tx, parcel_ids, now.time, cause, id)
+}
+
+fn change_departure(
+  dispatcher: Dispatcher,
+  edit tx: Tx,
+  id: Int,
+  new: departures.Schedule,
+) -> Rebooked {
+  now = kenyan_time.now()
+  departures.reschedule(dispatcher, edit tx, id, new, now)
+  parcel_ids = parcels_on(edit tx, id)
+  rebookings.review(dispatcher.worker, edit tx, parcel_ids, now, :departure_change, id)
+}
+
+fn change_office(
+  dispatcher: Dispatcher,
+  edit tx: Tx,
+  id: Int,
+  new: offices.OfficeDetails,
+) -> Rebooked {
+  offices.update(dispatcher, edit tx, id, new)
+  now = Stamp { time: kenyan_time.now() }
+
+  // Those that pass through it, and those that have arrived there and aren't ready yet.
+  parcel_ids = tx.all<Int>("""
+    select held.parcel_id from {access.bookings()} held
+    join {access.stops()} on stop.departure_id = held.departure_id
+      and stop.position in (held.position, held.position + 1)
+    where stop.office_id = {id}
+    union
+    select id from {access.parcels()}
+    where destination_id = {id} and status = 'arrived' and (collect_at is null or collect_at > {now})
+    """)
+
+  rebookings.review(dispatcher.worker, edit tx, parcel_ids, now.time, :office_change)
 }
 
 fn parcels_on(edit tx: Tx, id: Int) -> List<Int> {

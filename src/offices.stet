@@ -19,7 +19,7 @@ pub fn add_routes(edit router: http.Router<Text>) {
 
 type Name = Text where it.char_count() <= 100 and not it.is_blank()
 
-data OfficeDetails is Json, Row {
+pub data OfficeDetails is Json, Row {
   name: Name,
   hours: Week,
   handling_minutes: Minutes,
@@ -43,6 +43,13 @@ fn add_office(dispatcher: Dispatcher, edit tx: Tx, details: OfficeDetails) -> Cr
   tx.insert(offices, details)  // A name that's taken gets 409, from the unique key.
   Created(row.required(tx.one<OfficeView>("select * from {offices} where name = {details.name}")))
 }
+
+pub fn update(dispatcher: Dispatcher, edit tx: Tx, id: Int, details: OfficeDetails) {
+  stored = error.found(tx.find<Editable>(dispatcher.offices(), id))
+  tx.save(dispatcher.offices(), stored, Editable { id, details })
+}
+
+data Editable is Row { id: Int, details: OfficeDetails }
 
 // Fails with 400 unless each of these ids, which came in a request's body, is an office's.
 pub fn require_known(edit tx: Tx, ids: [Int]) {

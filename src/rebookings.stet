@@ -15,7 +15,7 @@ pub fn add_routes(edit router: http.Router<Text>) {
   router.read("GET /rebookings", list_rebookings)
 }
 
-pub type Cause = breakdown | cancellation | scan
+pub type Cause = breakdown | cancellation | departure_change | office_change | scan
 pub Cause is Json
 pub Cause is Row
 

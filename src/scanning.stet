@@ -52,8 +52,8 @@ fn unload(unloader: Unloader, edit tx: Tx, id: Int, unloading: Unloading) -> Par
 
   record(worker, edit tx, id, :unloaded, office_id, now)
   if office_id == parcel.destination_id {
-    ready_at = bookings.office(edit tx, office_id).handled_at(now)
-    bookings.finish(worker, edit tx, id, :arrived, ready_at.map(time => Stamp { time }))
+    ready_at = bookings.ready_time(edit tx, office_id, now)
+    bookings.finish(worker, edit tx, id, :arrived, ready_at)
   } else {
     held = tracking.held_by(edit tx, id)
     if held.last_where(next => next.leg.from_id == office_id) is some(onward) {
