@@ -22,9 +22,17 @@ pub data Change { parcel: ParcelRow, collect_at: Stamp? }
 const look_aheads = [0, 2 * day, 8 * day, 400 * day]
 
 // Checks these parcels' plans, and replaces each that's missing, breaks a rule or has become later.
-pub fn rebook(worker: Worker, edit tx: Tx, parcel_ids: [Int], now: Time) -> List<Change> {
+// With `afresh`, it searches again even for a plan that would stand.
+pub fn rebook(
+  worker: Worker,
+  edit tx: Tx,
+  parcel_ids: [Int],
+  now: Time,
+  afresh: Bool = false,
+) -> List<Change> {
   parcels = load_parcels(edit tx, parcel_ids)
-  var changes = reroute(worker, edit tx, parcels.filter(parcel => parcel.status != :arrived), now)
+  traveling = parcels.filter(parcel => parcel.status != :arrived)
+  var changes = reroute(worker, edit tx, traveling, now, afresh)
 
   // A parcel that has arrived only has its handling left.
   for parcel in parcels.filter(parcel => parcel.status == :arrived) {
@@ -37,7 +45,13 @@ pub fn rebook(worker: Worker, edit tx: Tx, parcel_ids: [Int], now: Time) -> List
   changes
 }
 
-fn reroute(worker: Worker, edit tx: Tx, parcels: [ParcelRow], now: Time) -> List<Change> {
+fn reroute(
+  worker: Worker,
+  edit tx: Tx,
+  parcels: [ParcelRow],
+  now: Time,
+  afresh: Bool,
+) -> List<Change> {
   parcel_ids = parcels.map(parcel => parcel.id)
   offices =
     Map.of(tx.all<OfficeRow>("select * from {access.offices()}"), row => (row.id, row.office))
@@ -51,11 +65,16 @@ fn reroute(worker: Worker, edit tx: Tx, parcels: [ParcelRow], now: Time) -> List
     for index, row in rows { indexes[(row.departure_id, row.position)] = index }
 
     before = parcels.map(parcel => parcel.journey(indexes))
-    after = replanning.rebook(buses, edit room, before, now) catch replanning.Overloaded(_) {
+    var asked = copy before
+    if afresh {
+      for edit journey in asked { journey.plan.collect_at = none }
+    }
+
+    after = replanning.rebook(buses, edit room, asked, now) catch replanning.Overloaded(_) {
       fail error.conflict("More than that is already aboard.", code: "already_aboard")
     }
 
-    if attempt == look_aheads.size - 1 or are_settled(before, after, horizon) {
+    if attempt == look_aheads.size - 1 or are_settled(asked, after, horizon) {
       return save(worker, edit tx, buses, parcels, before, after)
     }
   }

@@ -9,12 +9,15 @@ import ./departures
 import ./kenyan_time { Stamp }
 import ./offices
 import ./rebookings { Cause, Rebooked }
+import ./tracking
 
 pub fn add_routes(edit router: http.Router<Text>) {
   router.change("POST /departures/:id/breakdown", report_breakdown)
   router.change("POST /departures/:id/cancel", cancel_departure)
   router.change("PUT /departures/:id", change_departure)
   router.change("PUT /offices/:id", change_office)
+  router.change("POST /parcels/:id/replan", replan)
+  router.change("POST /stranded/replan", replan_stranded)
 }
 
 fn report_breakdown(dispatcher: Dispatcher, edit tx: Tx, id: Int) -> Rebooked {
@@ -83,6 +86,17 @@ fn change_office(
     """)
 
   rebookings.review(dispatcher.worker, edit tx, parcel_ids, now.time, :office_change)
+}
+
+// For a parcel that has missed its bus, or that a new one could bring sooner.
+fn replan(dispatcher: Dispatcher, edit tx: Tx, id: Int) -> Rebooked {
+  _ = tracking.find_with_status(edit tx, id, [:booked, :stranded])
+  rebookings.review(dispatcher.worker, edit tx, [id], kenyan_time.now(), :request)
+}
+
+fn replan_stranded(dispatcher: Dispatcher, edit tx: Tx) -> Rebooked {
+  parcel_ids = tx.all<Int>("select id from {access.parcels()} where status = 'stranded'")
+  rebookings.review(dispatcher.worker, edit tx, parcel_ids, kenyan_time.now(), :request)
 }
 
 fn parcels_on(edit tx: Tx, id: Int) -> List<Int> {

@@ -116,3 +116,30 @@ test "whatever fails, a breakdown is saved whole, and a retry gets its list" {
     expect admin().get("/rebookings").int_at("items.size") == 1
   })
 }
+
+test "stranded parcels are replanned onto a relief bus" {
+  with_server(() => {
+    parcel = book_across_kenya()
+    _ = break_down(coast_bus)
+    expect admin().post("/stranded/replan", "").int_at("rebooked.size") == 0
+
+    relief = add_bus(5000, [(mombasa, "01 14:00"), (nairobi, "01 17:00")])
+    expect admin().post("/stranded/replan", "").text_at("rebooked.0.collect_at")
+      == stamp("01 21:30")
+    expect admin().get("/parcels/{parcel}").text_at("status") == "booked" and held(relief) == [1000]
+  })
+}
+
+test "a replan leaves the best plan alone, and moves a parcel that has missed its bus" {
+  with_server(() => {
+    parcel = book_across_kenya()
+    wait(3h)
+    _ = scan_off(add_worker("conductor"), parcel, nairobi)
+    path = "/parcels/{parcel}/replan"
+    expect admin().post(path, "").int_at("rebooked.size") == 0
+
+    wait(90m)
+    expect admin().post(path, "").text_at("rebooked.0.collect_at") == stamp("01 21:30")
+    expect held(lake_bus) == [0] and held(late_lake_bus) == [1000]
+  })
+}

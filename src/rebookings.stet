@@ -15,7 +15,7 @@ pub fn add_routes(edit router: http.Router<Text>) {
   router.read("GET /rebookings", list_rebookings)
 }
 
-pub type Cause = breakdown | cancellation | departure_change | office_change | scan
+pub type Cause = breakdown | cancellation | departure_change | office_change | scan | request
 pub Cause is Json
 pub Cause is Row
 
@@ -44,7 +44,8 @@ pub fn review(
   cause: Cause,
   departure_id: Int? = none,
 ) -> Rebooked {
-  rebooked = bookings.rebook(worker, edit tx, parcel_ids, now).map(change => Rebooking {
+  changes = bookings.rebook(worker, edit tx, parcel_ids, now, afresh: cause == :request)
+  rebooked = changes.map(change => Rebooking {
     parcel_id: Id<Parcels>(change.parcel.id),
     destination_id: change.parcel.destination_id,
     last_scan_office_id: change.parcel.scan_office_id,
