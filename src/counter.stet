@@ -13,7 +13,11 @@ import ./offices
 import ./scanning
 import ./tracking { ParcelView }
 
-pub fn add_routes(edit router: http.Router<Text>) { router.change("POST /parcels", book) }
+pub fn add_routes(edit router: http.Router<Text>) {
+  router.change("POST /parcels", book)
+  router.change("POST /parcels/:id/collect", collect)
+  router.change("POST /parcels/:id/cancel", cancel)
+}
 
 type Grams = Int where 1 <= it <= 100_000_000
 data NewParcel is Json { grams: Grams, destination_id: Int }
@@ -37,4 +41,26 @@ fn book(clerk: Clerk, edit tx: Tx, new: NewParcel) -> Created<ParcelView> {
   }
 
   Created(tracking.view(edit tx, id))
+}
+
+fn collect(clerk: Clerk, edit tx: Tx, id: Int) -> ParcelView {
+  parcel = tracking.find_with_status(edit tx, id, [:arrived])
+  require_at_counter(clerk, edit tx, id)
+  scanning.record(clerk.worker, edit tx, id, :collected, clerk.office_id, kenyan_time.now())
+  bookings.finish(clerk.worker, edit tx, id, :collected, parcel.collect_at)
+  tracking.view(edit tx, id)
+}
+
+fn cancel(clerk: Clerk, edit tx: Tx, id: Int) -> ParcelView {
+  _ = tracking.find_with_status(edit tx, id, [:booked, :stranded])
+  require_at_counter(clerk, edit tx, id)
+  bookings.finish(clerk.worker, edit tx, id, :canceled, none)
+  tracking.view(edit tx, id)
+}
+
+fn require_at_counter(clerk: Clerk, edit tx: Tx, id: Int) {
+  last = tracking.last_scan(edit tx, id)
+  if last.kind == :loaded or last.office_id != clerk.office_id {
+    fail error.conflict("The parcel isn't at your office.", code: "not_here")
+  }
 }

@@ -3,8 +3,8 @@ import tasks
 import server/scenarios
 import server/test_db
 import ./stations {
-  add_bus, add_offices, add_worker, admin, held, kisumu, mombasa, nairobi, send, stamp, voi,
-  with_server,
+  add_bus, add_offices, add_worker, admin, book_across_kenya, coast_bus, held, kisumu, lake_bus,
+  mombasa, nairobi, scan_off, scan_on, send, stamp, voi, with_server,
 }
 
 with scenarios
@@ -96,5 +96,37 @@ test "the database itself refuses a write that would overload a bus" {
       db.transaction(tx => tx.execute("update departure set allowance_grams = 1000"))
       db.transaction(tx => tx.execute("update booking set departure_id = 2"))
     }
+  })
+}
+
+test "a parcel is collected once, at its destination, after it has arrived" {
+  with_server(() => {
+    parcel = book_across_kenya()
+    (clerk, path) = (add_worker("clerk", kisumu), "/parcels/{parcel}/collect")
+    on_shelf = "/parcels?status=arrived&destination_id={kisumu}"
+    expect clerk.post(path, "").text_at("code") == "wrong_status"
+
+    _ = scan_off(clerk, parcel, kisumu)
+    expect clerk.get(on_shelf).int_at("items.0.id") == parcel
+    expect clerk.get("/parcels?destination_id={voi}").int_at("items.size") == 0
+    expect add_worker("clerk", voi).post(path, "").text_at("code") == "not_here"
+    expect clerk.post(path, "").text_at("status") == "collected"
+
+    expect clerk.get(on_shelf).int_at("items.size") == 0
+    expect clerk.post(path, "").status() == 409 and scan_off(clerk, parcel, kisumu).status() == 409
+  })
+}
+
+test "canceling a parcel releases its space, but not while it's in a bus" {
+  with_server(() => {
+    parcel = book_across_kenya()
+    (clerk, path) = (add_worker("clerk", mombasa), "/parcels/{parcel}/cancel")
+    _ = scan_on(add_worker("conductor"), parcel, coast_bus, mombasa)
+    expect clerk.post(path, "").text_at("code") == "not_here"
+
+    _ = scan_off(clerk, parcel, mombasa)
+    expect clerk.post(path, "").text_at("status") == "canceled"
+    expect held(coast_bus) == [0, 0] and held(lake_bus) == [0]
+    expect admin().post("/parcels/{parcel}/replan", "").status() == 409
   })
 }

@@ -4,8 +4,9 @@ import error
 import format
 import json { Json }
 import sql { Row }
-import server/db { Tx }
+import server/db { Page, Tx }
 import server/http { SignedIn }
+import server/owned
 import server/row
 import server/row_ids { Id }
 import server/verbs { Verbs }
@@ -13,7 +14,10 @@ import ./access { Parcels }
 import ./bookings { Status }
 import ./kenyan_time { Stamp }
 
-pub fn add_routes(edit router: http.Router<Text>) { router.query("GET /parcels/:id", show_parcel) }
+pub fn add_routes(edit router: http.Router<Text>) {
+  router.read("GET /parcels", list_parcels)
+  router.query("GET /parcels/:id", show_parcel)
+}
 
 pub data Parcel is Row {
   id: Id<Parcels>,
@@ -76,6 +80,15 @@ pub fn view(edit tx: Tx, id: Int) -> ParcelView {
 }
 
 fn show_parcel(_: SignedIn<Text>, edit tx: Tx, id: Int) -> ParcelView { view(edit tx, id) }
+
+data Filter is http.Query { status: Status? = none, destination_id: Int? = none }
+
+fn list_parcels(_: SignedIn<Text>, filter: Filter, paging: owned.Wanted<100>) -> Page<Parcel> {
+  var rows = access.parcels()
+  if filter.status is some(status) { rows = rows.where("status = {status}") }
+  if filter.destination_id is some(id) { rows = rows.where("destination_id = {id}") }
+  db.page<Parcel>(rows, "id", paging.page())
+}
 
 pub data HeldStretch is Row { step: Int, position: Int, leg: Leg }
 
