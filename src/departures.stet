@@ -35,9 +35,9 @@ data StopRow is Row {
   leaves_at: Stamp,
 }
 
-data StopView is Json { office_id: Int, arrives_at: Stamp, leaves_at: Stamp }
+pub data StopView is Json { office_id: Int, arrives_at: Stamp, leaves_at: Stamp }
 
-data DepartureView is Json {
+pub data DepartureView is Json {
   id: Id<Departures>,
   bus: Text,
   allowance_grams: Int,
@@ -68,7 +68,7 @@ fn find(edit tx: Tx, id: Int) -> Departure {
   error.found(tx.find<Departure>(access.departures(), id))
 }
 
-fn view(edit tx: Tx, id: Int) -> DepartureView {
+pub fn view(edit tx: Tx, id: Int) -> DepartureView {
   departure = find(edit tx, id)
   views(edit tx, [departure])[0]
 }

@@ -14,6 +14,7 @@ import ./counter
 import ./database
 import ./departures
 import ./disruptions
+import ./manifests
 import ./offices
 import ./rebookings
 import ./scanning
@@ -28,6 +29,7 @@ fn add_routes(edit router: http.Router<Text>) {
   scanning.add_routes(edit router)
   disruptions.add_routes(edit router)
   rebookings.add_routes(edit router)
+  manifests.add_routes(edit router)
   router.health("/healthz", () => true)
 }
 
