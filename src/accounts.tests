@@ -28,3 +28,13 @@ test "a clerk works at an office that exists, and nobody else has one" {
     }
   })
 }
+
+test "the admin finds an account and revokes its token" {
+  with_server(() => {
+    conductor = add_worker("conductor")
+    id = admin().get("/accounts").int_at("items.1.id")
+    expect conductor.get("/offices").status() == 200
+    expect admin().delete("/accounts/{id}/token").status() == 204
+    expect conductor.get("/offices").status() == 401
+  })
+}
