@@ -1,0 +1,135 @@
+// Runs random days of work through the server, and checks the rules against its tables after each
+// request, with queries that share nothing with the planner.
+import keys
+import random { Rng }
+import sql
+import server/scenarios { wait }
+import server/test_db
+import ./stations {
+  add_offices, add_worker, admin, bus_json, office_json, scan_off, scan_on, send, with_server,
+}
+
+with scenarios
+with Keys, keys.KeyChecks = stations.test_keys()
+
+// Each booked stretch, with the one before it and the parcel's last scan, in Kenyan time. The
+// offices here keep the same hours all week, so Monday's stand for them.
+const rides: Sql = """
+  with ride as (
+    select booking.*, parcel.status, destination_id, bus.status as bus_status, allowance_grams,
+      collect_at at time zone interval '3 hours' as collect_at,
+      here.office_id as from_id, here.leaves_at at time zone interval '3 hours' as leaves,
+      next.office_id as to_id, next.arrives_at at time zone interval '3 hours' as arrives,
+      sum(booking.grams) over (partition by booking.departure_id, booking.position) as load,
+      step = min(step) over (partition by parcel_id) as is_first,
+      step = max(step) over (partition by parcel_id) as is_last
+    from booking
+    join parcel on parcel.id = parcel_id
+    join departure bus on bus.id = departure_id
+    join stop here using (departure_id, position)
+    join stop next on next.departure_id = bus.id and next.position = here.position + 1
+  ), seen as (
+    select distinct on (parcel_id) scan.*, coalesce(bus.status = 'scheduled', false) as is_aboard
+    from scan left join departure bus on bus.id = departure_id order by parcel_id, scan.id desc
+  ), stay as (
+    select a.parcel_id, a.to_id as office_id, b.from_id as next_id, a.arrives as came, b.leaves as goes
+    from ride a join ride b on b.parcel_id = a.parcel_id and b.step = a.step + 1
+    where (b.departure_id, b.position) <> (a.departure_id, a.position + 1)
+    union all
+    select parcel_id, to_id, destination_id, arrives, collect_at
+    from ride where is_last and status = 'booked'
+  )
+  """
+
+fn broken_rules() -> List<List<Text?>> {
+  test_db.rows("""
+    {rides}
+    select 'overloaded', parcel_id from ride where load > allowance_grams
+    union select 'on a withdrawn bus', parcel_id from ride where bus_status <> 'scheduled'
+    union select 'promised with no space', id from parcel
+      where status = 'booked' and not is_provisional and id not in (select parcel_id from ride)
+    union select 'not from its last scan', parcel_id from ride join seen using (parcel_id)
+      where is_first and (from_id <> office_id or (is_aboard and ride.departure_id <> seen.departure_id))
+    union select 'holds spare space', parcel_id from ride join seen using (parcel_id)
+      where status <> 'booked'
+        and not (status = 'stranded' and is_aboard and ride.departure_id = seen.departure_id)
+    union select 'a bad transfer', parcel_id from stay join office on office.id = office_id
+      where (office_id = next_id
+        and to_char(came, 'HH24:MI') >= left(mon, 5) and to_char(came, 'HH24:MI') < right(mon, 5)
+        and to_char(goes, 'HH24:MI') >= left(mon, 5) and to_char(goes, 'HH24:MI') < right(mon, 5)
+        and goes - came >= handling_minutes * interval '1 minute'
+        and (has_storeroom or came::date = goes::date)) is not true
+    """)
+}
+
+// It leaves this many hours after midnight on Monday, and takes two hours over each stretch.
+data Bus { offices: List<Int>, hour: Int }
+
+fn random_bus(edit rng: Rng) -> Bus {
+  var offices: List<Int> = [1, 2, 3, 4]
+  rng.shuffle(edit offices)
+  offices.truncate(2 + rng.below(2))
+  Bus { offices, hour: 13 + rng.below(30) }
+}
+
+fn Bus.json(self, allowance_grams: Int) -> Text {
+  times = List.filled_by(@offices.size, i => {
+    hour = @hour + 2 * i
+    "{(1 + hour / 24).zero_pad(2)} {(hour % 24).zero_pad(2)}:00"
+  })
+
+  var stops = List<(Int, Str)>()
+  for i, office in @offices { stops.push((office, times[i])) }
+  bus_json(allowance_grams, stops)
+}
+
+test "whatever the staff do, the stored bookings keep every rule" {
+  set_time_limit(5m)
+  seed = each(0..8)
+  with_server(() => {
+    add_offices()
+    conductor = add_worker("conductor")
+    clerks = List.filled_by(4, i => add_worker("clerk", i + 1))
+    var rng = random.new(u64(seed)), parcels: List<Int> = [0]
+    var buses = List.filled_by(20, _ => random_bus(edit rng))
+    for bus in buses {
+      expect admin().post("/departures", bus.json(3000)).status() == 201
+    }
+
+    for _ in 0..100 {
+      (parcel, office, bus) =
+        (parcels[rng.below(parcels.size)], 1 + rng.below(4), 1 + rng.below(20))
+      shown = admin().get("/parcels/{parcel}")
+      has_leg = shown.status() == 200 and shown.int_at("legs.size") > 0
+      reply = match rng.below(16) {
+        0..=2 if has_leg => scan_on(
+          conductor,
+          parcel,
+          shown.int_at("legs.0.departure_id"),
+          shown.int_at("legs.0.from_id"),
+        )
+        3 if has_leg => scan_off(conductor, parcel, shown.int_at("legs.0.to_id"))
+        4 => scan_off(conductor, parcel, office)
+        5 => admin().post("/departures/{bus}/breakdown", "")
+        6 | 7 => {
+          buses[bus - 1].hour += rng.below(5) - 1
+          admin().put("/departures/{bus}", buses[bus - 1].json(rng.below(4000)))
+        }
+        8 => {
+          open = ["00:00-24:00", "04:00-23:00", "08:00-18:00"][rng.below(3)]
+          admin().put("/offices/{office}", office_json("Office {office}", rng.below(3) > 0, open))
+        }
+        9 => admin()
+          .post(if rng.below(2) == 0 { "/stranded/replan" } else { "/parcels/{parcel}/replan" }, "")
+        10 => clerks[office - 1].post("/parcels/{parcel}/cancel", "")
+        else => send(clerks[office - 1], 1 + rng.below(1500), 1 + (office + rng.below(3)) % 4)
+      }
+
+      if reply.status() == 201 { parcels.push(reply.int_at("id")) }
+      expect reply.status() < 500 and broken_rules() == []
+      wait(1m * rng.below(20))
+    }
+
+    expect admin().get("/rebookings").int_at("items.size") > 0
+  })
+}
