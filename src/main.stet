@@ -24,12 +24,18 @@ fn add_routes(edit router: http.Router<Text>) {
   accounts.add_routes(edit router)
   offices.add_routes(edit router)
   departures.add_routes(edit router)
-  counter.add_routes(edit router)
   tracking.add_routes(edit router)
-  scanning.add_routes(edit router)
-  disruptions.add_routes(edit router)
   rebookings.add_routes(edit router)
   manifests.add_routes(edit router)
+
+  // These run the planner, perhaps for a whole busload. They take turns, so they hold up one core at
+  // most.
+  router.with(http.Options { cpu: 20s }, planning => {
+    counter.add_routes(edit planning)
+    scanning.add_routes(edit planning)
+    disruptions.add_routes(edit planning)
+  })
+
   router.health("/healthz", () => true)
 }
 

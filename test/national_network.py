@@ -1,0 +1,160 @@
+#!/usr/bin/env python3
+"""Runs two copies of the built server on one database, with a national timetable.
+
+It races clerks for one bus, breaks down a full bus, and sends the largest departure. It prints how
+long each part took. Set DAYS for a longer timetable, of 500 departures a day.
+"""
+import json
+import os
+import random
+import subprocess
+import time
+import urllib.error
+import urllib.request
+from concurrent.futures import ThreadPoolExecutor
+from contextlib import contextmanager
+from datetime import datetime, timedelta, timezone
+
+ADMIN = "a token that is only for this test"
+PORTS = [int(os.environ["PORT"]), int(os.environ["PORT"]) + 1]
+DAYS = int(os.environ.get("DAYS", 3))
+OFFICES = 100
+START = datetime.now(timezone.utc).replace(microsecond=0)
+opener = urllib.request.build_opener(urllib.request.ProxyHandler({}))
+
+
+def call(method, path, body=None, token=ADMIN, copy=0):
+    request = urllib.request.Request(
+        f"http://127.0.0.1:{PORTS[copy]}{path}",
+        data=None if body is None else json.dumps(body).encode(),
+        headers={"authorization": f"Bearer {token}", "content-type": "application/json"},
+        method=method,
+    )
+    try:
+        with opener.open(request, timeout=60) as reply:
+            return reply.status, reply.read()
+    except urllib.error.HTTPError as refusal:
+        return refusal.code, refusal.read()
+
+
+def ok(*args, **options):
+    status, body = call(*args, **options)
+    assert status in (200, 201), (args[:2], status, body)
+    return json.loads(body)
+
+
+@contextmanager
+def timed(name):
+    began = time.monotonic()
+    yield
+    print(f"{name}: {time.monotonic() - began:.2f} s", flush=True)
+
+
+def add_bus(offices, hour, grams):
+    stops = [
+        {"office_id": office, "leaves_at": (START + timedelta(hours=hour + i)).isoformat()}
+        for i, office in enumerate(offices)
+    ]
+    return ok("POST", "/departures", {"bus": "KDA 123A", "allowance_grams": grams, "stops": stops})["id"]
+
+
+def add_office(name, has_storeroom):
+    # Offices never close here, so that the result doesn't depend on when this runs.
+    hours = {day: "00:00-24:00" for day in "mon tue wed thu fri sat sun".split()}
+    office = {"name": name, "hours": hours, "handling_minutes": 20, "has_storeroom": has_storeroom}
+    return ok("POST", "/offices", office)["id"]
+
+
+def booked_grams(bus):
+    return [stop["booked_grams"] for stop in ok("GET", f"/departures/{bus}/manifest")["stops"][:-1]]
+
+
+def add_timetable():
+    rng = random.Random(1)
+    for number in range(1, OFFICES + 1):
+        add_office(f"Town {number}", number <= 5 or number % 2 == 0)
+    for _ in range(500 * DAYS):
+        # Each goes through one of five hubs.
+        offices = rng.sample(range(6, OFFICES + 1), 5)
+        offices.insert(rng.randrange(6), rng.randint(1, 5))
+        add_bus(offices, rng.uniform(1, 24 * DAYS), 50_000)
+
+
+def scene():
+    with timed(f"{500 * DAYS} departures"):
+        add_timetable()
+    with timed("the largest departure"):
+        assert booked_grams(add_bus(range(1, 101), 1, 100_000_000)) == [0] * 99
+
+    outpost, island = add_office("Outpost", True), add_office("Island", True)
+    account = ok("POST", "/accounts", {"name": "Amina", "role": "clerk", "office_id": outpost})
+    clerk = ok("POST", f"/accounts/{account['id']}/token")["token"]
+    feeder = add_bus([outpost, 1], 1, 300_000)
+
+    def send(number):
+        parcel = {"grams": 1000, "destination_id": 2 + number % 50 * 2}
+        return call("POST", "/parcels", parcel, clerk, copy=number % 2)[0]
+
+    with timed("320 bookings, 16 at a time, for 300 places"), ThreadPoolExecutor(16) as pool:
+        statuses = sorted(pool.map(send, range(320)))
+    assert statuses == [201] * 300 + [409] * 20, statuses
+    assert booked_grams(feeder) == [300_000]
+
+    relief = add_bus([outpost, 2], 3, 250_000)
+    with timed("a search of the whole timetable that finds nothing"):
+        assert call("POST", "/parcels", {"grams": 1, "destination_id": island}, clerk)[0] == 409
+
+    with timed("a breakdown with 300 parcels"):
+        rebooked = ok("POST", f"/departures/{feeder}/breakdown", copy=1)["rebooked"]
+    assert [entry["collect_at"] is None for entry in rebooked] == [False] * 250 + [True] * 50
+    assert booked_grams(feeder) == [0] and booked_grams(relief) == [250_000]
+
+    # The slowest case: each parcel can reach every office but the one that it's for.
+    last_feeder, ferry = add_bus([outpost, 1], 1, 300_000), add_bus([1, island], 3, 300_000)
+    for grams in range(1, 201):
+        ok("POST", "/parcels", {"grams": grams, "destination_id": island}, clerk)
+    with timed("a breakdown that strands 200 parcels"):
+        rebooked = ok("POST", f"/departures/{ferry}/breakdown")["rebooked"]
+    assert [entry["collect_at"] for entry in rebooked] == [None] * 200
+    assert booked_grams(last_feeder) == [0]
+
+    with timed("replanning 250 stranded parcels"):
+        assert len(ok("POST", "/stranded/replan")["rebooked"]) == 50
+    assert booked_grams(last_feeder) == [50_000]
+
+
+def wait_until_ready(copy):
+    for _ in range(300):
+        try:
+            if call("GET", "/healthz", copy=copy)[0] == 200:
+                return
+        except OSError:
+            pass
+        time.sleep(0.1)
+    raise SystemExit("the server didn't start")
+
+
+def main():
+    with open("servers.log", "w") as log:
+        servers = [
+            subprocess.Popen(
+                [os.environ["PROGRAM"]],
+                env={**os.environ, "PORT": str(port), "ADMIN_TOKEN": ADMIN},
+                stderr=log,
+            )
+            for port in PORTS
+        ]
+    try:
+        for copy in range(len(PORTS)):
+            wait_until_ready(copy)
+        scene()
+    except BaseException:
+        print(*open("servers.log").readlines()[-10:], sep="")
+        raise
+    finally:
+        for server in servers:
+            server.kill()
+            server.wait()
+
+
+main()
