@@ -28,8 +28,8 @@ fn add_routes(edit router: http.Router<Text>) {
   rebookings.add_routes(edit router)
   manifests.add_routes(edit router)
 
-  // These run the planner, perhaps for a whole busload. They take turns, so they hold up one core at
-  // most.
+  // These run the planner, perhaps for a whole busload. They take turns, so they hold up one core
+  // at most.
   router.with(http.Options { cpu: 20s }, planning => {
     counter.add_routes(edit planning)
     scanning.add_routes(edit planning)

@@ -6,12 +6,55 @@
 
 import ./hours { Wait }
 import ./kenyan_time { Time }
-import ./timetable { Place, Route, Stop, Timetable, Trip }
+import ./timetable { Place, Room, Route, Stop, Timetable, Trip }
 
 pub data Found { route: Route, buses: Int, collect_at: Time }
 
 // Of routes that are equally early, it takes the one with the fewest buses, and then stretches.
 pub fn earliest(timetable: Timetable, room: [Int], trip: Trip) -> Found? {
+  require room.size == timetable.stretches.size
+
+  claim if result is some(found) {
+    timetable.delivers(room, trip, found.route, found.collect_at)
+  }
+
+  claim every rival: Route, at: Time {
+    if timetable.delivers(room, trip, rival, at) {
+      result is some(found) and found.collect_at <= at
+    }
+  } by {
+    survives_narrowing(timetable, room, narrowed(timetable, room, trip), trip, rival, 0)
+  }
+
+  sweep(timetable, narrowed(timetable, room, trip), trip)
+}
+
+// Leaves too little room on each stretch from which no later buses lead to the destination. This is
+// far quicker than the sweep, which would otherwise try all of Kenya for a town that's cut off.
+fn narrowed(timetable: Timetable, room: [Int], trip: Trip) -> Room {
+  claim is_narrowed_from(0, timetable, room, result, trip)
+
+  var narrow = copy room, useful_offices = Set.of([trip.destination_id])
+  for index, stretch in reverse timetable.stretches {
+    invariant is_narrowed_from(index, timetable, room, narrow, trip)
+    invariant every i in 0..min(index, room.size) { narrow[i] == room[i] }
+    invariant useful_offices.has(trip.destination_id)
+    invariant every i in index..timetable.stretches.size {
+      if has_room(narrow, i, trip) { useful_offices.has(timetable.stretches[i].from.office_id) }
+    }
+
+    if room[index] < trip.grams { continue }
+    if useful_offices.has(stretch.to.office_id) {
+      useful_offices.add(stretch.from.office_id)
+    } else {
+      narrow[index] = trip.grams - 1
+    }
+  }
+
+  narrow
+}
+
+fn sweep(timetable: Timetable, room: [Int], trip: Trip) -> Found? {
   require room.size == timetable.stretches.size
 
   claim if result is some(found) {
@@ -210,4 +253,54 @@ proof fn ends_reachably(timetable: Timetable, room: [Int], trip: Trip, route: [S
   }
 
   if steps > 1 { ends_reachably(timetable, room, trip, route, steps - 1) }
+}
+
+spec fn has_room(room: [Int], index: Int, trip: Trip) -> Bool {
+  room.get(index) is some(free_grams) and trip.grams <= free_grams
+}
+
+// No room is added. From `first` on, a stretch keeps its room if it ends at the destination, or
+// where a later one that kept its room begins.
+spec fn is_narrowed_from(
+  first: Int,
+  timetable: Timetable,
+  room: [Int],
+  narrow: [Int],
+  trip: Trip,
+) -> Bool {
+  stretches = timetable.stretches
+  narrow.size == room.size
+    and (every i in 0..room.size { narrow[i] <= room[i] })
+    and every i in max(first, 0)..stretches.size {
+      if has_room(room, i, trip) and not has_room(narrow, i, trip) {
+        stretches[i].to.office_id != trip.destination_id and every later in i + 1..stretches.size {
+          if has_room(narrow, later, trip) {
+            stretches[later].from.office_id != stretches[i].to.office_id
+          }
+        }
+      }
+    }
+}
+
+proof fn survives_narrowing(
+  timetable: Timetable,
+  room: [Int],
+  narrow: [Int],
+  trip: Trip,
+  route: [Size],
+  first: Int,
+) {
+  require first >= 0
+
+  claim if is_narrowed_from(0, timetable, room, narrow, trip)
+      and timetable.allows(room, trip, route)
+      and timetable.place_after(trip, route, route.size).office_id == trip.destination_id {
+    every step in first..route.size { has_room(narrow, route[step], trip) }
+  }
+
+  decreases max(route.size - first, 0)
+
+  if first < route.size {
+    survives_narrowing(timetable, room, narrow, trip, route, first + 1)
+  }
 }
