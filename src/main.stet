@@ -20,6 +20,8 @@ import ./rebookings
 import ./scanning
 import ./tracking
 
+const longest_planning = 60s
+
 fn add_routes(edit router: http.Router<Text>) {
   accounts.add_routes(edit router)
   offices.add_routes(edit router)
@@ -30,11 +32,14 @@ fn add_routes(edit router: http.Router<Text>) {
 
   // These run the planner, perhaps for a whole busload. They take turns, so they hold up one core
   // at most.
-  router.with(http.Options { cpu: 20s }, planning => {
-    counter.add_routes(edit planning)
-    scanning.add_routes(edit planning)
-    disruptions.add_routes(edit planning)
-  })
+  router.with(
+    http.Options { cpu: longest_planning, time_limit: longest_planning * 2 },
+    planning => {
+      counter.add_routes(edit planning)
+      scanning.add_routes(edit planning)
+      disruptions.add_routes(edit planning)
+    },
+  )
 
   router.health("/healthz", () => true)
 }
@@ -57,6 +62,7 @@ pub fn main() {
   // Every booking reads much of the timetable, so serializable transactions would keep undoing each
   // other. Instead, changes take turns by a lock (see access.Worker).
   var opened = db.open_from_settings(db.all_read_committed())
+  opened.idle_transaction_timeout = longest_planning
   opened.migrate<database.Migrations>()
 
   // Up to four cores serve requests. They share what's created above, and the database's

@@ -34,17 +34,18 @@ pub fn earliest(timetable: Timetable, room: [Int], trip: Trip) -> Found? {
 fn narrowed(timetable: Timetable, room: [Int], trip: Trip) -> Room {
   claim is_narrowed_from(0, timetable, room, result, trip)
 
-  var narrow = copy room, useful_offices = Set.of([trip.destination_id])
+  var narrow = copy room, useful_offices = Set<Int>()
   for index, stretch in reverse timetable.stretches {
     invariant is_narrowed_from(index, timetable, room, narrow, trip)
     invariant every i in 0..min(index, room.size) { narrow[i] == room[i] }
-    invariant useful_offices.has(trip.destination_id)
     invariant every i in index..timetable.stretches.size {
       if has_room(narrow, i, trip) { useful_offices.has(timetable.stretches[i].from.office_id) }
     }
 
     if room[index] < trip.grams { continue }
-    if useful_offices.has(stretch.to.office_id) {
+    delivers = stretch.to.office_id == trip.destination_id
+      and timetable.wait_at(Place.aboard(stretch.to)) is not none
+    if delivers or useful_offices.has(stretch.to.office_id) {
       useful_offices.add(stretch.from.office_id)
     } else {
       narrow[index] = trip.grams - 1
@@ -259,7 +260,11 @@ spec fn has_room(room: [Int], index: Int, trip: Trip) -> Bool {
   room.get(index) is some(free_grams) and trip.grams <= free_grams
 }
 
-// No room is added. From `first` on, a stretch keeps its room if it ends at the destination, or
+spec fn ends_trip(timetable: Timetable, trip: Trip, place: Place) -> Bool {
+  place.office_id == trip.destination_id and any at: Time { timetable.may_leave(place, at) }
+}
+
+// No room is added. From `first` on, a stretch keeps its room if it ends the trip, or ends
 // where a later one that kept its room begins.
 spec fn is_narrowed_from(
   first: Int,
@@ -273,11 +278,12 @@ spec fn is_narrowed_from(
     and (every i in 0..room.size { narrow[i] <= room[i] })
     and every i in max(first, 0)..stretches.size {
       if has_room(room, i, trip) and not has_room(narrow, i, trip) {
-        stretches[i].to.office_id != trip.destination_id and every later in i + 1..stretches.size {
-          if has_room(narrow, later, trip) {
-            stretches[later].from.office_id != stretches[i].to.office_id
+        not ends_trip(timetable, trip, Place.aboard(stretches[i].to))
+          and every later in i + 1..stretches.size {
+            if has_room(narrow, later, trip) {
+              stretches[later].from.office_id != stretches[i].to.office_id
+            }
           }
-        }
       }
     }
 }
@@ -294,7 +300,7 @@ proof fn survives_narrowing(
 
   claim if is_narrowed_from(0, timetable, room, narrow, trip)
       and timetable.allows(room, trip, route)
-      and timetable.place_after(trip, route, route.size).office_id == trip.destination_id {
+      and ends_trip(timetable, trip, timetable.place_after(trip, route, route.size)) {
     every step in first..route.size { has_room(narrow, route[step], trip) }
   }
 

@@ -109,7 +109,7 @@ def scene():
     assert [entry["collect_at"] is None for entry in rebooked] == [False] * 250 + [True] * 50
     assert booked_grams(feeder) == [0] and booked_grams(relief) == [250_000]
 
-    # The slowest case: each parcel can reach every office but the one that it's for.
+    # Each parcel can reach every office but the one that it's for.
     last_feeder, ferry = add_bus([outpost, 1], 1, 300_000), add_bus([1, island], 3, 300_000)
     for grams in range(1, 201):
         ok("POST", "/parcels", {"grams": grams, "destination_id": island}, clerk)
@@ -121,6 +121,15 @@ def scene():
     with timed("replanning 250 stranded parcels"):
         assert len(ok("POST", "/stranded/replan")["rebooked"]) == 50
     assert booked_grams(last_feeder) == [50_000]
+
+    # The slowest case: buses with room still go there, so each parcel needs a whole search.
+    add_bus([1, island], 24 * DAYS, 300_000)
+    with timed("replanning 200 parcels onto the timetable's last bus"):
+        assert len(ok("POST", "/stranded/replan")["rebooked"]) == 200
+    closed = {"name": "Island", "hours": {}, "handling_minutes": 20, "has_storeroom": True}
+    with timed("closing those parcels' destination"):
+        rebooked = ok("PUT", f"/offices/{island}", closed)["rebooked"]
+    assert [entry["collect_at"] for entry in rebooked] == [None] * 200
 
 
 def wait_until_ready(copy):
