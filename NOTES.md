@@ -4,6 +4,7 @@
 - **Where is a parcel whose bus broke down with it aboard?** The spec says to replan from the last scan, so it's rebooked from the office where it was last scanned onto that bus, though it may be far down the road. Its new time is marked `is_provisional`, and scanning it off at any office replans it from there.
 - **What is "overnight"?** Here, any wait at an office that passes midnight in Kenya, even if the office never closes. A parcel that stays in a bus's hold isn't waiting at an office.
 - **What if a parcel is already at an office with no storeroom, and no bus can take it today?** No overnight wait is booked. It's listed as stranded, for staff to secure and to replan later.
+- **What if a parcel is stranded while it's on a running bus?** It keeps its space as far as its booked stop, where the manifest still lists it, even if a delay or new hours mean that office will be closed. That's the one exception to rule 2, and no time is promised. Staff have to decide where it comes off.
 - **Do offices close for lunch or for holidays?** Here an office has one opening for each weekday, somewhere between 00:00 and 24:00.
 
 ## Rules that must always hold
@@ -14,3 +15,17 @@
 5. Replanning starts at the last scan, and releases all the space that the parcel no longer needs.
 6. After a breakdown, no parcel is left booked on that bus. Each is listed with its new collection time, or as stranded.
 7. Only clerks book parcels, only dispatchers change departures and offices, and only conductors scan a parcel onto a bus.
+
+## Other rules
+- Each office has its own handling time, and only its open hours count toward that. At its closing time it's already closed.
+- The rules for a transfer also apply where a parcel is handed in, and at its destination. It can be collected once it has been handled there, which with no storeroom has to be the same day. A clerk may hand it over sooner.
+- Of equally early routes, the one with the fewest buses is booked, and then the one with the fewest stretches.
+- A new parcel with no route isn't saved. A booked one that loses its route is stranded until a dispatcher replans it, or it's scanned in at another office.
+- A plan stands while it keeps the rules and is no later than promised. A new bus, or freed space, moves nothing by itself.
+- When several parcels have to move, the oldest goes first. None takes the space of a parcel whose plan stands.
+- A parcel on a running bus can first get off at the next stop that the bus is due at. If the bus is overdue at the parcel's own stop, it's taken to arrive there now.
+- A booked bus that should have left counts as late. A parcel that really missed it needs a replan.
+- A scan records what happened, at the server's time, so it isn't refused for office hours or handling time. A repeated one changes nothing. Handling time runs from the scan, so scanning a parcel in late can cost it a tight connection.
+- A breakdown or a cancellation withdraws the whole departure for good. If the bus is repaired, add the rest of its run as a new one.
+- A departure's name, allowance and times can change, but not its offices. Its allowance can't fall below what's aboard, and a stop can't be brought forward into the past.
+- Departures are within a year of today, weights and allowances are at most 100 tonnes, and a handling time is at most 24 hours.

@@ -1,3 +1,75 @@
 # Parcels by Connecting Bus
 
-An HTTP service on Postgres that books parcels across connecting buses. SPEC.md has the brief, and NOTES.md has the rules.
+An HTTP service, on Postgres, for the parcel offices of Kenyan bus stations. It books hold space across connecting buses for the earliest arrival. When a bus breaks down or the timetable changes, it rebooks each affected parcel from its last scan, and lists the new collection times. NOTES.md has the rules and the open questions.
+
+## Running it
+Build it with `stet build`. It listens on 127.0.0.1:8080 (HOST and PORT), and keeps its data in the Postgres that DATABASE_URL names. Any number of copies can share that. To try it on a development database, with Postgres 14 or later installed:
+
+    export ADMIN_TOKEN=$(openssl rand -hex 16)
+    kit/bin/with-database tmp/main &
+
+Once it's ready, add three offices and three buses:
+
+    post() { curl -s "127.0.0.1:8080$2" -H "Authorization: Bearer $1" --json "$3"; echo; }
+    week=$(printf '"%s":"06:00-22:00",' mon tue wed thu fri sat sun)
+    for town in Mombasa Nairobi Kisumu; do
+      post $ADMIN_TOKEN /offices '{"name":"'$town'","hours":{'${week%,}'},"handling_minutes":30,"has_storeroom":true}'
+    done
+    day=$(date -d '+2 days' +%F)
+    bus() {
+      post $ADMIN_TOKEN /departures '{"bus":"KDA 123A","allowance_grams":50000,"stops":[
+        {"office_id":'$1',"leaves_at":"'$day'T'$2':00+03:00"},
+        {"office_id":'$3',"arrives_at":"'$day'T'$4':00+03:00"}]}'
+    }
+    bus 1 07:00 2 13:00; bus 2 14:00 3 19:00; bus 2 16:00 3 21:00
+
+Then have a clerk in Mombasa book a parcel to Kisumu, which is promised for 19:30. When its second bus breaks down, it's rebooked for 21:30.
+
+    post $ADMIN_TOKEN /accounts '{"name":"Amina","role":"clerk","office_id":1}'
+    clerk=$(post $ADMIN_TOKEN /accounts/2/token '' | cut -d'"' -f4)
+    post $clerk /parcels '{"grams":4500,"destination_id":3}'
+    post $ADMIN_TOKEN /departures/2/breakdown ''
+
+## Routes
+All but `GET /healthz` need a bearer token. The admin may also do what a dispatcher does.
+
+| Who | Route | Takes, or does |
+|-|-|-|
+| Clerk | `POST /parcels` | `grams`, `destination_id`. Books it from the clerk's office, or gets 409 `no_route` |
+| | `POST /parcels/:id/collect`, `…/cancel` | Hands over, or cancels, a parcel that's at the clerk's office |
+| Conductor | `POST /parcels/:id/load` | `departure_id`, `office_id`. Gets 409 `not_booked` for the wrong bus |
+| Either | `POST /parcels/:id/unload` | `office_id`, which for a clerk is their own. Replans a parcel that's late or astray |
+| Dispatcher | `POST /offices`, `PUT /offices/:id` † | `name`, `hours`, `handling_minutes`, `has_storeroom`. It's closed on a day that `hours` leaves out |
+| | `POST /departures`, `PUT /departures/:id` † | `bus`, `allowance_grams`, and 2 to 100 `stops`, each with `office_id` and `arrives_at`, `leaves_at` or both |
+| | `POST /departures/:id/breakdown` †, `…/cancel` † | Withdraws the bus |
+| | `POST /parcels/:id/replan` †, `POST /stranded/replan` † | Searches again, as after a missed bus or once a relief bus is added |
+| Everyone | `GET /parcels?status&destination_id`, `GET /parcels/:id` | A status is `booked`, `stranded`, `arrived`, `collected` or `canceled`. One parcel also has its `legs` and `scans` |
+| | `GET /rebookings?departure_id&destination_id` | Old and new collection times, newest first |
+| | `GET /departures/:id/manifest` | What to unload and load at each stop |
+| | `GET /offices`, `GET /departures?office_id&since`, `GET /departures/:id` | The timetable |
+| Admin | `GET /accounts`, `POST /accounts` | `name`, `role` (`clerk`, `conductor`, `dispatcher` or `admin`), and a clerk's `office_id` |
+| | `POST /accounts/:id/token`, `DELETE /accounts/:id/token` | Replaces, or revokes, its token |
+
+† These reply with `rebooked`, the parcels whose plans changed. A `collect_at` of null means stranded.
+
+A list has up to 100 `items`, and a `next` to pass as `after`. An error has an `error`, and often a `code`. Send an `Idempotency-Key` header to make a change safe to retry.
+
+## What's proved, and what isn't
+**Proved,** of the planner, for the timetable, free space and last scan that it's given:
+- A route that it finds or keeps has room on every stretch. The parcel goes on and off buses only at open offices, with the whole handling time between, and waits overnight only at one with a storeroom.
+- No route that keeps those rules lets the parcel be collected sooner than the one that the search finds, and it finds one whenever one exists.
+- A rebooking that succeeds leaves no stretch over its allowance. It gives back every gram of the old plans, and takes only what the new ones need.
+- A parcel that was last scanned at an office is searched for from that office and time. One that's aboard is searched for from a stop on its booked route.
+
+**Checked at every commit,** by the database: no stretch is over its allowance, and a withdrawn bus has no bookings.
+
+**Only tested:**
+- Finding the parcels that a change affects, which of them move and in what order, and the stop at which one that's aboard can first get off.
+- Reading enough of the timetable from SQL, saving plans, scans, replies, roles, and races and retries.
+- That the soonest collection is also the earliest arrival, and the choice among equally early routes. These are compared with a model that tries every route.
+
+## Size
+Changes take turns. With 100 offices and 15,000 departures over a month, a booking took about 0.1 s, and a breakdown with 300 parcels 1.3 s. The slowest case, moving 200 parcels to a bus a month away, took 8 s. A change that plans for over a minute is rolled back. test/national_network.py measures these.
+
+## The code
+In src/, hours, timetable, search and replanning are the planner, which uses no database. bookings joins it to the tables in database, and access says who may change them. The other modules are mostly routes.
