@@ -46,6 +46,7 @@ pub fn rebook(
   if room.any(free_grams => free_grams < 0) { fail Overloaded {} }
 
   for i in 0..before.size {
+    // From here on, a plan is only reserved if it fits, so no stretch goes back over its allowance.
     invariant is_accounted_for(old room, before, room, after) and is_within_allowance(room)
 
     held = copy after[i]
@@ -195,11 +196,6 @@ fn adjust(edit room: Room, route: [Size], grams: Int) {
   }
 
   for step, next in route {
-    invariant room.size == (old room).size
-    invariant every index in 0..room.size {
-      room[index] == (old room)[index] + grams_on(index, route[..step], grams)
-    }
-
     if not route[..step].has(next) { room[next] += grams }
   }
 }

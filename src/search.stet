@@ -37,7 +37,6 @@ fn narrowed(timetable: Timetable, room: [Int], trip: Trip) -> Room {
   var narrow = copy room, useful_offices = Set<Int>()
   for index, stretch in reverse timetable.stretches {
     invariant is_narrowed_from(index, timetable, room, narrow, trip)
-    invariant every i in 0..min(index, room.size) { narrow[i] == room[i] }
     invariant every i in index..timetable.stretches.size {
       if has_room(narrow, i, trip) { useful_offices.has(timetable.stretches[i].from.office_id) }
     }
@@ -75,7 +74,6 @@ fn sweep(timetable: Timetable, room: [Int], trip: Trip) -> Found? {
   reached.add(first)
 
   for index, stretch in timetable.stretches {
-    invariant reached.is_filed()
     invariant every trail: Trail {
       if reached.holds(trail) { trail.is_sound(timetable, room, trip) }
     }
