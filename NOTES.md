@@ -14,7 +14,7 @@
 4. A parcel is booked for the earliest arrival that those rules allow, and is only turned away if there's none.
 5. Replanning starts at the last scan, and releases all the space that the parcel no longer needs.
 6. After a breakdown, no parcel is left booked on that bus. Each is listed with its new collection time, or as stranded.
-7. Only clerks book parcels, only dispatchers change departures and offices, and only conductors scan a parcel onto a bus.
+7. Only clerks book parcels, only dispatchers and the admin change departures and offices, and only conductors scan a parcel onto a bus.
 
 ## Other rules
 - Each office has its own handling time, and only its open hours count toward that. At its closing time it's already closed.

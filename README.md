@@ -56,15 +56,16 @@ A list has up to 100 `items`, and a `next` to pass as `after`. An error has an `
 
 ## What's proved, and what isn't
 **Proved,** of the planner, for the timetable, free space and last scan that it's given:
-- A route that it finds or keeps has room on every stretch. The parcel goes on and off buses only at open offices, with the whole handling time between, and waits overnight only at one with a storeroom.
+- A route that the search finds, or that passes a recheck, has room on every stretch. The parcel goes on and off buses only at open offices, with the whole handling time between, and waits overnight only at one with a storeroom.
 - No route that keeps those rules lets the parcel be collected sooner than the one that the search finds, and it finds one whenever one exists.
-- A rebooking that succeeds leaves no stretch over its allowance. It gives back every gram of the old plans, and takes only what the new ones need.
+- A rebooking that succeeds leaves no stretch over its allowance. It gives back every gram of the old plans, and takes space only on the new routes.
 - A parcel that was last scanned at an office is searched for from that office and time. One that's aboard is searched for from a stop on its booked route.
 
 **Checked at every commit,** by the database: no stretch is over its allowance, and a withdrawn bus has no bookings.
 
 **Only tested:**
-- Finding the parcels that a change affects, which of them move and in what order, and the stop at which one that's aboard can first get off.
+- Finding the parcels that a change affects, which of them move and in what order, and giving each its own route.
+- Where a parcel that's aboard can first get off, and how much of its bus it keeps if it's stranded.
 - Reading enough of the timetable from SQL, saving plans, scans, replies, roles, and races and retries.
 - That the soonest collection is also the earliest arrival, and the choice among equally early routes. These are compared with a model that tries every route.
 
