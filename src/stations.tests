@@ -3,7 +3,7 @@
 import json { Json }
 import keys { FakeKeys }
 import server/db { Schema }
-import server/scenarios { Reply, TestClient, as_user }
+import server/scenarios { Reply, TestClient, as_user, wait }
 import server/test_db
 import ./database
 import ./hours
@@ -53,6 +53,8 @@ pub fn add_offices() {
 
 // Writes out a day of March and a time, such as "01 14:30".
 pub fn stamp(at: Str) -> Text { "2027-03-{at.replace(" ", "T")}:00+03:00" }
+
+pub fn wait_until(at: Str) { wait(Moment.from_seconds(hours.march(at)) - Clock.now()) }
 
 data Call is Json { office_id: Int, leaves_at: Text }
 
@@ -105,4 +107,18 @@ pub fn book_across_kenya() -> Int {
   _ = add_bus(5000, [(nairobi, "01 16:00"), (kisumu, "01 19:00")])
   _ = add_bus(1500, [(nairobi, "01 18:00"), (kisumu, "01 21:00")])
   send(add_worker("clerk", mombasa), 1000, kisumu).int_at("id")
+}
+
+// Adds the offices and Tuesday's three buses, and returns the id of a parcel of 4,500 grams that has
+// just been loaded onto the coast bus. For Kisumu, it's booked on the lake bus, for 19:30.
+pub fn load_in_mombasa(destination_id: Int) -> Int {
+  add_offices()
+  _ = add_bus(50_000, [(mombasa, "02 07:00"), (nairobi, "02 13:00")])
+  _ = add_bus(50_000, [(nairobi, "02 14:00"), (kisumu, "02 19:00")])
+  _ = add_bus(50_000, [(nairobi, "02 16:00"), (kisumu, "02 21:00")])
+  wait_until("02 06:00")
+  parcel = send(add_worker("clerk", mombasa), 4500, destination_id).int_at("id")
+  wait_until("02 06:55")
+  expect scan_on(add_worker("conductor"), parcel, coast_bus, mombasa).status() == 200
+  parcel
 }
