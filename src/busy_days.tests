@@ -1,12 +1,13 @@
-// Runs random days of work through the server, and checks the rules against its tables after each
-// request, with queries that share nothing with the planner.
+// Runs random days of work, and every short series of scans, through the server. It checks the
+// rules against the tables as it goes, with queries that share nothing with the planner.
 import keys
 import random { Rng }
 import sql
-import server/scenarios { wait }
+import server/scenarios { TestClient, wait }
 import server/test_db
 import ./stations {
-  add_offices, add_worker, admin, bus_json, office_json, scan_off, scan_on, send, with_server,
+  add_offices, add_worker, admin, book_across_kenya, bus_json, kisumu, office_json, scan_off,
+  scan_on, send, wait_until, with_server,
 }
 
 with scenarios
@@ -50,6 +51,12 @@ fn broken_rules() -> List<List<Text?>> {
       where status = 'booked' and not is_provisional and id not in (select parcel_id from ride)
     union select 'not from its last scan', parcel_id from ride join seen using (parcel_id)
       where is_first and (from_id <> office_id or (is_aboard and ride.departure_id <> seen.departure_id))
+    union select 'arrived, or not, against its last scan', parcel.id
+      from parcel join seen on parcel_id = parcel.id
+      where (status = 'arrived') <> (kind = 'unloaded' and office_id = destination_id)
+    union select 'handed over in the wrong town', parcel.id
+      from parcel join seen on parcel_id = parcel.id
+      where status = 'collected' and office_id <> destination_id
     union select 'holds spare space', parcel_id from ride join seen using (parcel_id)
       where status <> 'booked'
         and not (status = 'stranded' and is_aboard and ride.departure_id = seen.departure_id)
@@ -101,7 +108,7 @@ test "whatever the staff do, the stored bookings keep every rule" {
         (parcels[rng.below(parcels.size)], 1 + rng.below(4), 1 + rng.below(20))
       shown = admin().get("/parcels/{parcel}")
       has_leg = shown.status() == 200 and shown.int_at("legs.size") > 0
-      reply = match rng.below(16) {
+      reply = match rng.below(17) {
         0..=2 if has_leg => scan_on(
           conductor,
           parcel,
@@ -122,6 +129,7 @@ test "whatever the staff do, the stored bookings keep every rule" {
         9 => admin()
           .post(if rng.below(2) == 0 { "/stranded/replan" } else { "/parcels/{parcel}/replan" }, "")
         10 => clerks[office - 1].post("/parcels/{parcel}/cancel", "")
+        11 => clerks[office - 1].post("/parcels/{parcel}/collect", "")
         else => send(clerks[office - 1], 1 + rng.below(1500), 1 + (office + rng.below(3)) % 4)
       }
 
@@ -131,5 +139,55 @@ test "whatever the staff do, the stored bookings keep every rule" {
     }
 
     expect admin().get("/rebookings").int_at("items.size") > 0
+  })
+}
+
+// Scans a parcel in at an office. With none, it's loaded onto its next bus, if it has one.
+fn scan(conductor: TestClient, parcel: Int, office: Int?) {
+  shown = admin().get("/parcels/{parcel}")
+  if office is some(office_id) {
+    reply = scan_off(conductor, parcel, office_id)
+    expect reply.status() == 200
+    if reply.text_at("status") != "arrived"
+        and reply.json_at("collect_at") != shown.json_at("collect_at") {
+      listed = admin().get("/rebookings")
+      expect listed.int_at("items.0.parcel_id") == parcel
+      expect listed.json_at("items.0.was_collect_at") == shown.json_at("collect_at")
+      expect listed.json_at("items.0.collect_at") == reply.json_at("collect_at")
+    }
+  } else if shown.int_at("legs.size") > 0 {
+    (bus, from) = (shown.int_at("legs.0.departure_id"), shown.int_at("legs.0.from_id"))
+    expect scan_on(conductor, parcel, bus, from).status() == 200
+  }
+}
+
+test "after any three scans, a parcel is planned from the last, and only handed over at its destination" {
+  set_time_limit(5m)
+  choices: List<Int?> = [none, 1, 2, 3, 4]
+  first = choices[each(0..5)]
+  with_server(() => {
+    _ = book_across_kenya()
+    conductor = add_worker("conductor")
+    clerks = List.filled_by(4, i => add_worker("clerk", i + 1))
+    parcels = List.filled_by(25, _ => send(clerks[0], 10, kisumu).int_at("id"))
+
+    // Each parcel gets a different second and third scan. Buses leave between the rounds.
+    for round, at in ["01 12:15", "01 13:15", "01 15:45"] {
+      wait_until(at)
+      for i, parcel in parcels {
+        scan(conductor, parcel, [first, choices[i / 5], choices[i % 5]][round])
+      }
+
+      expect broken_rules() == []
+      expect admin().post("/stranded/replan", "").int_at("rebooked.size") == 0
+    }
+
+    for i, parcel in parcels {
+      office = choices[i % 5] else continue
+      expect clerks[office - 1].post("/parcels/{parcel}/collect", "").status()
+        == if office == kisumu { 200 } else { 409 }
+    }
+
+    expect broken_rules() == []
   })
 }
