@@ -15,6 +15,8 @@
 5. Replanning starts at the last scan, and releases all the space that the parcel no longer needs.
 6. After a breakdown, no parcel is left booked on that bus. Each is listed with its new collection time, or as stranded.
 7. Only clerks book parcels, only dispatchers and the admin change departures and offices, and only conductors scan a parcel onto a bus.
+8. A parcel is only shown as arrived, and only handed over, when it was last scanned in at its destination.
+9. A parcel that hasn't been collected or canceled is always planned from its last scan, whatever scans came before.
 
 ## Other rules
 - Each office has its own handling time, and only its open hours count toward that. At its closing time it's already closed.
@@ -26,6 +28,7 @@
 - A parcel on a running bus can first get off at the next stop that the bus is due at. If the bus is overdue at the parcel's own stop, it's taken to arrive there now.
 - A booked bus that should have left counts as late. A parcel that really missed it needs a replan.
 - A scan records what happened, at the server's time, so it isn't refused for office hours or handling time. A repeated one changes nothing. Handling time runs from the scan, so scanning a parcel in late can cost it a tight connection.
+- An arrived parcel that's scanned in at another office is astray like any other. It's booked from there on the room that's free then, or stranded, and either way it's listed as a rebooking with the time that was withdrawn. A collected or canceled parcel refuses scans.
 - A breakdown or a cancellation withdraws the whole departure for good. If the bus is repaired, add the rest of its run as a new one.
 - A departure's name, allowance and times can change, but not its offices. Its allowance can't fall below what's aboard, and a stop can't be brought forward into the past.
 - Departures are within a year of today, weights and allowances are at most 100 tonnes, and a handling time is at most 24 hours.

@@ -38,7 +38,7 @@ All but `GET /healthz` need a bearer token. The admin may also do what a dispatc
 | Clerk | `POST /parcels` | `grams`, `destination_id`. Books it from the clerk's office, or gets 409 `no_route` |
 | | `POST /parcels/:id/collect`, `…/cancel` | Hands over, or cancels, a parcel that's at the clerk's office |
 | Conductor | `POST /parcels/:id/load` | `departure_id`, `office_id`. Gets 409 `not_booked` for the wrong bus |
-| Either | `POST /parcels/:id/unload` | `office_id`, which for a clerk is their own. Replans a parcel that's late or astray |
+| Either | `POST /parcels/:id/unload` | `office_id`, which for a clerk is their own. Replans a parcel that's late or astray, even one that had `arrived` |
 | Dispatcher | `POST /offices`, `PUT /offices/:id` † | `name`, `hours`, `handling_minutes`, `has_storeroom`. It's closed on a day that `hours` leaves out |
 | | `POST /departures`, `PUT /departures/:id` † | `bus`, `allowance_grams`, and 2 to 100 `stops`, each with `office_id` and `arrives_at`, `leaves_at` or both |
 | | `POST /departures/:id/breakdown` †, `…/cancel` † | Withdraws the bus |

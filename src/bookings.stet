@@ -31,11 +31,11 @@ pub fn rebook(
   afresh: Bool = false,
 ) -> List<Change> {
   parcels = load_parcels(edit tx, parcel_ids)
-  traveling = parcels.filter(parcel => parcel.status != :arrived)
+  traveling = parcels.filter(parcel => not parcel.has_arrived())
   var changes = reroute(worker, edit tx, traveling, now, afresh)
 
   // A parcel that has arrived only has its handling left.
-  for parcel in parcels.filter(parcel => parcel.status == :arrived) {
+  for parcel in parcels.filter(parcel => parcel.has_arrived()) {
     collect_at = ready_time(edit tx, parcel.destination_id, parcel.scanned_at.time)
     if collect_at == parcel.collect_at { continue }
     set_status(worker, edit tx, parcel.id, :arrived, collect_at)
@@ -182,6 +182,12 @@ pub data ParcelRow is Row {
   is_aboard: Bool,
   departure_ids: List<Int>,
   positions: List<Int>,
+}
+
+// The last scan decides. A parcel that has since been scanned in somewhere else needs a route
+// again.
+fn ParcelRow.has_arrived(self) -> Bool {
+  @status == :arrived and @scan_office_id == @destination_id
 }
 
 // A parcel in a withdrawn bus is taken to be back where it was last scanned, as of the withdrawal.

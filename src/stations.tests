@@ -109,8 +109,8 @@ pub fn book_across_kenya() -> Int {
   send(add_worker("clerk", mombasa), 1000, kisumu).int_at("id")
 }
 
-// Adds the offices and Tuesday's three buses, and returns the id of a parcel of 4,500 grams that has
-// just been loaded onto the coast bus. For Kisumu, it's booked on the lake bus, for 19:30.
+// Adds the offices and Tuesday's three buses, and returns the id of a parcel of 4,500 grams that
+// has just been loaded onto the coast bus. For Kisumu, it's booked on the lake bus, for 19:30.
 pub fn load_in_mombasa(destination_id: Int) -> Int {
   add_offices()
   _ = add_bus(50_000, [(mombasa, "02 07:00"), (nairobi, "02 13:00")])
