@@ -29,6 +29,7 @@
 - A booked bus that should have left counts as late. A parcel that really missed it needs a replan.
 - A scan records what happened, at the server's time, so it isn't refused for office hours or handling time. A repeated one changes nothing. Handling time runs from the scan, so scanning a parcel in late can cost it a tight connection.
 - An arrived parcel that's scanned in at another office is astray like any other. It's booked from there on the room that's free then, or stranded, and either way it's listed as a rebooking with the time that was withdrawn. A collected or canceled parcel refuses scans.
+- A database from before rule 8 is brought up to it at startup. Each parcel that it has as arrived, but last scanned elsewhere, is stranded and listed, for a dispatcher to replan.
 - A breakdown or a cancellation withdraws the whole departure for good. If the bus is repaired, add the rest of its run as a new one.
 - A departure's name, allowance and times can change, but not its offices. Its allowance can't fall below what's aboard, and a stop can't be brought forward into the past.
 - Departures are within a year of today, weights and allowances are at most 100 tonnes, and a handling time is at most 24 hours.

@@ -61,7 +61,7 @@ A list has up to 100 `items`, and a `next` to pass as `after`. An error has an `
 - A rebooking that succeeds leaves no stretch over its allowance. It gives back every gram of the old plans, and takes space only on the new routes.
 - A parcel that was last scanned at an office is searched for from that office and time. One that's aboard is searched for from a stop on its booked route.
 
-**Checked at every commit,** by the database: no stretch is over its allowance, and a withdrawn bus has no bookings.
+**Checked at every commit,** by the database: no stretch is over its allowance, a withdrawn bus has no bookings, and an `arrived` parcel was last scanned in at its destination.
 
 **Only tested:**
 - Finding the parcels that a change affects, which of them move and in what order, and giving each its own route.

@@ -129,5 +129,34 @@ pub Migrations is db.Schema {
       "departure",
       "status = 'scheduled' or not exists (select 1 from booking where departure_id = departure.id)",
     ),
+    // The next rule needs this. A migration can't run the planner, so these wait for a replan.
+    db.step(
+      "strand_false_arrivals",
+      """
+        with astray as (
+          select parcel.id, destination_id, latest.office_id, collect_at
+          from parcel
+          cross join lateral (
+            select office_id from scan where parcel_id = parcel.id order by id desc limit 1
+          ) latest
+          where status = 'arrived' and latest.office_id <> destination_id
+        ), stranded as (
+          update parcel set status = 'stranded', collect_at = null
+          where id in (select id from astray)
+        )
+        insert into rebooking
+          (parcel_id, destination_id, last_scan_office_id, was_collect_at, is_provisional, cause, at)
+        select id, destination_id, office_id, collect_at, false, 'scan', now() from astray order by id
+        """,
+    ),
+    db_rules.always(
+      "arrived_at_destination",
+      "parcel",
+      """
+        status <> 'arrived' or (
+          select kind = 'unloaded' and office_id = parcel.destination_id from scan
+          where parcel_id = parcel.id order by id desc limit 1)
+        """,
+    ),
   ]
 }

@@ -1,9 +1,15 @@
 // Parcels that are scanned in at their destination, and then turn up somewhere else.
 import keys
+import sql
+import tasks
+import server/db { Schema }
 import server/scenarios { Reply }
+import server/test_db
+import ./database
+import ./main as server
 import ./stations {
-  add_worker, admin, held, kisumu, lake_bus, late_lake_bus, load_in_mombasa, nairobi, office_json,
-  scan_off, scan_on, send, stamp, wait_until, with_server,
+  add_bus, add_worker, admin, held, kisumu, lake_bus, late_lake_bus, load_in_mombasa, nairobi,
+  office_json, scan_off, scan_on, send, stamp, wait_until, with_server,
 }
 
 with scenarios
@@ -106,5 +112,70 @@ test "a second scan at the destination changes nothing, and a collected parcel r
     expect clerk.post("/parcels/{parcel}/collect", "").text_at("status") == "collected"
     refused = find_in_nairobi(parcel, "02 13:20")
     expect refused.status() == 409 and refused.text_at("code") == "wrong_status"
+  })
+}
+
+test "a scan elsewhere and a handover at once don't both succeed" {
+  with_server(() => {
+    parcel = arrive_by_mistake()
+    (lakeside, inland) = (add_worker("clerk", kisumu), add_worker("clerk", nairobi))
+    scan_turn = each(0..2)
+    statuses = tasks.map_index(2, i => if i == scan_turn {
+      scan_off(inland, parcel, nairobi).status()
+    } else {
+      lakeside.post("/parcels/{parcel}/collect", "").status()
+    })
+
+    expect statuses.sorted() == [200, 409]
+    expect (admin().get("/parcels/{parcel}").text_at("status"), held(lake_bus)[0])
+      == if statuses[scan_turn] == 200 { ("booked", 4500) } else { ("collected", 0) }
+  })
+}
+
+test "the database itself refuses an arrived parcel whose last scan isn't at its destination" {
+  with_server(() => {
+    parcel = arrive_by_mistake()
+    with db.Pool = db.new_pool(), db.Db = test_db.of_scene() {
+      expect db.transaction(tx => tx.execute("""
+        insert into scan (parcel_id, kind, office_id, account_id, at)
+        values ({parcel}, 'unloaded', {nairobi}, 1, now())
+        """)) fails _
+      _ = find_in_nairobi(parcel, "02 13:10")
+      expect db.transaction(tx => tx.execute("update parcel set status = 'arrived'")) fails _
+      db.transaction(tx => tx.execute("update parcel set status = 'canceled'"))
+    }
+  })
+}
+
+// Three parcels for Kisumu, as they could be stored before that rule. The first is in Nairobi, the
+// second came back to Kisumu, and the third was handed over in Nairobi.
+const old_rows: Sql = """
+  insert into office (name, mon, handling_minutes, has_storeroom)
+  select name, '06:00-22:00', 30, true from unnest(array['Mombasa', 'Voi', 'Nairobi', 'Kisumu']) name;
+  insert into parcel (grams, origin_id, destination_id, status, collect_at)
+  select 4500, 1, 4, status, '2027-03-01 11:00+03' from unnest(array['arrived', 'arrived', 'collected']) status;
+  insert into scan (parcel_id, kind, office_id, account_id, at)
+  select parcel_id, kind, office_id, 1, '2027-03-01 10:30+03' from (values
+    (1, 'accepted', 1), (1, 'unloaded', 4), (1, 'unloaded', 3),
+    (2, 'accepted', 1), (2, 'unloaded', 4), (2, 'unloaded', 3), (2, 'unloaded', 4),
+    (3, 'accepted', 1), (3, 'unloaded', 4), (3, 'unloaded', 3), (3, 'collected', 3)
+  ) scans (parcel_id, kind, office_id)
+  """
+
+test "a false arrival that's already stored is stranded and listed, and can be replanned" {
+  test_db.run(server.main, database.Migrations.steps[..9], inserts: [old_rows], () => {
+    expect test_db.rows("select status, collect_at is null from parcel order by id")
+      == [["stranded", "t"], ["arrived", "f"], ["collected", "f"]]
+
+    listed = admin().get("/rebookings")
+    expect listed.int_at("items.size") == 1 and listed.int_at("items.0.parcel_id") == 1
+    expect listed.text_at("items.0.cause") == "scan"
+    expect listed.int_at("items.0.last_scan_office_id") == nairobi
+    expect listed.text_at("items.0.was_collect_at") == stamp("01 11:00")
+    expect listed.json_at("items.0.collect_at") == "null"
+
+    _ = add_bus(50_000, [(nairobi, "01 14:00"), (kisumu, "01 19:00")])
+    expect admin().post("/stranded/replan", "").text_at("rebooked.0.collect_at")
+      == stamp("01 19:30")
   })
 }
