@@ -4,7 +4,6 @@
 - **Where is a parcel whose bus broke down with it aboard?** The spec says to replan from the last scan, so it's rebooked from the office where it was last scanned onto that bus, though it may be far down the road. Its new time is marked `is_provisional`, and scanning it off at any office replans it from there.
 - **What is "overnight"?** Here, any wait at an office that passes midnight in Kenya, even if the office never closes. A parcel that stays in a bus's hold isn't waiting at an office.
 - **What if a parcel is already at an office with no storeroom, and no bus can take it today?** No overnight wait is booked. It's listed as stranded, for staff to secure and to replan later.
-- **What if a parcel is stranded while it's on a running bus?** It keeps its space as far as its booked stop, where the manifest still lists it, even if a delay or new hours mean that office will be closed. That's the one exception to rule 2, and no time is promised. Staff have to decide where it comes off.
 - **Do offices close for lunch or for holidays?** Here an office has one opening for each weekday, somewhere between 00:00 and 24:00.
 
 ## Rules that must always hold
@@ -17,6 +16,7 @@
 7. Only clerks book parcels, only dispatchers and the admin change departures and offices, and only conductors scan a parcel onto a bus.
 8. A parcel is only shown as arrived, and only handed over, when it was last scanned in at its destination.
 9. A parcel that hasn't been collected or canceled is always planned from its last scan, whatever scans came before.
+10. A manifest never tells a conductor to unload a stranded parcel at an office that's closed when the bus is due.
 
 ## Other rules
 - Each office has its own handling time, and only its open hours count toward that. At its closing time it's already closed.
@@ -26,6 +26,7 @@
 - A plan stands while it keeps the rules and is no later than promised. A new bus, or freed space, moves nothing by itself.
 - When several parcels have to move, the oldest goes first. None takes the space of a parcel whose plan stands.
 - A parcel on a running bus can first get off at the next stop that the bus is due at. If the bus is overdue at the parcel's own stop, it's taken to arrive there now.
+- A parcel that's stranded on a running bus keeps its space as far as its booked stop, even if that office will be closed. That's the one exception to rule 2, and no time is promised.
 - A booked bus that should have left counts as late. A parcel that really missed it needs a replan.
 - A scan records what happened, at the server's time, so it isn't refused for office hours or handling time. A repeated one changes nothing. Handling time runs from the scan, so scanning a parcel in late can cost it a tight connection.
 - An arrived parcel that's scanned in at another office is astray like any other. It's booked from there on the room that's free then, or stranded, and either way it's listed as a rebooking with the time that was withdrawn. A collected or canceled parcel refuses scans.

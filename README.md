@@ -45,12 +45,14 @@ All but `GET /healthz` need a bearer token. The admin may also do what a dispatc
 | | `POST /parcels/:id/replan` †, `POST /stranded/replan` † | Searches again, as after a missed bus or once a relief bus is added |
 | Everyone | `GET /parcels?status&destination_id`, `GET /parcels/:id` | A status is `booked`, `stranded`, `arrived`, `collected` or `canceled`. One parcel also has its `legs` and `scans` |
 | | `GET /rebookings?departure_id&destination_id` | Old and new collection times, newest first |
-| | `GET /departures/:id/manifest` | What to unload and load at each stop |
+| | `GET /departures/:id/manifest` | Each stop's `unload`, `load` and `ask_dispatcher` ‡ |
 | | `GET /offices`, `GET /departures?office_id&since`, `GET /departures/:id` | The timetable |
 | Admin | `GET /accounts`, `POST /accounts` | `name`, `role` (`clerk`, `conductor`, `dispatcher` or `admin`), and a clerk's `office_id` |
 | | `POST /accounts/:id/token`, `DELETE /accounts/:id/token` | Replaces, or revokes, its token |
 
 † These reply with `rebooked`, the parcels whose plans changed. A `collect_at` of null means stranded.
+
+‡ A stranded parcel whose space ends at a stop is in `ask_dispatcher`, and not in `unload`, if that office is closed at the bus's `arrives_at`. The service doesn't choose where such a parcel comes off. Staff do, and scan it off there.
 
 A list has up to 100 `items`, and a `next` to pass as `after`. An error has an `error`, and often a `code`. Send an `Idempotency-Key` header to make a change safe to retry.
 
@@ -66,7 +68,7 @@ A list has up to 100 `items`, and a `next` to pass as `after`. An error has an `
 **Only tested:**
 - Finding the parcels that a change affects, which of them move and in what order, and giving each its own route.
 - Where a parcel that's aboard can first get off, and how much of its bus it keeps if it's stranded.
-- Reading enough of the timetable from SQL, saving plans, scans, replies, roles, and races and retries.
+- Reading enough of the timetable from SQL, saving plans, scans, handing over, manifests, replies, roles, and races and retries.
 - That the soonest collection is also the earliest arrival, and the choice among equally early routes. These are compared with a model that tries every route.
 
 ## Size

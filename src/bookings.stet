@@ -111,10 +111,13 @@ fn set_status(worker: Worker, edit tx: Tx, id: Int, status: Status, collect_at: 
 
 data OfficeRow is Row { id: Int, office: Office }
 
+pub fn find_office(edit tx: Tx, id: Int) -> Office {
+  error.found(tx.find<OfficeRow>(access.offices(), id)).office
+}
+
 // When a parcel that came to its destination at `since` can be collected.
 pub fn ready_time(edit tx: Tx, office_id: Int, since: Time) -> Stamp? {
-  office = error.found(tx.find<OfficeRow>(access.offices(), office_id)).office
-  office.handled_at(since).map(time => Stamp { time })
+  find_office(edit tx, office_id).handled_at(since).map(time => Stamp { time })
 }
 
 data StretchRow is Row {

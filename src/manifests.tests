@@ -28,6 +28,7 @@ test "a manifest says what comes off and goes on at each stop" {
       == [[through, short], [joining], []]
     expect stops.map(stop => stop.unload.map(item => item.parcel_id))
       == [[], [short], [through, joining]]
+    expect stops.all(stop => stop.ask_dispatcher.is_empty())
   })
 }
 
@@ -52,7 +53,6 @@ test "a conductor is told to ask about a parcel whose bus is delayed until its o
     if each(true, false) {
       delay_coast_bus("02 22:00")
       expect admin().get(path).text_at("status") == "stranded"
-      expect admin().get("/departures/{coast_bus}/manifest").int_at("stops.1.unload.size") == 0
       expect lists_in_nairobi() == ("[]", the_parcel)
     } else {
       delay_coast_bus("02 21:59")
@@ -110,14 +110,11 @@ fn due_off() -> List<Text> {
     .map(row => row[0] else panic("concat_ws isn't null"))
 }
 
-data StopLists is Json { unload: List<Item>, ask_dispatcher: List<Item> = [] }
-data Lists is Json { stops: List<StopLists> }
-
 // The same, as its manifest has them.
 fn listed_off() -> List<Text> {
   reply = admin().get("/departures/{coast_bus}/manifest")
   var lines = List<Text>()
-  for position, stop in json.decode<Lists>(reply.body).stops {
+  for position, stop in json.decode<Manifest>(reply.body).stops {
     for item in stop.ask_dispatcher { lines.push("{position} ask_dispatcher {item.parcel_id}") }
     for item in stop.unload { lines.push("{position} unload {item.parcel_id}") }
   }
