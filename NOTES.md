@@ -1,10 +1,7 @@
 # Notes
 
 ## Open questions
-- **Where is a parcel whose bus broke down with it aboard?** The spec says to replan from the last scan, so it's rebooked from the office where it was last scanned onto that bus, though it may be far down the road. Its new time is marked `is_provisional`, and scanning it off at any office replans it from there.
-- **What is "overnight"?** Here, any wait at an office that passes midnight in Kenya, even if the office never closes. A parcel that stays in a bus's hold isn't waiting at an office.
-- **What if a parcel is already at an office with no storeroom, and no bus can take it today?** No overnight wait is booked. It's listed as stranded, for staff to secure and to replan later.
-- **Do offices close for lunch or for holidays?** Here an office has one opening for each weekday, somewhere between 00:00 and 24:00.
+None.
 
 ## Rules that must always hold
 1. The grams booked on a bus never exceed its allowance on any stretch of road.
@@ -19,6 +16,9 @@
 10. A manifest never tells a conductor to unload a stranded parcel at an office that's closed when the bus is due.
 
 ## Other rules
+- An office has one opening for each weekday, somewhere between 00:00 and 24:00, with no lunch breaks or holidays.
+- "Overnight" is any wait at an office that passes midnight in Kenya, even if the office never closes. A parcel that stays in a bus's hold isn't waiting at an office.
+- A parcel that's at an office with no storeroom, and that no bus can take today, is stranded, for staff to secure and to replan later.
 - Each office has its own handling time, and only its open hours count toward that. At its closing time it's already closed.
 - The rules for a transfer also apply where a parcel is handed in, and at its destination. It can be collected once it has been handled there, which with no storeroom has to be the same day. A clerk may hand it over sooner.
 - Of equally early routes, the one with the fewest buses is booked, and then the one with the fewest stretches.
@@ -32,5 +32,6 @@
 - An arrived parcel that's scanned in at another office is astray like any other. It's booked from there on the room that's free then, or stranded, and either way it's listed as a rebooking with the time that was withdrawn. A collected or canceled parcel refuses scans.
 - A database from before rule 8 is brought up to it at startup. Each parcel that it has as arrived, but last scanned elsewhere, is stranded and listed, for a dispatcher to replan.
 - A breakdown or a cancellation withdraws the whole departure for good. If the bus is repaired, add the rest of its run as a new one.
+- A parcel in a withdrawn bus is rebooked from the office where it was last scanned onto that bus, though it may be far down the road. Its new time is marked `is_provisional`, and scanning it off at any office replans it from there.
 - A departure's name, allowance and times can change, but not its offices. Its allowance can't fall below what's aboard, and a stop can't be brought forward into the past.
 - Departures are within a year of today, weights and allowances are at most 100 tonnes, and a handling time is at most 24 hours.
