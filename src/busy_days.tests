@@ -1,20 +1,23 @@
 // Runs random days of work, and every short series of scans, through the server. It checks the
 // rules against the tables as it goes, with queries that share nothing with the planner.
+import json
 import keys
 import random { Rng }
 import sql
 import server/scenarios { TestClient, wait }
 import server/test_db
+import ./hours { Opening, Week }
+import ./offices { OfficeDetails }
 import ./stations {
-  add_offices, add_worker, admin, book_across_kenya, bus_json, kisumu, office_json, scan_off,
-  scan_on, send, wait_until, with_server,
+  add_worker, admin, book_across_kenya, bus_json, kisumu, scan_off, scan_on, send, wait_until,
+  with_server,
 }
 
 with scenarios
 with Keys, keys.KeyChecks = stations.test_keys()
 
-// Each booked stretch, with the one before it and the parcel's last scan, in Kenyan time. The
-// offices here keep the same hours all week, so Monday's stand for them.
+// Each booked stretch, each parcel's last scan, and each stay at an office, in Kenyan time. A stay
+// begins as a bus arrives, or else at the last scan. It's overnight if it ends after `last_day`.
 const rides: Sql = """
   with ride as (
     select booking.*, parcel.status, destination_id, bus.status as bus_status, allowance_grams,
@@ -30,15 +33,25 @@ const rides: Sql = """
     join stop here using (departure_id, position)
     join stop next on next.departure_id = bus.id and next.position = here.position + 1
   ), seen as (
-    select distinct on (parcel_id) scan.*, coalesce(bus.status = 'scheduled', false) as is_aboard
+    select distinct on (parcel_id) scan.*, coalesce(bus.status = 'scheduled', false) as is_aboard,
+      coalesce(withdrawn_at, scan.at) at time zone interval '3 hours' as since
     from scan left join departure bus on bus.id = departure_id order by parcel_id, scan.id desc
   ), stay as (
-    select a.parcel_id, a.to_id as office_id, b.from_id as next_id, a.arrives as came, b.leaves as goes
+    select a.parcel_id, a.to_id as office_id, b.from_id as next_id, a.arrives as came, b.leaves as goes,
+      true as came_by_bus, a.arrives::date as last_day
     from ride a join ride b on b.parcel_id = a.parcel_id and b.step = a.step + 1
     where (b.departure_id, b.position) <> (a.departure_id, a.position + 1)
     union all
-    select parcel_id, to_id, destination_id, arrives, collect_at
+    select parcel_id, to_id, destination_id, arrives, collect_at, true, arrives::date
     from ride where is_last and status = 'booked'
+    union all
+    select parcel_id, office_id, from_id, since, leaves, false, (now() at time zone interval '3 hours')::date
+    from ride join seen using (parcel_id) where is_first and not is_aboard
+  ), opening as (
+    select id as office_id, day + left(hours, 5)::interval as opens, day + right(hours, 5)::interval as closes
+    from office, generate_series(timestamp '2027-03-01', '2027-03-31', '1 day') day,
+      lateral (select to_jsonb(office) ->> to_char(day, 'dy')) week (hours)
+    where hours is not null
   )
   """
 
@@ -60,12 +73,17 @@ fn broken_rules() -> List<List<Text?>> {
     union select 'holds spare space', parcel_id from ride join seen using (parcel_id)
       where status <> 'booked'
         and not (status = 'stranded' and is_aboard and ride.departure_id = seen.departure_id)
-    union select 'a bad transfer', parcel_id from stay join office on office.id = office_id
-      where (office_id = next_id
-        and to_char(came, 'HH24:MI') >= left(mon, 5) and to_char(came, 'HH24:MI') < right(mon, 5)
-        and to_char(goes, 'HH24:MI') >= left(mon, 5) and to_char(goes, 'HH24:MI') < right(mon, 5)
-        and goes - came >= handling_minutes * interval '1 minute'
-        and (has_storeroom or came::date = goes::date)) is not true
+    union select 'goes on from another office', parcel_id from stay where office_id <> next_id
+    union select 'unloaded at a closed office', parcel_id from stay where came_by_bus and not exists (
+      select from opening where office_id = stay.office_id and opens <= came and came < closes)
+    union select 'handed on by a closed office', parcel_id from stay where not exists (
+      select from opening where office_id = stay.office_id and opens <= goes and goes < closes)
+    union select 'rushed', parcel_id from stay join office on office.id = office_id
+      where (goes < came or handling_minutes * interval '1 minute' > (
+        select coalesce(sum(least(closes, goes) - greatest(opens, came)), '0') from opening
+        where office_id = stay.office_id and opens < goes and came < closes))
+    union select 'left out overnight', parcel_id from stay join office on office.id = office_id
+      where not has_storeroom and goes::date > last_day
     """)
 }
 
@@ -90,14 +108,30 @@ fn Bus.json(self, allowance_grams: Int) -> Text {
   bus_json(allowance_grams, stops)
 }
 
+// Its hours differ from day to day, and it's closed on some.
+fn random_office(edit rng: Rng, id: Int) -> Text {
+  choices = ["00:00-24:00", "00:00-24:00", "04:00-23:00", "04:00-23:00", "08:00-18:00", "closed"]
+  days = List.filled_by(7, _ => Opening.read(choices[rng.below(choices.size)]))
+  [mon, tue, wed, thu, fri, sat, sun] = days else panic("a week has seven days")
+  json.encode(OfficeDetails {
+    name: "Office {id}",
+    hours: Week { mon, tue, wed, thu, fri, sat, sun },
+    handling_minutes: [0, 30, 30, 150][rng.below(4)],
+    has_storeroom: rng.below(3) > 0,
+  })
+}
+
 test "whatever the staff do, the stored bookings keep every rule" {
   set_time_limit(5m)
   seed = each(0..8)
   with_server(() => {
-    add_offices()
+    var rng = random.new(u64(seed)), parcels: List<Int> = [0]
+    for id in 1..=4 {
+      expect admin().post("/offices", random_office(edit rng, id)).status() == 201
+    }
+
     conductor = add_worker("conductor")
     clerks = List.filled_by(4, i => add_worker("clerk", i + 1))
-    var rng = random.new(u64(seed)), parcels: List<Int> = [0]
     var buses = List.filled_by(20, _ => random_bus(edit rng))
     for bus in buses {
       expect admin().post("/departures", bus.json(3000)).status() == 201
@@ -122,10 +156,7 @@ test "whatever the staff do, the stored bookings keep every rule" {
           buses[bus - 1].hour += rng.below(5) - 1
           admin().put("/departures/{bus}", buses[bus - 1].json(rng.below(4000)))
         }
-        8 => {
-          open = ["00:00-24:00", "04:00-23:00", "08:00-18:00"][rng.below(3)]
-          admin().put("/offices/{office}", office_json("Office {office}", rng.below(3) > 0, open))
-        }
+        8 => admin().put("/offices/{office}", random_office(edit rng, office))
         9 => admin()
           .post(if rng.below(2) == 0 { "/stranded/replan" } else { "/parcels/{parcel}/replan" }, "")
         10 => clerks[office - 1].post("/parcels/{parcel}/cancel", "")
