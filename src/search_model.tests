@@ -5,19 +5,22 @@ import ./hours { Office, Opening, Week, march }
 import ./search
 import ./timetable { Place, Stop, Stretch, Timetable, Trip }
 
-data Station { open_hours: List<(Int, Int)>, handling_hours: Int, has_storeroom: Bool }
+pub data Station { open_hours: List<(Int, Int)>, handling_hours: Int, has_storeroom: Bool }
 data Call { station: Int, arrives: Int, leaves: Int, has_room_to_next: Bool }
 data World { stations: List<Station>, buses: List<List<Call>> }
 
 const destination = 3
 
-fn random_world(edit rng: Rng) -> World {
-  stations = List.filled_by(4, _ => Station {
+pub fn random_station(edit rng: Rng) -> Station {
+  Station {
     open_hours: List.filled_by(7, _ => [(0, 24), (0, 24), (4, 22), (8, 18), (0, 0)][rng.below(5)]),
     handling_hours: rng.below(3),
     has_storeroom: rng.below(3) > 0,
-  })
+  }
+}
 
+fn random_world(edit rng: Rng) -> World {
+  stations = List.filled_by(4, _ => random_station(edit rng))
   World { stations, buses: List.filled_by(16, _ => random_bus(edit rng)) }
 }
 
@@ -34,12 +37,13 @@ fn random_bus(edit rng: Rng) -> List<Call> {
   calls
 }
 
-fn Station.is_open(self, hour: Int) -> Bool {
+pub fn Station.is_open(self, hour: Int) -> Bool {
   (opens, closes) = @open_hours[hour / 24 % 7]
   opens <= hour % 24 < closes
 }
 
-fn Station.can_hand_on(self, came: Int, goes: Int) -> Bool {
+// The parcel is here at `now`, so only the nights after that count.
+pub fn Station.can_hand_on(self, came: Int, now: Int, goes: Int) -> Bool {
   var worked = 0
   for hour in came..goes {
     if @is_open(hour) { worked += 1 }
@@ -48,7 +52,7 @@ fn Station.can_hand_on(self, came: Int, goes: Int) -> Bool {
   came <= goes
     and @is_open(goes)
     and worked >= @handling_hours
-    and (@has_storeroom or came / 24 == goes / 24)
+    and (@has_storeroom or goes / 24 <= now / 24)
 }
 
 // The hour of arrival, and the buses and stretches, of every route from a station.
@@ -63,13 +67,13 @@ fn World.arrivals(
   if at == destination
       and List
         .filled_by(24 * 8, i => since + i)
-        .any(hour => @stations[at].can_hand_on(since, hour)) {
+        .any(hour => @stations[at].can_hand_on(since, since, hour)) {
     found.push((since, buses, stretches))
   }
 
   for calls in @buses {
     for on, call in calls {
-      if call.station != at or not @stations[at].can_hand_on(since, call.leaves) { continue }
+      if call.station != at or not @stations[at].can_hand_on(since, since, call.leaves) { continue }
       for off in on + 1..calls.size {
         if not calls[off - 1].has_room_to_next { break }
         Call { station, arrives, .. } = calls[off]
@@ -83,9 +87,9 @@ fn World.arrivals(
   found
 }
 
-fn time_of(hour: Int) -> Int { march("01 00:00") + hour * 3600 }
+pub fn time_of(hour: Int) -> Int { march("01 00:00") + hour * 3600 }
 
-fn Station.office(self) -> Office {
+pub fn Station.office(self) -> Office {
   days = @open_hours.map(
     ((opens, closes)) => Opening.read("{opens.zero_pad(2)}:00-{closes.zero_pad(2)}:00")
   )

@@ -1,0 +1,90 @@
+// A model of the whole service, which tries every route. It's written from NOTES.md, shares nothing
+// with the planner or its SQL, and counts in whole hours from midnight on Monday.
+import ./search_model { Station }
+
+pub data Call { office: Int, arrives: Int, leaves: Int }
+pub data Bus { calls: List<Call>, allowance: Int }
+
+// The stretch from one of a bus's stops to the next.
+pub data Ride { bus: Int, stop: Int }
+
+pub data Plan { rides: List<Ride> = [], collect_at: Int? = none }
+
+// It has been at `office` from the hour `since`.
+pub data Parcel { grams: Int, destination: Int, office: Int, since: Int, plan: Plan = Plan {} }
+
+// The keys are the server's ids.
+pub data Network {
+  now: Int,
+  stations: Map<Int, Station> = Map(),
+  buses: Map<Int, Bus> = Map(),
+  parcels: Map<Int, Parcel> = Map(),
+}
+
+// Where a parcel is after some rides.
+data Spot { rides: List<Ride>, office: Int, came: Int, now: Int }
+
+pub fn Network.start_of(self, ride: Ride) -> Call { @buses[ride.bus].calls[ride.stop] }
+pub fn Network.end_of(self, ride: Ride) -> Call { @buses[ride.bus].calls[ride.stop + 1] }
+
+fn Ride.next(self) -> Ride { Ride { bus: @bus, stop: @stop + 1 } }
+
+fn Network.spot_after(self, rides: [Ride]) -> Spot {
+  Call { office, arrives, .. } = @end_of(rides[rides.size - 1])
+  Spot { rides: copy rides, office, came: arrives, now: arrives }
+}
+
+fn Network.first_spot(self, parcel: Parcel) -> Spot {
+  Spot { rides: [], office: parcel.office, came: parcel.since, now: @now }
+}
+
+fn Network.can_hand_on(self, spot: Spot, hour: Int) -> Bool {
+  station = @stations[spot.office]
+  (spot.rides.is_empty() or station.is_open(spot.came))
+    and station.can_hand_on(spot.came, spot.now, hour)
+}
+
+fn Network.can_board(self, spot: Spot, ride: Ride) -> Bool {
+  Call { office, leaves, .. } = @start_of(ride)
+  spot.rides.last()?.next() == ride or (office == spot.office and @can_hand_on(spot, leaves))
+}
+
+fn Network.delivery(self, parcel: Parcel, spot: Spot) -> Plan? {
+  if spot.office != parcel.destination { return none }
+  for hour in spot.came..spot.came + 24 * 8 {
+    if @can_hand_on(spot, hour) { return Plan { rides: spot.rides, collect_at: hour } }
+  }
+
+  none
+}
+
+// The grams that are left if every parcel holds its plan.
+pub fn Network.free_grams(self, ride: Ride) -> Int {
+  riders = @parcels.values().filter(parcel => parcel.plan.rides.has(ride))
+  @buses[ride.bus].allowance - riders.sum(parcel => parcel.grams)
+}
+
+// Every plan that a parcel could be given now, beside those of the network's parcels.
+pub fn Network.possible_plans(self, parcel: Parcel) -> List<Plan> {
+  var usable = List<Ride>()
+  for id, bus in @buses {
+    for stop in 0..bus.calls.size - 1 { usable.push(Ride { bus: id, stop }) }
+  }
+
+  usable.retain(ride => @start_of(ride).leaves >= @now and @free_grams(ride) >= parcel.grams)
+  @plans_from(parcel, @first_spot(parcel), usable)
+}
+
+fn Network.plans_from(self, parcel: Parcel, spot: Spot, usable: [Ride]) -> List<Plan> {
+  if @delivery(parcel, spot) is some(plan) { return [plan] }
+  usable
+    .filter(ride => @can_board(spot, ride))
+    .flat_map(ride => @plans_from(parcel, @spot_after(spot.rides + [ride]), usable))
+}
+
+// The hour of arrival, the buses and the stretches. The least is the best.
+pub fn Network.rank(self, plan: Plan) -> (Int, Int, Int) {
+  arrives = plan.rides.last().map(ride => @end_of(ride).arrives) else 0
+  buses = plan.rides.count(ride => not plan.rides.has(ride.next()))
+  (arrives, buses, plan.rides.size)
+}
