@@ -25,6 +25,7 @@ None.
 - A new parcel with no route isn't saved. A booked one that loses its route is stranded until a dispatcher replans it, or it's scanned in at another office.
 - A plan stands while it keeps the rules and is no later than promised. A new bus, or freed space, moves nothing by itself.
 - When several parcels have to move, the oldest goes first. None takes the space of a parcel whose plan stands.
+- A parcel whose plan has only become later keeps its space until its turn. If one gives up space, those that have had their turn in the same rebooking search again after the rest, and move if they can be collected sooner.
 - A parcel on a running bus can first get off at the next stop that the bus is due at. If the bus is overdue at the parcel's own stop, it's taken to arrive there now.
 - A parcel that's stranded on a running bus keeps its space as far as its booked stop, even if that office will be closed. That's the one exception to rule 2, and no time is promised.
 - A booked bus that should have left counts as late. A parcel that really missed it needs a replan.

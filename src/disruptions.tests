@@ -1,9 +1,10 @@
+import json
 import keys
 import tasks
 import server/scenarios { Reply, wait }
 import ./stations {
-  add_bus, add_worker, admin, book_across_kenya, coast_bus, held, kisumu, lake_bus, late_lake_bus,
-  mombasa, nairobi, scan_off, scan_on, send, stamp, voi, with_server,
+  add_bus, add_offices, add_worker, admin, book_across_kenya, coast_bus, held, kisumu, lake_bus,
+  late_lake_bus, mombasa, nairobi, scan_off, scan_on, send, stamp, voi, with_server,
 }
 
 with scenarios
@@ -141,5 +142,24 @@ test "a replan leaves the best plan alone, and moves a parcel that has missed it
     wait(90m)
     expect admin().post(path, "").text_at("rebooked.0.collect_at") == stamp("01 21:30")
     expect held(lake_bus) == [0] and held(late_lake_bus) == [1000]
+  })
+}
+
+test "a parcel isn't stranded for want of space that the same breakdown frees" {
+  with_server(() => {
+    add_offices()
+    broken = add_bus(5000, [(voi, "01 13:00"), (nairobi, "01 16:00"), (kisumu, "01 19:00")])
+    older = send(add_worker("clerk", voi), 1000, nairobi).int_at("id")
+    full = add_bus(1000, [(mombasa, "01 13:00"), (voi, "01 14:00"), (nairobi, "01 15:00")])
+    newer = send(add_worker("clerk", mombasa), 1000, kisumu).int_at("id")
+    expect scan_on(add_worker("conductor"), newer, full, mombasa).status() == 200
+    relief = add_bus(1000, [(voi, "01 15:00"), (kisumu, "01 20:00")])
+
+    // The newer parcel now gets off in Voi, which is where the older one needs to get on.
+    reply = break_down(broken)
+    expect reply.int_at("rebooked.0.parcel_id") == older
+    expect reply.json_at("rebooked.0.collect_at") == json.quote(stamp("01 15:30"))
+    expect reply.text_at("rebooked.1.collect_at") == stamp("01 20:30")
+    expect held(full) == [1000, 1000] and held(relief) == [1000]
   })
 }

@@ -3,7 +3,6 @@
 import json
 import keys
 import random { Rng }
-import sql
 import server/scenarios { TestClient, wait }
 import server/test_db
 import ./departures { NewStop, Schedule }

@@ -55,17 +55,47 @@ pub fn rebook(
     reserve(edit room, edit after, i, plan)
   }
 
-  for i in 0..before.size {
-    invariant is_accounted_for(old room, before, room, after) and is_within_allowance(room)
-
-    if after[i].plan.keeps_promise_of(before[i].plan) { continue }
-    held = copy after[i]
-    release(edit room, edit after, i)
-    plan = held.replanned(timetable, room, now) else held.stranded(timetable)
-    reserve(edit room, edit after, i, plan)
-  }
-
+  move_parcels(timetable, edit room, before, edit after, now)
   after
+}
+
+// Gives the earliest route to each parcel whose plan doesn't keep its promise. One that moves may
+// free space that another had found full, and that one then searches again. From the second round
+// on a parcel only moves to be collected sooner, so the rounds come to an end.
+fn move_parcels(
+  timetable: Timetable,
+  edit room: Room,
+  before: [Journey],
+  edit after: List<Journey>,
+  now: Time,
+) {
+  has_to_move = List.filled_by(before.size, i => not after[i].plan.keeps_promise_of(before[i].plan))
+  var is_due = copy has_to_move, is_first_round = true
+  while is_due.has(true) {
+    for i, journey in before {
+      if not is_due[i] { continue }
+      held = copy after[i].plan
+      release(edit room, edit after, i)
+      found = journey.replanned(timetable, room, now) else journey.stranded(timetable)
+      plan = if is_first_round or found.is_sooner_than(held) { found } else { held }
+      reserve(edit room, edit after, i, plan)
+
+      given_up = held.route.filter(index => not plan.route.has(index))
+      if given_up.map(index => room[index] - journey.grams).min() is some(was_free) {
+        for other in 0..before.size {
+          if has_to_move[other] and before[other].grams > was_free { is_due[other] = true }
+        }
+      }
+
+      is_due[i] = false
+    }
+
+    is_first_round = false
+  }
+}
+
+fn Plan.is_sooner_than(self, other: Plan) -> Bool {
+  @collect_at is some(at) and not (other.collect_at is some(other_at) and other_at <= at)
 }
 
 // It has the same route, and is no later.

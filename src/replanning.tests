@@ -84,3 +84,21 @@ test "a parcel on an overdue bus gets its handling time from now" {
   aboard = journey([0, 1], "01 19:30", is_aboard: true)
   expect new_plans(buses, edit room, [aboard], march("01 15:45")) == [plan([0, 2], "01 20:30")]
 }
+
+test "space that a late parcel leaves goes to an older one that needed it, and so on" {
+  buses = with_buses([
+    [(1, "01 13:00"), (4, "01 18:00")],
+    [(1, "01 14:00"), (4, "01 19:00")],
+    [(1, "01 15:00"), (4, "01 20:00")],
+  ])
+
+  // Each was scanned too late for the buses that leave before the one that it ends up on.
+  var journeys = [journey([], none), journey([2], "01 17:00"), journey([1], "01 17:00")]
+  journeys[0].last_scan.at = march("01 14:00")
+  journeys[1].last_scan.at = march("01 13:00")
+
+  var room: Room = [1000, 0, 0]
+  expect new_plans(buses, edit room, journeys, march("01 12:00"))
+    == [plan([2], "01 20:30"), plan([1], "01 19:30"), plan([0], "01 18:30")]
+  expect room == [0, 0, 0]
+}
