@@ -3,14 +3,16 @@
 import json
 import keys
 import random { Rng }
-import server/scenarios { TestClient, wait }
+import server/scenarios { Reply, TestClient, wait }
 import server/test_db
 import ./departures { NewStop, Schedule }
 import ./kenyan_time { Stamp }
 import ./network_model { Bus, Call, Network, Parcel, Plan, Ride }
 import ./offices { OfficeDetails }
 import ./search_model { Station, random_station, time_of }
-import ./stations { add_offices, add_worker, admin, kisumu, mombasa, send, with_server }
+import ./stations {
+  add_offices, add_worker, admin, kisumu, mombasa, scan_off, scan_on, send, with_server,
+}
 
 with scenarios
 with Keys, keys.KeyChecks = stations.test_keys()
@@ -74,7 +76,13 @@ fn stored_plans() -> Map<Int, Plan> {
 
 // Each method sends one request, and does the same to the model. `seen` has the kinds of outcome so
 // far, to show that a run reaches them.
-type Run { rng: Rng, network: Network, clerks: List<TestClient>, seen: Set<Text> = Set() }
+type Run {
+  rng: Rng,
+  network: Network,
+  clerks: List<TestClient>,
+  conductor: TestClient,
+  seen: Set<Text> = Set(),
+}
 
 fn Run.new(seed: Int) -> Run {
   var rng = random.new(u64(seed)), network = Network { now: 13 }
@@ -83,13 +91,19 @@ fn Run.new(seed: Int) -> Run {
     expect admin().post("/offices", office_json(id, network.stations[id])).status() == 201
   }
 
-  Run { rng, network, clerks: List.filled_by(4, i => add_worker("clerk", i + 1)) }
+  clerks = List.filled_by(4, i => add_worker("clerk", i + 1))
+  Run { rng, network, clerks, conductor: add_worker("conductor") }
 }
 
 // The server counts in seconds, so an hour's requests all have to be made in its first second.
 fn Run.next_hour(edit self) {
   @network.now += 1
-  wait(Moment.from_seconds(time_of(@network.now)) - Clock.now())
+  wait(Moment.from_seconds(time_of(@network.now)) + 10ms - Clock.now())
+}
+
+fn Run.expect_same_plans(self) {
+  expect Clock.now().seconds() == time_of(@network.now)
+  expect stored_plans() == Map.of_pairs(@network.parcels.map((id, parcel) => (id, parcel.plan)))
 }
 
 fn Run.add_bus(edit self) {
@@ -130,13 +144,220 @@ test "a parcel gets the earliest route, and is only refused if there's none" {
       run.next_hour()
       for _ in 0..2 {
         if run.rng.below(5) == 0 { run.add_bus() } else { run.book() }
-        expect Clock.now().seconds() == time_of(run.network.now)
-        expect stored_plans()
-          == Map.of_pairs(run.network.parcels.map((id, parcel) => (id, parcel.plan)))
+        run.expect_same_plans()
       }
     }
 
     for outcome in ["refused", "changes bus", "leaves in days"] { expect run.seen.has(outcome) }
+  })
+}
+
+// Checks the new plans of the parcels that a change affects, and takes them into the model. With
+// `afresh`, a dispatcher has asked for a search, so no plan stands.
+fn Run.review(edit self, ids: [Int], afresh: Bool = false) {
+  before = copy @network
+  stored = stored_plans()
+  for id in ids { @network.parcels[id].plan = stored[id] }
+
+  var is_oldest_mover = true
+  for id in ids {
+    (parcel, plan) = (before.parcels[id], stored[id])
+    expect plan.rides.all(ride => @network.free_grams(ride) >= 0)
+
+    // On a bus that has shrunk, a plan that's otherwise good may or may not keep its place.
+    if not afresh
+        and before.present_plan(parcel) is some(present)
+        and (present.collect_at, parcel.plan.collect_at) is (some(at), some(promised))
+        and at <= promised
+        and (plan == present or present.rides.all(ride => before.free_grams(ride) >= 0)) {
+      expect plan == present
+      @seen.add("stands")
+      continue
+    }
+
+    // Nothing earlier has room now that every parcel has moved.
+    possible = @network.possible_plans(parcel, holds: plan.rides)
+    if possible.map(other => @network.rank(other)).min() is some(best) {
+      expect possible.has(plan) and @network.rank(plan).0 == best.0
+      if ids.size == 1 { expect @network.rank(plan) == best }
+      @seen.add("rebooked")
+    } else {
+      expect plan == Plan { rides: parcel.rides_aboard() }
+      @seen.add("stranded")
+    }
+
+    // No newer parcel has taken space that the oldest could have had.
+    if is_oldest_mover {
+      for other in before.possible_plans(parcel, holds: parcel.plan.rides) {
+        expect plan.collect_at is not none and @network.rank(plan).0 <= @network.rank(other).0
+      }
+    }
+
+    if parcel.bus is not none { @seen.add("replanned aboard") }
+    is_oldest_mover = false
+  }
+}
+
+// The same for a dispatcher's change, whose reply has to list each plan that has changed.
+fn Run.review_listed(edit self, reply: Reply, ids: [Int], afresh: Bool = false) {
+  expect reply.status() == 200
+  before = copy @network.parcels
+  @review(ids, afresh)
+
+  changed = ids.filter(id => @network.parcels[id].plan != before[id].plan)
+  expect reply.int_at("rebooked.size") == changed.size
+  for i, id in changed {
+    expect reply.int_at("rebooked.{i}.parcel_id") == id
+    expect reply.json_at("rebooked.{i}.collect_at")
+      == json.encode(@network.parcels[id].plan.collect_at.map(at => Stamp { time: time_of(at) }))
+  }
+}
+
+fn Run.parcels_where(self, is_wanted: fn(Parcel) -> Bool) -> List<Int> {
+  @network.parcels.keys().filter(id => is_wanted(@network.parcels[id])).sorted()
+}
+
+fn Run.parcels_on(self, bus: Int) -> List<Int> {
+  @parcels_where(parcel => parcel.plan.rides.any(ride => ride.bus == bus))
+}
+
+// The more that a bus carries, the likelier it is.
+fn Run.busy_bus(edit self) -> Int? {
+  rides = @network.parcels.values().flat_map(parcel => copy parcel.plan.rides)
+  @rng.choice(rides)?.bus
+}
+
+fn Run.break_down(edit self) {
+  bus = @busy_bus() else return
+  _ = @network.buses.swap_remove(bus)
+  now = @network.now
+  for _, edit parcel in @network.parcels {
+    if parcel.bus == bus { parcel = Parcel { ..parcel, since: now, bus: none } }
+  }
+
+  @review_listed(admin().post("/departures/{bus}/breakdown", ""), @parcels_on(bus))
+}
+
+// Delays it from one of its stops on, and gives it a new allowance.
+fn Run.change_bus(edit self) {
+  id = @busy_bus() else return
+  var bus = @network.buses[id]
+  delay = @rng.below(4)
+  for edit call in bus.calls[@rng.below(bus.calls.size)..] {
+    call = Call { ..call, arrives: call.arrives + delay, leaves: call.leaves + delay }
+  }
+
+  bus.allowance = @rng.below(7)
+  reply = admin().put("/departures/{id}", bus_json(bus))
+  parcels = @network.parcels.values()
+  is_overloaded = parcels.flat_map(parcel => parcel.rides_aboard()).any(ride => {
+    aboard = parcels.filter(parcel => parcel.rides_aboard().has(ride))
+    ride.bus == id and aboard.sum(parcel => parcel.grams) > bus.allowance
+  })
+
+  if is_overloaded {
+    expect reply.text_at("code") == "already_aboard"
+    return
+  }
+
+  @network.buses[id] = bus
+  @review_listed(reply, @parcels_on(id))
+}
+
+fn Run.change_office(edit self) {
+  id = 1 + @rng.below(4)
+  @network.stations[id] = random_station(edit @rng)
+  ids = @parcels_where(
+    parcel => parcel.plan.rides.any(
+      ride => @network.start_of(ride).office == id or @network.end_of(ride).office == id
+    )
+  )
+
+  @review_listed(admin().put("/offices/{id}", office_json(id, @network.stations[id])), ids)
+}
+
+fn Run.replan(edit self) {
+  if @rng.below(2) == 0 and @rng.choice(@network.parcels.keys()) is some(id) {
+    @review_listed(admin().post("/parcels/{id}/replan", ""), [id], afresh: true)
+  } else {
+    ids = @parcels_where(parcel => parcel.plan.collect_at is none)
+    @review_listed(admin().post("/stranded/replan", ""), ids, afresh: true)
+  }
+}
+
+// Scans it onto its next stretch, or onto the one after as if a scan had been missed.
+fn Run.load(edit self) {
+  id = @rng.choice(@parcels_where(parcel => not parcel.plan.rides.is_empty())) else return
+  var parcel = copy @network.parcels[id]
+  rides = copy parcel.plan.rides
+  ride = rides[if rides.size > 1 and @rng.below(4) == 0 { 1 } else { 0 }]
+  office = @network.start_of(ride).office
+  expect scan_on(@conductor, id, ride.bus, office).status() == 200
+  if parcel.bus == ride.bus and parcel.office == office { return }
+
+  parcel.plan.rides.remove_range(0, rides.find(ride) else panic("it's one of them"))
+  @network.parcels[id] = Parcel {
+    ..parcel,
+    office,
+    since: @network.now,
+    was_loaded: true,
+    bus: ride.bus,
+  }
+}
+
+// Scans it in at any office. One that reaches its destination is handed over.
+fn Run.unload(edit self) {
+  id = @rng.choice(@network.parcels.keys()) else return
+  var parcel = copy @network.parcels[id]
+  office = 1 + @rng.below(4)
+  expect scan_off(@conductor, id, office).status() == 200
+  if office == parcel.office and not parcel.was_loaded { return }
+  if office == parcel.destination {
+    expect @clerks[office - 1].post("/parcels/{id}/collect", "").status() == 200
+    _ = @network.parcels.swap_remove(id)
+    return
+  }
+
+  passed = parcel.plan.rides.find_last_where(ride => @network.start_of(ride).office == office)
+  parcel.plan.rides.remove_range(0, passed else 0)
+  @network.parcels[id] = Parcel {
+    ..parcel,
+    office,
+    since: @network.now,
+    was_loaded: false,
+    bus: none,
+  }
+
+  @review([id])
+}
+
+test "after any change, a plan stands or is the earliest, and a stranded parcel has no route" {
+  set_time_limit(5m)
+  seed = each(0..8)
+  with_server(() => {
+    var run = Run(seed)
+    for _ in 0..20 { run.add_bus() }
+    for _ in 0..60 {
+      run.next_hour()
+      for _ in 0..2 {
+        match run.rng.below(20) {
+          0 | 1 => run.add_bus()
+          2..=7 => run.book()
+          8..=10 => run.load()
+          11 | 12 => run.unload()
+          13 | 14 => run.break_down()
+          15 | 16 => run.change_bus()
+          17 => run.change_office()
+          else => run.replan()
+        }
+
+        run.expect_same_plans()
+      }
+    }
+
+    for outcome in ["stands", "rebooked", "stranded", "replanned aboard"] {
+      expect run.seen.has(outcome)
+    }
   })
 }
 

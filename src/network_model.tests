@@ -10,10 +10,19 @@ pub data Ride { bus: Int, stop: Int }
 
 pub data Plan { rides: List<Ride> = [], collect_at: Int? = none }
 
-// It has been at `office` from the hour `since`.
-pub data Parcel { grams: Int, destination: Int, office: Int, since: Int, plan: Plan = Plan {} }
+// It was last scanned at `office`, at the hour `since`, and is in the hold of `bus` if it has one.
+// If it was loaded and has no bus, that was withdrawn at `since`.
+pub data Parcel {
+  grams: Int,
+  destination: Int,
+  office: Int,
+  since: Int,
+  was_loaded: Bool = false,
+  bus: Int? = none,
+  plan: Plan = Plan {},
+}
 
-// The keys are the server's ids.
+// The keys are the server's ids. It has only running buses, and parcels that are still on their way.
 pub data Network {
   now: Int,
   stations: Map<Int, Station> = Map(),
@@ -34,8 +43,26 @@ fn Network.spot_after(self, rides: [Ride]) -> Spot {
   Spot { rides: copy rides, office, came: arrives, now: arrives }
 }
 
+// The rides that it has booked on the bus that it's in, up to where it next gets off.
+pub fn Parcel.rides_aboard(self) -> List<Ride> {
+  var rides = List<Ride>()
+  for ride in @plan.rides {
+    if ride.bus != @bus or (rides.last() is some(last) and last.next() != ride) { break }
+    rides.push(ride)
+  }
+
+  rides
+}
+
 fn Network.first_spot(self, parcel: Parcel) -> Spot {
-  Spot { rides: [], office: parcel.office, came: parcel.since, now: @now }
+  var spot = Spot { rides: [], office: parcel.office, came: parcel.since, now: @now }
+  for ride in parcel.rides_aboard() {
+    spot = @spot_after(spot.rides + [ride])
+    if spot.came >= @now { return spot }
+    spot = Spot { ..spot, came: @now, now: @now }  // The bus is overdue, if this is its last stop.
+  }
+
+  spot
 }
 
 fn Network.can_hand_on(self, spot: Spot, hour: Int) -> Bool {
@@ -58,20 +85,34 @@ fn Network.delivery(self, parcel: Parcel, spot: Spot) -> Plan? {
   none
 }
 
+// A parcel's present rides with the time that they now give, or none if they break a rule. This
+// takes no account of room, and a bus that should have left since the last scan counts as late.
+pub fn Network.present_plan(self, parcel: Parcel) -> Plan? {
+  var spot = @first_spot(parcel)
+  for ride in parcel.plan.rides[spot.rides.size..] {
+    if not (@buses.has(ride.bus) and @can_board(spot, ride)) { return none }
+    spot = @spot_after(spot.rides + [ride])
+  }
+
+  @delivery(parcel, spot)
+}
+
 // The grams that are left if every parcel holds its plan.
 pub fn Network.free_grams(self, ride: Ride) -> Int {
   riders = @parcels.values().filter(parcel => parcel.plan.rides.has(ride))
   @buses[ride.bus].allowance - riders.sum(parcel => parcel.grams)
 }
 
-// Every plan that a parcel could be given now, beside those of the network's parcels.
-pub fn Network.possible_plans(self, parcel: Parcel) -> List<Plan> {
+// Every plan that a parcel could be given now, beside the network's parcels and the rides that it
+// `holds` among those.
+pub fn Network.possible_plans(self, parcel: Parcel, holds: [Ride] = []) -> List<Plan> {
   var usable = List<Ride>()
   for id, bus in @buses {
     for stop in 0..bus.calls.size - 1 { usable.push(Ride { bus: id, stop }) }
   }
 
-  usable.retain(ride => @start_of(ride).leaves >= @now and @free_grams(ride) >= parcel.grams)
+  usable.retain(ride => @start_of(ride).leaves >= @now)
+  usable.retain(ride => @free_grams(ride) >= if holds.has(ride) { 0 } else { parcel.grams })
   @plans_from(parcel, @first_spot(parcel), usable)
 }
 
