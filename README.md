@@ -75,4 +75,4 @@ A list has up to 100 `items`, and a `next` to pass as `after`. An error has an `
 Changes take turns. With 100 offices and 15,000 departures over a month, a booking took about 0.1 s, and a breakdown with 300 parcels 1.3 s. The slowest case, moving 200 parcels to a bus a month away, took 8 s. A change that plans for over a minute is rolled back. test/national_network.py measures these.
 
 ## The code
-In src/, hours, timetable, search and replanning are the planner, which uses no database. bookings joins it to the tables in database, and access says who may change them. The other modules are mostly routes.
+In src/, hours, timetable, search, journeys and replanning are the planner, which uses no database. bookings joins it to the tables in database, and access says who may change them. The other modules are mostly routes.

@@ -6,8 +6,9 @@ import sql { Row }
 import server/db { Tx }
 import ./access { Worker }
 import ./hours { Office }
+import ./journeys { Journey, LastScan, Plan }
 import ./kenyan_time { Stamp, Time, day }
-import ./replanning { Journey, LastScan, Plan }
+import ./replanning
 import ./timetable { Room, Stop, Stretch, Timetable }
 
 pub type Status = booked | stranded | arrived | collected | canceled

@@ -22,7 +22,8 @@ pub data Parcel {
   plan: Plan = Plan {},
 }
 
-// The keys are the server's ids. It has only running buses, and parcels that are still on their way.
+// The keys are the server's ids. It has only running buses, and parcels that are still on their
+// way.
 pub data Network {
   now: Int,
   stations: Map<Int, Station> = Map(),

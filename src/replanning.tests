@@ -1,5 +1,6 @@
 import ./hours { march }
-import ./timetable { with_buses }
+import ./journeys { LastScan }
+import ./timetable { Route, with_buses }
 
 // A kilogram for office 4, which was last scanned at office 1 at noon on Monday.
 fn journey(route: Route, promised: Str?, is_aboard: Bool = false) -> Journey {
