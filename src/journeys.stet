@@ -2,7 +2,7 @@
 
 import ./kenyan_time { Time }
 import ./search
-import ./timetable { Place, Route, Timetable, Trip }
+import ./timetable { Place, Route, Timetable, Trip, fits, room_is_separate }
 
 // `is_aboard` means that it was scanned onto a bus that's still running.
 pub data LastScan { office_id: Int, at: Time, is_aboard: Bool }
@@ -29,51 +29,81 @@ pub fn Plan.keeps_promise_of(self, earlier: Plan) -> Bool {
 // The parcel's present route with its time worked out afresh, or none if that now breaks a rule. A
 // bus that should have left since the last scan is taken to be late, and not missed.
 pub fn Journey.confirmed(self, timetable: Timetable, room: [Int], now: Time) -> Plan? {
-  claim if result is some(plan) { plan.route == @plan.route and fits(room, plan, @grams) }
   claim if result is some(plan) {
-    @is_delivered_by(plan, timetable, room, @resume(timetable, now, @last_scan.at))
+    plan.route == @plan.route
+      and fits(room, plan.route, @grams)
+      and plan.collect_at is some(at)
+      and @can_take(timetable, now, @last_scan.at, plan.route, at)
+  }
+
+  claim every at: Time {
+    if @can_take(timetable, now, @last_scan.at, @plan.route, at)
+        and fits(room, @plan.route, @grams) {
+      result is some(plan) and plan.is_ready_by(at)
+    }
+  } by {
+    room_is_separate(
+      timetable,
+      room,
+      @trip(timetable, now, @last_scan.at),
+      @plan.route[@bound_size(timetable, now)..],
+      at,
+    )
   }
 
   (ridden, trip) = @resume(timetable, now, not_before: @last_scan.at)
   if @plan.route[..ridden].any(index => room[index] < @grams) { return none }
-  Plan {
-    route: @plan.route,
-    collect_at: try timetable.collection_time(room, trip, @plan.route[ridden..]),
-  }
+  collect_at = try timetable.collection_time(room, trip, @plan.route[ridden..])
+  proof room_is_separate(timetable, room, trip, @plan.route[ridden..], collect_at)
+  Plan { route: @plan.route, collect_at }
 }
 
 // The earliest way on from the last scan, by buses that haven't left.
 pub fn Journey.replanned(self, timetable: Timetable, room: [Int], now: Time) -> Plan? {
-  proved require fits(room, @plan, @grams)  // Its own space has been released.
+  // The space that it's bound to ride in has been released.
+  proved require fits(room, @plan.route[..@bound_size(timetable, now)], @grams)
 
-  claim if result is some(plan) { fits(room, plan, @grams) }
   claim if result is some(plan) {
-    @is_delivered_by(plan, timetable, room, @resume(timetable, now, now))
+    fits(room, plan.route, @grams)
+      and plan.collect_at is some(at)
+      and @can_take(timetable, now, now, plan.route, at)
   }
 
   claim every rival: Route, at: Time {
-    if timetable.delivers(room, @resume(timetable, now, now).1, rival, at) {
-      result is some(plan) and plan.collect_at is some(collect_at) and collect_at <= at
+    if @can_take(timetable, now, now, rival, at) and fits(room, rival, @grams) {
+      result is some(plan) and plan.is_ready_by(at)
     }
+  } by {
+    room_is_separate(
+      timetable,
+      room,
+      @trip(timetable, now, now),
+      rival[@bound_size(timetable, now)..],
+      at,
+    )
   }
 
   (ridden, trip) = @resume(timetable, now, not_before: now)
   found = try search.earliest(timetable, room, trip)
+  proof room_is_separate(timetable, room, trip, found.route, found.collect_at)
   Plan { route: @plan.route[..ridden] + found.route, collect_at: found.collect_at }
 }
 
 // Gives up everything but the bus that the parcel is on, as far as it's booked to ride that.
 pub fn Journey.stranded(self, timetable: Timetable) -> Plan {
-  claim if not @last_scan.is_aboard { result.route.is_empty() }
-  claim every index in result.route { @plan.route.has(index) }
+  claim result.route == @plan.route[..@leg_size(timetable)] and result.collect_at is none
 
   Plan { route: @plan.route[..@stretches_aboard(timetable)], collect_at: none }
 }
 
 fn Journey.stretches_aboard(self, timetable: Timetable) -> Size {
+  claim result == @leg_size(timetable)
+
   if not @last_scan.is_aboard { return 0 }
   route = @plan.route
   for step in 1..route.size {
+    invariant every done in 1..step { timetable.stays_aboard(route, done) }
+
     if timetable.stretches[route[step - 1]].to != timetable.stretches[route[step]].from {
       return step
     }
@@ -86,18 +116,7 @@ fn Journey.stretches_aboard(self, timetable: Timetable) -> Size {
 // A parcel that's aboard can't get off before the next stop that its bus is due at. If the bus is
 // overdue at the parcel's own stop, it's taken to arrive there now.
 fn Journey.resume(self, timetable: Timetable, now: Time, not_before: Time) -> (Size, Trip) {
-  claim result.1.destination_id == @destination_id
-    and result.1.grams == @grams
-    and result.1.not_before == not_before
-  claim if @last_scan.is_aboard {
-    1 <= result.0 <= @plan.route.size
-      and result.1.start.bus == some(timetable.stretches[@plan.route[result.0 - 1]].to)
-      and result.1.start.since >= now
-  } else {
-    result.0 == 0
-      and result.1.start
-        == Place { office_id: @last_scan.office_id, since: @last_scan.at, now, bus: none }
-  }
+  claim result.0 == @bound_size(timetable, now) and result.1 == @trip(timetable, now, not_before)
 
   var ridden: Size = 0
   var start = Place { office_id: @last_scan.office_id, since: @last_scan.at, now, bus: none }
@@ -116,21 +135,52 @@ fn Journey.resume(self, timetable: Timetable, now: Time, not_before: Time) -> (S
 
 // ## The rules, as the claims state them
 
-pub spec fn fits(room: [Int], plan: Plan, grams: Int) -> Bool {
-  every index in plan.route { room.get(index) is some(free_grams) and grams <= free_grams }
+// From its last scan, the parcel could go by this route and be collected at this time, if there
+// were room. It boards no stretch that leaves earlier than `not_before`.
+pub spec fn Journey.can_take(
+  self,
+  timetable: Timetable,
+  now: Time,
+  not_before: Time,
+  route: [Size],
+  at: Int,
+) -> Bool {
+  bound = @bound_size(timetable, now)
+  bound <= route.size
+    and route[..bound] == @plan.route[..bound]
+    and timetable.connects(@trip(timetable, now, not_before), route[bound..], at)
 }
 
-// The plan keeps the stretches that the parcel is bound to ride, and breaks no rule from there on.
-spec fn Journey.is_delivered_by(
-  self,
-  plan: Plan,
-  timetable: Timetable,
-  room: [Int],
-  resumed: (Size, Trip),
-) -> Bool {
-  (ridden, trip) = resumed
-  ridden <= min(plan.route.size, @plan.route.size)
-    and plan.route[..ridden] == @plan.route[..ridden]
-    and plan.collect_at is some(at)
-    and timetable.delivers(room, trip, plan.route[ridden..], at)
+// It starts from the office of the last scan, or from the first stop at which it can get off.
+pub spec fn Journey.trip(self, timetable: Timetable, now: Time, not_before: Time) -> Trip {
+  start = if timetable.stretch_on(@plan.route, @bound_size(timetable, now) - 1) is some(stretch) {
+    since = max(stretch.to.arrives_at, now)
+    Place { office_id: stretch.to.office_id, since, now: since, bus: stretch.to }
+  } else {
+    Place { office_id: @last_scan.office_id, since: @last_scan.at, now, bus: none }
+  }
+
+  Trip { start, destination_id: @destination_id, grams: @grams, not_before }
 }
+
+// How many stretches of its route are on the bus that it's in, as far as its booked stop.
+pub spec fn Journey.leg_size(self, timetable: Timetable) -> Int {
+  claim 0 <= result <= @plan.route.size
+
+  if not @last_scan.is_aboard { return 0 }
+  range_list(1, @plan.route.size).first_where(step => not timetable.stays_aboard(@plan.route, step))
+    else @plan.route.size
+}
+
+// How many of those it has to ride: as far as the next stop that's due, or all if none is.
+pub spec fn Journey.bound_size(self, timetable: Timetable, now: Time) -> Int {
+  claim 0 <= result <= @leg_size(timetable)
+
+  due = range_list(0, @leg_size(timetable)).first_where(step => {
+    timetable.stretch_on(@plan.route, step) is some(stretch) and now <= stretch.to.arrives_at
+  })
+
+  if due is some(step) { step + 1 } else { @leg_size(timetable) }
+}
+
+pub spec fn Plan.is_ready_by(self, at: Int) -> Bool { @collect_at is some(ready) and ready <= at }

@@ -1,8 +1,8 @@
 // Replans several parcels at once, and keeps count of the space that they take and give back.
 
-import ./journeys { Journey, Plan, fits }
+import ./journeys { Journey, Plan }
 import ./kenyan_time { Time }
-import ./timetable { Room, Timetable }
+import ./timetable { Room, Timetable, fits }
 
 // The parcels that are already aboard a bus weigh more than it's allowed.
 pub data Overloaded {}
@@ -89,7 +89,7 @@ fn release(edit room: Room, edit journeys: List<Journey>, i: Size) {
   claim is_accounted_for(old room, old journeys, room, journeys)
   claim journeys[i].plan.route.is_empty()
   claim if is_within_allowance(old room) {
-    is_within_allowance(room) and fits(room, (old journeys)[i].plan, journeys[i].grams)
+    is_within_allowance(room) and fits(room, (old journeys)[i].plan.route, journeys[i].grams)
   }
 
   adjust(edit room, journeys[i].plan.route, journeys[i].grams)
@@ -101,7 +101,7 @@ fn reserve(edit room: Room, edit journeys: List<Journey>, i: Size, plan: Plan) {
 
   claim is_accounted_for(old room, old journeys, room, journeys)
   claim journeys[i].plan == plan
-  claim if is_within_allowance(old room) and fits(old room, plan, journeys[i].grams) {
+  claim if is_within_allowance(old room) and fits(old room, plan.route, journeys[i].grams) {
     is_within_allowance(room)
   }
 

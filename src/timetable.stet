@@ -131,6 +131,37 @@ pub spec fn Timetable.opens(self, office_id: Int, at: Int) -> Bool {
   @offices.get(office_id) is some(office) and open_at(office.hours, at)
 }
 
+// The route would deliver the parcel at this time, if there were room on every stretch.
+pub spec fn Timetable.connects(self, trip: Trip, route: [Size], at: Int) -> Bool {
+  @delivers(@stretches.map(_ => trip.grams), trip, route, at)
+}
+
+pub spec fn fits(room: [Int], route: [Size], grams: Int) -> Bool {
+  every index in route { room.get(index) is some(free_grams) and grams <= free_grams }
+}
+
+pub spec fn Timetable.stretch_on(self, route: [Size], step: Int) -> Stretch? {
+  @stretches.get(try route.get(step))
+}
+
+// This step of the route goes on by the same bus as the one before it.
+pub spec fn Timetable.stays_aboard(self, route: [Size], step: Int) -> Bool {
+  @stretch_on(route, step - 1) is some(last)
+    and @stretch_on(route, step) is some(next)
+    and last.to == next.from
+}
+
+pub proof fn room_is_separate(
+  timetable: Timetable,
+  room: [Int],
+  trip: Trip,
+  route: [Size],
+  at: Int,
+) {
+  claim timetable.delivers(room, trip, route, at)
+    == (timetable.connects(trip, route, at) and fits(room, route, trip.grams))
+}
+
 // What those rules are for. Wherever an allowed route changes bus, the second bus leaves from the
 // same office, someone is there for both, they aren't rushed, and nothing is left out for the
 // night.
