@@ -2,7 +2,7 @@
 
 import ./kenyan_time { Time }
 import ./search
-import ./timetable { Place, Route, Timetable, Trip, fits, room_is_separate }
+import ./timetable { Place, Route, Stretch, Timetable, Trip, fits, room_is_separate }
 
 // `is_aboard` means that it was scanned onto a bus that's still running.
 pub data LastScan { office_id: Int, at: Time, is_aboard: Bool }
@@ -30,10 +30,7 @@ pub fn Plan.keeps_promise_of(self, earlier: Plan) -> Bool {
 // bus that should have left since the last scan is taken to be late, and not missed.
 pub fn Journey.confirmed(self, timetable: Timetable, room: [Int], now: Time) -> Plan? {
   claim if result is some(plan) {
-    plan.route == @plan.route
-      and fits(room, plan.route, @grams)
-      and plan.collect_at is some(at)
-      and @can_take(timetable, now, @last_scan.at, plan.route, at)
+    fits(room, plan.route, @grams) and @is_confirmed_by(plan, timetable, now)
   }
 
   claim every at: Time {
@@ -91,7 +88,7 @@ pub fn Journey.replanned(self, timetable: Timetable, room: [Int], now: Time) -> 
 
 // Gives up everything but the bus that the parcel is on, as far as it's booked to ride that.
 pub fn Journey.stranded(self, timetable: Timetable) -> Plan {
-  claim result.route == @plan.route[..@leg_size(timetable)] and result.collect_at is none
+  claim @is_stranded_by(result, timetable)
 
   Plan { route: @plan.route[..@stretches_aboard(timetable)], collect_at: none }
 }
@@ -134,6 +131,62 @@ fn Journey.resume(self, timetable: Timetable, now: Time, not_before: Time) -> (S
 }
 
 // ## The rules, as the claims state them
+
+// Its route still keeps the rules and its promise, if there's room.
+pub spec fn Journey.is_on_time(self, timetable: Timetable, now: Time) -> Bool {
+  @plan.collect_at is some(promised) and any at: Time {
+    at <= promised and @can_take(timetable, now, @last_scan.at, @plan.route, at)
+  }
+}
+
+// The plan is its old route, which keeps the rules and is no later than promised.
+pub spec fn Journey.stands_by(self, plan: Plan, timetable: Timetable, now: Time) -> Bool {
+  @is_confirmed_by(plan, timetable, now)
+    and @plan.collect_at is some(promised)
+    and plan.is_ready_by(promised)
+}
+
+// The plan is its old route, however late, or else just the bus that it's in.
+pub spec fn Journey.is_held_by(self, plan: Plan, timetable: Timetable, now: Time) -> Bool {
+  @is_confirmed_by(plan, timetable, now) or @is_stranded_by(plan, timetable)
+}
+
+// The plan keeps the rules by buses that haven't left, or else is just the bus that it's in.
+pub spec fn Journey.is_given(self, plan: Plan, timetable: Timetable, now: Time) -> Bool {
+  (plan.collect_at is some(at) and @can_take(timetable, now, now, plan.route, at))
+    or @is_stranded_by(plan, timetable)
+}
+
+pub spec fn Journey.is_confirmed_by(self, plan: Plan, timetable: Timetable, now: Time) -> Bool {
+  plan.route == @plan.route
+    and plan.collect_at is some(at)
+    and @can_take(timetable, now, @last_scan.at, plan.route, at)
+}
+
+pub spec fn Journey.is_stranded_by(self, plan: Plan, timetable: Timetable) -> Bool {
+  plan.route == @plan.route[..@leg_size(timetable)] and plan.collect_at is none
+}
+
+// In the plan's own space and what's free, no route is sooner. If it's stranded, there's none.
+pub spec fn Journey.has_none_sooner(
+  self,
+  plan: Plan,
+  timetable: Timetable,
+  room: [Int],
+  now: Time,
+) -> Bool {
+  every rival: Route, at: Time {
+    if @can_take(timetable, now, now, rival, at) and @has_room(plan, room, rival) {
+      plan.is_ready_by(at)
+    }
+  }
+}
+
+pub spec fn Journey.has_room(self, plan: Plan, room: [Int], route: [Size]) -> Bool {
+  every index in route {
+    plan.route.has(index) or (room.get(index) is some(free_grams) and @grams <= free_grams)
+  }
+}
 
 // From its last scan, the parcel could go by this route and be collected at this time, if there
 // were room. It boards no stretch that leaves earlier than `not_before`.
@@ -184,3 +237,28 @@ pub spec fn Journey.bound_size(self, timetable: Timetable, now: Time) -> Int {
 }
 
 pub spec fn Plan.is_ready_by(self, at: Int) -> Bool { @collect_at is some(ready) and ready <= at }
+
+// What those rules are for. Whichever plan a parcel is given, it isn't taken out of the bus that
+// it's in, isn't booked from where it isn't, and is only promised for its own town once it can be
+// there.
+pub proof fn plans_are_safe(journey: Journey, plan: Plan, timetable: Timetable, now: Time) {
+  require journey.stands_by(plan, timetable, now) or journey.is_given(plan, timetable, now)
+
+  claim if journey.last_scan.is_aboard {
+    journey.plan.route.is_empty() or plan.route.first() == journey.plan.route.first()
+  } else {
+    plan.route.is_empty()
+      or (plan.collect_at is not none
+        and timetable.stretch_on(plan.route, 0) is some(Stretch { from, .. })
+        and from.office_id == journey.last_scan.office_id
+        and from.leaves_at >= journey.last_scan.at)
+  }
+
+  claim if plan.collect_at is some(at) {
+    if timetable.stretch_on(plan.route, plan.route.size - 1) is some(Stretch { to, .. }) {
+      to.office_id == journey.destination_id and to.arrives_at <= at
+    } else {
+      journey.last_scan.office_id == journey.destination_id
+    }
+  }
+}

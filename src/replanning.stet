@@ -25,28 +25,93 @@ pub fn rebook(
   // Every gram of the old plans is given back, and only the new plans' are taken.
   claim if succeeds { is_accounted_for(old room, before, room, result) }
 
+  // It's only refused if what's aboard doesn't fit.
+  claim fails == any index in 0..(old room).size {
+    (old room)[index] + held_on(index, before) < aboard_on(index, timetable, before)
+  }
+
+  // Each parcel keeps its own route and promise, or else has the earliest in the room that's left.
+  claim if succeeds {
+    every i, journey in before {
+      journey.stands_by(result[i].plan, timetable, now)
+        or (journey.is_given(result[i].plan, timetable, now)
+          and journey.has_none_sooner(result[i].plan, timetable, room, now))
+    }
+  }
+
+  // No parcel is moved from a plan that's still good, unless one of its stretches is overbooked.
+  claim if succeeds {
+    every i, journey in before {
+      if journey.is_on_time(timetable, now) and fits(old room, journey.plan.route, 0) {
+        journey.stands_by(result[i].plan, timetable, now)
+      }
+    }
+  }
+
   var after = copy before
-  for i in 0..before.size {
-    invariant is_accounted_for(old room, before, room, after)
-
-    release(edit room, edit after, i)
-    reserve(edit room, edit after, i, before[i].stranded(timetable))
-  }
-
+  keep_space_aboard(timetable, edit room, before, edit after)
   if room.any(free_grams => free_grams < 0) { fail Overloaded {} }
-
-  for i in 0..before.size {
-    // From here on, a plan is only reserved if it fits, so no stretch goes back over its allowance.
-    invariant is_accounted_for(old room, before, room, after) and is_within_allowance(room)
-
-    held = copy after[i]
-    release(edit room, edit after, i)
-    plan = before[i].confirmed(timetable, room, now) else held.plan
-    reserve(edit room, edit after, i, plan)
-  }
-
+  confirm_plans(timetable, edit room, before, edit after, now, proof_only(old room))
   move_parcels(timetable, edit room, before, edit after, now)
   after
+}
+
+// Gives back all space but that which parcels are riding in.
+fn keep_space_aboard(
+  timetable: Timetable,
+  edit room: Room,
+  before: [Journey],
+  edit after: List<Journey>,
+) {
+  proved require after == before
+
+  claim is_accounted_for(old room, before, room, after)
+  claim every i, journey in before { journey.is_stranded_by(after[i].plan, timetable) }
+  claim every index in 0..room.size { held_on(index, after) == aboard_on(index, timetable, before) }
+
+  for i, journey in before {
+    invariant is_accounted_for(old room, before, room, after)
+    invariant every done in 0..i { before[done].is_stranded_by(after[done].plan, timetable) }
+
+    release(edit room, edit after, i)
+    reserve(edit room, edit after, i, journey.stranded(timetable))
+  }
+}
+
+// Puts each parcel back on its old route, if that keeps the rules and has room.
+fn confirm_plans(
+  timetable: Timetable,
+  edit room: Room,
+  before: [Journey],
+  edit after: List<Journey>,
+  now: Time,
+  first_room: ProofOnly<Room>,
+) {
+  proved require is_accounted_for(first_room, before, room, after) and is_within_allowance(room)
+  proved require every i, journey in before { journey.is_stranded_by(after[i].plan, timetable) }
+
+  claim is_accounted_for(first_room, before, room, after) and is_within_allowance(room)
+  claim every i, journey in before { journey.is_held_by(after[i].plan, timetable, now) }
+  claim every i, journey in before {
+    if journey.is_on_time(timetable, now) and fits(first_room, journey.plan.route, 0) {
+      journey.stands_by(after[i].plan, timetable, now)
+    }
+  }
+
+  for i, journey in before {
+    invariant is_accounted_for(first_room, before, room, after) and is_within_allowance(room)
+    invariant every k in 0..before.size { before[k].is_held_by(after[k].plan, timetable, now) }
+    invariant every k in 0..i {
+      if before[k].is_on_time(timetable, now) and fits(first_room, before[k].plan.route, 0) {
+        before[k].stands_by(after[k].plan, timetable, now)
+      }
+    }
+
+    held = copy after[i].plan
+    release(edit room, edit after, i)
+    proof own_space_is_free(first_room, before, room, after, i)
+    reserve(edit room, edit after, i, journey.confirmed(timetable, room, now) else held)
+  }
 }
 
 // Gives the earliest route to each parcel whose plan doesn't keep its promise. One that moves may
@@ -59,24 +124,58 @@ fn move_parcels(
   edit after: List<Journey>,
   now: Time,
 ) {
+  proved require is_within_allowance(room) and are_same_weights(before, after)
+  proved require every i, journey in before { journey.is_held_by(after[i].plan, timetable, now) }
+
+  claim is_accounted_for(old room, old after, room, after) and is_within_allowance(room)
+  claim every i, journey in before {
+    if journey.stands_by((old after)[i].plan, timetable, now) {
+      after[i].plan == (old after)[i].plan
+    } else {
+      journey.is_given(after[i].plan, timetable, now)
+        and journey.has_none_sooner(after[i].plan, timetable, room, now)
+    }
+  }
+
   has_to_move = List.filled_by(before.size, i => not after[i].plan.keeps_promise_of(before[i].plan))
   var is_due = copy has_to_move, is_first_round = true
   while is_due.has(true) {
-    for i, journey in before {
-      if not is_due[i] { continue }
-      held = copy after[i].plan
-      release(edit room, edit after, i)
-      found = journey.replanned(timetable, room, now) else journey.stranded(timetable)
-      plan = if is_first_round or found.is_sooner_than(held) { found } else { held }
-      reserve(edit room, edit after, i, plan)
+    invariant is_accounted_for(old room, old after, room, after) and is_within_allowance(room)
+    invariant is_due.size == before.size
+    invariant every k in 0..before.size {
+      if is_first_round or not has_to_move[k] {
+        after[k].plan == (old after)[k].plan and is_due[k] == has_to_move[k]
+      } else {
+        before[k].is_given(after[k].plan, timetable, now)
+          and (is_due[k] or before[k].has_none_sooner(after[k].plan, timetable, room, now))
+      }
+    }
 
-      given_up = held.route.filter(index => not plan.route.has(index))
-      if given_up.map(index => room[index] - journey.grams).min() is some(was_free) {
-        for other in 0..before.size {
-          if has_to_move[other] and before[other].grams > was_free { is_due[other] = true }
+    for i, journey in before {
+      invariant is_accounted_for(old room, old after, room, after) and is_within_allowance(room)
+      invariant is_due.size == before.size
+      invariant every k in 0..before.size {
+        if (is_first_round and k >= i) or not has_to_move[k] {
+          after[k].plan == (old after)[k].plan and is_due[k] == has_to_move[k]
+        } else {
+          before[k].is_given(after[k].plan, timetable, now)
+            and (is_due[k] or before[k].has_none_sooner(after[k].plan, timetable, room, now))
         }
       }
 
+      if not is_due[i] { continue }
+      spec earlier_room = room
+      tightest = take_turn(timetable, edit room, journey, edit after, i, now, is_first_round)
+      prove every k in 0..before.size {
+        if not (tightest is some(was_free) and before[k].grams > was_free)
+            and before[k].has_none_sooner(after[k].plan, timetable, earlier_room, now) {
+          before[k].has_none_sooner(after[k].plan, timetable, room, now)
+        }
+      } by {
+        needs_more_room(before[k], after[k].plan, timetable, earlier_room, room, now)
+      }
+
+      if tightest is some(was_free) { mark_heavier(edit is_due, has_to_move, before, was_free) }
       is_due[i] = false
     }
 
@@ -84,10 +183,65 @@ fn move_parcels(
   }
 }
 
+fn mark_heavier(edit is_due: List<Bool>, has_to_move: [Bool], journeys: [Journey], grams: Int) {
+  proved require has_to_move.size == is_due.size and journeys.size == is_due.size
+
+  claim is_due.size == (old is_due).size
+  claim every i in 0..is_due.size {
+    is_due[i] == ((old is_due)[i] or (has_to_move[i] and journeys[i].grams > grams))
+  }
+
+  for i, journey in journeys {
+    if has_to_move[i] and journey.grams > grams { is_due[i] = true }
+  }
+}
+
+// Searches for one parcel. If it gives up space, this returns the fewest grams that were free on
+// any stretch of that.
+fn take_turn(
+  timetable: Timetable,
+  edit room: Room,
+  journey: Journey,
+  edit after: List<Journey>,
+  i: Size,
+  now: Time,
+  is_first_round: Bool,
+) -> Int? {
+  proved require is_within_allowance(room) and i < after.size and after[i].grams == journey.grams
+  proved require if is_first_round {
+    journey.is_held_by(after[i].plan, timetable, now)
+  } else {
+    journey.is_given(after[i].plan, timetable, now)
+  }
+
+  claim is_accounted_for(old room, old after, room, after) and is_within_allowance(room)
+  claim every k in 0..after.size { k == i or after[k].plan == (old after)[k].plan }
+  claim journey.is_given(after[i].plan, timetable, now)
+  claim journey.has_none_sooner(after[i].plan, timetable, room, now)
+  claim every index in 0..room.size {
+    room[index] <= (old room)[index] or (result is some(was_free) and was_free <= (old room)[index])
+  }
+
+  held = copy after[i].plan
+  release(edit room, edit after, i)
+  found = journey.replanned(timetable, room, now) else journey.stranded(timetable)
+  plan = if is_first_round or found.is_sooner_than(held) { found } else { held }
+  reserve(edit room, edit after, i, plan)
+
+  given_up = held.route.filter(index => not plan.route.has(index))
+  given_up.map(index => room[index] - journey.grams).min()
+}
+
 // Gives back all the space that a journey holds.
 fn release(edit room: Room, edit journeys: List<Journey>, i: Size) {
   claim is_accounted_for(old room, old journeys, room, journeys)
   claim journeys[i].plan.route.is_empty()
+  claim every k in 0..journeys.size { k == i or journeys[k].plan == (old journeys)[k].plan }
+  claim every index in 0..room.size {
+    room[index]
+      == (old room)[index] + grams_on(index, (old journeys)[i].plan.route, journeys[i].grams)
+  }
+
   claim if is_within_allowance(old room) {
     is_within_allowance(room) and fits(room, (old journeys)[i].plan.route, journeys[i].grams)
   }
@@ -101,6 +255,11 @@ fn reserve(edit room: Room, edit journeys: List<Journey>, i: Size, plan: Plan) {
 
   claim is_accounted_for(old room, old journeys, room, journeys)
   claim journeys[i].plan == plan
+  claim every k in 0..journeys.size { k == i or journeys[k].plan == (old journeys)[k].plan }
+  claim every index in 0..room.size {
+    room[index] == (old room)[index] - grams_on(index, plan.route, journeys[i].grams)
+  }
+
   claim if is_within_allowance(old room) and fits(old room, plan.route, journeys[i].grams) {
     is_within_allowance(room)
   }
@@ -138,14 +297,60 @@ spec fn is_accounted_for(
   room: [Int],
   after: [Journey],
 ) -> Bool {
-  room.size == old_room.size
-    and after.size == before.size
-    and (every i in 0..after.size { after[i].grams == before[i].grams })
-    and every index in 0..room.size {
-      room[index] + held_on(index, after) == old_room[index] + held_on(index, before)
-    }
+  room.size == old_room.size and are_same_weights(before, after) and every index in 0..room.size {
+    room[index] + held_on(index, after) == old_room[index] + held_on(index, before)
+  }
 }
 
 spec fn held_on(index: Int, journeys: [Journey]) -> Int {
   journeys.sum(journey => grams_on(index, journey.plan.route, journey.grams))
+}
+
+spec fn are_same_weights(before: [Journey], after: [Journey]) -> Bool {
+  after.size == before.size and every i in 0..after.size { after[i].grams == before[i].grams }
+}
+
+spec fn aboard_on(index: Int, timetable: Timetable, journeys: [Journey]) -> Int {
+  journeys.sum(
+    journey => grams_on(index, journey.plan.route[..journey.leg_size(timetable)], journey.grams)
+  )
+}
+
+// While no parcel holds more than it did, one that has released its space can have it back.
+proof fn own_space_is_free(
+  old_room: [Int],
+  before: [Journey],
+  room: [Int],
+  after: [Journey],
+  i: Int,
+) {
+  require is_accounted_for(old_room, before, room, after), 0 <= i < after.size
+  require after[i].plan.route.is_empty()
+  require every k in 0..after.size { after[k].plan.route.is_prefix_of(before[k].plan.route) }
+
+  claim if fits(old_room, before[i].plan.route, 0) {
+    fits(room, before[i].plan.route, before[i].grams)
+  }
+
+  prove every index in before[i].plan.route {
+    held_on(index, after) + before[i].grams <= held_on(index, before)
+  }
+}
+
+proof fn needs_more_room(
+  journey: Journey,
+  plan: Plan,
+  timetable: Timetable,
+  old_room: [Int],
+  room: [Int],
+  now: Time,
+) {
+  require room.size == old_room.size
+  require every index in 0..room.size {
+    room[index] < journey.grams or journey.grams <= old_room[index]
+  }
+
+  require journey.has_none_sooner(plan, timetable, old_room, now)
+
+  claim journey.has_none_sooner(plan, timetable, room, now)
 }
