@@ -5,9 +5,11 @@ import json { Json }
 import sql { Row }
 import server/db { Tx }
 import ./access { Worker }
+import ./departures
 import ./hours { Office }
 import ./journeys { Journey, LastScan, Plan }
-import ./kenyan_time { Stamp, Time, day }
+import ./kenyan_time { Stamp, Time }
+import ./look_ahead { are_settled, look_aheads }
 import ./replanning
 import ./timetable { Room, Stop, Stretch, Timetable }
 
@@ -17,10 +19,6 @@ pub Status is Row
 
 // A parcel as it was before its plan changed, and its new time. With none, it's stranded.
 pub data Change { parcel: ParcelRow, collect_at: Stamp? }
-
-// Most parcels keep their plans or arrive within days, so the timetable is read this far ahead, and
-// only further if that doesn't settle them all. The last has every departure that can be entered.
-const look_aheads = [0, 2 * day, 8 * day, 400 * day]
 
 // Checks these parcels' plans, and replaces each that's missing, breaks a rule or has become later.
 // With `afresh`, it searches again even for a plan that would stand.
@@ -53,12 +51,25 @@ fn reroute(
   now: Time,
   afresh: Bool,
 ) -> List<Change> {
+  // What's saved is the planner's latest answer. It had either every bus that's still to leave, or
+  // enough of them to settle those plans.
+  claim before save(_, _, _, _, _, saved) {
+    last replanning.rebook returned planned
+      and planned == saved
+      and last load_stretches(_, _, from, to) returned _
+      and from.time == now
+      and (to.time > now + departures.furthest_ahead
+        or (last are_settled(_, checked, horizon) returned true
+          and checked == saved
+          and horizon == to.time))
+  }
+
   parcel_ids = parcels.map(parcel => parcel.id)
   offices =
     Map.of(tx.all<OfficeRow>("select * from {access.offices()}"), row => (row.id, row.office))
 
-  for attempt, look_ahead in look_aheads {
-    horizon = now + look_ahead
+  for attempt, seconds in look_aheads {
+    horizon = now + seconds
     rows = load_stretches(edit tx, parcel_ids, Stamp { time: now }, Stamp { time: horizon })
     buses = Timetable { offices: copy offices, stretches: rows.map(row => row.stretch()) }
     var room: Room = rows.map(row => row.free_grams)
@@ -81,16 +92,6 @@ fn reroute(
   }
 
   panic("the last attempt is always saved")
-}
-
-// No bus that leaves after the horizon could change any of the new plans.
-fn are_settled(before: [Journey], after: [Journey], horizon: Time) -> Bool {
-  for i, journey in after {
-    is_within_horizon = journey.plan.collect_at is some(at) and at <= horizon
-    if not (is_within_horizon or journey.plan.keeps_promise_of(before[i].plan)) { return false }
-  }
-
-  true
 }
 
 // Gives back the space on the steps of its route that a parcel has got past.

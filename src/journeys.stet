@@ -141,9 +141,11 @@ pub spec fn Journey.is_on_time(self, timetable: Timetable, now: Time) -> Bool {
 
 // The plan is its old route, which keeps the rules and is no later than promised.
 pub spec fn Journey.stands_by(self, plan: Plan, timetable: Timetable, now: Time) -> Bool {
-  @is_confirmed_by(plan, timetable, now)
-    and @plan.collect_at is some(promised)
-    and plan.is_ready_by(promised)
+  @is_confirmed_by(plan, timetable, now) and @is_promise_kept_by(plan)
+}
+
+pub spec fn Journey.is_promise_kept_by(self, plan: Plan) -> Bool {
+  plan.route == @plan.route and @plan.collect_at is some(promised) and plan.is_ready_by(promised)
 }
 
 // The plan is its old route, however late, or else just the bus that it's in.
