@@ -158,3 +158,71 @@ spec fn opening_on(week: Week, day_number: Int) -> Opening? {
     7
   )]
 }
+
+// A parcel that comes in earlier, while the office is open, is ready strictly sooner.
+pub proof fn earlier_is_ready_sooner(
+  office: Office,
+  early: Time,
+  late: Time,
+  at: Time,
+  ready_at: Time,
+) {
+  require early < late, open_at(office.hours, early)
+  require may_hand_on(office, early, early, at), may_hand_on(office, late, late, ready_at)
+
+  claim any sooner: Time {
+    sooner < ready_at and may_hand_on(office, early, early, sooner)
+  }
+
+  if at >= ready_at {
+    open_seconds_add_up(office.hours, early, early + 1, ready_at)
+    open_seconds_add_up(office.hours, early + 1, late, ready_at)
+    one_more_second(office.hours, early, early)
+    sooner = last_open_second(office.hours, early, ready_at)
+    is_last_open_second(office.hours, early, ready_at)
+    prove may_hand_on(office, early, early, sooner)
+  }
+}
+
+spec fn last_open_second(week: Week, from: Int, to: Int) -> Int {
+  decreases max(to - from, 0)
+
+  if to <= from or open_at(week, to - 1) { to - 1 } else { last_open_second(week, from, to - 1) }
+}
+
+proof fn is_last_open_second(week: Week, from: Int, to: Int) {
+  require open_seconds(week, from, to) > 0
+
+  spec last = last_open_second(week, from, to)
+  claim from <= last < to and open_at(week, last)
+  claim open_seconds(week, from, last) == open_seconds(week, from, to) - 1
+
+  decreases max(to - from, 0)
+
+  one_more_second(week, from, to - 1)
+  if not open_at(week, to - 1) { is_last_open_second(week, from, to - 1) }
+}
+
+proof fn open_seconds_add_up(week: Week, from: Int, middle: Int, to: Int) {
+  require from <= middle <= to
+
+  claim open_seconds(week, from, to)
+    == open_seconds(week, from, middle) + open_seconds(week, middle, to)
+  decreases to - middle
+
+  if middle < to {
+    open_seconds_add_up(week, from, middle, to - 1)
+    one_more_second(week, from, to - 1)
+    one_more_second(week, middle, to - 1)
+  }
+}
+
+proof fn one_more_second(week: Week, from: Int, to: Int) {
+  require from <= to
+
+  claim open_seconds(week, from, to + 1)
+    == open_seconds(week, from, to) + if open_at(week, to) { 1 } else { 0 }
+  decreases to - from
+
+  if date(from) < date(to) { one_more_second(week, time_on(date(from) + 1, 0), to) }
+}

@@ -1,5 +1,6 @@
 // Plans one parcel from its last scan.
 
+import ./hours
 import ./kenyan_time { Time }
 import ./search
 import ./timetable { Place, Route, Stretch, Timetable, Trip, fits, room_is_separate }
@@ -263,4 +264,58 @@ pub proof fn plans_are_safe(journey: Journey, plan: Plan, timetable: Timetable, 
       journey.last_scan.office_id == journey.destination_id
     }
   }
+}
+
+// The planner goes by the time of collection, and the spec asks for the earliest arrival. They
+// agree, for any parcel that isn't at its destination already.
+pub proof fn soonest_arrives_first(
+  journey: Journey,
+  plan: Plan,
+  timetable: Timetable,
+  room: [Int],
+  now: Time,
+) {
+  require journey.trip(timetable, now, now).start.bus is not none
+    or journey.last_scan.office_id != journey.destination_id
+  require journey.is_given(plan, timetable, now),
+    journey.has_none_sooner(plan, timetable, room, now)
+
+  claim every rival: Route, at: Time {
+    if journey.can_take(timetable, now, now, rival, at) and journey.has_room(plan, room, rival) {
+      journey.end_of(plan.route, timetable, now).since
+        <= journey.end_of(rival, timetable, now).since
+    }
+  } by {
+    (mine, theirs) =
+      (journey.end_of(plan.route, timetable, now), journey.end_of(rival, timetable, now))
+    prove plan.is_ready_by(at)
+    ends_by_bus(journey, rival, timetable, now, at)
+    if theirs.since < mine.since
+        and timetable.offices.get(journey.destination_id) is some(office)
+        and plan.collect_at is some(collect_at) {
+      ends_by_bus(journey, plan.route, timetable, now, collect_at)
+      hours.earlier_is_ready_sooner(office, theirs.since, mine.since, at, collect_at)
+      prove every sooner: Time {
+        if hours.may_hand_on(office, theirs.since, theirs.since, sooner) { collect_at <= sooner }
+      } by {
+        prove journey.can_take(timetable, now, now, rival, sooner)
+        prove plan.is_ready_by(sooner)
+      }
+    }
+  }
+}
+
+proof fn ends_by_bus(journey: Journey, route: [Size], timetable: Timetable, now: Time, at: Int) {
+  require journey.trip(timetable, now, now).start.bus is not none
+    or journey.last_scan.office_id != journey.destination_id
+  require journey.can_take(timetable, now, now, route, at)
+
+  spec end = journey.end_of(route, timetable, now)
+  claim end.office_id == journey.destination_id and end.bus is not none and end.now == end.since
+  claim timetable.may_leave(end, at)
+}
+
+spec fn Journey.end_of(self, route: [Size], timetable: Timetable, now: Time) -> Place {
+  onward = route[min(@bound_size(timetable, now), route.size)..]
+  timetable.place_after(@trip(timetable, now, now), onward, onward.size)
 }
