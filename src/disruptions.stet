@@ -74,12 +74,15 @@ fn change_office(
   offices.update(dispatcher, edit tx, id, new)
   now = Stamp { time: kenyan_time.now() }
 
-  // Those that pass through it, and those that have arrived there and aren't ready yet.
+  // Those that pass through it, and those that have arrived there and aren't ready yet. One that
+  // was last scanned there on a bus that's now withdrawn may be booked with no space at all.
   parcel_ids = tx.all<Int>("""
     select held.parcel_id from {access.bookings()} held
     join {access.stops()} on stop.departure_id = held.departure_id
       and stop.position in (held.position, held.position + 1)
     where stop.office_id = {id}
+    union
+    select id from {access.parcels()} where destination_id = {id} and status = 'booked'
     union
     select id from {access.parcels()}
     where destination_id = {id} and status = 'arrived' and (collect_at is null or collect_at > {now})

@@ -267,11 +267,11 @@ fn Run.change_bus(edit self) {
 fn Run.change_office(edit self) {
   id = 1 + @rng.below(4)
   @network.stations[id] = random_station(edit @rng)
-  ids = @parcels_where(
-    parcel => parcel.plan.rides.any(
-      ride => @network.start_of(ride).office == id or @network.end_of(ride).office == id
-    )
-  )
+  ids = @parcels_where(parcel => {
+    calls = parcel.plan.rides.flat_map(ride => [@network.start_of(ride), @network.end_of(ride)])
+    calls.any(call => call.office == id)
+      or (parcel.destination == id and parcel.plan.collect_at is not none)
+  })
 
   @review_listed(admin().put("/offices/{id}", office_json(id, @network.stations[id])), ids)
 }

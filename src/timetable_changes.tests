@@ -3,7 +3,7 @@ import server/scenarios { Reply, wait }
 import ./stations {
   add_bus, add_offices, add_worker, admin, book_across_kenya, bus_json, coast_bus, held, kisumu,
   lake_bus, late_lake_bus, mombasa, nairobi, office_json, scan_off, scan_on, send, stamp, voi,
-  with_server,
+  wait_until, with_server,
 }
 
 with scenarios
@@ -101,5 +101,29 @@ test "the destination's new hours move the collection time, even once the parcel
 
     reply = admin().put("/offices/{kisumu}", office_json("Kisumu", true, "06:00-19:10"))
     expect reply.text_at("rebooked.0.collect_at").contains("02T06:20")
+  })
+}
+
+test "new hours move the time of a parcel that was last seen passing through its destination" {
+  with_server(() => {
+    add_offices()
+    bus = add_bus(5000, [
+      (mombasa, "01 20:00"),
+      (kisumu, "01 23:00"),
+      (voi, "02 05:00"),
+      (kisumu, "02 09:00"),
+    ])
+    parcel = send(add_worker("clerk", mombasa), 1000, kisumu).int_at("id")
+
+    // Kisumu is closed the first time, so the parcel rides on. It then needs no bus, and holds
+    // none.
+    wait_until("01 23:00")
+    expect scan_on(add_worker("conductor"), parcel, bus, kisumu).status() == 200
+    expect admin().post("/departures/{bus}/breakdown", "").text_at("rebooked.0.collect_at")
+      == stamp("02 06:30")
+
+    reply = admin().put("/offices/{kisumu}", office_json("Kisumu", true, "08:00-22:00"))
+    expect reply.int_at("rebooked.size") == 1
+    expect admin().get("/parcels/{parcel}").text_at("collect_at") == stamp("02 08:30")
   })
 }
