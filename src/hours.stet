@@ -177,10 +177,10 @@ pub proof fn earlier_is_ready_sooner(
   if at >= ready_at {
     open_seconds_add_up(office.hours, early, early + 1, ready_at)
     open_seconds_add_up(office.hours, early + 1, late, ready_at)
-    one_more_second(office.hours, early, early)
-    sooner = last_open_second(office.hours, early, ready_at)
     is_last_open_second(office.hours, early, ready_at)
-    prove may_hand_on(office, early, early, sooner)
+
+    // It has had at least one more open second of handling, so it's ready that much sooner.
+    prove may_hand_on(office, early, early, last_open_second(office.hours, early, ready_at))
   }
 }
 
@@ -212,7 +212,6 @@ proof fn open_seconds_add_up(week: Week, from: Int, middle: Int, to: Int) {
 
   if middle < to {
     open_seconds_add_up(week, from, middle, to - 1)
-    one_more_second(week, from, to - 1)
     one_more_second(week, middle, to - 1)
   }
 }

@@ -39,20 +39,11 @@ pub fn Journey.confirmed(self, timetable: Timetable, room: [Int], now: Time) -> 
         and fits(room, @plan.route, @grams) {
       result is some(plan) and plan.is_ready_by(at)
     }
-  } by {
-    room_is_separate(
-      timetable,
-      room,
-      @trip(timetable, now, @last_scan.at),
-      @plan.route[@bound_size(timetable, now)..],
-      at,
-    )
   }
 
   (ridden, trip) = @resume(timetable, now, not_before: @last_scan.at)
   if @plan.route[..ridden].any(index => room[index] < @grams) { return none }
   collect_at = try timetable.collection_time(room, trip, @plan.route[ridden..])
-  proof room_is_separate(timetable, room, trip, @plan.route[ridden..], collect_at)
   Plan { route: @plan.route, collect_at }
 }
 
@@ -83,7 +74,6 @@ pub fn Journey.replanned(self, timetable: Timetable, room: [Int], now: Time) -> 
 
   (ridden, trip) = @resume(timetable, now, not_before: now)
   found = try search.earliest(timetable, room, trip)
-  proof room_is_separate(timetable, room, trip, found.route, found.collect_at)
   Plan { route: @plan.route[..ridden] + found.route, collect_at: found.collect_at }
 }
 
@@ -288,18 +278,13 @@ pub proof fn soonest_arrives_first(
   } by {
     (mine, theirs) =
       (journey.end_of(plan.route, timetable, now), journey.end_of(rival, timetable, now))
-    prove plan.is_ready_by(at)
     ends_by_bus(journey, rival, timetable, now, at)
     if theirs.since < mine.since
         and timetable.offices.get(journey.destination_id) is some(office)
         and plan.collect_at is some(collect_at) {
-      ends_by_bus(journey, plan.route, timetable, now, collect_at)
       hours.earlier_is_ready_sooner(office, theirs.since, mine.since, at, collect_at)
       prove every sooner: Time {
         if hours.may_hand_on(office, theirs.since, theirs.since, sooner) { collect_at <= sooner }
-      } by {
-        prove journey.can_take(timetable, now, now, rival, sooner)
-        prove plan.is_ready_by(sooner)
       }
     }
   }

@@ -119,8 +119,4 @@ proof fn connects_alike(
   }
 
   claim part.connects(trip, same, at)
-
-  prove every step in 0..=route.size {
-    part.place_after(trip, same, step) == whole.place_after(trip, route, step)
-  }
 }

@@ -78,7 +78,8 @@ fn keep_space_aboard(
   }
 }
 
-// Puts each parcel back on its old route, if that keeps the rules and has room.
+// Puts each parcel back on its old route, if that keeps the rules and has room. `first_room` is
+// what was free before any space was given back.
 fn confirm_plans(
   timetable: Timetable,
   edit room: Room,
@@ -140,8 +141,7 @@ fn move_parcels(
   has_to_move = List.filled_by(before.size, i => not after[i].plan.keeps_promise_of(before[i].plan))
   var is_due = copy has_to_move, is_first_round = true
   while is_due.has(true) {
-    invariant is_accounted_for(old room, old after, room, after) and is_within_allowance(room)
-    invariant is_due.size == before.size
+    // A parcel that has had a turn still has its earliest route, or else is due for another.
     invariant every k in 0..before.size {
       if is_first_round or not has_to_move[k] {
         after[k].plan == (old after)[k].plan and is_due[k] == has_to_move[k]
@@ -153,7 +153,6 @@ fn move_parcels(
 
     for i, journey in before {
       invariant is_accounted_for(old room, old after, room, after) and is_within_allowance(room)
-      invariant is_due.size == before.size
       invariant every k in 0..before.size {
         if (is_first_round and k >= i) or not has_to_move[k] {
           after[k].plan == (old after)[k].plan and is_due[k] == has_to_move[k]
@@ -164,16 +163,7 @@ fn move_parcels(
       }
 
       if not is_due[i] { continue }
-      spec earlier_room = room
       tightest = take_turn(timetable, edit room, journey, edit after, i, now, is_first_round)
-      prove every k in 0..before.size {
-        if not (tightest is some(was_free) and before[k].grams > was_free)
-            and before[k].has_none_sooner(after[k].plan, timetable, earlier_room, now) {
-          before[k].has_none_sooner(after[k].plan, timetable, room, now)
-        }
-      } by {
-        needs_more_room(before[k], after[k].plan, timetable, earlier_room, room, now)
-      }
 
       if tightest is some(was_free) { mark_heavier(edit is_due, has_to_move, before, was_free) }
       is_due[i] = false
@@ -183,6 +173,7 @@ fn move_parcels(
   }
 }
 
+// Gives another turn to each parcel that has to move and weighs more than this.
 fn mark_heavier(edit is_due: List<Bool>, has_to_move: [Bool], journeys: [Journey], grams: Int) {
   proved require has_to_move.size == is_due.size and journeys.size == is_due.size
 
@@ -331,26 +322,4 @@ proof fn own_space_is_free(
   claim if fits(old_room, before[i].plan.route, 0) {
     fits(room, before[i].plan.route, before[i].grams)
   }
-
-  prove every index in before[i].plan.route {
-    held_on(index, after) + before[i].grams <= held_on(index, before)
-  }
-}
-
-proof fn needs_more_room(
-  journey: Journey,
-  plan: Plan,
-  timetable: Timetable,
-  old_room: [Int],
-  room: [Int],
-  now: Time,
-) {
-  require room.size == old_room.size
-  require every index in 0..room.size {
-    room[index] < journey.grams or journey.grams <= old_room[index]
-  }
-
-  require journey.has_none_sooner(plan, timetable, old_room, now)
-
-  claim journey.has_none_sooner(plan, timetable, room, now)
 }
