@@ -106,17 +106,36 @@ fn Run.expect_same_plans(self) {
   expect stored_plans() == Map.of_pairs(@network.parcels.map((id, parcel) => (id, parcel.plan)))
 }
 
-fn Run.add_bus(edit self) {
-  bus = random_bus(edit @rng, @network.now)
+fn Run.add(edit self, bus: Bus) {
   @network.buses[admin().post("/departures", bus_json(bus)).int_at("id")] = bus
+}
+
+fn Run.add_bus(edit self) { @add(random_bus(edit @rng, @network.now)) }
+
+// A bus that would take this parcel straight to its destination. The times are in hours from now.
+fn Run.add_direct_bus(edit self, parcel: Parcel, leaves: Int, arrives: Int) {
+  (start, end) = (@network.now + leaves, @network.now + arrives)
+  calls: List<Call> = [
+    Call { office: parcel.office, arrives: start, leaves: start },
+    Call { office: parcel.destination, arrives: end, leaves: end },
+  ]
+
+  @add(Bus { calls, allowance: parcel.grams })
 }
 
 fn Run.book(edit self) {
   (office, grams) = (1 + @rng.below(4), 1 + @rng.below(2))
   destination = 1 + (office + @rng.below(3)) % 4
   parcel = Parcel { grams, destination, office, since: @network.now }
-  possible = @network.possible_plans(parcel)
 
+  // By chance alone, few buses would leave on the edge of a look-ahead and overtake a slow one.
+  if @rng.below(4) == 0 {
+    edge = [0, 48, 192][@rng.below(3)] + @rng.below(2)
+    @add_direct_bus(parcel, leaves: edge, arrives: edge + 1)
+    @add_direct_bus(parcel, leaves: @rng.below(12), arrives: edge + 13)
+  }
+
+  possible = @network.possible_plans(parcel)
   reply = send(@clerks[office - 1], grams, destination)
   if possible.is_empty() {
     expect reply.status() == 409 and reply.text_at("code") == "no_route"
@@ -221,10 +240,21 @@ fn Run.parcels_on(self, bus: Int) -> List<Int> {
   @parcels_where(parcel => parcel.plan.rides.any(ride => ride.bus == bus))
 }
 
-// The more that a bus carries, the likelier it is.
+// Chooses a parcel to upset. Half the time it gets a relief bus, which it may or may not catch.
+fn Run.victim(edit self) -> Int? {
+  id = try @rng.choice(@parcels_where(parcel => not parcel.plan.rides.is_empty()))
+  parcel = copy @network.parcels[id]
+  if @rng.below(2) == 0 and parcel.office != parcel.destination {
+    leaves = @rng.below(4)
+    @add_direct_bus(parcel, leaves, arrives: leaves + 1 + @rng.below(8))
+  }
+
+  id
+}
+
 fn Run.busy_bus(edit self) -> Int? {
-  rides = @network.parcels.values().flat_map(parcel => copy parcel.plan.rides)
-  @rng.choice(rides)?.bus
+  id = try @victim()
+  @rng.choice(@network.parcels[id].plan.rides)?.bus
 }
 
 fn Run.break_down(edit self) {
@@ -277,7 +307,7 @@ fn Run.change_office(edit self) {
 }
 
 fn Run.replan(edit self) {
-  if @rng.below(2) == 0 and @rng.choice(@network.parcels.keys()) is some(id) {
+  if @rng.below(3) > 0 and @victim() is some(id) {
     @review_listed(admin().post("/parcels/{id}/replan", ""), [id], afresh: true)
   } else {
     ids = @parcels_where(parcel => parcel.plan.collect_at is none)
