@@ -50,12 +50,16 @@ def timed(name):
     print(f"{name}: {time.monotonic() - began:.2f} s", flush=True)
 
 
-def add_bus(offices, hour, grams):
+def schedule(offices, hour, grams):
     stops = [
         {"office_id": office, "leaves_at": (START + timedelta(hours=hour + i)).isoformat()}
         for i, office in enumerate(offices)
     ]
-    return ok("POST", "/departures", {"bus": "KDA 123A", "allowance_grams": grams, "stops": stops})["id"]
+    return {"bus": "KDA 123A", "allowance_grams": grams, "stops": stops}
+
+
+def add_bus(offices, hour, grams):
+    return ok("POST", "/departures", schedule(offices, hour, grams))["id"]
 
 
 def add_office(name, has_storeroom):
@@ -123,9 +127,16 @@ def scene():
     assert booked_grams(last_feeder) == [50_000]
 
     # The slowest case: buses with room still go there, so each parcel needs a whole search.
-    add_bus([1, island], 24 * DAYS, 300_000)
+    last_bus = add_bus([1, island], 24 * DAYS, 20_100)
     with timed("replanning 200 parcels onto the timetable's last bus"):
         assert len(ok("POST", "/stranded/replan")["rebooked"]) == 200
+
+    # Each gives up space on a full bus, which mustn't send all the others to search again.
+    spare = add_bus([1, island], 24 * DAYS + 1, 20_100)
+    with timed("a delay that moves those 200 to another bus"):
+        ok("PUT", f"/departures/{last_bus}", schedule([1, island], 24 * DAYS + 2, 20_100))
+    assert booked_grams(last_bus) == [0] and booked_grams(spare) == [20_100]
+
     closed = {"name": "Island", "hours": {}, "handling_minutes": 20, "has_storeroom": True}
     with timed("closing those parcels' destination"):
         rebooked = ok("PUT", f"/offices/{island}", closed)["rebooked"]
