@@ -39,6 +39,25 @@ test "each stretch has its own room, which is filled to the gram" {
   })
 }
 
+test "a parcel that waits for its own bus to come back is shown as getting off and on again" {
+  with_server(() => {
+    add_offices()
+    bus = add_bus(1000, [
+      (mombasa, "01 13:00"),
+      (nairobi, "01 14:00"),
+      (voi, "01 15:00"),
+      (nairobi, "01 16:00"),
+      (kisumu, "01 17:00"),
+    ])
+    expect send(add_worker("clerk", nairobi), 1000, voi).status() == 201
+
+    parcel = send(add_worker("clerk", mombasa), 1000, kisumu)
+    expect held(bus) == [1000, 1000, 0, 1000] and parcel.int_at("legs.size") == 2
+    expect parcel.text_at("legs.0.arrives_at") == stamp("01 14:00")
+    expect parcel.text_at("legs.1.leaves_at") == stamp("01 16:00")
+  })
+}
+
 test "a bus is found however far ahead it is, and beats a slow one that leaves sooner" {
   with_server(() => {
     add_offices()

@@ -13,6 +13,7 @@ import ./search_model { Station, random_station, time_of }
 import ./stations {
   add_offices, add_worker, admin, kisumu, mombasa, scan_off, scan_on, send, with_server,
 }
+import ./tracking { Leg }
 
 with scenarios
 with Keys, keys.KeyChecks = stations.test_keys()
@@ -106,6 +107,32 @@ fn Run.expect_same_plans(self) {
   expect stored_plans() == Map.of_pairs(@network.parcels.map((id, parcel) => (id, parcel.plan)))
 }
 
+// Staff go by the legs that they're shown, so those have to be the plan's.
+fn Run.expect_shown(self, reply: Reply, plan: Plan) {
+  var legs = List<Leg>()
+  for step, ride in plan.rides {
+    (start, end) = (@network.start_of(ride), @network.end_of(ride))
+    var leg = Leg {
+      departure_id: ride.bus,
+      from_id: start.office,
+      leaves_at: Stamp { time: time_of(start.leaves) },
+      to_id: end.office,
+      arrives_at: Stamp { time: time_of(end.arrives) },
+    }
+
+    if plan.rides.get(step - 1) == Ride { ..ride, stop: ride.stop - 1 }
+        and legs.pop() is some(last) {
+      leg = Leg { ..last, to_id: leg.to_id, arrives_at: leg.arrives_at }
+    }
+
+    legs.push(leg)
+  }
+
+  expect reply.json_at("legs") == json.encode(legs)
+  expect reply.json_at("collect_at")
+    == json.encode(plan.collect_at.map(at => Stamp { time: time_of(at) }))
+}
+
 fn Run.add(edit self, bus: Bus) {
   @network.buses[admin().post("/departures", bus_json(bus)).int_at("id")] = bus
 }
@@ -145,6 +172,7 @@ fn Run.book(edit self) {
 
   expect reply.status() == 201
   plan = stored_plans()[reply.int_at("id")]
+  @expect_shown(reply, plan)
   expect possible.has(plan)
   expect possible.map(other => @network.rank(other)).min() == @network.rank(plan)
   @network.parcels[reply.int_at("id")] = Parcel { ..parcel, plan }
@@ -212,6 +240,7 @@ fn Run.review(edit self, ids: [Int], afresh: Bool = false) {
       }
     }
 
+    @expect_shown(admin().get("/parcels/{id}"), plan)
     if parcel.bus is not none { @seen.add("replanned aboard") }
     is_oldest_mover = false
   }
