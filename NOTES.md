@@ -22,7 +22,7 @@ None.
 - Each office has its own handling time, and only its open hours count toward that. At its closing time it's already closed.
 - The rules for a transfer also apply where a parcel is handed in, and at its destination. It can be collected once it has been handled there, which with no storeroom has to be the same day. A clerk may hand it over sooner.
 - Of equally early routes, the one with the fewest buses is booked, and then the one with the fewest stretches.
-- A new parcel with no route isn't saved. A booked one that loses its route is stranded until a dispatcher replans it, or it's scanned in at another office.
+- A new parcel with no route isn't saved. A booked one that loses its route is stranded until a dispatcher replans it, or it's scanned in at another office. If it's on a running bus, a change to that bus, or to an office on the part that it keeps, also replans it.
 - A plan stands while it keeps the rules and is no later than promised. A new bus, or freed space, moves nothing by itself.
 - When several parcels have to move, the oldest goes first. None takes the space of a parcel whose plan stands.
 - A parcel whose plan has only become later keeps its space until its turn. If one gives up space, those that have had their turn in the same rebooking search again after the rest, and move if they can be collected sooner.
@@ -30,6 +30,7 @@ None.
 - A parcel that's stranded on a running bus keeps its space as far as its booked stop, even if that office will be closed. That's the one exception to rule 2, and no time is promised.
 - A booked bus that should have left counts as late. A parcel that really missed it needs a replan.
 - A scan records what happened, at the server's time, so it isn't refused for office hours or handling time. A repeated one changes nothing. Handling time runs from the scan, so scanning a parcel in late can cost it a tight connection.
+- A change to an office moves the collection time of a parcel that has arrived there, unless it's ready already. If the office never opens, the parcel stays `arrived`, with no time.
 - An arrived parcel that's scanned in at another office is astray like any other. It's booked from there on the room that's free then, or stranded, and either way it's listed as a rebooking with the time that was withdrawn. A collected or canceled parcel refuses scans.
 - A database from before rule 8 is brought up to it at startup. Each parcel that it has as arrived, but last scanned elsewhere, is stranded and listed, for a dispatcher to replan.
 - A breakdown or a cancellation withdraws the whole departure for good. If the bus is repaired, add the rest of its run as a new one.

@@ -2,8 +2,8 @@ import keys
 import server/scenarios { Reply, wait }
 import ./stations {
   add_bus, add_offices, add_worker, admin, book_across_kenya, bus_json, coast_bus, held, kisumu,
-  lake_bus, late_lake_bus, mombasa, nairobi, office_json, scan_off, scan_on, send, stamp, voi,
-  wait_until, with_server,
+  lake_bus, late_lake_bus, load_in_mombasa, mombasa, nairobi, office_json, scan_off, scan_on, send,
+  stamp, voi, wait_until, with_server,
 }
 
 with scenarios
@@ -101,6 +101,43 @@ test "the destination's new hours move the collection time, even once the parcel
 
     reply = admin().put("/offices/{kisumu}", office_json("Kisumu", true, "06:00-19:10"))
     expect reply.text_at("rebooked.0.collect_at").contains("02T06:20")
+  })
+}
+
+fn change_kisumu(open: Str) -> Reply {
+  admin().put("/offices/{kisumu}", office_json("Kisumu", true, open))
+}
+
+test "an arrived parcel's handling runs from its scan, and its time stays once it's ready" {
+  with_server(() => {
+    parcel = book_across_kenya()
+    wait_until("01 19:00")
+    _ = scan_off(add_worker("conductor"), parcel, kisumu)
+
+    wait_until("01 19:20")
+    expect change_kisumu("07:00-21:00").int_at("rebooked.size") == 0
+    expect change_kisumu("19:10-21:00").text_at("rebooked.0.collect_at") == stamp("01 19:40")
+
+    wait_until("01 19:40")
+    expect change_kisumu("06:00-18:00").int_at("rebooked.size") == 0
+    expect admin().get("/parcels/{parcel}").text_at("collect_at") == stamp("01 19:40")
+  })
+}
+
+test "a parcel loses its time if its destination closes for good, and gets one if that reopens" {
+  with_server(() => {
+    parcel = load_in_mombasa(nairobi)
+    has_arrived = each(true, false)
+    wait_until("02 13:00")
+    if has_arrived { _ = scan_off(add_worker("conductor"), parcel, nairobi) }
+
+    never_open = `{"name":"Nairobi","hours":{},"handling_minutes":30,"has_storeroom":true}`
+    expect admin().put("/offices/{nairobi}", never_open).json_at("rebooked.0.collect_at") == "null"
+    expect admin().get("/parcels/{parcel}").text_at("status")
+      == if has_arrived { "arrived" } else { "stranded" }
+
+    reopened = admin().put("/offices/{nairobi}", office_json("Nairobi", true))
+    expect reopened.text_at("rebooked.0.collect_at") == stamp("02 13:30")
   })
 }
 
