@@ -6,12 +6,14 @@ import random { Rng }
 import server/scenarios { Reply, TestClient, wait }
 import server/test_db
 import ./departures { NewStop, Schedule }
-import ./kenyan_time { Stamp }
+import ./hours
+import ./kenyan_time { Stamp, Time }
+import ./look_ahead { look_aheads }
 import ./network_model { Bus, Call, Network, Parcel, Plan, Ride }
 import ./offices { OfficeDetails }
 import ./search_model { Station, random_station, time_of }
 import ./stations {
-  add_offices, add_worker, admin, kisumu, mombasa, scan_off, scan_on, send, with_server,
+  add_offices, add_worker, admin, kisumu, mombasa, scan_off, scan_on, send, voi, with_server,
 }
 import ./tracking { Leg }
 
@@ -417,6 +419,58 @@ test "after any change, a plan stands or is the earliest, and a stranded parcel 
     for outcome in ["stands", "rebooked", "stranded", "replanned aboard"] {
       expect run.seen.has(outcome)
     }
+  })
+}
+
+fn direct_bus_json(leaves_at: Time, arrives_at: Time) -> Text {
+  stops: List<NewStop> = [
+    NewStop { office_id: mombasa, arrives_at: none, leaves_at: Stamp { time: leaves_at } },
+    NewStop { office_id: voi, arrives_at: Stamp { time: arrives_at }, leaves_at: none },
+  ]
+
+  json.encode(Schedule { bus: "KDA 123A", allowance_grams: 1, stops })
+}
+
+// The random runs count in hours, so they'd miss a read of the timetable that stops just short.
+test "a bus that leaves in a look-ahead's last seconds beats one that arrives as it ends" {
+  now = time_of(13)
+  horizon = now + each(look_aheads[1], look_aheads[2])
+  with_server(() => {
+    for name in ["Mombasa", "Voi"] {
+      office = OfficeDetails {
+        name,
+        hours: hours.daily("00:00-24:00"),
+        handling_minutes: 0,
+        has_storeroom: true,
+      }
+
+      expect admin().post("/offices", json.encode(office)).status() == 201
+    }
+
+    for bus in [direct_bus_json(now + 60, horizon), direct_bus_json(horizon - 2, horizon - 1)] {
+      expect admin().post("/departures", bus).status() == 201
+    }
+
+    clerk = add_worker("clerk", mombasa)
+    wait(Moment.from_seconds(now) + 10ms - Clock.now())
+    expect send(clerk, 1, voi).text_at("collect_at") == Stamp { time: horizon - 1 }.text()
+    expect Clock.now().seconds() == now
+  })
+}
+
+// The last look-ahead is only sure to have every bus because of this.
+test "a bus can't be entered, or delayed, to over 366 days ahead" {
+  with_server(() => {
+    add_offices()
+    now = time_of(13)
+    wait(Moment.from_seconds(now) + 10ms - Clock.now())
+    last = now + 366 * 86_400
+    added = admin().post("/departures", direct_bus_json(last - 60, last))
+    expect added.text_at("stops.1.leaves_at") == Stamp { time: last }.text()
+
+    too_far = direct_bus_json(last - 60, last + 1)
+    expect admin().post("/departures", too_far).status() == 400
+    expect admin().put("/departures/{added.int_at("id")}", too_far).status() == 400
   })
 }
 
