@@ -1,8 +1,8 @@
 import keys
 import server/scenarios { wait }
 import ./stations {
-  add_bus, add_worker, book_across_kenya, coast_bus, held, kisumu, lake_bus, late_lake_bus, mombasa,
-  nairobi, scan_off, scan_on, stamp, voi, with_server,
+  add_bus, add_offices, add_worker, admin, book_across_kenya, coast_bus, held, kisumu, lake_bus,
+  late_lake_bus, mombasa, nairobi, scan_off, scan_on, send, stamp, voi, wait_until, with_server,
 }
 
 with scenarios
@@ -64,6 +64,27 @@ test "a parcel that's put off at the wrong office is replanned from there, but n
     wait(2h)
     expect scan_off(add_worker("conductor"), parcel, voi).text_at("status") == status
     expect held(coast_bus) == [0, 0] and held(lake_bus) == [0] and held(direct) == [grams]
+  })
+}
+
+test "a parcel whose route passes an office twice keeps its plan, if it's scanned in the second time" {
+  with_server(() => {
+    // Voi has no storeroom, so the parcel spends the night in the bus.
+    add_offices()
+    night_bus = add_bus(5000, [
+      (mombasa, "01 13:00"),
+      (voi, "01 15:00"),
+      (nairobi, "01 23:00"),
+      (voi, "02 07:00"),
+    ])
+    onward = add_bus(5000, [(voi, "02 09:00"), (kisumu, "02 15:00")])
+    parcel = send(add_worker("clerk", mombasa), 1000, kisumu).int_at("id")
+    expect held(night_bus) == [1000, 1000, 1000]
+
+    wait_until("02 07:00")
+    expect scan_off(add_worker("conductor"), parcel, voi).text_at("collect_at") == stamp("02 15:30")
+    expect held(night_bus) == [0, 0, 0] and held(onward) == [1000]
+    expect admin().get("/rebookings").int_at("items.size") == 0
   })
 }
 
