@@ -91,6 +91,12 @@ pub fn Office.handled_at(self, since: Time) -> Time? {
         == (from <= at and open_at(@hours, at) and open_seconds(@hours, from, at) >= left)
     }
 
+    decreases (
+      left,
+      if from == midnight_before(from) { 0 } else { 1 },
+      days_closed(@hours, date(from)),
+    )
+
     midnight = midnight_before(from)
     if @hours.on(day_of(from)) is some(opening) {
       start = max(from, midnight + opening.opens * minute)
@@ -157,6 +163,11 @@ spec fn opening_on(week: Week, day_number: Int) -> Opening? {
   [week.mon, week.tue, week.wed, week.thu, week.fri, week.sat, week.sun][(day_number + 3).floor_mod(
     7
   )]
+}
+
+// How many days in a row the office is closed, from this one on, if it ever opens.
+spec fn days_closed(week: Week, first: Int) -> Int {
+  [0, 1, 2, 3, 4, 5].first_where(days => opening_on(week, first + days) is not none) else 6
 }
 
 // A parcel that comes in earlier, while the office is open, is ready strictly sooner.

@@ -20,6 +20,7 @@ pub fn rebook(
 ) -> List<Journey> {
   require room.size == timetable.stretches.size
 
+  claim terminates
   claim if succeeds { result.size == before.size and is_within_allowance(room) }
 
   // Every gram of the old plans is given back, and only the new plans' are taken.
@@ -151,8 +152,18 @@ fn move_parcels(
       }
     }
 
+    decreases (
+      if is_first_round { 1 } else { 0 },
+      lateness(after),
+      if is_due.has(true) { 1 } else { 0 },
+    )
+
+    spec was_late = lateness(after)
     for i, journey in before {
       invariant is_accounted_for(old room, old after, room, after) and is_within_allowance(room)
+      invariant is_first_round
+        or lateness(after) < was_late
+        or (lateness(after) == was_late and every k in 0..i { not is_due[k] })
       invariant every k in 0..before.size {
         if (is_first_round and k >= i) or not has_to_move[k] {
           after[k].plan == (old after)[k].plan and is_due[k] == has_to_move[k]
@@ -212,6 +223,10 @@ fn take_turn(
   claim every index in 0..room.size {
     room[index] <= (old room)[index] or (result is some(was_free) and was_free <= (old room)[index])
   }
+
+  claim is_first_round
+    or lateness(after) < lateness(old after)
+    or (after[i].plan == (old after)[i].plan and result is none)
 
   held = copy after[i].plan
   release(edit room, edit after, i)
@@ -304,6 +319,16 @@ spec fn are_same_weights(before: [Journey], after: [Journey]) -> Bool {
 spec fn aboard_on(index: Int, timetable: Timetable, journeys: [Journey]) -> Int {
   journeys.sum(
     journey => grams_on(index, journey.plan.route[..journey.leg_size(timetable)], journey.grams)
+  )
+}
+
+// This falls whenever a parcel can be collected sooner. A stranded one is later than any time.
+spec fn lateness(journeys: [Journey]) -> Int {
+  claim result >= 0
+
+  journeys.sum(
+    journey => (if journey.plan.collect_at is some(at) { at } else { Int.max_value() + 1 })
+      - Int.min_value()
   )
 }
 
