@@ -54,12 +54,14 @@ fn reroute(
   // What's saved is the planner's latest answer. It had either every bus that's still to leave, or
   // enough of them to settle those plans.
   claim before save(_, _, _, _, _, saved) {
-    last replanning.rebook returned planned
+    last replanning.rebook(_, _, given, planned_at) returned planned
       and planned == saved
+      and planned_at == now
       and last load_stretches(_, _, from, to) returned _
       and from.time == now
       and (to.time > now + departures.furthest_ahead
-        or (last are_settled(_, checked, horizon) returned true
+        or (last are_settled(promised, checked, horizon) returned true
+          and promised == given
           and checked == saved
           and horizon == to.time))
   }

@@ -186,6 +186,7 @@ pub proof fn earlier_is_ready_sooner(
   }
 
   if at >= ready_at {
+    // Its handling is the open second in which it came, and at least all that the later one has.
     open_seconds_add_up(office.hours, early, early + 1, ready_at)
     open_seconds_add_up(office.hours, early + 1, late, ready_at)
     is_last_open_second(office.hours, early, ready_at)
