@@ -57,22 +57,31 @@ All but `GET /healthz` need a bearer token. The admin may also do what a dispatc
 A list has up to 100 `items`, and a `next` to pass as `after`. An error has an `error`, and often a `code`. Send an `Idempotency-Key` header to make a change safe to retry.
 
 ## What's proved, and what isn't
-**Proved,** of the planner, for the timetable, free space and last scan that it's given:
+**Proved,** of the planner, for the timetable, free space and last scans that it's given. A new parcel is planned as a rebooking of one that has no route.
 - A route that the search finds, or that passes a recheck, has room on every stretch. The parcel goes on and off buses only at open offices, with the whole handling time between, and waits overnight only at one with a storeroom.
-- No route that keeps those rules lets the parcel be collected sooner than the one that the search finds, and it finds one whenever one exists.
-- A rebooking that succeeds leaves no stretch over its allowance. It gives back every gram of the old plans, and takes space only on the new routes.
-- A parcel that was last scanned at an office is searched for from that office and time. One that's aboard is searched for from a stop on its booked route.
+- After a rebooking, each parcel has its own old route, which still keeps those rules and is no later than promised. Or else it has a route by buses that haven't left, and none in the room that's left would let it be collected sooner. It's only stranded if there's no such route.
+- That soonest collection is also the earliest arrival, for a parcel that isn't at its destination already.
+- A route starts from the office and time of the last scan. A parcel that's aboard stays on until the next stop that its bus is due at. If it's stranded, it keeps that bus as far as its booked stop, and nothing else.
+- A plan that keeps the rules and its promise isn't moved, unless one of its stretches is overbooked.
+- A rebooking leaves no stretch over its allowance. It gives back every gram of the old plans, and takes space only on the new routes. It's refused exactly when what's already aboard doesn't fit, and it never runs forever.
+
+**Proved,** of reading only part of the timetable:
+- The plans that are passed on to be saved are the planner's latest. Either it asked for over 366 days of buses, or each plan keeps its promise or is ready by the end of the time that it asked for.
+- In that second case, no later bus could beat a plan that was searched for. This assumes that the query returns every stretch in that time, with its true free space.
+
+The proofs stop at the SQL, which they can't see into. They don't rule out a panic, which fails the request and rolls it back.
 
 **Checked at every commit,** by the database: no stretch is over its allowance, a withdrawn bus has no bookings, and an `arrived` parcel was last scanned in at its destination.
 
 **Only tested:**
-- Finding the parcels that a change affects, which of them move and in what order, and giving each its own route.
-- Where a parcel that's aboard can first get off, and how much of its bus it keeps if it's stranded.
-- Reading enough of the timetable from SQL, saving plans, scans, handing over, manifests, replies, roles, and races and retries.
-- That the soonest collection is also the earliest arrival, and the choice among equally early routes. These are compared with a model that tries every route.
+- Finding the parcels that a change affects, the order in which they move, which of them stay on a bus that has shrunk, and the choice among equally early routes.
+- Reading the timetable, free space and last scans from SQL, refusing a departure that's over 366 days ahead, and saving the plans.
+- Scans and the space that they release, handing over, an arrived parcel's time, manifests, replies, roles, and races and retries.
+
+Two sets of random tests go through the server. src/earliest_routes.tests compares each booking, refusal, rebooking and stranding with a model that tries every route. src/busy_days.tests checks the rules against the tables after each request, with hours that differ from day to day.
 
 ## Size
-Changes take turns. With 100 offices and 15,000 departures over a month, a booking took about 0.1 s, and a breakdown with 300 parcels 1.3 s. The slowest case, moving 200 parcels to a bus a month away, took 8 s. A change that plans for over a minute is rolled back. test/national_network.py measures these.
+Changes take turns. With 100 offices and 15,000 departures over a month, a booking took 0.1 to 0.2 s, and a breakdown with 300 parcels 1 to 3 s. The slowest case, moving 200 parcels to a bus a month away, took 8 to 14 s. A change that plans for over a minute is rolled back. test/national_network.py measures these.
 
 ## The code
-In src/, hours, timetable, search, journeys and replanning are the planner, which uses no database. bookings joins it to the tables in database, and access says who may change them. The other modules are mostly routes.
+In src/, hours, timetable, search, journeys and replanning are the planner, which uses no database. bookings joins it to the tables in database, look_ahead decides how much of the timetable that reads, and access says who may change them. The other modules are mostly routes.
