@@ -1,3 +1,4 @@
+import json
 import keys
 import server/scenarios { Reply, wait }
 import ./stations {
@@ -36,6 +37,26 @@ test "a parcel stays with a delayed bus until another would be sooner" {
     expect change_lake_bus("01 18:15", "01 21:15").text_at("rebooked.0.collect_at")
       == stamp("01 21:30")
     expect held(lake_bus) == [0]
+  })
+}
+
+test "a parcel that's waiting for an overdue bus keeps it, when its plan has only become later" {
+  with_server(() => {
+    parcel = book_across_kenya()
+    wait_until("01 13:05")
+    reply = match each(0..3) {
+      0 => change_lake_bus("01 16:00", "01 19:10")
+      1 => admin().put("/offices/{kisumu}", office_json("Kisumu", true).replace("30", "40"))
+      else => {
+        // A bus that's still to leave would be later yet.
+        _ = add_bus(5000, [(mombasa, "02 07:00"), (kisumu, "02 19:00")])
+        change_lake_bus("01 16:00", "01 19:10")
+      }
+    }
+
+    expect reply.json_at("rebooked.0.collect_at") == json.quote(stamp("01 19:40"))
+    expect held(coast_bus) == [1000, 1000] and held(lake_bus) == [1000]
+    expect scan_on(add_worker("conductor"), parcel, coast_bus, mombasa).status() == 200
   })
 }
 
