@@ -214,18 +214,24 @@ fn Run.review(edit self, ids: [Int], afresh: Bool = false) {
     expect plan.rides.all(ride => @network.free_grams(ride) >= 0)
 
     // On a bus that has shrunk, a plan that's otherwise good may or may not keep its place.
+    var possible = @network.possible_plans(parcel, holds: plan.rides)
     if not afresh
         and before.present_plan(parcel) is some(present)
         and (present.collect_at, parcel.plan.collect_at) is (some(at), some(promised))
-        and at <= promised
         and (plan == present or present.rides.all(ride => before.free_grams(ride) >= 0)) {
-      expect plan == present
-      @seen.add("stands")
-      continue
+      if at <= promised {
+        expect plan == present
+        @seen.add("stands")
+        continue
+      }
+
+      // It has only become later. If one of its buses is overdue, it may still be the earliest.
+      if possible.all(other => @network.rank(present).0 < @network.rank(other).0) {
+        possible.push(present)
+      }
     }
 
     // Nothing earlier has room now that every parcel has moved.
-    possible = @network.possible_plans(parcel, holds: plan.rides)
     if possible.map(other => @network.rank(other)).min() is some(best) {
       expect possible.has(plan) and @network.rank(plan).0 == best.0
       if ids.size == 1 { expect @network.rank(plan) == best }

@@ -130,6 +130,13 @@ pub spec fn Journey.is_on_time(self, timetable: Timetable, now: Time) -> Bool {
   }
 }
 
+// If it was promised a time, the plan is as soon as any that its old route would now give.
+pub spec fn Journey.is_no_worse_off(self, plan: Plan, timetable: Timetable, now: Time) -> Bool {
+  @plan.collect_at is none or every at: Time {
+    if @can_take(timetable, now, @last_scan.at, @plan.route, at) { plan.is_ready_by(at) }
+  }
+}
+
 // The plan is its old route, which keeps the rules and is no later than promised.
 pub spec fn Journey.stands_by(self, plan: Plan, timetable: Timetable, now: Time) -> Bool {
   @is_confirmed_by(plan, timetable, now) and @is_promise_kept_by(plan)

@@ -49,6 +49,15 @@ pub fn rebook(
     }
   }
 
+  // Nor does any end up stranded, or later than if it had been left on its promised route.
+  claim if succeeds {
+    every i, journey in before {
+      if fits(old room, journey.plan.route, 0) {
+        journey.is_no_worse_off(result[i].plan, timetable, now)
+      }
+    }
+  }
+
   var after = copy before
   keep_space_aboard(timetable, edit room, before, edit after)
   if room.any(free_grams => free_grams < 0) { fail Overloaded {} }
