@@ -59,10 +59,10 @@ A list has up to 100 `items`, and a `next` to pass as `after`. An error has an `
 ## What's proved, and what isn't
 **Proved,** of the planner, for the timetable, free space and last scans that it's given. A new parcel is planned as a rebooking of one that has no route.
 - A route that the search finds, or that passes a recheck, has room on every stretch. The parcel goes on and off buses only at open offices, with the whole handling time between, and waits overnight only at one with a storeroom.
-- After a rebooking, each parcel has its own old route, which still keeps those rules and is no later than promised. Or else it has a route by buses that haven't left, and none in the room that's left would let it be collected sooner. It's only stranded if there's no such route.
+- After a rebooking, each parcel has its own old route, which still keeps those rules and is no later than promised. Or else it has a route that keeps them, and none by buses that haven't left, in the room that's left, would let it be collected sooner. It's only stranded if there's no such route.
 - That soonest collection is also the earliest arrival, for a parcel that isn't at its destination already.
 - A route starts from the office and time of the last scan. A parcel that's aboard stays on until the next stop that its bus is due at. If it's stranded, it keeps that bus as far as its booked stop, and nothing else.
-- A plan that keeps the rules and its promise isn't moved, unless one of its stretches is overbooked.
+- Unless one of its stretches is overbooked, a plan that keeps the rules and its promise isn't moved. One that has only become later is never stranded, or swapped for one that's later still, unless a dispatcher asks for a replan.
 - A rebooking leaves no stretch over its allowance. It gives back every gram of the old plans, and takes space only on the new routes. It's refused exactly when what's already aboard doesn't fit, and it never runs forever.
 
 **Proved,** of reading only part of the timetable:

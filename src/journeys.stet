@@ -151,9 +151,11 @@ pub spec fn Journey.is_held_by(self, plan: Plan, timetable: Timetable, now: Time
   @is_confirmed_by(plan, timetable, now) or @is_stranded_by(plan, timetable)
 }
 
-// The plan keeps the rules by buses that haven't left, or else is just the bus that it's in.
+// The plan keeps the rules by buses that haven't left, or by the route that it was promised. Or
+// else it's just the bus that it's in.
 pub spec fn Journey.is_given(self, plan: Plan, timetable: Timetable, now: Time) -> Bool {
   (plan.collect_at is some(at) and @can_take(timetable, now, now, plan.route, at))
+    or (@plan.collect_at is not none and @is_confirmed_by(plan, timetable, now))
     or @is_stranded_by(plan, timetable)
 }
 

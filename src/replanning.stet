@@ -11,7 +11,7 @@ pub data Overloaded {}
 //
 // A plan stands if it still keeps the rules and its promise. Those are settled first, so that a
 // parcel that has to move never takes the space of one that doesn't. The rest get the earliest
-// route, in the order given.
+// route, in the order given, which may be their old one at a later time.
 pub fn rebook(
   timetable: Timetable,
   edit room: Room,
@@ -109,12 +109,24 @@ fn confirm_plans(
     }
   }
 
+  claim every i, journey in before {
+    if fits(first_room, journey.plan.route, 0) {
+      journey.is_no_worse_off(after[i].plan, timetable, now)
+    }
+  }
+
   for i, journey in before {
     invariant is_accounted_for(first_room, before, room, after) and is_within_allowance(room)
     invariant every k in 0..before.size { before[k].is_held_by(after[k].plan, timetable, now) }
     invariant every k in 0..i {
       if before[k].is_on_time(timetable, now) and fits(first_room, before[k].plan.route, 0) {
         before[k].stands_by(after[k].plan, timetable, now)
+      }
+    }
+
+    invariant every k in 0..i {
+      if fits(first_room, before[k].plan.route, 0) {
+        before[k].is_no_worse_off(after[k].plan, timetable, now)
       }
     }
 
@@ -148,9 +160,13 @@ fn move_parcels(
     }
   }
 
+  claim are_no_later(before, old after, after)
+
   has_to_move = List.filled_by(before.size, i => not after[i].plan.keeps_promise_of(before[i].plan))
   var is_due = copy has_to_move, is_first_round = true
   while is_due.has(true) {
+    invariant are_no_later(before, old after, after)
+
     // A parcel that has had a turn still has its earliest route, or else is due for another.
     invariant every k in 0..before.size {
       if is_first_round or not has_to_move[k] {
@@ -170,6 +186,7 @@ fn move_parcels(
     spec was_late = lateness(after)
     for i, journey in before {
       invariant is_accounted_for(old room, old after, room, after) and is_within_allowance(room)
+      invariant are_no_later(before, old after, after)
       invariant is_first_round
         or lateness(after) < was_late
         or (lateness(after) == was_late and every k in 0..i { not is_due[k] })
@@ -229,6 +246,7 @@ fn take_turn(
   claim every k in 0..after.size { k == i or after[k].plan == (old after)[k].plan }
   claim journey.is_given(after[i].plan, timetable, now)
   claim journey.has_none_sooner(after[i].plan, timetable, room, now)
+  claim journey.plan.collect_at is none or not (old after)[i].plan.is_sooner_than(after[i].plan)
   claim every index in 0..room.size {
     room[index] <= (old room)[index] or (result is some(was_free) and was_free <= (old room)[index])
   }
@@ -240,7 +258,15 @@ fn take_turn(
   held = copy after[i].plan
   release(edit room, edit after, i)
   found = journey.replanned(timetable, room, now) else journey.stranded(timetable)
-  plan = if is_first_round or found.is_sooner_than(held) { found } else { held }
+
+  // The search leaves out a bus that's overdue, so the promised route may be better than it finds.
+  stays = if is_first_round {
+    journey.plan.collect_at is not none and held.is_sooner_than(found)
+  } else {
+    not found.is_sooner_than(held)
+  }
+
+  plan = if stays { held } else { found }
   reserve(edit room, edit after, i, plan)
 
   given_up = held.route.filter(index => not plan.route.has(index))
@@ -323,6 +349,15 @@ spec fn held_on(index: Int, journeys: [Journey]) -> Int {
 
 spec fn are_same_weights(before: [Journey], after: [Journey]) -> Bool {
   after.size == before.size and every i in 0..after.size { after[i].grams == before[i].grams }
+}
+
+// No parcel that was promised a time has a later plan than it held.
+spec fn are_no_later(promised: [Journey], held: [Journey], after: [Journey]) -> Bool {
+  held.size == promised.size and after.size == promised.size and every i in 0..after.size {
+    if promised[i].plan.collect_at is not none and held[i].plan.collect_at is some(at) {
+      after[i].plan.is_ready_by(at)
+    }
+  }
 }
 
 spec fn aboard_on(index: Int, timetable: Timetable, journeys: [Journey]) -> Int {
