@@ -88,6 +88,24 @@ test "a parcel whose route passes an office twice keeps its plan, if it's scanne
   })
 }
 
+test "a parcel whose route passes an office twice keeps its plan, if it's scanned in the first time" {
+  with_server(() => {
+    // It changes bus in Voi, and is sent on to Nairobi's storeroom for the night.
+    add_offices()
+    _ = add_bus(5000, [(mombasa, "01 13:00"), (voi, "01 15:00")])
+    inland = add_bus(5000, [(voi, "01 16:00"), (nairobi, "01 20:00")])
+    _ = add_bus(5000, [(nairobi, "02 07:00"), (voi, "02 10:00")])
+    _ = add_bus(5000, [(voi, "02 11:00"), (kisumu, "02 18:00")])
+    parcel = send(add_worker("clerk", mombasa), 1000, kisumu).int_at("id")
+
+    // A new bus moves nothing by itself.
+    if each(false, true) { _ = add_bus(5000, [(voi, "01 17:00"), (kisumu, "01 21:00")]) }
+    wait_until("01 15:00")
+    expect scan_off(add_worker("conductor"), parcel, voi).text_at("collect_at") == stamp("02 18:30")
+    expect held(inland) == [1000] and admin().get("/rebookings").int_at("items.size") == 0
+  })
+}
+
 test "a parcel is only loaded where it's booked, even if earlier scans were missed" {
   with_server(() => {
     (parcel, conductor) = (book_across_kenya(), add_worker("conductor"))
