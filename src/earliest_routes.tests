@@ -164,8 +164,12 @@ fn Run.book(edit self) {
     @add_direct_bus(parcel, leaves: @rng.below(12), arrives: edge + 13)
   }
 
+  @hand_in(parcel)
+}
+
+fn Run.hand_in(edit self, parcel: Parcel) {
   possible = @network.possible_plans(parcel)
-  reply = send(@clerks[office - 1], grams, destination)
+  reply = send(@clerks[parcel.office - 1], parcel.grams, parcel.destination)
   if possible.is_empty() {
     expect reply.status() == 409 and reply.text_at("code") == "no_route"
     @seen.add("refused")
@@ -385,7 +389,12 @@ fn Run.unload(edit self) {
     return
   }
 
-  passed = parcel.plan.rides.find_last_where(ride => @network.start_of(ride).office == office)
+  // What's left of its plan is the rides that it could still take from there.
+  passed = parcel.plan.rides.find_where(ride => {
+    start = @network.start_of(ride)
+    start.office == office and start.leaves >= @network.now
+  })
+
   parcel.plan.rides.remove_range(0, passed else 0)
   @network.parcels[id] = Parcel {
     ..parcel,
@@ -425,6 +434,83 @@ test "after any change, a plan stands or is the earliest, and a stranded parcel 
     for outcome in ["stands", "rebooked", "stranded", "replanned aboard"] {
       expect run.seen.has(outcome)
     }
+  })
+}
+
+// It runs to and from Voi, where every route has to change. None goes to Kisumu until Wednesday.
+fn random_shuttle(edit rng: Rng, leaves: Int) -> Bus {
+  var calls = List<Call>(), arrives: Int = leaves, is_in_voi = rng.below(2) == 0
+  for _ in 0..2 + rng.below(2) {
+    office = if is_in_voi {
+      voi
+    } else {
+      [1, 3, 4][rng.below(if leaves < 48 { 2 } else { 3 })]
+    }
+
+    calls.push(Call { office, arrives, leaves: arrives })
+    arrives += 1 + rng.below(3)
+    is_in_voi = not is_in_voi
+  }
+
+  Bus { calls, allowance: 100 }
+}
+
+// Makes each scan that a parcel's plan has at this hour. It has to keep just the rides that are
+// ahead of it, and its time.
+fn Run.follow_plan(edit self, id: Int) {
+  plan = copy @network.parcels[id].plan
+  for step, ride in plan.rides {
+    (start, end) = (@network.start_of(ride), @network.end_of(ride))
+    if start.leaves == @network.now {
+      reply = scan_on(@conductor, id, ride.bus, start.office)
+      @expect_shown(reply, Plan { ..plan, rides: plan.rides[step..] })
+    }
+
+    stays_aboard = plan.rides.get(step + 1) == Ride { ..ride, stop: ride.stop + 1 }
+    if end.arrives == @network.now and not stays_aboard {
+      onward = Plan { ..plan, rides: plan.rides[step + 1..] }
+      @expect_shown(scan_off(@conductor, id, end.office), onward)
+      if onward.rides.count(next => @network.start_of(next).office == end.office) > 1 {
+        @seen.add("will be back")
+      }
+    }
+  }
+}
+
+test "a parcel that's scanned on and off as planned is never rebooked, whatever its route" {
+  set_time_limit(5m)
+  seed = each(0..3)
+  with_server(() => {
+    // Mombasa and Voi have no storeroom, so some parcels are sent on just for the night.
+    var run = Run(seed)
+    for id in 1..=4 {
+      station = Station {
+        open_hours: List.filled(7, (0, 24)),
+        handling_hours: 1,
+        has_storeroom: id > voi,
+      }
+
+      expect admin().put("/offices/{id}", office_json(id, station)).status() == 200
+      run.network.stations[id] = station
+    }
+
+    for day in 0..3 {
+      for hour in 14..22 { run.add(random_shuttle(edit run.rng, 24 * day + hour)) }
+    }
+
+    for hour in 0..72 {
+      run.next_hour()
+      if hour < 6 {
+        for (office, destination) in [(mombasa, kisumu), (voi, kisumu), (kisumu, mombasa)] {
+          run.hand_in(Parcel { grams: 1, destination, office, since: run.network.now })
+        }
+      }
+
+      for id in run.network.parcels.keys() { run.follow_plan(id) }
+    }
+
+    expect run.seen.has("will be back")
+    expect admin().get("/rebookings").int_at("items.size") == 0
   })
 }
 
