@@ -494,19 +494,25 @@ test "a parcel that's scanned on and off as planned is never rebooked, whatever 
       run.network.stations[id] = station
     }
 
+    // Whatever the shuttles do, these four go from Mombasa to Kisumu, calling twice in Voi.
+    for (office, destination, leaves) in [(1, 2, 7), (2, 3, 9), (3, 2, 51), (2, 4, 53)] {
+      run.add_direct_bus(Parcel { grams: 100, destination, office, since: 0 }, leaves, leaves + 1)
+    }
+
     for day in 0..3 {
       for hour in 14..22 { run.add(random_shuttle(edit run.rng, 24 * day + hour)) }
     }
 
     for hour in 0..72 {
       run.next_hour()
-      if hour < 6 {
+      if hour is 0 | 5 {
         for (office, destination) in [(mombasa, kisumu), (voi, kisumu), (kisumu, mombasa)] {
           run.hand_in(Parcel { grams: 1, destination, office, since: run.network.now })
         }
       }
 
       for id in run.network.parcels.keys() { run.follow_plan(id) }
+      expect Clock.now().seconds() == time_of(run.network.now)
     }
 
     expect run.seen.has("will be back")

@@ -55,10 +55,11 @@ fn unload(unloader: Unloader, edit tx: Tx, id: Int, unloading: Unloading) -> Par
     ready_at = bookings.ready_time(edit tx, office_id, now)
     bookings.finish(worker, edit tx, id, :arrived, ready_at)
   } else {
+    // A route may pass this office twice, so the time says which call this is.
     held = tracking.held_by(edit tx, id)
-    if held.last_where(next => next.leg.from_id == office_id) is some(onward) {
-      bookings.release_before(worker, edit tx, id, onward.step)
-    }
+    onward =
+      held.first_where(next => next.leg.from_id == office_id and next.leg.leaves_at.time >= now)
+    if onward is some(next) { bookings.release_before(worker, edit tx, id, next.step) }
 
     _ = rebookings.review(worker, edit tx, [id], now, :scan)
   }
