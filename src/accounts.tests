@@ -38,3 +38,11 @@ test "the admin finds an account and revokes its token" {
     expect conductor.get("/offices").status() == 401
   })
 }
+
+test "the first admin's token is a setting, so it's refused and not said to be revoked" {
+  with_server(() => {
+    reply = admin().call(each("DELETE", "POST"), "/accounts/1/token", "")
+    expect reply.status() == 409 and reply.text_at("code") == "token_is_a_setting"
+    expect admin().get("/accounts").status() == 200
+  })
+}
