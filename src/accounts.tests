@@ -46,3 +46,24 @@ test "the first admin's token is a setting, so it's refused and not said to be r
     expect admin().get("/accounts").status() == 200
   })
 }
+
+test "for every kind of account, a token ends exactly when the admin is told that it has" {
+  with_server(() => {
+    add_offices()
+    holders = [
+      admin(),
+      add_worker("clerk", 1),
+      add_worker("conductor"),
+      add_worker("dispatcher"),
+      add_worker("admin"),
+    ]
+
+    (method, by) = (each("DELETE", "POST"), add_worker("admin"))
+    for i, holder in holders {
+      expect holder.get("/offices").status() == 200
+      has_ended = by.call(method, "/accounts/{i + 1}/token", "").status() < 300
+      expect holder.get("/offices").status() == if has_ended { 401 } else { 200 }
+      expect has_ended or i == 0
+    }
+  })
+}
