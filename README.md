@@ -48,7 +48,7 @@ All but `GET /healthz` need a bearer token. The admin may also do what a dispatc
 | | `GET /departures/:id/manifest` | Each stop's `unload`, `load` and `ask_dispatcher` ‡ |
 | | `GET /offices`, `GET /departures?office_id&since`, `GET /departures/:id` | The timetable |
 | Admin | `GET /accounts`, `POST /accounts` | `name`, `role` (`clerk`, `conductor`, `dispatcher` or `admin`), and a clerk's `office_id` |
-| | `POST /accounts/:id/token`, `DELETE /accounts/:id/token` | Replaces, or revokes, its token |
+| | `POST /accounts/:id/token`, `DELETE /accounts/:id/token` | Replaces, or revokes, its token. Account 1's is ADMIN_TOKEN, so that gets 409 `token_is_a_setting` |
 
 † These reply with `rebooked`, the parcels whose plans changed. A `collect_at` of null means stranded.
 

@@ -20,8 +20,8 @@ pub type Role = clerk | conductor | dispatcher | admin
 pub Role is Json
 pub Role is Row
 
-// The first migration adds this account.
-const admin_id: Str = "1"
+// The first migration adds this account. Its only token is ADMIN_TOKEN.
+pub const admin_id = 1
 
 data TokenOwner is Row { id: Int, role: Role }
 
@@ -32,7 +32,7 @@ pub fn sign_in(request: http.SignInRequest, admin_token: keys.Key) -> auth.SignI
   }
 
   if proof is not none {
-    return auth.by_proof_lookup(proof, _ => :found(copy admin_id, Int(Role.admin)))
+    return auth.by_proof_lookup(proof, _ => :found("{admin_id}", Int(Role.admin)))
   }
 
   auth.by_hash(request.bearer(), hash => {

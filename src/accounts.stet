@@ -45,6 +45,7 @@ fn add_account(admin: Staff<Text>, edit tx: Tx, new: NewAccount) -> Created<Adde
 
 // The account's last token stops working. `must_change` fails with 404 if no row matches.
 fn replace_token(admin: Staff<Text>, edit tx: Tx, id: Int) -> http.Response {
+  require_stored_token(id)
   token = auth.new_token()
   tx.must_change("update {access.accounts(admin)} set token_hash = {token.hash} where id = {id}")
   http.json_with_token(201, "token", token)
@@ -52,5 +53,15 @@ fn replace_token(admin: Staff<Text>, edit tx: Tx, id: Int) -> http.Response {
 
 // The account stays, since its scans name it.
 fn revoke_token(admin: Staff<Text>, edit tx: Tx, id: Int) {
+  require_stored_token(id)
   tx.must_change("update {access.accounts(admin)} set token_hash = null where id = {id}")
+}
+
+fn require_stored_token(id: Int) {
+  if id == access.admin_id {
+    fail error.conflict(
+      "To end this account's token, change ADMIN_TOKEN and restart the server.",
+      code: "token_is_a_setting",
+    )
+  }
 }

@@ -1,5 +1,10 @@
 import keys
-import server/scenarios { anonymous }
+import sql
+import server/db { Schema }
+import server/scenarios { anonymous, as_user }
+import server/test_db
+import ./database
+import ./main as server
 import ./stations { add_offices, add_worker, admin, with_server }
 
 with scenarios
@@ -65,5 +70,16 @@ test "for every kind of account, a token ends exactly when the admin is told tha
       expect holder.get("/offices").status() == if has_ended { 401 } else { 200 }
       expect has_ended or i == 0
     }
+  })
+}
+
+const issued_token: Sql = "update account set token_hash = sha256('an-issued-token') where id = 1"
+
+test "a token that was once issued to the first admin still works, and can be revoked" {
+  test_db.run(server.main, database.Migrations.steps[..11], inserts: [issued_token], () => {
+    holder = as_user("holder").with_header("authorization", "Bearer an-issued-token")
+    expect holder.get("/accounts").int_at("items.size") == 2
+    expect admin().delete("/accounts/2/token").status() == 204
+    expect holder.get("/accounts").status() == 401
   })
 }

@@ -158,5 +158,17 @@ pub Migrations is db.Schema {
           where parcel_id = parcel.id order by id desc limit 1)
         """,
     ),
+    // The first admin's token can't be revoked, so one that was issued gets an account of its own.
+    db.step(
+      "move_first_admins_token",
+      """
+        with cleared as (
+          update account set token_hash = null from account was
+          where account.id = 1 and was.id = 1 and was.token_hash is not null
+          returning was.name, was.role, was.token_hash
+        )
+        insert into account (name, role, token_hash) select * from cleared
+        """,
+    ),
   ]
 }
