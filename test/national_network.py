@@ -31,7 +31,7 @@ def call(method, path, body=None, token=ADMIN, copy=0):
         method=method,
     )
     try:
-        with opener.open(request, timeout=60) as reply:
+        with opener.open(request, timeout=150) as reply:
             return reply.status, reply.read()
     except urllib.error.HTTPError as refusal:
         return refusal.code, refusal.read()
@@ -73,15 +73,28 @@ def booked_grams(bus):
     return [stop["booked_grams"] for stop in ok("GET", f"/departures/{bus}/manifest")["stops"][:-1]]
 
 
-def add_timetable():
-    rng = random.Random(1)
+def add_towns():
     for number in range(1, OFFICES + 1):
         add_office(f"Town {number}", number <= 5 or number % 2 == 0)
+
+
+def add_clerk(office):
+    account = ok("POST", "/accounts", {"name": "Amina", "role": "clerk", "office_id": office})
+    return ok("POST", f"/accounts/{account['id']}/token")["token"]
+
+
+def random_offices(rng):
+    # Each bus goes through one of five hubs.
+    offices = rng.sample(range(6, OFFICES + 1), 5)
+    offices.insert(rng.randrange(6), rng.randint(1, 5))
+    return offices
+
+
+def add_timetable():
+    rng = random.Random(1)
+    add_towns()
     for _ in range(500 * DAYS):
-        # Each goes through one of five hubs.
-        offices = rng.sample(range(6, OFFICES + 1), 5)
-        offices.insert(rng.randrange(6), rng.randint(1, 5))
-        add_bus(offices, rng.uniform(1, 24 * DAYS), 50_000)
+        add_bus(random_offices(rng), rng.uniform(1, 24 * DAYS), 50_000)
 
 
 def scene():
@@ -91,8 +104,7 @@ def scene():
         assert booked_grams(add_bus(range(1, 101), 1, 100_000_000)) == [0] * 99
 
     outpost, island = add_office("Outpost", True), add_office("Island", True)
-    account = ok("POST", "/accounts", {"name": "Amina", "role": "clerk", "office_id": outpost})
-    clerk = ok("POST", f"/accounts/{account['id']}/token")["token"]
+    clerk = add_clerk(outpost)
     feeder = add_bus([outpost, 1], 1, 300_000)
 
     def send(number):
@@ -154,7 +166,7 @@ def wait_until_ready(copy):
     raise SystemExit("the server didn't start")
 
 
-def main():
+def main(scene):
     with open("servers.log", "w") as log:
         servers = [
             subprocess.Popen(
@@ -177,4 +189,5 @@ def main():
             server.wait()
 
 
-main()
+if __name__ == "__main__":
+    main(scene)

@@ -1,0 +1,69 @@
+#!/usr/bin/env python3
+"""Runs the built server on the national timetable, entered for a quarter and then for a year.
+
+It takes several minutes, and needs psql, PROGRAM, PORT, and an empty database in DATABASE_URL.
+"""
+import os
+import random
+import subprocess
+import sys
+from datetime import timedelta
+from pathlib import Path
+
+sys.path.insert(0, str(Path(__file__).resolve().parent.parent / "test"))
+from national_network import (
+    START, add_bus, add_clerk, add_office, add_towns, booked_grams, call, main, ok, random_offices,
+    timed,
+)
+
+
+def add_days(days):
+    # These go straight into the tables, since posting them one by one would take far longer.
+    rng, rows = random.Random(days.start), []
+    for bus in range(500 * days.start, 500 * days.stop):
+        leaves = START + timedelta(seconds=rng.randrange(86_400 * days.start, 86_400 * days.stop))
+        for position, office in enumerate(random_offices(rng)):
+            at = (leaves + timedelta(hours=1 + position)).isoformat()
+            rows.append(f"{1_000_000 + bus},{position},{office},{at},{at}\n")
+    statements = f"""
+        insert into departure (id, bus, allowance_grams)
+        select 1000000 + bus, 'KDA 123A', 50000
+        from generate_series({500 * days.start}, {500 * days.stop - 1}) bus;
+        copy stop from stdin csv;\n{"".join(rows)}\\.
+        analyze departure, stop;
+        """
+    psql = ["psql", "--quiet", "--set=ON_ERROR_STOP=1", os.environ["DATABASE_URL"]]
+    subprocess.run(psql, input=statements, text=True, check=True)
+
+
+def send(clerk, destination, count):
+    for grams in range(1, count + 1):
+        ok("POST", "/parcels", {"grams": grams, "destination_id": destination}, clerk)
+
+
+def times(reply):
+    return [entry["collect_at"] for entry in reply["rebooked"]]
+
+
+def scene():
+    add_towns()
+    outpost, island, lamu = (add_office(name, True) for name in ["Outpost", "Island", "Lamu"])
+    clerk = add_clerk(outpost)
+    add_bus([outpost, 1], 1, 300_000)
+
+    ferry = add_bus([1, island], 3, 300_000)
+    send(clerk, island, 300)
+    add_days(range(0, 90))
+    last_ferry = add_bus([1, island], 24 * 90, 300_000)
+    with timed("a quarter: a breakdown that moves 300 parcels to the last bus"):
+        ok("POST", f"/departures/{ferry}/breakdown")
+    assert booked_grams(ferry) == [0] and booked_grams(last_ferry) == [45_150]
+
+    ferry = add_bus([1, lamu], 3, 300_000)
+    send(clerk, lamu, 1)
+    add_days(range(90, 365))
+    with timed("a year: a breakdown that strands one parcel"):
+        assert times(ok("POST", f"/departures/{ferry}/breakdown")) == [None]
+
+
+main(scene)
