@@ -13,7 +13,7 @@ from pathlib import Path
 sys.path.insert(0, str(Path(__file__).resolve().parent.parent / "test"))
 from national_network import (
     START, add_bus, add_clerk, add_office, add_towns, booked_grams, call, main, ok, random_offices,
-    timed,
+    schedule, timed,
 )
 
 
@@ -60,10 +60,40 @@ def scene():
     assert booked_grams(ferry) == [0] and booked_grams(last_ferry) == [45_150]
 
     ferry = add_bus([1, lamu], 3, 300_000)
-    send(clerk, lamu, 1)
+    send(clerk, lamu, 300)
     add_days(range(90, 365))
-    with timed("a year: a breakdown that strands one parcel"):
-        assert times(ok("POST", f"/departures/{ferry}/breakdown")) == [None]
+    with timed("a year: a breakdown that strands 300 parcels"):
+        assert times(ok("POST", f"/departures/{ferry}/breakdown")) == [None] * 300
+
+    find_nothing(clerk, outpost, lamu)
+
+
+def find_nothing(clerk, outpost, destination):
+    """Has each other route that plans read the whole timetable, and still give its answer."""
+    with timed("a year: a booking with no route"):
+        assert call("POST", "/parcels", {"grams": 1, "destination_id": destination}, clerk)[0] == 409
+    with timed("a year: replanning 300 stranded parcels"):
+        assert times(ok("POST", "/stranded/replan")) == []
+
+    def booked_to(town):
+        office = add_office(town, True)
+        bus = add_bus([outpost, office], 3, 1)
+        return office, bus, ok("POST", "/parcels", {"grams": 1, "destination_id": office}, clerk)["id"]
+
+    _, bus, parcel = booked_to("Pate")
+    assert times(ok("POST", f"/departures/{bus}/cancel")) == [None]
+    assert times(ok("POST", f"/parcels/{parcel}/replan")) == []
+
+    office, bus, _ = booked_to("Manda")
+    assert times(ok("PUT", f"/departures/{bus}", schedule([outpost, office], 3, 0))) == [None]
+
+    office, _, _ = booked_to("Wasini")
+    closed = {"name": "Wasini", "hours": {}, "handling_minutes": 20, "has_storeroom": True}
+    assert times(ok("PUT", f"/offices/{office}", closed)) == [None]
+
+    _, _, parcel = booked_to("Funzi")
+    astray = ok("POST", f"/parcels/{parcel}/unload", {"office_id": 1}, add_clerk(1))
+    assert astray["status"] == "stranded"
 
 
 main(scene)
