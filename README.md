@@ -81,7 +81,11 @@ The proofs stop at the SQL, which they can't see into. They don't rule out a pan
 Two sets of random tests go through the server. src/earliest_routes.tests compares each booking, refusal, rebooking and stranding with a model that tries every route. src/busy_days.tests checks the rules against the tables after each request, with hours that differ from day to day.
 
 ## Size
-Changes take turns. With 100 offices and 15,000 departures over a month, a booking took 0.1 to 0.2 s, and a breakdown with 300 parcels 1 to 3 s. The slowest case, moving 200 parcels to a bus a month away, took 8 to 14 s. A change that plans for over a minute is rolled back. test/national_network.py measures these.
+Changes take turns. With 100 offices and 15,000 departures over a month, a booking took 0.1 to 0.2 s, and a breakdown with 300 parcels 1 to 3 s. The slowest case, moving 200 parcels to a bus a month away, took 8 to 14 s. test/national_network.py measures these.
+
+A search that finds nothing reads every bus that's still to leave, so a longer timetable is slower. With a year of those departures, a refused booking took 12 to 14 s, and a breakdown that stranded 300 parcels 22 to 30 s. With a quarter, moving 300 parcels to the last bus took 28 to 38 s. slow/long_timetable.py measures these, on the program that `stet build` writes.
+
+Scans and bookings wait behind such a change, and if over a dozen are waiting, so do reads of a parcel, a departure or a manifest. A change that plans for over a minute, or needs over 2 GiB, is rolled back.
 
 ## The code
 In src/, hours, timetable, search, journeys and replanning are the planner, which uses no database. bookings joins it to the tables in database, look_ahead decides how much of the timetable that reads, and access says who may change them. The other modules are mostly routes.

@@ -1,7 +1,8 @@
 #!/usr/bin/env python3
 """Runs the built server on the national timetable, entered for a quarter and then for a year.
 
-It takes several minutes, and needs psql, PROGRAM, PORT, and an empty database in DATABASE_URL.
+It takes about seven minutes, and needs psql, PORT, and an empty database in DATABASE_URL. PROGRAM
+has to come from `stet build`, since a development build is too slow.
 """
 import os
 import random

@@ -156,20 +156,23 @@ fn StretchRow.stretch(self) -> Stretch {
 }
 
 // The stretches of running buses that leave between these times, or that these parcels hold.
+// Their loads come from a join, since Postgres may run a subquery as a full scan for each stretch.
 fn load_stretches(edit tx: Tx, parcel_ids: [Int], from: Stamp, to: Stamp) -> List<StretchRow> {
   tx.all<StretchRow>("""
     select here.departure_id, here.position,
       here.office_id as from_id, here.arrives_at as from_arrives_at, here.leaves_at as from_leaves_at,
       next.office_id as to_id, next.arrives_at as to_arrives_at, next.leaves_at as to_leaves_at,
-      bus.allowance_grams - coalesce((
-        select sum(held.grams) from {access.bookings()} held
-        where held.departure_id = here.departure_id and held.position = here.position
-      ), 0)::bigint as free_grams
+      bus.allowance_grams - held_grams as free_grams
     from (
-      select departure_id, position from {access.stops()} where leaves_at >= {from} and leaves_at < {to}
-      union
-      select departure_id, position from {access.bookings()} where parcel_id = any({parcel_ids})
-    ) wanted
+      select departure_id, position, coalesce(sum(grams), 0)::bigint as held_grams
+      from (
+        select departure_id, position from {access.stops()} where leaves_at >= {from} and leaves_at < {to}
+        union
+        select departure_id, position from {access.bookings()} where parcel_id = any({parcel_ids})
+      ) wanted
+      left join {access.bookings()} using (departure_id, position)
+      group by departure_id, position
+    ) loads
     join {access.stops()} here using (departure_id, position)
     join {access.stops()} next on next.departure_id = here.departure_id and next.position = here.position + 1
     join {access.departures()} bus on bus.id = here.departure_id and bus.status = 'scheduled'

@@ -22,6 +22,9 @@ import ./tracking
 
 const longest_planning = 60s
 
+// A search that finds nothing reads every bus that's still to leave.
+const planning_memory = 2 << 30
+
 fn add_routes(edit router: http.Router<Text>) {
   accounts.add_routes(edit router)
   offices.add_routes(edit router)
@@ -31,9 +34,13 @@ fn add_routes(edit router: http.Router<Text>) {
   manifests.add_routes(edit router)
 
   // These run the planner, perhaps for a whole busload. They take turns, so they hold up one core
-  // at most.
+  // at most, and only one has the timetable in memory.
   router.with(
-    http.Options { cpu: longest_planning, time_limit: longest_planning * 2 },
+    http.Options {
+      cpu: longest_planning,
+      time_limit: longest_planning * 2,
+      memory: planning_memory,
+    },
     planning => {
       counter.add_routes(edit planning)
       scanning.add_routes(edit planning)

@@ -5,7 +5,7 @@
 // would: where there's no storeroom, Monday's arrival is no good for Tuesday's bus.
 
 import ./hours { Wait }
-import ./kenyan_time { Time }
+import ./kenyan_time { Time, day }
 import ./timetable { Place, Room, Route, Stop, Timetable, Trip }
 
 pub data Found { route: Route, buses: Int, collect_at: Time }
@@ -72,6 +72,7 @@ fn sweep(timetable: Timetable, room: [Int], trip: Trip) -> Found? {
   first = Trail { route: [], buses: 0, end: trip.start, wait: timetable.wait_at(trip.start) }
   var best = first.delivery(trip), reached = Reached {}
   reached.add(first)
+  var cleared_at = trip.not_before
 
   for index, stretch in timetable.stretches {
     invariant every trail: Trail {
@@ -82,15 +83,33 @@ fn sweep(timetable: Timetable, room: [Int], trip: Trip) -> Found? {
       timetable.delivers(room, trip, found.route, found.collect_at)
     }
 
-    invariant accounts_for(timetable, trip, reached, best, trip.start)
+    invariant cleared_at == trip.not_before or every later in index..timetable.stretches.size {
+      cleared_at <= timetable.stretches[later].from.leaves_at
+    }
+
+    invariant accounts_for(timetable, trip, reached, cleared_at, best, trip.start)
     invariant every earlier in 0..index {
       if is_reachable(timetable, room, trip, earlier) {
-        accounts_for(timetable, trip, reached, best, Place.aboard(timetable.stretches[earlier].to))
+        accounts_for(
+          timetable,
+          trip,
+          reached,
+          cleared_at,
+          best,
+          Place.aboard(timetable.stretches[earlier].to),
+        )
       }
     }
 
     if best is some(found) and found.collect_at <= stretch.from.leaves_at { break }
     if room[index] < trip.grams or stretch.from.leaves_at < trip.not_before { continue }
+
+    // Otherwise each day's trails would slow the search of every later day.
+    if stretch.from.leaves_at - cleared_at >= day {
+      cleared_at = stretch.from.leaves_at
+      reached.forget_before(cleared_at)
+    }
+
     before =
       reached.simplest_way_onto(stretch.from, timetable.can_load_at(stretch.from)) else continue
 
@@ -167,6 +186,29 @@ fn Reached.add(edit self, trail: Trail) {
   if not others.any(other => other.is_as_good_as(trail)) { others.push(trail) }
 }
 
+// Drops the trails that can't catch any bus from this time on.
+fn Reached.forget_before(edit self, from: Time) {
+  proved require @is_filed()
+
+  claim @is_filed()
+  claim every trail: Trail {
+    if @holds(trail) { (old self).holds(trail) }
+  }
+
+  claim every stop: Stop {
+    if from <= stop.leaves_at and (old @aboard).has(stop) { @aboard.has(stop) }
+  }
+
+  claim every office_id: Int, at: Time {
+    if from <= at and (old self).waits_at(office_id, at) { @waits_at(office_id, at) }
+  }
+
+  @aboard.retain((stop, _) => from <= stop.leaves_at)
+  for _, edit trails in @waiting {
+    trails.retain(trail => not (trail.wait?.until is some(end) and end <= from))
+  }
+}
+
 fn Reached.simplest_way_onto(self, stop: Stop, can_load: Bool) -> read Trail? {
   proved require @is_filed()
 
@@ -217,21 +259,24 @@ spec fn Trail.is_sound(self, timetable: Timetable, room: [Int], trip: Trip) -> B
     }
 }
 
-// The search knows of every bus that a parcel at this place could go on by, and of its delivery.
+// The search knows of every bus from `from` on that a parcel at this place could go on by, and of
+// its delivery.
 spec fn accounts_for(
   timetable: Timetable,
   trip: Trip,
   reached: Reached,
+  from: Time,
   best: Found?,
   place: Place,
 ) -> Bool {
-  (if place.bus is some(stop) { reached.aboard.has(stop) }) and every at: Time {
-    if timetable.may_leave(place, at) {
-      reached.waits_at(place.office_id, at)
-        and (place.office_id != trip.destination_id
-          or (best is some(found) and found.collect_at <= at))
+  (if place.bus is some(stop) and from <= stop.leaves_at { reached.aboard.has(stop) })
+    and every at: Time {
+      if timetable.may_leave(place, at) {
+        (at < from or reached.waits_at(place.office_id, at))
+          and (place.office_id != trip.destination_id
+            or (best is some(found) and found.collect_at <= at))
+      }
     }
-  }
 }
 
 spec fn is_reachable(timetable: Timetable, room: [Int], trip: Trip, index: Int) -> Bool {
