@@ -118,11 +118,6 @@ fn confirm_plans(
   for i, journey in before {
     invariant is_accounted_for(first_room, before, room, after) and is_within_allowance(room)
     invariant every k in 0..before.size { before[k].is_held_by(after[k].plan, timetable, now) }
-    invariant every k in 0..i {
-      if before[k].is_on_time(timetable, now) and fits(first_room, before[k].plan.route, 0) {
-        before[k].stands_by(after[k].plan, timetable, now)
-      }
-    }
 
     invariant every k in 0..i {
       if fits(first_room, before[k].plan.route, 0) {
@@ -186,7 +181,6 @@ fn move_parcels(
     spec was_late = lateness(after)
     for i, journey in before {
       invariant is_accounted_for(old room, old after, room, after) and is_within_allowance(room)
-      invariant are_no_later(before, old after, after)
       invariant is_first_round
         or lateness(after) < was_late
         or (lateness(after) == was_late and every k in 0..i { not is_due[k] })
