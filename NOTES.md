@@ -1,7 +1,11 @@
 # Notes
 
 ## Open questions
-None.
+- **What if a breakdown takes over a minute to plan?** It's rolled back, so the bus stays scheduled. That happens with 300 parcels whose next bus is a year away, on a national timetable, and adding a relief bus first avoids it. The service could instead strand the parcels that it has no time for, or only book a month ahead. Either would give up some of rule 4.
+- **Should a new route use the overdue bus that a parcel is waiting for?** It doesn't, since the service can't tell a late bus from a missed one. So if the parcel's second bus breaks down while its first is five minutes late, it loses both and may be stranded, until a dispatcher enters the delay and replans it.
+- **Should scanning a parcel onto a very late bus recheck its plan?** It doesn't. The parcel keeps its time, and a connection that it can't make, until it's scanned off or a dispatcher enters the delay. A recheck would have to guess when the bus will arrive.
+- **May a newer parcel take freed space ahead of an older one?** It may, if the older one has had its turn in that rebooking, and the older one can then be left stranded. The alternative is to go back to the oldest after each move, which takes more searches.
+- **Should a parcel's arrival be listed as a rebooking?** It isn't, even if it comes late and can't be collected until the next day. Its new time only shows on the parcel.
 
 ## Rules that must always hold
 1. The grams booked on a bus never exceed its allowance on any stretch of road.
@@ -29,11 +33,12 @@ None.
 - A parcel on a running bus can first get off at the next stop that the bus is due at. If the bus is overdue at the parcel's own stop, it's taken to arrive there now.
 - A parcel that's stranded on a running bus keeps its space as far as its booked stop, even if that office will be closed. That's the one exception to rule 2, and no time is promised.
 - A booked bus that should have left counts as late, and the parcel keeps it for as long as its route still works and no other is as soon. A new route never uses such a bus. A parcel that really missed it needs a replan.
+- If a route calls twice at one office, a parcel that's scanned in there goes on by the first of those buses that's still to leave.
 - A scan records what happened, at the server's time, so it isn't refused for office hours or handling time. A repeated one changes nothing. Handling time runs from the scan, so scanning a parcel in late can cost it a tight connection.
 - A change to an office moves the collection time of a parcel that has arrived there, unless it's ready already. If the office never opens, the parcel stays `arrived`, with no time.
 - An arrived parcel that's scanned in at another office is astray like any other. It's booked from there on the room that's free then, or stranded, and either way it's listed as a rebooking with the time that was withdrawn. A collected or canceled parcel refuses scans.
 - A database from before rule 8 is brought up to it at startup. Each parcel that it has as arrived, but last scanned elsewhere, is stranded and listed, for a dispatcher to replan.
 - A breakdown or a cancellation withdraws the whole departure for good. If the bus is repaired, add the rest of its run as a new one.
 - A parcel in a withdrawn bus is rebooked from the office where it was last scanned onto that bus, though it may be far down the road. Its new time is marked `is_provisional`, and scanning it off at any office replans it from there.
-- A departure's name, allowance and times can change, but not its offices. Its allowance can't fall below what's aboard, and a stop can't be brought forward into the past.
+- A departure's name, allowance and times can change, but not its offices. Its allowance can't fall below what's aboard, and the time that it leaves a stop can't be brought forward into the past.
 - Departures are within a year of today, weights and allowances are at most 100 tonnes, and a handling time is at most 24 hours.

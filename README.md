@@ -57,12 +57,12 @@ All but `GET /healthz` need a bearer token. The admin may also do what a dispatc
 A list has up to 100 `items`, and a `next` to pass as `after`. An error has an `error`, and often a `code`. Send an `Idempotency-Key` header to make a change safe to retry.
 
 ## What's proved, and what isn't
-**Proved,** of the planner, for the timetable, free space and last scans that it's given. A new parcel is planned as a rebooking of one that has no route.
+**Proved,** of the planner, for the timetable, free space and last scans that it's given. A new parcel is planned as a rebooking of one that has no route. The times are the timetable's, so none of this covers a delay that nobody has entered, or a booked bus that the parcel has missed.
 - A route that the search finds, or that passes a recheck, has room on every stretch. The parcel goes on and off buses only at open offices, with the whole handling time between, and waits overnight only at one with a storeroom.
 - After a rebooking, each parcel has its own old route, which still keeps those rules and is no later than promised. Or else it has a route that keeps them, and none by buses that haven't left, in the room that's left, would let it be collected sooner. It's only stranded if there's no such route.
 - That soonest collection is also the earliest arrival, for a parcel that isn't at its destination already.
 - A route starts from the office and time of the last scan. A parcel that's aboard stays on until the next stop that its bus is due at. If it's stranded, it keeps that bus as far as its booked stop, and nothing else.
-- Unless one of its stretches is overbooked, a plan that keeps the rules and its promise isn't moved. One that has only become later is never stranded, or swapped for one that's later still, unless a dispatcher asks for a replan.
+- Unless one of its stretches is overbooked, a plan that keeps the rules and its promise isn't moved. Nor is one that has only become later stranded, or swapped for one that's later still. A dispatcher's replan withdraws the promise first, so neither holds for that.
 - A rebooking leaves no stretch over its allowance. It gives back every gram of the old plans, and takes space only on the new routes. It's refused exactly when what's already aboard doesn't fit, and it never runs forever.
 
 **Proved,** of reading only part of the timetable:
@@ -78,10 +78,10 @@ The proofs stop at the SQL, which they can't see into. They don't rule out a pan
 - Reading the timetable, free space and last scans from SQL, refusing a departure that's over 366 days ahead, and saving the plans.
 - Scans and the space that they release, handing over, an arrived parcel's time, manifests, replies, roles, and races and retries.
 
-Two sets of random tests go through the server. src/earliest_routes.tests compares each booking, refusal, rebooking and stranding with a model that tries every route. src/busy_days.tests checks the rules against the tables after each request, with hours that differ from day to day.
+Two sets of random tests go through the server. src/earliest_routes.tests compares each booking, refusal, rebooking and stranding with a model that tries every route, and checks that scans along a plan never rebook it. src/busy_days.tests checks the rules against the tables after each request, with hours that differ from day to day.
 
 ## Size
-Changes take turns. With 100 offices and 15,000 departures over a month, a booking took 0.1 to 0.2 s, and a breakdown with 300 parcels 1 to 3 s. The slowest case, moving 200 parcels to a bus a month away, took 8 to 14 s. test/national_network.py measures these.
+Changes take turns. With 100 offices and 15,000 departures over a month, a booking took 0.1 to 0.2 s, and a breakdown with 300 parcels 1 to 3 s. The slowest case, moving 200 parcels to a bus a month away, took 7 to 8 s. test/national_network.py measures these.
 
 A search that finds nothing reads every bus that's still to leave, so a longer timetable is slower. With a year of those departures, a refused booking took 12 to 14 s, and a breakdown that stranded 300 parcels 22 to 30 s. With a quarter, moving 300 parcels to the last bus took 28 to 38 s. slow/long_timetable.py measures these, on the program that `stet build` writes.
 
