@@ -3,14 +3,12 @@ import keys
 import tasks
 import server/scenarios { Reply, wait }
 import ./stations {
-  add_bus, add_offices, add_worker, admin, book_across_kenya, coast_bus, held, kisumu, lake_bus,
+  add_bus, add_offices, add_worker, admin, book_across_kenya, break_down, coast_bus, held, kisumu, lake_bus,
   late_lake_bus, mombasa, nairobi, scan_off, scan_on, send, stamp, voi, with_server,
 }
 
 with scenarios
 with Keys, keys.KeyChecks = stations.test_keys()
-
-fn break_down(bus: Int) -> Reply { admin().post("/departures/{bus}/breakdown", "") }
 
 test "a breakdown rebooks the oldest parcel first, strands what doesn't fit, and lists both" {
   with_server(() => {

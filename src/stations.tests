@@ -109,16 +109,31 @@ pub fn book_across_kenya() -> Int {
   send(add_worker("clerk", mombasa), 1000, kisumu).int_at("id")
 }
 
-// Adds the offices and Tuesday's three buses, and returns the id of a parcel of 4,500 grams that
-// has just been loaded onto the coast bus. For Kisumu, it's booked on the lake bus, for 19:30.
-pub fn load_in_mombasa(destination_id: Int) -> Int {
+// Adds the offices, and Tuesday's coast bus and lake bus. The late lake bus runs on this day of
+// March, if on any.
+pub fn add_tuesdays_buses(late_bus_day: Str? = "02") {
   add_offices()
   _ = add_bus(50_000, [(mombasa, "02 07:00"), (nairobi, "02 13:00")])
   _ = add_bus(50_000, [(nairobi, "02 14:00"), (kisumu, "02 19:00")])
-  _ = add_bus(50_000, [(nairobi, "02 16:00"), (kisumu, "02 21:00")])
+  if late_bus_day is some(day) {
+    _ = add_bus(50_000, [(nairobi, "{day} 16:00"), (kisumu, "{day} 21:00")])
+  }
+}
+
+// Returns the id of a parcel of 4,500 grams that's booked at 06:00 on Tuesday.
+pub fn book_in_mombasa(destination_id: Int) -> Int {
   wait_until("02 06:00")
-  parcel = send(add_worker("clerk", mombasa), 4500, destination_id).int_at("id")
+  send(add_worker("clerk", mombasa), 4500, destination_id).int_at("id")
+}
+
+// Adds the offices and Tuesday's three buses, and returns the id of a parcel of 4,500 grams that
+// has just been loaded onto the coast bus. For Kisumu, it's booked on the lake bus, for 19:30.
+pub fn load_in_mombasa(destination_id: Int) -> Int {
+  add_tuesdays_buses()
+  parcel = book_in_mombasa(destination_id)
   wait_until("02 06:55")
   expect scan_on(add_worker("conductor"), parcel, coast_bus, mombasa).status() == 200
   parcel
 }
+
+pub fn break_down(bus: Int) -> Reply { admin().post("/departures/{bus}/breakdown", "") }

@@ -1,0 +1,82 @@
+// Parcels whose next bus is about 14 days away, or further.
+import keys
+import server/scenarios
+import ./stations {
+  add_bus, add_offices, add_tuesdays_buses, add_worker, admin, book_in_mombasa, break_down,
+  bus_json, held, kisumu, lake_bus, late_lake_bus, load_in_mombasa, mombasa, nairobi, office_json,
+  scan_off, send, stamp, wait_until, with_server,
+}
+
+with scenarios
+with Keys, keys.KeyChecks = stations.test_keys()
+
+test "a new parcel is only booked if it can be collected within 336 hours" {
+  with_server(() => {
+    add_offices()
+    _ = add_bus(50_000, [(mombasa, "16 07:00"), (nairobi, "16 13:00")])
+    clerk = add_worker("clerk", mombasa)
+    wait_until("02 13:29")
+    refused = send(clerk, 4500, nairobi)
+    expect refused.status() == 409 and refused.text_at("code") == "no_route"
+
+    wait_until("02 13:30")
+    expect send(clerk, 4500, nairobi).text_at("collect_at") == stamp("16 13:30")
+  })
+}
+
+// It's 13:30, and the parcel has been in Nairobi for half an hour, booked on the lake bus.
+fn wait_in_nairobi(late_bus_day: Str?) -> Int {
+  add_tuesdays_buses(late_bus_day)
+  parcel = book_in_mombasa(kisumu)
+  wait_until("02 13:00")
+  expect scan_off(add_worker("conductor"), parcel, nairobi).status() == 200
+  wait_until("02 13:30")
+  parcel
+}
+
+test "a breakdown strands a parcel until its next bus would have it ready within 336 hours" {
+  with_server(() => {
+    parcel = wait_in_nairobi(late_bus_day: "22")
+    expect break_down(lake_bus).json_at("rebooked.0.collect_at") == "null"
+    expect admin().get("/rebookings").json_at("items.0.collect_at") == "null"
+    expect admin().get("/parcels/{parcel}").text_at("status") == "stranded"
+    expect held(late_lake_bus) == [0]
+
+    wait_until("08 21:29")
+    expect admin().post("/stranded/replan", "").int_at("rebooked.size") == 0
+
+    wait_until("08 21:30")
+    expect admin().post("/stranded/replan", "").text_at("rebooked.0.collect_at")
+      == stamp("22 21:30")
+    expect held(late_lake_bus) == [4500]
+  })
+}
+
+test "a parcel keeps its own route however late that becomes, until a dispatcher replans it" {
+  with_server(() => {
+    // A bus on the 18th is sooner, but too far off for a new route.
+    parcel = wait_in_nairobi(late_bus_day: if each(false, true) { "18" } else { none })
+    moved = bus_json(50_000, [(nairobi, "22 14:00"), (kisumu, "22 19:00")])
+    expect admin().put("/departures/{lake_bus}", moved).status() == 200
+    expect admin().get("/rebookings").text_at("items.0.collect_at") == stamp("22 19:30")
+    expect held(lake_bus) == [4500]
+
+    wait_until("02 13:35")
+    expect admin().post("/parcels/{parcel}/replan", "").json_at("rebooked.0.collect_at") == "null"
+    expect held(lake_bus) == [0]
+  })
+}
+
+test "an arrived parcel's time has no limit" {
+  with_server(() => {
+    parcel = load_in_mombasa(nairobi)
+    wait_until("02 13:00")
+    path = "/offices/{nairobi}"
+    expect admin().put(path, office_json("Nairobi", true, "06:00-06:02")).status() == 200
+    expect scan_off(add_worker("conductor"), parcel, nairobi).text_at("collect_at")
+      == stamp("18 06:00")
+
+    moved = admin().put(path, office_json("Nairobi", true, "07:00-07:02"))
+    expect moved.text_at("rebooked.0.collect_at") == stamp("18 07:00")
+  })
+}
