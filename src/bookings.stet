@@ -7,7 +7,7 @@ import server/db { Tx }
 import ./access { Worker }
 import ./departures
 import ./hours { Office }
-import ./journeys { Journey, LastScan, Plan }
+import ./journeys { Journey, LastScan, Plan, deadline }
 import ./kenyan_time { Stamp, Time }
 import ./look_ahead { are_settled, look_aheads }
 import ./replanning
@@ -51,6 +51,9 @@ fn reroute(
   now: Time,
   afresh: Bool,
 ) -> List<Change> {
+  // However far ahead the timetable is entered, only 14 days of it are asked for.
+  claim before load_stretches(_, _, from, to) { from.time == now and to.time <= deadline(now) }
+
   // What's saved is the planner's latest answer. It had either every bus that's still to leave, or
   // enough of them to settle those plans.
   claim before save(_, _, _, _, _, saved) {

@@ -1,6 +1,9 @@
 // Parcels whose next bus is about 14 days away, or further.
 import keys
+import server/db
 import server/scenarios
+import server/test_db
+import ./hours
 import ./stations {
   add_bus, add_offices, add_tuesdays_buses, add_worker, admin, book_in_mombasa, break_down,
   bus_json, held, kisumu, lake_bus, late_lake_bus, load_in_mombasa, mombasa, nairobi, office_json,
@@ -78,5 +81,43 @@ test "an arrived parcel's time has no limit" {
 
     moved = admin().put(path, office_json("Nairobi", true, "07:00-07:02"))
     expect moved.text_at("rebooked.0.collect_at") == stamp("18 07:00")
+  })
+}
+
+// Reading too much changes no answer, and only shows as time on a national timetable. So this adds
+// a bus for each day of a year, which arrives before it leaves. Planning panics if it reads one.
+fn add_unreadable_buses(first_leaves: Str) {
+  first = Moment.from_seconds(hours.march(first_leaves))
+  with db.Pool = db.new_pool(), db.Db = test_db.of_scene() {
+    db.transaction(tx => tx.execute("""
+      with bus as (
+        insert into departure (bus, allowance_grams)
+        select 'KDA 123A', 50000 from generate_series(14, 365) returning id
+      ), days as (select id, row_number() over () - 1 as later from bus)
+      insert into stop (departure_id, position, office_id, arrives_at, leaves_at)
+      select id, position, 1 + position, at, at from days, generate_series(0, 1) position,
+        lateral (select {first}::timestamptz + (24 * later - position) * interval '1 hour') due (at)
+      """))
+  }
+}
+
+test "a breakdown with 300 parcels, and each other search in vain, reads no bus past 336 hours" {
+  set_time_limit(5m)
+  with_server(() => {
+    add_offices()
+    ferry = add_bus(50_000, [(mombasa, "02 13:00"), (kisumu, "02 19:00")])
+    next_ferry = bus_json(50_000, [(mombasa, "01 07:00"), (kisumu, "01 11:00")])
+    expect admin().post("/departures", next_ferry.replace("2027", "2028")).status() == 201
+    clerk = add_worker("clerk", mombasa)
+    for _ in 0..300 { expect send(clerk, 100, kisumu).status() == 201 }
+    add_unreadable_buses("16 06:01")
+
+    wait_until("02 06:00")
+    expect break_down(ferry).int_at("rebooked.size") == 300
+    expect test_db.rows("select distinct status from parcel") == [["stranded"]]
+    expect admin().get("/departures/{ferry}").text_at("status") == "broken_down"
+    expect send(clerk, 100, kisumu).text_at("code") == "no_route"
+    expect admin().post("/stranded/replan", "").int_at("rebooked.size") == 0
+    expect scan_off(add_worker("conductor"), 1, nairobi).text_at("status") == "stranded"
   })
 }

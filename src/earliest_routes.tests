@@ -44,7 +44,7 @@ fn bus_json(bus: Bus) -> Text {
 // so slow that one which leaves days later overtakes them.
 fn random_bus(edit rng: Rng, now: Int) -> Bus {
   var calls = List<Call>(), office: Int = 1 + rng.below(4)
-  var arrives: Int = now + [0, 0, 0, 36, 100, 180][rng.below(6)] + rng.below(30)
+  var arrives: Int = now + [0, 0, 0, 0, 36, 100, 180, 320][rng.below(8)] + rng.below(30)
   for _ in 0..2 + rng.below(3) {
     leaves = arrives + rng.below(2)
     calls.push(Call { office, arrives, leaves })
@@ -159,7 +159,7 @@ fn Run.book(edit self) {
 
   // By chance alone, few buses would leave on the edge of a look-ahead and overtake a slow one.
   if @rng.below(4) == 0 {
-    edge = [0, 48, 192][@rng.below(3)] + @rng.below(2)
+    edge = [0, 48, 192, 334][@rng.below(4)] + @rng.below(2)
     @add_direct_bus(parcel, leaves: edge, arrives: edge + 1)
     @add_direct_bus(parcel, leaves: @rng.below(12), arrives: edge + 13)
   }

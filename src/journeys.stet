@@ -123,6 +123,9 @@ fn Journey.resume(self, timetable: Timetable, now: Time, not_before: Time) -> (S
 
 // ## The rules, as the claims state them
 
+// The latest collection time that a new route may have.
+pub spec fn deadline(now: Time) -> Int { now + 336 * 3600 }
+
 // Its route still keeps the rules and its promise, if there's room.
 pub spec fn Journey.is_on_time(self, timetable: Timetable, now: Time) -> Bool {
   @plan.collect_at is some(promised) and any at: Time {

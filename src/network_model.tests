@@ -115,6 +115,7 @@ pub fn Network.possible_plans(self, parcel: Parcel, holds: [Ride] = []) -> List<
   usable.retain(ride => @start_of(ride).leaves >= @now)
   usable.retain(ride => @free_grams(ride) >= if holds.has(ride) { 0 } else { parcel.grams })
   @plans_from(parcel, @first_spot(parcel), usable)
+    .filter(plan => plan.collect_at is some(hour) and hour - @now <= 336)
 }
 
 fn Network.plans_from(self, parcel: Parcel, spot: Spot, usable: [Ride]) -> List<Plan> {

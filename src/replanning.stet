@@ -1,6 +1,6 @@
 // Replans several parcels at once, and keeps count of the space that they take and give back.
 
-import ./journeys { Journey, Plan }
+import ./journeys { Journey, Plan, deadline }
 import ./kenyan_time { Time }
 import ./timetable { Room, Timetable, fits }
 
@@ -37,6 +37,15 @@ pub fn rebook(
       journey.stands_by(result[i].plan, timetable, now)
         or (journey.is_given(result[i].plan, timetable, now)
           and journey.has_none_sooner(result[i].plan, timetable, room, now))
+    }
+  }
+
+  // No parcel is promised for over 14 days ahead, except by the route that it was already promised.
+  claim if succeeds {
+    every i, journey in before {
+      if result[i].plan.collect_at is some(at) and at > deadline(now) {
+        journey.plan.collect_at is not none and result[i].plan.route == journey.plan.route
+      }
     }
   }
 
