@@ -1,7 +1,6 @@
 # Notes
 
 ## Open questions
-- **What if a breakdown takes over a minute to plan?** It's rolled back, so the bus stays scheduled. That happens with 300 parcels whose next bus is a year away, on a national timetable, and adding a relief bus first avoids it. The service could instead strand the parcels that it has no time for, or only book a month ahead. Either would give up some of rule 4.
 - **Should a new route use the overdue bus that a parcel is waiting for?** It doesn't, since the service can't tell a late bus from a missed one. So if the parcel's second bus breaks down while its first is five minutes late, it loses both and may be stranded, until a dispatcher enters the delay and replans it.
 - **Should scanning a parcel onto a very late bus recheck its plan?** It doesn't. The parcel keeps its time, and a connection that it can't make, until it's scanned off or a dispatcher enters the delay. A recheck would have to guess when the bus will arrive.
 - **May a newer parcel take freed space ahead of an older one?** It may, if the older one has had its turn in that rebooking, and the older one can then be left stranded. The alternative is to go back to the oldest after each move, which takes more searches.
@@ -11,13 +10,14 @@
 1. The grams booked on a bus never exceed its allowance on any stretch of road.
 2. A parcel is only booked on or off a bus at an open office, with enough handling time in between.
 3. A parcel is only booked to wait overnight at an office with a storeroom.
-4. A parcel is booked for the earliest arrival that those rules allow, and is only turned away if there's none.
+4. A parcel is booked for the earliest arrival that those rules allow, and is only turned away or stranded if no route has it ready within 14 days.
 5. Replanning starts at the last scan, and releases all the space that the parcel no longer needs.
 6. After a breakdown, no parcel is left booked on that bus. Each is listed with its new collection time, or as stranded.
 7. Only clerks book parcels, only dispatchers and the admin change departures and offices, and only conductors scan a parcel onto a bus.
 8. A parcel is only shown as arrived, and only handed over, when it was last scanned in at its destination.
 9. A parcel that hasn't been collected or canceled is always planned from its last scan, whatever scans came before.
 10. A manifest never tells a conductor to unload a stranded parcel at an office that's closed when the bus is due.
+11. A breakdown is recorded however far ahead the timetable is entered.
 
 ## Other rules
 - An office has one opening for each weekday, somewhere between 00:00 and 24:00, with no lunch breaks or holidays.
@@ -25,6 +25,7 @@
 - A parcel that's at an office with no storeroom, and that no bus can take today, is stranded, for staff to secure and to replan later.
 - Each office has its own handling time, and only its open hours count toward that. At its closing time it's already closed.
 - The rules for a transfer also apply where a parcel is handed in, and at its destination. It can be collected once it has been handled there, which with no storeroom has to be the same day. A clerk may hand it over sooner.
+- A new route is only given if the parcel can be collected within 336 hours, inclusive, of the moment of planning. A parcel may keep its own promised route however late that has become, except in a dispatcher's replan. An arrived parcel's time has no limit.
 - Of equally early routes, the one with the fewest buses is booked, and then the one with the fewest stretches.
 - A new parcel with no route isn't saved. A booked one that loses its route is stranded until a dispatcher replans it, or it's scanned in at another office. If it's on a running bus, a change to that bus, or to an office on the part that it keeps, also replans it.
 - A plan stands while it keeps the rules and is no later than promised. A new bus, or freed space, moves nothing by itself.

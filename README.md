@@ -2,6 +2,8 @@
 
 An HTTP service, on Postgres, for the parcel offices of Kenyan bus stations. It books hold space across connecting buses for the earliest arrival. When a bus breaks down or the timetable changes, it rebooks each affected parcel from its last scan, and lists the new collection times. NOTES.md has the rules.
 
+It books up to 14 days (336 hours) ahead. If no route would have a parcel ready by then, a new one is turned away, and any other is stranded, unless it can keep the route that it was promised. Departures can be entered a year ahead.
+
 ## Running it
 Build it with `stet build`. It listens on 127.0.0.1:8080 (HOST and PORT), and keeps its data in the Postgres that DATABASE_URL names. Any number of copies can share that. To try it on a development database, with Postgres 14 or later installed:
 

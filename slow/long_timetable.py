@@ -1,13 +1,14 @@
 #!/usr/bin/env python3
-"""Runs the built server on the national timetable, entered for a quarter and then for a year.
+"""Runs the built server on the national timetable, entered for 15 days and then for a year.
 
-It takes about seven minutes, and needs psql, PORT, and an empty database in DATABASE_URL. PROGRAM
+It takes about two minutes, and needs psql, PORT, and an empty database in DATABASE_URL. PROGRAM
 has to come from `stet build`, since a development build is too slow.
 """
 import os
 import random
 import subprocess
 import sys
+import time
 from datetime import timedelta
 from pathlib import Path
 
@@ -48,32 +49,46 @@ def times(reply):
 
 def scene():
     add_towns()
-    outpost, island, lamu = (add_office(name, True) for name in ["Outpost", "Island", "Lamu"])
+    outpost = add_office("Outpost", True)
     clerk = add_clerk(outpost)
     add_bus([outpost, 1], 1, 300_000)
 
-    ferry = add_bus([1, island], 3, 300_000)
-    send(clerk, island, 300)
-    add_days(range(0, 90))
-    last_ferry = add_bus([1, island], 24 * 90, 300_000)
-    with timed("a quarter: a breakdown that moves 300 parcels to the last bus"):
-        ok("POST", f"/departures/{ferry}/breakdown")
-    assert booked_grams(ferry) == [0] and booked_grams(last_ferry) == [45_150]
+    def fill_ferry(town, next_hour):
+        island = add_office(town, True)
+        ferry = add_bus([1, island], 3, 300_000)
+        send(clerk, island, 300)
+        return island, ferry, add_bus([1, island], next_hour, 300_000)
 
-    ferry = add_bus([1, lamu], 3, 300_000)
-    send(clerk, lamu, 300)
-    add_days(range(90, 365))
-    with timed("a year: a breakdown that strands 300 parcels"):
-        assert times(ok("POST", f"/departures/{ferry}/breakdown")) == [None] * 300
+    _, first, _ = fill_ferry("Mfangano", 24 * 365)
+    lamu, second, _ = fill_ferry("Lamu", 24 * 365)
+    _, third, last_ferry = fill_ferry("Rusinga", 334)
+
+    add_days(range(0, 15))
+    short = time_stranding("15 days", first)
+    add_days(range(15, 365))
+    assert time_stranding("a year", second) < 2 * short + 0.5
+
+    with timed("a year: a breakdown that moves 300 parcels to the last bus that can be booked"):
+        ok("POST", f"/departures/{third}/breakdown")
+    assert booked_grams(third) == [0] and booked_grams(last_ferry) == [45_150]
 
     find_nothing(clerk, outpost, lamu)
 
 
+def time_stranding(entered, ferry):
+    began = time.monotonic()
+    with timed(f"{entered}: a breakdown that strands 300 parcels, whose next ferry is on day 365"):
+        assert times(ok("POST", f"/departures/{ferry}/breakdown")) == [None] * 300
+    seconds = time.monotonic() - began
+    assert ok("GET", f"/departures/{ferry}")["status"] == "broken_down"
+    return seconds
+
+
 def find_nothing(clerk, outpost, destination):
-    """Has each other route that plans read the whole timetable, and still give its answer."""
+    """Has each other route that plans search in vain, and still give its answer."""
     with timed("a year: a booking with no route"):
         assert call("POST", "/parcels", {"grams": 1, "destination_id": destination}, clerk)[0] == 409
-    with timed("a year: replanning 300 stranded parcels"):
+    with timed("a year: replanning 600 stranded parcels"):
         assert times(ok("POST", "/stranded/replan")) == []
 
     def booked_to(town):

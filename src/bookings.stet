@@ -5,7 +5,6 @@ import json { Json }
 import sql { Row }
 import server/db { Tx }
 import ./access { Worker }
-import ./departures
 import ./hours { Office }
 import ./journeys { Journey, LastScan, Plan, deadline }
 import ./kenyan_time { Stamp, Time }
@@ -54,7 +53,7 @@ fn reroute(
   // However far ahead the timetable is entered, only 14 days of it are asked for.
   claim before load_stretches(_, _, from, to) { from.time == now and to.time <= deadline(now) }
 
-  // What's saved is the planner's latest answer. It had either every bus that's still to leave, or
+  // What's saved is the planner's latest answer. It had either every bus up to the deadline, or
   // enough of them to settle those plans.
   claim before save(_, _, _, _, _, saved) {
     last replanning.rebook(_, _, given, planned_at) returned planned
@@ -62,7 +61,7 @@ fn reroute(
       and planned_at == now
       and last load_stretches(_, _, from, to) returned _
       and from.time == now
-      and (to.time > now + departures.furthest_ahead
+      and (to.time == deadline(now)
         or (last are_settled(promised, checked, horizon) returned true
           and promised == given
           and checked == saved

@@ -58,14 +58,14 @@ test "a parcel that waits for its own bus to come back is shown as getting off a
   })
 }
 
-test "a bus is found however far ahead it is, and beats a slow one that leaves sooner" {
+test "a bus is found up to 14 days ahead, and beats a slow one that leaves sooner" {
   with_server(() => {
     add_offices()
     _ = add_bus(1000, [(mombasa, "01 13:00"), (kisumu, "05 12:00")])
     _ = add_bus(1000, [(mombasa, "04 08:00"), (kisumu, "04 20:00")])
-    _ = add_bus(1000, [(mombasa, "30 08:00"), (kisumu, "30 20:00")])
+    _ = add_bus(1000, [(mombasa, "14 08:00"), (kisumu, "14 20:00")])
     clerk = add_worker("clerk", mombasa)
-    for at in ["04 20:30", "05 12:30", "30 20:30"] {
+    for at in ["04 20:30", "05 12:30", "14 20:30"] {
       expect send(clerk, 1000, kisumu).text_at("collect_at") == stamp(at)
     }
   })

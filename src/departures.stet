@@ -110,7 +110,7 @@ type NewStops = List<NewStop> where 2 <= it.size <= 100
 pub data Schedule is Json { bus: BusName, allowance_grams: Allowance, stops: NewStops }
 
 // This catches a mistyped year, which would otherwise hold parcels until then.
-pub const furthest_ahead = 366 * day
+const furthest_ahead = 366 * day
 
 fn Schedule.stop_rows(self, departure_id: Int, now: Time) -> List<StopRow> {
   var rows = List<StopRow>()

@@ -3,7 +3,7 @@
 import json
 import keys
 import random { Rng }
-import server/scenarios { Reply, TestClient, wait }
+import server/scenarios { Reply, TestClient, move_clock, wait }
 import server/test_db
 import ./departures { NewStop, Schedule }
 import ./hours
@@ -532,7 +532,7 @@ fn direct_bus_json(leaves_at: Time, arrives_at: Time) -> Text {
 // The random runs count in hours, so they'd miss a read of the timetable that stops just short.
 test "a bus that leaves in a look-ahead's last seconds beats one that arrives as it ends" {
   now = time_of(13)
-  horizon = now + each(look_aheads[1], look_aheads[2])
+  horizon = now + each(look_aheads[1], look_aheads[2], look_aheads[3])
   with_server(() => {
     for name in ["Mombasa", "Voi"] {
       office = OfficeDetails {
@@ -556,7 +556,6 @@ test "a bus that leaves in a look-ahead's last seconds beats one that arrives as
   })
 }
 
-// The last look-ahead is only sure to have every bus because of this.
 test "a bus can't be entered, or delayed, to over 366 days ahead" {
   with_server(() => {
     add_offices()
@@ -572,7 +571,7 @@ test "a bus can't be entered, or delayed, to over 366 days ahead" {
   })
 }
 
-test "a bus that's as far ahead as can be entered is found" {
+test "a bus that's as far ahead as can be entered is only booked once it's within 14 days" {
   with_server(() => {
     add_offices()
     leaves = 24 * 366 + 10
@@ -581,7 +580,10 @@ test "a bus that's as far ahead as can be entered is found" {
       Call { office: kisumu, arrives: leaves + 2, leaves: leaves + 2 },
     ]
     expect admin().post("/departures", bus_json(Bus { calls, allowance: 1 })).status() == 201
-    expect send(add_worker("clerk", mombasa), 1, kisumu).text_at("collect_at")
-      == "2028-03-01T12:30:00+03:00"
+    clerk = add_worker("clerk", mombasa)
+    expect send(clerk, 1, kisumu).text_at("code") == "no_route"
+
+    move_clock(24h * 353)
+    expect send(clerk, 1, kisumu).text_at("collect_at") == "2028-03-01T12:30:00+03:00"
   })
 }

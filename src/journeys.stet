@@ -1,9 +1,12 @@
 // Plans one parcel from its last scan.
 
 import ./hours
-import ./kenyan_time { Time }
+import ./kenyan_time { Time, day }
 import ./search
 import ./timetable { Place, Route, Stretch, Timetable, Trip, fits, room_is_separate }
+
+// A new route has to have its parcel ready within this long of being planned.
+pub const booking_window = 14 * day
 
 // `is_aboard` means that it was scanned onto a bus that's still running.
 pub data LastScan { office_id: Int, at: Time, is_aboard: Bool }
@@ -47,7 +50,7 @@ pub fn Journey.confirmed(self, timetable: Timetable, room: [Int], now: Time) -> 
   Plan { route: @plan.route, collect_at }
 }
 
-// The earliest way on from the last scan, by buses that haven't left.
+// The earliest way on from the last scan, by buses that haven't left, if it's soon enough to book.
 pub fn Journey.replanned(self, timetable: Timetable, room: [Int], now: Time) -> Plan? {
   // The space that it's bound to ride in has been released.
   proved require fits(room, @plan.route[..@bound_size(timetable, now)], @grams)
@@ -55,11 +58,11 @@ pub fn Journey.replanned(self, timetable: Timetable, room: [Int], now: Time) -> 
   claim if result is some(plan) {
     fits(room, plan.route, @grams)
       and plan.collect_at is some(at)
-      and @can_take(timetable, now, now, plan.route, at)
+      and @can_book(timetable, now, plan.route, at)
   }
 
   claim every rival: Route, at: Time {
-    if @can_take(timetable, now, now, rival, at) and fits(room, rival, @grams) {
+    if @can_book(timetable, now, rival, at) and fits(room, rival, @grams) {
       result is some(plan) and plan.is_ready_by(at)
     }
   } by {
@@ -74,6 +77,7 @@ pub fn Journey.replanned(self, timetable: Timetable, room: [Int], now: Time) -> 
 
   (ridden, trip) = @resume(timetable, now, not_before: now)
   found = try search.earliest(timetable, room, trip)
+  if found.collect_at > now + booking_window { return none }
   Plan { route: @plan.route[..ridden] + found.route, collect_at: found.collect_at }
 }
 
@@ -154,10 +158,10 @@ pub spec fn Journey.is_held_by(self, plan: Plan, timetable: Timetable, now: Time
   @is_confirmed_by(plan, timetable, now) or @is_stranded_by(plan, timetable)
 }
 
-// The plan keeps the rules by buses that haven't left, or by the route that it was promised. Or
-// else it's just the bus that it's in.
+// The plan keeps the rules as a new route, or by the route that it was promised. Or else it's just
+// the bus that it's in.
 pub spec fn Journey.is_given(self, plan: Plan, timetable: Timetable, now: Time) -> Bool {
-  (plan.collect_at is some(at) and @can_take(timetable, now, now, plan.route, at))
+  (plan.collect_at is some(at) and @can_book(timetable, now, plan.route, at))
     or (@plan.collect_at is not none and @is_confirmed_by(plan, timetable, now))
     or @is_stranded_by(plan, timetable)
 }
@@ -172,7 +176,7 @@ pub spec fn Journey.is_stranded_by(self, plan: Plan, timetable: Timetable) -> Bo
   plan.route == @plan.route[..@leg_size(timetable)] and plan.collect_at is none
 }
 
-// In the plan's own space and what's free, no route is sooner. If it's stranded, there's none.
+// In the plan's own space and what's free, no new route is sooner. If it's stranded, there's none.
 pub spec fn Journey.has_none_sooner(
   self,
   plan: Plan,
@@ -181,7 +185,7 @@ pub spec fn Journey.has_none_sooner(
   now: Time,
 ) -> Bool {
   every rival: Route, at: Time {
-    if @can_take(timetable, now, now, rival, at) and @has_room(plan, room, rival) {
+    if @can_book(timetable, now, rival, at) and @has_room(plan, room, rival) {
       plan.is_ready_by(at)
     }
   }
@@ -191,6 +195,17 @@ pub spec fn Journey.has_room(self, plan: Plan, room: [Int], route: [Size]) -> Bo
   every index in route {
     plan.route.has(index) or (room.get(index) is some(free_grams) and @grams <= free_grams)
   }
+}
+
+// The parcel could be given this as a new route, if there were room.
+pub spec fn Journey.can_book(
+  self,
+  timetable: Timetable,
+  now: Time,
+  route: [Size],
+  at: Int,
+) -> Bool {
+  at <= deadline(now) and @can_take(timetable, now, now, route, at)
 }
 
 // From its last scan, the parcel could go by this route and be collected at this time, if there
@@ -269,7 +284,7 @@ pub proof fn plans_are_safe(journey: Journey, plan: Plan, timetable: Timetable, 
 }
 
 // The planner goes by the time of collection, and the spec asks for the earliest arrival. They
-// agree, for any parcel that isn't at its destination already.
+// agree, for any parcel that's ready by the deadline and isn't at its destination already.
 pub proof fn soonest_arrives_first(
   journey: Journey,
   plan: Plan,
@@ -281,6 +296,7 @@ pub proof fn soonest_arrives_first(
     or journey.last_scan.office_id != journey.destination_id
   require journey.is_given(plan, timetable, now),
     journey.has_none_sooner(plan, timetable, room, now)
+  require plan.is_ready_by(deadline(now))
 
   claim every rival: Route, at: Time {
     if journey.can_take(timetable, now, now, rival, at) and journey.has_room(plan, room, rival) {

@@ -1,12 +1,12 @@
 // Decides how much of the timetable a rebooking has to read.
 
-import ./journeys { Journey, Plan }
+import ./journeys { Journey, Plan, booking_window, deadline }
 import ./kenyan_time { Time, day }
 import ./timetable { Route, Timetable, Trip }
 
 // Most parcels keep their plans or arrive within days, so the timetable is read this far ahead, and
-// only further if that doesn't settle them all. The last has every departure that can be entered.
-pub const look_aheads = [0, 2 * day, 8 * day, 400 * day]
+// only further if that doesn't settle them all. The last has every bus that a new route could use.
+pub const look_aheads = [0, 2 * day, 8 * day, booking_window]
 
 // Each plan either keeps its promise, or can't be beaten by a bus that leaves from the horizon on.
 pub fn are_settled(before: [Journey], after: [Journey], horizon: Time) -> Bool {
@@ -27,8 +27,9 @@ pub fn are_settled(before: [Journey], after: [Journey], horizon: Time) -> Bool {
 // ## Why that's enough
 
 // `part` is what was read of the `whole` timetable, and `places` has each stretch's index in it. If
-// the plans that were made from the part are settled, each keeps its promise, or else no route
-// through the whole is sooner. `free` is the room that this parcel would have in the whole.
+// the plans that were made from the part are settled, or it reaches the deadline, each keeps its
+// promise, or else no new route through the whole is sooner. `free` is the room that this parcel
+// would have in the whole.
 pub proof fn nothing_sooner_is_missed(
   whole: Timetable,
   free: [Int],
@@ -43,7 +44,8 @@ pub proof fn nothing_sooner_is_missed(
   rival: Route,
   at: Time,
 ) {
-  require i < before.size, before.size == after.size, are_settled(before, after, horizon)
+  require i < before.size, before.size == after.size
+  require horizon == deadline(now) or are_settled(before, after, horizon)
   require before[i].plan.route.size + rival.size <= 1 << 48  // as many as a list can hold
 
   // This much is claimed of a rebooking.
@@ -62,14 +64,14 @@ pub proof fn nothing_sooner_is_missed(
     }
   }
 
-  claim if whole.delivers(free, before[i].trip(part, now, now), rival, at) {
+  claim if whole.delivers(free, before[i].trip(part, now, now), rival, at) and at <= deadline(now) {
     before[i].is_promise_kept_by(after[i].plan) or after[i].plan.is_ready_by(at)
   }
 
   (journey, plan) = (before[i], after[i].plan)
   trip = journey.trip(part, now, now)
   if whole.delivers(free, trip, rival, at)
-      and at < horizon
+      and at <= min(horizon, deadline(now))
       and not journey.is_promise_kept_by(plan) {
     leaves_before_delivery(whole, free, trip, rival, at, 0)
     onward = rival.map(index => places.get(index) else 0)

@@ -22,7 +22,7 @@ import ./tracking
 
 const longest_planning = 60s
 
-// A search that finds nothing reads every bus that's still to leave.
+// A search that finds nothing reads every bus of the next 14 days.
 const planning_memory = 2 << 30
 
 fn add_routes(edit router: http.Router<Text>) {

@@ -18,6 +18,7 @@ from datetime import datetime, timedelta, timezone
 ADMIN = "a token that is only for this test"
 PORTS = [int(os.environ["PORT"]), int(os.environ["PORT"]) + 1]
 DAYS = int(os.environ.get("DAYS", 3))
+LAST_HOUR = min(24 * DAYS, 330)  # A bus that leaves then is still soon enough to book.
 OFFICES = 100
 START = datetime.now(timezone.utc).replace(microsecond=0)
 opener = urllib.request.build_opener(urllib.request.ProxyHandler({}))
@@ -117,7 +118,7 @@ def scene():
     assert booked_grams(feeder) == [300_000]
 
     relief = add_bus([outpost, 2], 3, 250_000)
-    with timed("a search of the whole timetable that finds nothing"):
+    with timed("a search that finds nothing"):
         assert call("POST", "/parcels", {"grams": 1, "destination_id": island}, clerk)[0] == 409
 
     with timed("a breakdown with 300 parcels"):
@@ -139,14 +140,14 @@ def scene():
     assert booked_grams(last_feeder) == [50_000]
 
     # The slowest case: buses with room still go there, so each parcel needs a whole search.
-    last_bus = add_bus([1, island], 24 * DAYS, 20_100)
-    with timed("replanning 200 parcels onto the timetable's last bus"):
+    last_bus = add_bus([1, island], LAST_HOUR, 20_100)
+    with timed("replanning 200 parcels onto the last bus that can be booked"):
         assert len(ok("POST", "/stranded/replan")["rebooked"]) == 200
 
     # Each gives up space on a full bus, which mustn't send all the others to search again.
-    spare = add_bus([1, island], 24 * DAYS + 1, 20_100)
+    spare = add_bus([1, island], LAST_HOUR + 1, 20_100)
     with timed("a delay that moves those 200 to another bus"):
-        ok("PUT", f"/departures/{last_bus}", schedule([1, island], 24 * DAYS + 2, 20_100))
+        ok("PUT", f"/departures/{last_bus}", schedule([1, island], LAST_HOUR + 2, 20_100))
     assert booked_grams(last_bus) == [0] and booked_grams(spare) == [20_100]
 
     closed = {"name": "Island", "hours": {}, "handling_minutes": 20, "has_storeroom": True}
