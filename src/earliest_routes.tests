@@ -98,6 +98,19 @@ fn Run.new(seed: Int) -> Run {
   Run { rng, network, clerks, conductor: add_worker("conductor") }
 }
 
+fn Run.open_all_hours(edit self, has_storeroom: fn(Int) -> Bool) {
+  for id in 1..=4 {
+    station = Station {
+      open_hours: List.filled(7, (0, 24)),
+      handling_hours: 1,
+      has_storeroom: has_storeroom(id),
+    }
+
+    expect admin().put("/offices/{id}", office_json(id, station)).status() == 200
+    @network.stations[id] = station
+  }
+}
+
 // The server counts in seconds, so an hour's requests all have to be made in its first second.
 fn Run.next_hour(edit self) {
   @network.now += 1
@@ -218,7 +231,7 @@ fn Run.review(edit self, ids: [Int], afresh: Bool = false) {
     expect plan.rides.all(ride => @network.free_grams(ride) >= 0)
 
     // On a bus that has shrunk, a plan that's otherwise good may or may not keep its place.
-    var possible = @network.possible_plans(parcel, holds: plan.rides)
+    var possible = @network.possible_plans(parcel, holds: plan.rides, afresh)
     if not afresh
         and before.present_plan(parcel) is some(present)
         and (present.collect_at, parcel.plan.collect_at) is (some(at), some(promised))
@@ -240,6 +253,11 @@ fn Run.review(edit self, ids: [Int], afresh: Bool = false) {
       expect possible.has(plan) and @network.rank(plan).0 == best.0
       if ids.size == 1 { expect @network.rank(plan) == best }
       @seen.add("rebooked")
+      if parcel.bus is none
+          and plan.rides != parcel.plan.rides
+          and plan.rides.any(ride => @network.start_of(ride).leaves < @network.now) {
+        @seen.add("rerouted by an overdue bus")
+      }
     } else {
       expect plan == Plan { rides: parcel.rides_aboard() }
       @seen.add("stranded")
@@ -247,7 +265,7 @@ fn Run.review(edit self, ids: [Int], afresh: Bool = false) {
 
     // No newer parcel has taken space that the oldest could have had.
     if is_oldest_mover {
-      for other in before.possible_plans(parcel, holds: parcel.plan.rides) {
+      for other in before.possible_plans(parcel, holds: parcel.plan.rides, afresh) {
         expect plan.collect_at is not none and @network.rank(plan).0 <= @network.rank(other).0
       }
     }
@@ -437,6 +455,58 @@ test "after any change, a plan stands or is the earliest, and a stranded parcel 
   })
 }
 
+test "whatever upsets parcels that are waiting for overdue buses, each may use only its own" {
+  set_time_limit(5m)
+  seed = each(0..4)
+  with_server(() => {
+    var run = Run(seed)
+    run.open_all_hours(has_storeroom: id => id != mombasa or seed % 2 == 0)
+    for _ in 0..10 {
+      // Two slow buses go to Voi, and three go on to Kisumu. Nobody loads the parcels.
+      for _ in 0..2 {
+        to_voi = Parcel { grams: 2, destination: voi, office: mombasa, since: 0 }
+        run.add_direct_bus(to_voi, leaves: 2 + run.rng.below(2), arrives: 5 + run.rng.below(3))
+      }
+
+      for _ in 0..3 {
+        onward = Parcel { grams: 2, destination: kisumu, office: voi, since: 0 }
+        run.add_direct_bus(onward, leaves: 8 + run.rng.below(2), arrives: 10 + run.rng.below(3))
+      }
+
+      run.next_hour()
+      for _ in 0..3 {
+        run.hand_in(Parcel {
+          grams: 1,
+          destination: kisumu,
+          office: mombasa,
+          since: run.network.now,
+        })
+      }
+
+      for _ in 0..8 {
+        run.next_hour()
+        match run.rng.below(12) {
+          0..=2 => run.break_down()
+          3..=5 => run.change_bus()
+          6 => run.replan()
+          7 => run.unload()
+          else => {}
+        }
+
+        run.expect_same_plans()
+      }
+
+      for id, parcel in run.network.parcels {
+        expect run.clerks[parcel.office - 1].post("/parcels/{id}/cancel", "").status() == 200
+      }
+
+      run.network.parcels.clear()
+    }
+
+    for outcome in ["rerouted by an overdue bus", "stranded"] { expect run.seen.has(outcome) }
+  })
+}
+
 // It runs to and from Voi, where every route has to change. None goes to Kisumu until Wednesday.
 fn random_shuttle(edit rng: Rng, leaves: Int) -> Bus {
   var calls = List<Call>(), arrives: Int = leaves, is_in_voi = rng.below(2) == 0
@@ -483,16 +553,7 @@ test "a parcel that's scanned on and off as planned is never rebooked, whatever 
   with_server(() => {
     // Mombasa and Voi have no storeroom, so some parcels are sent on just for the night.
     var run = Run(seed)
-    for id in 1..=4 {
-      station = Station {
-        open_hours: List.filled(7, (0, 24)),
-        handling_hours: 1,
-        has_storeroom: id > voi,
-      }
-
-      expect admin().put("/offices/{id}", office_json(id, station)).status() == 200
-      run.network.stations[id] = station
-    }
+    run.open_all_hours(has_storeroom: id => id > voi)
 
     // Whatever the shuttles do, these four go from Mombasa to Kisumu, calling twice in Voi.
     for (office, destination, leaves) in [(1, 2, 7), (2, 3, 9), (3, 2, 51), (2, 4, 53)] {
