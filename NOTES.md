@@ -1,7 +1,6 @@
 # Notes
 
 ## Open questions
-- **Should a new route use the overdue bus that a parcel is waiting for?** It doesn't, since the service can't tell a late bus from a missed one. So if the parcel's second bus breaks down while its first is five minutes late, it loses both and may be stranded, until a dispatcher enters the delay and replans it.
 - **Should scanning a parcel onto a very late bus recheck its plan?** It doesn't. The parcel keeps its time, and a connection that it can't make, until it's scanned off or a dispatcher enters the delay. A recheck would have to guess when the bus will arrive.
 - **May a newer parcel take freed space ahead of an older one?** It may, if the older one has had its turn in that rebooking, and the older one can then be left stranded. The alternative is to go back to the oldest after each move, which takes more searches.
 - **Should a parcel's arrival be listed as a rebooking?** It isn't, even if it comes late and can't be collected until the next day. Its new time only shows on the parcel.
@@ -18,6 +17,7 @@
 9. A parcel that hasn't been collected or canceled is always planned from its last scan, whatever scans came before.
 10. A manifest never tells a conductor to unload a stranded parcel at an office that's closed when the bus is due.
 11. A breakdown is recorded however far ahead the timetable is entered.
+12. A new route never uses a bus that should have left, except the one that the parcel was booked on and waiting for.
 
 ## Other rules
 - An office has one opening for each weekday, somewhere between 00:00 and 24:00, with no lunch breaks or holidays.
@@ -33,7 +33,9 @@
 - A parcel whose plan has only become later keeps its space until its turn. If one gives up space, those that have had their turn in the same rebooking search again after the rest, and move if they can be collected sooner.
 - A parcel on a running bus can first get off at the next stop that the bus is due at. If the bus is overdue at the parcel's own stop, it's taken to arrive there now.
 - A parcel that's stranded on a running bus keeps its space as far as its booked stop, even if that office will be closed. That's the one exception to rule 2, and no time is promised.
-- A booked bus that should have left counts as late, and the parcel keeps it for as long as its route still works and no other is as soon. A new route never uses such a bus. A parcel that really missed it needs a replan.
+- A booked bus that should have left counts as late, and the parcel keeps it for as long as its route still works and either keeps its promise or is sooner than any new one. A parcel that really missed it needs a replan.
+- When a booked parcel that's waiting for an overdue bus needs a new route, that may begin with that bus from that office, at the timetable's times, up to and including the moment when it's due at its next stop. It keeps the usual rules, and is compared as usual. A new or stranded parcel, one that was scanned in after the bus's time and a dispatcher's replan use no overdue bus.
+- A parcel that loses any of its buses needs a new route, even if the rest of the old one would still connect.
 - If a route calls twice at one office, a parcel that's scanned in there goes on by the first of those buses that's still to leave.
 - A scan records what happened, at the server's time, so it isn't refused for office hours or handling time. A repeated one changes nothing. Handling time runs from the scan, so scanning a parcel in late can cost it a tight connection.
 - A change to an office moves the collection time of a parcel that has arrived there, unless it's ready already. If the office never opens, the parcel stays `arrived`, with no time.

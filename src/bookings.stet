@@ -83,7 +83,10 @@ fn reroute(
     before = parcels.map(parcel => parcel.journey(indexes))
     var asked = copy before
     if afresh {
-      for edit journey in asked { journey.plan.collect_at = none }
+      for edit journey in asked {
+        journey.plan.collect_at = none
+        journey.is_waiting = false
+      }
     }
 
     after = replanning.rebook(buses, edit room, asked, now) catch replanning.Overloaded(_) {
@@ -221,14 +224,20 @@ fn load_parcels(edit tx: Tx, ids: [Int]) -> List<ParcelRow> {
     """)
 }
 
-// A bus that isn't running has no stretches in `indexes`, so it leaves a gap in the route.
+// A bus that isn't running has no stretches in `indexes`, so it leaves a gap in the route. What's
+// left isn't the route that was promised, and may not begin with the bus that was awaited.
 fn ParcelRow.journey(self, indexes: Map<(Int, Int), Size>) -> Journey {
   held = List.filled_by(@positions.size, step => (@departure_ids[step], @positions[step]))
+  route = held.filter_map(key => indexes.get(key))
   Journey {
     grams: @grams,
     destination_id: @destination_id,
     last_scan: LastScan { office_id: @scan_office_id, at: @scanned_at.time, is_aboard: @is_aboard },
-    plan: Plan { route: held.filter_map(key => indexes.get(key)), collect_at: @collect_at?.time },
+    plan: Plan {
+      route,
+      collect_at: if route.size == held.size { @collect_at?.time } else { none },
+    },
+    is_waiting: @status == :booked and held.first() is some(first) and indexes.has(first),
   }
 }
 

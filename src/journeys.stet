@@ -16,7 +16,14 @@ pub data LastScan { office_id: Int, at: Time, is_aboard: Bool }
 pub data Plan { route: Route, collect_at: Time? }
 
 // If the parcel is aboard, its plan begins with the stretch that it was scanned onto.
-pub data Journey { grams: Size, destination_id: Int, last_scan: LastScan, plan: Plan }
+// Otherwise, `is_waiting` says whether a new route may count on the plan's first bus being late.
+pub data Journey {
+  grams: Size,
+  destination_id: Int,
+  last_scan: LastScan,
+  plan: Plan,
+  is_waiting: Bool,
+}
 
 pub fn Plan.is_sooner_than(self, other: Plan) -> Bool {
   @collect_at is some(at) and not (other.collect_at is some(other_at) and other_at <= at)
@@ -50,7 +57,8 @@ pub fn Journey.confirmed(self, timetable: Timetable, room: [Int], now: Time) -> 
   Plan { route: @plan.route, collect_at }
 }
 
-// The earliest way on from the last scan, by buses that haven't left, if it's soon enough to book.
+// The earliest way on from the last scan, if it's soon enough to book. It uses buses that haven't
+// left, and perhaps the one that the parcel is waiting for.
 pub fn Journey.replanned(self, timetable: Timetable, room: [Int], now: Time) -> Plan? {
   // The space that it's bound to ride in has been released.
   proved require fits(room, @plan.route[..@bound_size(timetable, now)], @grams)
@@ -122,7 +130,15 @@ fn Journey.resume(self, timetable: Timetable, now: Time, not_before: Time) -> (S
     start = Place { office_id: stop.office_id, since, now: since, bus: stop }
   }
 
-  (ridden, Trip { start, destination_id: @destination_id, grams: @grams, not_before })
+  awaited = @awaited(timetable, now)
+  (ridden, Trip { start, destination_id: @destination_id, grams: @grams, not_before, awaited })
+}
+
+// A new route may count on a late bus until that's due at its next stop.
+fn Journey.awaited(self, timetable: Timetable, now: Time) -> Stretch? {
+  if not @is_waiting or @last_scan.is_aboard { return none }
+  first = timetable.stretches[try @plan.route.first()]
+  if now <= first.to.arrives_at { first } else { none }
 }
 
 // ## The rules, as the claims state them
@@ -209,7 +225,7 @@ pub spec fn Journey.can_book(
 }
 
 // From its last scan, the parcel could go by this route and be collected at this time, if there
-// were room. It boards no stretch that leaves earlier than `not_before`.
+// were room. It boards no stretch that leaves earlier than `not_before`, except the awaited one.
 pub spec fn Journey.can_take(
   self,
   timetable: Timetable,
@@ -233,7 +249,13 @@ pub spec fn Journey.trip(self, timetable: Timetable, now: Time, not_before: Time
     Place { office_id: @last_scan.office_id, since: @last_scan.at, now, bus: none }
   }
 
-  Trip { start, destination_id: @destination_id, grams: @grams, not_before }
+  first = timetable.stretch_on(@plan.route, 0)
+  is_awaited = @is_waiting
+    and not @last_scan.is_aboard
+    and first is some(Stretch { to, .. })
+    and now <= to.arrives_at
+  awaited = if is_awaited { first } else { none }
+  Trip { start, destination_id: @destination_id, grams: @grams, not_before, awaited }
 }
 
 // How many stretches of its route are on the bus that it's in, as far as its booked stop.
@@ -280,6 +302,29 @@ pub proof fn plans_are_safe(journey: Journey, plan: Plan, timetable: Timetable, 
     } else {
       journey.last_scan.office_id == journey.destination_id
     }
+  }
+}
+
+// Nor is it sent to a bus that has gone. If a new route has it board one that should have left,
+// that's the first of its old route too, it was there in time, and it may still come.
+pub proof fn only_its_own_bus_is_overdue(
+  journey: Journey,
+  plan: Plan,
+  timetable: Timetable,
+  now: Time,
+  step: Int,
+) {
+  require journey.is_given(plan, timetable, now), plan.route != journey.plan.route
+  require journey.bound_size(timetable, now) <= step
+
+  claim if timetable.stretch_on(plan.route, step) is some(stretch)
+      and stretch.from.leaves_at < now {
+    step == 0
+      and journey.is_waiting
+      and timetable.stretch_on(journey.plan.route, 0) == some(stretch)
+      and journey.last_scan.office_id == stretch.from.office_id
+      and journey.last_scan.at <= stretch.from.leaves_at
+      and now <= stretch.to.arrives_at
   }
 }
 

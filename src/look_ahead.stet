@@ -53,12 +53,14 @@ pub proof fn nothing_sooner_is_missed(
     or (before[i].is_given(after[i].plan, part, now)
       and before[i].has_none_sooner(after[i].plan, part, room, now))
 
-  // Each stretch with room that leaves from now until the horizon was read.
+  // Each stretch with room was read, if it leaves from now until the horizon, or is awaited.
   require identical(part.offices, whole.offices),
     places.size == whole.stretches.size,
     free.size == places.size
   require every index, stretch in whole.stretches {
-    if now <= stretch.from.leaves_at < horizon and before[i].grams <= free[index] {
+    if (now <= stretch.from.leaves_at < horizon
+          or before[i].trip(part, now, now).awaited == some(stretch))
+        and before[i].grams <= free[index] {
       part.stretches.get(places[index]) == some(stretch)
         and before[i].has_room(after[i].plan, room, [places[index]])
     }

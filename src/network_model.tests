@@ -116,13 +116,20 @@ fn Network.is_awaited(self, parcel: Parcel, ride: Ride) -> Bool {
 
 // Every plan that a parcel could be given now, beside the network's parcels and the rides that it
 // `holds` among those. With `afresh`, a dispatcher has asked for it.
-pub fn Network.possible_plans(self, parcel: Parcel, holds: [Ride] = [], afresh: Bool = false) -> List<Plan> {
+pub fn Network.possible_plans(
+  self,
+  parcel: Parcel,
+  holds: [Ride] = [],
+  afresh: Bool = false,
+) -> List<Plan> {
   var usable = List<Ride>()
   for id, bus in @buses {
     for stop in 0..bus.calls.size - 1 { usable.push(Ride { bus: id, stop }) }
   }
 
-  usable.retain(ride => @start_of(ride).leaves >= @now or (not afresh and @is_awaited(parcel, ride)))
+  usable.retain(
+    ride => @start_of(ride).leaves >= @now or (not afresh and @is_awaited(parcel, ride))
+  )
   usable.retain(ride => @free_grams(ride) >= if holds.has(ride) { 0 } else { parcel.grams })
   @plans_from(parcel, @first_spot(parcel), usable)
     .filter(plan => plan.collect_at is some(hour) and hour - @now <= 336)

@@ -262,7 +262,7 @@ fn take_turn(
   release(edit room, edit after, i)
   found = journey.replanned(timetable, room, now) else journey.stranded(timetable)
 
-  // The search leaves out a bus that's overdue, so the promised route may be better than it finds.
+  // The promised route may be too overdue, or too far off, for the search to find.
   stays = if is_first_round {
     journey.plan.collect_at is not none and held.is_sooner_than(found)
   } else {

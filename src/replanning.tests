@@ -9,6 +9,7 @@ fn journey(route: Route, promised: Str?, is_aboard: Bool = false) -> Journey {
     destination_id: 4,
     last_scan: LastScan { office_id: 1, at: march("01 12:00"), is_aboard },
     plan: plan(route, promised),
+    is_waiting: promised is not none,
   }
 }
 
@@ -48,7 +49,7 @@ test "a bus can't shrink below what's aboard" {
   expect new_plans(two_direct_buses(), edit room, [aboard], march("01 12:00")) fails Overloaded {}
 }
 
-test "a promised bus may be late, but a new plan never uses one that should have left" {
+test "a promised bus may be late, but a parcel with no promise uses none that should have left" {
   var room: Room = [0, 1000]
   plans = new_plans(
     two_direct_buses(),

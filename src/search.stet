@@ -72,7 +72,7 @@ fn sweep(timetable: Timetable, room: [Int], trip: Trip) -> Found? {
   first = Trail { route: [], buses: 0, end: trip.start, wait: timetable.wait_at(trip.start) }
   var best = first.delivery(trip), reached = Reached {}
   reached.add(first)
-  var cleared_at = trip.not_before
+  var cleared_at = timetable.stretches.first()?.from.leaves_at else trip.not_before
 
   for index, stretch in timetable.stretches {
     invariant every trail: Trail {
@@ -83,7 +83,7 @@ fn sweep(timetable: Timetable, room: [Int], trip: Trip) -> Found? {
       timetable.delivers(room, trip, found.route, found.collect_at)
     }
 
-    invariant cleared_at == trip.not_before or every later in index..timetable.stretches.size {
+    invariant every later in index..timetable.stretches.size {
       cleared_at <= timetable.stretches[later].from.leaves_at
     }
 
@@ -102,7 +102,7 @@ fn sweep(timetable: Timetable, room: [Int], trip: Trip) -> Found? {
     }
 
     if best is some(found) and found.collect_at <= stretch.from.leaves_at { break }
-    if room[index] < trip.grams or stretch.from.leaves_at < trip.not_before { continue }
+    if room[index] < trip.grams or trip.has_missed(stretch) { continue }
 
     // Otherwise each day's trails would slow the search of every later day.
     if stretch.from.leaves_at - cleared_at >= day {

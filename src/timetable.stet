@@ -33,8 +33,19 @@ pub fn Place.aboard(stop: Stop) -> Place {
   Place { office_id: stop.office_id, since: stop.arrives_at, now: stop.arrives_at, bus: stop }
 }
 
-// What a route is wanted for. It can't use a stretch that leaves earlier than `not_before`.
-pub data Trip { start: Place, destination_id: Int, grams: Int, not_before: Time }
+// What a route is wanted for. It can't use a stretch that leaves earlier than `not_before`, except
+// the one that's `awaited`.
+pub data Trip {
+  start: Place,
+  destination_id: Int,
+  grams: Int,
+  not_before: Time,
+  awaited: Stretch? = none,
+}
+
+pub fn Trip.has_missed(self, stretch: Stretch) -> Bool {
+  stretch.from.leaves_at < @not_before and @awaited != some(stretch)
+}
 
 // When the office could hand the parcel on. It's none if it's closed as the bus arrives, or would
 // have to keep the parcel overnight with no storeroom.
@@ -73,7 +84,7 @@ pub fn Timetable.collection_time(self, room: [Int], trip: Trip, route: [Size]) -
     }
 
     Stretch { from, to } = @stretches[index]
-    if room[index] < trip.grams or from.leaves_at < trip.not_before { return none }
+    if room[index] < trip.grams or trip.has_missed(@stretches[index]) { return none }
     if place.bus != some(from) {
       if place.office_id != from.office_id or not @can_load_at(from) { return none }
       if not (try @wait_at(place)).covers(from.leaves_at) { return none }
@@ -110,7 +121,7 @@ pub spec fn Timetable.may_ride(self, room: [Int], trip: Trip, place: Place, inde
   @stretches.get(index) is some(stretch)
     and room.get(index) is some(free_grams)
     and trip.grams <= free_grams
-    and trip.not_before <= stretch.from.leaves_at
+    and (trip.not_before <= stretch.from.leaves_at or trip.awaited == some(stretch))
     and @may_board(place, stretch.from)
 }
 
