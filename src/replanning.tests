@@ -104,3 +104,11 @@ test "space that a late parcel leaves goes to an older one that needed it, and s
     == [plan([2], "01 20:30"), plan([1], "01 19:30"), plan([0], "01 18:30")]
   expect room == [0, 0, 0]
 }
+
+test "a parcel that's squeezed off its own distant bus has it back, if another leaves it" {
+  buses = with_buses([[(1, "01 13:00"), (4, "01 19:00")], [(1, "21 13:00"), (4, "21 18:00")]])
+  var room: Room = [1000, -1000]
+  journeys = [journey([1], "01 18:30"), journey([1], "01 18:30")]
+  expect new_plans(buses, edit room, journeys, march("01 12:00"))
+    == [plan([0], "01 19:30"), plan([1], "21 18:30")]
+}
