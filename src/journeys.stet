@@ -177,8 +177,8 @@ pub spec fn Journey.is_held_by(self, plan: Plan, timetable: Timetable, now: Time
 // The plan keeps the rules as a new route, or by the route that it was promised. Or else it's just
 // the bus that it's in.
 pub spec fn Journey.is_given(self, plan: Plan, timetable: Timetable, now: Time) -> Bool {
-  (plan.collect_at is some(at) and @can_book(timetable, now, plan.route, at))
-    or (@plan.collect_at is not none and @is_confirmed_by(plan, timetable, now))
+  (plan.collect_at is some(at)
+      and (@can_book(timetable, now, plan.route, at) or @can_keep(timetable, now, plan.route, at)))
     or @is_stranded_by(plan, timetable)
 }
 
@@ -192,7 +192,8 @@ pub spec fn Journey.is_stranded_by(self, plan: Plan, timetable: Timetable) -> Bo
   plan.route == @plan.route[..@leg_size(timetable)] and plan.collect_at is none
 }
 
-// In the plan's own space and what's free, no new route is sooner. If it's stranded, there's none.
+// In the plan's own space and what's free, no new route is sooner, and nor is the one that it was
+// promised. If it's stranded, there's none.
 pub spec fn Journey.has_none_sooner(
   self,
   plan: Plan,
@@ -201,7 +202,8 @@ pub spec fn Journey.has_none_sooner(
   now: Time,
 ) -> Bool {
   every rival: Route, at: Time {
-    if @can_book(timetable, now, rival, at) and @has_room(plan, room, rival) {
+    if (@can_book(timetable, now, rival, at) or @can_keep(timetable, now, rival, at))
+        and @has_room(plan, room, rival) {
       plan.is_ready_by(at)
     }
   }
@@ -222,6 +224,13 @@ pub spec fn Journey.can_book(
   at: Int,
 ) -> Bool {
   at <= deadline(now) and @can_take(timetable, now, now, route, at)
+}
+
+// This is the route that it was promised, which it could keep however late, if there were room.
+spec fn Journey.can_keep(self, timetable: Timetable, now: Time, route: [Size], at: Int) -> Bool {
+  @plan.collect_at is not none
+    and route == @plan.route
+    and @can_take(timetable, now, @last_scan.at, route, at)
 }
 
 // From its last scan, the parcel could go by this route and be collected at this time, if there
