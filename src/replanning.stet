@@ -260,16 +260,16 @@ fn take_turn(
 
   held = copy after[i].plan
   release(edit room, edit after, i)
-  found = journey.replanned(timetable, room, now) else journey.stranded(timetable)
+  var found = journey.replanned(timetable, room, now) else journey.stranded(timetable)
 
   // The promised route may be too overdue, or too far off, for the search to find.
-  stays = if is_first_round {
-    journey.plan.collect_at is not none and held.is_sooner_than(found)
-  } else {
-    not found.is_sooner_than(held)
+  if journey.plan.collect_at is not none
+      and journey.confirmed(timetable, room, now) is some(own)
+      and own.is_sooner_than(found) {
+    found = own
   }
 
-  plan = if stays { held } else { found }
+  plan = if is_first_round or found.is_sooner_than(held) { found } else { held }
   reserve(edit room, edit after, i, plan)
 
   given_up = held.route.filter(index => not plan.route.has(index))
