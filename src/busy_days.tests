@@ -87,6 +87,28 @@ fn broken_rules() -> List<List<Text?>> {
     """)
 }
 
+// Each parcel's collection date and time, and its newest rebooking's id and times, unless it was
+// canceled.
+fn promises() -> List<List<Text?>> {
+  test_db.rows("""
+    select distinct on (parcel.id) parcel.id, (parcel.collect_at at time zone interval '3 hours')::date,
+      parcel.collect_at, rebooking.id, was_collect_at, rebooking.collect_at
+    from parcel left join rebooking on parcel_id = parcel.id
+    where status <> 'canceled' order by parcel.id, rebooking.id desc
+    """)
+}
+
+fn expect_new_dates_listed(before: [List<Text?>]) {
+  for row in promises() {
+    earlier = before.first_where(other => other[0] == row[0]) else continue
+    [_, date, at, entry, listed_was_at, listed_at] = row else panic("it has six columns")
+    [_, was_date, was_at, was_entry, ..] = earlier else panic("it has six columns")
+    if date != was_date {
+      expect entry != was_entry and listed_was_at == was_at and listed_at == at
+    }
+  }
+}
+
 // It leaves this many hours after midnight on Monday, and takes two hours over each stretch.
 data Bus { offices: List<Int>, hour: Int }
 
@@ -142,6 +164,7 @@ test "whatever the staff do, the stored bookings keep every rule" {
         (parcels[rng.below(parcels.size)], 1 + rng.below(4), 1 + rng.below(20))
       shown = admin().get("/parcels/{parcel}")
       has_leg = shown.status() == 200 and shown.int_at("legs.size") > 0
+      before = promises()
       reply = match rng.below(17) {
         0..=2 if has_leg => scan_on(
           conductor,
@@ -166,6 +189,7 @@ test "whatever the staff do, the stored bookings keep every rule" {
 
       if reply.status() == 201 { parcels.push(reply.int_at("id")) }
       expect reply.status() < 500 and broken_rules() == []
+      expect_new_dates_listed(before)
       wait(1m * rng.below(20))
     }
 
@@ -205,11 +229,13 @@ test "after any three scans, a parcel is planned from the last, and only handed 
     // Each parcel gets a different second and third scan. Buses leave between the rounds.
     for round, at in ["01 12:15", "01 13:15", "01 15:45"] {
       wait_until(at)
+      before = promises()
       for i, parcel in parcels {
         scan(conductor, parcel, [first, choices[i / 5], choices[i % 5]][round])
       }
 
       expect broken_rules() == []
+      expect_new_dates_listed(before)
       expect admin().post("/stranded/replan", "").int_at("rebooked.size") == 0
     }
 
