@@ -3,7 +3,6 @@
 ## Open questions
 - **Should scanning a parcel onto a very late bus recheck its plan?** It doesn't. The parcel keeps its time, and a connection that it can't make, until it's scanned off or a dispatcher enters the delay. A recheck would have to guess when the bus will arrive.
 - **May a newer parcel take freed space ahead of an older one?** It may, if the older one has had its turn in that rebooking, and the older one can then be left stranded. The alternative is to go back to the oldest after each move, which takes more searches.
-- **Should a parcel's arrival be listed as a rebooking?** It isn't, even if it comes late and can't be collected until the next day. Its new time only shows on the parcel.
 
 ## Rules that must always hold
 1. The grams booked on a bus never exceed its allowance on any stretch of road.
@@ -18,6 +17,7 @@
 10. A manifest never tells a conductor to unload a stranded parcel at an office that's closed when the bus is due.
 11. A breakdown is recorded however far ahead the timetable is entered.
 12. A new route never uses a bus that should have left, except the one that the parcel was booked on and waiting for.
+13. Whenever a parcel's collection date changes, it's listed with its new time, unless it was canceled.
 
 ## Other rules
 - An office has one opening for each weekday, somewhere between 00:00 and 24:00, with no lunch breaks or holidays.
@@ -38,6 +38,7 @@
 - A parcel that loses any of its buses needs a new route, even if the rest of the old one would still connect.
 - If a route calls twice at one office, a parcel that's scanned in there goes on by the first of those buses that's still to leave.
 - A scan records what happened, at the server's time, so it isn't refused for office hours or handling time. A repeated one changes nothing. Handling time runs from the scan, so scanning a parcel in late can cost it a tight connection.
+- An arrival is listed, with the cause `scan`, if its collection time falls on another date in Kenya than the one that the parcel had, or if just one of the two is null. A change within the same date isn't.
 - A change to an office moves the collection time of a parcel that has arrived there, unless it's ready already. If the office never opens, the parcel stays `arrived`, with no time.
 - An arrived parcel that's scanned in at another office is astray like any other. It's booked from there on the room that's free then, or stranded, and either way it's listed as a rebooking with the time that was withdrawn. A collected or canceled parcel refuses scans.
 - A database from before rule 8 is brought up to it at startup. Each parcel that it has as arrived, but last scanned elsewhere, is stranded and listed, for a dispatcher to replan.

@@ -9,7 +9,8 @@ import server/row_ids { Id }
 import server/verbs { Verbs }
 import ./access { Parcels, Worker }
 import ./bookings
-import ./kenyan_time { Stamp, Time }
+import ./kenyan_time { Stamp, Time, day_of }
+import ./tracking { Parcel }
 
 pub fn add_routes(edit router: http.Router<Text>) {
   router.read("GET /rebookings", list_rebookings)
@@ -59,6 +60,25 @@ pub fn review(
 
   _ = tx.insert_all(worker.rebookings(), rebooked)
   Rebooked { rebooked }
+}
+
+// Lists a parcel that has just been scanned in at its destination, if that changes its date.
+pub fn review_arrival(worker: Worker, edit tx: Tx, parcel: Parcel, collect_at: Stamp?, now: Time) {
+  if collect_at.map(at => day_of(at.time)) == parcel.collect_at.map(at => day_of(at.time)) {
+    return
+  }
+
+  tx.insert(worker.rebookings(), Rebooking {
+    parcel_id: parcel.id,
+    destination_id: parcel.destination_id,
+    last_scan_office_id: parcel.destination_id,
+    was_collect_at: parcel.collect_at,
+    collect_at,
+    is_provisional: false,
+    cause: :scan,
+    departure_id: none,
+    at: Stamp { time: now },
+  })
 }
 
 data Entry is Row { id: Int, rebooking: Rebooking }

@@ -54,6 +54,7 @@ fn unload(unloader: Unloader, edit tx: Tx, id: Int, unloading: Unloading) -> Par
   if office_id == parcel.destination_id {
     ready_at = bookings.ready_time(edit tx, office_id, now)
     bookings.finish(worker, edit tx, id, :arrived, ready_at)
+    rebookings.review_arrival(worker, edit tx, parcel, ready_at, now)
   } else {
     // A route may pass this office twice, so the time says which call this is.
     held = tracking.held_by(edit tx, id)
