@@ -324,7 +324,7 @@ pub proof fn only_its_own_bus_is_overdue(
   step: Int,
 ) {
   require journey.is_given(plan, timetable, now), plan.route != journey.plan.route
-  require journey.bound_size(timetable, now) <= step
+  require plan.collect_at is not none, journey.bound_size(timetable, now) <= step
 
   claim if timetable.stretch_on(plan.route, step) is some(stretch)
       and stretch.from.leaves_at < now {
@@ -334,6 +334,11 @@ pub proof fn only_its_own_bus_is_overdue(
       and journey.last_scan.office_id == stretch.from.office_id
       and journey.last_scan.at <= stretch.from.leaves_at
       and now <= stretch.to.arrives_at
+  }
+
+  (bound, trip) = (journey.bound_size(timetable, now), journey.trip(timetable, now, now))
+  if bound < step < plan.route.size {
+    prove timetable.place_after(trip, plan.route[bound..], step - bound).since >= now
   }
 }
 
