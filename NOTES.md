@@ -1,8 +1,7 @@
 # Notes
 
 ## Open questions
-- **Should scanning a parcel onto a very late bus recheck its plan?** It doesn't. The parcel keeps its time, and a connection that it can't make, until it's scanned off or a dispatcher enters the delay. A recheck would have to guess when the bus will arrive.
-- **May a newer parcel take freed space ahead of an older one?** It may, if the older one has had its turn in that rebooking, and the older one can then be left stranded. The alternative is to go back to the oldest after each move, which takes more searches.
+None.
 
 ## Rules that must always hold
 1. The grams booked on a bus never exceed its allowance on any stretch of road.
@@ -31,6 +30,7 @@
 - A plan stands while it keeps the rules and is no later than promised. A new bus, or freed space, moves nothing by itself.
 - When several parcels have to move, the oldest goes first. None takes the space of a parcel whose plan stands.
 - A parcel whose plan has only become later keeps its space until its turn. If one gives up space, those that have had their turn in the same rebooking search again after the rest, and move if they can be collected sooner.
+- So a newer parcel may take freed space after an older one has had its turn, even if that leaves the older one stranded.
 - A parcel on a running bus can first get off at the next stop that the bus is due at. If the bus is overdue at the parcel's own stop, it's taken to arrive there now.
 - A parcel that's stranded on a running bus keeps its space as far as its booked stop, even if that office will be closed. That's the one exception to rule 2, and no time is promised.
 - A booked bus that should have left counts as late, and the parcel keeps it for as long as its route still works and either keeps its promise or is sooner than any new one. A parcel that really missed it needs a replan.
@@ -38,6 +38,7 @@
 - A parcel that loses any of its buses needs a new route, even if the rest of the old one would still connect.
 - If a route calls twice at one office, a parcel that's scanned in there goes on by the first of those buses that's still to leave.
 - A scan records what happened, at the server's time, so it isn't refused for office hours or handling time. A repeated one changes nothing. Handling time runs from the scan, so scanning a parcel in late can cost it a tight connection.
+- Scanning a parcel onto a late bus doesn't recheck its plan. It keeps its time, even with a connection that it can't make, until something else replans it, such as its next scan off or a dispatcher entering the delay.
 - An arrival is listed, with the cause `scan`, if its collection time falls on another date in Kenya than the one that the parcel had, or if just one of the two is null. A change within the same date isn't.
 - A change to an office moves the collection time of a parcel that has arrived there, unless it's ready already. If the office never opens, the parcel stays `arrived`, with no time.
 - An arrived parcel that's scanned in at another office is astray like any other. It's booked from there on the room that's free then, or stranded, and either way it's listed as a rebooking with the time that was withdrawn. A collected or canceled parcel refuses scans.

@@ -105,6 +105,17 @@ test "space that a late parcel leaves goes to an older one that needed it, and s
   expect room == [0, 0, 0]
 }
 
+test "a newer parcel takes space that's freed after an older one has had its turn" {
+  // The oldest was scanned too late for the first bus, and the second is full until its rider
+  // moves.
+  var journeys = [journey([], none), journey([1], "01 17:00"), journey([], none)]
+  journeys[0].last_scan.at = march("01 13:00")
+
+  var room: Room = [1000, 0]
+  expect new_plans(two_direct_buses(), edit room, journeys, march("01 13:00"))
+    == [plan([], none), plan([0], "01 18:30"), plan([1], "01 19:30")]
+}
+
 test "a parcel that's squeezed off its own distant bus has it back, if another leaves it" {
   buses = with_buses([[(1, "01 13:00"), (4, "01 19:00")], [(1, "21 13:00"), (4, "21 18:00")]])
   var room: Room = [1000, -1000]

@@ -43,6 +43,18 @@ test "a parcel that comes too late to be handled is moved to the next bus" {
   })
 }
 
+test "a parcel that's scanned onto a very late bus keeps its plan, until it's scanned off" {
+  with_server(() => {
+    (parcel, conductor) = (book_across_kenya(), add_worker("conductor"))
+    wait_until("01 15:45")  // It can't make the lake bus, which leaves Nairobi at 16:00.
+    expect scan_on(conductor, parcel, coast_bus, mombasa).text_at("collect_at") == stamp("01 19:30")
+    expect held(lake_bus) == [1000] and admin().get("/rebookings").int_at("items.size") == 0
+
+    wait_until("01 17:30")
+    expect scan_off(conductor, parcel, nairobi).text_at("collect_at") == stamp("01 21:30")
+  })
+}
+
 test "a repeated scan changes nothing" {
   with_server(() => {
     (parcel, conductor) = (book_across_kenya(), add_worker("conductor"))
