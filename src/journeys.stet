@@ -323,8 +323,9 @@ pub proof fn only_its_own_bus_is_overdue(
   now: Time,
   step: Int,
 ) {
-  require journey.is_given(plan, timetable, now), plan.route != journey.plan.route
-  require plan.collect_at is not none, journey.bound_size(timetable, now) <= step
+  require journey.is_given(plan, timetable, now), plan.collect_at is not none
+  require journey.plan.collect_at is none or plan.route != journey.plan.route
+  require journey.bound_size(timetable, now) <= step
 
   claim if timetable.stretch_on(plan.route, step) is some(stretch)
       and stretch.from.leaves_at < now {
