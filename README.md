@@ -40,7 +40,7 @@ All but `GET /healthz` need a bearer token. The admin may also do what a dispatc
 | Clerk | `POST /parcels` | `grams`, `destination_id`. Books it from the clerk's office, or gets 409 `no_route` |
 | | `POST /parcels/:id/collect`, `…/cancel` | Hands over, or cancels, a parcel that's at the clerk's office |
 | Conductor | `POST /parcels/:id/load` | `departure_id`, `office_id`. Gets 409 `not_booked` for the wrong bus |
-| Either | `POST /parcels/:id/unload` | `office_id`, which for a clerk is their own. Replans a parcel that's late or astray, even one that had `arrived` |
+| Either | `POST /parcels/:id/unload` | `office_id`, which for a clerk is their own. Replans a parcel that's late or astray, even one that had `arrived`. Lists an arrival whose collection date has changed |
 | Dispatcher | `POST /offices`, `PUT /offices/:id` † | `name`, `hours`, `handling_minutes`, `has_storeroom`. It's closed on a day that `hours` leaves out |
 | | `POST /departures`, `PUT /departures/:id` † | `bus`, `allowance_grams`, and 2 to 100 `stops`, each with `office_id` and `arrives_at`, `leaves_at` or both |
 | | `POST /departures/:id/breakdown` †, `…/cancel` † | Withdraws the bus |
@@ -61,15 +61,18 @@ A list has up to 100 `items`, and a `next` to pass as `after`. An error has an `
 ## What's proved, and what isn't
 **Proved,** of the planner, for the timetable, free space and last scans that it's given. A new parcel is planned as a rebooking of one that has no route. The times are the timetable's, so none of this covers a delay that nobody has entered, or a booked bus that the parcel has missed.
 - A route that the search finds, or that passes a recheck, has room on every stretch. The parcel goes on and off buses only at open offices, with the whole handling time between, and waits overnight only at one with a storeroom.
-- After a rebooking, each parcel has its own old route, which still keeps those rules and is no later than promised. Or else it has a route that keeps them, and none by buses that haven't left, in the room that's left, would let it be collected sooner. It's only stranded if there's no such route.
-- That soonest collection is also the earliest arrival, for a parcel that isn't at its destination already.
+- A new route has its parcel ready within 336 hours. Only the route that a parcel was already promised can be later.
+- A new route boards no bus that should have left, with one exception. A parcel that's marked as waiting may begin with its old route's first bus, if it was scanned in at that office in time, and the bus isn't overdue at its next stop.
+- After a rebooking, each parcel has its own old route, which still keeps the rules and is no later than promised. Or else it has a route that keeps them, and neither a new route nor its promised one, in the room that's left, would let it be collected sooner. It's only stranded if there's no such route.
+- That soonest collection is also the earliest arrival, for a parcel that's ready within the 336 hours and isn't at its destination already.
 - A route starts from the office and time of the last scan. A parcel that's aboard stays on until the next stop that its bus is due at. If it's stranded, it keeps that bus as far as its booked stop, and nothing else.
 - Unless one of its stretches is overbooked, a plan that keeps the rules and its promise isn't moved. Nor is one that has only become later stranded, or swapped for one that's later still. A dispatcher's replan withdraws the promise first, so neither holds for that.
 - A rebooking leaves no stretch over its allowance. It gives back every gram of the old plans, and takes space only on the new routes. It's refused exactly when what's already aboard doesn't fit, and it never runs forever.
 
 **Proved,** of reading only part of the timetable:
-- The plans that are passed on to be saved are the planner's latest. Either it asked for over 366 days of buses, or each plan keeps its promise or is ready by the end of the time that it asked for.
-- In that second case, no later bus could beat a plan that was searched for. This assumes that the query returns every stretch in that time, with its true free space.
+- Planning never asks for more than the next 336 hours of buses, besides those that its parcels hold.
+- The plans that are passed on to be saved are the planner's latest. Either it asked for all 336 hours, or each plan keeps its promise or is ready by the end of the time that it asked for.
+- Either way, no new route by a later bus could beat a plan that was searched for. This assumes that the query returns every stretch in that time, and the one that the parcel is waiting for, with their true free space.
 
 The proofs stop at the SQL, which they can't see into. They don't rule out a panic, which fails the request and rolls it back.
 
@@ -77,15 +80,17 @@ The proofs stop at the SQL, which they can't see into. They don't rule out a pan
 
 **Only tested:**
 - Finding the parcels that a change affects, the order in which they move, which of them stay on a bus that has shrunk, and the choice among equally early routes.
-- Reading the timetable, free space and last scans from SQL, refusing a departure that's over 366 days ahead, and saving the plans.
+- Marking a parcel as waiting, which a new or stranded one isn't, nor one whose first bus was withdrawn, nor any in a dispatcher's replan.
+- Listing each new collection date, including an arrival's.
+- Reading the timetable, free space and last scans from SQL, and no more of the timetable than was asked for, refusing a departure that's over 366 days ahead, and saving the plans.
 - Scans and the space that they release, handing over, an arrived parcel's time, manifests, replies, roles, and races and retries.
 
-Two sets of random tests go through the server. src/earliest_routes.tests compares each booking, refusal, rebooking and stranding with a model that tries every route, and checks that scans along a plan never rebook it. src/busy_days.tests checks the rules against the tables after each request, with hours that differ from day to day.
+Two sets of random tests go through the server. src/earliest_routes.tests compares each booking, refusal, rebooking and stranding with a model that tries every route, and checks that scans along a plan never rebook it. src/busy_days.tests checks the rules against the tables after each request, with hours that differ from day to day, and that each new collection date is listed. src/distant_buses.tests fails if planning reads the rest of the year's buses.
 
 ## Size
-Changes take turns. With 100 offices and 15,000 departures over a month, a booking took 0.1 to 0.2 s, and a breakdown with 300 parcels 1 to 3 s. The slowest case, moving 200 parcels to a bus a month away, took 7 to 8 s. test/national_network.py measures these.
+Changes take turns. With 100 offices and 15,000 departures over a month, a booking took about 0.1 s, and a breakdown with 300 parcels under 1 s. The slowest case, moving 200 parcels to a bus that's nearly 14 days away, took 2 to 3 s. test/national_network.py measures these, with DAYS=30.
 
-A search that finds nothing reads every bus that's still to leave, so a longer timetable is slower. With a year of those departures, a refused booking took 12 to 14 s, and a breakdown that stranded 300 parcels 22 to 30 s. With a quarter, moving 300 parcels to the last bus took 28 to 38 s. slow/long_timetable.py measures these, on the program that `stet build` writes.
+A search that finds nothing reads 14 days of buses, however many more are entered. With a year of those departures, a refused booking took 0.4 s, and a breakdown that stranded 300 parcels 0.6 s, against 0.5 s with only 15 days. Moving 300 parcels to the last bus that could be booked took 3 s. slow/long_timetable.py measures these, on the program that `stet build` writes.
 
 Scans and bookings wait behind such a change, and if over a dozen are waiting, so do reads of a parcel, a departure or a manifest. A change that plans for over a minute, or needs over 2 GiB, is rolled back.
 
