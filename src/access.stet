@@ -101,6 +101,16 @@ pub fn Unloader.at(self, office_id: Int) -> read Worker {
   @worker
 }
 
+// Someone who is reporting that a bus has left a stop.
+pub check Reporter { pub readonly worker: Worker }
+
+pub Reporter is verbs.Caller<Text> {
+  checks = ["conductor or dispatcher"]
+  fn admit(take by: SignedIn<Text>, _given: (), edit tx: Tx) -> Reporter {
+    Reporter { worker: take_turn(by, edit tx, [:conductor, :dispatcher, :admin]) }
+  }
+}
+
 // ## Tables
 
 pub type Writable<T> = sql.Writable<T, sql.Everyone>
@@ -141,6 +151,7 @@ Stops is tables.Shared { name = "stop" }
 
 pub fn stops() -> sql.Rows<Stops> { Stops.rows().read_only() }
 pub fn Dispatcher.stops(self) -> Writable<Stops> { Stops.rows() }
+pub fn Reporter.stops(self) -> Writable<Stops> { Stops.rows() }
 
 pub type Parcels {}
 Parcels is tables.Shared { name = "parcel" }

@@ -36,6 +36,7 @@ test "each route admits just its own roles" {
       ("PUT", "/departures/9", dispatchers),
       ("POST", "/departures/9/breakdown", dispatchers),
       ("POST", "/departures/9/cancel", dispatchers),
+      ("POST", "/departures/9/left", "conductor dispatcher admin"),
       ("POST", "/parcels/9/replan", dispatchers),
       ("POST", "/stranded/replan", dispatchers),
       ("POST", "/parcels", "clerk"),

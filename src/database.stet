@@ -170,5 +170,6 @@ pub Migrations is db.Schema {
         insert into account (name, role, token_hash) select * from cleared
         """,
     ),
+    db.step("add_left_at", "alter table stop add left_at timestamptz"),
   ]
 }

@@ -33,9 +33,11 @@ data StopRow is Row {
   office_id: Int,
   arrives_at: Stamp,
   leaves_at: Stamp,
+  left_at: Stamp? = none,
 }
 
-pub data StopView is Json { office_id: Int, arrives_at: Stamp, leaves_at: Stamp }
+pub data StopView { office_id: Int, arrives_at: Stamp, leaves_at: Stamp, left_at: Stamp? }
+pub StopView is Json { writes_null = true }
 
 pub data DepartureView is Json {
   id: Id<Departures>,
@@ -60,6 +62,7 @@ fn views(edit tx: Tx, departures: [Departure]) -> List<DepartureView> {
       office_id: stop.office_id,
       arrives_at: stop.arrives_at,
       leaves_at: stop.leaves_at,
+      left_at: stop.left_at,
     }),
   })
 }
@@ -105,7 +108,13 @@ type BusName = Text where it.char_count() <= 100 and not it.is_blank()
 type Allowance = Int where 0 <= it <= 100_000_000
 
 // If only one of the times is given, the other is the same.
-pub data NewStop is Json { office_id: Int, arrives_at: Stamp?, leaves_at: Stamp? }
+pub data NewStop is Json {
+  office_id: Int,
+  arrives_at: Stamp?,
+  leaves_at: Stamp?,
+  left_at: json.Tree = :null,  // This is never saved. It lets a stop be sent back as it was shown.
+}
+
 type NewStops = List<NewStop> where 2 <= it.size <= 100
 pub data Schedule is Json { bus: BusName, allowance_grams: Allowance, stops: NewStops }
 
@@ -138,6 +147,10 @@ fn Schedule.stop_rows(self, departure_id: Int, now: Time) -> List<StopRow> {
 }
 
 fn add_departure(dispatcher: Dispatcher, edit tx: Tx, new: Schedule) -> Created<DepartureView> {
+  if new.stops.any(stop => stop.left_at is not :null) {
+    fail error.bad_request("A new departure's stops can't have a left_at.")
+  }
+
   offices.require_known(edit tx, new.stops.map(stop => stop.office_id))
   id = row.required(tx.execute_one<Int>("""
     insert into {dispatcher.departures()} (bus, allowance_grams)

@@ -14,6 +14,7 @@ import ./counter
 import ./database
 import ./departures
 import ./disruptions
+import ./leaving
 import ./manifests
 import ./offices
 import ./rebookings
@@ -45,6 +46,7 @@ fn add_routes(edit router: http.Router<Text>) {
       counter.add_routes(edit planning)
       scanning.add_routes(edit planning)
       disruptions.add_routes(edit planning)
+      leaving.add_routes(edit planning)
     },
   )
 

@@ -137,3 +137,7 @@ pub fn load_in_mombasa(destination_id: Int) -> Int {
 }
 
 pub fn break_down(bus: Int) -> Reply { admin().post("/departures/{bus}/breakdown", "") }
+
+pub fn report_left(worker: TestClient, bus: Int, stop: Int) -> Reply {
+  worker.post("/departures/{bus}/left", json.object().put("stop", stop).finish())
+}

@@ -1,0 +1,45 @@
+// The route by which staff report that a bus has left a stop.
+
+import error
+import json { Json }
+import server/db { Tx }
+import server/http
+import server/verbs { Verbs }
+import ./access { Reporter }
+import ./departures
+import ./kenyan_time { Stamp, hour, minute }
+import ./rebookings { Rebooked }
+
+pub fn add_routes(edit router: http.Router<Text>) {
+  router.change("POST /departures/:id/left", report_leaving)
+}
+
+// These are measured from the stop's `leaves_at`. A report that's further out is probably for the
+// wrong day's bus.
+const most_early = 30 * minute
+const most_late = 12 * hour
+
+data Report is Json { stop: Int }
+
+fn report_leaving(reporter: Reporter, edit tx: Tx, id: Int, report: Report) -> Rebooked {
+  (position, now) = (report.stop, kenyan_time.now())
+  stops = departures.view(edit tx, id).stops
+  if position < 0 or position >= stops.size - 1 {
+    fail error.bad_request("stop has to be one that the bus leaves, from 0 to {stops.size - 2}.")
+  }
+
+  departures.require_running(edit tx, id)
+  if stops[position].left_at is not none { return Rebooked { rebooked: [] } }
+
+  lateness = now - stops[position].leaves_at.time
+  if lateness < -most_early or lateness > most_late {
+    fail error.conflict("The bus isn't due to leave that stop around now.", code: "wrong_time")
+  }
+
+  tx.execute("""
+    update {reporter.stops()} set left_at = {Stamp { time: now }}
+    where departure_id = {id} and position <= {position} and left_at is null
+    """)
+
+  Rebooked { rebooked: [] }
+}

@@ -1,0 +1,164 @@
+import json
+import keys
+import sql
+import server/db { Schema }
+import server/scenarios { Reply, wait }
+import server/test_db
+import ./database
+import ./main as server
+import ./stations {
+  add_worker, admin, kisumu, mombasa, nairobi, office_json, report_left, scan_on, send, stamp, voi,
+  wait_until, with_server,
+}
+
+with scenarios
+with Keys, keys.KeyChecks = stations.test_keys()
+
+// Everything here happens on Tuesday.
+fn at(time: Str) -> Text { stamp("02 {time}") }
+
+fn wait_for(time: Str) { wait_until("02 {time}") }
+
+// Bus 1, which calls at Voi. `extra` goes into each of its stops.
+fn first_bus_json(times: [Str; 4], allowance_grams: Int = 50_000, extra: Str = "") -> Text {
+  """
+    \{"bus":"KDA 123A","allowance_grams":{allowance_grams},"stops":[
+      \{{extra}"office_id":{mombasa},"leaves_at":"{at(times[0])}"},
+      \{{extra}"office_id":{voi},"arrives_at":"{at(times[1])}","leaves_at":"{at(times[2])}"},
+      \{{extra}"office_id":{nairobi},"arrives_at":"{at(times[3])}"}]}
+    """
+}
+
+const on_time: [Str; 4] = ["07:00", "09:00", "09:10", "13:00"]
+const an_hour_later: [Str; 4] = ["08:00", "10:00", "10:10", "14:00"]
+
+fn add_bus(from: Int, leaves: Str, to: Int, arrives: Str) -> Int {
+  stations.add_bus(50_000, [(from, "02 {leaves}"), (to, "02 {arrives}")])
+}
+
+// Adds four offices, all with storerooms, and buses 1 to 5. It's then 06:00.
+fn set_up(has_bus_5: Bool = true) {
+  for name in ["Mombasa", "Voi", "Nairobi", "Kisumu"] {
+    expect admin().post("/offices", office_json(name, true)).status() == 201
+  }
+
+  expect admin().post("/departures", first_bus_json(on_time)).int_at("id") == 1
+  _ = add_bus(nairobi, "14:00", kisumu, "19:00")
+  _ = add_bus(nairobi, "16:00", kisumu, "21:00")
+  _ = add_bus(mombasa, "09:00", nairobi, "15:00")
+  if has_bus_5 { _ = add_bus(nairobi, "15:00", voi, "19:00") }
+  wait_for("06:00")
+}
+
+fn report(stop: Int, bus: Int = 1) -> Reply { report_left(add_worker("conductor"), bus, stop) }
+
+fn is_quiet(reply: Reply) -> Bool { reply.status() == 200 and reply.json_at("rebooked") == "[]" }
+
+fn is_refused(reply: Reply, code: Str) -> Bool {
+  reply.status() == 409 and reply.text_at("code") == code
+}
+
+// A time on Tuesday as its hours and minutes. Any other, or a null, stays as JSON.
+fn clock(shown: Str) -> Text { shown.trim_prefix(`"2027-03-02T`).trim_suffix(`:00+03:00"`) }
+
+// One of the times of each of bus 1's stops.
+fn times(name: Str) -> List<Text> {
+  shown = admin().get("/departures/1")
+  List.filled_by(3, stop => clock(shown.json_at("stops.{stop}.{name}")))
+}
+
+test "a report marks its stop, and each earlier one that wasn't reported" {
+  with_server(() => {
+    set_up()
+    expect times("left_at") == ["null", "null", "null"]
+    is_first_reported = each(true, false)
+    if is_first_reported {
+      wait_for("07:10")
+      expect is_quiet(report(0)) and times("left_at") == ["07:10", "null", "null"]
+    }
+
+    wait_for("09:10")
+    expect is_quiet(report(1))
+    expect times("left_at") == [if is_first_reported { "07:10" } else { "09:10" }, "09:10", "null"]
+    expect admin().get("/departures").text_at("items.0.stops.1.left_at") == at("09:10")
+    expect admin().get("/departures/2").json_at("stops.0.left_at") == "null"
+  })
+}
+
+test "a report is checked for its stop, then the bus's status, then a repeat, and then its time" {
+  with_server(() => {
+    set_up()
+    expect report_left(add_worker("clerk", mombasa), 1, 0).status() == 403
+    expect report(0, bus: 9).status() == 404
+    expect admin().post("/departures/1/left", "\{}").status() == 400
+    for stop in [2, 3, -1, Int.max_value(), Int.min_value()] { expect report(stop).status() == 400 }
+
+    expect admin().post("/departures/4/cancel", "").status() == 200
+    expect report(1, bus: 4).status() == 400 and is_refused(report(0, bus: 4), "wrong_status")
+    expect times("left_at") == ["null", "null", "null"]
+
+    wait_for("07:00")
+    expect is_quiet(report(0))
+    wait_for("20:00")
+    expect is_quiet(report(0)) and times("left_at") == ["07:00", "null", "null"]
+    expect admin().post("/departures/1/breakdown", "").status() == 200
+    expect is_refused(report(0), "wrong_status")
+  })
+}
+
+test "a report is taken from 30 minutes before the stop's time until 12 hours after it" {
+  with_server(() => {
+    set_up()
+    (time, seconds, is_taken) = each(
+      ("06:29", 0, false),
+      ("06:29", 59, false),
+      ("06:30", 0, true),
+      ("19:00", 0, true),
+      ("19:00", 1, false),
+      ("19:01", 0, false),
+    )
+
+    wait_for(time)
+    wait(1s * seconds)
+    expect if is_taken { is_quiet(report(0)) } else { is_refused(report(0), "wrong_time") }
+    expect times("left_at") == [if is_taken { time } else { "null" }, "null", "null"]
+  })
+}
+
+test "a change to a bus's times ignores left_at, and a new bus can't have one" {
+  with_server(() => {
+    set_up()
+    wait_for("06:30")
+    expect is_quiet(report(0))
+    for value in ["null", json.quote(at("06:45")), `"soon"`] {
+      body = first_bus_json(an_hour_later, extra: "\"left_at\":{value},")
+      expect is_quiet(admin().put("/departures/1", body))
+      expect times("left_at") == ["06:30", "null", "null"]
+      expect times("leaves_at") == ["08:00", "10:10", "14:00"]
+      expect admin().post("/departures", body).status() == if value == "null" { 201 } else { 400 }
+    }
+  })
+}
+
+// A parcel for Nairobi that's waiting for its bus, as it was stored before there were reports.
+const old_rows: Sql = """
+  insert into office (name, tue, handling_minutes, has_storeroom)
+  select name, '06:00-22:00', 30, true from unnest(array['Mombasa', 'Voi', 'Nairobi']) name;
+  insert into departure (bus, allowance_grams) values ('KDA 123A', 50000);
+  insert into stop select 1, position, position + 1, at, at from generate_series(0, 2) position,
+    lateral (select timestamptz '2027-03-02 07:00+03' + position * interval '3 hours') due (at);
+  insert into parcel (grams, origin_id, destination_id, status, collect_at)
+  values (4500, 1, 3, 'booked', '2027-03-02 13:30+03');
+  insert into scan (parcel_id, kind, office_id, account_id, at)
+  values (1, 'accepted', 1, 1, '2027-03-01 10:30+03');
+  insert into booking values (1, 0, 1, 0, 4500), (1, 1, 1, 1, 4500)
+  """
+
+test "a bus that's already stored has left no stop, and can be reported" {
+  test_db.run(server.main, database.Migrations.steps[..12], inserts: [old_rows], () => {
+    wait_for("07:05")
+    expect times("left_at") == ["null", "null", "null"]
+    expect scan_on(add_worker("conductor"), 1, 1, mombasa).text_at("collect_at") == at("13:30")
+    expect is_quiet(report(0)) and times("left_at") == ["07:05", "null", "null"]
+  })
+}
