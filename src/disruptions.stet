@@ -102,6 +102,6 @@ fn replan_stranded(dispatcher: Dispatcher, edit tx: Tx) -> Rebooked {
   rebookings.review(dispatcher.worker, edit tx, parcel_ids, kenyan_time.now(), :request)
 }
 
-fn parcels_on(edit tx: Tx, id: Int) -> List<Int> {
+pub fn parcels_on(edit tx: Tx, id: Int) -> List<Int> {
   tx.all<Int>("select distinct parcel_id from {access.bookings()} where departure_id = {id}")
 }

@@ -7,6 +7,7 @@ import server/http
 import server/verbs { Verbs }
 import ./access { Reporter }
 import ./departures
+import ./disruptions
 import ./kenyan_time { Stamp, hour, minute }
 import ./rebookings { Rebooked }
 
@@ -18,6 +19,9 @@ pub fn add_routes(edit router: http.Router<Text>) {
 // wrong day's bus.
 const most_early = 30 * minute
 const most_late = 12 * hour
+
+// A bus that leaves no later than this is on time.
+const grace = 10 * minute
 
 data Report is Json { stop: Int }
 
@@ -41,5 +45,20 @@ fn report_leaving(reporter: Reporter, edit tx: Tx, id: Int, report: Report) -> R
     where departure_id = {id} and position <= {position} and left_at is null
     """)
 
-  Rebooked { rebooked: [] }
+  var delayed = List<Int>()
+  if lateness > grace {
+    delay(reporter, edit tx, id, position, Duration.from_seconds(lateness))
+    delayed = disruptions.parcels_on(edit tx, id)
+  }
+
+  rebookings.review(reporter.worker, edit tx, delayed, now, :departure_change, id)
+}
+
+// Moves the time that the bus leaves this stop, and all of its later times.
+fn delay(reporter: Reporter, edit tx: Tx, id: Int, position: Int, by: Duration) {
+  tx.execute("""
+    update {reporter.stops()} set leaves_at = leaves_at + {by},
+      arrives_at = case when position = {position} then arrives_at else arrives_at + {by} end
+    where departure_id = {id} and position >= {position}
+    """)
 }

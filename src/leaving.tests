@@ -1,14 +1,15 @@
 import json
 import keys
 import sql
+import tasks
 import server/db { Schema }
 import server/scenarios { Reply, wait }
 import server/test_db
 import ./database
 import ./main as server
 import ./stations {
-  add_worker, admin, kisumu, mombasa, nairobi, office_json, report_left, scan_on, send, stamp, voi,
-  wait_until, with_server,
+  add_worker, admin, held, kisumu, mombasa, nairobi, office_json, report_left, scan_on, send, stamp,
+  voi, wait_until, with_server,
 }
 
 with scenarios
@@ -67,6 +68,33 @@ fn times(name: Str) -> List<Text> {
   List.filled_by(3, stop => clock(shown.json_at("stops.{stop}.{name}")))
 }
 
+fn book(destination: Int, from: Int = mombasa, grams: Int = 4500) -> Int {
+  send(add_worker("clerk", from), grams, destination).int_at("id")
+}
+
+fn load(parcel: Int, time: Str = "06:55", bus: Int = 1, office: Int = mombasa) {
+  wait_for(time)
+  expect scan_on(add_worker("conductor"), parcel, bus, office).status() == 200
+}
+
+fn buses_of(parcel: Int) -> List<Int> {
+  shown = admin().get("/parcels/{parcel}")
+  List.filled_by(shown.int_at("legs.size"), leg => shown.int_at("legs.{leg}.departure_id"))
+}
+
+// Each entry's parcel, cause, and old and new times. They have to be the newest that the bus has
+// in the list of rebookings, too.
+fn listed(reply: Reply, bus: Int = 1) -> List<Text> {
+  expect reply.status() == 200
+  (size, saved) = (reply.int_at("rebooked.size"), admin().get("/rebookings?departure_id={bus}"))
+  List.filled_by(size, i => {
+    expect reply.json_at("rebooked.{i}") == saved.json_at("items.{size - 1 - i}")
+    (parcel, cause) = (reply.int_at("rebooked.{i}.parcel_id"), reply.text_at("rebooked.{i}.cause"))
+    was = clock(reply.json_at("rebooked.{i}.was_collect_at"))
+    "{parcel} {cause} {was} {clock(reply.json_at("rebooked.{i}.collect_at"))}"
+  })
+}
+
 test "a report marks its stop, and each earlier one that wasn't reported" {
   with_server(() => {
     set_up()
@@ -122,6 +150,73 @@ test "a report is taken from 30 minutes before the stop's time until 12 hours af
     wait(1s * seconds)
     expect if is_taken { is_quiet(report(0)) } else { is_refused(report(0), "wrong_time") }
     expect times("left_at") == [if is_taken { time } else { "null" }, "null", "null"]
+  })
+}
+
+test "a report that's over 10 minutes late moves the bus's later times by the whole difference" {
+  with_server(() => {
+    set_up()
+    (stop, time, arrives, leaves) = each(
+      (0, "06:30", "07:00 09:00 13:00", "07:00 09:10 13:00"),
+      (0, "07:10", "07:00 09:00 13:00", "07:00 09:10 13:00"),
+      (0, "07:11", "07:00 09:11 13:11", "07:11 09:21 13:11"),
+      (1, "09:21", "07:00 09:00 13:11", "07:00 09:21 13:11"),
+    )
+
+    wait_for(time)
+    expect is_quiet(report(stop))
+    expect times("arrives_at").join(" ") == arrives and times("leaves_at").join(" ") == leaves
+    expect admin().get("/departures/4").text_at("stops.1.arrives_at") == at("15:00")
+  })
+}
+
+test "a report delays a bus by as little as 601 seconds, and by as much as 12 hours" {
+  with_server(() => {
+    set_up()
+    (seconds, due) = each((601, "2027-03-02T13:10:01+03:00"), (43_200, stamp("03 01:00")))
+    wait_for("07:00")
+    wait(1s * seconds)
+    expect is_quiet(report(0))
+    expect admin().get("/departures/1").text_at("stops.2.arrives_at") == due
+  })
+}
+
+test "two conductors' reports at once delay a bus once, and rebook a connection that it breaks" {
+  with_server(() => {
+    set_up()
+    parcel = book(kisumu)
+    load(parcel)
+    conductors = [add_worker("conductor"), add_worker("conductor")]
+    late = each(30, 31)
+    wait_for("07:{late}")
+    replies = tasks.map_index(2, i => report_left(conductors[i], 1, 0))
+    expect times("leaves_at") == ["07:{late}", "09:{late + 10}", "13:{late}"]
+    expect times("arrives_at") == ["07:00", "09:{late}", "13:{late}"]
+
+    entries = replies.flat_map(reply => listed(reply))
+    expect admin().get("/rebookings").int_at("items.size") == entries.size
+    if late == 30 {
+      expect entries == [] and buses_of(parcel) == [1, 2]
+    } else {
+      expect entries == ["1 departure_change 19:30 21:30"]
+      expect buses_of(parcel) == [1, 3] and held(2) == [0]
+    }
+  })
+}
+
+test "only a report that delays a bus replans a stranded parcel that's on it" {
+  with_server(() => {
+    set_up()
+    load(book(kisumu))
+    for bus in [2, 3] {
+      expect admin().post("/departures/{bus}/cancel", "").status() == 200
+    }
+
+    _ = add_bus(nairobi, "17:00", kisumu, "20:00")
+
+    (time, entries) = each(("07:10", List<Text>()), ("07:11", ["1 departure_change null 20:30"]))
+    wait_for(time)
+    expect listed(report(0)) == entries
   })
 }
 
