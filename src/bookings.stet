@@ -135,9 +135,11 @@ data StretchRow is Row {
   from_id: Int,
   from_arrives_at: Moment,
   from_leaves_at: Moment,
+  from_has_left: Bool,
   to_id: Int,
   to_arrives_at: Moment,
   to_leaves_at: Moment,
+  to_has_left: Bool,
   free_grams: Int,
 }
 
@@ -149,6 +151,7 @@ fn StretchRow.stretch(self) -> Stretch {
       office_id: @from_id,
       arrives_at: @from_arrives_at.seconds(),
       leaves_at: @from_leaves_at.seconds(),
+      has_left: @from_has_left,
     },
     to: Stop {
       departure_id: @departure_id,
@@ -156,6 +159,7 @@ fn StretchRow.stretch(self) -> Stretch {
       office_id: @to_id,
       arrives_at: @to_arrives_at.seconds(),
       leaves_at: @to_leaves_at.seconds(),
+      has_left: @to_has_left,
     },
   }
 }
@@ -167,6 +171,7 @@ fn load_stretches(edit tx: Tx, parcel_ids: [Int], from: Stamp, to: Stamp) -> Lis
     select here.departure_id, here.position,
       here.office_id as from_id, here.arrives_at as from_arrives_at, here.leaves_at as from_leaves_at,
       next.office_id as to_id, next.arrives_at as to_arrives_at, next.leaves_at as to_leaves_at,
+      here.left_at is not null as from_has_left, next.left_at is not null as to_has_left,
       bus.allowance_grams - held_grams as free_grams
     from (
       select departure_id, position, coalesce(sum(grams), 0)::bigint as held_grams

@@ -8,8 +8,8 @@ import server/test_db
 import ./database
 import ./main as server
 import ./stations {
-  add_worker, admin, held, kisumu, mombasa, nairobi, office_json, report_left, scan_on, send, stamp,
-  voi, wait_until, with_server,
+  add_worker, admin, held, kisumu, mombasa, nairobi, office_json, report_left, scan_off, scan_on,
+  send, stamp, voi, wait_until, with_server,
 }
 
 with scenarios
@@ -232,6 +232,73 @@ test "a change to a bus's times ignores left_at, and a new bus can't have one" {
       expect times("leaves_at") == ["08:00", "10:10", "14:00"]
       expect admin().post("/departures", body).status() == if value == "null" { 201 } else { 400 }
     }
+  })
+}
+
+test "a new parcel isn't booked onto a bus that has left early, even once its times are changed" {
+  with_server(() => {
+    set_up()
+    wait_for("06:30")
+    expect is_quiet(report(0))
+    first = book(nairobi)
+    expect buses_of(first) == [4]
+    expect admin().get("/parcels/{first}").text_at("collect_at") == at("15:30")
+
+    expect is_quiet(admin().put("/departures/1", first_bus_json(an_hour_later)))
+    expect buses_of(book(nairobi)) == [4] and buses_of(book(nairobi, from: voi)) == [1]
+  })
+}
+
+test "a parcel that's aboard isn't replanned to get off at a stop that its bus has left" {
+  with_server(() => {
+    set_up()
+    parcel = book(nairobi)
+    load(parcel)
+    wait_for("08:45")
+    is_reported = each(true, false)
+    if is_reported { expect is_quiet(report(1)) }
+    relief = add_bus(voi, "09:30", nairobi, "12:00")
+
+    wait_for("08:50")
+    reply = admin().post("/parcels/{parcel}/replan", "")
+    if is_reported {
+      expect is_quiet(reply) and buses_of(parcel) == [1]
+    } else {
+      expect reply.text_at("rebooked.0.collect_at") == at("12:30")
+      expect buses_of(parcel) == [1, relief]
+    }
+  })
+}
+
+test "a parcel that's scanned in where its bus has left early doesn't keep that bus" {
+  with_server(() => {
+    set_up()
+    parcel = book(nairobi)
+    load(parcel, "06:20")
+    wait_for("06:30")
+    expect is_quiet(report(0))
+    expect scan_off(add_worker("conductor"), parcel, mombasa).text_at("collect_at") == at("15:30")
+    expect held(1) == [0, 0]
+  })
+}
+
+test "a parcel whose route calls twice at an office goes on by the bus that hasn't left" {
+  with_server(() => {
+    // With no storeroom, the parcel is booked to spend the night in a bus.
+    stations.add_offices()
+    night_bus =
+      stations.add_bus(5000, [(voi, "01 15:00"), (nairobi, "01 23:00"), (voi, "02 07:00")])
+    onward = add_bus(voi, "09:00", kisumu, "15:00")
+    parcel = book(kisumu, from: voi)
+    conductor = add_worker("conductor")
+    expect scan_on(conductor, parcel, night_bus, voi).status() == 200
+    wait_until("01 14:30")
+    expect is_quiet(report(0, night_bus))
+
+    // Once Voi has a storeroom, what's left of its plan stands, though another bus is sooner.
+    expect is_quiet(admin().put("/offices/{voi}", office_json("Voi", true)))
+    _ = add_bus(voi, "08:00", kisumu, "14:00")
+    expect scan_off(conductor, parcel, voi).status() == 200 and buses_of(parcel) == [onward]
   })
 }
 

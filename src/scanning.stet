@@ -58,8 +58,10 @@ fn unload(unloader: Unloader, edit tx: Tx, id: Int, unloading: Unloading) -> Par
   } else {
     // A route may pass this office twice, so the time says which call this is.
     held = tracking.held_by(edit tx, id)
-    onward =
-      held.first_where(next => next.leg.from_id == office_id and next.leg.leaves_at.time >= now)
+    onward = held.first_where(next => {
+      next.leg.from_id == office_id and next.leg.leaves_at.time >= now and not next.has_left
+    })
+
     if onward is some(next) { bookings.release_before(worker, edit tx, id, next.step) }
 
     _ = rebookings.review(worker, edit tx, [id], now, :scan)

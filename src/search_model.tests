@@ -6,7 +6,15 @@ import ./search
 import ./timetable { Place, Stop, Stretch, Timetable, Trip }
 
 pub data Station { open_hours: List<(Int, Int)>, handling_hours: Int, has_storeroom: Bool }
-data Call { station: Int, arrives: Int, leaves: Int, has_room_to_next: Bool }
+
+data Call {
+  station: Int,
+  arrives: Int,
+  leaves: Int,
+  has_room_to_next: Bool,
+  has_left: Bool = false,
+}
+
 data World { stations: List<Station>, buses: List<List<Call>> }
 
 const destination = 3
@@ -55,6 +63,13 @@ pub fn Station.can_hand_on(self, came: Int, now: Int, goes: Int) -> Bool {
     and (@has_storeroom or goes / 24 <= now / 24)
 }
 
+// The search doesn't rely on a bus leaving its stops in order, so any may be marked.
+fn World.report_at_random(edit self, edit rng: Rng) {
+  for edit calls in @buses {
+    for edit call in calls { call.has_left = rng.below(8) == 0 }
+  }
+}
+
 // The hour of arrival, and the buses and stretches, of every route from a station.
 fn World.arrivals(
   self,
@@ -74,10 +89,11 @@ fn World.arrivals(
   for calls in @buses {
     for on, call in calls {
       if call.station != at or not @stations[at].can_hand_on(since, since, call.leaves) { continue }
+      if call.has_left { continue }
       for off in on + 1..calls.size {
         if not calls[off - 1].has_room_to_next { break }
-        Call { station, arrives, .. } = calls[off]
-        if @stations[station].is_open(arrives) {
+        Call { station, arrives, has_left, .. } = calls[off]
+        if @stations[station].is_open(arrives) and not has_left {
           found += @arrivals(station, arrives, buses + 1, stretches + off - on)
         }
       }
@@ -108,6 +124,7 @@ fn Call.stop(self, departure_id: Int, position: Int) -> Stop {
     office_id: @station,
     arrives_at: time_of(@arrives),
     leaves_at: time_of(@leaves),
+    has_left: @has_left,
   }
 }
 
@@ -127,9 +144,12 @@ fn World.for_planner(self) -> (Timetable, List<Int>) {
 }
 
 test "the search finds the earliest arrival, by the fewest buses and then stretches" {
+  has_reports = each(false, true)
   var rng = random.new(1), connections = 0, refusals = 0
   for _ in 0..1000 {
-    (world, hour) = (random_world(edit rng), rng.below(24))
+    var world = random_world(edit rng)
+    hour = rng.below(24)
+    if has_reports { world.report_at_random(edit rng) }
     (buses, room) = world.for_planner()
     now = time_of(hour)
     start = Place { office_id: 0, since: now, now, bus: none }

@@ -9,6 +9,7 @@ pub data Stop {
   office_id: Int,
   arrives_at: Time,
   leaves_at: Time,
+  has_left: Bool,  // Someone has reported that the bus has gone, whatever those times say.
 } where arrives_at <= leaves_at
 
 // A bus's way from one of its stops to the next.
@@ -47,8 +48,8 @@ pub fn Trip.has_missed(self, stretch: Stretch) -> Bool {
   stretch.from.leaves_at < @not_before and @awaited != some(stretch)
 }
 
-// When the office could hand the parcel on. It's none if it's closed as the bus arrives, or would
-// have to keep the parcel overnight with no storeroom.
+// When the office could hand the parcel on. It's none if the bus has left, or if the office is
+// closed as that arrives, or would have to keep the parcel overnight with no storeroom.
 pub fn Timetable.wait_at(self, place: Place) -> Wait? {
   claim if result is some(wait) { @may_leave(place, wait.ready_at) }
   claim every at: Time {
@@ -57,14 +58,16 @@ pub fn Timetable.wait_at(self, place: Place) -> Wait? {
   }
 
   office = try @offices.get(place.office_id)
-  if place.bus is not none and not office.is_open(place.since) { return none }
+  if place.bus is some(stop) and (stop.has_left or not office.is_open(place.since)) { return none }
   office.wait(place.since, place.now)
 }
 
 pub fn Timetable.can_load_at(self, stop: Stop) -> Bool {
-  claim result == @opens(stop.office_id, stop.leaves_at)
+  claim result == (not stop.has_left and @opens(stop.office_id, stop.leaves_at))
 
-  @offices.get(stop.office_id) is some(office) and office.is_open(stop.leaves_at)
+  not stop.has_left
+    and @offices.get(stop.office_id) is some(office)
+    and office.is_open(stop.leaves_at)
 }
 
 // When the parcel can be collected if it takes this route, or none if the route breaks a rule.
@@ -125,16 +128,19 @@ pub spec fn Timetable.may_ride(self, room: [Int], trip: Trip, place: Place, inde
     and @may_board(place, stretch.from)
 }
 
-// The parcel stays in the hold, or the office loads it.
+// The parcel stays in the hold, or the office loads it before the bus has left.
 pub spec fn Timetable.may_board(self, place: Place, stop: Stop) -> Bool {
   place.bus == some(stop)
-    or (place.office_id == stop.office_id and @may_leave(place, stop.leaves_at))
+    or (not stop.has_left
+      and place.office_id == stop.office_id
+      and @may_leave(place, stop.leaves_at))
 }
 
-// The office was open to take the parcel in, and may hand it on at this time.
+// The office was open to take the parcel in, from a bus that hasn't left, and may hand it on at
+// this time.
 pub spec fn Timetable.may_leave(self, place: Place, at: Int) -> Bool {
   @offices.get(place.office_id) is some(office)
-    and (place.bus is none or open_at(office.hours, place.since))
+    and (if place.bus is some(stop) { not stop.has_left and open_at(office.hours, place.since) })
     and may_hand_on(office, place.since, place.now, at)
 }
 

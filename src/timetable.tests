@@ -7,7 +7,8 @@ pub fn with_buses(buses: [List<(Int, Str)>]) -> Timetable {
   for departure_id, calls in buses {
     stops = List.filled_by(calls.size, position => {
       (office_id, at) = calls[position]
-      Stop { departure_id, position, office_id, arrives_at: march(at), leaves_at: march(at) }
+      time = march(at)
+      Stop { departure_id, position, office_id, arrives_at: time, leaves_at: time, has_left: false }
     })
 
     for i in 1..stops.size { stretches.push(Stretch { from: stops[i - 1], to: stops[i] }) }

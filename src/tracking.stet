@@ -90,11 +90,11 @@ fn list_parcels(_: SignedIn<Text>, filter: Filter, paging: owned.Wanted<100>) ->
   db.page<Parcel>(rows, "id", paging.page())
 }
 
-pub data HeldStretch is Row { step: Int, position: Int, leg: Leg }
+pub data HeldStretch is Row { step: Int, position: Int, has_left: Bool, leg: Leg }
 
 pub fn held_by(edit tx: Tx, parcel_id: Int) -> List<HeldStretch> {
   tx.all<HeldStretch>("""
-    select held.step, held.position, held.departure_id,
+    select held.step, held.position, here.left_at is not null as has_left, held.departure_id,
       here.office_id as from_id, here.leaves_at, next.office_id as to_id, next.arrives_at
     from {access.bookings()} held
     join {access.stops()} here using (departure_id, position)
