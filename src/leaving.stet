@@ -1,4 +1,5 @@
-// The route by which staff report that a bus has left a stop.
+// The route by which staff report that a bus has left a stop. It rebooks the parcels that this
+// upsets in the same transaction.
 
 import error
 import json { Json }
@@ -6,6 +7,7 @@ import server/db { Tx }
 import server/http
 import server/verbs { Verbs }
 import ./access { Reporter }
+import ./bookings
 import ./departures
 import ./disruptions
 import ./kenyan_time { Stamp, hour, minute }
@@ -51,7 +53,11 @@ fn report_leaving(reporter: Reporter, edit tx: Tx, id: Int, report: Report) -> R
     delayed = disruptions.parcels_on(edit tx, id)
   }
 
-  rebookings.review(reporter.worker, edit tx, delayed, now, :departure_change, id)
+  missed = left_behind(edit tx, id, position)
+  changes = bookings.rebook(reporter.worker, edit tx, missed + delayed, now)
+  rebookings.list_changes(reporter.worker, edit tx, changes, now, id, parcel_id => {
+    if missed.has(parcel_id) { :missed_bus } else { :departure_change }
+  })
 }
 
 // Moves the time that the bus leaves this stop, and all of its later times.
@@ -60,5 +66,16 @@ fn delay(reporter: Reporter, edit tx: Tx, id: Int, position: Int, by: Duration) 
     update {reporter.stops()} set leaves_at = leaves_at + {by},
       arrives_at = case when position = {position} then arrives_at else arrives_at + {by} end
     where departure_id = {id} and position >= {position}
+    """)
+}
+
+// The parcels that were to board by this stop, and weren't last scanned onto the bus. Their routes
+// now break a rule, so the planner replaces each.
+fn left_behind(edit tx: Tx, id: Int, position: Int) -> List<Int> {
+  tx.all<Int>("""
+    select distinct parcel_id from {access.bookings()} held
+    where departure_id = {id} and position <= {position} and {id} is distinct from (
+      select scan.departure_id from {access.scans()}
+      where scan.parcel_id = held.parcel_id order by scan.id desc limit 1)
     """)
 }

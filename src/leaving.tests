@@ -302,6 +302,103 @@ test "a parcel whose route calls twice at an office goes on by the bus that hasn
   })
 }
 
+test "a parcel that wasn't loaded has missed its bus, and is rebooked just once" {
+  with_server(() => {
+    set_up()
+    (loaded, behind) = (book(kisumu), book(kisumu))
+    load(loaded)
+    wait_for("07:10")
+    expect listed(report(0)) == ["2 missed_bus 19:30 21:30"]
+    expect buses_of(loaded) == [1, 2] and buses_of(behind) == [4, 3]
+    expect is_refused(scan_on(add_worker("conductor"), behind, 1, mombasa), "not_booked")
+
+    for time in ["08:00", "20:00"] {
+      wait_for(time)
+      expect is_quiet(report(0)) and admin().get("/rebookings").int_at("items.size") == 1
+      expect times("left_at") == ["07:10", "null", "null"]
+      expect times("leaves_at") == ["07:00", "09:10", "13:00"]
+      expect held(1) == [4500, 4500] and held(2) == [4500]
+    }
+  })
+}
+
+test "a parcel that's still on an earlier bus has missed its connection" {
+  with_server(() => {
+    set_up()
+    parcel = book(kisumu)
+    load(parcel)
+    wait_for("14:00")
+    expect listed(report_left(add_worker("dispatcher"), 2, 0), bus: 2)
+      == ["1 missed_bus 19:30 21:30"]
+    expect buses_of(parcel) == [1, 3] and held(1) == [4500, 4500] and held(2) == [0]
+  })
+}
+
+test "a parcel that has missed its connection may still use its own overdue bus" {
+  with_server(() => {
+    set_up()
+    connection = add_bus(voi, "09:30", kisumu, "12:00")
+    parcel = book(kisumu)
+    expect buses_of(parcel) == [1, connection]
+    wait_for("09:00")
+    expect listed(report(0, connection), connection) == ["1 missed_bus 12:30 19:30"]
+    expect buses_of(parcel) == [1, 2]
+  })
+}
+
+test "a report moves the parcels at each stop that it covers, but none that's waiting further on" {
+  with_server(() => {
+    set_up()
+    _ = (book(nairobi), book(nairobi, from: voi))
+    (stop, time, entries, grams) = each(
+      (0, "07:00", "1 missed_bus 13:30 15:30", 4500),
+      (1, "09:10", "1 missed_bus 13:30 null, 2 missed_bus 13:30 null", 0),
+    )
+
+    wait_for(time)
+    expect listed(report(stop)).join(", ") == entries and held(1) == [0, grams]
+  })
+}
+
+test "a late report's parcels move in one rebooking, oldest first, whatever their causes" {
+  with_server(() => {
+    // The last bus to Kisumu only has room for one of them.
+    set_up()
+    small_bus = stations.bus_json(4500, [(nairobi, "02 16:00"), (kisumu, "02 21:00")])
+    expect is_quiet(admin().put("/departures/3", small_bus))
+    _ = (book(kisumu), book(kisumu))
+    (aboard, entries) = each(
+      (1, "1 departure_change 19:30 21:30, 2 missed_bus 19:30 null"),
+      (2, "1 missed_bus 19:30 21:30, 2 departure_change 19:30 null"),
+    )
+
+    load(aboard)
+    wait_for("08:00")
+    expect listed(report(0)).join(", ") == entries
+  })
+}
+
+test "of a scan onto a bus and a report at once, the parcel is either aboard or rebooked" {
+  with_server(() => {
+    set_up()
+    (parcel, conductor) = (book(nairobi), add_worker("conductor"))
+    wait_for("07:00")
+    scan_turn = each(0..2)
+    statuses = tasks.map_index(2, i => if i == scan_turn {
+      scan_on(conductor, parcel, 1, mombasa).status()
+    } else {
+      report_left(conductor, 1, 0).status()
+    })
+
+    expect statuses[1 - scan_turn] == 200
+    expect (
+      statuses[scan_turn],
+      buses_of(parcel)[0],
+      admin().get("/rebookings").int_at("items.size"),
+    ) is (200, 1, 0) | (409, 4, 1)
+  })
+}
+
 // A parcel for Nairobi that's waiting for its bus, as it was stored before there were reports.
 const old_rows: Sql = """
   insert into office (name, tue, handling_minutes, has_storeroom)

@@ -8,7 +8,7 @@ import server/owned
 import server/row_ids { Id }
 import server/verbs { Verbs }
 import ./access { Parcels, Worker }
-import ./bookings
+import ./bookings { Change }
 import ./kenyan_time { Stamp, Time, day_of }
 import ./tracking { Parcel }
 
@@ -16,7 +16,15 @@ pub fn add_routes(edit router: http.Router<Text>) {
   router.read("GET /rebookings", list_rebookings)
 }
 
-pub type Cause = breakdown | cancellation | departure_change | office_change | scan | request
+pub type Cause =
+  | breakdown
+  | cancellation
+  | departure_change
+  | office_change
+  | scan
+  | request
+  | missed_bus
+
 pub Cause is Json
 pub Cause is Row
 
@@ -46,6 +54,18 @@ pub fn review(
   departure_id: Int? = none,
 ) -> Rebooked {
   changes = bookings.rebook(worker, edit tx, parcel_ids, now, afresh: cause == :request)
+  list_changes(worker, edit tx, changes, now, departure_id, _ => cause)
+}
+
+// `cause_for` is given each parcel's id.
+pub fn list_changes(
+  worker: Worker,
+  edit tx: Tx,
+  changes: [Change],
+  now: Time,
+  departure_id: Int?,
+  cause_for: fn(Int) -> Cause,
+) -> Rebooked {
   rebooked = changes.map(change => Rebooking {
     parcel_id: Id<Parcels>(change.parcel.id),
     destination_id: change.parcel.destination_id,
@@ -53,7 +73,7 @@ pub fn review(
     was_collect_at: change.parcel.collect_at,
     collect_at: change.collect_at,
     is_provisional: change.parcel.is_provisional,
-    cause,
+    cause: cause_for(change.parcel.id),
     departure_id,
     at: Stamp { time: now },
   })
