@@ -20,15 +20,17 @@ pub Status is Row
 pub data Change { parcel: ParcelRow, collect_at: Stamp? }
 
 // Checks these parcels' plans, and replaces each that's missing, breaks a rule or has become later.
-// With `afresh`, it searches again even for a plan that would stand.
+// With `afresh`, it searches again even for a plan that would stand. Those in `carried_past` have
+// just been given to `carry_on`, so each needs a new plan, and counts as changed.
 pub fn rebook(
   worker: Worker,
   edit tx: Tx,
   parcel_ids: [Int],
   now: Time,
   afresh: Bool = false,
+  carried_past: [Int] = [],
 ) -> List<Change> {
-  parcels = load_parcels(edit tx, parcel_ids)
+  parcels = load_parcels(edit tx, parcel_ids, carried_past)
   traveling = parcels.filter(parcel => not parcel.has_arrived())
   var changes = reroute(worker, edit tx, traveling, now, afresh)
 
@@ -104,6 +106,20 @@ fn reroute(
 // Gives back the space on the steps of its route that a parcel has got past.
 pub fn release_before(worker: Worker, edit tx: Tx, parcel_id: Int, step: Int) {
   tx.execute("delete from {worker.bookings()} where parcel_id = {parcel_id} and step < {step}")
+}
+
+// Has a parcel's ride, whose last stretch this is, go on to a later stop of the same bus. The rest
+// of its route is given back. This doesn't look for room, so a rebooking has to follow.
+pub fn carry_on(worker: Worker, edit tx: Tx, last: Booking, to_position: Int) {
+  tx.execute(
+    "delete from {worker.bookings()} where parcel_id = {last.parcel_id} and step > {last.step}"
+  )
+
+  onward = List.filled_by(to_position - last.position - 1, i => {
+    Booking { ..last, step: last.step + 1 + i, position: last.position + 1 + i }
+  })
+
+  _ = tx.insert_all(worker.bookings(), onward)
 }
 
 // Ends a parcel's travels, and gives back all of its space.
@@ -200,6 +216,7 @@ pub data ParcelRow is Row {
   scan_office_id: Int,
   scanned_at: Stamp,
   is_aboard: Bool,
+  was_carried_past: Bool,
   departure_ids: List<Int>,
   positions: List<Int>,
 }
@@ -211,12 +228,13 @@ fn ParcelRow.has_arrived(self) -> Bool {
 }
 
 // A parcel in a withdrawn bus is taken to be back where it was last scanned, as of the withdrawal.
-fn load_parcels(edit tx: Tx, ids: [Int]) -> List<ParcelRow> {
+fn load_parcels(edit tx: Tx, ids: [Int], carried_past: [Int]) -> List<ParcelRow> {
   tx.all<ParcelRow>("""
     select parcel.id, parcel.grams, parcel.destination_id, parcel.status, parcel.collect_at,
       parcel.is_provisional, latest.office_id as scan_office_id,
       coalesce(bus.withdrawn_at, latest.at) as scanned_at,
       coalesce(latest.kind = 'loaded' and bus.status = 'scheduled', false) as is_aboard,
+      parcel.id = any({carried_past}) as was_carried_past,
       array(select departure_id from {access.bookings()} where parcel_id = parcel.id order by step) as departure_ids,
       array(select position from {access.bookings()} where parcel_id = parcel.id order by step) as positions
     from {access.parcels()}
@@ -230,7 +248,8 @@ fn load_parcels(edit tx: Tx, ids: [Int]) -> List<ParcelRow> {
 }
 
 // A bus that isn't running has no stretches in `indexes`, so it leaves a gap in the route. What's
-// left isn't the route that was promised, and may not begin with the bus that was awaited.
+// left isn't the route that was promised, and may not begin with the bus that was awaited. Nor was
+// a parcel promised the ride that it's been carried on by.
 fn ParcelRow.journey(self, indexes: Map<(Int, Int), Size>) -> Journey {
   held = List.filled_by(@positions.size, step => (@departure_ids[step], @positions[step]))
   route = held.filter_map(key => indexes.get(key))
@@ -240,13 +259,17 @@ fn ParcelRow.journey(self, indexes: Map<(Int, Int), Size>) -> Journey {
     last_scan: LastScan { office_id: @scan_office_id, at: @scanned_at.time, is_aboard: @is_aboard },
     plan: Plan {
       route,
-      collect_at: if route.size == held.size { @collect_at?.time } else { none },
+      collect_at: if route.size == held.size and not @was_carried_past {
+        @collect_at?.time
+      } else {
+        none
+      },
     },
     is_waiting: @status == :booked and held.first() is some(first) and indexes.has(first),
   }
 }
 
-data Booking is Row { parcel_id: Int, step: Int, departure_id: Int, position: Int, grams: Int }
+pub data Booking is Row { parcel_id: Int, step: Int, departure_id: Int, position: Int, grams: Int }
 
 fn save(
   worker: Worker,
@@ -261,7 +284,8 @@ fn save(
     plan = after[i].plan
     status: Status = if plan.collect_at is none { :stranded } else { :booked }
     has_lost_a_bus = before[i].plan.route.size < parcel.positions.size
-    if plan == before[i].plan and status == parcel.status and not has_lost_a_bus { continue }
+    is_same = plan == before[i].plan and status == parcel.status
+    if is_same and not has_lost_a_bus and not parcel.was_carried_past { continue }
 
     collect_at = plan.collect_at.map(time => Stamp { time })
     set_status(worker, edit tx, parcel.id, status, collect_at)

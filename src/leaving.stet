@@ -6,11 +6,11 @@ import json { Json }
 import server/db { Tx }
 import server/http
 import server/verbs { Verbs }
-import ./access { Reporter }
-import ./bookings
+import ./access { Reporter, Worker }
+import ./bookings { Booking }
 import ./departures
 import ./disruptions
-import ./kenyan_time { Stamp, hour, minute }
+import ./kenyan_time { Stamp, Time, hour, minute }
 import ./rebookings { Rebooked }
 
 pub fn add_routes(edit router: http.Router<Text>) {
@@ -53,10 +53,38 @@ fn report_leaving(reporter: Reporter, edit tx: Tx, id: Int, report: Report) -> R
     delayed = disruptions.parcels_on(edit tx, id)
   }
 
-  missed = left_behind(edit tx, id, position)
-  changes = bookings.rebook(reporter.worker, edit tx, missed + delayed, now)
-  rebookings.list_changes(reporter.worker, edit tx, changes, now, id, parcel_id => {
-    if missed.has(parcel_id) { :missed_bus } else { :departure_change }
+  rebook_upset(reporter.worker, edit tx, id, position, delayed, now)
+}
+
+// Moves all of a report's parcels in one rebooking. `position` is the last stop that's now left.
+fn rebook_upset(
+  worker: Worker,
+  edit tx: Tx,
+  id: Int,
+  position: Int,
+  delayed: [Int],
+  now: Time,
+) -> Rebooked {
+  (missed, rides) = (left_behind(edit tx, id, position), overrun_rides(edit tx, id, position))
+  for last in rides { bookings.carry_on(worker, edit tx, last, position + 1) }
+  carried = rides.map(last => last.parcel_id)
+
+  changes = bookings.rebook(
+    worker,
+    edit tx,
+    missed + carried + delayed,
+    now,
+    carried_past: carried,
+  ) catch error.Error { code: "already_aboard", .. } {
+    fail error.conflict(
+      "With the parcels that weren't scanned off, the bus is over its allowance.",
+      code: "already_aboard",
+    )
+  }
+
+  rebookings.list_changes(worker, edit tx, changes, now, id, parcel_id => {
+    if missed.has(parcel_id) { return :missed_bus }
+    if carried.has(parcel_id) { :carried_past } else { :departure_change }
   })
 }
 
@@ -77,5 +105,22 @@ fn left_behind(edit tx: Tx, id: Int, position: Int) -> List<Int> {
     where departure_id = {id} and position <= {position} and {id} is distinct from (
       select scan.departure_id from {access.scans()}
       where scan.parcel_id = held.parcel_id order by scan.id desc limit 1)
+    """)
+}
+
+// The last stretch of each ride that was to end by this stop, if its parcel is still in the hold. A
+// route may board the same bus again later, but the parcel is on its first ride.
+fn overrun_rides(edit tx: Tx, id: Int, position: Int) -> List<Booking> {
+  tx.all<Booking>("""
+    select distinct on (parcel_id) * from {access.bookings()} held
+    where departure_id = {id} and position < {position}
+      and not exists (
+        select 1 from {access.bookings()} next
+        where next.parcel_id = held.parcel_id and next.step = held.step + 1
+          and next.departure_id = {id} and next.position = held.position + 1)
+      and {id} = (
+        select scan.departure_id from {access.scans()}
+        where scan.parcel_id = held.parcel_id order by scan.id desc limit 1)
+    order by parcel_id, step
     """)
 }

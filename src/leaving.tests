@@ -399,6 +399,148 @@ test "of a scan onto a bus and a report at once, the parcel is either aboard or 
   })
 }
 
+// The parcels that bus 1's manifest has under this heading at each stop.
+fn manifest(heading: Str) -> List<List<Int>> {
+  shown = admin().get("/departures/1/manifest")
+  List.filled_by(3, stop => {
+    path = "stops.{stop}.{heading}"
+    List.filled_by(shown.int_at("{path}.size"), i => shown.int_at("{path}.{i}.parcel_id"))
+  })
+}
+
+test "a parcel that wasn't scanned off is carried on to the next stop, and replanned from there" {
+  with_server(() => {
+    has_bus_5 = each(true, false)
+    set_up(has_bus_5)
+    parcel = book(voi)
+    load(parcel)
+    wait_for("09:10")
+    expect listed(report(1)) == ["1 carried_past 09:30 {if has_bus_5 { "19:30" } else { "null" }}"]
+    expect times("left_at") == ["09:10", "09:10", "null"]
+    expect buses_of(parcel) == if has_bus_5 { [1, 5] } else { [1] }
+    expect manifest("unload") == [[], [], [parcel]] and held(1) == [4500, 4500]
+
+    // It had come off after all.
+    expect scan_off(add_worker("clerk", voi), parcel, voi).text_at("status") == "arrived"
+    expect held(1) == [0, 0]
+  })
+}
+
+test "a report is refused if what's aboard wouldn't fit, until something is scanned off" {
+  with_server(() => {
+    set_up()
+    parcel = book(voi)
+    load(parcel)
+    wait_for("08:00")
+    load(book(nairobi, from: voi, grams: 45_501), "09:05", office: voi)
+
+    // The second of these would also have delayed the bus.
+    time = each("09:10", "09:30")
+    wait_for(time)
+    refused = report(1)
+    expect is_refused(refused, "already_aboard")
+      and refused.text_at("error").contains("scanned off")
+    expect times("left_at") == ["null", "null", "null"] and held(1) == [4500, 45_501]
+    expect times("leaves_at") == ["07:00", "09:10", "13:00"]
+    expect admin().get("/rebookings").int_at("items.size") == 0
+
+    expect scan_off(add_worker("conductor"), parcel, voi).status() == 200
+    expect listed(report(1)).join("")
+      == if time == "09:10" { "" } else { "2 departure_change 13:30 13:50" }
+  })
+}
+
+test "a carried parcel may fill the hold, and one that missed the bus doesn't count" {
+  with_server(() => {
+    set_up()
+    parcel = book(voi)
+    load(parcel)
+    wait_for("08:00")
+    (grams, is_loaded) = each((45_500, true), (45_501, false))
+    other = book(nairobi, from: voi, grams: grams)
+    if is_loaded { load(other, "09:05", office: voi) }
+
+    wait_for("09:10")
+    entries = listed(report(1))
+    expect entries[0] == "1 carried_past 09:30 19:30" and buses_of(parcel) == [1, 5]
+    if is_loaded {
+      expect entries.size == 1 and held(1) == [4500, 50_000]
+    } else {
+      expect entries[1..] == ["2 missed_bus 13:30 null"] and held(1) == [4500, 4500]
+    }
+  })
+}
+
+test "a stranded parcel is carried past too, and isn't unloaded at a closed office" {
+  with_server(() => {
+    set_up(has_bus_5: false)
+    parcel = book(voi)
+    load(parcel)
+    for (office, name) in [(voi, "Voi"), (nairobi, "Nairobi")] {
+      expect admin().put("/offices/{office}", office_json(name, true, "14:00-22:00")).status()
+        == 200
+    }
+
+    wait_for("09:10")
+    expect listed(report(1)) == ["1 carried_past null null"] and held(1) == [4500, 4500]
+    expect manifest("unload") == [[], [], []] and manifest("ask_dispatcher") == [[], [], [parcel]]
+  })
+}
+
+test "a parcel that's carried to its destination is listed, even for the time that it had" {
+  with_server(() => {
+    set_up()
+    shortcut = add_bus(voi, "09:30", nairobi, "12:00")
+    parcel = book(nairobi)
+    load(parcel)
+    expect buses_of(parcel) == [1, shortcut]
+    sooner = first_bus_json(["07:00", "09:00", "09:10", "12:00"])
+    expect is_quiet(admin().put("/departures/1", sooner))
+
+    wait_for("08:45")
+    expect listed(report(1)) == ["1 carried_past 12:30 12:30"]
+    expect buses_of(parcel) == [1] and held(shortcut) == [0]
+  })
+}
+
+test "a parcel that was to board the same bus again is carried past its first stop, and listed once" {
+  with_server(() => {
+    // The slow bus is full from Voi to Nairobi, so the parcel is booked to overtake it there.
+    stations.add_offices()
+    stops = [(mombasa, "02 07:00"), (voi, "02 09:00"), (nairobi, "02 15:00"), (kisumu, "02 19:00")]
+    slow = stations.add_bus(5000, stops)
+    wait_for("06:00")
+    blocker = book(nairobi, from: voi)
+    fast = add_bus(voi, "10:00", nairobi, "14:00")
+    parcel = book(kisumu)
+    expect buses_of(blocker) == [slow] and buses_of(parcel) == [slow, fast, slow]
+
+    load(parcel)
+    wait_for("15:30")
+    expect listed(report(2)) == ["1 missed_bus 15:30 null", "2 carried_past 19:30 20:00"]
+    expect held(slow) == [4500, 4500, 4500] and held(fast) == [0]
+  })
+}
+
+test "whatever fails, a report is saved whole, and takes effect once" {
+  set_time_limit(5m)
+  with_server(() => {
+    set_up()
+    (carried, _) = (book(voi), book(nairobi))
+    load(carried)
+    conductor = add_worker("conductor")
+    wait_for("09:30")
+    _ = simulate(() => report_left(conductor, 1, 1))
+    expect report_left(conductor, 1, 1).status() == 200
+
+    shown = admin().get("/departures/1")
+    expect shown.text_at("stops.1.leaves_at") == shown.text_at("stops.1.left_at")
+    expect test_db.rows("select parcel_id, cause from rebooking order by id")
+      == [["1", "carried_past"], ["2", "missed_bus"]]
+    expect held(1) == [4500, 4500] and held(5) == [4500]
+  })
+}
+
 // A parcel for Nairobi that's waiting for its bus, as it was stored before there were reports.
 const old_rows: Sql = """
   insert into office (name, tue, handling_minutes, has_storeroom)

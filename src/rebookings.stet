@@ -24,6 +24,7 @@ pub type Cause =
   | scan
   | request
   | missed_bus
+  | carried_past
 
 pub Cause is Json
 pub Cause is Row
