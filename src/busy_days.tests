@@ -4,26 +4,35 @@ import json
 import keys
 import random { Rng }
 import sql
-import server/scenarios { TestClient, wait }
+import server/scenarios { Reply, TestClient, wait }
 import server/test_db
 import ./hours { Opening, Week }
 import ./offices { OfficeDetails }
 import ./stations {
-  add_worker, admin, book_across_kenya, bus_json, kisumu, scan_off, scan_on, send, wait_until,
-  with_server,
+  add_worker, admin, book_across_kenya, bus_json, kisumu, report_left, scan_off, scan_on, send,
+  wait_until, with_server,
 }
 
 with scenarios
 with Keys, keys.KeyChecks = stations.test_keys()
 
 // Each booked stretch, each parcel's last scan, and each stay at an office, in Kenyan time. A stay
-// begins as a bus arrives, or else at the last scan. It's overnight if it ends after `last_day`.
+// begins as a bus arrives, or else at the last scan. It's overnight if it ends after `last_day`. If
+// a parcel was rebooked on a bus that was overdue, that's taken to have arrived at the rebooking.
 const rides: Sql = """
-  with ride as (
+  with seen as (
+    select distinct on (parcel_id) scan.*, coalesce(bus.status = 'scheduled', false) as is_aboard,
+      coalesce(withdrawn_at, scan.at) at time zone interval '3 hours' as since
+    from scan left join departure bus on bus.id = departure_id order by parcel_id, scan.id desc
+  ), ride as (
     select booking.*, parcel.status, destination_id, bus.status as bus_status, allowance_grams,
       collect_at at time zone interval '3 hours' as collect_at,
+      here.left_at as from_left_at, next.left_at as to_left_at,
       here.office_id as from_id, here.leaves_at at time zone interval '3 hours' as leaves,
-      next.office_id as to_id, next.arrives_at at time zone interval '3 hours' as arrives,
+      next.office_id as to_id, greatest(next.arrives_at, (
+        select max(rebooking.at) from rebooking join seen using (parcel_id)
+        where parcel_id = parcel.id and seen.departure_id = bus.id and rebooking.at >= seen.at
+      )) at time zone interval '3 hours' as arrives,
       sum(booking.grams) over (partition by booking.departure_id, booking.position) as load,
       step = min(step) over (partition by parcel_id) as is_first,
       step = max(step) over (partition by parcel_id) as is_last
@@ -32,10 +41,6 @@ const rides: Sql = """
     join departure bus on bus.id = departure_id
     join stop here using (departure_id, position)
     join stop next on next.departure_id = bus.id and next.position = here.position + 1
-  ), seen as (
-    select distinct on (parcel_id) scan.*, coalesce(bus.status = 'scheduled', false) as is_aboard,
-      coalesce(withdrawn_at, scan.at) at time zone interval '3 hours' as since
-    from scan left join departure bus on bus.id = departure_id order by parcel_id, scan.id desc
   ), stay as (
     select a.parcel_id, a.to_id as office_id, b.from_id as next_id, a.arrives as came, b.leaves as goes,
       true as came_by_bus, a.arrives::date as last_day
@@ -60,6 +65,12 @@ fn broken_rules() -> List<List<Text?>> {
     {rides}
     select 'overloaded', parcel_id from ride where load > allowance_grams
     union select 'on a withdrawn bus', parcel_id from ride where bus_status <> 'scheduled'
+    union select 'waiting for a bus that has left', parcel_id from ride join seen using (parcel_id)
+      where from_left_at is not null and ride.departure_id is distinct from seen.departure_id
+    union select 'to come off where its bus has left', parcel_id from ride
+      where to_left_at is not null and not exists (
+        select from ride next where (next.parcel_id, next.step, next.departure_id, next.position)
+          = (ride.parcel_id, ride.step + 1, ride.departure_id, ride.position + 1))
     union select 'promised with no space', id from parcel
       where status = 'booked' and not is_provisional and id not in (select parcel_id from ride)
     union select 'not from its last scan', parcel_id from ride join seen using (parcel_id)
@@ -143,9 +154,23 @@ fn random_office(edit rng: Rng, id: Int) -> Text {
   })
 }
 
+// Reports a stop at either end of a booked stretch, from 30 minutes early to 12 hours late.
+fn report_due_bus(edit rng: Rng, conductor: TestClient) -> Reply {
+  due = test_db.rows("""
+    select stop.departure_id, stop.position from booking join stop
+      on stop.departure_id = booking.departure_id and stop.position - booking.position in (0, 1)
+    where left_at is null and leaves_at - now() between interval '-12 hours' and interval '30 minutes'
+    order by 1, 2
+    """)
+  [some(bus), some(stop)] =
+    (rng.choice(due) else ["1", "0"]).map(text => text?.to_int()) else panic("it has two numbers")
+  report_left(conductor, bus, stop)
+}
+
 test "whatever the staff do, the stored bookings keep every rule" {
   set_time_limit(5m)
-  seed = each(0..8)
+  seed = each(0..12)
+  has_reports = seed >= 8
   with_server(() => {
     var rng = random.new(u64(seed)), parcels: List<Int> = [0]
     for id in 1..=4 {
@@ -165,7 +190,7 @@ test "whatever the staff do, the stored bookings keep every rule" {
       shown = admin().get("/parcels/{parcel}")
       has_leg = shown.status() == 200 and shown.int_at("legs.size") > 0
       before = promises()
-      reply = match rng.below(17) {
+      reply = match rng.below(if has_reports { 22 } else { 17 }) {
         0..=2 if has_leg => scan_on(
           conductor,
           parcel,
@@ -184,16 +209,20 @@ test "whatever the staff do, the stored bookings keep every rule" {
           .post(if rng.below(2) == 0 { "/stranded/replan" } else { "/parcels/{parcel}/replan" }, "")
         10 => clerks[office - 1].post("/parcels/{parcel}/cancel", "")
         11 => clerks[office - 1].post("/parcels/{parcel}/collect", "")
+        17..=21 => report_due_bus(edit rng, conductor)
         else => send(clerks[office - 1], 1 + rng.below(1500), 1 + (office + rng.below(3)) % 4)
       }
 
       if reply.status() == 201 { parcels.push(reply.int_at("id")) }
       expect reply.status() < 500 and broken_rules() == []
       expect_new_dates_listed(before)
-      wait(1m * rng.below(20))
+
+      // Buses leave until the next evening, and can only be reported as they do.
+      wait(1m * rng.below(if has_reports { 40 } else { 20 }))
     }
 
     expect admin().get("/rebookings").int_at("items.size") > 0
+    expect test_db.rows("select 1 from stop where left_at is not null").is_empty() != has_reports
   })
 }
 

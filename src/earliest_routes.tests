@@ -13,7 +13,8 @@ import ./network_model { Bus, Call, Network, Parcel, Plan, Ride }
 import ./offices { OfficeDetails }
 import ./search_model { Station, random_station, time_of }
 import ./stations {
-  add_offices, add_worker, admin, kisumu, mombasa, scan_off, scan_on, send, voi, with_server,
+  add_offices, add_worker, admin, kisumu, mombasa, report_left, scan_off, scan_on, send, voi,
+  with_server,
 }
 import ./tracking { Leg }
 
@@ -327,6 +328,13 @@ fn Run.break_down(edit self) {
   @review_listed(admin().post("/departures/{bus}/breakdown", ""), @parcels_on(bus))
 }
 
+fn is_overloaded(parcels: [Parcel], bus: Int, allowance: Int) -> Bool {
+  parcels.flat_map(parcel => parcel.rides_aboard()).any(ride => {
+    aboard = parcels.filter(parcel => parcel.rides_aboard().has(ride))
+    ride.bus == bus and aboard.sum(parcel => parcel.grams) > allowance
+  })
+}
+
 // Delays it from one of its stops on, and gives it a new allowance.
 fn Run.change_bus(edit self) {
   id = @busy_bus() else return
@@ -338,13 +346,7 @@ fn Run.change_bus(edit self) {
 
   bus.allowance = @rng.below(7)
   reply = admin().put("/departures/{id}", bus_json(bus))
-  parcels = @network.parcels.values()
-  is_overloaded = parcels.flat_map(parcel => parcel.rides_aboard()).any(ride => {
-    aboard = parcels.filter(parcel => parcel.rides_aboard().has(ride))
-    ride.bus == id and aboard.sum(parcel => parcel.grams) > bus.allowance
-  })
-
-  if is_overloaded {
+  if is_overloaded(@network.parcels.values(), id, bus.allowance) {
     expect reply.text_at("code") == "already_aboard"
     return
   }
@@ -377,9 +379,13 @@ fn Run.replan(edit self) {
 // Scans it onto its next stretch, or onto the one after as if a scan had been missed.
 fn Run.load(edit self) {
   id = @rng.choice(@parcels_where(parcel => not parcel.plan.rides.is_empty())) else return
+  rides = copy @network.parcels[id].plan.rides
+  @load_onto(id, rides[if rides.size > 1 and @rng.below(4) == 0 { 1 } else { 0 }])
+}
+
+fn Run.load_onto(edit self, id: Int, ride: Ride) {
   var parcel = copy @network.parcels[id]
   rides = copy parcel.plan.rides
-  ride = rides[if rides.size > 1 and @rng.below(4) == 0 { 1 } else { 0 }]
   office = @network.start_of(ride).office
   expect scan_on(@conductor, id, ride.bus, office).status() == 200
   if parcel.bus == ride.bus and parcel.office == office { return }
@@ -410,7 +416,7 @@ fn Run.unload(edit self) {
   // What's left of its plan is the rides that it could still take from there.
   passed = parcel.plan.rides.find_where(ride => {
     start = @network.start_of(ride)
-    start.office == office and start.leaves >= @network.now
+    start.office == office and start.leaves >= @network.now and not start.has_left
   })
 
   parcel.plan.rides.remove_range(0, passed else 0)
@@ -504,6 +510,152 @@ test "whatever upsets parcels that are waiting for overdue buses, each may use o
     }
 
     for outcome in ["rerouted by an overdue bus", "stranded"] { expect run.seen.has(outcome) }
+  })
+}
+
+// Every stretch of each bus that has a parcel booked.
+fn Run.busy_rides(self) -> List<Ride> {
+  buses = @network.buses.keys().filter(bus => not @parcels_on(bus).is_empty())
+  buses.flat_map(bus => List.filled_by(@network.buses[bus].calls.size - 1, stop => Ride {
+    bus,
+    stop,
+  }))
+}
+
+// Most reports are for a stop that the bus could be leaving.
+fn Run.report(edit self) {
+  rides = @busy_rides()
+  due = rides.filter(ride => {
+    call = @network.start_of(ride)
+    not call.has_left and call.leaves <= @network.now <= call.leaves + 2
+  })
+
+  Ride { bus: id, stop } =
+    @rng.choice(if due.is_empty() or @rng.below(8) == 0 { rides } else { due }) else return
+  @report_stop(id, stop)
+}
+
+fn Run.report_stop(edit self, id: Int, stop: Int) {
+  calls = copy @network.buses[id].calls
+  reply = report_left(@conductor, id, stop)
+  if calls[stop].has_left {
+    expect reply.json_at("rebooked") == "[]"
+    return
+  }
+
+  if not (0 <= @network.now - calls[stop].leaves <= 12) {
+    expect reply.text_at("code") == "wrong_time"
+    return
+  }
+
+  var network = copy @network
+  causes = network.leave(id, stop)
+  if is_overloaded(network.parcels.values(), id, network.buses[id].allowance) {
+    expect reply.text_at("code") == "already_aboard"
+    @seen.add("overloaded")
+    return
+  }
+
+  (before, ids) = (copy @network.parcels, causes.keys().sorted())
+  @network = network
+  @review(ids)
+
+  // One that missed the bus or was carried past is always listed.
+  listed = ids.filter(parcel => {
+    causes[parcel] != "departure_change" or @network.parcels[parcel].plan != before[parcel].plan
+  })
+
+  expect reply.int_at("rebooked.size") == listed.size
+  for i, parcel in listed {
+    expect reply.int_at("rebooked.{i}.parcel_id") == parcel
+    expect reply.text_at("rebooked.{i}.cause") == causes[parcel]
+    for (name, plan) in [
+      ("was_collect_at", before[parcel].plan),
+      ("collect_at", @network.parcels[parcel].plan),
+    ] {
+      expect reply.json_at("rebooked.{i}.{name}")
+        == json.encode(plan.collect_at.map(at => Stamp { time: time_of(at) }))
+    }
+
+    @seen.add(causes[parcel])
+  }
+}
+
+// Hands in a parcel for one stretch of a busy bus, where it may be in the way of one that's
+// carried.
+fn Run.book_short_hop(edit self) {
+  ahead = @busy_rides().filter(ride => @network.start_of(ride).leaves > @network.now)
+  ride = @rng.choice(ahead) else return @book()
+  (office, destination) = (@network.start_of(ride).office, @network.end_of(ride).office)
+  grams = if @rng.below(2) == 0 { 1 } else { max(@network.free_grams(ride), 1) }
+  @hand_in(Parcel { grams, destination, office, since: @network.now })
+}
+
+// Otherwise stranded parcels pile up, until checking a replan of them all takes over a second.
+fn Run.cancel_stranded(edit self) {
+  for id in @parcels_where(parcel => parcel.plan.collect_at is none and not parcel.was_loaded) {
+    expect @clerks[@network.parcels[id].office - 1].post("/parcels/{id}/cancel", "").status() == 200
+    _ = @network.parcels.swap_remove(id)
+  }
+}
+
+// It has three to five stops and a small hold, and leaves within hours.
+fn random_stopping_bus(edit rng: Rng, now: Int) -> Bus {
+  var calls = List<Call>(), office: Int = 1 + rng.below(4), arrives: Int = now + 1 + rng.below(5)
+  for _ in 0..3 + rng.below(3) {
+    leaves = arrives + rng.below(2)
+    calls.push(Call { office, arrives, leaves })
+    office = 1 + (office + rng.below(3)) % 4
+    arrives = leaves + 1 + rng.below(2)
+  }
+
+  Bus { calls, allowance: 2 + rng.below(2) }
+}
+
+test "among any other changes, a report moves just the parcels that it should, to the earliest routes" {
+  set_time_limit(5m)
+  seed = each(0..6)
+  with_server(() => {
+    var run = Run(seed)
+    run.open_all_hours(has_storeroom: id => id != voi or seed % 2 == 0)
+
+    // By chance alone, few reports would overload a bus. This one leaves Voi with a full load
+    // aboard for each of its two stretches.
+    calls = List.filled_by(3, i => Call { office: 1 + i, arrives: 15 + 2 * i, leaves: 15 + 2 * i })
+    run.add(Bus { calls, allowance: 2 })
+    run.next_hour()
+    for office in [mombasa, voi] {
+      run.hand_in(Parcel { grams: 2, destination: office + 1, office, since: run.network.now })
+      run.load_onto(office, Ride { bus: 1, stop: office - 1 })
+    }
+
+    for _ in 0..3 { run.next_hour() }
+    run.report_stop(1, 1)
+
+    for hour in 0..70 {
+      run.next_hour()
+      if run.rng.below(3) == 0 { run.add(random_stopping_bus(edit run.rng, run.network.now)) }
+      for _ in 0..3 {
+        match run.rng.below(24) {
+          0 | 1 => run.book()
+          2..=6 => run.book_short_hop()
+          7..=14 => run.load()
+          15..=18 => run.report()
+          19 | 20 => run.unload()
+          21 => run.change_bus()
+          22 => run.replan()
+          else => run.break_down()
+        }
+
+        run.expect_same_plans()
+      }
+
+      if hour % 8 == 0 { run.cancel_stranded() }
+    }
+
+    for outcome in ["missed_bus", "carried_past", "departure_change", "overloaded"] {
+      expect run.seen.has(outcome)
+    }
   })
 }
 

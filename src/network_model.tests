@@ -2,7 +2,7 @@
 // with the planner or its SQL, and counts in whole hours from midnight on Monday.
 import ./search_model { Station }
 
-pub data Call { office: Int, arrives: Int, leaves: Int }
+pub data Call { office: Int, arrives: Int, leaves: Int, has_left: Bool = false }
 pub data Bus { calls: List<Call>, allowance: Int }
 
 // The stretch from one of a bus's stops to the next.
@@ -59,7 +59,7 @@ fn Network.first_spot(self, parcel: Parcel) -> Spot {
   var spot = Spot { rides: [], office: parcel.office, came: parcel.since, now: @now }
   for ride in parcel.rides_aboard() {
     spot = @spot_after(spot.rides + [ride])
-    if spot.came >= @now { return spot }
+    if spot.came >= @now and not @end_of(ride).has_left { return spot }
     spot = Spot { ..spot, came: @now, now: @now }  // The bus is overdue, if this is its last stop.
   }
 
@@ -69,12 +69,14 @@ fn Network.first_spot(self, parcel: Parcel) -> Spot {
 fn Network.can_hand_on(self, spot: Spot, hour: Int) -> Bool {
   station = @stations[spot.office]
   (spot.rides.is_empty() or station.is_open(spot.came))
+    and not (spot.rides.last() is some(ride) and @end_of(ride).has_left)
     and station.can_hand_on(spot.came, spot.now, hour)
 }
 
 fn Network.can_board(self, spot: Spot, ride: Ride) -> Bool {
-  Call { office, leaves, .. } = @start_of(ride)
-  spot.rides.last()?.next() == ride or (office == spot.office and @can_hand_on(spot, leaves))
+  Call { office, leaves, has_left, .. } = @start_of(ride)
+  spot.rides.last()?.next() == ride
+    or (office == spot.office and not has_left and @can_hand_on(spot, leaves))
 }
 
 fn Network.delivery(self, parcel: Parcel, spot: Spot) -> Plan? {
@@ -147,4 +149,32 @@ pub fn Network.rank(self, plan: Plan) -> (Int, Int, Int) {
   arrives = plan.rides.last().map(ride => @end_of(ride).arrives) else 0
   buses = plan.rides.count(ride => not plan.rides.has(ride.next()))
   (arrives, buses, plan.rides.size)
+}
+
+// Has a bus leave a stop now, and returns the cause for each parcel that this may move. A parcel
+// that's carried past is left with just its longer ride.
+pub fn Network.leave(edit self, bus: Int, stop: Int) -> Map<Int, Text> {
+  late = @now - @buses[bus].calls[stop].leaves
+  for position, edit call in @buses[bus].calls {
+    if position <= stop { call.has_left = true }
+    if position >= stop { call.leaves += late }
+    if position > stop { call.arrives += late }
+  }
+
+  var causes = Map<Int, Text>()
+  for id, edit parcel in @parcels {
+    booked = parcel.plan.rides.filter(ride => ride.bus == bus)
+    var rides = parcel.rides_aboard()
+    if parcel.bus != bus and booked.any(ride => ride.stop <= stop) {
+      causes[id] = "missed_bus"
+    } else if parcel.bus == bus and rides[rides.size - 1].stop + 1 <= stop {
+      while rides[rides.size - 1].stop < stop { rides.push(rides[rides.size - 1].next()) }
+      parcel.plan = Plan { rides }
+      causes[id] = "carried_past"
+    } else if late > 0 and not booked.is_empty() {
+      causes[id] = "departure_change"
+    }
+  }
+
+  causes
 }
