@@ -171,5 +171,33 @@ pub Migrations is db.Schema {
         """,
     ),
     db.step("add_left_at", "alter table stop add left_at timestamptz"),
+    // Only a parcel that's in the hold has space from a stop that's left, and any that has space up
+    // to that stop rides on. As an `always` rule, this would be checked for each of a bus's stops
+    // whenever a booking is written, which takes minutes on the largest.
+    db_rules.on_update(
+      "left_stop_is_passed",
+      "stop",
+      """
+        new.left_at is null or (
+          not exists (
+            select 1 from booking
+            where departure_id = new.departure_id and position = new.position
+              and departure_id is distinct from (
+                select departure_id from scan
+                where parcel_id = booking.parcel_id order by id desc limit 1))
+          and not exists (
+            select 1 from booking came
+            where departure_id = new.departure_id and position + 1 = new.position
+              and not exists (
+                select 1 from booking
+                where departure_id = new.departure_id and position = new.position
+                  and parcel_id = came.parcel_id)))
+        """,
+    ),
+    db_rules.on_update(
+      "stop_stays_left",
+      "stop",
+      "old.left_at is null or new.left_at is not distinct from old.left_at",
+    ),
   ]
 }

@@ -541,6 +541,32 @@ test "whatever fails, a report is saved whole, and takes effect once" {
   })
 }
 
+fn mark_left(position: Int) {
+  db.transaction(
+    tx => tx.execute(
+      "update stop set left_at = now() where departure_id = 1 and position = {position}"
+    )
+  )
+}
+
+test "the database itself refuses to have a stop left if a parcel is to get on or off there" {
+  with_server(() => {
+    set_up()
+    parcel = book(voi)
+    with db.Pool = db.new_pool(), db.Db = test_db.of_scene() {
+      expect mark_left(0) fails _
+      load(parcel)
+      mark_left(0)
+      expect mark_left(1) fails _
+
+      // Nor can a report be changed or undone.
+      wait_for("07:00")
+      expect mark_left(0) fails _
+      expect db.transaction(tx => tx.execute("update stop set left_at = null")) fails _
+    }
+  })
+}
+
 // A parcel for Nairobi that's waiting for its bus, as it was stored before there were reports.
 const old_rows: Sql = """
   insert into office (name, tue, handling_minutes, has_storeroom)
