@@ -1,7 +1,7 @@
 #!/usr/bin/env python3
 """Runs the built server on the national timetable, entered for 15 days and then for a year.
 
-It takes about two minutes, and needs psql, PORT, and an empty database in DATABASE_URL. PROGRAM
+It takes about three minutes, and needs psql, PORT, and an empty database in DATABASE_URL. PROGRAM
 has to come from `stet build`, since a development build is too slow.
 """
 import os
@@ -13,6 +13,7 @@ from datetime import timedelta
 from pathlib import Path
 
 sys.path.insert(0, str(Path(__file__).resolve().parent.parent / "test"))
+from largest_report import report_largest_bus
 from national_network import (
     START, add_bus, add_clerk, add_office, add_towns, booked_grams, call, main, ok, random_offices,
     schedule, timed,
@@ -31,7 +32,8 @@ def add_days(days):
         insert into departure (id, bus, allowance_grams)
         select 1000000 + bus, 'KDA 123A', 50000
         from generate_series({500 * days.start}, {500 * days.stop - 1}) bus;
-        copy stop from stdin csv;\n{"".join(rows)}\\.
+        copy stop (departure_id, position, office_id, arrives_at, leaves_at)
+        from stdin csv;\n{"".join(rows)}\\.
         analyze departure, stop;
         """
     psql = ["psql", "--quiet", "--set=ON_ERROR_STOP=1", os.environ["DATABASE_URL"]]
@@ -73,6 +75,7 @@ def scene():
     assert booked_grams(third) == [0] and booked_grams(last_ferry) == [45_150]
 
     find_nothing(clerk, outpost, lamu)
+    report_largest_bus()
 
 
 def time_stranding(entered, ferry):
