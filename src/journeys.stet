@@ -343,6 +343,94 @@ pub proof fn only_its_own_bus_is_overdue(
   }
 }
 
+// Nor is it left waiting for a bus that has gone, or to come off one that has passed. Whichever
+// plan it's given, it's in the hold on both sides of each stop that's left. A stranded parcel only
+// keeps the ride that it had, so that has to end at a stop that isn't.
+pub proof fn left_stops_are_ridden_through(
+  journey: Journey,
+  plan: Plan,
+  timetable: Timetable,
+  now: Time,
+  step: Int,
+) {
+  require journey.stands_by(plan, timetable, now) or journey.is_given(plan, timetable, now)
+
+  claim if timetable.stretch_on(plan.route, step) is some(stretch) and stretch.from.has_left {
+    (step == 0 and journey.last_scan.is_aboard) or timetable.stays_aboard(plan.route, step)
+  }
+
+  claim if timetable.stretch_on(plan.route, step) is some(stretch) and stretch.to.has_left {
+    timetable.stays_aboard(plan.route, step + 1)
+      or (plan.collect_at is none and step == journey.leg_size(timetable) - 1)
+  }
+
+  if plan.collect_at is some(at) {
+    not_before = if journey.can_take(timetable, now, now, plan.route, at) {
+      now
+    } else {
+      journey.last_scan.at
+    }
+
+    changes_only_where_not_left(journey, timetable, now, not_before, plan.route, at, step)
+    changes_only_where_not_left(journey, timetable, now, not_before, plan.route, at, step + 1)
+  } else {
+    stays_on_its_leg(journey, timetable, plan.route, plan.route.size, step)
+    stays_on_its_leg(journey, timetable, plan.route, plan.route.size, step + 1)
+  }
+}
+
+// This is about the stop between a step and the one before it.
+proof fn changes_only_where_not_left(
+  journey: Journey,
+  timetable: Timetable,
+  now: Time,
+  not_before: Time,
+  route: [Size],
+  at: Int,
+  step: Int,
+) {
+  require journey.can_take(timetable, now, not_before, route, at)
+
+  claim if timetable.stretch_on(route, step) is some(stretch) and stretch.from.has_left {
+    (step == 0 and journey.last_scan.is_aboard) or timetable.stays_aboard(route, step)
+  }
+
+  claim if timetable.stretch_on(route, step - 1) is some(stretch) and stretch.to.has_left {
+    timetable.stays_aboard(route, step)
+  }
+
+  (bound, trip) = (journey.bound_size(timetable, now), journey.trip(timetable, now, not_before))
+  if step < bound {
+    stays_on_its_leg(journey, timetable, route, bound, step)
+  } else if step <= route.size {
+    place = timetable.place_after(trip, route[bound..], step - bound)
+    prove place.bus == timetable.stretch_on(route, step - 1)?.to
+    if step < route.size {
+      prove timetable.stretch_on(route, step) is some(next)
+        and timetable.may_board(place, next.from)
+    }
+  }
+}
+
+proof fn stays_on_its_leg(
+  journey: Journey,
+  timetable: Timetable,
+  route: [Size],
+  size: Int,
+  step: Int,
+) {
+  require 0 <= size <= min(journey.leg_size(timetable), route.size)
+  require route[..size] == journey.plan.route[..size]
+
+  claim if 1 <= step < size { timetable.stays_aboard(route, step) }
+
+  if 1 <= step < size {
+    prove range_list(1, journey.plan.route.size)[step - 1] == step
+    prove timetable.stays_aboard(journey.plan.route, step)
+    prove route[..size][step - 1] == route[step - 1] and route[..size][step] == route[step]
+  }
+}
+
 // The planner goes by the time of collection, and the spec asks for the earliest arrival. They
 // agree, for any parcel that's ready by the deadline and isn't at its destination already.
 pub proof fn soonest_arrives_first(
