@@ -405,10 +405,6 @@ proof fn changes_only_where_not_left(
   } else if step <= route.size {
     place = timetable.place_after(trip, route[bound..], step - bound)
     prove place.bus == timetable.stretch_on(route, step - 1)?.to
-    if step < route.size {
-      prove timetable.stretch_on(route, step) is some(next)
-        and timetable.may_board(place, next.from)
-    }
   }
 }
 
@@ -426,8 +422,6 @@ proof fn stays_on_its_leg(
 
   if 1 <= step < size {
     prove range_list(1, journey.plan.route.size)[step - 1] == step
-    prove timetable.stays_aboard(journey.plan.route, step)
-    prove route[..size][step - 1] == route[step - 1] and route[..size][step] == route[step]
   }
 }
 
