@@ -1,6 +1,6 @@
 # Parcels by Connecting Bus
 
-An HTTP service, on Postgres, for the parcel offices of Kenyan bus stations. It books hold space across connecting buses for the earliest arrival. When a bus breaks down or the timetable changes, it rebooks each affected parcel from its last scan, and lists the new collection times. NOTES.md has the rules.
+An HTTP service, on Postgres, for the parcel offices of Kenyan bus stations. It books hold space across connecting buses for the earliest arrival. When a bus breaks down, the timetable changes or a bus leaves without a parcel, it rebooks each affected parcel from its last scan, and lists the new collection times. NOTES.md has the rules.
 
 It books up to 14 days (336 hours) ahead. If no route would have a parcel ready by then, a new one is turned away, and any other is stranded, unless it can keep the route that it was promised. Departures can be entered a year ahead.
 
@@ -40,7 +40,8 @@ All but `GET /healthz` need a bearer token. The admin may also do what a dispatc
 | Clerk | `POST /parcels` | `grams`, `destination_id`. Books it from the clerk's office, or gets 409 `no_route` |
 | | `POST /parcels/:id/collect`, `…/cancel` | Hands over, or cancels, a parcel that's at the clerk's office |
 | Conductor | `POST /parcels/:id/load` | `departure_id`, `office_id`. Gets 409 `not_booked` for the wrong bus |
-| Either | `POST /parcels/:id/unload` | `office_id`, which for a clerk is their own. Replans a parcel that's late or astray, even one that had `arrived`. Lists an arrival whose collection date has changed |
+| Conductor or dispatcher | `POST /departures/:id/left` † | `stop`, counted from 0. Reports that the bus has left it (see below) |
+| Clerk or conductor | `POST /parcels/:id/unload` | `office_id`, which for a clerk is their own. Replans a parcel that's late or astray, even one that had `arrived`. Lists an arrival whose collection date has changed |
 | Dispatcher | `POST /offices`, `PUT /offices/:id` † | `name`, `hours`, `handling_minutes`, `has_storeroom`. It's closed on a day that `hours` leaves out |
 | | `POST /departures`, `PUT /departures/:id` † | `bus`, `allowance_grams`, and 2 to 100 `stops`, each with `office_id` and `arrives_at`, `leaves_at` or both |
 | | `POST /departures/:id/breakdown` †, `…/cancel` † | Withdraws the bus |
@@ -48,7 +49,7 @@ All but `GET /healthz` need a bearer token. The admin may also do what a dispatc
 | Everyone | `GET /parcels?status&destination_id`, `GET /parcels/:id` | A status is `booked`, `stranded`, `arrived`, `collected` or `canceled`. One parcel also has its `legs` and `scans` |
 | | `GET /rebookings?departure_id&destination_id` | Old and new collection times, newest first |
 | | `GET /departures/:id/manifest` | Each stop's `unload`, `load` and `ask_dispatcher` ‡ |
-| | `GET /offices`, `GET /departures?office_id&since`, `GET /departures/:id` | The timetable |
+| | `GET /offices`, `GET /departures?office_id&since`, `GET /departures/:id` | The timetable. A stop's `left_at` is null until it's reported |
 | Admin | `GET /accounts`, `POST /accounts` | `name`, `role` (`clerk`, `conductor`, `dispatcher` or `admin`), and a clerk's `office_id` |
 | | `POST /accounts/:id/token`, `DELETE /accounts/:id/token` | Replaces, or revokes, its token. Account 1's is ADMIN_TOKEN, so that gets 409 `token_is_a_setting` |
 
@@ -58,9 +59,21 @@ All but `GET /healthz` need a bearer token. The admin may also do what a dispatc
 
 A list has up to 100 `items`, and a `next` to pass as `after`. An error has an `error`, and often a `code`. Send an `Idempotency-Key` header to make a change safe to retry.
 
+## Reporting that a bus has left
+Reporting is optional, and a bus that nobody reports goes by its timetable. **A report can't be undone,** even by changing the bus's times, so scan parcels on and off first. It covers that stop and any earlier one, and from then on no route boards the bus or gets off it there. Sending it again changes nothing.
+
+| A parcel that | Is listed as | And |
+|-|-|-|
+| Was to board there, and wasn't scanned on | `missed_bus` | Is replanned from its last scan |
+| Was to come off there, and wasn't scanned off | `carried_past` | Takes space to the bus's next stop, and is replanned from the hold |
+| Is moved by the delay, if the report is over 10 minutes late | `departure_change` | Is treated as if a dispatcher had entered that delay |
+
+A report that's over 30 minutes before the stop's `leaves_at`, or over 12 hours after it, gets 409 `wrong_time`. If the parcels that were carried past would overload the bus, it gets 409 `already_aboard`. Scan something off, or have the allowance raised, and send it again.
+
 ## What's proved, and what isn't
-**Proved,** of the planner, for the timetable, free space and last scans that it's given. A new parcel is planned as a rebooking of one that has no route. The times are the timetable's, so none of this covers a delay that nobody has entered, or a booked bus that the parcel has missed.
+**Proved,** of the planner, for the timetable, free space, last scans and left stops that it's given. A new parcel is planned as a rebooking of one that has no route. The times are the timetable's, so none of this covers a delay, or a missed bus, that nobody has entered or reported.
 - A route that the search finds, or that passes a recheck, has room on every stretch. The parcel goes on and off buses only at open offices, with the whole handling time between, and waits overnight only at one with a storeroom.
+- No plan has a parcel board a bus at a stop that it has left, even its own overdue bus, and no plan with a collection time has it get off at one. A stranded parcel only keeps the ride that it had. Making that longer when the bus leaves its stop is only tested.
 - A new route has its parcel ready within 336 hours. Only the route that a parcel was already promised can be later.
 - A new route boards no bus that should have left, with one exception. A parcel that's marked as waiting may begin with its old route's first bus, if it was scanned in at that office in time, and the bus isn't overdue at its next stop.
 - After a rebooking, each parcel has its own old route, which still keeps the rules and is no later than promised. Or else it has a route that keeps them, and neither a new route nor its promised one, in the room that's left, would let it be collected sooner. It's only stranded if there's no such route.
@@ -76,21 +89,24 @@ A list has up to 100 `items`, and a `next` to pass as `after`. An error has an `
 
 The proofs stop at the SQL, which they can't see into. They don't rule out a panic, which fails the request and rolls it back.
 
-**Checked at every commit,** by the database: no stretch is over its allowance, a withdrawn bus has no bookings, and an `arrived` parcel was last scanned in at its destination.
+**Checked at every commit,** by the database: no stretch is over its allowance, a withdrawn bus has no bookings, and an `arrived` parcel was last scanned in at its destination. Whenever a stop is reported or changed, it also checks that no parcel is booked on or off there if it's left, and that its `left_at` stays.
 
 **Only tested:**
 - Finding the parcels that a change affects, the order in which they move, which of them stay on a bus that has shrunk, and the choice among equally early routes.
 - Marking a parcel as waiting, which a new or stranded one isn't, nor one whose first bus was withdrawn, nor any in a dispatcher's replan.
+- A report's checks, that it takes effect once, its delay, finding the parcels that missed the bus or were carried past, the space that those take, and their causes.
 - Listing each new collection date, including an arrival's.
-- Reading the timetable, free space and last scans from SQL, and no more of the timetable than was asked for, refusing a departure that's over 366 days ahead, and saving the plans.
+- Reading the timetable, free space, last scans and left stops from SQL, and no more of the timetable than was asked for, refusing a departure that's over 366 days ahead, and saving the plans.
 - Scans and the space that they release, handing over, an arrived parcel's time, manifests, replies, roles, and races and retries.
 
-Two sets of random tests go through the server. src/earliest_routes.tests compares each booking, refusal, rebooking and stranding with a model that tries every route, and checks that scans along a plan never rebook it. src/busy_days.tests checks the rules against the tables after each request, with hours that differ from day to day, and that each new collection date is listed. src/distant_buses.tests fails if planning reads the rest of the year's buses.
+Two sets of random tests go through the server. src/earliest_routes.tests compares each booking, refusal, report, rebooking and stranding with a model that tries every route, and checks that scans along a plan never rebook it. src/busy_days.tests checks the rules against the tables after each request, with hours that differ from day to day, and that each new collection date is listed. src/distant_buses.tests fails if planning reads the rest of the year's buses.
 
 ## Size
 Changes take turns. With 100 offices and 15,000 departures over a month, a booking took about 0.1 s, and a breakdown with 300 parcels under 1 s. The slowest case, moving 200 parcels to a bus that's nearly 14 days away, took 2 to 3 s. test/national_network.py measures these, with DAYS=30.
 
 A search that finds nothing reads 14 days of buses, however many more are entered. With a year of those departures, a refused booking took 0.4 s, and a breakdown that stranded 300 parcels 0.6 s, against 0.5 s with only 15 days. Moving 300 parcels to the last bus that could be booked took 3 s. slow/long_timetable.py measures these, on the program that `stet build` writes.
+
+The largest report, which carried 250 parcels past 98 stops and left 50 behind, took 6 s, or 8 s with a year entered. test/largest_report.py measures it.
 
 Scans and bookings wait behind such a change, and if over a dozen are waiting, so do reads of a parcel, a departure or a manifest. A change that plans for over a minute, or needs over 2 GiB, is rolled back.
 
