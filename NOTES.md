@@ -1,7 +1,7 @@
 # Notes
 
 ## Open questions
-None.
+- What should a correction do when the new weight doesn't fit? Its ticket doesn't say, and rule 1 has to hold. For now parcels are rebooked to make it fit, as below. If what's already aboard a bus would be over its allowance, the correction is refused, so the wrong weight stays until something is scanned off or the allowance is raised.
 
 ## Rules that must always hold
 1. The grams booked on a bus never exceed its allowance on any stretch of road, counting parcels that were carried past their stop.
@@ -19,6 +19,8 @@ None.
 13. Whenever a parcel's collection date changes, it's listed with its new time, unless it was canceled.
 14. Once a bus has left a stop, no parcel is booked to wait for it there, or to come off there, whatever the timetable says.
 15. A report that a bus has left takes effect once, however often it's sent.
+16. A parcel has one weight, wherever it's shown or counted.
+17. A correction of a parcel's weight never changes where or when it was last scanned.
 
 ## Other rules
 - An office has one opening for each weekday, somewhere between 00:00 and 24:00, with no lunch breaks or holidays.
@@ -48,6 +50,11 @@ None.
 - If what's aboard would then be over the allowance on any stretch, even one that's behind the bus, the whole report gets 409 `already_aboard`. Parcels that missed the bus don't count.
 - All of a report's parcels move in one rebooking, and each is listed once, with that departure's id. One that only the delay moves has the cause `departure_change`.
 - A stop stays left when its times are changed, and a `left_at` in such a change is ignored. A new departure's may only be null.
+- A correction is checked in this order: anyone but a clerk gets 403, a bad weight 400, an unknown parcel 404, a collected or canceled one 409 `wrong_status`, a clerk of the wrong office 409 `not_here`, and the weight that it already has 200. A parcel that was last scanned onto a bus is at no office, even if that bus is withdrawn, so only the office where it was handed in can correct it.
+- A correction that fits on every stretch that its parcel holds rechecks no plan, not even that parcel's. No correction replans a stranded parcel, or moves an arrived one's time.
+- A heavier parcel that no longer fits on a bus that it has yet to board gets a new route from its last scan, or is stranded. It takes no other parcel's place there, however old it is.
+- A heavier parcel that's in a bus's hold keeps its space as far as its booked stop. Parcels that have yet to board that bus keep their places, oldest first, if they still fit, and the rest get new routes or are stranded. If what's aboard would be over the allowance on any stretch, the correction gets 409 `already_aboard`, and changes nothing.
+- All the parcels that a correction moves do so in one rebooking, and are listed as `weight_change`, with no departure's id.
 - An arrival is listed, with the cause `scan`, if its collection time falls on another date in Kenya than the one that the parcel had, or if just one of the two is null. A change within the same date isn't.
 - A change to an office moves the collection time of a parcel that has arrived there, unless it's ready already. If the office never opens, the parcel stays `arrived`, with no time.
 - An arrived parcel that's scanned in at another office is astray like any other. It's booked from there on the room that's free then, or stranded, and either way it's listed as a rebooking with the time that was withdrawn. A collected or canceled parcel refuses scans.
