@@ -39,6 +39,7 @@ All but `GET /healthz` need a bearer token. The admin may also do what a dispatc
 |-|-|-|
 | Clerk | `POST /parcels` | `grams`, `destination_id`. Books it from the clerk's office, or gets 409 `no_route` |
 | | `POST /parcels/:id/collect`, `…/cancel` | Hands over, or cancels, a parcel that's at the clerk's office |
+| | `POST /parcels/:id/weight` | `grams`. Corrects the weight of a parcel that was handed in at the clerk's office, or is there now |
 | Conductor | `POST /parcels/:id/load` | `departure_id`, `office_id`. Gets 409 `not_booked` for the wrong bus |
 | Conductor or dispatcher | `POST /departures/:id/left` † | `stop`, counted from 0. Reports that the bus has left it (see below) |
 | Clerk or conductor | `POST /parcels/:id/unload` | `office_id`, which for a clerk is their own. Replans a parcel that's late or astray, even one that had `arrived`. Lists an arrival whose collection date has changed |

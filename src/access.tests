@@ -42,6 +42,7 @@ test "each route admits just its own roles" {
       ("POST", "/parcels", "clerk"),
       ("POST", "/parcels/9/collect", "clerk"),
       ("POST", "/parcels/9/cancel", "clerk"),
+      ("POST", "/parcels/9/weight", "clerk"),
       ("POST", "/parcels/9/load", "conductor"),
       ("POST", "/parcels/9/unload", "clerk conductor"),
     ] {

@@ -122,6 +122,15 @@ pub fn carry_on(worker: Worker, edit tx: Tx, last: Booking, to_position: Int) {
   _ = tx.insert_all(worker.bookings(), onward)
 }
 
+// A foreign key ties each booking's weight to its parcel's, so the bookings are taken out while
+// that changes. This doesn't look for room.
+pub fn set_weight(worker: Worker, edit tx: Tx, parcel_id: Int, grams: Int) {
+  held = tx.all<Booking>("select * from {access.bookings()} where parcel_id = {parcel_id}")
+  tx.execute("delete from {worker.bookings()} where parcel_id = {parcel_id}")
+  tx.must_change("update {worker.parcels()} set grams = {grams} where id = {parcel_id}")
+  _ = tx.insert_all(worker.bookings(), held.map(booking => Booking { ..booking, grams }))
+}
+
 // Ends a parcel's travels, and gives back all of its space.
 pub fn finish(worker: Worker, edit tx: Tx, parcel_id: Int, status: Status, collect_at: Stamp?) {
   tx.execute("delete from {worker.bookings()} where parcel_id = {parcel_id}")

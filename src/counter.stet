@@ -19,7 +19,7 @@ pub fn add_routes(edit router: http.Router<Text>) {
   router.change("POST /parcels/:id/cancel", cancel)
 }
 
-type Grams = Int where 1 <= it <= 100_000_000
+pub type Grams = Int where 1 <= it <= 100_000_000
 data NewParcel is Json { grams: Grams, destination_id: Int }
 
 // The parcel is scanned in at the clerk's office, and then planned as any other that has no route.
@@ -58,7 +58,7 @@ fn cancel(clerk: Clerk, edit tx: Tx, id: Int) -> ParcelView {
   tracking.view(edit tx, id)
 }
 
-fn require_at_counter(clerk: Clerk, edit tx: Tx, id: Int) {
+pub fn require_at_counter(clerk: Clerk, edit tx: Tx, id: Int) {
   last = tracking.last_scan(edit tx, id)
   if last.kind == :loaded or last.office_id != clerk.office_id {
     fail error.conflict("The parcel isn't at your office.", code: "not_here")

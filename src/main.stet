@@ -20,6 +20,7 @@ import ./offices
 import ./rebookings
 import ./scanning
 import ./tracking
+import ./weighing
 
 const longest_planning = 60s
 
@@ -47,6 +48,7 @@ fn add_routes(edit router: http.Router<Text>) {
       scanning.add_routes(edit planning)
       disruptions.add_routes(edit planning)
       leaving.add_routes(edit planning)
+      weighing.add_routes(edit planning)
     },
   )
 

@@ -70,7 +70,7 @@ fn unload(unloader: Unloader, edit tx: Tx, id: Int, unloading: Unloading) -> Par
   tracking.view(edit tx, id)
 }
 
-fn find_in_care(edit tx: Tx, id: Int) -> Parcel {
+pub fn find_in_care(edit tx: Tx, id: Int) -> Parcel {
   tracking.find_with_status(edit tx, id, [:booked, :stranded, :arrived])
 }
 

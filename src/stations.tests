@@ -141,3 +141,7 @@ pub fn break_down(bus: Int) -> Reply { admin().post("/departures/{bus}/breakdown
 pub fn report_left(worker: TestClient, bus: Int, stop: Int) -> Reply {
   worker.post("/departures/{bus}/left", json.object().put("stop", stop).finish())
 }
+
+pub fn correct(clerk: TestClient, parcel_id: Int, grams: Int) -> Reply {
+  clerk.post("/parcels/{parcel_id}/weight", json.object().put("grams", grams).finish())
+}

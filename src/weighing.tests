@@ -1,0 +1,269 @@
+import keys
+import server/scenarios { Reply }
+import server/test_db
+import ./stations {
+  add_offices, add_worker, admin, break_down, held, kisumu, mombasa, nairobi, office_json, scan_off,
+  scan_on, send, stamp, voi, wait_until, with_server,
+}
+
+with scenarios
+with Keys, keys.KeyChecks = stations.test_keys()
+
+// Everything here happens on Tuesday.
+fn wait_for(time: Str) { wait_until("02 {time}") }
+
+fn add_bus(from: Int, leaves: Str, to: Int, arrives: Str, allowance_grams: Int = 50_000) -> Int {
+  stations.add_bus(allowance_grams, [(from, "02 {leaves}"), (to, "02 {arrives}")])
+}
+
+// Adds the offices and buses 1 to 3, with these allowances. It's then 06:00.
+fn set_up(bus_2: Int = 50_000, bus_3: Int = 50_000) {
+  add_offices()
+  _ = add_bus(mombasa, "07:00", nairobi, "13:00")
+  _ = add_bus(nairobi, "14:00", kisumu, "19:00", bus_2)
+  _ = add_bus(nairobi, "16:00", kisumu, "21:00", bus_3)
+  wait_for("06:00")
+}
+
+fn book(grams: Int, from: Int = mombasa, to: Int = kisumu) -> Int {
+  send(add_worker("clerk", from), grams, to).int_at("id")
+}
+
+fn load(parcel: Int, time: Str = "06:55", bus: Int = 1, office: Int = mombasa) {
+  wait_for(time)
+  expect scan_on(add_worker("conductor"), parcel, bus, office).status() == 200
+}
+
+fn unload(parcel: Int, time: Str, office: Int) {
+  wait_for(time)
+  expect scan_off(add_worker("conductor"), parcel, office).status() == 200
+}
+
+fn correct(parcel: Int, grams: Int, office: Int = mombasa) -> Reply {
+  stations.correct(add_worker("clerk", office), parcel, grams)
+}
+
+// A time on Tuesday as its hours and minutes. Any other, or a null, stays as JSON.
+fn clock(shown: Str) -> Text { shown.trim_prefix(`"2027-03-02T`).trim_suffix(`:00+03:00"`) }
+
+// A parcel's weight, status, buses and collection time.
+fn summary(parcel: Int) -> Text {
+  shown = admin().get("/parcels/{parcel}")
+  buses = List.filled_by(shown.int_at("legs.size"), leg => shown.int_at("legs.{leg}.departure_id"))
+  "{shown.int_at("grams")} {shown.text_at("status")} {buses} {clock(shown.json_at("collect_at"))}"
+}
+
+// Each rebooking's parcel, cause, and old and new times, oldest first.
+fn listed() -> List<Text> {
+  shown = admin().get("/rebookings")
+  List
+    .filled_by(shown.int_at("items.size"), i => {
+      (parcel, cause) = (shown.int_at("items.{i}.parcel_id"), shown.text_at("items.{i}.cause"))
+      was = clock(shown.json_at("items.{i}.was_collect_at"))
+      "{parcel} {cause} {was} {clock(shown.json_at("items.{i}.collect_at"))}"
+    })
+    .reversed()
+}
+
+// Makes a correction that has to be taken, and to leave the parcel's scans as they were.
+fn expect_corrected(parcel: Int, grams: Int, office: Int = mombasa) {
+  before = admin().get("/parcels/{parcel}")
+  reply = correct(parcel, grams, office)
+  expect reply.status() == 200 and reply.body == admin().get("/parcels/{parcel}").body
+  expect reply.int_at("grams") == grams
+  for name in ["id", "scans", "is_provisional"] {
+    expect reply.json_at(name) == before.json_at(name)
+  }
+}
+
+fn stored_rows() -> List<List<List<Text?>>> {
+  [
+    test_db.rows("select * from parcel order by id"),
+    test_db.rows("select * from booking order by parcel_id, step"),
+    test_db.rows("select * from scan order by id"),
+    test_db.rows("select * from rebooking order by id"),
+  ]
+}
+
+// Makes a correction that has to get a 409, and to change nothing.
+fn expect_refused(parcel: Int, grams: Int, code: Str, office: Int = mombasa) {
+  before = stored_rows()
+  reply = correct(parcel, grams, office)
+  expect reply.status() == 409 and reply.text_at("code") == code and stored_rows() == before
+}
+
+test "a corrected parcel keeps its number and its plan, and has the new weight everywhere" {
+  with_server(() => {
+    set_up()
+    parcel = book(450)
+    expect summary(parcel) == "450 booked [1, 2] 19:30"
+    wait_for("06:45")
+    expect_corrected(parcel, 4500)
+    expect summary(parcel) == "4500 booked [1, 2] 19:30" and listed() == []
+    expect admin().get("/parcels/{parcel}").int_at("scans.size") == 1
+    expect admin().get("/parcels").int_at("items.0.grams") == 4500
+    for bus in [1, 2] {
+      manifest = admin().get("/departures/{bus}/manifest")
+      for path in ["stops.0.load.0.grams", "stops.0.booked_grams", "stops.1.unload.0.grams"] {
+        expect manifest.int_at(path) == 4500
+      }
+    }
+
+    before = stored_rows()
+    expect_corrected(parcel, 4500)
+    expect stored_rows() == before
+  })
+}
+
+test "a lighter parcel frees its space for new ones" {
+  with_server(() => {
+    set_up()
+    (parcel, clerk) = (book(45_000), add_worker("clerk", mombasa))
+    wait_for("06:10")
+    expect send(clerk, 10_000, nairobi).text_at("code") == "no_route"
+    wait_for("06:15")
+    expect_corrected(parcel, 4500)
+    wait_for("06:20")
+    expect send(clerk, 10_000, nairobi).text_at("collect_at") == stamp("02 13:30")
+    expect held(1) == [14_500]
+  })
+}
+
+test "a lighter parcel only gets a sooner bus by a dispatcher's replan" {
+  with_server(() => {
+    set_up(bus_2: 10_000)
+    parcel = book(45_000)
+    wait_for("06:15")
+    expect_corrected(parcel, 4500)
+    expect summary(parcel) == "4500 booked [1, 3] 21:30" and listed() == []
+
+    wait_for("06:20")
+    expect add_worker("dispatcher").post("/parcels/{parcel}/replan", "").status() == 200
+    expect summary(parcel) == "4500 booked [1, 2] 19:30"
+  })
+}
+
+test "a stranded parcel that now fits a bus still waits for a dispatcher's replan" {
+  with_server(() => {
+    set_up(bus_3: 10_000)
+    parcel = book(45_000)
+    wait_for("06:10")
+    expect admin().post("/departures/2/cancel", "").status() == 200
+    wait_for("06:15")
+    expect_corrected(parcel, 4500)
+    expect summary(parcel) == "4500 stranded [] null" and listed() == ["1 cancellation 19:30 null"]
+
+    wait_for("06:20")
+    expect add_worker("dispatcher").post("/parcels/{parcel}/replan", "").status() == 200
+    expect summary(parcel) == "4500 booked [1, 3] 21:30"
+  })
+}
+
+test "a parcel is corrected where it was handed in, or where it is, with no new handling time" {
+  with_server(() => {
+    set_up()
+    parcel = book(4500)
+    load(parcel)
+    wait_for("08:00")
+    for grams in [450, 4500] { expect_refused(parcel, grams, "not_here", nairobi) }
+    expect_corrected(parcel, 450)
+    expect held(1) == [450] and held(2) == [450]
+
+    unload(parcel, "13:00", nairobi)
+    wait_for("13:45")
+    expect_refused(parcel, 500, "not_here", kisumu)
+    expect_corrected(parcel, 500, nairobi)
+    expect summary(parcel) == "500 booked [2] 19:30" and held(2) == [500]
+
+    // Its last scan is still in Nairobi, but that one didn't take it in.
+    load(parcel, "13:55", bus: 2, office: nairobi)
+    expect_refused(parcel, 600, "not_here", nairobi)
+    expect_corrected(parcel, 600)
+    expect listed() == []
+  })
+}
+
+test "an arrived parcel keeps its time, and can't be corrected once it's collected" {
+  with_server(() => {
+    set_up()
+    parcel = book(4500)
+    load(parcel)
+    unload(parcel, "13:00", nairobi)
+    load(parcel, "13:55", bus: 2, office: nairobi)
+    unload(parcel, "19:00", kisumu)
+    wait_for("19:10")
+    expect_corrected(parcel, 4600, kisumu)
+    expect summary(parcel) == "4600 arrived [] 19:30"
+
+    // Nor does it move once it's ready, even if the office's hours have changed since.
+    wait_for("20:00")
+    expect admin().put("/offices/{kisumu}", office_json("Kisumu", true, "19:15-22:00")).status()
+      == 200
+    for grams in [100_000_000, 4600] { expect_corrected(parcel, grams) }
+    expect summary(parcel) == "4600 arrived [] 19:30" and listed() == []
+
+    expect add_worker("clerk", kisumu).post("/parcels/{parcel}/collect", "").status() == 200
+    for office in [mombasa, nairobi, kisumu] {
+      for grams in [4600, 4700] { expect_refused(parcel, grams, "wrong_status", office) }
+    }
+
+    expect summary(parcel) == "4600 collected [] 19:30"
+  })
+}
+
+test "a correction needs a clerk, a weight, and a parcel that isn't canceled" {
+  with_server(() => {
+    set_up()
+    (parcel, clerk) = (book(4500), add_worker("clerk", mombasa))
+    before = stored_rows()
+    for worker in [add_worker("conductor"), add_worker("dispatcher"), admin()] {
+      for id in [parcel, 999] { expect stations.correct(worker, id, 450).status() == 403 }
+    }
+
+    for body in [`{"grams":0}`, `{"grams":4.5}`, `{"grams":100000001}`, `{}`, ""] {
+      expect clerk.post("/parcels/{parcel}/weight", body).status() == 400
+    }
+
+    expect correct(999, 450).status() == 404 and stored_rows() == before
+
+    expect clerk.post("/parcels/{parcel}/cancel", "").status() == 200
+    for office in [mombasa, voi] { expect_refused(parcel, 450, "wrong_status", office) }
+  })
+}
+
+test "a correction that fits doesn't recheck a connection that a late bus has cost" {
+  with_server(() => {
+    set_up()
+    parcel = book(4500)
+    load(parcel)
+    wait_for("13:45")
+    for grams in [1, 50_000] {
+      expect_corrected(parcel, grams)
+      expect summary(parcel) == "{grams} booked [1, 2] 19:30" and listed() == []
+    }
+  })
+}
+
+test "a parcel in a bus that has broken down is at no office, and its time stays provisional" {
+  with_server(() => {
+    set_up()
+    parcel = book(4500)
+    unload(parcel, "13:00", nairobi)
+    load(parcel, "13:55", bus: 2, office: nairobi)
+    expect break_down(2).json_at("rebooked.0.is_provisional") == "true"
+    expect_refused(parcel, 450, "not_here", nairobi)
+    expect_corrected(parcel, 450)
+    expect summary(parcel) == "450 booked [3] 21:30" and held(3) == [450]
+  })
+}
+
+test "the database itself refuses to give a parcel and its bookings different weights" {
+  with_server(() => {
+    set_up()
+    _ = book(4500)
+    with db.Pool = db.new_pool(), db.Db = test_db.of_scene() {
+      expect db.transaction(tx => tx.execute("update parcel set grams = 450")) fails _
+      expect db.transaction(tx => tx.execute("update booking set grams = 450")) fails _
+    }
+  })
+}
