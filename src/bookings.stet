@@ -79,8 +79,7 @@ fn reroute(
     rows = load_stretches(edit tx, parcel_ids, Stamp { time: now }, Stamp { time: horizon })
     buses = Timetable { offices: copy offices, stretches: rows.map(row => row.stretch()) }
     var room: Room = rows.map(row => row.free_grams)
-    var indexes = Map<(Int, Int), Size>()
-    for index, row in rows { indexes[(row.departure_id, row.position)] = index }
+    indexes = indexes_of(rows)
 
     before = parcels.map(parcel => parcel.journey(indexes))
     var asked = copy before
@@ -123,12 +122,51 @@ pub fn carry_on(worker: Worker, edit tx: Tx, last: Booking, to_position: Int) {
 }
 
 // A foreign key ties each booking's weight to its parcel's, so the bookings are taken out while
-// that changes. This doesn't look for room.
+// that changes. This doesn't look for room, so whatever it has `crowded_out` has to be rebooked.
 pub fn set_weight(worker: Worker, edit tx: Tx, parcel_id: Int, grams: Int) {
   held = tx.all<Booking>("select * from {access.bookings()} where parcel_id = {parcel_id}")
   tx.execute("delete from {worker.bookings()} where parcel_id = {parcel_id}")
   tx.must_change("update {worker.parcels()} set grams = {grams} where id = {parcel_id}")
   _ = tx.insert_all(worker.bookings(), held.map(booking => Booking { ..booking, grams }))
+}
+
+// The parcels that need new routes now that this one's weight has changed. It comes last, so it
+// only takes another's place on the bus that it's in.
+pub fn crowded_out(edit tx: Tx, parcel_id: Int, now: Time) -> List<Int> {
+  ids = on_overbooked_stretches_of(edit tx, parcel_id)
+  if ids.is_empty() { return [] }
+
+  parcels = load_parcels(edit tx, ids, []).sorted_by(parcel => (parcel.id == parcel_id, parcel.id))
+  rows = load_stretches(edit tx, ids, Stamp { time: now }, Stamp { time: now })
+  buses = Timetable { offices: Map(), stretches: rows.map(row => row.stretch()) }
+  var room: Room = rows.map(row => row.free_grams)
+  indexes = indexes_of(rows)
+
+  before = parcels.map(parcel => parcel.journey(indexes))
+  after = replanning.share_room(buses, edit room, before) catch replanning.Overloaded(_) {
+    fail error.conflict(
+      "At that weight, what's aboard its bus is over the allowance.",
+      code: "already_aboard",
+    )
+  }
+
+  var crowded = List<Int>()
+  for i, parcel in parcels {
+    if after[i].plan != before[i].plan { crowded.push(parcel.id) }
+  }
+
+  crowded
+}
+
+// Every parcel on those of this one's stretches that are over their allowance.
+fn on_overbooked_stretches_of(edit tx: Tx, parcel_id: Int) -> List<Int> {
+  tx.all<Int>("""
+    select distinct unnest(array_agg(held.parcel_id)) from {access.bookings()} own
+    join {access.bookings()} held using (departure_id, position)
+    join {access.departures()} bus on bus.id = own.departure_id
+    where own.parcel_id = {parcel_id}
+    group by bus.id, position, bus.allowance_grams having sum(held.grams) > bus.allowance_grams
+    """)
 }
 
 // Ends a parcel's travels, and gives back all of its space.
@@ -187,6 +225,13 @@ fn StretchRow.stretch(self) -> Stretch {
       has_left: @to_has_left,
     },
   }
+}
+
+// Each stretch's index, by its departure and position.
+fn indexes_of(rows: [StretchRow]) -> Map<(Int, Int), Size> {
+  var indexes = Map<(Int, Int), Size>()
+  for index, row in rows { indexes[(row.departure_id, row.position)] = index }
+  indexes
 }
 
 // The stretches of running buses that leave between these times, or that these parcels hold.

@@ -25,6 +25,7 @@ pub type Cause =
   | request
   | missed_bus
   | carried_past
+  | weight_change
 
 pub Cause is Json
 pub Cause is Row

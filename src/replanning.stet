@@ -75,6 +75,24 @@ pub fn rebook(
   after
 }
 
+// Shares out the room on overbooked stretches. What's aboard stays, and then each parcel in turn
+// keeps its plan if that still fits. This returns the journeys, with the others stranded. It goes
+// by weight alone, so it neither rechecks a plan nor searches for one.
+pub fn share_room(timetable: Timetable, edit room: Room, before: [Journey]) -> List<Journey> {
+  var after = copy before
+  keep_space_aboard(timetable, edit room, before, edit after)
+  if room.any(free_grams => free_grams < 0) { fail Overloaded {} }
+
+  for i, journey in before {
+    held = copy after[i].plan
+    release(edit room, edit after, i)
+    has_room = journey.plan.route.all(index => journey.grams <= room[index])
+    reserve(edit room, edit after, i, if has_room { journey.plan } else { held })
+  }
+
+  after
+}
+
 // Gives back all space but that which parcels are riding in.
 fn keep_space_aboard(
   timetable: Timetable,

@@ -1,4 +1,5 @@
-// The route by which a clerk corrects a parcel's weight.
+// The route by which a clerk corrects a parcel's weight. If that no longer fits, parcels are
+// rebooked in the same transaction.
 
 import json { Json }
 import server/db { Tx }
@@ -7,6 +8,8 @@ import server/verbs { Verbs }
 import ./access { Clerk }
 import ./bookings
 import ./counter { Grams }
+import ./kenyan_time
+import ./rebookings
 import ./scanning
 import ./tracking { ParcelView }
 
@@ -23,7 +26,12 @@ fn correct_weight(clerk: Clerk, edit tx: Tx, id: Int, correction: Correction) ->
   if clerk.office_id != parcel.origin_id { counter.require_at_counter(clerk, edit tx, id) }
 
   if correction.grams != parcel.grams {
-    bookings.set_weight(clerk.worker, edit tx, id, correction.grams)
+    (worker, now) = (clerk.worker, kenyan_time.now())
+    bookings.set_weight(worker, edit tx, id, correction.grams)
+    crowded = bookings.crowded_out(edit tx, id, now)
+    if not crowded.is_empty() {
+      _ = rebookings.review(worker, edit tx, crowded, now, :weight_change)
+    }
   }
 
   tracking.view(edit tx, id)

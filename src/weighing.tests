@@ -257,6 +257,136 @@ test "a parcel in a bus that has broken down is at no office, and its time stays
   })
 }
 
+test "a heavier parcel may fill a bus, and with a gram more it moves, and no newer one does" {
+  with_server(() => {
+    set_up()
+    (parcel, newer) = (book(450), book(10_000, from: nairobi))
+    expect_corrected(parcel, 40_000)
+    expect held(2) == [50_000] and listed() == []
+
+    if each(false, true) { load(parcel) }
+    expect_corrected(parcel, 40_001)
+    expect summary(parcel) == "40001 booked [1, 3] 21:30"
+    expect summary(newer) == "10000 booked [2] 19:30"
+    expect held(1) == [40_001] and held(2) == [10_000] and held(3) == [40_001]
+    expect listed() == ["1 weight_change 19:30 21:30"]
+    expect admin().get("/rebookings").json_at("items.0.departure_id") == "null"
+  })
+}
+
+test "a parcel that's too heavy for any route is stranded, and keeps only the bus that it's in" {
+  with_server(() => {
+    set_up(bus_2: 10_000, bus_3: 10_000)
+    (parcel, is_aboard) = (book(4500), each(false, true))
+    if is_aboard { load(parcel) }
+    (grams, buses) = if is_aboard { (50_000, "[1]") } else { (100_000_000, "[]") }
+    expect_corrected(parcel, grams)
+    expect summary(parcel) == "{grams} stranded {buses} null" and held(2) == [0]
+
+    // Putting the weight back doesn't undo that.
+    expect_corrected(parcel, 4500)
+    expect summary(parcel) == "4500 stranded {buses} null"
+    expect listed() == ["1 weight_change 19:30 null"]
+  })
+}
+
+test "a heavier parcel that's waiting for an overdue bus may keep that in its new route" {
+  with_server(() => {
+    set_up(bus_2: 10_000)
+    parcel = book(4500)
+    wait_for("08:00")
+    expect_corrected(parcel, 45_000)
+    expect summary(parcel) == "45000 booked [1, 3] 21:30"
+  })
+}
+
+test "a correction is refused if what's aboard wouldn't fit, until something is scanned off" {
+  with_server(() => {
+    set_up()
+    (parcel, other, _) = (book(450), book(10_000), book(1000))
+    load(parcel)
+    load(other, "06:56")
+    expect_refused(parcel, 40_001, "already_aboard")
+
+    unload(other, "06:57", mombasa)
+    expect_refused(parcel, 50_001, "already_aboard")
+    expect_corrected(parcel, 40_001)
+    expect held(1) == [41_001] and listed() == ["2 scan 19:30 null"]
+  })
+}
+
+test "a heavier parcel in the hold takes the places of the newest that are waiting and don't fit" {
+  with_server(() => {
+    set_up()
+    _ = add_bus(mombasa, "09:00", nairobi, "15:00", 10_000)
+    _ = (book(10_000), book(10_000), book(10_000), book(5000))
+    parcel = book(3500)
+    load(parcel)
+
+    // Bus 2 is overbooked too, but only until those two have given it up.
+    expect_corrected(parcel, 35_000)
+    expect List.filled_by(5, i => summary(i + 1)) == [
+      "10000 booked [1, 2] 19:30",
+      "10000 booked [4, 3] 21:30",
+      "10000 stranded [] null",
+      "5000 booked [1, 2] 19:30",
+      "35000 booked [1, 2] 19:30",
+    ]
+
+    expect listed() == ["2 weight_change 19:30 21:30", "3 weight_change 19:30 null"]
+    expect held(1) == [50_000] and held(2) == [50_000]
+  })
+}
+
+test "a parcel that keeps its place on the first bus doesn't lose the second to the heavier one" {
+  with_server(() => {
+    set_up(bus_2: 40_000)
+    (parcel, kept, _) = (book(3500), book(10_000), book(10_000, to: nairobi))
+    load(parcel)
+    expect_corrected(parcel, 35_000)
+    expect summary(parcel) == "35000 booked [1, 3] 21:30"
+    expect summary(kept) == "10000 booked [1, 2] 19:30"
+    expect listed() == ["1 weight_change 19:30 21:30", "3 weight_change 13:30 null"]
+  })
+}
+
+test "making room on a bus replans no stranded parcel that's in it, even the heavier one" {
+  with_server(() => {
+    set_up()
+    (parcel, other, _) = (book(3500), book(10_000), book(10_000, to: nairobi))
+    load(parcel)
+    load(other, "06:56")
+    for bus in [3, 2] {
+      expect admin().post("/departures/{bus}/cancel", "").status() == 200
+    }
+
+    _ = add_bus(nairobi, "17:00", kisumu, "20:00")
+
+    expect_corrected(parcel, 40_000)
+    expect summary(parcel) == "40000 stranded [1] null"
+    expect summary(other) == "10000 stranded [1] null"
+    expect listed()[2..] == ["3 weight_change 13:30 null"]
+  })
+}
+
+test "a parcel that's to board its own bus again takes nobody's place on that second ride" {
+  with_server(() => {
+    // The slow bus is full from Voi to Nairobi, so the parcel is booked to overtake it there.
+    add_offices()
+    stops = [(mombasa, "02 07:00"), (voi, "02 09:00"), (nairobi, "02 15:00"), (kisumu, "02 19:00")]
+    slow = stations.add_bus(5000, stops)
+    wait_for("06:00")
+    _ = book(5000, from: voi, to: nairobi)
+    _ = add_bus(voi, "10:00", nairobi, "14:00")
+    (parcel, _) = (book(450), book(1000, from: nairobi))
+    expect summary(parcel) == "450 booked [1, 2, 1] 19:30"
+
+    load(parcel)
+    expect_corrected(parcel, 4500)
+    expect listed() == ["2 weight_change 19:30 null"] and held(slow) == [4500, 5000, 1000]
+  })
+}
+
 test "the database itself refuses to give a parcel and its bookings different weights" {
   with_server(() => {
     set_up()
