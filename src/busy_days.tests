@@ -9,8 +9,8 @@ import server/test_db
 import ./hours { Opening, Week }
 import ./offices { OfficeDetails }
 import ./stations {
-  add_worker, admin, book_across_kenya, bus_json, kisumu, report_left, scan_off, scan_on, send,
-  wait_until, with_server,
+  add_worker, admin, book_across_kenya, bus_json, correct, kisumu, report_left, scan_off, scan_on,
+  send, wait_until, with_server,
 }
 
 with scenarios
@@ -169,8 +169,8 @@ fn report_due_bus(edit rng: Rng, conductor: TestClient) -> Reply {
 
 test "whatever the staff do, the stored bookings keep every rule" {
   set_time_limit(5m)
-  seed = each(0..12)
-  has_reports = seed >= 8
+  seed = each(0..14)
+  (has_reports, has_corrections) = (seed >= 8, seed >= 12)
   with_server(() => {
     var rng = random.new(u64(seed)), parcels: List<Int> = [0]
     for id in 1..=4 {
@@ -190,7 +190,7 @@ test "whatever the staff do, the stored bookings keep every rule" {
       shown = admin().get("/parcels/{parcel}")
       has_leg = shown.status() == 200 and shown.int_at("legs.size") > 0
       before = promises()
-      reply = match rng.below(if has_reports { 22 } else { 17 }) {
+      reply = match rng.below(if has_corrections { 27 } else if has_reports { 22 } else { 17 }) {
         0..=2 if has_leg => scan_on(
           conductor,
           parcel,
@@ -210,6 +210,8 @@ test "whatever the staff do, the stored bookings keep every rule" {
         10 => clerks[office - 1].post("/parcels/{parcel}/cancel", "")
         11 => clerks[office - 1].post("/parcels/{parcel}/collect", "")
         17..=21 => report_due_bus(edit rng, conductor)
+        22..=26 if parcel != 0 =>
+          correct(clerks[shown.int_at("origin_id") - 1], parcel, 1 + rng.below(3500))
         else => send(clerks[office - 1], 1 + rng.below(1500), 1 + (office + rng.below(3)) % 4)
       }
 
@@ -223,6 +225,8 @@ test "whatever the staff do, the stored bookings keep every rule" {
 
     expect admin().get("/rebookings").int_at("items.size") > 0
     expect test_db.rows("select 1 from stop where left_at is not null").is_empty() != has_reports
+    expect test_db.rows("select 1 from rebooking where cause = 'weight_change'").is_empty()
+      != has_corrections
   })
 }
 

@@ -13,8 +13,8 @@ import ./network_model { Bus, Call, Network, Parcel, Plan, Ride }
 import ./offices { OfficeDetails }
 import ./search_model { Station, random_station, time_of }
 import ./stations {
-  add_offices, add_worker, admin, kisumu, mombasa, report_left, scan_off, scan_on, send, voi,
-  with_server,
+  add_offices, add_worker, admin, correct, kisumu, mombasa, report_left, scan_off, scan_on, send,
+  voi, with_server,
 }
 import ./tracking { Leg }
 
@@ -654,6 +654,95 @@ test "among any other changes, a report moves just the parcels that it should, t
     }
 
     for outcome in ["missed_bus", "carried_past", "departure_change", "overloaded"] {
+      expect run.seen.has(outcome)
+    }
+  })
+}
+
+// Hands in a parcel that's likely to share a bus with one that's aboard.
+fn Run.book_companion(edit self) {
+  id = @rng.choice(@parcels_where(parcel => parcel.bus is not none)) else return @book()
+  Parcel { office, destination, .. } = @network.parcels[id]
+  if office == destination { return }
+  @hand_in(Parcel { grams: 1, destination, office, since: @network.now })
+}
+
+fn listed_causes() -> List<Text> {
+  rows = test_db.rows("select parcel_id || ' ' || cause from rebooking order by id")
+  rows.map(row => copy (row[0] else panic("neither is null")))
+}
+
+// It's in a bus that another parcel has yet to board.
+fn Run.has_follower(self, parcel: Parcel) -> Bool {
+  rides = parcel.rides_aboard()
+  @network.parcels.any((_, other) => {
+    other.bus != parcel.bus and other.plan.rides.any(ride => rides.has(ride))
+  })
+}
+
+// A clerk where it was handed in corrects a parcel. By chance alone, few would crowd out another.
+fn Run.correct(edit self) {
+  followed = @parcels_where(parcel => @has_follower(parcel))
+  ids = if followed.is_empty() or @rng.below(3) == 0 { @network.parcels.keys() } else { followed }
+  id = @rng.choice(ids) else return
+  (shown, grams) = (admin().get("/parcels/{id}"), 1 + @rng.below(5))
+  was_listed = listed_causes()
+  reply = correct(@clerks[shown.int_at("origin_id") - 1], id, grams)
+
+  var network = copy @network
+  crowded = network.reweigh(id, grams) else {
+    expect reply.text_at("code") == "already_aboard"
+    expect admin().get("/parcels/{id}").body == shown.body
+    @seen.add("overloaded")
+    return
+  }
+
+  expect reply.int_at("grams") == grams and reply.json_at("scans") == shown.json_at("scans")
+  before = copy @network.parcels
+  @network = network
+  @review(crowded)
+  @expect_shown(reply, @network.parcels[id].plan)
+
+  moved = crowded.filter(parcel => @network.parcels[parcel].plan != before[parcel].plan)
+  expect listed_causes() == was_listed + moved.map(parcel => "{parcel} weight_change")
+  for parcel in moved {
+    @seen.add(if parcel == id { "moves itself" } else { "moves another" })
+  }
+}
+
+test "among any other changes, a correction moves just the parcels that it should, to the earliest routes" {
+  set_time_limit(5m)
+  seed = each(0..4)
+  with_server(() => {
+    var run = Run(seed)
+    run.open_all_hours(has_storeroom: id => id != voi or seed % 2 == 0)
+    for hour in 0..50 {
+      run.next_hour()
+      if run.rng.below(2) == 0 {
+        run.add(Bus { ..random_stopping_bus(edit run.rng, run.network.now), allowance: 4 })
+      }
+
+      for _ in 0..3 {
+        match run.rng.below(24) {
+          0 | 1 => run.book()
+          2..=4 => run.book_short_hop()
+          5..=7 => run.book_companion()
+          8..=11 => run.load()
+          12..=18 => run.correct()
+          19 => run.report()
+          20 => run.unload()
+          21 => run.change_bus()
+          22 => run.replan()
+          else => run.break_down()
+        }
+
+        run.expect_same_plans()
+      }
+
+      if hour % 8 == 0 { run.cancel_stranded() }
+    }
+
+    for outcome in ["moves itself", "moves another", "rebooked", "stranded", "overloaded"] {
       expect run.seen.has(outcome)
     }
   })

@@ -178,3 +178,26 @@ pub fn Network.leave(edit self, bus: Int, stop: Int) -> Map<Int, Text> {
 
   causes
 }
+
+// Gives a parcel a new weight, and returns those that have to move, oldest first. It's none if
+// what's aboard wouldn't fit.
+pub fn Network.reweigh(edit self, id: Int, grams: Int) -> List<Int>? {
+  @parcels[id].grams = grams
+  var trial = copy self, crowded = List<Int>()
+  for _, edit parcel in trial.parcels { parcel.plan.rides = parcel.rides_aboard() }
+  if trial.is_overbooked(id) { return none }
+
+  for next in @parcels.keys().filter(other => other != id).sorted() + [id] {
+    trial.parcels[next] = copy @parcels[next]
+    if trial.is_overbooked(next) {
+      trial.parcels[next].plan.rides = @parcels[next].rides_aboard()
+      crowded.push(next)
+    }
+  }
+
+  crowded.sorted()
+}
+
+fn Network.is_overbooked(self, id: Int) -> Bool {
+  @parcels[id].plan.rides.any(ride => @free_grams(ride) < 0)
+}

@@ -1,4 +1,5 @@
 import keys
+import tasks
 import server/scenarios { Reply }
 import server/test_db
 import ./stations {
@@ -384,6 +385,41 @@ test "a parcel that's to board its own bus again takes nobody's place on that se
     load(parcel)
     expect_corrected(parcel, 4500)
     expect listed() == ["2 weight_change 19:30 null"] and held(slow) == [4500, 5000, 1000]
+  })
+}
+
+test "of two corrections and a booking at once, only one gets a bus's last space" {
+  with_server(() => {
+    set_up()
+    parcels = [book(10_000, to: nairobi), book(10_000, to: nairobi)]
+    for i, parcel in parcels { load(parcel, "06:5{i}") }
+    (clerks, first) = (List.filled_by(3, _ => add_worker("clerk", mombasa)), each(0..3))
+    statuses = tasks.map_index(3, turn => match (first + turn) % 3 {
+      2 => send(clerks[2], 30_000, nairobi).status()
+      i => stations.correct(clerks[i], parcels[i], 40_000).status()
+    })
+
+    // If the booking was first, a correction has crowded it out.
+    expect (statuses.sorted(), listed().join(""))
+      == if statuses.has(201) {
+        ([200, 201, 409], "3 weight_change 13:30 null")
+      } else {
+        ([200, 409, 409], "")
+      }
+
+    expect held(1) == [50_000]
+  })
+}
+
+test "whatever fails, a correction is saved whole, and moves a parcel once" {
+  set_time_limit(5m)
+  with_server(() => {
+    set_up(bus_2: 10_000)
+    (parcel, clerk) = (book(4500), add_worker("clerk", mombasa))
+    _ = simulate(() => stations.correct(clerk, parcel, 45_000))
+    expect stations.correct(clerk, parcel, 45_000).status() == 200
+    expect summary(parcel) == "45000 booked [1, 3] 21:30" and held(2) == [0]
+    expect listed() == ["1 weight_change 19:30 21:30"]
   })
 }
 
