@@ -79,13 +79,72 @@ pub fn rebook(
 // keeps its plan if that still fits. This returns the journeys, with the others stranded. It goes
 // by weight alone, so it neither rechecks a plan nor searches for one.
 pub fn share_room(timetable: Timetable, edit room: Room, before: [Journey]) -> List<Journey> {
+  require room.size == timetable.stretches.size
+
+  claim if succeeds {
+    is_within_allowance(room) and is_accounted_for(old room, before, room, result)
+  }
+
+  // It's only refused if what's aboard doesn't fit.
+  claim fails == any index in 0..(old room).size {
+    (old room)[index] + held_on(index, before) < aboard_on(index, timetable, before)
+  }
+
+  // Each parcel keeps its whole plan, or else just the bus that it's in, since its route is full.
+  claim if succeeds {
+    every i, journey in before {
+      result[i].plan == journey.plan
+        or (journey.is_stranded_by(result[i].plan, timetable)
+          and not journey.has_room(result[i].plan, room, journey.plan.route))
+    }
+  }
+
+  // No parcel loses its plan unless one of its own stretches is overbooked.
+  claim if succeeds {
+    every i, journey in before {
+      if fits(old room, journey.plan.route, 0) { result[i].plan == journey.plan }
+    }
+  }
+
+  // Nor does one lose it to the last parcel, except on the bus that that's in.
+  claim if succeeds {
+    every i in 0..before.size - 1 {
+      if fits_ahead_of_last(timetable, old room, before, before[i].plan.route) {
+        result[i].plan == before[i].plan
+      }
+    }
+  }
+
   var after = copy before
   keep_space_aboard(timetable, edit room, before, edit after)
   if room.any(free_grams => free_grams < 0) { fail Overloaded {} }
 
   for i, journey in before {
+    invariant is_accounted_for(old room, before, room, after) and is_within_allowance(room)
+    invariant every k in i..before.size { before[k].is_stranded_by(after[k].plan, timetable) }
+    invariant every k in 0..i {
+      after[k].plan == before[k].plan
+        or (before[k].is_stranded_by(after[k].plan, timetable)
+          and not before[k].has_room(after[k].plan, room, before[k].plan.route))
+    }
+
+    invariant every k in 0..i {
+      if fits(old room, before[k].plan.route, 0) { after[k].plan == before[k].plan }
+    }
+
+    invariant every k in 0..min(i, before.size - 1) {
+      if fits_ahead_of_last(timetable, old room, before, before[k].plan.route) {
+        after[k].plan == before[k].plan
+      }
+    }
+
     held = copy after[i].plan
     release(edit room, edit after, i)
+    proof own_space_is_free(old room, before, room, after, i)
+    proof if i < before.size - 1 {
+      last_has_made_way(timetable, old room, before, room, after, i)
+    }
+
     has_room = journey.plan.route.all(index => journey.grams <= room[index])
     reserve(edit room, edit after, i, if has_room { journey.plan } else { held })
   }
@@ -387,6 +446,21 @@ spec fn aboard_on(index: Int, timetable: Timetable, journeys: [Journey]) -> Int 
   )
 }
 
+// None of the route's stretches would be overbooked if the last parcel held only the bus that it's
+// in.
+spec fn fits_ahead_of_last(
+  timetable: Timetable,
+  room: [Int],
+  journeys: [Journey],
+  route: [Size],
+) -> Bool {
+  journeys.last() is some(last) and every index in route {
+    room.get(index) is some(free_grams)
+      and free_grams + grams_on(index, last.plan.route, last.grams)
+        >= grams_on(index, last.plan.route[..last.leg_size(timetable)], last.grams)
+  }
+}
+
 // This falls whenever a parcel can be collected sooner. A stranded one is later than any time.
 spec fn lateness(journeys: [Journey]) -> Int {
   claim result >= 0
@@ -411,5 +485,38 @@ proof fn own_space_is_free(
 
   claim if fits(old_room, before[i].plan.route, 0) {
     fits(room, before[i].plan.route, before[i].grams)
+  }
+}
+
+// Until the last parcel has had its turn, the space that it gave back is free for the others too.
+proof fn last_has_made_way(
+  timetable: Timetable,
+  old_room: [Int],
+  before: [Journey],
+  room: [Int],
+  after: [Journey],
+  i: Int,
+) {
+  require is_accounted_for(old_room, before, room, after), 0 <= i < after.size - 1
+  require after[i].plan.route.is_empty()
+  require before[before.size - 1].is_stranded_by(after[before.size - 1].plan, timetable)
+  require every k in 0..after.size { after[k].plan.route.is_prefix_of(before[k].plan.route) }
+
+  claim if fits_ahead_of_last(timetable, old_room, before, before[i].plan.route) {
+    fits(room, before[i].plan.route, before[i].grams)
+  }
+
+  last = before.size - 1
+  prove every index in before[i].plan.route {
+    held_on(index, after[..last]) + before[i].grams <= held_on(index, before[..last])
+  }
+
+  prove every index in before[i].plan.route {
+    held_on(index, after)
+        == held_on(index, after[..last])
+          + grams_on(index, after[last].plan.route, after[last].grams)
+      and held_on(index, before)
+        == held_on(index, before[..last])
+          + grams_on(index, before[last].plan.route, before[last].grams)
   }
 }

@@ -20,6 +20,9 @@ pub fn add_routes(edit router: http.Router<Text>) {
 data Correction is Json { grams: Grams }
 
 fn correct_weight(clerk: Clerk, edit tx: Tx, id: Int, correction: Correction) -> ParcelView {
+  // A correction isn't a scan, and this is the only way to write one.
+  claim access.Worker.scans never called
+
   parcel = scanning.find_in_care(edit tx, id)
 
   // The office where it was handed in has the receipt book, wherever the parcel is now.
