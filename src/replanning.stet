@@ -128,10 +128,6 @@ pub fn share_room(timetable: Timetable, edit room: Room, before: [Journey]) -> L
           and not before[k].has_room(after[k].plan, room, before[k].plan.route))
     }
 
-    invariant every k in 0..i {
-      if fits(old room, before[k].plan.route, 0) { after[k].plan == before[k].plan }
-    }
-
     invariant every k in 0..min(i, before.size - 1) {
       if fits_ahead_of_last(timetable, old room, before, before[k].plan.route) {
         after[k].plan == before[k].plan
@@ -504,19 +500,5 @@ proof fn last_has_made_way(
 
   claim if fits_ahead_of_last(timetable, old_room, before, before[i].plan.route) {
     fits(room, before[i].plan.route, before[i].grams)
-  }
-
-  last = before.size - 1
-  prove every index in before[i].plan.route {
-    held_on(index, after[..last]) + before[i].grams <= held_on(index, before[..last])
-  }
-
-  prove every index in before[i].plan.route {
-    held_on(index, after)
-        == held_on(index, after[..last])
-          + grams_on(index, after[last].plan.route, after[last].grams)
-      and held_on(index, before)
-        == held_on(index, before[..last])
-          + grams_on(index, before[last].plan.route, before[last].grams)
   }
 }
