@@ -55,6 +55,7 @@
 - A heavier parcel that no longer fits on a bus that it has yet to board gets a new route from its last scan, or is stranded. It takes no other parcel's place there, however old it is.
 - A heavier parcel that's in a bus's hold keeps its space as far as its booked stop. Parcels that have yet to board that bus keep their places, oldest first, if they still fit, and the rest get new routes or are stranded. If what's aboard would be over the allowance on any stretch, the correction gets 409 `already_aboard`, and changes nothing.
 - All the parcels that a correction moves do so in one rebooking, and are listed as `weight_change`, with no departure's id.
+- A retry with the same `Idempotency-Key` gets its first reply, which has the weight that the parcel had then.
 - An arrival is listed, with the cause `scan`, if its collection time falls on another date in Kenya than the one that the parcel had, or if just one of the two is null. A change within the same date isn't.
 - A change to an office moves the collection time of a parcel that has arrived there, unless it's ready already. If the office never opens, the parcel stays `arrived`, with no time.
 - An arrived parcel that's scanned in at another office is astray like any other. It's booked from there on the room that's free then, or stranded, and either way it's listed as a rebooking with the time that was withdrawn. A collected or canceled parcel refuses scans.

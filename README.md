@@ -39,7 +39,7 @@ All but `GET /healthz` need a bearer token. The admin may also do what a dispatc
 |-|-|-|
 | Clerk | `POST /parcels` | `grams`, `destination_id`. Books it from the clerk's office, or gets 409 `no_route` |
 | | `POST /parcels/:id/collect`, `…/cancel` | Hands over, or cancels, a parcel that's at the clerk's office |
-| | `POST /parcels/:id/weight` | `grams`. Corrects the weight of a parcel that was handed in at the clerk's office, or is there now |
+| | `POST /parcels/:id/weight` | `grams`. Corrects the weight of a parcel that was handed in at the clerk's office, or is there now (see below) |
 | Conductor | `POST /parcels/:id/load` | `departure_id`, `office_id`. Gets 409 `not_booked` for the wrong bus |
 | Conductor or dispatcher | `POST /departures/:id/left` † | `stop`, counted from 0. Reports that the bus has left it (see below) |
 | Clerk or conductor | `POST /parcels/:id/unload` | `office_id`, which for a clerk is their own. Replans a parcel that's late or astray, even one that had `arrived`. Lists an arrival whose collection date has changed |
@@ -71,6 +71,17 @@ Reporting is optional, and a bus that nobody reports goes by its timetable. **A 
 
 A report that's over 30 minutes before the stop's `leaves_at`, or over 12 hours after it, gets 409 `wrong_time`. If the parcels that were carried past would overload the bus, it gets 409 `already_aboard`. Scan something off, or have the allowance raised, and send it again.
 
+## Correcting a weight
+A parcel that's `booked`, `stranded` or `arrived` can be corrected by a clerk where it was handed in, or where its last scan took it in. Any other clerk gets 409 `not_here`. It keeps its number and its scans, and the reply is the parcel. If the new weight fits, no plan changes, so a stranded parcel still needs a replan.
+
+| If it no longer fits | Then |
+|-|-|
+| On a bus that it has yet to board | It's replanned from its last scan, or stranded |
+| On the bus that it's in | Parcels that have yet to board that bus make way, and are replanned or stranded. The oldest keep their places, if they fit |
+| Even with only what's aboard | It gets 409 `already_aboard`. Scan something off, or have the allowance raised, and send it again |
+
+Parcels that move are in `GET /rebookings`, as `weight_change`. **Putting the weight back doesn't move them back.** That takes a dispatcher's replan.
+
 ## What's proved, and what isn't
 **Proved,** of the planner, for the timetable, free space, last scans and left stops that it's given. A new parcel is planned as a rebooking of one that has no route. The times are the timetable's, so none of this covers a delay, or a missed bus, that nobody has entered or reported.
 - A route that the search finds, or that passes a recheck, has room on every stretch. The parcel goes on and off buses only at open offices, with the whole handling time between, and waits overnight only at one with a storeroom.
@@ -83,6 +94,11 @@ A report that's over 30 minutes before the stop's `leaves_at`, or over 12 hours 
 - Unless one of its stretches is overbooked, a plan that keeps the rules and its promise isn't moved. Nor is one that has only become later stranded, or swapped for one that's later still. A dispatcher's replan withdraws the promise first, so neither holds for that.
 - A rebooking leaves no stretch over its allowance. It gives back every gram of the old plans, and takes space only on the new routes. It's refused exactly when what's already aboard doesn't fit, and it never runs forever.
 
+**Proved,** of a correction:
+- It adds, changes and removes no scan.
+- Sharing out the room, among the parcels that it's given, leaves no stretch over its allowance. It's refused exactly when what's already aboard doesn't fit.
+- There, a parcel only loses its plan if one of its own stretches is overbooked, and its route doesn't fit in the room that's left. It keeps the bus that it's in, and never loses its plan to the last in line, except on the bus that that one is in. Putting the corrected parcel last is only tested.
+
 **Proved,** of reading only part of the timetable:
 - Planning never asks for more than the next 336 hours of buses, besides those that its parcels hold.
 - The plans that are passed on to be saved are the planner's latest. Either it asked for all 336 hours, or each plan keeps its promise or is ready by the end of the time that it asked for.
@@ -90,17 +106,18 @@ A report that's over 30 minutes before the stop's `leaves_at`, or over 12 hours 
 
 The proofs stop at the SQL, which they can't see into. They don't rule out a panic, which fails the request and rolls it back.
 
-**Checked at every commit,** by the database: no stretch is over its allowance, a withdrawn bus has no bookings, and an `arrived` parcel was last scanned in at its destination. Whenever a stop is reported or changed, it also checks that no parcel is booked on or off there if it's left, and that its `left_at` stays.
+**Checked at every commit,** by the database: no stretch is over its allowance, a parcel's bookings all have its weight, a withdrawn bus has no bookings, and an `arrived` parcel was last scanned in at its destination. Whenever a stop is reported or changed, it also checks that no parcel is booked on or off there if it's left, and that its `left_at` stays.
 
 **Only tested:**
 - Finding the parcels that a change affects, the order in which they move, which of them stay on a bus that has shrunk, and the choice among equally early routes.
 - Marking a parcel as waiting, which a new or stranded one isn't, nor one whose first bus was withdrawn, nor any in a dispatcher's replan.
 - A report's checks, that it takes effect once, its delay, finding the parcels that missed the bus or were carried past, the space that those take, and their causes.
+- A correction's checks, finding the parcels on its overbooked stretches, that the oldest keep their places, and that only those that lose theirs are replanned.
 - Listing each new collection date, including an arrival's.
 - Reading the timetable, free space, last scans and left stops from SQL, and no more of the timetable than was asked for, refusing a departure that's over 366 days ahead, and saving the plans.
 - Scans and the space that they release, handing over, an arrived parcel's time, manifests, replies, roles, and races and retries.
 
-Two sets of random tests go through the server. src/earliest_routes.tests compares each booking, refusal, report, rebooking and stranding with a model that tries every route, and checks that scans along a plan never rebook it. src/busy_days.tests checks the rules against the tables after each request, with hours that differ from day to day, and that each new collection date is listed. src/distant_buses.tests fails if planning reads the rest of the year's buses.
+Two sets of random tests go through the server. src/earliest_routes.tests compares each booking, refusal, report, correction, rebooking and stranding with a model that tries every route, and checks that scans along a plan never rebook it. src/busy_days.tests checks the rules against the tables after each request, with hours that differ from day to day, and that each new collection date is listed. src/distant_buses.tests fails if planning reads the rest of the year's buses.
 
 ## Size
 Changes take turns. With 100 offices and 15,000 departures over a month, a booking took about 0.1 s, and a breakdown with 300 parcels under 1 s. The slowest case, moving 200 parcels to a bus that's nearly 14 days away, took 2 to 3 s. test/national_network.py measures these, with DAYS=30.
@@ -108,6 +125,8 @@ Changes take turns. With 100 offices and 15,000 departures over a month, a booki
 A search that finds nothing reads 14 days of buses, however many more are entered. With a year of those departures, a refused booking took 0.4 s, and a breakdown that stranded 300 parcels 0.6 s, against 0.5 s with only 15 days. Moving 300 parcels to the last bus that could be booked took 3 s. slow/long_timetable.py measures these, on the program that `stet build` writes.
 
 The largest report, which carried 250 parcels past 98 stops and left 50 behind, took 6 s, or 8 s with a year entered. test/largest_report.py measures it.
+
+A correction that crowded 99 parcels off a bus with 100 stops took 1.3 s, or 11 s with 999. test/largest_correction.py measures the first.
 
 Scans and bookings wait behind such a change, and if over a dozen are waiting, so do reads of a parcel, a departure or a manifest. A change that plans for over a minute, or needs over 2 GiB, is rolled back.
 
