@@ -83,38 +83,46 @@ A parcel that's `booked`, `stranded` or `arrived` can be corrected by a clerk wh
 Parcels that move are in `GET /rebookings`, as `weight_change`. **Putting the weight back doesn't move them back.** That takes a dispatcher's replan.
 
 ## What's proved, and what isn't
-**Proved,** of the planner, for the timetable, free space, last scans and left stops that it's given. A new parcel is planned as a rebooking of one that has no route. The times are the timetable's, so none of this covers a delay, or a missed bus, that nobody has entered or reported.
-- A route that the search finds, or that passes a recheck, has room on every stretch. The parcel goes on and off buses only at open offices, with the whole handling time between, and waits overnight only at one with a storeroom.
-- No plan has a parcel board a bus at a stop that it has left, even its own overdue bus, and no plan with a collection time has it get off at one. A stranded parcel only keeps the ride that it had. Making that longer when the bus leaves its stop is only tested.
-- A new route has its parcel ready within 336 hours. Only the route that a parcel was already promised can be later.
-- A new route boards no bus that should have left, with one exception. A parcel that's marked as waiting may begin with its old route's first bus, if it was scanned in at that office in time, and the bus isn't overdue at its next stop.
-- After a rebooking, each parcel has its own old route, which still keeps the rules and is no later than promised. Or else it has a route that keeps them, and neither a new route nor its promised one, in the room that's left, would let it be collected sooner. It's only stranded if there's no such route.
-- That soonest collection is also the earliest arrival, for a parcel that's ready within the 336 hours and isn't at its destination already.
-- A route starts from the office and time of the last scan. A parcel that's aboard stays on until the next stop that its bus is due at. If it's stranded, it keeps that bus as far as its booked stop, and nothing else.
-- Unless one of its stretches is overbooked, a plan that keeps the rules and its promise isn't moved. Nor is one that has only become later stranded, or swapped for one that's later still. A dispatcher's replan withdraws the promise first, so neither holds for that.
-- A rebooking leaves no stretch over its allowance. It gives back every gram of the old plans, and takes space only on the new routes. It's refused exactly when what's already aboard doesn't fit, and it never runs forever.
+The proofs take what the planner is given as true: the timetable, the offices' hours, the free space, and each parcel's weight, plan and last scan. They stop at the SQL that reads and saves those. They don't rule out a panic, which fails the request and rolls it back.
+
+The planner goes by the timetable, so it knows of no delay or missed bus that nobody has entered or reported. It takes a bus that's overdue at a parcel's stop to arrive there now. A parcel is "aboard" from where it was last scanned on as far as its booked stop, even on stretches that are behind the bus.
+
+**Proved,** of each route that's found or rechecked:
+- It has room on every stretch.
+- The parcel goes on and off buses only at open offices, with the whole handling time between.
+- The parcel is only booked to wait past midnight at an office with a storeroom. One that's already been left past midnight at an office with none can still be booked on that day's bus.
+- The route starts from the office and time of the last scan. A parcel that's aboard stays on until the next stop that its bus is due at.
+- The parcel doesn't get on or off a bus at a stop that the bus is reported to have left.
+- A new route has the parcel ready within 336 hours. Only the route that it was already promised can be later.
+- A new route boards no bus that should have left, except the one that the parcel was booked on and waiting for. The parcel has to have been scanned in there in time, and that bus can't be overdue at its next stop.
+
+**Proved,** of a rebooking, which is also how a new parcel is planned:
+- A parcel keeps a plan that still works and is no later than promised. If its plan has only become later, it's neither stranded nor given one that's later still. Neither holds if one of its stretches is overbooked, or in a dispatcher's replan.
+- Any parcel that doesn't keep its plan gets the soonest collection that the remaining room allows, by a new route or its promised one. It's only stranded if there's none.
+- That's also the earliest arrival, if the parcel is ready within the 336 hours and isn't at its destination already.
+- A stranded parcel keeps only the bus that it's in, as far as its booked stop. Moving that stop on when the bus leaves it is only tested.
+- No stretch is left over its allowance. Every gram of the old plans is given back, and only the new plans take space.
+- It's refused exactly when what's aboard doesn't fit, and it never runs forever.
+- It asks for at most the next 336 hours of buses, besides those that its parcels hold. If it settles for fewer, no later bus could have beaten a route that it searched for. The plans that it passes on to be saved are the ones that it made last.
 
 **Proved,** of a correction:
 - It adds, changes and removes no scan.
-- Sharing out the room, among the parcels that it's given, leaves no stretch over its allowance. It's refused exactly when what's already aboard doesn't fit.
-- There, a parcel only loses its plan if one of its own stretches is overbooked, and its route doesn't fit in the room that's left. It keeps the bus that it's in, and never loses its plan to the last in line, except on the bus that that one is in. Putting the corrected parcel last is only tested.
+- Sharing out the room leaves no stretch over its allowance, and takes no parcel off the bus that it's in. It's refused exactly when what's aboard doesn't fit.
+- A parcel only loses its plan if one of its own stretches is overbooked, and its route doesn't fit in the room that's left.
+- The parcel that's last in line can only crowd others off the bus that it's already in. That the corrected parcel goes last is only tested.
 
-**Proved,** of reading only part of the timetable:
-- Planning never asks for more than the next 336 hours of buses, besides those that its parcels hold.
-- The plans that are passed on to be saved are the planner's latest. Either it asked for all 336 hours, or each plan keeps its promise or is ready by the end of the time that it asked for.
-- Either way, no new route by a later bus could beat a plan that was searched for. This assumes that the query returns every stretch in that time, and the one that the parcel is waiting for, with their true free space.
+A parcel that loses its plan gives up its later buses too, and **the corrected parcel can then take its place on those.** REVIEWS.md has that as a bug.
 
-The proofs stop at the SQL, which they can't see into. They don't rule out a panic, which fails the request and rolls it back.
-
-**Checked at every commit,** by the database: no stretch is over its allowance, a parcel's bookings all have its weight, a withdrawn bus has no bookings, and an `arrived` parcel was last scanned in at its destination. Whenever a stop is reported or changed, it also checks that no parcel is booked on or off there if it's left, and that its `left_at` stays.
+**Checked by the database,** on every change: no stretch is over its allowance, a parcel's bookings all have its weight, a withdrawn bus has no bookings, and an `arrived` parcel was last scanned in at its destination. Whenever a stop is reported or changed, it also checks that no parcel is booked on or off there if it's left, and that its `left_at` stays.
 
 **Only tested:**
 - Finding the parcels that a change affects, the order in which they move, which of them stay on a bus that has shrunk, and the choice among equally early routes.
-- Marking a parcel as waiting, which a new or stranded one isn't, nor one whose first bus was withdrawn, nor any in a dispatcher's replan.
+- Deciding that a parcel is waiting for its bus. A new or stranded one isn't, nor is one whose first bus was withdrawn, nor any in a dispatcher's replan.
 - A report's checks, that it takes effect once, its delay, finding the parcels that missed the bus or were carried past, the space that those take, and their causes.
 - A correction's checks, finding the parcels on its overbooked stretches, that the oldest keep their places, and that only those that lose theirs are replanned.
 - Listing each new collection date, including an arrival's.
-- Reading the timetable, free space, last scans and left stops from SQL, and no more of the timetable than was asked for, refusing a departure that's over 366 days ahead, and saving the plans.
+- Reading what the planner is given, with every bus that it asked for and no more, and saving its plans.
+- Refusing a departure that's over 366 days ahead.
 - Scans and the space that they release, handing over, an arrived parcel's time, manifests, replies, roles, and races and retries.
 
 Two sets of random tests go through the server. src/earliest_routes.tests compares each booking, refusal, report, correction, rebooking and stranding with a model that tries every route, and checks that scans along a plan never rebook it. src/busy_days.tests checks the rules against the tables after each request, with hours that differ from day to day, and that each new collection date is listed. src/distant_buses.tests fails if planning reads the rest of the year's buses.
