@@ -137,7 +137,9 @@ test "an arrived parcel's handling runs from its scan, and its time stays once i
 
     wait_until("01 19:20")
     expect change_kisumu("07:00-21:00").int_at("rebooked.size") == 0
-    expect change_kisumu("19:10-21:00").text_at("rebooked.0.collect_at") == stamp("01 19:40")
+    expect change_kisumu("19:10-21:00").int_at("rebooked.size") == 0
+    expect admin().get("/parcels/{parcel}").text_at("collect_at") == stamp("01 19:30")
+    expect change_kisumu("19:30-21:00").text_at("rebooked.0.collect_at") == stamp("01 19:40")
 
     wait_until("01 19:40")
     expect change_kisumu("06:00-18:00").int_at("rebooked.size") == 0

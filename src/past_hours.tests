@@ -1,0 +1,86 @@
+// Parcels that are at an office while its hours change. These begin on Monday the 8th.
+import json
+import keys
+import server/scenarios { Reply }
+import ./hours { Week, daily }
+import ./offices { OfficeDetails }
+import ./stations {
+  add_bus, add_offices, add_worker, admin, break_down, held, kisumu, mombasa, nairobi, scan_off,
+  scan_on, send, stamp, wait_until, with_server,
+}
+
+with scenarios
+with Keys, keys.KeyChecks = stations.test_keys()
+
+fn change_office(id: Int, week: Week, handling_minutes: Int = 30) -> Reply {
+  office = OfficeDetails { name: "Office {id}", hours: week, handling_minutes, has_storeroom: true }
+  admin().put("/offices/{id}", json.encode(office))
+}
+
+fn is_quiet(reply: Reply) -> Bool { reply.status() == 200 and reply.json_at("rebooked") == "[]" }
+
+fn due(parcel: Int) -> Text { admin().get("/parcels/{parcel}").text_at("collect_at") }
+
+// Two parcels reach Nairobi five minutes before it shuts. The first is to go on by bus 3, since bus
+// 2 leaves too soon, and the second has arrived.
+fn come_at_closing_time() -> (Int, Int) {
+  add_offices()
+  expect is_quiet(change_office(nairobi, daily("08:00-17:00")))
+  _ = add_bus(50_000, [(mombasa, "08 13:00"), (nairobi, "08 16:55")])
+  _ = add_bus(50_000, [(nairobi, "09 08:05"), (kisumu, "09 13:00")])
+  _ = add_bus(50_000, [(nairobi, "09 09:00"), (kisumu, "09 14:00")])
+
+  wait_until("08 06:00")
+  (clerk, conductor) = (add_worker("clerk", mombasa), add_worker("conductor"))
+  parcels = [kisumu, nairobi].map(office => send(clerk, 4500, office).int_at("id"))
+  wait_until("08 12:55")
+  for parcel in parcels {
+    expect scan_on(conductor, parcel, 1, mombasa).status() == 200
+  }
+
+  wait_until("08 16:55")
+  for parcel in parcels { expect scan_off(conductor, parcel, nairobi).status() == 200 }
+
+  expect held(3) == [4500] and due(parcels[1]) == stamp("09 08:25")
+  (parcels[0], parcels[1])
+}
+
+test "a later closing time doesn't count last night as handling" {
+  with_server(() => {
+    (onward, _) = come_at_closing_time()
+    wait_until("09 08:00")
+    expect is_quiet(change_office(nairobi, daily("08:00-20:00")))
+    expect break_down(3).json_at("rebooked.0.collect_at") == "null"
+    expect admin().get("/parcels/{onward}").text_at("status") == "stranded" and held(2) == [0]
+  })
+}
+
+test "each change of hours counts from when it's made, and a new handling time applies at once" {
+  with_server(() => {
+    (_, arrived) = come_at_closing_time()
+    for (at, open, handling_minutes, collect_at) in [
+      ("08 18:00", "08:00-20:00", 30, "08 18:25"),
+      ("08 18:10", "08:00-17:00", 30, "09 08:15"),
+      ("09 08:05", "08:00-17:00", 60, "09 08:45"),
+    ] {
+      wait_until(at)
+      expect change_office(nairobi, daily(open), handling_minutes).int_at("rebooked.size") == 1
+      expect due(arrived) == stamp(collect_at) and held(3) == [4500]
+    }
+  })
+}
+
+test "a parcel that was handled on Sunday keeps its bus when its office gives up Sundays" {
+  with_server(() => {
+    add_offices()
+    bus = add_bus(50_000, [(mombasa, "08 06:15"), (nairobi, "08 13:00")])
+    wait_until("07 10:00")
+    parcel = send(add_worker("clerk", mombasa), 4500, nairobi).int_at("id")
+
+    wait_until("08 06:05")
+    expect is_quiet(change_office(mombasa, Week { ..daily("06:00-22:00"), sun: none }))
+    expect is_quiet(admin().post("/parcels/{parcel}/replan", ""))
+    expect scan_on(add_worker("conductor"), parcel, bus, mombasa).text_at("collect_at")
+      == stamp("08 13:30")
+  })
+}
