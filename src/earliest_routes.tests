@@ -357,7 +357,7 @@ fn Run.change_bus(edit self) {
 
 fn Run.change_office(edit self) {
   id = 1 + @rng.below(4)
-  @network.stations[id] = random_station(edit @rng)
+  @network.stations[id].change_to(random_station(edit @rng), @network.now)
   ids = @parcels_where(parcel => {
     calls = parcel.plan.rides.flat_map(ride => [@network.start_of(ride), @network.end_of(ride)])
     calls.any(call => call.office == id)

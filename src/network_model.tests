@@ -66,11 +66,13 @@ fn Network.first_spot(self, parcel: Parcel) -> Spot {
   spot
 }
 
+fn Network.can_take_in(self, spot: Spot) -> Bool {
+  ride = spot.rides.last() else return true
+  @stations[spot.office].is_open(spot.came) and not @end_of(ride).has_left
+}
+
 fn Network.can_hand_on(self, spot: Spot, hour: Int) -> Bool {
-  station = @stations[spot.office]
-  (spot.rides.is_empty() or station.is_open(spot.came))
-    and not (spot.rides.last() is some(ride) and @end_of(ride).has_left)
-    and station.can_hand_on(spot.came, spot.now, hour)
+  @can_take_in(spot) and @stations[spot.office].can_hand_on(spot.came, spot.now, hour)
 }
 
 fn Network.can_board(self, spot: Spot, ride: Ride) -> Bool {
@@ -80,12 +82,9 @@ fn Network.can_board(self, spot: Spot, ride: Ride) -> Bool {
 }
 
 fn Network.delivery(self, parcel: Parcel, spot: Spot) -> Plan? {
-  if spot.office != parcel.destination { return none }
-  for hour in spot.came..spot.came + 24 * 8 {
-    if @can_hand_on(spot, hour) { return Plan { rides: spot.rides, collect_at: hour } }
-  }
-
-  none
+  if spot.office != parcel.destination or not @can_take_in(spot) { return none }
+  hour = try @stations[spot.office].collection_hour(spot.came, spot.now)
+  Plan { rides: spot.rides, collect_at: hour }
 }
 
 // A parcel's present rides with the time that they now give, or none if they break a rule. This

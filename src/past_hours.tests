@@ -1,9 +1,12 @@
-// Parcels that are at an office while its hours change. These begin on Monday the 8th.
+// Parcels that are at an office while its hours change. The 8th is a Monday.
 import json
 import keys
-import server/scenarios { Reply }
+import random
+import server/scenarios { Reply, wait }
 import ./hours { Week, daily }
+import ./kenyan_time { Stamp }
 import ./offices { OfficeDetails }
+import ./search_model { Station, random_station, time_of }
 import ./stations {
   add_bus, add_offices, add_worker, admin, break_down, held, kisumu, mombasa, nairobi, scan_off,
   scan_on, send, stamp, wait_until, with_server,
@@ -82,5 +85,70 @@ test "a parcel that was handled on Sunday keeps its bus when its office gives up
     expect is_quiet(admin().post("/parcels/{parcel}/replan", ""))
     expect scan_on(add_worker("conductor"), parcel, bus, mombasa).text_at("collect_at")
       == stamp("08 13:30")
+  })
+}
+
+fn time_json(hour: Int?) -> Text { json.encode(hour.map(at => Stamp { time: time_of(at) })) }
+
+// Nairobi's hours change every few hours for three days. Each hour until then, a bus leaves it for
+// Kisumu, which never shuts. The model keeps a diary of when it was really open.
+test "however the hours change, a parcel is ready once its office has been open for long enough" {
+  set_time_limit(5m)
+  var rng = random.new(u64(each(0..4)))
+  with_server(() => {
+    add_offices()
+    for id in [nairobi, kisumu] { expect is_quiet(change_office(id, daily("00:00-24:00"), 0)) }
+    _ = add_bus(50_000, [(mombasa, "01 13:00"), (nairobi, "01 14:00")])
+    for hour in 14..86 {
+      times = [hour, hour + 1].map(at => "0{1 + at / 24} {(at % 24).zero_pad(2)}:00")
+      _ = add_bus(50_000, [(nairobi, times[0]), (kisumu, times[1])])
+    }
+
+    // The even parcels stop in Nairobi, and the odd ones go on.
+    (clerk, conductor) = (add_worker("clerk", mombasa), add_worker("conductor"))
+    for id in 1..=12 {
+      expect send(clerk, 1, if id % 2 == 0 { nairobi } else { kisumu }).int_at("id") == id
+    }
+
+    var station = Station {
+      open_hours: List.filled(7, (0, 24)),
+      handling_hours: 0,
+      has_storeroom: true,
+    }
+
+    var came = Map<Int, Int>(), now = 13
+    for round in 0..24 {
+      now += 1 + rng.below(4)
+      wait(Moment.from_seconds(time_of(now)) + 10ms - Clock.now())
+      if round % 2 == 0 {
+        came[1 + round / 2] = now
+        expect scan_off(conductor, 1 + round / 2, nairobi).status() == 200
+      }
+
+      // One that's ready keeps its time, so there's no more to check.
+      came.retain((id, since) => {
+        id % 2 == 1 or not (station.collection_hour(since, since) is some(at) and at <= now)
+      })
+
+      new = random_station(edit rng)
+      station.change_to(Station { ..new, handling_hours: rng.below(16), has_storeroom: true }, now)
+      office = station.office()
+      expect change_office(nairobi, office.hours, office.handling_minutes).status() == 200
+
+      for id, since in came {
+        var ready_at = station.collection_hour(since, since)
+        if id % 2 == 1 {
+          expect admin().post("/parcels/{id}/replan", "").status() == 200
+          buses = List.filled_by(86, hour => Int(hour))
+          ready_at = buses
+            .first_where(hour => hour >= now and station.can_hand_on(since, now, hour))
+            .map(leaves => leaves + 1)
+        }
+
+        expect admin().get("/parcels/{id}").json_at("collect_at") == time_json(ready_at)
+      }
+
+      expect Clock.now().seconds() == time_of(now)
+    }
   })
 }

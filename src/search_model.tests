@@ -5,7 +5,12 @@ import ./hours { Office, Opening, Week, march }
 import ./search
 import ./timetable { Place, Stop, Stretch, Timetable, Trip }
 
-pub data Station { open_hours: List<(Int, Int)>, handling_hours: Int, has_storeroom: Bool }
+pub data Station {
+  open_hours: List<(Int, Int)>,
+  handling_hours: Int,
+  has_storeroom: Bool,
+  diary: List<Bool> = [],  // whether it was open, for each hour before its last change
+}
 
 data Call {
   station: Int,
@@ -50,17 +55,35 @@ pub fn Station.is_open(self, hour: Int) -> Bool {
   opens <= hour % 24 < closes
 }
 
+fn Station.is_staffed(self, hour: Int) -> Bool { @diary.get(hour) else @is_open(hour) }
+
+pub fn Station.change_to(edit self, new: Station, now: Int) {
+  self = Station { ..new, diary: List.filled_by(now, hour => @is_staffed(hour)) }
+}
+
 // The parcel is here at `now`, so only the nights after that count.
-pub fn Station.can_hand_on(self, came: Int, now: Int, goes: Int) -> Bool {
+fn Station.can_release(self, came: Int, now: Int, goes: Int) -> Bool {
   var worked = 0
   for hour in came..goes {
-    if @is_open(hour) { worked += 1 }
+    if @is_staffed(hour) { worked += 1 }
   }
 
-  came <= goes
-    and @is_open(goes)
-    and worked >= @handling_hours
-    and (@has_storeroom or goes / 24 <= now / 24)
+  came <= goes and worked >= @handling_hours and (@has_storeroom or goes / 24 <= now / 24)
+}
+
+// A bus goes by the present hours, even if it's overdue.
+pub fn Station.can_hand_on(self, came: Int, now: Int, goes: Int) -> Bool {
+  @is_open(goes) and @can_release(came, now, goes)
+}
+
+// The first hour at which the parcel can be collected, within 10 weeks.
+pub fn Station.collection_hour(self, came: Int, now: Int) -> Int? {
+  for hour in came..came + 24 * 70 {
+    if not @has_storeroom and hour / 24 > now / 24 { break }
+    if @is_staffed(hour) and @can_release(came, now, hour) { return hour }
+  }
+
+  none
 }
 
 // The search doesn't rely on a bus leaving its stops in order, so any may be marked.
@@ -79,10 +102,7 @@ fn World.arrivals(
   stretches: Int = 0,
 ) -> List<(Int, Int, Int)> {
   var found = List<(Int, Int, Int)>()
-  if at == destination
-      and List
-        .filled_by(24 * 8, i => since + i)
-        .any(hour => @stations[at].can_hand_on(since, since, hour)) {
+  if at == destination and @stations[at].collection_hour(since, since) is not none {
     found.push((since, buses, stretches))
   }
 
