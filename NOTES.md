@@ -21,12 +21,15 @@
 15. A report that a bus has left takes effect once, however often it's sent.
 16. A parcel has one weight, wherever it's shown or counted.
 17. A correction of a parcel's weight never changes where or when it was last scanned.
+18. Time when an office was shut never counts as handling, and time when it was open always does.
 
 ## Other rules
 - An office has one opening for each weekday, somewhere between 00:00 and 24:00, with no lunch breaks or holidays.
 - "Overnight" is any wait at an office that passes midnight in Kenya, even if the office never closes. A parcel that stays in a bus's hold isn't waiting at an office.
 - A parcel that's at an office with no storeroom, and that no bus can take today, is stranded, for staff to secure and to replan later.
 - Each office has its own handling time, and only its open hours count toward that. At its closing time it's already closed.
+- Handling counts each moment by the hours that the office had then, and a collection time is one at which it was or will be open. A new handling time applies to parcels that are already there. Whether an office is open for a bus goes by its present hours, even if the bus is overdue.
+- In a database from before past hours were kept, each office's hours at the upgrade are taken to have always applied.
 - The rules for a transfer also apply where a parcel is handed in, and at its destination. It can be collected once it has been handled there, which with no storeroom has to be the same day. A clerk may hand it over sooner.
 - A new route is only given if the parcel can be collected within 336 hours, inclusive, of the moment of planning. A parcel may keep its own promised route however late that has become, except in a dispatcher's replan. An arrived parcel's time has no limit.
 - Of equally early routes, the one with the fewest buses is booked, and then the one with the fewest stretches.

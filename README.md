@@ -83,13 +83,13 @@ A parcel that's `booked`, `stranded` or `arrived` can be corrected by a clerk wh
 Parcels that move are in `GET /rebookings`, as `weight_change`. **Putting the weight back doesn't move them back.** That takes a dispatcher's replan.
 
 ## What's proved, and what isn't
-The proofs take what the planner is given as true: the timetable, the offices' hours, the free space, and each parcel's weight, plan and last scan. They stop at the SQL that reads and saves those. They don't rule out a panic, which fails the request and rolls it back.
+The proofs take what the planner is given as true: the timetable, the offices' present and past hours, the free space, and each parcel's weight, plan and last scan. They stop at the SQL that reads and saves those. They don't rule out a panic, which fails the request and rolls it back.
 
 The planner goes by the timetable, so it knows of no delay or missed bus that nobody has entered or reported. It takes a bus that's overdue at a parcel's stop to arrive there now. A parcel is "aboard" from where it was last scanned on as far as its booked stop, even on stretches that are behind the bus.
 
 **Proved,** of each route that's found or rechecked:
 - It has room on every stretch.
-- The parcel goes on and off buses only at open offices, with the whole handling time between.
+- The parcel goes on and off buses only at open offices, with the whole handling time between. Each second counts as handling exactly if the office was open then, by the hours that it had at the time.
 - The parcel is only booked to wait past midnight at an office with a storeroom. One that's already been left past midnight at an office with none can still be booked on that day's bus.
 - The route starts from the office and time of the last scan. A parcel that's aboard stays on until the next stop that its bus is due at.
 - The parcel doesn't get on or off a bus at a stop that the bus is reported to have left.
@@ -99,7 +99,7 @@ The planner goes by the timetable, so it knows of no delay or missed bus that no
 **Proved,** of a rebooking, which is also how a new parcel is planned:
 - A parcel keeps a plan that still works and is no later than promised. If its plan has only become later, it's neither stranded nor given one that's later still. Neither holds if one of its stretches is overbooked, or in a dispatcher's replan.
 - Any parcel that doesn't keep its plan gets the soonest collection that the remaining room allows, by a new route or its promised one. It's only stranded if there's none.
-- That's also the earliest arrival, if the parcel is ready within the 336 hours and isn't at its destination already.
+- That's also the earliest arrival, if the parcel is ready within the 336 hours and isn't at its destination already, and no change of hours there is dated in the future.
 - A stranded parcel keeps only the bus that it's in, as far as its booked stop. Moving that stop on when the bus leaves it is only tested.
 - No stretch is left over its allowance. Every gram of the old plans is given back, and only the new plans take space.
 - It's refused exactly when what's aboard doesn't fit, and it never runs forever.
@@ -121,11 +121,12 @@ A parcel that loses its plan gives up its later buses too, and **the corrected p
 - A report's checks, that it takes effect once, its delay, finding the parcels that missed the bus or were carried past, the space that those take, and their causes.
 - A correction's checks, finding the parcels on its overbooked stretches, that the oldest keep their places, and that only those that lose theirs are replanned.
 - Listing each new collection date, including an arrival's.
+- Recording an office's old hours when they're changed.
 - Reading what the planner is given, with every bus that it asked for and no more, and saving its plans.
 - Refusing a departure that's over 366 days ahead.
 - Scans and the space that they release, handing over, an arrived parcel's time, manifests, replies, roles, and races and retries.
 
-Two sets of random tests go through the server. src/earliest_routes.tests compares each booking, refusal, report, correction, rebooking and stranding with a model that tries every route, and checks that scans along a plan never rebook it. src/busy_days.tests checks the rules against the tables after each request, with hours that differ from day to day, and that each new collection date is listed. src/distant_buses.tests fails if planning reads the rest of the year's buses.
+Two sets of random tests go through the server. src/earliest_routes.tests compares each booking, refusal, report, correction, rebooking and stranding with a model that tries every route, and checks that scans along a plan never rebook it. src/busy_days.tests checks the rules against the tables after each request, with hours that differ from day to day, and that each new collection date is listed. src/past_hours.tests changes an office's hours at random under waiting and arrived parcels. src/distant_buses.tests fails if planning reads the rest of the year's buses.
 
 ## Size
 Changes take turns. With 100 offices and 15,000 departures over a month, a booking took about 0.1 s, and a breakdown with 300 parcels under 1 s. The slowest case, moving 200 parcels to a bus that's nearly 14 days away, took 2 to 3 s. test/national_network.py measures these, with DAYS=30.

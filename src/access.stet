@@ -135,6 +135,12 @@ pub Offices is row_ids.Table {
 pub fn offices() -> sql.Rows<Offices> { Offices.rows().read_only() }
 pub fn Dispatcher.offices(self) -> Writable<Offices> { Offices.rows() }
 
+pub type PastHours {}
+PastHours is tables.Shared { name = "past_hours" }
+
+pub fn past_hours() -> sql.Rows<PastHours> { PastHours.rows().read_only() }
+pub fn Dispatcher.past_hours(self) -> Writable<PastHours> { PastHours.rows() }
+
 pub type Departures {}
 Departures is tables.Shared { name = "departure" }
 

@@ -5,10 +5,11 @@ import json { Json }
 import sql { Row }
 import server/db { Tx }
 import ./access { Worker }
-import ./hours { Office }
+import ./hours { Office, PastHours }
 import ./journeys { Journey, LastScan, Plan, deadline }
 import ./kenyan_time { Stamp, Time }
 import ./look_ahead { are_settled, look_aheads }
+import ./offices { PastHoursRow }
 import ./replanning
 import ./timetable { Room, Stop, Stretch, Timetable }
 
@@ -31,12 +32,14 @@ pub fn rebook(
   carried_past: [Int] = [],
 ) -> List<Change> {
   parcels = load_parcels(edit tx, parcel_ids, carried_past)
+  first_scan = parcels.map(parcel => parcel.scanned_at.time).min() else return []
+  known = load_offices(edit tx, since: Stamp { time: first_scan })
   traveling = parcels.filter(parcel => not parcel.has_arrived())
-  var changes = reroute(worker, edit tx, traveling, now, afresh)
+  var changes = reroute(worker, edit tx, known, traveling, now, afresh)
 
   // A parcel that has arrived only has its handling left.
   for parcel in parcels.filter(parcel => parcel.has_arrived()) {
-    collect_at = ready_time(edit tx, parcel.destination_id, parcel.scanned_at.time)
+    collect_at = ready_time(known[parcel.destination_id], parcel.scanned_at.time)
     if collect_at == parcel.collect_at { continue }
     set_status(worker, edit tx, parcel.id, :arrived, collect_at)
     changes.push(Change { parcel, collect_at })
@@ -48,6 +51,7 @@ pub fn rebook(
 fn reroute(
   worker: Worker,
   edit tx: Tx,
+  known: Map<Int, Office>,
   parcels: [ParcelRow],
   now: Time,
   afresh: Bool,
@@ -71,13 +75,10 @@ fn reroute(
   }
 
   parcel_ids = parcels.map(parcel => parcel.id)
-  offices =
-    Map.of(tx.all<OfficeRow>("select * from {access.offices()}"), row => (row.id, row.office))
-
   for attempt, seconds in look_aheads {
     horizon = now + seconds
     rows = load_stretches(edit tx, parcel_ids, Stamp { time: now }, Stamp { time: horizon })
-    buses = Timetable { offices: copy offices, stretches: rows.map(row => row.stretch()) }
+    buses = Timetable { offices: copy known, stretches: rows.map(row => row.stretch()) }
     var room: Room = rows.map(row => row.free_grams)
     indexes = indexes_of(rows)
 
@@ -183,13 +184,27 @@ fn set_status(worker: Worker, edit tx: Tx, id: Int, status: Status, collect_at: 
 
 data OfficeRow is Row { id: Int, office: Office }
 
+// Every office, with the hours that it has had from this time on.
+fn load_offices(edit tx: Tx, since: Stamp) -> Map<Int, Office> {
+  var known =
+    Map.of(tx.all<OfficeRow>("select * from {access.offices()}"), row => (row.id, row.office))
+  for row in tx.all<PastHoursRow>(
+    "select * from {access.past_hours()} where until > {since} order by id"
+  ) {
+    known[row.office_id].past.push(PastHours { hours: row.hours, until: row.until.time })
+  }
+
+  known
+}
+
+// This leaves out its past hours, so it can't count handling that began before now.
 pub fn find_office(edit tx: Tx, id: Int) -> Office {
   error.found(tx.find<OfficeRow>(access.offices(), id)).office
 }
 
 // When a parcel that came to its destination at `since` can be collected.
-pub fn ready_time(edit tx: Tx, office_id: Int, since: Time) -> Stamp? {
-  find_office(edit tx, office_id).handled_at(since).map(time => Stamp { time })
+pub fn ready_time(office: Office, since: Time) -> Stamp? {
+  office.ready_at(since).map(time => Stamp { time })
 }
 
 data StretchRow is Row {

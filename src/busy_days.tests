@@ -19,6 +19,7 @@ with Keys, keys.KeyChecks = stations.test_keys()
 // Each booked stretch, each parcel's last scan, and each stay at an office, in Kenyan time. A stay
 // begins as a bus arrives, or else at the last scan. It's overnight if it ends after `last_day`. If
 // a parcel was rebooked on a bus that was overdue, that's taken to have arrived at the rebooking.
+// An `opening` goes by an office's present hours, and a `shift` by those that it had at the time.
 const rides: Sql = """
   with seen as (
     select distinct on (parcel_id) scan.*, coalesce(bus.status = 'scheduled', false) as is_aboard,
@@ -43,20 +44,30 @@ const rides: Sql = """
     join stop next on next.departure_id = bus.id and next.position = here.position + 1
   ), stay as (
     select a.parcel_id, a.to_id as office_id, b.from_id as next_id, a.arrives as came, b.leaves as goes,
-      true as came_by_bus, a.arrives::date as last_day
+      true as came_by_bus, true as goes_by_bus, a.arrives::date as last_day
     from ride a join ride b on b.parcel_id = a.parcel_id and b.step = a.step + 1
     where (b.departure_id, b.position) <> (a.departure_id, a.position + 1)
     union all
-    select parcel_id, to_id, destination_id, arrives, collect_at, true, arrives::date
+    select parcel_id, to_id, destination_id, arrives, collect_at, true, false, arrives::date
     from ride where is_last and status = 'booked'
     union all
-    select parcel_id, office_id, from_id, since, leaves, false, (now() at time zone interval '3 hours')::date
+    select parcel_id, office_id, from_id, since, leaves, false, true, (now() at time zone interval '3 hours')::date
     from ride join seen using (parcel_id) where is_first and not is_aboard
-  ), opening as (
-    select id as office_id, day + left(hours, 5)::interval as opens, day + right(hours, 5)::interval as closes
-    from office, generate_series(timestamp '2027-03-01', '2027-03-31', '1 day') day,
-      lateral (select to_jsonb(office) ->> to_char(day, 'dy')) week (hours)
+  ), era as (
+    select *, lag(ends) over (partition by office_id order by ends, id) as begins from (
+      select id, office_id, to_jsonb(past_hours) as week, until at time zone interval '3 hours' as ends
+      from past_hours
+      union all select null, id, to_jsonb(office), null from office) weeks
+  ), era_day as (
+    select office_id, begins, ends, day + left(hours, 5)::interval as opens, day + right(hours, 5)::interval as closes
+    from era, generate_series(timestamp '2027-03-01', '2027-03-31', '1 day') day,
+      lateral (select week ->> to_char(day, 'dy')) today (hours)
     where hours is not null
+  ), opening as (
+    select office_id, opens, closes from era_day where ends is null
+  ), shift as (
+    select office_id, greatest(opens, begins) as opens, least(closes, ends) as closes from era_day
+    where greatest(opens, begins) < least(closes, ends)
   )
   """
 
@@ -87,11 +98,13 @@ fn broken_rules() -> List<List<Text?>> {
     union select 'goes on from another office', parcel_id from stay where office_id <> next_id
     union select 'unloaded at a closed office', parcel_id from stay where came_by_bus and not exists (
       select from opening where office_id = stay.office_id and opens <= came and came < closes)
-    union select 'handed on by a closed office', parcel_id from stay where not exists (
+    union select 'handed on by a closed office', parcel_id from stay where goes_by_bus and not exists (
       select from opening where office_id = stay.office_id and opens <= goes and goes < closes)
+    union select 'collected from a closed office', parcel_id from stay where not goes_by_bus and not exists (
+      select from shift where office_id = stay.office_id and opens <= goes and goes < closes)
     union select 'rushed', parcel_id from stay join office on office.id = office_id
       where (goes < came or handling_minutes * interval '1 minute' > (
-        select coalesce(sum(least(closes, goes) - greatest(opens, came)), '0') from opening
+        select coalesce(sum(least(closes, goes) - greatest(opens, came)), '0') from shift
         where office_id = stay.office_id and opens < goes and came < closes))
     union select 'left out overnight', parcel_id from stay join office on office.id = office_id
       where not has_storeroom and goes::date > last_day

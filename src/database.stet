@@ -199,5 +199,17 @@ pub Migrations is db.Schema {
       "stop",
       "old.left_at is null or new.left_at is not distinct from old.left_at",
     ),
+    // The hours that an office had until each change. Its first are taken to have always applied.
+    db.step(
+      "create_past_hours",
+      """
+        create table past_hours (
+          id bigserial primary key,
+          office_id bigint not null references office,
+          mon text, tue text, wed text, thu text, fri text, sat text, sun text,
+          until timestamptz not null);
+        create index past_hours_by_time on past_hours (until)
+        """,
+    ),
   ]
 }

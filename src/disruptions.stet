@@ -71,8 +71,8 @@ fn change_office(
   id: Int,
   new: offices.OfficeDetails,
 ) -> Rebooked {
-  offices.update(dispatcher, edit tx, id, new)
   now = Stamp { time: kenyan_time.now() }
+  offices.update(dispatcher, edit tx, id, new, now)
 
   // Those that pass through it, and those that have arrived there and aren't ready yet. One that
   // was last scanned there on a bus that's now withdrawn may be booked with no space at all.

@@ -31,17 +31,25 @@ test "an office is open from its opening time until just before it closes" {
 
 test "only open hours count as handling time" {
   office = day_office(true)
-  expect office.handled_at(march("01 12:00")) == march("01 12:30")
-  expect office.handled_at(march("01 03:00")) == march("01 06:30")
-  expect office.handled_at(march("01 17:30")) == march("02 06:00")
-  expect office.handled_at(march("06 17:50")) == march("08 06:20")
-  expect Office { ..office, hours: Week {} }.handled_at(march("01 12:00")) is none
+  expect office.ready_at(march("01 12:00")) == march("01 12:30")
+  expect office.ready_at(march("01 03:00")) == march("01 06:30")
+  expect office.ready_at(march("01 17:30")) == march("02 06:00")
+  expect office.ready_at(march("06 17:50")) == march("08 06:20")
+  expect Office { ..office, hours: Week {} }.ready_at(march("01 12:00")) is none
 }
 
 test "with no storeroom, a wait ends at midnight" {
   (noon, late) = (march("01 12:00"), march("01 17:50"))
-  expect day_office(true).wait(noon, noon) == Wait { ready_at: march("01 12:30"), until: none }
+  expect day_office(true).wait(noon, noon) == Wait { handled_at: march("01 12:30"), until: none }
   expect day_office(false).wait(noon, noon)
-    == Wait { ready_at: march("01 12:30"), until: march("02 00:00") }
+    == Wait { handled_at: march("01 12:30"), until: march("02 00:00") }
   expect day_office(false).wait(late, late) is none
+}
+
+test "handling that ends at closing time is done, but collection waits for the office to open" {
+  past = PastHours { hours: daily("06:00-18:00"), until: march("01 19:00") }
+  office = Office { ..day_office(true), hours: daily("06:00-22:00"), past: [past] }
+  since = march("01 17:30")
+  expect office.wait(since, since)?.handled_at == march("01 18:00")
+  expect office.ready_at(since) == march("01 19:00")
 }

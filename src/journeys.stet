@@ -440,6 +440,11 @@ pub proof fn soonest_arrives_first(
     journey.has_none_sooner(plan, timetable, room, now)
   require plan.is_ready_by(deadline(now))
 
+  // The destination's past hours are in the past.
+  require if timetable.offices.get(journey.destination_id) is some(office) {
+    every past in office.past { past.until <= now }
+  }
+
   claim every rival: Route, at: Time {
     if journey.can_take(timetable, now, now, rival, at) and journey.has_room(plan, room, rival) {
       journey.end_of(plan.route, timetable, now).since
@@ -454,7 +459,7 @@ pub proof fn soonest_arrives_first(
         and plan.collect_at is some(collect_at) {
       hours.earlier_is_ready_sooner(office, theirs.since, mine.since, at, collect_at)
       prove every sooner: Time {
-        if hours.may_hand_on(office, theirs.since, theirs.since, sooner) { collect_at <= sooner }
+        if hours.may_collect(office, theirs.since, theirs.since, sooner) { collect_at <= sooner }
       }
     }
   }
@@ -467,7 +472,7 @@ proof fn ends_by_bus(journey: Journey, route: [Size], timetable: Timetable, now:
 
   spec end = journey.end_of(route, timetable, now)
   claim end.office_id == journey.destination_id and end.bus is not none and end.now == end.since
-  claim timetable.may_leave(end, at)
+  claim timetable.may_be_collected(end, at)
 }
 
 spec fn Journey.end_of(self, route: [Size], timetable: Timetable, now: Time) -> Place {

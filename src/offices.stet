@@ -11,6 +11,7 @@ import server/row_ids { Id }
 import server/verbs { Verbs }
 import ./access { Dispatcher, Offices }
 import ./hours { Minutes, Week }
+import ./kenyan_time { Stamp }
 
 pub fn add_routes(edit router: http.Router<Text>) {
   router.read("GET /offices", list_offices)
@@ -44,10 +45,17 @@ fn add_office(dispatcher: Dispatcher, edit tx: Tx, details: OfficeDetails) -> Cr
   Created(row.required(tx.one<OfficeView>("select * from {offices} where name = {details.name}")))
 }
 
-pub fn update(dispatcher: Dispatcher, edit tx: Tx, id: Int, details: OfficeDetails) {
+pub fn update(dispatcher: Dispatcher, edit tx: Tx, id: Int, details: OfficeDetails, now: Stamp) {
   stored = error.found(tx.find<Editable>(dispatcher.offices(), id))
   tx.save(dispatcher.offices(), stored, Editable { id, details })
+
+  hours = stored.details.hours
+  if details.hours != hours {
+    tx.insert(dispatcher.past_hours(), PastHoursRow { office_id: id, hours, until: now })
+  }
 }
+
+pub data PastHoursRow is Row { office_id: Int, hours: Week, until: Stamp }
 
 data Editable is Row { id: Int, details: OfficeDetails }
 

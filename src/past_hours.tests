@@ -2,9 +2,14 @@
 import json
 import keys
 import random
+import sql
+import server/db { Schema }
 import server/scenarios { Reply, wait }
+import server/test_db
+import ./database
 import ./hours { Week, daily }
 import ./kenyan_time { Stamp }
+import ./main as server
 import ./offices { OfficeDetails }
 import ./search_model { Station, random_station, time_of }
 import ./stations {
@@ -88,6 +93,26 @@ test "a parcel that was handled on Sunday keeps its bus when its office gives up
   })
 }
 
+// A parcel that came to Nairobi on Sunday, ten minutes before it shut, as it was stored before past
+// hours were kept.
+const old_rows: Sql = """
+  insert into office (name, sun, mon, handling_minutes, has_storeroom)
+  select name, '08:00-17:00', '13:00-17:00', 30, true from unnest(array['Mombasa', 'Voi', 'Nairobi']) name;
+  insert into parcel (grams, origin_id, destination_id, status, collect_at)
+  values (4500, 1, 3, 'booked', '2027-03-01 13:20+03');
+  insert into scan (parcel_id, kind, office_id, account_id, at)
+  values (1, 'unloaded', 3, 1, '2027-02-28 16:50+03');
+  update parcel set status = 'arrived'
+  """
+
+test "hours that are already stored have always applied" {
+  test_db.run(server.main, database.Migrations.steps[..15], inserts: [old_rows], () => {
+    wait_until("01 12:30")
+    expect change_office(nairobi, daily("06:00-12:55")).text_at("rebooked.0.collect_at")
+      == stamp("01 12:50")
+  })
+}
+
 fn time_json(hour: Int?) -> Text { json.encode(hour.map(at => Stamp { time: time_of(at) })) }
 
 // Nairobi's hours change every few hours for three days. Each hour until then, a bus leaves it for
@@ -100,8 +125,8 @@ test "however the hours change, a parcel is ready once its office has been open 
     for id in [nairobi, kisumu] { expect is_quiet(change_office(id, daily("00:00-24:00"), 0)) }
     _ = add_bus(50_000, [(mombasa, "01 13:00"), (nairobi, "01 14:00")])
     for hour in 14..86 {
-      times = [hour, hour + 1].map(at => "0{1 + at / 24} {(at % 24).zero_pad(2)}:00")
-      _ = add_bus(50_000, [(nairobi, times[0]), (kisumu, times[1])])
+      times = [hour, hour + 1].map(at => "0{1 + at / 24} {(at % 24).zero_pad(2)}")
+      _ = add_bus(50_000, [(nairobi, "{times[0]}:30"), (kisumu, "{times[1]}:00")])
     }
 
     // The even parcels stop in Nairobi, and the odd ones go on.
@@ -134,6 +159,7 @@ test "however the hours change, a parcel is ready once its office has been open 
       station.change_to(Station { ..new, handling_hours: rng.below(16), has_storeroom: true }, now)
       office = station.office()
       expect change_office(nairobi, office.hours, office.handling_minutes).status() == 200
+      expect Clock.now().seconds() == time_of(now)
 
       for id, since in came {
         var ready_at = station.collection_hour(since, since)
@@ -147,8 +173,6 @@ test "however the hours change, a parcel is ready once its office has been open 
 
         expect admin().get("/parcels/{id}").json_at("collect_at") == time_json(ready_at)
       }
-
-      expect Clock.now().seconds() == time_of(now)
     }
   })
 }

@@ -52,7 +52,7 @@ fn unload(unloader: Unloader, edit tx: Tx, id: Int, unloading: Unloading) -> Par
 
   record(worker, edit tx, id, :unloaded, office_id, now)
   if office_id == parcel.destination_id {
-    ready_at = bookings.ready_time(edit tx, office_id, now)
+    ready_at = bookings.ready_time(bookings.find_office(edit tx, office_id), now)
     bookings.finish(worker, edit tx, id, :arrived, ready_at)
     rebookings.review_arrival(worker, edit tx, parcel, ready_at, now)
   } else {

@@ -43,7 +43,7 @@ fn narrowed(timetable: Timetable, room: [Int], trip: Trip) -> Room {
 
     if room[index] < trip.grams { continue }
     delivers = stretch.to.office_id == trip.destination_id
-      and timetable.wait_at(Place.aboard(stretch.to)) is not none
+      and timetable.collect_at(Place.aboard(stretch.to)) is not none
     if delivers or useful_offices.has(stretch.to.office_id) {
       useful_offices.add(stretch.from.office_id)
     } else {
@@ -70,7 +70,7 @@ fn sweep(timetable: Timetable, room: [Int], trip: Trip) -> Found? {
   }
 
   first = Trail { route: [], buses: 0, end: trip.start, wait: timetable.wait_at(trip.start) }
-  var best = first.delivery(trip), reached = Reached {}
+  var best = first.delivery(timetable, trip), reached = Reached {}
   reached.add(first)
   var cleared_at = timetable.stretches.first()?.from.leaves_at else trip.not_before
 
@@ -121,7 +121,7 @@ fn sweep(timetable: Timetable, room: [Int], trip: Trip) -> Found? {
       wait: timetable.wait_at(end),
     }
 
-    if trail.delivery(trip) is some(found)
+    if trail.delivery(timetable, trip) is some(found)
         and not (best is some(other) and other.rank() <= found.rank()) {
       best = found
     }
@@ -137,9 +137,9 @@ fn Found.rank(self) -> (Time, Int, Int) { (@collect_at, @buses, @route.size) }
 // A way to get from the trip's start to `end`, and when the office there could hand the parcel on.
 data Trail { route: Route, buses: Int, end: Place, wait: Wait? }
 
-fn Trail.delivery(self, trip: Trip) -> Found? {
+fn Trail.delivery(self, timetable: Timetable, trip: Trip) -> Found? {
   if @end.office_id != trip.destination_id { return none }
-  Found { route: @route, buses: @buses, collect_at: (try @wait).ready_at }
+  Found { route: @route, buses: @buses, collect_at: try timetable.collect_at(@end) }
 }
 
 // The buses and stretches that the parcel has used once it's on the bus at this stop.
@@ -153,7 +153,7 @@ fn Trail.waits_at(self, at: Time) -> Bool { @wait is some(wait) and wait.covers(
 // does.
 fn Trail.is_as_good_as(self, other: Trail) -> Bool {
   (some(mine), some(theirs)) = (@wait, other.wait) else return false
-  mine.ready_at <= theirs.ready_at
+  mine.handled_at <= theirs.handled_at
     and mine.until == theirs.until
     and (@buses, @route.size) <= (other.buses, other.route.size)
 }
@@ -253,7 +253,6 @@ spec fn Reached.waits_at(self, office_id: Int, at: Time) -> Bool {
 spec fn Trail.is_sound(self, timetable: Timetable, room: [Int], trip: Trip) -> Bool {
   timetable.allows(room, trip, @route)
     and @end == timetable.place_after(trip, @route, @route.size)
-    and (if @wait is some(wait) { timetable.may_leave(@end, wait.ready_at) })
     and every at: Time {
       if timetable.opens(@end.office_id, at) and @waits_at(at) { timetable.may_leave(@end, at) }
     }
@@ -270,11 +269,12 @@ spec fn accounts_for(
   place: Place,
 ) -> Bool {
   (if place.bus is some(stop) and from <= stop.leaves_at { reached.aboard.has(stop) })
+    and (every at: Time {
+      if from <= at and timetable.may_leave(place, at) { reached.waits_at(place.office_id, at) }
+    })
     and every at: Time {
-      if timetable.may_leave(place, at) {
-        (at < from or reached.waits_at(place.office_id, at))
-          and (place.office_id != trip.destination_id
-            or (best is some(found) and found.collect_at <= at))
+      if place.office_id == trip.destination_id and timetable.may_be_collected(place, at) {
+        best is some(found) and found.collect_at <= at
       }
     }
 }
@@ -304,7 +304,7 @@ spec fn has_room(room: [Int], index: Int, trip: Trip) -> Bool {
 }
 
 spec fn ends_trip(timetable: Timetable, trip: Trip, place: Place) -> Bool {
-  place.office_id == trip.destination_id and any at: Time { timetable.may_leave(place, at) }
+  place.office_id == trip.destination_id and any at: Time { timetable.may_be_collected(place, at) }
 }
 
 // No room is added. From `first` on, a stretch keeps its room if it ends the trip, or ends

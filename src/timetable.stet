@@ -1,6 +1,6 @@
 // The offices and buses as the planner sees them, and which routes a parcel may take through them.
 
-import ./hours { Office, Wait, may_hand_on, open_at }
+import ./hours { Office, Wait, may_collect, may_hand_on, open_at }
 import ./kenyan_time { Time }
 
 pub data Stop {
@@ -48,18 +48,33 @@ pub fn Trip.has_missed(self, stretch: Stretch) -> Bool {
   stretch.from.leaves_at < @not_before and @awaited != some(stretch)
 }
 
-// When the office could hand the parcel on. It's none if the bus has left, or if the office is
-// closed as that arrives, or would have to keep the parcel overnight with no storeroom.
+// The office that takes the parcel in. It's none if the bus has left, or if the office is closed as
+// that arrives.
+fn Timetable.receiver(self, place: Place) -> read Office? {
+  office = try @offices.get(place.office_id)
+  if place.bus is some(stop) and (stop.has_left or not office.is_open(place.since)) { return none }
+  office
+}
+
+// When the office could put the parcel on a bus. It's none if it can't take the parcel in, or would
+// have to keep it overnight with no storeroom.
 pub fn Timetable.wait_at(self, place: Place) -> Wait? {
-  claim if result is some(wait) { @may_leave(place, wait.ready_at) }
   claim every at: Time {
     @may_leave(place, at)
       == (@opens(place.office_id, at) and result is some(wait) and wait.covers(at))
   }
 
-  office = try @offices.get(place.office_id)
-  if place.bus is some(stop) and (stop.has_left or not office.is_open(place.since)) { return none }
-  office.wait(place.since, place.now)
+  (try @receiver(place)).wait(place.since, place.now)
+}
+
+// When the parcel could first be collected there.
+pub fn Timetable.collect_at(self, place: Place) -> Time? {
+  claim if result is some(at) { @may_be_collected(place, at) }
+  claim every at: Time {
+    if @may_be_collected(place, at) { result is some(first) and first <= at }
+  }
+
+  (try @receiver(place)).collect_at(place.since, place.now)
 }
 
 pub fn Timetable.can_load_at(self, stop: Stop) -> Bool {
@@ -97,7 +112,7 @@ pub fn Timetable.collection_time(self, room: [Int], trip: Trip, route: [Size]) -
   }
 
   if place.office_id != trip.destination_id { return none }
-  @wait_at(place)?.ready_at
+  @collect_at(place)
 }
 
 // ## The rules, as the claims state them
@@ -105,7 +120,7 @@ pub fn Timetable.collection_time(self, room: [Int], trip: Trip, route: [Size]) -
 // The route breaks no rule, and the parcel could be collected at its destination at this time.
 pub spec fn Timetable.delivers(self, room: [Int], trip: Trip, route: [Size], at: Int) -> Bool {
   end = @place_after(trip, route, route.size)
-  @allows(room, trip, route) and end.office_id == trip.destination_id and @may_leave(end, at)
+  @allows(room, trip, route) and end.office_id == trip.destination_id and @may_be_collected(end, at)
 }
 
 pub spec fn Timetable.allows(self, room: [Int], trip: Trip, route: [Size]) -> Bool {
@@ -136,12 +151,23 @@ pub spec fn Timetable.may_board(self, place: Place, stop: Stop) -> Bool {
       and @may_leave(place, stop.leaves_at))
 }
 
-// The office was open to take the parcel in, from a bus that hasn't left, and may hand it on at
-// this time.
+// The office took the parcel in, and may put it on a bus at this time.
 pub spec fn Timetable.may_leave(self, place: Place, at: Int) -> Bool {
   @offices.get(place.office_id) is some(office)
-    and (if place.bus is some(stop) { not stop.has_left and open_at(office.hours, place.since) })
+    and takes_in(office, place)
+    and open_at(office.hours, at)
     and may_hand_on(office, place.since, place.now, at)
+}
+
+pub spec fn Timetable.may_be_collected(self, place: Place, at: Int) -> Bool {
+  @offices.get(place.office_id) is some(office)
+    and takes_in(office, place)
+    and may_collect(office, place.since, place.now, at)
+}
+
+// If the parcel comes by bus, that hasn't left, and the office is open for it.
+spec fn takes_in(office: Office, place: Place) -> Bool {
+  if place.bus is some(stop) { not stop.has_left and open_at(office.hours, place.since) }
 }
 
 pub spec fn Timetable.opens(self, office_id: Int, at: Int) -> Bool {
