@@ -1,8 +1,13 @@
+import json
 import keys
 import server/scenarios { wait }
+import ./departures { NewStop, Schedule }
+import ./hours { march }
+import ./kenyan_time { Stamp }
 import ./stations {
   add_bus, add_offices, add_worker, admin, book_across_kenya, coast_bus, held, kisumu, lake_bus,
-  late_lake_bus, mombasa, nairobi, scan_off, scan_on, send, stamp, voi, wait_until, with_server,
+  late_lake_bus, mombasa, nairobi, report_left, scan_off, scan_on, send, stamp, voi, wait_until,
+  with_server,
 }
 
 with scenarios
@@ -126,6 +131,63 @@ test "a parcel is only loaded where it's booked, even if earlier scans were miss
     expect scan_on(conductor, 9, coast_bus, mombasa).status() == 404
     expect scan_on(conductor, parcel, lake_bus, nairobi).status() == 200
     expect held(coast_bus) == [0, 0] and held(lake_bus) == [1000]
+  })
+}
+
+// Adds the offices, and Tuesday's bus from Mombasa to Nairobi and back, which calls at Voi both
+// ways. It returns a parcel that's booked from Voi on the way back, and one on the way out.
+fn book_on_return_bus() -> (Int, Int) {
+  add_offices()
+  stops = [
+    (mombasa, "07:00", "07:00"),
+    (voi, "08:55", "09:00"),
+    (nairobi, "13:00", "13:10"),
+    (voi, "16:55", "17:00"),
+    (mombasa, "19:00", "19:00"),
+  ].map(((office_id, arrives, leaves)) => NewStop {
+    office_id,
+    arrives_at: Stamp { time: march("02 {arrives}") },
+    leaves_at: Stamp { time: march("02 {leaves}") },
+  })
+
+  schedule = Schedule { bus: "KDA 123A", allowance_grams: 50_000, stops }
+  expect admin().post("/departures", json.encode(schedule)).int_at("id") == 1
+
+  wait_until("02 06:00")
+  aboard = send(add_worker("clerk", mombasa), 40_000, nairobi).int_at("id")
+  clerk = add_worker("clerk", voi)
+  (back, out) = (send(clerk, 40_000, mombasa), send(clerk, 4500, nairobi))
+  expect back.text_at("legs.0.leaves_at") == stamp("02 17:00")
+  expect out.text_at("legs.0.leaves_at") == stamp("02 09:00")
+
+  wait_until("02 06:55")
+  expect scan_on(add_worker("conductor"), aboard, 1, mombasa).status() == 200
+  (back.int_at("id"), out.int_at("id"))
+}
+
+test "a parcel that's booked on a bus's second call isn't scanned on until halfway from its first" {
+  with_server(() => {
+    ((parcel, _), conductor) = (book_on_return_bus(), add_worker("conductor"))
+    wait_until("02 08:58")
+    refused = scan_on(conductor, parcel, 1, voi)
+    expect refused.status() == 409 and refused.text_at("code") == "not_booked"
+
+    wait_until("02 09:00")
+    if each(false, true) { expect report_left(conductor, 1, 1).status() == 200 }
+    wait_until("02 12:59")
+    expect scan_on(conductor, parcel, 1, voi).text_at("code") == "not_booked"
+    expect admin().get("/parcels/{parcel}").int_at("scans.size") == 1
+
+    wait_until("02 13:00")
+    expect scan_on(conductor, parcel, 1, voi).status() == 200
+  })
+}
+
+test "a parcel that's booked on a bus's first call may be scanned on however late" {
+  with_server(() => {
+    (_, parcel) = book_on_return_bus()
+    wait_until("02 13:30")
+    expect scan_on(add_worker("conductor"), parcel, 1, voi).status() == 200
   })
 }
 
