@@ -387,7 +387,13 @@ fn Run.load_onto(edit self, id: Int, ride: Ride) {
   var parcel = copy @network.parcels[id]
   rides = copy parcel.plan.rides
   office = @network.start_of(ride).office
-  expect scan_on(@conductor, id, ride.bus, office).status() == 200
+  reply = scan_on(@conductor, id, ride.bus, office)
+  if @network.is_at_earlier_call(ride) {
+    expect reply.status() == 409 and reply.text_at("code") == "not_booked"
+    return
+  }
+
+  expect reply.status() == 200
   if parcel.bus == ride.bus and parcel.office == office { return }
 
   parcel.plan.rides.remove_range(0, rides.find(ride) else panic("it's one of them"))

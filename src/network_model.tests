@@ -150,6 +150,14 @@ pub fn Network.rank(self, plan: Plan) -> (Int, Int, Int) {
   (arrives, buses, plan.rides.size)
 }
 
+// The ride's bus is still nearer, by the timetable, to an earlier call at the same office.
+pub fn Network.is_at_earlier_call(self, ride: Ride) -> Bool {
+  booked = @start_of(ride)
+  @buses[ride.bus].calls[..ride.stop].any(call => {
+    call.office == booked.office and @now - call.leaves < booked.leaves - @now
+  })
+}
+
 // Has a bus leave a stop now, and returns the cause for each parcel that this may move. A parcel
 // that's carried past is left with just its longer ride.
 pub fn Network.leave(edit self, bus: Int, stop: Int) -> Map<Int, Text> {

@@ -1,5 +1,7 @@
 import json
 import keys
+import random
+import time
 import server/scenarios { wait }
 import ./departures { NewStop, Schedule }
 import ./hours { march }
@@ -188,6 +190,55 @@ test "a parcel that's booked on a bus's first call may be scanned on however lat
     (_, parcel) = book_on_return_bus()
     wait_until("02 13:30")
     expect scan_on(add_worker("conductor"), parcel, 1, voi).status() == 200
+  })
+}
+
+// A bus goes to and fro among three offices, and is sometimes reported late. At each call, its
+// conductor scans off what the manifest says, and then tries every parcel that's in the office.
+test "however often a bus calls at an office, its hold has just what its manifest shows" {
+  var rng = random.new(u64(each(0..4)))
+  with_server(() => {
+    add_offices()
+    var route: List<Int> = [mombasa]
+    for i in 0..8 { route.push(1 + (route[i] + rng.below(2)) % 3) }
+    times = List.filled_by(route.size, i => "02 {(7 + i).zero_pad(2)}:00")
+    bus = add_bus(3000, List.filled_by(route.size, i => (route[i], times[i][..])))
+
+    wait_until("02 06:00")
+    (clerks, conductor) =
+      (List.filled_by(3, i => add_worker("clerk", i + 1)), add_worker("conductor"))
+    var waiting = Map<Int, Int>(), hold = Set<Int>(), refusals = 0
+    for _ in 0..24 {
+      office = 1 + rng.below(3)
+      reply = send(clerks[office - 1], 1000, 1 + (office + rng.below(2)) % 3)
+      if reply.status() == 201 { waiting[reply.int_at("id")] = office }
+    }
+
+    for stop, office in route[..route.size - 1] {
+      leaves_at = admin().get("/departures/{bus}").text_at("stops.{stop}.leaves_at")
+      wait(time.parse(leaves_at).map(at => at - Clock.now()) else panic("not a time"))
+      work = admin().get("/departures/{bus}/manifest")
+      for i in 0..work.int_at("stops.{stop}.unload.size") {
+        parcel = work.int_at("stops.{stop}.unload.{i}.parcel_id")
+        expect hold.swap_remove(parcel) and scan_off(conductor, parcel, office).status() == 200
+        waiting[parcel] = office
+      }
+
+      for parcel in waiting.keys().filter(id => waiting[id] == office) {
+        if scan_on(conductor, parcel, bus, office).status() == 200 {
+          hold.add(parcel)
+          _ = waiting.swap_remove(parcel)
+        } else if admin().get("/parcels/{parcel}").int_at("legs.size") > 0 {
+          refusals += 1
+        }
+      }
+
+      expect 1000 * hold.size == work.int_at("stops.{stop}.booked_grams")
+      wait(1m * [0, 0, 20, 90][rng.below(4)])
+      expect report_left(conductor, bus, stop).status() == 200
+    }
+
+    expect refusals > 0
   })
 }
 
