@@ -2,6 +2,7 @@
 
 ## Open questions
 - What should a correction do when the new weight doesn't fit? Its ticket doesn't say, and rule 1 has to hold. For now parcels are rebooked to make it fit, as below. If what's already aboard a bus would be over its allowance, the correction is refused, so the wrong weight stays until something is scanned off or the allowance is raised.
+- Should a late report move the halfway point between a bus's two calls at an office? Its ticket says that reports make no difference. For now it makes none that a call is marked as left, but halfway goes by the stops' present `leaves_at`, which a late report moves. Otherwise a bus that's hours late would take the parcel on at its first call again.
 
 ## Rules that must always hold
 1. The grams booked on a bus never exceed its allowance on any stretch of road, counting parcels that were carried past their stop.
@@ -45,6 +46,7 @@
 - A parcel that loses any of its buses needs a new route, even if the rest of the old one would still connect.
 - If a route calls twice at one office, a parcel that's scanned in there goes on by the first of those buses that's still to leave.
 - A scan records what happened, at the server's time, so it isn't refused for office hours or handling time. A repeated one changes nothing. Handling time runs from the scan, so scanning a parcel in late can cost it a tight connection.
+- If a bus calls at an office before a parcel's booked call there, scanning the parcel on gets 409 `not_booked` until halfway between the previous call's `leaves_at` and the booked one's. That includes a parcel that's already aboard.
 - Scanning a parcel onto a late bus doesn't recheck its plan. It keeps its time, even with a connection that it can't make, until something else replans it, such as its next scan off, a dispatcher entering the delay or a late report.
 - A report that a bus has left a stop also covers each earlier stop that wasn't reported. It's checked in this order: the last stop or an unknown one gets 400, a withdrawn bus 409 `wrong_status`, a stop that's already left 200 with nothing rebooked, and a time over 30 minutes before the stop's `leaves_at`, or over 12 hours after it, 409 `wrong_time`.
 - A report that's over 10 minutes late moves that `leaves_at` and all the bus's later times by the whole difference, and rechecks every parcel on the bus, as a dispatcher's delay does. The stop's own `arrives_at` stays. Any other report moves no time, and replans only the parcels that missed the bus or were carried past.

@@ -40,7 +40,7 @@ All but `GET /healthz` need a bearer token. The admin may also do what a dispatc
 | Clerk | `POST /parcels` | `grams`, `destination_id`. Books it from the clerk's office, or gets 409 `no_route` |
 | | `POST /parcels/:id/collect`, `…/cancel` | Hands over, or cancels, a parcel that's at the clerk's office |
 | | `POST /parcels/:id/weight` | `grams`. Corrects the weight of a parcel that was handed in at the clerk's office, or is there now (see below) |
-| Conductor | `POST /parcels/:id/load` | `departure_id`, `office_id`. Gets 409 `not_booked` for the wrong bus |
+| Conductor | `POST /parcels/:id/load` | `departure_id`, `office_id`. Gets 409 `not_booked` for the wrong bus, or at an earlier call than its own § |
 | Conductor or dispatcher | `POST /departures/:id/left` † | `stop`, counted from 0. Reports that the bus has left it (see below) |
 | Clerk or conductor | `POST /parcels/:id/unload` | `office_id`, which for a clerk is their own. Replans a parcel that's late or astray, even one that had `arrived`. Lists an arrival whose collection date has changed |
 | Dispatcher | `POST /offices`, `PUT /offices/:id` † | `name`, `hours`, `handling_minutes`, `has_storeroom`. It's closed on a day that `hours` leaves out |
@@ -57,6 +57,8 @@ All but `GET /healthz` need a bearer token. The admin may also do what a dispatc
 † These reply with `rebooked`, the parcels whose plans changed. A `collect_at` of null means stranded.
 
 ‡ A stranded parcel whose space ends at a stop is in `ask_dispatcher`, and not in `unload`, if that office is closed at the bus's `arrives_at`. The service doesn't choose where such a parcel comes off. Staff do, and scan it off there.
+
+§ If a bus calls at an office more than once, a parcel can't be scanned on until halfway between the previous call's `leaves_at` and its own, whether or not the previous one has been reported as left. **That's a guess from the timetable, and a late scan isn't caught:** a parcel that's scanned on at a later call than its own, or at an earlier one that's running past halfway, gets 200.
 
 A list has up to 100 `items`, and a `next` to pass as `after`. An error has an `error`, and often a `code`. Send an `Idempotency-Key` header to make a change safe to retry.
 
@@ -124,7 +126,7 @@ A parcel that loses its plan gives up its later buses too, and **the corrected p
 - Recording an office's old hours when they're changed.
 - Reading what the planner is given, with every bus that it asked for and no more, and saving its plans.
 - Refusing a departure that's over 366 days ahead.
-- Scans and the space that they release, handing over, an arrived parcel's time, manifests, replies, roles, and races and retries.
+- Scans, which call they're taken for and the space that they release, handing over, an arrived parcel's time, manifests, replies, roles, and races and retries.
 
 Two sets of random tests go through the server. src/earliest_routes.tests compares each booking, refusal, report, correction, rebooking and stranding with a model that tries every route, and checks that scans along a plan never rebook it. src/busy_days.tests checks the rules against the tables after each request, with hours that differ from day to day, and that each new collection date is listed. src/past_hours.tests changes an office's hours at random under waiting and arrived parcels. src/distant_buses.tests fails if planning reads the rest of the year's buses.
 

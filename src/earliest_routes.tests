@@ -118,8 +118,10 @@ fn Run.next_hour(edit self) {
   wait(Moment.from_seconds(time_of(@network.now)) + 10ms - Clock.now())
 }
 
+// This ends a step. It puts the clock back, so that the next has a whole second too.
 fn Run.expect_same_plans(self) {
   expect Clock.now().seconds() == time_of(@network.now)
+  move_clock(Moment.from_seconds(time_of(@network.now)) + 10ms - Clock.now())
   expect stored_plans() == Map.of_pairs(@network.parcels.map((id, parcel) => (id, parcel.plan)))
 }
 
@@ -300,9 +302,11 @@ fn Run.parcels_on(self, bus: Int) -> List<Int> {
   @parcels_where(parcel => parcel.plan.rides.any(ride => ride.bus == bus))
 }
 
-// Chooses a parcel to upset. Half the time it gets a relief bus, which it may or may not catch.
+// Chooses a parcel to upset, and favors the few that are aboard. Half the time it gets a relief
+// bus, which it may or may not catch.
 fn Run.victim(edit self) -> Int? {
-  id = try @rng.choice(@parcels_where(parcel => not parcel.plan.rides.is_empty()))
+  aboard = @parcels_where(parcel => parcel.bus is not none)
+  id = try @rng.choice(@parcels_where(parcel => not parcel.plan.rides.is_empty()) + aboard + aboard)
   parcel = copy @network.parcels[id]
   if @rng.below(2) == 0 and parcel.office != parcel.destination {
     leaves = @rng.below(4)
@@ -691,8 +695,11 @@ fn Run.correct(edit self) {
   followed = @parcels_where(parcel => @has_follower(parcel))
   ids = if followed.is_empty() or @rng.below(3) == 0 { @network.parcels.keys() } else { followed }
   id = @rng.choice(ids) else return
-  (shown, grams) = (admin().get("/parcels/{id}"), 1 + @rng.below(5))
-  was_listed = listed_causes()
+  @correct_to(id, 1 + @rng.below(5))
+}
+
+fn Run.correct_to(edit self, id: Int, grams: Int) {
+  (shown, was_listed) = (admin().get("/parcels/{id}"), listed_causes())
   reply = correct(@clerks[shown.int_at("origin_id") - 1], id, grams)
 
   var network = copy @network
@@ -722,6 +729,16 @@ test "among any other changes, a correction moves just the parcels that it shoul
   with_server(() => {
     var run = Run(seed)
     run.open_all_hours(has_storeroom: id => id != voi or seed % 2 == 0)
+
+    // Whatever else happens, a parcel in the hold crowds out one that's waiting.
+    run.next_hour()
+    to_voi = Parcel { grams: 2, destination: voi, office: mombasa, since: run.network.now }
+    run.add_direct_bus(to_voi, leaves: 2, arrives: 3)
+    for _ in 0..2 { run.hand_in(Parcel { ..to_voi, grams: 1 }) }
+    run.load_onto(1, Ride { bus: 1, stop: 0 })
+    run.correct_to(1, 2)
+    run.expect_same_plans()
+
     for hour in 0..50 {
       run.next_hour()
       if run.rng.below(2) == 0 {

@@ -10,7 +10,7 @@ import ./bookings
 import ./kenyan_time { Stamp, Time }
 import ./offices
 import ./rebookings
-import ./tracking { Parcel, ParcelView, Scan, ScanKind }
+import ./tracking { HeldStretch, Parcel, ParcelView, Scan, ScanKind }
 
 pub fn add_routes(edit router: http.Router<Text>) {
   router.change("POST /parcels/:id/load", load)
@@ -22,19 +22,37 @@ data Loading is Json { departure_id: Int, office_id: Int }
 // A conductor may scan a parcel again at each stop that it rides through.
 fn load(conductor: Conductor, edit tx: Tx, id: Int, loading: Loading) -> ParcelView {
   Loading { departure_id, office_id } = loading
+  now = kenyan_time.now()
   _ = find_in_care(edit tx, id)
   held = tracking.held_by(edit tx, id)
   boarded = held.first_where(
     next => next.leg.departure_id == departure_id and next.leg.from_id == office_id
   ) else fail error.conflict("It isn't booked on that bus from that office.", code: "not_booked")
 
+  if is_at_earlier_call(edit tx, boarded, now) {
+    fail error.conflict("It's booked for when that bus comes back.", code: "not_booked")
+  }
+
   last = tracking.last_scan(edit tx, id)
   if last.departure_id != departure_id or last.office_id != office_id {
-    record(conductor.worker, edit tx, id, :loaded, office_id, kenyan_time.now(), departure_id)
+    record(conductor.worker, edit tx, id, :loaded, office_id, now, departure_id)
     bookings.release_before(conductor.worker, edit tx, id, boarded.step)
   }
 
   tracking.view(edit tx, id)
+}
+
+// A scan doesn't say which of a bus's calls at an office it's made at, so this guesses from the
+// timetable. The booked call begins halfway from the one before it.
+fn is_at_earlier_call(edit tx: Tx, booked: HeldStretch, now: Time) -> Bool {
+  leg = booked.leg
+  previous = tx.one<Stamp>("""
+    select leaves_at from {access.stops()}
+    where departure_id = {leg.departure_id} and office_id = {leg.from_id} and position < {booked.position}
+    order by position desc limit 1
+    """)
+    else return false
+  now - previous.time < leg.leaves_at.time - now
 }
 
 data Unloading is Json { office_id: Int }
