@@ -351,6 +351,35 @@ test "a parcel that keeps its place on the first bus doesn't lose the second to 
   })
 }
 
+test "a parcel that makes way on the first bus keeps the second, unless it can't get there" {
+  with_server(() => {
+    (has_bus_3, is_older) = (each(true, false), each(true, false))
+    add_offices()
+    _ = add_bus(mombasa, "07:00", nairobi, "13:00")
+    _ = add_bus(nairobi, "14:00", kisumu, "19:00")
+    if has_bus_3 { _ = add_bus(mombasa, "07:30", nairobi, "13:15") }
+    wait_for("06:00")
+    (parcel, other) = if is_older { (1, 2) } else { (2, 1) }
+    for id in 1..=2 {
+      expect book(if id == parcel { 4500 } else { 10_000 }) == id
+    }
+
+    load(parcel, "06:45")
+    wait_for("06:50")
+    expect_corrected(parcel, 45_000)
+    if has_bus_3 {
+      expect summary(other) == "10000 booked [3, 2] 19:30"
+      expect summary(parcel) == "45000 stranded [1] null"
+      expect listed()
+        == ["{parcel} weight_change 19:30 null", "{other} weight_change 19:30 19:30"].sorted()
+    } else {
+      expect summary(other) == "10000 stranded [] null"
+      expect summary(parcel) == "45000 booked [1, 2] 19:30"
+      expect listed() == ["{other} weight_change 19:30 null"]
+    }
+  })
+}
+
 test "making room on a bus replans no stranded parcel that's in it, even the heavier one" {
   with_server(() => {
     set_up()
