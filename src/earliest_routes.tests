@@ -716,7 +716,21 @@ fn Run.correct_to(edit self, id: Int, grams: Int) {
   @review(crowded)
   @expect_shown(reply, @network.parcels[id].plan)
 
-  moved = crowded.filter(parcel => @network.parcels[parcel].plan != before[parcel].plan)
+  // No other parcel would be sooner if this one had only the bus that it's in.
+  var spared = copy @network
+  spared.parcels[id].plan.rides = before[id].rides_aboard()
+  for other in crowded.filter(parcel => parcel != id) {
+    plan = @network.parcels[other].plan
+    for rival in spared.possible_plans(before[other], holds: plan.rides) {
+      expect plan.collect_at is not none and spared.rank(plan).0 <= spared.rank(rival).0
+    }
+
+    if crowded.has(id) and plan.rides.last() == before[id].plan.rides.last() {
+      @seen.add("another keeps its connection")
+    }
+  }
+
+  moved = crowded.sorted().filter(parcel => @network.parcels[parcel].plan != before[parcel].plan)
   expect listed_causes() == was_listed + moved.map(parcel => "{parcel} weight_change")
   for parcel in moved {
     @seen.add(if parcel == id { "moves itself" } else { "moves another" })
@@ -768,6 +782,45 @@ test "among any other changes, a correction moves just the parcels that it shoul
     for outcome in ["moves itself", "moves another", "rebooked", "stranded", "overloaded"] {
       expect run.seen.has(outcome)
     }
+  })
+}
+
+test "on crowded connections, a heavier parcel only gets the room that the others leave" {
+  set_time_limit(5m)
+  seed = each(0..3)
+  with_server(() => {
+    var run = Run(seed)
+    run.open_all_hours(has_storeroom: _ => true)
+    for _ in 0..12 {
+      // Two buses go to Voi, and two go on to Kisumu.
+      for _ in 0..9 { run.next_hour() }
+      for (office, destination, hour) in [(mombasa, voi, 2), (voi, kisumu, 6)] {
+        for later in 0..2 {
+          load = Parcel { grams: 3 + run.rng.below(3), destination, office, since: 0 }
+          run.add_direct_bus(load, leaves: hour + run.rng.below(2), arrives: hour + 2 + later)
+        }
+      }
+
+      for _ in 0..4 {
+        office = if run.rng.below(4) == 0 { voi } else { mombasa }
+        run.hand_in(Parcel { grams: 1, destination: kisumu, office, since: run.network.now })
+        run.expect_same_plans()
+      }
+
+      ids = run.network.parcels.keys()
+      id = ids[run.rng.below(ids.size)]
+      run.load_onto(id, run.network.parcels[id].plan.rides[0])
+      run.correct_to(id, 2 + run.rng.below(4))
+      run.expect_same_plans()
+
+      for parcel in ids {
+        expect scan_off(run.conductor, parcel, kisumu).status() == 200
+      }
+
+      run.network.parcels.clear()
+    }
+
+    expect run.seen.has("another keeps its connection")
   })
 }
 

@@ -186,15 +186,15 @@ pub fn Network.leave(edit self, bus: Int, stop: Int) -> Map<Int, Text> {
   causes
 }
 
-// Gives a parcel a new weight, and returns those that have to move, oldest first. It's none if
-// what's aboard wouldn't fit.
+// Gives a parcel a new weight, and returns those that have to move, in the order that they do. It's
+// none if what's aboard wouldn't fit. If it's aboard and has to move, it's left with just that ride.
 pub fn Network.reweigh(edit self, id: Int, grams: Int) -> List<Int>? {
   @parcels[id].grams = grams
   var trial = copy self, crowded = List<Int>()
   for _, edit parcel in trial.parcels { parcel.plan.rides = parcel.rides_aboard() }
   if trial.is_overbooked(id) { return none }
 
-  for next in @parcels.keys().filter(other => other != id).sorted() + [id] {
+  for next in @parcels.keys().filter(other => other != id).sorted() {
     trial.parcels[next] = copy @parcels[next]
     if trial.is_overbooked(next) {
       trial.parcels[next].plan.rides = @parcels[next].rides_aboard()
@@ -202,7 +202,13 @@ pub fn Network.reweigh(edit self, id: Int, grams: Int) -> List<Int>? {
     }
   }
 
-  crowded.sorted()
+  aboard = @parcels[id].rides_aboard()
+  if @parcels[id].plan.rides[aboard.size..].any(ride => @free_grams(ride) < 0) {
+    if not aboard.is_empty() { @parcels[id].plan = Plan { rides: aboard } }
+    crowded.push(id)
+  }
+
+  crowded
 }
 
 fn Network.is_overbooked(self, id: Int) -> Bool {

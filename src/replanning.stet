@@ -115,6 +115,13 @@ pub fn share_room(timetable: Timetable, edit room: Room, before: [Journey]) -> L
     }
   }
 
+  // The last parcel only keeps a bus that it has yet to board if it fits beside all that was there.
+  claim if succeeds and before.last() is some(last) {
+    every index in result[before.size - 1].plan.route[last.leg_size(timetable)..] {
+      (old room)[index] >= 0
+    }
+  }
+
   var after = copy before
   keep_space_aboard(timetable, edit room, before, edit after)
   if room.any(free_grams => free_grams < 0) { fail Overloaded {} }
