@@ -1,7 +1,6 @@
 # Notes
 
 ## Open questions
-- What should a correction do when the new weight doesn't fit? Its ticket doesn't say, and rule 1 has to hold. For now parcels are rebooked to make it fit, as below. If what's already aboard a bus would be over its allowance, the correction is refused, so the wrong weight stays until something is scanned off or the allowance is raised.
 - Should a late report move the halfway point between a bus's two calls at an office? Its ticket says that reports make no difference. For now it makes none that a call is marked as left, but halfway goes by the stops' present `leaves_at`, which a late report moves. Otherwise a bus that's hours late would take the parcel on at its first call again.
 
 ## Rules that must always hold
@@ -23,6 +22,7 @@
 16. A parcel has one weight, wherever it's shown or counted.
 17. A correction of a parcel's weight never changes where or when it was last scanned.
 18. Time when an office was shut never counts as handling, and time when it was open always does.
+19. A corrected parcel never takes another's place on a bus that it has yet to board.
 
 ## Other rules
 - An office has one opening for each weekday, somewhere between 00:00 and 24:00, with no lunch breaks or holidays.
@@ -57,8 +57,8 @@
 - A stop stays left when its times are changed, and a `left_at` in such a change is ignored. A new departure's may only be null.
 - A correction is checked in this order: anyone but a clerk gets 403, a bad weight 400, an unknown parcel 404, a collected or canceled one 409 `wrong_status`, a clerk of the wrong office 409 `not_here`, and the weight that it already has 200. A parcel that was last scanned onto a bus is at no office, even if that bus is withdrawn, so only the office where it was handed in can correct it.
 - A correction that fits on every stretch that its parcel holds rechecks no plan, not even that parcel's. No correction replans a stranded parcel, or moves an arrived one's time.
-- A heavier parcel that no longer fits on a bus that it has yet to board gets a new route from its last scan, or is stranded. It takes no other parcel's place there, however old it is.
-- A heavier parcel that's in a bus's hold keeps its space as far as its booked stop. Parcels that have yet to board that bus keep their places, oldest first, if they still fit, and the rest get new routes or are stranded. If what's aboard would be over the allowance on any stretch, the correction gets 409 `already_aboard`, and changes nothing.
+- A heavier parcel keeps a bus that it has yet to board only if it fits beside everything that was booked there before the correction. Otherwise it gets a new route from its last scan, or is stranded, and is planned after those that make way for it, however old it is. If that gives it the plan that it had, it isn't listed.
+- A heavier parcel that's in a bus's hold keeps its space as far as its booked stop. Parcels that have yet to board that bus keep their places, oldest first, if they still fit, and the rest get new routes or are stranded. If what's aboard would be over the allowance on any stretch, the correction gets 409 `already_aboard`, and changes nothing, so the wrong weight stays until something is scanned off or the allowance is raised.
 - All the parcels that a correction moves do so in one rebooking, and are listed as `weight_change`, with no departure's id.
 - A retry with the same `Idempotency-Key` gets its first reply, which has the weight that the parcel had then.
 - An arrival is listed, with the cause `scan`, if its collection time falls on another date in Kenya than the one that the parcel had, or if just one of the two is null. A change within the same date isn't.

@@ -78,7 +78,7 @@ A parcel that's `booked`, `stranded` or `arrived` can be corrected by a clerk wh
 
 | If it no longer fits | Then |
 |-|-|
-| On a bus that it has yet to board | It's replanned from its last scan, or stranded |
+| On a bus that it has yet to board, beside all that was booked there | It's replanned from its last scan, or stranded, after any parcels that make way for it |
 | On the bus that it's in | Parcels that have yet to board that bus make way, and are replanned or stranded. The oldest keep their places, if they fit |
 | Even with only what's aboard | It gets 409 `already_aboard`. Scan something off, or have the allowance raised, and send it again |
 
@@ -110,10 +110,10 @@ The planner goes by the timetable, so it knows of no delay or missed bus that no
 **Proved,** of a correction:
 - It adds, changes and removes no scan.
 - Sharing out the room leaves no stretch over its allowance, and takes no parcel off the bus that it's in. It's refused exactly when what's aboard doesn't fit.
-- A parcel only loses its plan if one of its own stretches is overbooked, and its route doesn't fit in the room that's left.
-- The parcel that's last in line can only crowd others off the bus that it's already in. That the corrected parcel goes last is only tested.
+- A parcel only loses its plan if one of its own stretches is overbooked, and its route doesn't fit in the room that's left. For the parcel that's last in line, it's enough that a bus that it has yet to board is overbooked.
+- The parcel that's last in line can only crowd others off the bus that it's already in. It only keeps a bus that it has yet to board if it fits beside all that was booked there.
 
-A parcel that loses its plan gives up its later buses too, and **the corrected parcel can then take its place on those.** REVIEWS.md has that as a bug.
+That the corrected parcel is last in line, and that its new route only takes the room that the others' new routes leave, is only tested.
 
 **Checked by the database,** on every change: no stretch is over its allowance, a parcel's bookings all have its weight, a withdrawn bus has no bookings, and an `arrived` parcel was last scanned in at its destination. Whenever a stop is reported or changed, it also checks that no parcel is booked on or off there if it's left, and that its `left_at` stays.
 

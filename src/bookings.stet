@@ -22,7 +22,8 @@ pub data Change { parcel: ParcelRow, collect_at: Stamp? }
 
 // Checks these parcels' plans, and replaces each that's missing, breaks a rule or has become later.
 // With `afresh`, it searches again even for a plan that would stand. Those in `carried_past` have
-// just been given to `carry_on`, so each needs a new plan, and counts as changed.
+// just been given to `carry_on`, so each needs a new plan, and counts as changed. If
+// `corrected` is among them, it has been `crowded_out`, and gets a new route after all the others.
 pub fn rebook(
   worker: Worker,
   edit tx: Tx,
@@ -30,12 +31,14 @@ pub fn rebook(
   now: Time,
   afresh: Bool = false,
   carried_past: [Int] = [],
+  corrected: Int? = none,
 ) -> List<Change> {
-  parcels = load_parcels(edit tx, parcel_ids, carried_past)
+  parcels = load_parcels(edit tx, parcel_ids, carried_past, corrected)
   first_scan = parcels.map(parcel => parcel.scanned_at.time).min() else return []
   known = load_offices(edit tx, since: Stamp { time: first_scan })
   traveling = parcels.filter(parcel => not parcel.has_arrived())
-  var changes = reroute(worker, edit tx, known, traveling, now, afresh)
+  var changes = reroute(worker, edit tx, known, traveling, now, afresh, corrected)
+  changes.sort_by(change => change.parcel.id)
 
   // A parcel that has arrived only has its handling left.
   for parcel in parcels.filter(parcel => parcel.has_arrived()) {
@@ -55,6 +58,7 @@ fn reroute(
   parcels: [ParcelRow],
   now: Time,
   afresh: Bool,
+  corrected: Int?,
 ) -> List<Change> {
   // However far ahead the timetable is entered, only 14 days of it are asked for.
   claim before load_stretches(_, _, from, to) { from.time == now and to.time <= deadline(now) }
@@ -89,6 +93,10 @@ fn reroute(
         journey.plan.collect_at = none
         journey.is_waiting = false
       }
+    }
+
+    if parcels.find_where(parcel => parcel.id == corrected) is some(i) {
+      replanning.give_way(buses, edit room, edit asked, i)
     }
 
     after = replanning.rebook(buses, edit room, asked, now) catch replanning.Overloaded(_) {
@@ -137,7 +145,7 @@ pub fn crowded_out(edit tx: Tx, parcel_id: Int, now: Time) -> List<Int> {
   ids = on_overbooked_stretches_of(edit tx, parcel_id)
   if ids.is_empty() { return [] }
 
-  parcels = load_parcels(edit tx, ids, []).sorted_by(parcel => (parcel.id == parcel_id, parcel.id))
+  parcels = load_parcels(edit tx, ids, [], corrected: parcel_id)
   rows = load_stretches(edit tx, ids, Stamp { time: now }, Stamp { time: now })
   buses = Timetable { offices: Map(), stretches: rows.map(row => row.stretch()) }
   var room: Room = rows.map(row => row.free_grams)
@@ -296,8 +304,9 @@ fn ParcelRow.has_arrived(self) -> Bool {
   @status == :arrived and @scan_office_id == @destination_id
 }
 
-// A parcel in a withdrawn bus is taken to be back where it was last scanned, as of the withdrawal.
-fn load_parcels(edit tx: Tx, ids: [Int], carried_past: [Int]) -> List<ParcelRow> {
+// These come oldest first, except that the `corrected` one is last. A parcel in a withdrawn bus is
+// taken to be back where it was last scanned, as of the withdrawal.
+fn load_parcels(edit tx: Tx, ids: [Int], carried_past: [Int], corrected: Int?) -> List<ParcelRow> {
   tx.all<ParcelRow>("""
     select parcel.id, parcel.grams, parcel.destination_id, parcel.status, parcel.collect_at,
       parcel.is_provisional, latest.office_id as scan_office_id,
@@ -312,7 +321,7 @@ fn load_parcels(edit tx: Tx, ids: [Int], carried_past: [Int]) -> List<ParcelRow>
     ) latest
     left join {access.departures()} bus on bus.id = latest.departure_id
     where parcel.id = any({ids})
-    order by parcel.id
+    order by parcel.id is not distinct from {corrected}, parcel.id
     """)
 }
 

@@ -96,7 +96,7 @@ pub fn Journey.stranded(self, timetable: Timetable) -> Plan {
   Plan { route: @plan.route[..@stretches_aboard(timetable)], collect_at: none }
 }
 
-fn Journey.stretches_aboard(self, timetable: Timetable) -> Size {
+pub fn Journey.stretches_aboard(self, timetable: Timetable) -> Size {
   claim result == @leg_size(timetable)
 
   if not @last_scan.is_aboard { return 0 }

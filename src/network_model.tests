@@ -187,7 +187,8 @@ pub fn Network.leave(edit self, bus: Int, stop: Int) -> Map<Int, Text> {
 }
 
 // Gives a parcel a new weight, and returns those that have to move, in the order that they do. It's
-// none if what's aboard wouldn't fit. If it's aboard and has to move, it's left with just that ride.
+// none if what's aboard wouldn't fit. If it's aboard and has to move, it's left with just that
+// ride.
 pub fn Network.reweigh(edit self, id: Int, grams: Int) -> List<Int>? {
   @parcels[id].grams = grams
   var trial = copy self, crowded = List<Int>()

@@ -77,7 +77,8 @@ pub fn rebook(
 
 // Shares out the room on overbooked stretches. What's aboard stays, and then each parcel in turn
 // keeps its plan if that still fits. This returns the journeys, with the others stranded. It goes
-// by weight alone, so it neither rechecks a plan nor searches for one.
+// by weight alone, so it neither rechecks a plan nor searches for one. The last parcel is the one
+// that has become heavier, so it can't count on the room that others give up in making way for it.
 pub fn share_room(timetable: Timetable, edit room: Room, before: [Journey]) -> List<Journey> {
   require room.size == timetable.stretches.size
 
@@ -95,7 +96,9 @@ pub fn share_room(timetable: Timetable, edit room: Room, before: [Journey]) -> L
     every i, journey in before {
       result[i].plan == journey.plan
         or (journey.is_stranded_by(result[i].plan, timetable)
-          and not journey.has_room(result[i].plan, room, journey.plan.route))
+          and (not journey.has_room(result[i].plan, room, journey.plan.route)
+            or (i == before.size - 1
+              and not fits(old room, journey.plan.route[journey.leg_size(timetable)..], 0))))
     }
   }
 
@@ -122,6 +125,9 @@ pub fn share_room(timetable: Timetable, edit room: Room, before: [Journey]) -> L
     }
   }
 
+  is_last_in_the_way = before.last() is some(heavier)
+    and heavier.plan.route[heavier.stretches_aboard(timetable)..].any(index => room[index] < 0)
+
   var after = copy before
   keep_space_aboard(timetable, edit room, before, edit after)
   if room.any(free_grams => free_grams < 0) { fail Overloaded {} }
@@ -132,7 +138,8 @@ pub fn share_room(timetable: Timetable, edit room: Room, before: [Journey]) -> L
     invariant every k in 0..i {
       after[k].plan == before[k].plan
         or (before[k].is_stranded_by(after[k].plan, timetable)
-          and not before[k].has_room(after[k].plan, room, before[k].plan.route))
+          and (not before[k].has_room(after[k].plan, room, before[k].plan.route)
+            or (k == before.size - 1 and is_last_in_the_way)))
     }
 
     invariant every k in 0..min(i, before.size - 1) {
@@ -141,6 +148,7 @@ pub fn share_room(timetable: Timetable, edit room: Room, before: [Journey]) -> L
       }
     }
 
+    if i == before.size - 1 and is_last_in_the_way { break }
     held = copy after[i].plan
     release(edit room, edit after, i)
     proof own_space_is_free(old room, before, room, after, i)
@@ -153,6 +161,21 @@ pub fn share_room(timetable: Timetable, edit room: Room, before: [Journey]) -> L
   }
 
   after
+}
+
+// Has a parcel that's aboard give up its promise and its later buses. Otherwise `rebook` would let
+// it keep those, ahead of the parcels that have made way for it. One that's waiting crowds nobody
+// out, and its route says which bus it's waiting for.
+pub fn give_way(timetable: Timetable, edit room: Room, edit journeys: List<Journey>, i: Size) {
+  claim is_accounted_for(old room, old journeys, room, journeys)
+  claim if (old journeys)[i].last_scan.is_aboard {
+    (old journeys)[i].is_stranded_by(journeys[i].plan, timetable)
+  }
+
+  if not journeys[i].last_scan.is_aboard { return }
+  ride = journeys[i].stranded(timetable)
+  release(edit room, edit journeys, i)
+  reserve(edit room, edit journeys, i, ride)
 }
 
 // Gives back all space but that which parcels are riding in.
