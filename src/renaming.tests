@@ -1,0 +1,55 @@
+// Changes that have nothing to do with a parcel, and mustn't have it rechecked.
+import keys
+import server/scenarios { Reply }
+import ./stations {
+  add_tuesdays_buses, add_worker, admin, book_in_mombasa, bus_json, coast_bus, kisumu, lake_bus,
+  mombasa, nairobi, office_json, scan_on, stamp, wait_until, with_server,
+}
+
+with scenarios
+with Keys, keys.KeyChecks = stations.test_keys()
+
+fn is_quiet(reply: Reply) -> Bool { reply.status() == 200 and reply.json_at("rebooked") == "[]" }
+
+// A parcel for Kisumu came to Nairobi at 13:00, but wasn't scanned off. It's now 13:35, so a
+// recheck would take it to be too late for the 14:00, which is the only bus.
+fn miss_scan_in_nairobi() -> Int {
+  add_tuesdays_buses(late_bus_day: none)
+  parcel = book_in_mombasa(kisumu)
+  wait_until("02 06:55")
+  expect scan_on(add_worker("conductor"), parcel, coast_bus, mombasa).status() == 200
+  wait_until("02 13:35")
+  parcel
+}
+
+test "new names, and new hours at an office that it has left, leave a parcel its connection" {
+  with_server(() => {
+    parcel = miss_scan_in_nairobi()
+    bus = bus_json(50_000, [(mombasa, "02 07:00"), (nairobi, "02 13:00")])
+    for (path, body) in [
+      ("/offices/{mombasa}", office_json("Mombasa", true)),
+      ("/offices/{nairobi}", office_json("Nairobi", true)),
+      ("/departures/{coast_bus}", bus),
+      ("/offices/{mombasa}", office_json("Mombasa Island", true)),
+      ("/offices/{nairobi}", office_json("Nairobi Central", true)),
+      ("/departures/{coast_bus}", bus.replace("KDA 123A", "KDB 456B")),
+      ("/offices/{mombasa}", office_json("Mombasa Island", true, "07:00-20:00")),
+    ] {
+      expect is_quiet(admin().put(path, body))
+    }
+
+    expect admin().get("/offices").text_at("items.2.name") == "Nairobi Central"
+    expect admin().get("/departures/{coast_bus}").text_at("bus") == "KDB 456B"
+    wait_until("02 13:55")
+    expect scan_on(add_worker("conductor"), parcel, lake_bus, nairobi).text_at("collect_at")
+      == stamp("02 19:30")
+  })
+}
+
+test "a new handling time where a parcel has yet to get off still rechecks it" {
+  with_server(() => {
+    _ = miss_scan_in_nairobi()
+    slower = admin().put("/offices/{nairobi}", office_json("Nairobi", true).replace("30", "35"))
+    expect slower.json_at("rebooked.0.collect_at") == "null"
+  })
+}
