@@ -355,20 +355,28 @@ fn Run.change_bus(edit self) {
     return
   }
 
+  is_same = bus == @network.buses[id]
   @network.buses[id] = bus
-  @review_listed(reply, @parcels_on(id))
+  @review_listed(reply, if is_same { [] } else { @parcels_on(id) })
 }
 
 fn Run.change_office(edit self) {
-  id = 1 + @rng.below(4)
-  @network.stations[id].change_to(random_station(edit @rng), @network.now)
-  ids = @parcels_where(parcel => {
-    calls = parcel.plan.rides.flat_map(ride => [@network.start_of(ride), @network.end_of(ride)])
-    calls.any(call => call.office == id)
-      or (parcel.destination == id and parcel.plan.collect_at is not none)
-  })
+  @change_station(1 + @rng.below(4), random_station(edit @rng))
+}
 
-  @review_listed(admin().put("/offices/{id}", office_json(id, @network.stations[id])), ids)
+// It's renamed too.
+fn Run.change_station(edit self, id: Int, new: Station) {
+  is_same = new == Station { ..@network.stations[id], diary: [] }
+  @network.stations[id].change_to(new, @network.now)
+  ids = @parcels_where(parcel => not is_same and @network.depends_on(parcel, id))
+  body = office_json(id, new).replace("Office", "Depot {@network.now} at")
+  @review_listed(admin().put("/offices/{id}", body), ids)
+}
+
+fn Run.rename_bus(edit self) {
+  id = @busy_bus() else return
+  body = bus_json(@network.buses[id]).replace("123", "{@network.now}")
+  @review_listed(admin().put("/departures/{id}", body), [])
 }
 
 fn Run.replan(edit self) {
@@ -666,6 +674,36 @@ test "among any other changes, a report moves just the parcels that it should, t
     for outcome in ["missed_bus", "carried_past", "departure_change", "overloaded"] {
       expect run.seen.has(outcome)
     }
+  })
+}
+
+// Nothing is scanned off, so parcels are soon overdue, and would move if they were rechecked.
+test "a new name rechecks no parcel, and a change to an office only those that depend on it" {
+  set_time_limit(5m)
+  seed = each(0..3)
+  with_server(() => {
+    var run = Run(seed)
+    run.open_all_hours(has_storeroom: _ => true)
+    for _ in 0..40 {
+      run.next_hour()
+      if run.rng.below(2) == 0 { run.add(random_stopping_bus(edit run.rng, run.network.now)) }
+      for _ in 0..3 {
+        match run.rng.below(10) {
+          0..=2 => run.book()
+          3..=5 => run.load()
+          6 => run.rename_bus()
+          else => run.change_station(1 + run.rng.below(4), Station {
+            open_hours: List.filled(7, (0, 24)),
+            handling_hours: run.rng.below(2),
+            has_storeroom: true,
+          })
+        }
+
+        run.expect_same_plans()
+      }
+    }
+
+    for outcome in ["stands", "replanned aboard"] { expect run.seen.has(outcome) }
   })
 }
 

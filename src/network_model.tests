@@ -158,6 +158,23 @@ pub fn Network.is_at_earlier_call(self, ride: Ride) -> Bool {
   })
 }
 
+// A change to this office, other than of its name, rechecks the parcel.
+pub fn Network.depends_on(self, parcel: Parcel, office: Int) -> Bool {
+  rides = parcel.plan.rides
+  if parcel.plan.collect_at is none {
+    return rides.any(ride => @start_of(ride).office == office or @end_of(ride).office == office)
+  }
+
+  if parcel.bus is none and parcel.office == office { return true }
+  for step, ride in rides {
+    is_aboard = if step == 0 { parcel.bus is not none } else { rides[step - 1].next() == ride }
+    if not is_aboard and @start_of(ride).office == office { return true }
+    if rides.get(step + 1) != ride.next() and @end_of(ride).office == office { return true }
+  }
+
+  false
+}
+
 // Has a bus leave a stop now, and returns the cause for each parcel that this may move. A parcel
 // that's carried past is left with just its longer ride.
 pub fn Network.leave(edit self, bus: Int, stop: Int) -> Map<Int, Text> {
