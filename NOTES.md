@@ -23,6 +23,7 @@
 17. A correction of a parcel's weight never changes where or when it was last scanned.
 18. Time when an office was shut never counts as handling, and time when it was open always does.
 19. A corrected parcel never takes another's place on a bus that it has yet to board.
+20. Changing a name never changes a parcel's plan.
 
 ## Other rules
 - An office has one opening for each weekday, somewhere between 00:00 and 24:00, with no lunch breaks or holidays.
@@ -34,8 +35,9 @@
 - The rules for a transfer also apply where a parcel is handed in, and at its destination. It can be collected once it has been handled there, which with no storeroom has to be the same day. A clerk may hand it over sooner.
 - A new route is only given if the parcel can be collected within 336 hours, inclusive, of the moment of planning. A parcel may keep its own promised route however late that has become, except in a dispatcher's replan. An arrived parcel's time has no limit.
 - Of equally early routes, the one with the fewest buses is booked, and then the one with the fewest stretches.
-- A new parcel with no route isn't saved. A booked one that loses its route is stranded until a dispatcher replans it, or it's scanned in at another office. If it's on a running bus, a change to that bus, or to an office on the part that it keeps, also replans it. So does a report that delays the bus, or that carries the parcel past its stop.
+- A new parcel with no route isn't saved. A booked one that loses its route is stranded until a dispatcher replans it, or it's scanned in at another office. If it's on a running bus, a change to that bus, or to an office on the part that it keeps, also replans it, unless that alters only a name, or nothing. So does a report that delays the bus, or that carries the parcel past its stop.
 - A plan stands while it keeps the rules and is no later than promised. A new bus, or freed space, moves nothing by itself.
+- A change to an office or a departure that alters only its name, or nothing, rechecks no parcel. Any other change to an office rechecks a booked parcel only if it's planned from a wait there, or has yet to get on or off there.
 - When several parcels have to move, the oldest goes first. None takes the space of a parcel whose plan stands.
 - A parcel whose plan has only become later keeps its space until its turn. If one gives up space, those that have had their turn in the same rebooking search again after the rest, and move if they can be collected sooner.
 - So a newer parcel may take freed space after an older one has had its turn, even if that leaves the older one stranded.

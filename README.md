@@ -54,7 +54,7 @@ All but `GET /healthz` need a bearer token. The admin may also do what a dispatc
 | Admin | `GET /accounts`, `POST /accounts` | `name`, `role` (`clerk`, `conductor`, `dispatcher` or `admin`), and a clerk's `office_id` |
 | | `POST /accounts/:id/token`, `DELETE /accounts/:id/token` | Replaces, or revokes, its token. Account 1's is ADMIN_TOKEN, so that gets 409 `token_is_a_setting` |
 
-† These reply with `rebooked`, the parcels whose plans changed. A `collect_at` of null means stranded.
+† These reply with `rebooked`, the parcels whose plans changed. A `collect_at` of null means stranded. A `PUT` that alters only a name, or nothing, rechecks no parcel.
 
 ‡ A stranded parcel whose space ends at a stop is in `ask_dispatcher`, and not in `unload`, if that office is closed at the bus's `arrives_at`. The service doesn't choose where such a parcel comes off. Staff do, and scan it off there.
 
@@ -118,7 +118,7 @@ That the corrected parcel is last in line, and that its new route only takes the
 **Checked by the database,** on every change: no stretch is over its allowance, a parcel's bookings all have its weight, a withdrawn bus has no bookings, and an `arrived` parcel was last scanned in at its destination. Whenever a stop is reported or changed, it also checks that no parcel is booked on or off there if it's left, and that its `left_at` stays.
 
 **Only tested:**
-- Finding the parcels that a change affects, the order in which they move, which of them stay on a bus that has shrunk, and the choice among equally early routes.
+- Finding the parcels that a change affects, that a new name affects none, the order in which they move, which of them stay on a bus that has shrunk, and the choice among equally early routes.
 - Deciding that a parcel is waiting for its bus. A new or stranded one isn't, nor is one whose first bus was withdrawn, nor any in a dispatcher's replan.
 - A report's checks, that it takes effect once, its delay, finding the parcels that missed the bus or were carried past, the space that those take, and their causes.
 - A correction's checks, finding the parcels on its overbooked stretches, that the oldest keep their places, and that only those that lose theirs are replanned.

@@ -160,10 +160,12 @@ fn add_departure(dispatcher: Dispatcher, edit tx: Tx, new: Schedule) -> Created<
   Created(view(edit tx, id))
 }
 
-// Bookings refer to a stop by its position, so the offices have to stay as they are.
-pub fn reschedule(dispatcher: Dispatcher, edit tx: Tx, id: Int, new: Schedule, now: Time) {
+// Bookings refer to a stop by its position, so the offices have to stay as they are. This returns
+// whether it alters more than the name.
+pub fn reschedule(dispatcher: Dispatcher, edit tx: Tx, id: Int, new: Schedule, now: Time) -> Bool {
   require_running(edit tx, id)
-  (old_stops, new_stops) = (view(edit tx, id).stops, new.stop_rows(id, now))
+  stored = view(edit tx, id)
+  (old_stops, new_stops) = (stored.stops, new.stop_rows(id, now))
   if old_stops.map(stop => stop.office_id) != new_stops.map(stop => stop.office_id) {
     fail error.conflict(
       "To change a bus's offices, cancel it and add another.",
@@ -189,4 +191,8 @@ pub fn reschedule(dispatcher: Dispatcher, edit tx: Tx, id: Int, new: Schedule, n
       where departure_id = {id} and position = {position}
       """)
   }
+
+  new.allowance_grams != stored.allowance_grams
+    or new_stops.map(stop => (stop.arrives_at, stop.leaves_at))
+      != old_stops.map(stop => (stop.arrives_at, stop.leaves_at))
 }

@@ -60,7 +60,8 @@ fn change_departure(
   new: departures.Schedule,
 ) -> Rebooked {
   now = kenyan_time.now()
-  departures.reschedule(dispatcher, edit tx, id, new, now)
+  is_altered = departures.reschedule(dispatcher, edit tx, id, new, now)
+  if not is_altered { return Rebooked { rebooked: [] } }
   parcel_ids = parcels_on(edit tx, id)
   rebookings.review(dispatcher.worker, edit tx, parcel_ids, now, :departure_change, id)
 }
@@ -72,23 +73,40 @@ fn change_office(
   new: offices.OfficeDetails,
 ) -> Rebooked {
   now = Stamp { time: kenyan_time.now() }
-  offices.update(dispatcher, edit tx, id, new, now)
+  is_altered = offices.update(dispatcher, edit tx, id, new, now)
+  if not is_altered { return Rebooked { rebooked: [] } }
+  parcel_ids = parcels_that_depend_on(edit tx, id, now)
+  rebookings.review(dispatcher.worker, edit tx, parcel_ids, now.time, :office_change)
+}
 
-  // Those that pass through it, and those that have arrived there and aren't ready yet. One that
-  // was last scanned there on a bus that's now withdrawn may be booked with no space at all.
-  parcel_ids = tx.all<Int>("""
+// A recheck can cost a parcel its plan just because time has passed, so this has only those that
+// - are stranded, on a ride that calls at the office,
+// - are booked to get off there, which includes any that change bus there,
+// - are booked from a wait there, even if that's in a withdrawn bus, or
+// - have arrived there, and aren't ready yet.
+fn parcels_that_depend_on(edit tx: Tx, office_id: Int, now: Stamp) -> List<Int> {
+  tx.all<Int>("""
     select held.parcel_id from {access.bookings()} held
+    join {access.parcels()} on parcel.id = held.parcel_id
     join {access.stops()} on stop.departure_id = held.departure_id
       and stop.position in (held.position, held.position + 1)
-    where stop.office_id = {id}
+    where stop.office_id = {office_id} and (parcel.status = 'stranded' or (
+      stop.position = held.position + 1 and not exists (
+        select 1 from {access.bookings()} next
+        where next.parcel_id = held.parcel_id and next.step = held.step + 1
+          and next.departure_id = stop.departure_id and next.position = stop.position)))
     union
-    select id from {access.parcels()} where destination_id = {id} and status = 'booked'
+    select parcel.id from {access.parcels()}
+    cross join lateral (
+      select * from {access.scans()} where parcel_id = parcel.id order by id desc limit 1
+    ) latest
+    left join {access.departures()} bus on bus.id = latest.departure_id
+    where parcel.status = 'booked' and latest.office_id = {office_id}
+      and bus.status is distinct from 'scheduled'
     union
     select id from {access.parcels()}
-    where destination_id = {id} and status = 'arrived' and (collect_at is null or collect_at > {now})
+    where destination_id = {office_id} and status = 'arrived' and (collect_at is null or collect_at > {now})
     """)
-
-  rebookings.review(dispatcher.worker, edit tx, parcel_ids, now.time, :office_change)
 }
 
 // For a parcel that has missed its bus, or that a new one could bring sooner.

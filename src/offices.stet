@@ -45,7 +45,14 @@ fn add_office(dispatcher: Dispatcher, edit tx: Tx, details: OfficeDetails) -> Cr
   Created(row.required(tx.one<OfficeView>("select * from {offices} where name = {details.name}")))
 }
 
-pub fn update(dispatcher: Dispatcher, edit tx: Tx, id: Int, details: OfficeDetails, now: Stamp) {
+// Returns whether this alters more than the name.
+pub fn update(
+  dispatcher: Dispatcher,
+  edit tx: Tx,
+  id: Int,
+  details: OfficeDetails,
+  now: Stamp,
+) -> Bool {
   stored = error.found(tx.find<Editable>(dispatcher.offices(), id))
   tx.save(dispatcher.offices(), stored, Editable { id, details })
 
@@ -53,6 +60,8 @@ pub fn update(dispatcher: Dispatcher, edit tx: Tx, id: Int, details: OfficeDetai
   if details.hours != hours {
     tx.insert(dispatcher.past_hours(), PastHoursRow { office_id: id, hours, until: now })
   }
+
+  details != OfficeDetails { ..stored.details, name: details.name }
 }
 
 pub data PastHoursRow is Row { office_id: Int, hours: Week, until: Stamp }
