@@ -181,6 +181,59 @@ test "a report delays a bus by as little as 601 seconds, and by as much as 12 ho
   })
 }
 
+// The only bus was to leave Voi at 11:00, with one parcel. It has left Mombasa an hour late.
+fn leave_an_hour_late() {
+  stations.add_offices()
+  expect admin().post("/departures", first_bus_json(["07:00", "10:55", "11:00", "15:00"])).status()
+    == 201
+  wait_for("06:00")
+  _ = book(nairobi, from: voi)
+  wait_for("08:00")
+  expect listed(report(0)) == ["1 departure_change 15:30 16:30"]
+  expect times("leaves_at") == ["08:00", "12:00", "16:00"]
+}
+
+test "a bus that makes up time is reported from 30 minutes before the time that it was given" {
+  with_server(() => {
+    leave_an_hour_late()
+    wait_for("10:29")
+    expect is_refused(report(1), "wrong_time")
+
+    wait_for(each("10:30", "11:15"))
+    expect listed(report(1)) == ["1 missed_bus 16:30 null"]
+    expect times("arrives_at") == ["07:00", "11:55", "16:00"]
+    expect times("leaves_at") == ["08:00", "12:00", "16:00"]
+
+    wait_for("11:20")
+    expect is_refused(send(add_worker("clerk", voi), 4500, nairobi), "no_route")
+  })
+}
+
+test "a dispatcher's new time for a stop replaces the one that it was given" {
+  with_server(() => {
+    leave_an_hour_late()
+    wait_for("09:00")
+    expect is_quiet(admin()
+      .put("/departures/1", first_bus_json(["08:00", "11:55", "12:30", "16:00"])))
+    wait_for("11:59")
+    expect is_refused(report(1), "wrong_time")
+    wait_for("12:00")
+    expect report(1).status() == 200
+  })
+}
+
+test "sending a stop's present time again doesn't give it that time" {
+  with_server(() => {
+    leave_an_hour_late()
+    wait_for("09:00")
+    stops = admin().get("/departures/1").json_at("stops")
+    renamed = "\{\"bus\":\"KDB 456B\",\"allowance_grams\":50000,\"stops\":{stops}}"
+    expect is_quiet(admin().put("/departures/1", renamed))
+    wait_for("11:15")
+    expect report(1).status() == 200
+  })
+}
+
 test "two conductors' reports at once delay a bus once, and rebook a connection that it breaks" {
   with_server(() => {
     set_up()
