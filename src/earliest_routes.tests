@@ -346,6 +346,7 @@ fn Run.change_bus(edit self) {
   delay = @rng.below(4)
   for edit call in bus.calls[@rng.below(bus.calls.size)..] {
     call = Call { ..call, arrives: call.arrives + delay, leaves: call.leaves + delay }
+    if delay > 0 { call.given = none }
   }
 
   bus.allowance = @rng.below(7)
@@ -545,7 +546,7 @@ fn Run.report(edit self) {
   rides = @busy_rides()
   due = rides.filter(ride => {
     call = @network.start_of(ride)
-    not call.has_left and call.leaves <= @network.now <= call.leaves + 2
+    not call.has_left and call.first_hour() <= @network.now <= call.leaves + 2
   })
 
   Ride { bus: id, stop } =
@@ -561,11 +562,13 @@ fn Run.report_stop(edit self, id: Int, stop: Int) {
     return
   }
 
-  if not (0 <= @network.now - calls[stop].leaves <= 12) {
+  if not (calls[stop].first_hour() <= @network.now <= calls[stop].leaves + 12) {
     expect reply.text_at("code") == "wrong_time"
     return
   }
 
+  expect reply.status() == 200 or reply.text_at("code") != "wrong_time"
+  if @network.now < calls[stop].leaves { @seen.add("made up time") }
   var network = copy @network
   causes = network.leave(id, stop)
   if is_overloaded(network.parcels.values(), id, network.buses[id].allowance) {
@@ -674,6 +677,45 @@ test "among any other changes, a report moves just the parcels that it should, t
     for outcome in ["missed_bus", "carried_past", "departure_change", "overloaded"] {
       expect run.seen.has(outcome)
     }
+  })
+}
+
+// Each slow bus first leaves hours late. Its stops are then reported at random, between changes to
+// its times.
+test "whatever reports and dispatchers have done to a bus's times, it's reported by those last given" {
+  set_time_limit(5m)
+  seed = each(0..3)
+  with_server(() => {
+    var run = Run(seed)
+    run.open_all_hours(has_storeroom: _ => true)
+    for _ in 0..5 {
+      start = run.network.now + 3
+      calls = List.filled_by(5, i => {
+        Call { office: 1 + i % 4, arrives: start + 2 * i, leaves: start + 2 * i }
+      })
+
+      run.add(Bus { calls, allowance: 4 })
+      bus = run.network.buses.keys().max() else panic("one was just added")
+      run.next_hour()
+      for office in 1..=3 {
+        run.hand_in(Parcel { grams: 1, destination: 4, office, since: run.network.now })
+        run.expect_same_plans()
+      }
+
+      run.load()
+      for _ in 0..4 + run.rng.below(3) { run.next_hour() }
+      run.report_stop(bus, 0)
+      run.expect_same_plans()
+      for _ in 0..6 {
+        run.next_hour()
+        if run.rng.below(3) == 0 { run.change_bus() }
+        run.expect_same_plans()
+        run.report_stop(bus, 1 + run.rng.below(3))
+        run.expect_same_plans()
+      }
+    }
+
+    expect run.seen.has("made up time")
   })
 }
 

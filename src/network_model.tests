@@ -2,7 +2,14 @@
 // with the planner or its SQL, and counts in whole hours from midnight on Monday.
 import ./search_model { Station }
 
-pub data Call { office: Int, arrives: Int, leaves: Int, has_left: Bool = false }
+pub data Call {
+  office: Int,
+  arrives: Int,
+  leaves: Int,
+  has_left: Bool = false,
+  given: Int? = none,  // when a dispatcher said that it would leave, if there's been a report since
+}
+
 pub data Bus { calls: List<Call>, allowance: Int }
 
 // The stretch from one of a bus's stops to the next.
@@ -36,6 +43,9 @@ data Spot { rides: List<Ride>, office: Int, came: Int, now: Int }
 
 pub fn Network.start_of(self, ride: Ride) -> Call { @buses[ride.bus].calls[ride.stop] }
 pub fn Network.end_of(self, ride: Ride) -> Call { @buses[ride.bus].calls[ride.stop + 1] }
+
+// The first hour at which it may be reported as left.
+pub fn Call.first_hour(self) -> Int { @given else @leaves }
 
 fn Ride.next(self) -> Ride { Ride { bus: @bus, stop: @stop + 1 } }
 
@@ -178,8 +188,9 @@ pub fn Network.depends_on(self, parcel: Parcel, office: Int) -> Bool {
 // Has a bus leave a stop now, and returns the cause for each parcel that this may move. A parcel
 // that's carried past is left with just its longer ride.
 pub fn Network.leave(edit self, bus: Int, stop: Int) -> Map<Int, Text> {
-  late = @now - @buses[bus].calls[stop].leaves
+  late = max(@now - @buses[bus].calls[stop].leaves, 0)
   for position, edit call in @buses[bus].calls {
+    call.given = call.first_hour()
     if position <= stop { call.has_left = true }
     if position >= stop { call.leaves += late }
     if position > stop { call.arrives += late }
