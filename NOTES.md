@@ -50,7 +50,8 @@
 - A scan records what happened, at the server's time, so it isn't refused for office hours or handling time. A repeated one changes nothing. Handling time runs from the scan, so scanning a parcel in late can cost it a tight connection.
 - If a bus calls at an office before a parcel's booked call there, scanning the parcel on gets 409 `not_booked` until halfway between the previous call's `leaves_at` and the booked one's. That includes a parcel that's already aboard.
 - Scanning a parcel onto a late bus doesn't recheck its plan. It keeps its time, even with a connection that it can't make, until something else replans it, such as its next scan off, a dispatcher entering the delay or a late report.
-- A report that a bus has left a stop also covers each earlier stop that wasn't reported. It's checked in this order: the last stop or an unknown one gets 400, a withdrawn bus 409 `wrong_status`, a stop that's already left 200 with nothing rebooked, and a time over 30 minutes before the stop's `leaves_at`, or over 12 hours after it, 409 `wrong_time`.
+- A report that a bus has left a stop also covers each earlier stop that wasn't reported. It's checked in this order: the last stop or an unknown one gets 400, a withdrawn bus 409 `wrong_status`, a stop that's already left 200 with nothing rebooked, and a time that's too early or too late 409 `wrong_time`.
+- A report is too early if it's over 30 minutes before the `leaves_at` that a dispatcher last gave that stop, whatever reports have moved it since, and too late if it's over 12 hours after the present one. Sending a stop's present time again doesn't count as giving one. In a database from before this rule, each stop's time at the upgrade counts as given.
 - A report that's over 10 minutes late moves that `leaves_at` and all the bus's later times by the whole difference, and rechecks every parcel on the bus, as a dispatcher's delay does. The stop's own `arrives_at` stays. Any other report moves no time, and replans only the parcels that missed the bus or were carried past.
 - A parcel that was booked to board at a stop that's now left has missed the bus, unless its last scan was onto it. It gets a new route from its last scan, or is stranded, and is listed as `missed_bus`.
 - A parcel whose last scan was onto the bus, and whose ride was to end at a stop that's now left, is still in the hold, even if it's stranded. It takes space as far as the first stop that isn't left, which becomes its booked stop. It needs a new route, and is always listed, as `carried_past`, even if its time is the same or it stays stranded.

@@ -71,7 +71,7 @@ Reporting is optional, and a bus that nobody reports goes by its timetable. **A 
 | Was to come off there, and wasn't scanned off | `carried_past` | Takes space to the bus's next stop, and is replanned from the hold |
 | Is moved by the delay, if the report is over 10 minutes late | `departure_change` | Is treated as if a dispatcher had entered that delay |
 
-A report that's over 30 minutes before the stop's `leaves_at`, or over 12 hours after it, gets 409 `wrong_time`. If the parcels that were carried past would overload the bus, it gets 409 `already_aboard`. Scan something off, or have the allowance raised, and send it again.
+A report gets 409 `wrong_time` if it's over 30 minutes before the `leaves_at` that a dispatcher last gave the stop, or over 12 hours after its present one. So a late bus that makes up time can be reported, though that moves none of its times back. If the parcels that were carried past would overload the bus, it gets 409 `already_aboard`. Scan something off, or have the allowance raised, and send it again.
 
 ## Correcting a weight
 A parcel that's `booked`, `stranded` or `arrived` can be corrected by a clerk where it was handed in, or where its last scan took it in. Any other clerk gets 409 `not_here`. It keeps its number and its scans, and the reply is the parcel. If the new weight fits, no plan changes, so a stranded parcel still needs a replan.

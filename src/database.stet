@@ -211,5 +211,10 @@ pub Migrations is db.Schema {
         create index past_hours_by_time on past_hours (until)
         """,
     ),
+    // How far reports have moved a stop's `leaves_at` from the one that a dispatcher last gave it.
+    db.step(
+      "add_reported_delay",
+      "alter table stop add reported_delay interval not null default '0'",
+    ),
   ]
 }

@@ -186,8 +186,10 @@ pub fn reschedule(dispatcher: Dispatcher, edit tx: Tx, id: Int, new: Schedule, n
       )
     }
 
+    // Sending a stop's present time again doesn't count as giving one.
     tx.must_change("""
-      update {dispatcher.stops()} set arrives_at = {stop.arrives_at}, leaves_at = {stop.leaves_at}
+      update {dispatcher.stops()} set arrives_at = {stop.arrives_at}, leaves_at = {stop.leaves_at},
+        reported_delay = case when leaves_at = {stop.leaves_at} then reported_delay else '0' end
       where departure_id = {id} and position = {position}
       """)
   }

@@ -5,6 +5,7 @@ import error
 import json { Json }
 import server/db { Tx }
 import server/http
+import server/row
 import server/verbs { Verbs }
 import ./access { Reporter, Worker }
 import ./bookings { Booking }
@@ -17,8 +18,9 @@ pub fn add_routes(edit router: http.Router<Text>) {
   router.change("POST /departures/:id/left", report_leaving)
 }
 
-// These are measured from the stop's `leaves_at`. A report that's further out is probably for the
-// wrong day's bus.
+// A report that's further out than these is probably for the wrong day's bus. A late bus can make
+// up time, so the first is measured from the `leaves_at` that a dispatcher gave, and the second
+// from the present one.
 const most_early = 30 * minute
 const most_late = 12 * hour
 
@@ -38,7 +40,7 @@ fn report_leaving(reporter: Reporter, edit tx: Tx, id: Int, report: Report) -> R
   if stops[position].left_at is not none { return Rebooked { rebooked: [] } }
 
   lateness = now - stops[position].leaves_at.time
-  if lateness < -most_early or lateness > most_late {
+  if now < given_time(edit tx, id, position) - most_early or lateness > most_late {
     fail error.conflict("The bus isn't due to leave that stop around now.", code: "wrong_time")
   }
 
@@ -54,6 +56,14 @@ fn report_leaving(reporter: Reporter, edit tx: Tx, id: Int, report: Report) -> R
   }
 
   rebook_upset(reporter.worker, edit tx, id, position, delayed, now)
+}
+
+// The `leaves_at` that a dispatcher last gave a stop.
+fn given_time(edit tx: Tx, id: Int, position: Int) -> Time {
+  row.required(tx.one<Stamp>("""
+    select leaves_at - reported_delay from {access.stops()}
+    where departure_id = {id} and position = {position}
+    """)).time
 }
 
 // Moves all of a report's parcels in one rebooking. `position` is the last stop that's now left.
@@ -91,7 +101,7 @@ fn rebook_upset(
 // Moves the time that the bus leaves this stop, and all of its later times.
 fn delay(reporter: Reporter, edit tx: Tx, id: Int, position: Int, by: Duration) {
   tx.execute("""
-    update {reporter.stops()} set leaves_at = leaves_at + {by},
+    update {reporter.stops()} set leaves_at = leaves_at + {by}, reported_delay = reported_delay + {by},
       arrives_at = case when position = {position} then arrives_at else arrives_at + {by} end
     where departure_id = {id} and position >= {position}
     """)

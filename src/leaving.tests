@@ -642,3 +642,14 @@ test "a bus that's already stored has left no stop, and can be reported" {
     expect is_quiet(report(0)) and times("left_at") == ["07:05", "null", "null"]
   })
 }
+
+test "a stop that's already stored was given the time that it has" {
+  test_db.run(server.main, database.Migrations.steps[..12], inserts: [old_rows], () => {
+    wait_for("08:00")
+    expect report(0).status() == 200 and times("leaves_at") == ["08:00", "11:00", "14:00"]
+    wait_for("09:29")
+    expect is_refused(report(1), "wrong_time")
+    wait_for("09:30")
+    expect is_quiet(report(1))
+  })
+}
