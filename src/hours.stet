@@ -250,8 +250,6 @@ proof fn counts_only_grow(office: Office, since: Int) {
     if early <= late {
       open_seconds(office, since, early) <= open_seconds(office, since, late)
     }
-  } by {
-    if since <= early <= late { open_seconds_add_up(office, since, early, late) }
   }
 }
 
