@@ -139,6 +139,8 @@ The largest report, which carried 250 parcels past 98 stops and left 50 behind, 
 
 A correction that crowded 99 parcels off a bus with 100 stops took 1.3 s, or 11 s with 999. test/largest_correction.py measures the first.
 
+A rebooking reads the hours that offices have had since its parcels' earliest scan. After 5,000 changes of hours under 100 waiting parcels, one more took 0.02 s. test/many_hours.py measures that with 500.
+
 Scans and bookings wait behind such a change, and if over a dozen are waiting, so do reads of a parcel, a departure or a manifest. A change that plans for over a minute, or needs over 2 GiB, is rolled back.
 
 ## The code
