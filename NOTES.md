@@ -60,7 +60,7 @@
 - A stop stays left when its times are changed, and a `left_at` in such a change is ignored. A new departure's may only be null.
 - A correction is checked in this order: anyone but a clerk gets 403, a bad weight 400, an unknown parcel 404, a collected or canceled one 409 `wrong_status`, a clerk of the wrong office 409 `not_here`, and the weight that it already has 200. A parcel that was last scanned onto a bus is at no office, even if that bus is withdrawn, so only the office where it was handed in can correct it.
 - A correction that fits on every stretch that its parcel holds rechecks no plan, not even that parcel's. No correction replans a stranded parcel, or moves an arrived one's time.
-- A heavier parcel keeps a bus that it has yet to board only if it fits beside everything that was booked there before the correction. Otherwise it gets a new route from its last scan, or is stranded, and is planned after those that make way for it, however old it is. If that gives it the plan that it had, it isn't listed.
+- A heavier parcel keeps a bus that it has yet to board only if it fits beside everything that was booked there before the correction. Otherwise it gets a new route from its last scan, or is stranded, and is planned after those that make way for it, however old it is. If that gives it the plan that it had, it isn't listed. As in any rebooking, one that searches a second time does so after all have had a turn.
 - A heavier parcel that's in a bus's hold keeps its space as far as its booked stop. Parcels that have yet to board that bus keep their places, oldest first, if they still fit, and the rest get new routes or are stranded. If what's aboard would be over the allowance on any stretch, the correction gets 409 `already_aboard`, and changes nothing, so the wrong weight stays until something is scanned off or the allowance is raised.
 - All the parcels that a correction moves do so in one rebooking, and are listed as `weight_change`, with no departure's id.
 - A retry with the same `Idempotency-Key` gets its first reply, which has the weight that the parcel had then.

@@ -113,7 +113,7 @@ The planner goes by the timetable, so it knows of no delay or missed bus that no
 - A parcel only loses its plan if one of its own stretches is overbooked, and its route doesn't fit in the room that's left. For the parcel that's last in line, it's enough that a bus that it has yet to board is overbooked.
 - The parcel that's last in line can only crowd others off the bus that it's already in. It only keeps a bus that it has yet to board if it fits beside all that was booked there.
 
-That the corrected parcel is last in line, and that its new route only takes the room that the others' new routes leave, is only tested.
+That the corrected parcel is last in line, and searches for its new route after those that make way, is only tested.
 
 **Checked by the database,** on every change: no stretch is over its allowance, a parcel's bookings all have its weight, a withdrawn bus has no bookings, and an `arrived` parcel was last scanned in at its destination. Whenever a stop is reported or changed, it also checks that no parcel is booked on or off there if it's left, and that its `left_at` stays.
 

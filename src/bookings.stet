@@ -23,7 +23,7 @@ pub data Change { parcel: ParcelRow, collect_at: Stamp? }
 // Checks these parcels' plans, and replaces each that's missing, breaks a rule or has become later.
 // With `afresh`, it searches again even for a plan that would stand. Those in `carried_past` have
 // just been given to `carry_on`, so each needs a new plan, and counts as changed. If
-// `corrected` is among them, it has been `crowded_out`, and gets a new route after all the others.
+// `corrected` is among them, it has been `crowded_out`, so it needs a new route, and goes last.
 pub fn rebook(
   worker: Worker,
   edit tx: Tx,
