@@ -84,6 +84,22 @@ A parcel that's `booked`, `stranded` or `arrived` can be corrected by a clerk wh
 
 Parcels that move are in `GET /rebookings`, as `weight_change`. **Putting the weight back doesn't move them back.** That takes a dispatcher's replan.
 
+## Limits that staff could run into
+- **Size:** Departures are within a year of today, and have 2 to 100 stops. A weight or an allowance is at most 100 tonnes, and a handling time at most 24 hours.
+- **A refusal leaves no trace.** After a correction gets `already_aboard`, the wrong weight stays, so more can be booked on a bus that's really overloaded. After a report gets it, parcels that the bus left behind are still promised. Scan something off, or have the allowance raised, and send it again.
+- **A mistyped weight can strand a parcel,** even someone else's, which the reply doesn't mention. Putting the weight back moves nothing back. That takes a dispatcher's replan.
+- **A report can't be undone,** and one that's sent late is taken for a late bus, which can cost parcels their connections. A dispatcher can put the later times back, but not the time that it left.
+- **A scan off can't be taken back.** One that's made by mistake can strand a parcel that never left the hold.
+- **A parcel can be barred from a bus that's still at the station,** by a report that's sent before it's scanned on, or by a dispatcher's replan once the bus is overdue. Scanning it on then gets `not_booked`.
+- **A promise can outlast its chance.** A parcel that's scanned onto a very late bus, or is never loaded, keeps its time and isn't listed until something replans it, such as a scan off, a delay or a report.
+- **Renaming a late bus can recheck its parcels,** and strand one whose scan off was missed. That happens if the `PUT` leaves out the `arrives_at` of a stop that was reported late, since that changes it. Send the stops back as they're shown.
+- **Which of a bus's calls at an office a scan is for is a guess** from the timetable. A parcel that's scanned on at a later call than its own, or at an earlier one that's running very late, isn't caught.
+- **A parcel in a broken bus can be on another bus's manifest,** with no warning, though it may be far down the road. Only the parcel and its rebooking say `is_provisional`.
+- **A parcel isn't replanned to get off a bus that's already standing at a stop,** even if another bus from there would deliver it. Staff have to think of scanning it off.
+- **A parcel that's been left past midnight with no storeroom** can still be booked on that day's bus, and then isn't stranded for staff to secure.
+- **Freed space doesn't always go to the oldest parcel.** If it's freed after that one's turn in a rebooking, a newer parcel may take it and leave the older one stranded. In the same way, a corrected parcel may keep a connection that another needed, if that one's way there was only freed after its turn.
+- **One large change holds up every counter,** since changes take turns. If over a dozen are waiting, reads of a parcel, a departure or a manifest wait too. A change that plans for over a minute, or needs over 2 GiB, is rolled back.
+
 ## What's proved, and what isn't
 The proofs take what the planner is given as true: the timetable, the offices' present and past hours, the free space, and each parcel's weight, plan and last scan. They stop at the SQL that reads and saves those. They don't rule out a panic, which fails the request and rolls it back.
 
@@ -140,8 +156,6 @@ The largest report, which carried 250 parcels past 98 stops and left 50 behind, 
 A correction that crowded 99 parcels off a bus with 100 stops took 1.3 s, or 11 s with 999. test/largest_correction.py measures the first.
 
 A rebooking reads the hours that offices have had since its parcels' earliest scan. After 5,000 changes of hours under 100 waiting parcels, one more took 0.02 s. test/many_hours.py measures that with 500.
-
-Scans and bookings wait behind such a change, and if over a dozen are waiting, so do reads of a parcel, a departure or a manifest. A change that plans for over a minute, or needs over 2 GiB, is rolled back.
 
 ## The code
 In src/, hours, timetable, search, journeys and replanning are the planner, which uses no database. bookings joins it to the tables in database, look_ahead decides how much of the timetable that reads, and access says who may change them. The other modules are mostly routes.
