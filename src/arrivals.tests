@@ -25,12 +25,12 @@ fn change_nairobi(open: Str) {
   expect admin().put("/offices/{nairobi}", office_json("Nairobi", true, open)).status() == 200
 }
 
-fn listed() -> Reply { admin().get("/rebookings") }
+fn rebookings_page() -> Reply { admin().get("/rebookings") }
 
 test "an arrival on the promised date isn't listed" {
   with_server(() => {
     expect arrive(load_in_mombasa(nairobi), "02 21:29").text_at("collect_at") == stamp("02 21:59")
-    expect listed().int_at("items.size") == 0
+    expect rebookings_page().int_at("items.size") == 0
   })
 }
 
@@ -38,7 +38,7 @@ test "an arrival that can't be collected until the next day is listed, once" {
   with_server(() => {
     parcel = load_in_mombasa(nairobi)
     expect arrive(parcel, "02 21:30").text_at("collect_at") == stamp("03 06:00")
-    list = listed()
+    list = rebookings_page()
     expect list.int_at("items.size") == 1 and list.int_at("items.0.parcel_id") == parcel
     expect list.text_at("items.0.cause") == "scan"
       and list.json_at("items.0.departure_id") == "null"
@@ -47,7 +47,7 @@ test "an arrival that can't be collected until the next day is listed, once" {
     expect list.text_at("items.0.collect_at") == stamp("03 06:00")
 
     _ = arrive(parcel, "04 08:00")
-    expect listed().body == list.body
+    expect rebookings_page().body == list.body
   })
 }
 
@@ -57,7 +57,7 @@ test "an arrival's date changes at midnight in Kenya" {
     change_nairobi("00:00-24:00")
     (at, count) = each(("02 23:29", 0), ("02 23:30", 1))
     _ = arrive(parcel, at)
-    expect listed().int_at("items.size") == count
+    expect rebookings_page().int_at("items.size") == count
   })
 }
 
@@ -66,8 +66,8 @@ test "an arrival a day early is listed" {
     parcel = load_in_mombasa(nairobi)
     _ = delay_arrival(until: "03 08:00")
     _ = arrive(parcel, "02 21:00")
-    expect listed().text_at("items.0.was_collect_at") == stamp("03 08:30")
-    expect listed().text_at("items.0.collect_at") == stamp("02 21:30")
+    expect rebookings_page().text_at("items.0.was_collect_at") == stamp("03 08:30")
+    expect rebookings_page().text_at("items.0.collect_at") == stamp("02 21:30")
   })
 }
 
@@ -79,9 +79,9 @@ test "a stranded parcel's arrival is listed, and isn't provisional" {
     expect upset.json_at("rebooked.0.collect_at") == "null"
 
     _ = arrive(parcel, "02 21:00")
-    expect listed().json_at("items.0.was_collect_at") == "null"
-    expect listed().text_at("items.0.collect_at") == stamp("02 21:30")
-    expect listed().json_at("items.0.is_provisional") == "false"
+    expect rebookings_page().json_at("items.0.was_collect_at") == "null"
+    expect rebookings_page().text_at("items.0.collect_at") == stamp("02 21:30")
+    expect rebookings_page().json_at("items.0.is_provisional") == "false"
   })
 }
 
@@ -89,8 +89,8 @@ test "an arrival isn't listed if it had no time, and still has none" {
   with_server(() => {
     parcel = load_in_mombasa(nairobi)
     change_nairobi("")
-    before = listed()
+    before = rebookings_page()
     expect arrive(parcel, "02 13:00").json_at("collect_at") == "null"
-    expect listed().body == before.body
+    expect rebookings_page().body == before.body
   })
 }

@@ -8,17 +8,13 @@ import server/test_db
 import ./database
 import ./main as server
 import ./stations {
-  add_worker, admin, held, kisumu, mombasa, nairobi, office_json, report_left, scan_off, scan_on,
-  send, stamp, voi, wait_until, with_server,
+  add_bus, add_offices, add_worker, admin, bus_json, held, is_quiet, is_refused, kisumu, mombasa,
+  nairobi, office_json, report_left, scan_off, scan_on, send, stamp, voi, wait_until, with_server,
 }
+import ./tuesday { add_direct_bus, at, book, buses_of, clock, load, rebooked, wait_for }
 
 with scenarios
 with Keys, keys.KeyChecks = stations.test_keys()
-
-// Everything here happens on Tuesday.
-fn at(time: Str) -> Text { stamp("02 {time}") }
-
-fn wait_for(time: Str) { wait_until("02 {time}") }
 
 // Bus 1, which calls at Voi. `extra` goes into each of its stops.
 fn first_bus_json(times: [Str; 4], allowance_grams: Int = 50_000, extra: Str = "") -> Text {
@@ -33,66 +29,23 @@ fn first_bus_json(times: [Str; 4], allowance_grams: Int = 50_000, extra: Str = "
 const on_time: [Str; 4] = ["07:00", "09:00", "09:10", "13:00"]
 const an_hour_later: [Str; 4] = ["08:00", "10:00", "10:10", "14:00"]
 
-fn add_bus(from: Int, leaves: Str, to: Int, arrives: Str) -> Int {
-  stations.add_bus(50_000, [(from, "02 {leaves}"), (to, "02 {arrives}")])
-}
-
 // Adds four offices, all with storerooms, and buses 1 to 5. It's then 06:00.
 fn set_up(has_bus_5: Bool = true) {
-  for name in ["Mombasa", "Voi", "Nairobi", "Kisumu"] {
-    expect admin().post("/offices", office_json(name, true)).status() == 201
-  }
-
+  add_offices(voi_has_storeroom: true)
   expect admin().post("/departures", first_bus_json(on_time)).int_at("id") == 1
-  _ = add_bus(nairobi, "14:00", kisumu, "19:00")
-  _ = add_bus(nairobi, "16:00", kisumu, "21:00")
-  _ = add_bus(mombasa, "09:00", nairobi, "15:00")
-  if has_bus_5 { _ = add_bus(nairobi, "15:00", voi, "19:00") }
+  _ = add_direct_bus(nairobi, "14:00", kisumu, "19:00")
+  _ = add_direct_bus(nairobi, "16:00", kisumu, "21:00")
+  _ = add_direct_bus(mombasa, "09:00", nairobi, "15:00")
+  if has_bus_5 { _ = add_direct_bus(nairobi, "15:00", voi, "19:00") }
   wait_for("06:00")
 }
 
 fn report(stop: Int, bus: Int = 1) -> Reply { report_left(add_worker("conductor"), bus, stop) }
 
-fn is_quiet(reply: Reply) -> Bool { reply.status() == 200 and reply.json_at("rebooked") == "[]" }
-
-fn is_refused(reply: Reply, code: Str) -> Bool {
-  reply.status() == 409 and reply.text_at("code") == code
-}
-
-// A time on Tuesday as its hours and minutes. Any other, or a null, stays as JSON.
-fn clock(shown: Str) -> Text { shown.trim_prefix(`"2027-03-02T`).trim_suffix(`:00+03:00"`) }
-
 // One of the times of each of bus 1's stops.
 fn times(name: Str) -> List<Text> {
   shown = admin().get("/departures/1")
   List.filled_by(3, stop => clock(shown.json_at("stops.{stop}.{name}")))
-}
-
-fn book(destination: Int, from: Int = mombasa, grams: Int = 4500) -> Int {
-  send(add_worker("clerk", from), grams, destination).int_at("id")
-}
-
-fn load(parcel: Int, time: Str = "06:55", bus: Int = 1, office: Int = mombasa) {
-  wait_for(time)
-  expect scan_on(add_worker("conductor"), parcel, bus, office).status() == 200
-}
-
-fn buses_of(parcel: Int) -> List<Int> {
-  shown = admin().get("/parcels/{parcel}")
-  List.filled_by(shown.int_at("legs.size"), leg => shown.int_at("legs.{leg}.departure_id"))
-}
-
-// Each entry's parcel, cause, and old and new times. They have to be the newest that the bus has
-// in the list of rebookings, too.
-fn listed(reply: Reply, bus: Int = 1) -> List<Text> {
-  expect reply.status() == 200
-  (size, saved) = (reply.int_at("rebooked.size"), admin().get("/rebookings?departure_id={bus}"))
-  List.filled_by(size, i => {
-    expect reply.json_at("rebooked.{i}") == saved.json_at("items.{size - 1 - i}")
-    (parcel, cause) = (reply.int_at("rebooked.{i}.parcel_id"), reply.text_at("rebooked.{i}.cause"))
-    was = clock(reply.json_at("rebooked.{i}.was_collect_at"))
-    "{parcel} {cause} {was} {clock(reply.json_at("rebooked.{i}.collect_at"))}"
-  })
 }
 
 test "a report marks its stop, and each earlier one that wasn't reported" {
@@ -183,13 +136,13 @@ test "a report delays a bus by as little as 601 seconds, and by as much as 12 ho
 
 // The only bus was to leave Voi at 11:00, with one parcel. It has left Mombasa an hour late.
 fn leave_an_hour_late() {
-  stations.add_offices()
+  add_offices()
   expect admin().post("/departures", first_bus_json(["07:00", "10:55", "11:00", "15:00"])).status()
     == 201
   wait_for("06:00")
-  _ = book(nairobi, from: voi)
+  _ = book(from: voi, to: nairobi)
   wait_for("08:00")
-  expect listed(report(0)) == ["1 departure_change 15:30 16:30"]
+  expect rebooked(report(0)) == ["1 departure_change 15:30 16:30"]
   expect times("leaves_at") == ["08:00", "12:00", "16:00"]
 }
 
@@ -200,7 +153,7 @@ test "a bus that makes up time is reported from 30 minutes before the time that 
     expect is_refused(report(1), "wrong_time")
 
     wait_for(each("10:30", "11:15"))
-    expect listed(report(1)) == ["1 missed_bus 16:30 null"]
+    expect rebooked(report(1)) == ["1 missed_bus 16:30 null"]
     expect times("arrives_at") == ["07:00", "11:55", "16:00"]
     expect times("leaves_at") == ["08:00", "12:00", "16:00"]
 
@@ -237,7 +190,7 @@ test "sending a stop's present time again doesn't give it that time" {
 test "two conductors' reports at once delay a bus once, and rebook a connection that it breaks" {
   with_server(() => {
     set_up()
-    parcel = book(kisumu)
+    parcel = book()
     load(parcel)
     conductors = [add_worker("conductor"), add_worker("conductor")]
     late = each(30, 31)
@@ -246,7 +199,7 @@ test "two conductors' reports at once delay a bus once, and rebook a connection 
     expect times("leaves_at") == ["07:{late}", "09:{late + 10}", "13:{late}"]
     expect times("arrives_at") == ["07:00", "09:{late}", "13:{late}"]
 
-    entries = replies.flat_map(reply => listed(reply))
+    entries = replies.flat_map(reply => rebooked(reply))
     expect admin().get("/rebookings").int_at("items.size") == entries.size
     if late == 30 {
       expect entries == [] and buses_of(parcel) == [1, 2]
@@ -260,16 +213,16 @@ test "two conductors' reports at once delay a bus once, and rebook a connection 
 test "only a report that delays a bus replans a stranded parcel that's on it" {
   with_server(() => {
     set_up()
-    load(book(kisumu))
+    load(book())
     for bus in [2, 3] {
       expect admin().post("/departures/{bus}/cancel", "").status() == 200
     }
 
-    _ = add_bus(nairobi, "17:00", kisumu, "20:00")
+    _ = add_direct_bus(nairobi, "17:00", kisumu, "20:00")
 
     (time, entries) = each(("07:10", List<Text>()), ("07:11", ["1 departure_change null 20:30"]))
     wait_for(time)
-    expect listed(report(0)) == entries
+    expect rebooked(report(0)) == entries
   })
 }
 
@@ -293,24 +246,24 @@ test "a new parcel isn't booked onto a bus that has left early, even once its ti
     set_up()
     wait_for("06:30")
     expect is_quiet(report(0))
-    first = book(nairobi)
+    first = book(to: nairobi)
     expect buses_of(first) == [4]
     expect admin().get("/parcels/{first}").text_at("collect_at") == at("15:30")
 
     expect is_quiet(admin().put("/departures/1", first_bus_json(an_hour_later)))
-    expect buses_of(book(nairobi)) == [4] and buses_of(book(nairobi, from: voi)) == [1]
+    expect buses_of(book(to: nairobi)) == [4] and buses_of(book(from: voi, to: nairobi)) == [1]
   })
 }
 
 test "a parcel that's aboard isn't replanned to get off at a stop that its bus has left" {
   with_server(() => {
     set_up()
-    parcel = book(nairobi)
+    parcel = book(to: nairobi)
     load(parcel)
     wait_for("08:45")
     is_reported = each(true, false)
     if is_reported { expect is_quiet(report(1)) }
-    relief = add_bus(voi, "09:30", nairobi, "12:00")
+    relief = add_direct_bus(voi, "09:30", nairobi, "12:00")
 
     wait_for("08:50")
     reply = admin().post("/parcels/{parcel}/replan", "")
@@ -326,7 +279,7 @@ test "a parcel that's aboard isn't replanned to get off at a stop that its bus h
 test "a parcel that's scanned in where its bus has left early doesn't keep that bus" {
   with_server(() => {
     set_up()
-    parcel = book(nairobi)
+    parcel = book(to: nairobi)
     load(parcel, "06:20")
     wait_for("06:30")
     expect is_quiet(report(0))
@@ -338,11 +291,10 @@ test "a parcel that's scanned in where its bus has left early doesn't keep that 
 test "a parcel whose route calls twice at an office goes on by the bus that hasn't left" {
   with_server(() => {
     // With no storeroom, the parcel is booked to spend the night in a bus.
-    stations.add_offices()
-    night_bus =
-      stations.add_bus(5000, [(voi, "01 15:00"), (nairobi, "01 23:00"), (voi, "02 07:00")])
-    onward = add_bus(voi, "09:00", kisumu, "15:00")
-    parcel = book(kisumu, from: voi)
+    add_offices()
+    night_bus = add_bus(5000, [(voi, "01 15:00"), (nairobi, "01 23:00"), (voi, "02 07:00")])
+    onward = add_direct_bus(voi, "09:00", kisumu, "15:00")
+    parcel = book(from: voi)
     conductor = add_worker("conductor")
     expect scan_on(conductor, parcel, night_bus, voi).status() == 200
     wait_until("01 14:30")
@@ -350,7 +302,7 @@ test "a parcel whose route calls twice at an office goes on by the bus that hasn
 
     // Once Voi has a storeroom, what's left of its plan stands, though another bus is sooner.
     expect is_quiet(admin().put("/offices/{voi}", office_json("Voi", true)))
-    _ = add_bus(voi, "08:00", kisumu, "14:00")
+    _ = add_direct_bus(voi, "08:00", kisumu, "14:00")
     expect scan_off(conductor, parcel, voi).status() == 200 and buses_of(parcel) == [onward]
   })
 }
@@ -358,10 +310,10 @@ test "a parcel whose route calls twice at an office goes on by the bus that hasn
 test "a parcel that wasn't loaded has missed its bus, and is rebooked just once" {
   with_server(() => {
     set_up()
-    (loaded, behind) = (book(kisumu), book(kisumu))
+    (loaded, behind) = (book(), book())
     load(loaded)
     wait_for("07:10")
-    expect listed(report(0)) == ["2 missed_bus 19:30 21:30"]
+    expect rebooked(report(0)) == ["2 missed_bus 19:30 21:30"]
     expect buses_of(loaded) == [1, 2] and buses_of(behind) == [4, 3]
     expect is_refused(scan_on(add_worker("conductor"), behind, 1, mombasa), "not_booked")
 
@@ -378,10 +330,10 @@ test "a parcel that wasn't loaded has missed its bus, and is rebooked just once"
 test "a parcel that's still on an earlier bus has missed its connection" {
   with_server(() => {
     set_up()
-    parcel = book(kisumu)
+    parcel = book()
     load(parcel)
     wait_for("14:00")
-    expect listed(report_left(add_worker("dispatcher"), 2, 0), bus: 2)
+    expect rebooked(report_left(add_worker("dispatcher"), 2, 0), bus: 2)
       == ["1 missed_bus 19:30 21:30"]
     expect buses_of(parcel) == [1, 3] and held(1) == [4500, 4500] and held(2) == [0]
   })
@@ -390,11 +342,11 @@ test "a parcel that's still on an earlier bus has missed its connection" {
 test "a parcel that has missed its connection may still use its own overdue bus" {
   with_server(() => {
     set_up()
-    connection = add_bus(voi, "09:30", kisumu, "12:00")
-    parcel = book(kisumu)
+    connection = add_direct_bus(voi, "09:30", kisumu, "12:00")
+    parcel = book()
     expect buses_of(parcel) == [1, connection]
     wait_for("09:00")
-    expect listed(report(0, connection), connection) == ["1 missed_bus 12:30 19:30"]
+    expect rebooked(report(0, connection), connection) == ["1 missed_bus 12:30 19:30"]
     expect buses_of(parcel) == [1, 2]
   })
 }
@@ -402,14 +354,14 @@ test "a parcel that has missed its connection may still use its own overdue bus"
 test "a report moves the parcels at each stop that it covers, but none that's waiting further on" {
   with_server(() => {
     set_up()
-    _ = (book(nairobi), book(nairobi, from: voi))
+    _ = (book(to: nairobi), book(from: voi, to: nairobi))
     (stop, time, entries, grams) = each(
       (0, "07:00", "1 missed_bus 13:30 15:30", 4500),
       (1, "09:10", "1 missed_bus 13:30 null, 2 missed_bus 13:30 null", 0),
     )
 
     wait_for(time)
-    expect listed(report(stop)).join(", ") == entries and held(1) == [0, grams]
+    expect rebooked(report(stop)).join(", ") == entries and held(1) == [0, grams]
   })
 }
 
@@ -417,9 +369,9 @@ test "a late report's parcels move in one rebooking, oldest first, whatever thei
   with_server(() => {
     // The last bus to Kisumu only has room for one of them.
     set_up()
-    small_bus = stations.bus_json(4500, [(nairobi, "02 16:00"), (kisumu, "02 21:00")])
+    small_bus = bus_json(4500, [(nairobi, "02 16:00"), (kisumu, "02 21:00")])
     expect is_quiet(admin().put("/departures/3", small_bus))
-    _ = (book(kisumu), book(kisumu))
+    _ = (book(), book())
     (aboard, entries) = each(
       (1, "1 departure_change 19:30 21:30, 2 missed_bus 19:30 null"),
       (2, "1 missed_bus 19:30 21:30, 2 departure_change 19:30 null"),
@@ -427,14 +379,14 @@ test "a late report's parcels move in one rebooking, oldest first, whatever thei
 
     load(aboard)
     wait_for("08:00")
-    expect listed(report(0)).join(", ") == entries
+    expect rebooked(report(0)).join(", ") == entries
   })
 }
 
 test "of a scan onto a bus and a report at once, the parcel is either aboard or rebooked" {
   with_server(() => {
     set_up()
-    (parcel, conductor) = (book(nairobi), add_worker("conductor"))
+    (parcel, conductor) = (book(to: nairobi), add_worker("conductor"))
     wait_for("07:00")
     scan_turn = each(0..2)
     statuses = tasks.map_index(2, i => if i == scan_turn {
@@ -465,10 +417,11 @@ test "a parcel that wasn't scanned off is carried on to the next stop, and repla
   with_server(() => {
     has_bus_5 = each(true, false)
     set_up(has_bus_5)
-    parcel = book(voi)
+    parcel = book(to: voi)
     load(parcel)
     wait_for("09:10")
-    expect listed(report(1)) == ["1 carried_past 09:30 {if has_bus_5 { "19:30" } else { "null" }}"]
+    expect rebooked(report(1))
+      == ["1 carried_past 09:30 {if has_bus_5 { "19:30" } else { "null" }}"]
     expect times("left_at") == ["09:10", "09:10", "null"]
     expect buses_of(parcel) == if has_bus_5 { [1, 5] } else { [1] }
     expect manifest("unload") == [[], [], [parcel]] and held(1) == [4500, 4500]
@@ -482,10 +435,10 @@ test "a parcel that wasn't scanned off is carried on to the next stop, and repla
 test "a report is refused if what's aboard wouldn't fit, until something is scanned off" {
   with_server(() => {
     set_up()
-    parcel = book(voi)
+    parcel = book(to: voi)
     load(parcel)
     wait_for("08:00")
-    load(book(nairobi, from: voi, grams: 45_501), "09:05", office: voi)
+    load(book(45_501, from: voi, to: nairobi), "09:05", office: voi)
 
     // The second of these would also have delayed the bus.
     time = each("09:10", "09:30")
@@ -498,7 +451,7 @@ test "a report is refused if what's aboard wouldn't fit, until something is scan
     expect admin().get("/rebookings").int_at("items.size") == 0
 
     expect scan_off(add_worker("conductor"), parcel, voi).status() == 200
-    expect listed(report(1)).join("")
+    expect rebooked(report(1)).join("")
       == if time == "09:10" { "" } else { "2 departure_change 13:30 13:50" }
   })
 }
@@ -506,15 +459,15 @@ test "a report is refused if what's aboard wouldn't fit, until something is scan
 test "a carried parcel may fill the hold, and one that missed the bus doesn't count" {
   with_server(() => {
     set_up()
-    parcel = book(voi)
+    parcel = book(to: voi)
     load(parcel)
     wait_for("08:00")
     (grams, is_loaded) = each((45_500, true), (45_501, false))
-    other = book(nairobi, from: voi, grams: grams)
+    other = book(grams, from: voi, to: nairobi)
     if is_loaded { load(other, "09:05", office: voi) }
 
     wait_for("09:10")
-    entries = listed(report(1))
+    entries = rebooked(report(1))
     expect entries[0] == "1 carried_past 09:30 19:30" and buses_of(parcel) == [1, 5]
     if is_loaded {
       expect entries.size == 1 and held(1) == [4500, 50_000]
@@ -527,7 +480,7 @@ test "a carried parcel may fill the hold, and one that missed the bus doesn't co
 test "a stranded parcel is carried past too, and isn't unloaded at a closed office" {
   with_server(() => {
     set_up(has_bus_5: false)
-    parcel = book(voi)
+    parcel = book(to: voi)
     load(parcel)
     for (office, name) in [(voi, "Voi"), (nairobi, "Nairobi")] {
       expect admin().put("/offices/{office}", office_json(name, true, "14:00-22:00")).status()
@@ -535,7 +488,7 @@ test "a stranded parcel is carried past too, and isn't unloaded at a closed offi
     }
 
     wait_for("09:10")
-    expect listed(report(1)) == ["1 carried_past null null"] and held(1) == [4500, 4500]
+    expect rebooked(report(1)) == ["1 carried_past null null"] and held(1) == [4500, 4500]
     expect manifest("unload") == [[], [], []] and manifest("ask_dispatcher") == [[], [], [parcel]]
   })
 }
@@ -543,15 +496,15 @@ test "a stranded parcel is carried past too, and isn't unloaded at a closed offi
 test "a parcel that's carried to its destination is listed, even for the time that it had" {
   with_server(() => {
     set_up()
-    shortcut = add_bus(voi, "09:30", nairobi, "12:00")
-    parcel = book(nairobi)
+    shortcut = add_direct_bus(voi, "09:30", nairobi, "12:00")
+    parcel = book(to: nairobi)
     load(parcel)
     expect buses_of(parcel) == [1, shortcut]
     sooner = first_bus_json(["07:00", "09:00", "09:10", "12:00"])
     expect is_quiet(admin().put("/departures/1", sooner))
 
     wait_for("08:45")
-    expect listed(report(1)) == ["1 carried_past 12:30 12:30"]
+    expect rebooked(report(1)) == ["1 carried_past 12:30 12:30"]
     expect buses_of(parcel) == [1] and held(shortcut) == [0]
   })
 }
@@ -559,18 +512,18 @@ test "a parcel that's carried to its destination is listed, even for the time th
 test "a parcel that was to board the same bus again is carried past its first stop, and listed once" {
   with_server(() => {
     // The slow bus is full from Voi to Nairobi, so the parcel is booked to overtake it there.
-    stations.add_offices()
+    add_offices()
     stops = [(mombasa, "02 07:00"), (voi, "02 09:00"), (nairobi, "02 15:00"), (kisumu, "02 19:00")]
-    slow = stations.add_bus(5000, stops)
+    slow = add_bus(5000, stops)
     wait_for("06:00")
-    blocker = book(nairobi, from: voi)
-    fast = add_bus(voi, "10:00", nairobi, "14:00")
-    parcel = book(kisumu)
+    blocker = book(from: voi, to: nairobi)
+    fast = add_direct_bus(voi, "10:00", nairobi, "14:00")
+    parcel = book()
     expect buses_of(blocker) == [slow] and buses_of(parcel) == [slow, fast, slow]
 
     load(parcel)
     wait_for("15:30")
-    expect listed(report(2)) == ["1 missed_bus 15:30 null", "2 carried_past 19:30 20:00"]
+    expect rebooked(report(2)) == ["1 missed_bus 15:30 null", "2 carried_past 19:30 20:00"]
     expect held(slow) == [4500, 4500, 4500] and held(fast) == [0]
   })
 }
@@ -579,7 +532,7 @@ test "whatever fails, a report is saved whole, and takes effect once" {
   set_time_limit(5m)
   with_server(() => {
     set_up()
-    (carried, _) = (book(voi), book(nairobi))
+    (carried, _) = (book(to: voi), book(to: nairobi))
     load(carried)
     conductor = add_worker("conductor")
     wait_for("09:30")
@@ -605,7 +558,7 @@ fn mark_left(position: Int) {
 test "the database itself refuses to have a stop left if a parcel is to get on or off there" {
   with_server(() => {
     set_up()
-    parcel = book(voi)
+    parcel = book(to: voi)
     with db.Pool = db.new_pool(), db.Db = test_db.of_scene() {
       expect mark_left(0) fails _
       load(parcel)

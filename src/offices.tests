@@ -18,8 +18,10 @@ test "an office keeps its hours, and its name is its own" {
 test "hours and handling times that make no sense are refused" {
   with_server(() => {
     good = office_json("Voi", true)
-    for (right, wrong) in [("22:00", "05:00"), ("30", "-1"), ("mon", "monday"), ("Voi", " ")] {
+    for (right, wrong) in [("22:00", "05:00"), ("mon", "monday"), ("Voi", " ")] {
       expect admin().post("/offices", good.replace(right, wrong)).status() == 400
     }
+
+    expect admin().post("/offices", office_json("Voi", true, handling_minutes: -1)).status() == 400
   })
 }

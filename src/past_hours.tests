@@ -13,8 +13,8 @@ import ./main as server
 import ./offices { OfficeDetails }
 import ./search_model { Station, random_station, time_of }
 import ./stations {
-  add_bus, add_offices, add_worker, admin, break_down, held, kisumu, mombasa, nairobi, scan_off,
-  scan_on, send, stamp, wait_until, with_server,
+  add_bus, add_offices, add_worker, admin, break_down, held, is_quiet, kisumu, mombasa, nairobi,
+  scan_off, scan_on, send, stamp, wait_until, with_server,
 }
 
 with scenarios
@@ -24,8 +24,6 @@ fn change_office(id: Int, week: Week, handling_minutes: Int = 30) -> Reply {
   office = OfficeDetails { name: "Office {id}", hours: week, handling_minutes, has_storeroom: true }
   admin().put("/offices/{id}", json.encode(office))
 }
-
-fn is_quiet(reply: Reply) -> Bool { reply.status() == 200 and reply.json_at("rebooked") == "[]" }
 
 fn due(parcel: Int) -> Text { admin().get("/parcels/{parcel}").text_at("collect_at") }
 

@@ -2,14 +2,12 @@
 import keys
 import server/scenarios { Reply }
 import ./stations {
-  add_tuesdays_buses, add_worker, admin, book_in_mombasa, bus_json, coast_bus, kisumu, lake_bus,
-  mombasa, nairobi, office_json, scan_on, stamp, wait_until, with_server,
+  add_tuesdays_buses, add_worker, admin, book_in_mombasa, bus_json, coast_bus, is_quiet, kisumu,
+  lake_bus, mombasa, nairobi, office_json, scan_on, stamp, wait_until, with_server,
 }
 
 with scenarios
 with Keys, keys.KeyChecks = stations.test_keys()
-
-fn is_quiet(reply: Reply) -> Bool { reply.status() == 200 and reply.json_at("rebooked") == "[]" }
 
 // A parcel for Kisumu came to Nairobi at 13:00, but wasn't scanned off. It's now 13:35, so a
 // recheck would take it to be too late for the 14:00, which is the only bus.
@@ -49,7 +47,7 @@ test "new names, and new hours at an office that it has left, leave a parcel its
 test "a new handling time where a parcel has yet to get off still rechecks it" {
   with_server(() => {
     _ = miss_scan_in_nairobi()
-    slower = admin().put("/offices/{nairobi}", office_json("Nairobi", true).replace("30", "35"))
+    slower = admin().put("/offices/{nairobi}", office_json("Nairobi", true, handling_minutes: 35))
     expect slower.json_at("rebooked.0.collect_at") == "null"
   })
 }

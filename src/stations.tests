@@ -30,11 +30,16 @@ pub fn add_worker(role: Str, office_id: Int? = none) -> TestClient {
   with_token("{role}{id}", admin().post("/accounts/{id}/token", "").text_at("token"))
 }
 
-pub fn office_json(name: Str, has_storeroom: Bool, open: Str = "06:00-22:00") -> Text {
+pub fn office_json(
+  name: Str,
+  has_storeroom: Bool,
+  open: Str = "06:00-22:00",
+  handling_minutes: Int = 30,
+) -> Text {
   json.object()
     .put("name", name)
     .put("hours", hours.daily(open))
-    .put("handling_minutes", 30)
+    .put("handling_minutes", handling_minutes)
     .put("has_storeroom", has_storeroom)
     .finish()
 }
@@ -44,10 +49,11 @@ pub const voi = 2
 pub const nairobi = 3
 pub const kisumu = 4
 
-// Each is open from 06:00 to 22:00, and needs 30 minutes. Only Voi has no storeroom.
-pub fn add_offices() {
+// Each is open from 06:00 to 22:00, and needs 30 minutes. All but Voi have storerooms.
+pub fn add_offices(voi_has_storeroom: Bool = false) {
   for name in ["Mombasa", "Voi", "Nairobi", "Kisumu"] {
-    expect admin().post("/offices", office_json(name, name != "Voi")).status() == 201
+    expect admin().post("/offices", office_json(name, name != "Voi" or voi_has_storeroom)).status()
+      == 201
   }
 }
 
@@ -144,4 +150,13 @@ pub fn report_left(worker: TestClient, bus: Int, stop: Int) -> Reply {
 
 pub fn correct(clerk: TestClient, parcel_id: Int, grams: Int) -> Reply {
   clerk.post("/parcels/{parcel_id}/weight", json.object().put("grams", grams).finish())
+}
+
+// The change was taken, and rebooked nothing.
+pub fn is_quiet(reply: Reply) -> Bool {
+  reply.status() == 200 and reply.json_at("rebooked") == "[]"
+}
+
+pub fn is_refused(reply: Reply, code: Str) -> Bool {
+  reply.status() == 409 and reply.text_at("code") == code
 }

@@ -46,7 +46,7 @@ test "a parcel that's waiting for an overdue bus keeps it, when its plan has onl
     wait_until("01 13:05")
     reply = match each(0..3) {
       0 => change_lake_bus("01 16:00", "01 19:10")
-      1 => admin().put("/offices/{kisumu}", office_json("Kisumu", true).replace("30", "40"))
+      1 => admin().put("/offices/{kisumu}", office_json("Kisumu", true, handling_minutes: 40))
       else => {
         // A bus that's still to leave would be later yet.
         _ = add_bus(5000, [(mombasa, "02 07:00"), (kisumu, "02 19:00")])
@@ -90,7 +90,7 @@ test "new hours or a longer handling time rebook a transfer that they rule out" 
     _ = book_across_kenya()
     path = "/offices/{nairobi}"
     expect admin().put(path, office_json("Nairobi", false)).int_at("rebooked.size") == 0
-    slower = admin().put(path, office_json("Nairobi", true).replace("30", "61"))
+    slower = admin().put(path, office_json("Nairobi", true, handling_minutes: 61))
     expect slower.text_at("rebooked.0.collect_at") == stamp("01 21:30")
     shorter = admin().put(path, office_json("Nairobi", true, "06:00-17:00"))
     expect shorter.text_at("rebooked.0.collect_at") == stamp("01 19:30")

@@ -3,67 +3,25 @@ import tasks
 import server/scenarios { Reply }
 import server/test_db
 import ./stations {
-  add_offices, add_worker, admin, break_down, held, kisumu, mombasa, nairobi, office_json, scan_off,
-  scan_on, send, stamp, voi, wait_until, with_server,
+  add_bus, add_offices, add_worker, admin, break_down, held, is_refused, kisumu, mombasa, nairobi,
+  office_json, scan_off, scan_on, send, stamp, voi, wait_until, with_server,
 }
+import ./tuesday { add_direct_bus, book, listed, load, summary, unload, wait_for }
 
 with scenarios
 with Keys, keys.KeyChecks = stations.test_keys()
 
-// Everything here happens on Tuesday.
-fn wait_for(time: Str) { wait_until("02 {time}") }
-
-fn add_bus(from: Int, leaves: Str, to: Int, arrives: Str, allowance_grams: Int = 50_000) -> Int {
-  stations.add_bus(allowance_grams, [(from, "02 {leaves}"), (to, "02 {arrives}")])
-}
-
 // Adds the offices and buses 1 to 3, with these allowances. It's then 06:00.
 fn set_up(bus_2: Int = 50_000, bus_3: Int = 50_000) {
   add_offices()
-  _ = add_bus(mombasa, "07:00", nairobi, "13:00")
-  _ = add_bus(nairobi, "14:00", kisumu, "19:00", bus_2)
-  _ = add_bus(nairobi, "16:00", kisumu, "21:00", bus_3)
+  _ = add_direct_bus(mombasa, "07:00", nairobi, "13:00")
+  _ = add_direct_bus(nairobi, "14:00", kisumu, "19:00", bus_2)
+  _ = add_direct_bus(nairobi, "16:00", kisumu, "21:00", bus_3)
   wait_for("06:00")
-}
-
-fn book(grams: Int, from: Int = mombasa, to: Int = kisumu) -> Int {
-  send(add_worker("clerk", from), grams, to).int_at("id")
-}
-
-fn load(parcel: Int, time: Str = "06:55", bus: Int = 1, office: Int = mombasa) {
-  wait_for(time)
-  expect scan_on(add_worker("conductor"), parcel, bus, office).status() == 200
-}
-
-fn unload(parcel: Int, time: Str, office: Int) {
-  wait_for(time)
-  expect scan_off(add_worker("conductor"), parcel, office).status() == 200
 }
 
 fn correct(parcel: Int, grams: Int, office: Int = mombasa) -> Reply {
   stations.correct(add_worker("clerk", office), parcel, grams)
-}
-
-// A time on Tuesday as its hours and minutes. Any other, or a null, stays as JSON.
-fn clock(shown: Str) -> Text { shown.trim_prefix(`"2027-03-02T`).trim_suffix(`:00+03:00"`) }
-
-// A parcel's weight, status, buses and collection time.
-fn summary(parcel: Int) -> Text {
-  shown = admin().get("/parcels/{parcel}")
-  buses = List.filled_by(shown.int_at("legs.size"), leg => shown.int_at("legs.{leg}.departure_id"))
-  "{shown.int_at("grams")} {shown.text_at("status")} {buses} {clock(shown.json_at("collect_at"))}"
-}
-
-// Each rebooking's parcel, cause, and old and new times, oldest first.
-fn listed() -> List<Text> {
-  shown = admin().get("/rebookings")
-  List
-    .filled_by(shown.int_at("items.size"), i => {
-      (parcel, cause) = (shown.int_at("items.{i}.parcel_id"), shown.text_at("items.{i}.cause"))
-      was = clock(shown.json_at("items.{i}.was_collect_at"))
-      "{parcel} {cause} {was} {clock(shown.json_at("items.{i}.collect_at"))}"
-    })
-    .reversed()
 }
 
 // Makes a correction that has to be taken, and to leave the parcel's scans as they were.
@@ -90,7 +48,7 @@ fn stored_rows() -> List<List<List<Text?>>> {
 fn expect_refused(parcel: Int, grams: Int, code: Str, office: Int = mombasa) {
   before = stored_rows()
   reply = correct(parcel, grams, office)
-  expect reply.status() == 409 and reply.text_at("code") == code and stored_rows() == before
+  expect is_refused(reply, code) and stored_rows() == before
 }
 
 test "a corrected parcel keeps its number and its plan, and has the new weight everywhere" {
@@ -319,7 +277,7 @@ test "a correction is refused if what's aboard wouldn't fit, until something is 
 test "a heavier parcel in the hold takes the places of the newest that are waiting and don't fit" {
   with_server(() => {
     set_up()
-    _ = add_bus(mombasa, "09:00", nairobi, "15:00", 10_000)
+    _ = add_direct_bus(mombasa, "09:00", nairobi, "15:00", 10_000)
     _ = (book(10_000), book(10_000), book(10_000), book(5000))
     parcel = book(3500)
     load(parcel)
@@ -355,9 +313,9 @@ test "a parcel that makes way on the first bus keeps the second, unless it can't
   with_server(() => {
     (has_bus_3, is_older) = (each(true, false), each(true, false))
     add_offices()
-    _ = add_bus(mombasa, "07:00", nairobi, "13:00")
-    _ = add_bus(nairobi, "14:00", kisumu, "19:00")
-    if has_bus_3 { _ = add_bus(mombasa, "07:30", nairobi, "13:15") }
+    _ = add_direct_bus(mombasa, "07:00", nairobi, "13:00")
+    _ = add_direct_bus(nairobi, "14:00", kisumu, "19:00")
+    if has_bus_3 { _ = add_direct_bus(mombasa, "07:30", nairobi, "13:15") }
     wait_for("06:00")
     (parcel, other) = if is_older { (1, 2) } else { (2, 1) }
     for id in 1..=2 {
@@ -390,7 +348,7 @@ test "making room on a bus replans no stranded parcel that's in it, even the hea
       expect admin().post("/departures/{bus}/cancel", "").status() == 200
     }
 
-    _ = add_bus(nairobi, "17:00", kisumu, "20:00")
+    _ = add_direct_bus(nairobi, "17:00", kisumu, "20:00")
 
     expect_corrected(parcel, 40_000)
     expect summary(parcel) == "40000 stranded [1] null"
@@ -404,10 +362,10 @@ test "a parcel that's to board its own bus again takes nobody's place on that se
     // The slow bus is full from Voi to Nairobi, so the parcel is booked to overtake it there.
     add_offices()
     stops = [(mombasa, "02 07:00"), (voi, "02 09:00"), (nairobi, "02 15:00"), (kisumu, "02 19:00")]
-    slow = stations.add_bus(5000, stops)
+    slow = add_bus(5000, stops)
     wait_for("06:00")
     _ = book(5000, from: voi, to: nairobi)
-    _ = add_bus(voi, "10:00", nairobi, "14:00")
+    _ = add_direct_bus(voi, "10:00", nairobi, "14:00")
     (parcel, _) = (book(450), book(1000, from: nairobi))
     expect summary(parcel) == "450 booked [1, 2, 1] 19:30"
 
