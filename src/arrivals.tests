@@ -2,9 +2,10 @@
 import keys
 import server/scenarios { Reply }
 import ./stations {
-  add_worker, admin, break_down, bus_json, coast_bus, load_in_mombasa, mombasa, nairobi,
-  office_json, scan_off, stamp, wait_until, with_server,
+  add_worker, admin, break_down, bus_json, mombasa, nairobi, office_json, scan_off, stamp,
+  wait_until, with_server,
 }
+import ./tuesday { load_in_mombasa, nairobi_bus }
 
 with scenarios
 with Keys, keys.KeyChecks = stations.test_keys()
@@ -18,7 +19,7 @@ fn arrive(parcel: Int, at: Str) -> Reply {
 
 fn delay_arrival(until: Str) -> Reply {
   admin()
-    .put("/departures/{coast_bus}", bus_json(50_000, [(mombasa, "02 07:00"), (nairobi, until)]))
+    .put("/departures/{nairobi_bus}", bus_json(50_000, [(mombasa, "02 07:00"), (nairobi, until)]))
 }
 
 fn change_nairobi(open: Str) {
@@ -75,7 +76,12 @@ test "a stranded parcel's arrival is listed, and isn't provisional" {
   with_server(() => {
     parcel = load_in_mombasa(nairobi)
     wait_until("02 12:00")
-    upset = if each(true, false) { delay_arrival(until: "02 22:00") } else { break_down(coast_bus) }
+    upset = if each(true, false) {
+      delay_arrival(until: "02 22:00")
+    } else {
+      break_down(nairobi_bus)
+    }
+
     expect upset.json_at("rebooked.0.collect_at") == "null"
 
     _ = arrive(parcel, "02 21:00")

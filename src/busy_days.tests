@@ -7,10 +7,11 @@ import sql
 import server/scenarios { Reply, TestClient, wait }
 import server/test_db
 import ./hours { Opening, Week }
+import ./monday { book_across_kenya }
 import ./offices { OfficeDetails }
 import ./stations {
-  add_worker, admin, book_across_kenya, bus_json, correct, kisumu, report_left, scan_off, scan_on,
-  send, wait_until, with_server,
+  add_worker, admin, bus_json, correct, kisumu, report_left, scan_off, scan_on, send, wait_until,
+  with_server,
 }
 
 with scenarios

@@ -2,9 +2,10 @@ import keys
 import tasks
 import server/scenarios
 import server/test_db
+import ./monday { book_across_kenya, coast_bus, lake_bus }
 import ./stations {
-  add_bus, add_offices, add_worker, admin, book_across_kenya, coast_bus, held, kisumu, lake_bus,
-  mombasa, nairobi, scan_off, scan_on, send, stamp, voi, with_server,
+  add_bus, add_offices, add_worker, admin, held, kisumu, mombasa, nairobi, scan_off, scan_on, send,
+  stamp, voi, with_server,
 }
 
 with scenarios

@@ -2,9 +2,10 @@ import json
 import keys
 import tasks
 import server/scenarios { Reply, wait }
+import ./monday { book_across_kenya, coast_bus, lake_bus, late_lake_bus }
 import ./stations {
-  add_bus, add_offices, add_worker, admin, book_across_kenya, break_down, coast_bus, held, kisumu,
-  lake_bus, late_lake_bus, mombasa, nairobi, scan_off, scan_on, send, stamp, voi, with_server,
+  add_bus, add_offices, add_worker, admin, break_down, held, kisumu, mombasa, nairobi, scan_off,
+  scan_on, send, stamp, voi, with_server,
 }
 
 with scenarios

@@ -5,9 +5,11 @@ import server/scenarios
 import server/test_db
 import ./hours
 import ./stations {
-  add_bus, add_offices, add_tuesdays_buses, add_worker, admin, book_in_mombasa, break_down,
-  bus_json, held, kisumu, lake_bus, late_lake_bus, load_in_mombasa, mombasa, nairobi, office_json,
-  scan_off, send, stamp, wait_until, with_server,
+  add_bus, add_offices, add_worker, admin, break_down, bus_json, held, kisumu, mombasa, nairobi,
+  office_json, scan_off, send, stamp, wait_until, with_server,
+}
+import ./tuesday {
+  add_tuesdays_buses, book_in_mombasa, kisumu_bus, late_kisumu_bus, load_in_mombasa,
 }
 
 with scenarios
@@ -27,7 +29,7 @@ test "a new parcel is only booked if it can be collected within 336 hours" {
   })
 }
 
-// It's 13:30, and the parcel has been in Nairobi for half an hour, booked on the lake bus.
+// It's 13:30, and the parcel has been in Nairobi for half an hour, booked on the Kisumu bus.
 fn wait_in_nairobi(late_bus_day: Str?) -> Int {
   add_tuesdays_buses(late_bus_day)
   parcel = book_in_mombasa(kisumu)
@@ -40,10 +42,10 @@ fn wait_in_nairobi(late_bus_day: Str?) -> Int {
 test "a breakdown strands a parcel until its next bus would have it ready within 336 hours" {
   with_server(() => {
     parcel = wait_in_nairobi(late_bus_day: "22")
-    expect break_down(lake_bus).json_at("rebooked.0.collect_at") == "null"
+    expect break_down(kisumu_bus).json_at("rebooked.0.collect_at") == "null"
     expect admin().get("/rebookings").json_at("items.0.collect_at") == "null"
     expect admin().get("/parcels/{parcel}").text_at("status") == "stranded"
-    expect held(late_lake_bus) == [0]
+    expect held(late_kisumu_bus) == [0]
 
     wait_until("08 21:29")
     expect admin().post("/stranded/replan", "").int_at("rebooked.size") == 0
@@ -51,7 +53,7 @@ test "a breakdown strands a parcel until its next bus would have it ready within
     wait_until("08 21:30")
     expect admin().post("/stranded/replan", "").text_at("rebooked.0.collect_at")
       == stamp("22 21:30")
-    expect held(late_lake_bus) == [4500]
+    expect held(late_kisumu_bus) == [4500]
   })
 }
 
@@ -60,13 +62,13 @@ test "a parcel keeps its own route however late that becomes, until a dispatcher
     // A bus on the 18th is sooner, but too far off for a new route.
     parcel = wait_in_nairobi(late_bus_day: if each(false, true) { "18" } else { none })
     moved = bus_json(50_000, [(nairobi, "22 14:00"), (kisumu, "22 19:00")])
-    expect admin().put("/departures/{lake_bus}", moved).status() == 200
+    expect admin().put("/departures/{kisumu_bus}", moved).status() == 200
     expect admin().get("/rebookings").text_at("items.0.collect_at") == stamp("22 19:30")
-    expect held(lake_bus) == [4500]
+    expect held(kisumu_bus) == [4500]
 
     wait_until("02 13:35")
     expect admin().post("/parcels/{parcel}/replan", "").json_at("rebooked.0.collect_at") == "null"
-    expect held(lake_bus) == [0]
+    expect held(kisumu_bus) == [0]
   })
 }
 

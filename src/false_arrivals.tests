@@ -8,14 +8,15 @@ import server/test_db
 import ./database
 import ./main as server
 import ./stations {
-  add_bus, add_worker, admin, held, kisumu, lake_bus, late_lake_bus, load_in_mombasa, nairobi,
-  office_json, scan_off, scan_on, send, stamp, wait_until, with_server,
+  add_bus, add_worker, admin, held, kisumu, nairobi, office_json, scan_off, scan_on, send, stamp,
+  wait_until, with_server,
 }
+import ./tuesday { kisumu_bus, late_kisumu_bus, load_in_mombasa }
 
 with scenarios
 with Keys, keys.KeyChecks = stations.test_keys()
 
-// The coast bus has reached Nairobi, where its conductor picks Kisumu on the scanner.
+// The Nairobi bus has reached Nairobi, where its conductor picks Kisumu on the scanner.
 fn arrive_by_mistake() -> Int {
   parcel = load_in_mombasa(kisumu)
   wait_until("02 13:00")
@@ -34,7 +35,7 @@ test "an arrived parcel that's scanned in elsewhere is rebooked from there, and 
     (parcel, conductor) = (arrive_by_mistake(), add_worker("conductor"))
     found = find_in_nairobi(parcel, "02 13:10")
     expect found.text_at("status") == "booked" and found.text_at("collect_at") == stamp("02 19:30")
-    expect found.int_at("legs.0.departure_id") == lake_bus and held(lake_bus) == [4500]
+    expect found.int_at("legs.0.departure_id") == kisumu_bus and held(kisumu_bus) == [4500]
 
     listed = admin().get("/rebookings")
     expect listed.int_at("items.size") == 1 and listed.text_at("items.0.cause") == "scan"
@@ -42,7 +43,7 @@ test "an arrived parcel that's scanned in elsewhere is rebooked from there, and 
     expect listed.text_at("items.0.was_collect_at") == stamp("02 13:30")
     expect listed.text_at("items.0.collect_at") == stamp("02 19:30")
 
-    expect scan_on(conductor, parcel, lake_bus, nairobi).status() == 200
+    expect scan_on(conductor, parcel, kisumu_bus, nairobi).status() == 200
     wait_until("02 19:00")
     expect scan_off(conductor, parcel, kisumu).text_at("collect_at") == stamp("02 19:30")
     expect add_worker("clerk", kisumu).post("/parcels/{parcel}/collect", "").text_at("status")
@@ -53,7 +54,7 @@ test "an arrived parcel that's scanned in elsewhere is rebooked from there, and 
 test "after a false arrival, the handling time runs from the new scan" {
   with_server(() => {
     (at, bus, collect_at) =
-      each(("02 13:30", lake_bus, "02 19:30"), ("02 13:31", late_lake_bus, "02 21:30"))
+      each(("02 13:30", kisumu_bus, "02 19:30"), ("02 13:31", late_kisumu_bus, "02 21:30"))
     found = find_in_nairobi(arrive_by_mistake(), at)
     expect found.text_at("status") == "booked" and found.text_at("collect_at") == stamp(collect_at)
     expect found.int_at("legs.0.departure_id") == bus
@@ -65,9 +66,9 @@ test "after a false arrival, a parcel doesn't get back space that another has ta
     parcel = arrive_by_mistake()
     wait_until("02 13:05")
     expect send(add_worker("clerk", nairobi), 46_000, kisumu).int_at("legs.0.departure_id")
-      == lake_bus
+      == kisumu_bus
     expect find_in_nairobi(parcel, "02 13:10").text_at("collect_at") == stamp("02 21:30")
-    expect held(lake_bus) == [46_000] and held(late_lake_bus) == [4500]
+    expect held(kisumu_bus) == [46_000] and held(late_kisumu_bus) == [4500]
   })
 }
 
@@ -127,7 +128,7 @@ test "a scan elsewhere and a handover at once don't both succeed" {
     })
 
     expect statuses.sorted() == [200, 409]
-    expect (admin().get("/parcels/{parcel}").text_at("status"), held(lake_bus)[0])
+    expect (admin().get("/parcels/{parcel}").text_at("status"), held(kisumu_bus)[0])
       == if statuses[scan_turn] == 200 { ("booked", 4500) } else { ("collected", 0) }
   })
 }

@@ -5,12 +5,13 @@ import server/test_db
 import ./departures { NewStop, Schedule }
 import ./hours { Opening, Week, march }
 import ./kenyan_time { Stamp, hour }
+import ./monday { book_across_kenya, coast_bus }
 import ./offices { OfficeDetails }
 import ./stations {
-  add_worker, admin, book_across_kenya, bus_json, coast_bus, kisumu, lake_bus, late_lake_bus,
-  load_in_mombasa, mombasa, nairobi, office_json, scan_on, send, stamp, voi, wait_until,
-  with_server,
+  add_worker, admin, bus_json, kisumu, mombasa, nairobi, office_json, scan_on, send, stamp, voi,
+  wait_until, with_server,
 }
+import ./tuesday { kisumu_bus, late_kisumu_bus, load_in_mombasa, nairobi_bus }
 
 with scenarios
 with Keys, keys.KeyChecks = stations.test_keys()
@@ -32,18 +33,18 @@ test "a manifest says what comes off and goes on at each stop" {
   })
 }
 
-// The coast bus's `unload` and `ask_dispatcher` in Nairobi, where it ends with one parcel aboard.
+// The Nairobi bus's `unload` and `ask_dispatcher` in Nairobi, where it ends with one parcel aboard.
 fn lists_in_nairobi() -> (Text, Text) {
-  manifest = admin().get("/departures/{coast_bus}/manifest")
+  manifest = admin().get("/departures/{nairobi_bus}/manifest")
   expect manifest.int_at("stops.0.booked_grams") == 4500
   (manifest.json_at("stops.1.unload"), manifest.json_at("stops.1.ask_dispatcher"))
 }
 
 const the_parcel = `[{"parcel_id":1,"grams":4500}]`
 
-fn delay_coast_bus(reaches_nairobi: Str) {
+fn delay_nairobi_bus(reaches_nairobi: Str) {
   stops = [(mombasa, "02 07:00"), (nairobi, reaches_nairobi)]
-  expect admin().put("/departures/{coast_bus}", bus_json(50_000, stops)).status() == 200
+  expect admin().put("/departures/{nairobi_bus}", bus_json(50_000, stops)).status() == 200
 }
 
 test "a conductor is told to ask about a parcel whose bus is delayed until its office has closed" {
@@ -51,11 +52,11 @@ test "a conductor is told to ask about a parcel whose bus is delayed until its o
     path = "/parcels/{load_in_mombasa(nairobi)}"
     wait_until("02 12:00")
     if each(true, false) {
-      delay_coast_bus("02 22:00")
+      delay_nairobi_bus("02 22:00")
       expect admin().get(path).text_at("status") == "stranded"
       expect lists_in_nairobi() == ("[]", the_parcel)
     } else {
-      delay_coast_bus("02 21:59")
+      delay_nairobi_bus("02 21:59")
       shown = admin().get(path)
       expect shown.text_at("status") == "booked"
         and shown.text_at("collect_at") == stamp("03 06:29")
@@ -68,7 +69,7 @@ test "a stranded parcel is unloaded at an open office, going by its hours as the
   with_server(() => {
     parcel = load_in_mombasa(kisumu)
     wait_until("02 12:00")
-    for bus in [lake_bus, late_lake_bus] { _ = admin().post("/departures/{bus}/breakdown", "") }
+    for bus in [kisumu_bus, late_kisumu_bus] { _ = admin().post("/departures/{bus}/breakdown", "") }
     expect admin().get("/parcels/{parcel}").text_at("status") == "stranded"
     expect lists_in_nairobi() == (the_parcel, "[]")
 

@@ -2,9 +2,10 @@
 import keys
 import server/scenarios { Reply }
 import ./stations {
-  add_tuesdays_buses, add_worker, admin, book_in_mombasa, bus_json, coast_bus, is_quiet, kisumu,
-  lake_bus, mombasa, nairobi, office_json, scan_on, stamp, wait_until, with_server,
+  add_worker, admin, bus_json, is_quiet, kisumu, mombasa, nairobi, office_json, scan_on, stamp,
+  wait_until, with_server,
 }
+import ./tuesday { add_tuesdays_buses, book_in_mombasa, kisumu_bus, load, nairobi_bus }
 
 with scenarios
 with Keys, keys.KeyChecks = stations.test_keys()
@@ -14,8 +15,7 @@ with Keys, keys.KeyChecks = stations.test_keys()
 fn miss_scan_in_nairobi() -> Int {
   add_tuesdays_buses(late_bus_day: none)
   parcel = book_in_mombasa(kisumu)
-  wait_until("02 06:55")
-  expect scan_on(add_worker("conductor"), parcel, coast_bus, mombasa).status() == 200
+  load(parcel)
   wait_until("02 13:35")
   parcel
 }
@@ -27,19 +27,19 @@ test "new names, and new hours at an office that it has left, leave a parcel its
     for (path, body) in [
       ("/offices/{mombasa}", office_json("Mombasa", true)),
       ("/offices/{nairobi}", office_json("Nairobi", true)),
-      ("/departures/{coast_bus}", bus),
+      ("/departures/{nairobi_bus}", bus),
       ("/offices/{mombasa}", office_json("Mombasa Island", true)),
       ("/offices/{nairobi}", office_json("Nairobi Central", true)),
-      ("/departures/{coast_bus}", bus.replace("KDA 123A", "KDB 456B")),
+      ("/departures/{nairobi_bus}", bus.replace("KDA 123A", "KDB 456B")),
       ("/offices/{mombasa}", office_json("Mombasa Island", true, "07:00-20:00")),
     ] {
       expect is_quiet(admin().put(path, body))
     }
 
     expect admin().get("/offices").text_at("items.2.name") == "Nairobi Central"
-    expect admin().get("/departures/{coast_bus}").text_at("bus") == "KDB 456B"
+    expect admin().get("/departures/{nairobi_bus}").text_at("bus") == "KDB 456B"
     wait_until("02 13:55")
-    expect scan_on(add_worker("conductor"), parcel, lake_bus, nairobi).text_at("collect_at")
+    expect scan_on(add_worker("conductor"), parcel, kisumu_bus, nairobi).text_at("collect_at")
       == stamp("02 19:30")
   })
 }

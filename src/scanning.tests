@@ -6,10 +6,10 @@ import server/scenarios { wait }
 import ./departures { NewStop, Schedule }
 import ./hours { march }
 import ./kenyan_time { Stamp }
+import ./monday { book_across_kenya, coast_bus, lake_bus, late_lake_bus }
 import ./stations {
-  add_bus, add_offices, add_worker, admin, book_across_kenya, coast_bus, held, kisumu, lake_bus,
-  late_lake_bus, mombasa, nairobi, report_left, scan_off, scan_on, send, stamp, voi, wait_until,
-  with_server,
+  add_bus, add_offices, add_worker, admin, held, kisumu, mombasa, nairobi, report_left, scan_off,
+  scan_on, send, stamp, voi, wait_until, with_server,
 }
 
 with scenarios

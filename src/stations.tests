@@ -101,47 +101,6 @@ pub fn scan_off(worker: TestClient, parcel_id: Int, office_id: Int) -> Reply {
   worker.post("/parcels/{parcel_id}/unload", json.object().put("office_id", office_id).finish())
 }
 
-pub const coast_bus = 1
-pub const lake_bus = 2
-pub const late_lake_bus = 3
-
-// Adds the offices and three buses, and returns the id of a parcel of 1,000 grams from Mombasa to
-// Kisumu. It changes from the coast bus to the lake bus in Nairobi, and is promised for 19:30.
-pub fn book_across_kenya() -> Int {
-  add_offices()
-  _ = add_bus(5000, [(mombasa, "01 13:00"), (voi, "01 14:00"), (nairobi, "01 15:00")])
-  _ = add_bus(5000, [(nairobi, "01 16:00"), (kisumu, "01 19:00")])
-  _ = add_bus(1500, [(nairobi, "01 18:00"), (kisumu, "01 21:00")])
-  send(add_worker("clerk", mombasa), 1000, kisumu).int_at("id")
-}
-
-// Adds the offices, and Tuesday's coast bus and lake bus. The late lake bus runs on this day of
-// March, if on any.
-pub fn add_tuesdays_buses(late_bus_day: Str? = "02") {
-  add_offices()
-  _ = add_bus(50_000, [(mombasa, "02 07:00"), (nairobi, "02 13:00")])
-  _ = add_bus(50_000, [(nairobi, "02 14:00"), (kisumu, "02 19:00")])
-  if late_bus_day is some(day) {
-    _ = add_bus(50_000, [(nairobi, "{day} 16:00"), (kisumu, "{day} 21:00")])
-  }
-}
-
-// Returns the id of a parcel of 4,500 grams that's booked at 06:00 on Tuesday.
-pub fn book_in_mombasa(destination_id: Int) -> Int {
-  wait_until("02 06:00")
-  send(add_worker("clerk", mombasa), 4500, destination_id).int_at("id")
-}
-
-// Adds the offices and Tuesday's three buses, and returns the id of a parcel of 4,500 grams that
-// has just been loaded onto the coast bus. For Kisumu, it's booked on the lake bus, for 19:30.
-pub fn load_in_mombasa(destination_id: Int) -> Int {
-  add_tuesdays_buses()
-  parcel = book_in_mombasa(destination_id)
-  wait_until("02 06:55")
-  expect scan_on(add_worker("conductor"), parcel, coast_bus, mombasa).status() == 200
-  parcel
-}
-
 pub fn break_down(bus: Int) -> Reply { admin().post("/departures/{bus}/breakdown", "") }
 
 pub fn report_left(worker: TestClient, bus: Int, stop: Int) -> Reply {

@@ -1,11 +1,12 @@
 import json
 import keys
 import server/scenarios { Reply, wait }
+import ./monday { book_across_kenya, coast_bus, lake_bus, late_lake_bus }
 import ./stations {
-  add_bus, add_offices, add_worker, admin, book_across_kenya, bus_json, coast_bus, held, kisumu,
-  lake_bus, late_lake_bus, load_in_mombasa, mombasa, nairobi, office_json, scan_off, scan_on, send,
-  stamp, voi, wait_until, with_server,
+  add_bus, add_offices, add_worker, admin, bus_json, held, kisumu, mombasa, nairobi, office_json,
+  scan_off, scan_on, send, stamp, voi, wait_until, with_server,
 }
+import ./tuesday { load_in_mombasa }
 
 with scenarios
 with Keys, keys.KeyChecks = stations.test_keys()

@@ -1,7 +1,8 @@
 // Helpers for scenes that happen on Tuesday 2 March, whose times are written as "06:55".
 import server/scenarios { Reply }
 import ./stations {
-  add_bus, add_worker, admin, kisumu, mombasa, scan_off, scan_on, send, stamp, wait_until,
+  add_bus, add_offices, add_worker, admin, kisumu, mombasa, nairobi, scan_off, scan_on, send, stamp,
+  wait_until,
 }
 
 pub fn at(time: Str) -> Text { stamp("02 {time}") }
@@ -70,4 +71,36 @@ pub fn rebooked(reply: Reply, bus: Int = 1) -> List<Text> {
     expect reply.json_at("rebooked.{i}") == saved.json_at("items.{size - 1 - i}")
     entry(reply, "rebooked.{i}")
   })
+}
+
+// ## A scene to start from
+
+pub const nairobi_bus = 1
+pub const kisumu_bus = 2
+pub const late_kisumu_bus = 3
+
+// Adds the offices, a bus from Mombasa to Nairobi, and one from there to Kisumu. The late bus to
+// Kisumu runs on this day of March, if on any.
+pub fn add_tuesdays_buses(late_bus_day: Str? = "02") {
+  add_offices()
+  _ = add_direct_bus(mombasa, "07:00", nairobi, "13:00")
+  _ = add_direct_bus(nairobi, "14:00", kisumu, "19:00")
+  if late_bus_day is some(day) {
+    _ = add_bus(50_000, [(nairobi, "{day} 16:00"), (kisumu, "{day} 21:00")])
+  }
+}
+
+// Returns the id of a parcel of 4,500 grams that's booked at 06:00.
+pub fn book_in_mombasa(destination_id: Int) -> Int {
+  wait_for("06:00")
+  book(to: destination_id)
+}
+
+// Adds the offices and the three buses, and returns the id of a parcel of 4,500 grams that has just
+// been loaded onto the Nairobi bus. If it's for Kisumu, it's promised for 19:30.
+pub fn load_in_mombasa(destination_id: Int) -> Int {
+  add_tuesdays_buses()
+  parcel = book_in_mombasa(destination_id)
+  load(parcel)
+  parcel
 }
