@@ -4,9 +4,10 @@ import tasks
 import server/scenarios { Reply, wait }
 import ./monday { book_across_kenya, coast_bus, lake_bus, late_lake_bus }
 import ./stations {
-  add_bus, add_offices, add_worker, admin, break_down, held, kisumu, mombasa, nairobi, scan_off,
-  scan_on, send, stamp, voi, with_server,
+  add_bus, add_offices, add_worker, admin, break_down, held, is_quiet, kisumu, mombasa, nairobi,
+  office_json, scan_off, scan_on, send, stamp, voi, with_server,
 }
+import ./tuesday { add_direct_bus, book, buses_of, rebooked }
 
 with scenarios
 with Keys, keys.KeyChecks = stations.test_keys()
@@ -160,5 +161,46 @@ test "a parcel isn't stranded for want of space that the same breakdown frees" {
     expect reply.json_at("rebooked.0.collect_at") == json.quote(stamp("01 15:30"))
     expect reply.text_at("rebooked.1.collect_at") == stamp("01 20:30")
     expect held(full) == [1000, 1000] and held(relief) == [1000]
+  })
+}
+
+test "a parcel that loses a bus holds the rest of its space until its turn, if that still connects" {
+  with_server(() => {
+    // Voi has no storeroom, so both parcels are booked to spend the night in a bus.
+    add_offices()
+    night_bus = add_bus(50_000, [(voi, "01 15:00"), (nairobi, "01 23:00"), (voi, "02 07:00")])
+    slow = add_direct_bus(voi, "10:00", kisumu, "16:00")
+    older = book(from: voi)
+    fast = add_direct_bus(voi, "09:00", kisumu, "15:00", 4500)
+    newer = book(from: voi)
+    expect buses_of(older) == [night_bus, slow] and buses_of(newer) == [night_bus, fast]
+
+    expect is_quiet(admin().put("/offices/{voi}", office_json("Voi", true)))
+    expect rebooked(break_down(night_bus)) == ["1 breakdown 16:30 16:30", "2 breakdown 15:30 15:30"]
+    expect buses_of(older) == [slow] and buses_of(newer) == [fast]
+  })
+}
+
+// The ids on each of a list's two pages.
+fn two_pages(path: Str, field: Str) -> List<List<Int>> {
+  first = admin().get(path)
+  second = admin().get("{path}&after={first.text_at("next").percent_encode()}")
+  expect json.parse(second.body).at("next").opt_text() is none
+  [first, second].map(page => {
+    List.filled_by(page.int_at("items.size"), i => page.int_at("items.{i}.{field}"))
+  })
+}
+
+test "the 101 parcels that a breakdown strands are listed on two pages" {
+  set_time_limit(5m)
+  with_server(() => {
+    add_offices()
+    bus = add_direct_bus(mombasa, "07:00", nairobi, "13:00")
+    clerk = add_worker("clerk", mombasa)
+    ids = List.filled_by(101, _ => send(clerk, 100, nairobi).int_at("id"))
+    expect ids == List.filled_by(101, i => i + 1) and break_down(bus).status() == 200
+
+    expect two_pages("/parcels?status=stranded", "id") == [ids[..100], [101]]
+    expect two_pages("/rebookings?departure_id={bus}", "parcel_id") == [ids[1..].reversed(), [1]]
   })
 }

@@ -8,10 +8,11 @@ import server/test_db
 import ./database
 import ./main as server
 import ./stations {
-  add_bus, add_offices, add_worker, admin, bus_json, held, is_quiet, is_refused, kisumu, mombasa,
-  nairobi, office_json, report_left, scan_off, scan_on, send, stamp, voi, wait_until, with_server,
+  add_bus, add_offices, add_worker, admin, bus_json, correct, held, is_quiet, is_refused, kisumu,
+  mombasa, nairobi, office_json, report_left, scan_off, scan_on, send, stamp, voi, wait_until,
+  with_server,
 }
-import ./tuesday { add_direct_bus, at, book, buses_of, clock, load, rebooked, wait_for }
+import ./tuesday { add_direct_bus, at, book, buses_of, clock, listed, load, rebooked, wait_for }
 
 with scenarios
 with Keys, keys.KeyChecks = stations.test_keys()
@@ -453,6 +454,33 @@ test "a report is refused if what's aboard wouldn't fit, until something is scan
     expect scan_off(add_worker("conductor"), parcel, voi).status() == 200
     expect rebooked(report(1)).join("")
       == if time == "09:10" { "" } else { "2 departure_change 13:30 13:50" }
+  })
+}
+
+test "an allowance, a correction and a report each say in their own words that too much is aboard" {
+  with_server(() => {
+    add_offices(voi_has_storeroom: true)
+    expect admin().post("/departures", first_bus_json(on_time)).status() == 201
+    wait_for("06:00")
+    (first, second) = (book(30_000, to: voi), book(30_000, from: voi, to: nairobi))
+    load(first)
+    load(second, "09:05", office: voi)
+
+    for (reply, words) in [
+      (
+        admin().put("/departures/1", first_bus_json(on_time, 29_999)),
+        "More than that is already aboard.",
+      ),
+      (
+        correct(add_worker("clerk", mombasa), first, 50_001),
+        "At that weight, what's aboard its bus is over the allowance.",
+      ),
+      (report(1), "With the parcels that weren't scanned off, the bus is over its allowance."),
+    ] {
+      expect is_refused(reply, "already_aboard") and reply.text_at("error") == words
+    }
+
+    expect listed() == []
   })
 }
 

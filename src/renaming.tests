@@ -2,10 +2,12 @@
 import keys
 import server/scenarios { Reply }
 import ./stations {
-  add_worker, admin, bus_json, is_quiet, kisumu, mombasa, nairobi, office_json, scan_on, stamp,
-  wait_until, with_server,
+  add_worker, admin, bus_json, is_quiet, kisumu, mombasa, nairobi, office_json, report_left,
+  scan_on, stamp, wait_until, with_server,
 }
-import ./tuesday { add_tuesdays_buses, book_in_mombasa, kisumu_bus, load, nairobi_bus }
+import ./tuesday {
+  add_tuesdays_buses, at, book_in_mombasa, kisumu_bus, listed, load, nairobi_bus, rebooked, summary,
+}
 
 with scenarios
 with Keys, keys.KeyChecks = stations.test_keys()
@@ -49,5 +51,34 @@ test "a new handling time where a parcel has yet to get off still rechecks it" {
     _ = miss_scan_in_nairobi()
     slower = admin().put("/offices/{nairobi}", office_json("Nairobi", true, handling_minutes: 35))
     expect slower.json_at("rebooked.0.collect_at") == "null"
+  })
+}
+
+test "an office that can't have its new name doesn't get its new hours either" {
+  with_server(() => {
+    add_tuesdays_buses(late_bus_day: none)
+    (parcel, offices) = (book_in_mombasa(kisumu), admin().get("/offices"))
+    expect admin().put("/offices/{nairobi}", office_json("Voi", true, "")).status() == 409
+    expect admin().get("/offices").body == offices.body
+    expect summary(parcel) == "4500 booked [1, 2] 19:30" and listed() == []
+  })
+}
+
+test "renaming a bus that left late rechecks its parcels, if its first arrives_at is left out" {
+  with_server(() => {
+    add_tuesdays_buses(late_bus_day: none)
+    load(book_in_mombasa(kisumu))
+    wait_until("02 07:15")
+    expect is_quiet(report_left(add_worker("conductor"), nairobi_bus, 0))
+
+    wait_until("02 13:35")
+    path = "/departures/{nairobi_bus}"
+    stops = admin().get(path).json_at("stops")
+    renamed = "\{\"bus\":\"KDB 456B\",\"allowance_grams\":50000,\"stops\":{stops}}"
+    expect is_quiet(admin().put(path, renamed))
+
+    without_arrival = renamed.replace("\"arrives_at\":\"{at("07:00")}\",", "")
+    expect rebooked(admin().put(path, without_arrival)) == ["1 departure_change 19:30 null"]
+    expect admin().get(path).text_at("stops.0.arrives_at") == at("07:15")
   })
 }

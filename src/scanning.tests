@@ -8,9 +8,10 @@ import ./hours { march }
 import ./kenyan_time { Stamp }
 import ./monday { book_across_kenya, coast_bus, lake_bus, late_lake_bus }
 import ./stations {
-  add_bus, add_offices, add_worker, admin, held, kisumu, mombasa, nairobi, report_left, scan_off,
-  scan_on, send, stamp, voi, wait_until, with_server,
+  add_bus, add_offices, add_worker, admin, held, is_refused, kisumu, mombasa, nairobi, report_left,
+  scan_off, scan_on, send, stamp, voi, wait_until, with_server,
 }
+import ./tuesday { book, rebooked }
 
 with scenarios
 with Keys, keys.KeyChecks = stations.test_keys()
@@ -137,8 +138,8 @@ test "a parcel is only loaded where it's booked, even if earlier scans were miss
 }
 
 // Adds the offices, and Tuesday's bus from Mombasa to Nairobi and back, which calls at Voi both
-// ways. It returns a parcel that's booked from Voi on the way back, and one on the way out.
-fn book_on_return_bus() -> (Int, Int) {
+// ways. It's then 06:00.
+fn add_return_bus() {
   add_offices()
   stops = [
     (mombasa, "07:00", "07:00"),
@@ -154,8 +155,12 @@ fn book_on_return_bus() -> (Int, Int) {
 
   schedule = Schedule { bus: "KDA 123A", allowance_grams: 50_000, stops }
   expect admin().post("/departures", json.encode(schedule)).int_at("id") == 1
-
   wait_until("02 06:00")
+}
+
+// Returns a parcel that's booked from Voi on that bus's way back, and one on its way out.
+fn book_on_return_bus() -> (Int, Int) {
+  add_return_bus()
   aboard = send(add_worker("clerk", mombasa), 40_000, nairobi).int_at("id")
   clerk = add_worker("clerk", voi)
   (back, out) = (send(clerk, 40_000, mombasa), send(clerk, 4500, nairobi))
@@ -181,6 +186,20 @@ test "a parcel that's booked on a bus's second call isn't scanned on until halfw
     expect admin().get("/parcels/{parcel}").int_at("scans.size") == 1
 
     wait_until("02 13:00")
+    expect scan_on(conductor, parcel, 1, voi).status() == 200
+  })
+}
+
+test "a late report moves the halfway point between a bus's two calls" {
+  with_server(() => {
+    add_return_bus()
+    (parcel, conductor) = (book(from: voi, to: mombasa), add_worker("conductor"))
+    wait_until("02 09:00")
+    expect rebooked(report_left(conductor, 1, 0)) == ["1 departure_change 19:30 21:30"]
+
+    wait_until("02 14:59")
+    expect is_refused(scan_on(conductor, parcel, 1, voi), "not_booked")
+    wait_until("02 15:00")
     expect scan_on(conductor, parcel, 1, voi).status() == 200
   })
 }

@@ -6,7 +6,7 @@ import ./stations {
   add_bus, add_offices, add_worker, admin, break_down, held, is_refused, kisumu, mombasa, nairobi,
   office_json, scan_off, scan_on, send, stamp, voi, wait_until, with_server,
 }
-import ./tuesday { add_direct_bus, book, listed, load, summary, unload, wait_for }
+import ./tuesday { add_direct_bus, book, buses_of, listed, load, summary, unload, wait_for }
 
 with scenarios
 with Keys, keys.KeyChecks = stations.test_keys()
@@ -71,6 +71,19 @@ test "a corrected parcel keeps its number and its plan, and has the new weight e
     before = stored_rows()
     expect_corrected(parcel, 4500)
     expect stored_rows() == before
+  })
+}
+
+test "a retried correction gets its first reply, and doesn't undo a later one" {
+  with_server(() => {
+    set_up()
+    (parcel, clerk) = (book(), add_worker("clerk", mombasa).with_header("idempotency-key", "k"))
+    first = stations.correct(clerk, parcel, 5000)
+    expect first.int_at("grams") == 5000
+    expect_corrected(parcel, 6000)
+
+    expect stations.correct(clerk, parcel, 5000).body == first.body
+    expect summary(parcel) == "6000 booked [1, 2] 19:30" and held(1) == [6000] and held(2) == [6000]
   })
 }
 
@@ -335,6 +348,34 @@ test "a parcel that makes way on the first bus keeps the second, unless it can't
       expect summary(parcel) == "45000 booked [1, 2] 19:30"
       expect listed() == ["{other} weight_change 19:30 null"]
     }
+  })
+}
+
+test "a corrected parcel keeps a connection that another could only reach on its second search" {
+  with_server(() => {
+    add_offices(voi_has_storeroom: true)
+    lamu = admin().post("/offices", office_json("Lamu", true)).int_at("id")
+    malindi = admin().post("/offices", office_json("Malindi", true)).int_at("id")
+    _ = add_bus(50_000, [(mombasa, "02 07:00"), (voi, "02 10:00"), (nairobi, "02 13:00")])
+    _ = add_direct_bus(nairobi, "14:00", kisumu, "19:00")
+    _ = add_bus(10_000, [(lamu, "02 06:30"), (mombasa, "02 07:30"), (voi, "02 09:00")])
+    _ = add_direct_bus(nairobi, "14:00", malindi, "20:00")
+    wait_for("06:00")
+    (parcel, waiting, feeding) = (book(), book(10_000), book(10_000, from: lamu, to: malindi))
+    expect buses_of(waiting) == [1, 2] and buses_of(feeding) == [3, 1, 4]
+
+    load(feeding, "06:30", bus: 3, office: lamu)
+    load(parcel, "06:45")
+    _ = add_direct_bus(voi, "10:15", nairobi, "13:15")
+    _ = add_direct_bus(mombasa, "08:30", malindi, "11:00")
+
+    // Bus 3 is full from Mombasa until the newest parcel has had its turn.
+    wait_for("06:50")
+    expect_corrected(parcel, 45_000)
+    expect summary(parcel) == "45000 booked [1, 2] 19:30"
+    expect summary(waiting) == "10000 stranded [] null"
+    expect summary(feeding) == "10000 booked [3, 6] 11:30"
+    expect listed() == ["2 weight_change 19:30 null", "3 weight_change 20:30 11:30"]
   })
 }
 
