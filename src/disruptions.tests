@@ -1,7 +1,7 @@
 import json
 import keys
 import tasks
-import server/scenarios { Reply, wait }
+import server/scenarios { wait }
 import ./monday { book_across_kenya, coast_bus, lake_bus, late_lake_bus }
 import ./stations {
   add_bus, add_offices, add_worker, admin, break_down, held, is_quiet, kisumu, mombasa, nairobi,

@@ -1,12 +1,18 @@
-// Parcels whose next bus is about 14 days away, or further.
+// Buses that are at the edge of a look-ahead, of the 14 days that can be booked, or of the year
+// that can be entered.
+import json
 import keys
 import server/db
-import server/scenarios
+import server/scenarios { move_clock, wait }
 import server/test_db
+import ./departures { NewStop, Schedule }
 import ./hours
+import ./kenyan_time { Stamp, Time }
+import ./look_ahead { look_aheads }
+import ./search_model { time_of }
 import ./stations {
   add_bus, add_offices, add_worker, admin, break_down, bus_json, held, kisumu, mombasa, nairobi,
-  office_json, scan_off, send, stamp, wait_until, with_server,
+  office_json, scan_off, send, stamp, voi, wait_until, with_server,
 }
 import ./tuesday {
   add_tuesdays_buses, book_in_mombasa, kisumu_bus, late_kisumu_bus, load_in_mombasa,
@@ -121,5 +127,64 @@ test "a breakdown with 300 parcels, and each other search in vain, reads no bus 
     expect send(clerk, 100, kisumu).text_at("code") == "no_route"
     expect admin().post("/stranded/replan", "").int_at("rebooked.size") == 0
     expect scan_off(add_worker("conductor"), 1, nairobi).text_at("status") == "stranded"
+  })
+}
+
+fn direct_bus_json(leaves_at: Time, arrives_at: Time, to: Int = voi) -> Text {
+  stops: List<NewStop> = [
+    NewStop { office_id: mombasa, arrives_at: none, leaves_at: Stamp { time: leaves_at } },
+    NewStop { office_id: to, arrives_at: Stamp { time: arrives_at }, leaves_at: none },
+  ]
+
+  json.encode(Schedule { bus: "KDA 123A", allowance_grams: 1, stops })
+}
+
+// The random runs count in hours, so they'd miss a read of the timetable that stops just short.
+test "a bus that leaves in a look-ahead's last seconds beats one that arrives as it ends" {
+  now = time_of(13)
+  horizon = now + each(look_aheads[1], look_aheads[2], look_aheads[3])
+  with_server(() => {
+    for name in ["Mombasa", "Voi"] {
+      office = office_json(name, true, "00:00-24:00", handling_minutes: 0)
+      expect admin().post("/offices", office).status() == 201
+    }
+
+    for bus in [direct_bus_json(now + 60, horizon), direct_bus_json(horizon - 2, horizon - 1)] {
+      expect admin().post("/departures", bus).status() == 201
+    }
+
+    clerk = add_worker("clerk", mombasa)
+    wait(Moment.from_seconds(now) + 10ms - Clock.now())
+    expect send(clerk, 1, voi).text_at("collect_at") == Stamp { time: horizon - 1 }.text()
+    expect Clock.now().seconds() == now
+  })
+}
+
+test "a bus can't be entered, or delayed, to over 366 days ahead" {
+  with_server(() => {
+    add_offices()
+    now = time_of(13)
+    wait(Moment.from_seconds(now) + 10ms - Clock.now())
+    last = now + 366 * 86_400
+    added = admin().post("/departures", direct_bus_json(last - 60, last))
+    expect added.text_at("stops.1.leaves_at") == Stamp { time: last }.text()
+
+    too_far = direct_bus_json(last - 60, last + 1)
+    expect admin().post("/departures", too_far).status() == 400
+    expect admin().put("/departures/{added.int_at("id")}", too_far).status() == 400
+  })
+}
+
+test "a bus that's as far ahead as can be entered is only booked once it's within 14 days" {
+  with_server(() => {
+    add_offices()
+    leaves = 24 * 366 + 10
+    bus = direct_bus_json(time_of(leaves), time_of(leaves + 2), to: kisumu)
+    expect admin().post("/departures", bus).status() == 201
+    clerk = add_worker("clerk", mombasa)
+    expect send(clerk, 1, kisumu).text_at("code") == "no_route"
+
+    move_clock(24h * 353)
+    expect send(clerk, 1, kisumu).text_at("collect_at") == "2028-03-01T12:30:00+03:00"
   })
 }

@@ -6,15 +6,13 @@ import random { Rng }
 import server/scenarios { Reply, TestClient, move_clock, wait }
 import server/test_db
 import ./departures { NewStop, Schedule }
-import ./hours
-import ./kenyan_time { Stamp, Time }
-import ./look_ahead { look_aheads }
+import ./kenyan_time { Stamp }
 import ./network_model { Bus, Call, Network, Parcel, Plan, Ride }
 import ./offices { OfficeDetails }
 import ./search_model { Station, random_station, time_of }
 import ./stations {
-  add_offices, add_worker, admin, correct, kisumu, mombasa, report_left, scan_off, scan_on, send,
-  voi, with_server,
+  add_worker, admin, correct, kisumu, mombasa, report_left, scan_off, scan_on, send, voi,
+  with_server,
 }
 import ./tracking { Leg }
 
@@ -157,35 +155,36 @@ fn Run.add(edit self, bus: Bus) {
 
 fn Run.add_bus(edit self) { @add(random_bus(edit @rng, @network.now)) }
 
-// A bus that would take this parcel straight to its destination. The times are in hours from now.
-fn Run.add_direct_bus(edit self, parcel: Parcel, leaves: Int, arrives: Int) {
+// The times are in hours from now.
+fn Run.add_direct_bus(edit self, from: Int, to: Int, leaves: Int, arrives: Int, allowance: Int) {
   (start, end) = (@network.now + leaves, @network.now + arrives)
   calls: List<Call> = [
-    Call { office: parcel.office, arrives: start, leaves: start },
-    Call { office: parcel.destination, arrives: end, leaves: end },
+    Call { office: from, arrives: start, leaves: start },
+    Call { office: to, arrives: end, leaves: end },
   ]
 
-  @add(Bus { calls, allowance: parcel.grams })
+  @add(Bus { calls, allowance })
 }
 
 fn Run.book(edit self) {
   (office, grams) = (1 + @rng.below(4), 1 + @rng.below(2))
   destination = 1 + (office + @rng.below(3)) % 4
-  parcel = Parcel { grams, destination, office, since: @network.now }
 
   // By chance alone, few buses would leave on the edge of a look-ahead and overtake a slow one.
   if @rng.below(4) == 0 {
     edge = [0, 48, 192, 334][@rng.below(4)] + @rng.below(2)
-    @add_direct_bus(parcel, leaves: edge, arrives: edge + 1)
-    @add_direct_bus(parcel, leaves: @rng.below(12), arrives: edge + 13)
+    @add_direct_bus(office, destination, leaves: edge, arrives: edge + 1, allowance: grams)
+    leaves = @rng.below(12)
+    @add_direct_bus(office, destination, leaves, arrives: edge + 13, allowance: grams)
   }
 
-  @hand_in(parcel)
+  @hand_in(office, destination, grams)
 }
 
-fn Run.hand_in(edit self, parcel: Parcel) {
+fn Run.hand_in(edit self, office: Int, destination: Int, grams: Int) {
+  parcel = Parcel { grams, destination, office, since: @network.now }
   possible = @network.possible_plans(parcel)
-  reply = send(@clerks[parcel.office - 1], parcel.grams, parcel.destination)
+  reply = send(@clerks[office - 1], grams, destination)
   if possible.is_empty() {
     expect reply.status() == 409 and reply.text_at("code") == "no_route"
     @seen.add("refused")
@@ -310,7 +309,8 @@ fn Run.victim(edit self) -> Int? {
   parcel = copy @network.parcels[id]
   if @rng.below(2) == 0 and parcel.office != parcel.destination {
     leaves = @rng.below(4)
-    @add_direct_bus(parcel, leaves, arrives: leaves + 1 + @rng.below(8))
+    arrives = leaves + 1 + @rng.below(8)
+    @add_direct_bus(parcel.office, parcel.destination, leaves, arrives, allowance: parcel.grams)
   }
 
   id
@@ -489,24 +489,17 @@ test "whatever upsets parcels that are waiting for overdue buses, each may use o
     for _ in 0..10 {
       // Two slow buses go to Voi, and three go on to Kisumu. Nobody loads the parcels.
       for _ in 0..2 {
-        to_voi = Parcel { grams: 2, destination: voi, office: mombasa, since: 0 }
-        run.add_direct_bus(to_voi, leaves: 2 + run.rng.below(2), arrives: 5 + run.rng.below(3))
+        (leaves, arrives) = (2 + run.rng.below(2), 5 + run.rng.below(3))
+        run.add_direct_bus(mombasa, voi, leaves, arrives, allowance: 2)
       }
 
       for _ in 0..3 {
-        onward = Parcel { grams: 2, destination: kisumu, office: voi, since: 0 }
-        run.add_direct_bus(onward, leaves: 8 + run.rng.below(2), arrives: 10 + run.rng.below(3))
+        (leaves, arrives) = (8 + run.rng.below(2), 10 + run.rng.below(3))
+        run.add_direct_bus(voi, kisumu, leaves, arrives, allowance: 2)
       }
 
       run.next_hour()
-      for _ in 0..3 {
-        run.hand_in(Parcel {
-          grams: 1,
-          destination: kisumu,
-          office: mombasa,
-          since: run.network.now,
-        })
-      }
+      for _ in 0..3 { run.hand_in(mombasa, kisumu, grams: 1) }
 
       for _ in 0..8 {
         run.next_hour()
@@ -609,7 +602,7 @@ fn Run.book_short_hop(edit self) {
   ride = @rng.choice(ahead) else return @book()
   (office, destination) = (@network.start_of(ride).office, @network.end_of(ride).office)
   grams = if @rng.below(2) == 0 { 1 } else { max(@network.free_grams(ride), 1) }
-  @hand_in(Parcel { grams, destination, office, since: @network.now })
+  @hand_in(office, destination, grams)
 }
 
 // Otherwise stranded parcels pile up, until checking a replan of them all takes over a second.
@@ -646,7 +639,7 @@ test "among any other changes, a report moves just the parcels that it should, t
     run.add(Bus { calls, allowance: 2 })
     run.next_hour()
     for office in [mombasa, voi] {
-      run.hand_in(Parcel { grams: 2, destination: office + 1, office, since: run.network.now })
+      run.hand_in(office, office + 1, grams: 2)
       run.load_onto(office, Ride { bus: 1, stop: office - 1 })
     }
 
@@ -698,7 +691,7 @@ test "whatever reports and dispatchers have done to a bus's times, it's reported
       bus = run.network.buses.keys().max() else panic("one was just added")
       run.next_hour()
       for office in 1..=3 {
-        run.hand_in(Parcel { grams: 1, destination: 4, office, since: run.network.now })
+        run.hand_in(office, 4, grams: 1)
         run.expect_same_plans()
       }
 
@@ -754,7 +747,7 @@ fn Run.book_companion(edit self) {
   id = @rng.choice(@parcels_where(parcel => parcel.bus is not none)) else return @book()
   Parcel { office, destination, .. } = @network.parcels[id]
   if office == destination { return }
-  @hand_in(Parcel { grams: 1, destination, office, since: @network.now })
+  @hand_in(office, destination, grams: 1)
 }
 
 fn listed_causes() -> List<Text> {
@@ -826,9 +819,8 @@ test "among any other changes, a correction moves just the parcels that it shoul
 
     // Whatever else happens, a parcel in the hold crowds out one that's waiting.
     run.next_hour()
-    to_voi = Parcel { grams: 2, destination: voi, office: mombasa, since: run.network.now }
-    run.add_direct_bus(to_voi, leaves: 2, arrives: 3)
-    for _ in 0..2 { run.hand_in(Parcel { ..to_voi, grams: 1 }) }
+    run.add_direct_bus(mombasa, voi, leaves: 2, arrives: 3, allowance: 2)
+    for _ in 0..2 { run.hand_in(mombasa, voi, grams: 1) }
     run.load_onto(1, Ride { bus: 1, stop: 0 })
     run.correct_to(1, 2)
     run.expect_same_plans()
@@ -876,14 +868,14 @@ test "on crowded connections, a heavier parcel only gets the room that the other
       for _ in 0..9 { run.next_hour() }
       for (office, destination, hour) in [(mombasa, voi, 2), (voi, kisumu, 6)] {
         for later in 0..2 {
-          load = Parcel { grams: 3 + run.rng.below(3), destination, office, since: 0 }
-          run.add_direct_bus(load, leaves: hour + run.rng.below(2), arrives: hour + 2 + later)
+          (allowance, leaves) = (3 + run.rng.below(3), hour + run.rng.below(2))
+          run.add_direct_bus(office, destination, leaves, arrives: hour + 2 + later, allowance)
         }
       }
 
       for _ in 0..4 {
         office = if run.rng.below(4) == 0 { voi } else { mombasa }
-        run.hand_in(Parcel { grams: 1, destination: kisumu, office, since: run.network.now })
+        run.hand_in(office, kisumu, grams: 1)
         run.expect_same_plans()
       }
 
@@ -954,7 +946,7 @@ test "a parcel that's scanned on and off as planned is never rebooked, whatever 
 
     // Whatever the shuttles do, these four go from Mombasa to Kisumu, calling twice in Voi.
     for (office, destination, leaves) in [(1, 2, 7), (2, 3, 9), (3, 2, 51), (2, 4, 53)] {
-      run.add_direct_bus(Parcel { grams: 100, destination, office, since: 0 }, leaves, leaves + 1)
+      run.add_direct_bus(office, destination, leaves, arrives: leaves + 1, allowance: 100)
     }
 
     for day in 0..3 {
@@ -965,7 +957,7 @@ test "a parcel that's scanned on and off as planned is never rebooked, whatever 
       run.next_hour()
       if hour is 0 | 5 {
         for (office, destination) in [(mombasa, kisumu), (voi, kisumu), (kisumu, mombasa)] {
-          run.hand_in(Parcel { grams: 1, destination, office, since: run.network.now })
+          run.hand_in(office, destination, grams: 1)
         }
       }
 
@@ -975,73 +967,5 @@ test "a parcel that's scanned on and off as planned is never rebooked, whatever 
 
     expect run.seen.has("will be back")
     expect admin().get("/rebookings").int_at("items.size") == 0
-  })
-}
-
-fn direct_bus_json(leaves_at: Time, arrives_at: Time) -> Text {
-  stops: List<NewStop> = [
-    NewStop { office_id: mombasa, arrives_at: none, leaves_at: Stamp { time: leaves_at } },
-    NewStop { office_id: voi, arrives_at: Stamp { time: arrives_at }, leaves_at: none },
-  ]
-
-  json.encode(Schedule { bus: "KDA 123A", allowance_grams: 1, stops })
-}
-
-// The random runs count in hours, so they'd miss a read of the timetable that stops just short.
-test "a bus that leaves in a look-ahead's last seconds beats one that arrives as it ends" {
-  now = time_of(13)
-  horizon = now + each(look_aheads[1], look_aheads[2], look_aheads[3])
-  with_server(() => {
-    for name in ["Mombasa", "Voi"] {
-      office = OfficeDetails {
-        name,
-        hours: hours.daily("00:00-24:00"),
-        handling_minutes: 0,
-        has_storeroom: true,
-      }
-
-      expect admin().post("/offices", json.encode(office)).status() == 201
-    }
-
-    for bus in [direct_bus_json(now + 60, horizon), direct_bus_json(horizon - 2, horizon - 1)] {
-      expect admin().post("/departures", bus).status() == 201
-    }
-
-    clerk = add_worker("clerk", mombasa)
-    wait(Moment.from_seconds(now) + 10ms - Clock.now())
-    expect send(clerk, 1, voi).text_at("collect_at") == Stamp { time: horizon - 1 }.text()
-    expect Clock.now().seconds() == now
-  })
-}
-
-test "a bus can't be entered, or delayed, to over 366 days ahead" {
-  with_server(() => {
-    add_offices()
-    now = time_of(13)
-    wait(Moment.from_seconds(now) + 10ms - Clock.now())
-    last = now + 366 * 86_400
-    added = admin().post("/departures", direct_bus_json(last - 60, last))
-    expect added.text_at("stops.1.leaves_at") == Stamp { time: last }.text()
-
-    too_far = direct_bus_json(last - 60, last + 1)
-    expect admin().post("/departures", too_far).status() == 400
-    expect admin().put("/departures/{added.int_at("id")}", too_far).status() == 400
-  })
-}
-
-test "a bus that's as far ahead as can be entered is only booked once it's within 14 days" {
-  with_server(() => {
-    add_offices()
-    leaves = 24 * 366 + 10
-    calls: List<Call> = [
-      Call { office: mombasa, arrives: leaves, leaves },
-      Call { office: kisumu, arrives: leaves + 2, leaves: leaves + 2 },
-    ]
-    expect admin().post("/departures", bus_json(Bus { calls, allowance: 1 })).status() == 201
-    clerk = add_worker("clerk", mombasa)
-    expect send(clerk, 1, kisumu).text_at("code") == "no_route"
-
-    move_clock(24h * 353)
-    expect send(clerk, 1, kisumu).text_at("collect_at") == "2028-03-01T12:30:00+03:00"
   })
 }

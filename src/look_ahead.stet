@@ -1,6 +1,6 @@
 // Decides how much of the timetable a rebooking has to read.
 
-import ./journeys { Journey, Plan, booking_window, deadline }
+import ./journeys { Journey, booking_window, deadline }
 import ./kenyan_time { Time, day }
 import ./timetable { Route, Timetable, Trip }
 

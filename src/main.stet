@@ -6,7 +6,7 @@ import keys
 import settings
 import system
 import server/config
-import server/db { Db, Tx }
+import server/db { Db }
 import server/http
 import ./access { Role }
 import ./accounts

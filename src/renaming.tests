@@ -1,6 +1,6 @@
 // Changes that have nothing to do with a parcel, and mustn't have it rechecked.
 import keys
-import server/scenarios { Reply }
+import server/scenarios
 import ./stations {
   add_worker, admin, bus_json, is_quiet, kisumu, mombasa, nairobi, office_json, report_left,
   scan_on, stamp, wait_until, with_server,

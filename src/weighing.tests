@@ -4,7 +4,7 @@ import server/scenarios { Reply }
 import server/test_db
 import ./stations {
   add_bus, add_offices, add_worker, admin, break_down, held, is_refused, kisumu, mombasa, nairobi,
-  office_json, scan_off, scan_on, send, stamp, voi, wait_until, with_server,
+  office_json, send, stamp, voi, with_server,
 }
 import ./tuesday { add_direct_bus, book, buses_of, listed, load, summary, unload, wait_for }
 
