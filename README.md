@@ -144,7 +144,7 @@ That the corrected parcel is last in line, and searches for its new route after 
 - Refusing a departure that's over 366 days ahead.
 - Scans, which call they're taken for and the space that they release, handing over, an arrived parcel's time, manifests, replies, roles, and races and retries.
 
-Two sets of random tests go through the server. src/earliest_routes.tests compares each booking, refusal, report, correction, rebooking and stranding with a model that tries every route, and checks that scans along a plan never rebook it. src/busy_days.tests checks the rules against the tables after each request, with hours that differ from day to day, and that each new collection date is listed. src/past_hours.tests changes an office's hours at random under waiting and arrived parcels. src/distant_buses.tests fails if planning reads the rest of the year's buses.
+Two sets of random tests go through the server. src/model_run.tests compares each booking, refusal, report, correction, rebooking and stranding with a model that tries every route, and checks that scans along a plan never rebook it. src/busy_days.tests checks the rules against the tables after each request, with hours that differ from day to day, and that each new collection date is listed. src/past_hours.tests changes an office's hours at random under waiting and arrived parcels. src/distant_buses.tests fails if planning reads the rest of the year's buses.
 
 ## Size
 Changes take turns. With 100 offices and 15,000 departures over a month, a booking took about 0.1 s, and a breakdown with 300 parcels under 1 s. The slowest case, moving 200 parcels to a bus that's nearly 14 days away, took 2 to 3 s. test/national_network.py measures these, with DAYS=30.
