@@ -13,11 +13,11 @@ from datetime import timedelta
 from pathlib import Path
 
 sys.path.insert(0, str(Path(__file__).resolve().parent.parent / "test"))
-from largest_report import report_largest_bus
-from national_network import (
+from harness import (
     START, add_bus, add_clerk, add_office, add_towns, booked_grams, call, main, ok, random_offices,
     schedule, timed,
 )
+from largest_report import report_largest_bus
 
 
 def add_days(days):

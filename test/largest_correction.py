@@ -2,7 +2,9 @@
 """Races clerks, on two copies of the built server, to correct a parcel on the largest departure."""
 from concurrent.futures import ThreadPoolExecutor
 
-from national_network import add_bus, add_clerk, add_office, add_towns, booked_grams, main, ok, timed
+from harness import (
+    add_bus, add_clerk, add_conductor, add_office, add_towns, booked_grams, main, ok, timed,
+)
 
 HEAVIEST = 100_000_000
 
@@ -13,8 +15,7 @@ def correct_on_largest_bus():
     offices = [yard, *range(100, 2, -1), terminus]
     bus = add_bus(offices, 1, HEAVIEST)
     clerk = add_clerk(yard)
-    account = ok("POST", "/accounts", {"name": "Baraka", "role": "conductor"})
-    conductor = ok("POST", f"/accounts/{account['id']}/token")["token"]
+    conductor = add_conductor()
     with timed("100 bookings of 99 stretches"):
         parcels = [
             ok("POST", "/parcels", {"grams": 1000, "destination_id": terminus}, clerk)["id"]

@@ -3,8 +3,8 @@
 from concurrent.futures import ThreadPoolExecutor
 from datetime import datetime, timedelta, timezone
 
-from national_network import (
-    add_bus, add_clerk, add_office, add_towns, booked_grams, main, ok, schedule, timed,
+from harness import (
+    add_bus, add_clerk, add_conductor, add_office, add_towns, booked_grams, main, ok, schedule, timed,
 )
 
 
@@ -14,8 +14,7 @@ def report_largest_bus():
     offices = [depot, halt, *range(100, 2, -1)]
     bus = add_bus(offices, 1, 300_000)
     clerk = add_clerk(depot)
-    account = ok("POST", "/accounts", {"name": "Baraka", "role": "conductor"})
-    conductor = ok("POST", f"/accounts/{account['id']}/token")["token"]
+    conductor = add_conductor()
     for number in range(300):
         parcel = ok("POST", "/parcels", {"grams": 1000, "destination_id": halt}, clerk)["id"]
         if number < 250:

@@ -3,7 +3,7 @@
 from concurrent.futures import ThreadPoolExecutor
 from datetime import date
 
-from national_network import add_bus, add_clerk, add_office, booked_grams, main, ok, timed
+from harness import add_bus, add_clerk, add_office, booked_grams, main, ok, timed
 
 CHANGES = 500
 DAYS = "mon tue wed thu fri sat sun".split()
