@@ -48,7 +48,7 @@ pub check Worker { pub readonly id: Int, role: Role, office_id: Int? }
 
 data Account is Row { id: Int, role: Role, office_id: Int? }
 
-fn take_turn(by: SignedIn<Text>, edit tx: Tx, roles: [Role]) -> Worker {
+fn admit_and_lock(by: SignedIn<Text>, edit tx: Tx, roles: [Role]) -> Worker {
   if not roles.any(role => Int(role) == by.role) { fail error.forbidden() }
   _ = row.required(tx.one<Int>("select id from {Turn.rows()} for update"))
   id = by.id.to_int() else panic("sign_in gives an account's id")
@@ -62,7 +62,7 @@ pub check Dispatcher { pub readonly worker: Worker }
 pub Dispatcher is verbs.Caller<Text> {
   checks = ["dispatcher"]
   fn admit(take by: SignedIn<Text>, _given: (), edit tx: Tx) -> Dispatcher {
-    Dispatcher { worker: take_turn(by, edit tx, [:dispatcher, :admin]) }
+    Dispatcher { worker: admit_and_lock(by, edit tx, [:dispatcher, :admin]) }
   }
 }
 
@@ -71,7 +71,7 @@ pub check Clerk { pub readonly worker: Worker, pub readonly office_id: Int }
 pub Clerk is verbs.Caller<Text> {
   checks = ["clerk"]
   fn admit(take by: SignedIn<Text>, _given: (), edit tx: Tx) -> Clerk {
-    worker = take_turn(by, edit tx, [:clerk])
+    worker = admit_and_lock(by, edit tx, [:clerk])
     office_id = worker.office_id else panic("a constraint gives every clerk an office")
     Clerk { worker, office_id }
   }
@@ -82,7 +82,7 @@ pub check Conductor { pub readonly worker: Worker }
 pub Conductor is verbs.Caller<Text> {
   checks = ["conductor"]
   fn admit(take by: SignedIn<Text>, _given: (), edit tx: Tx) -> Conductor {
-    Conductor { worker: take_turn(by, edit tx, [:conductor]) }
+    Conductor { worker: admit_and_lock(by, edit tx, [:conductor]) }
   }
 }
 
@@ -91,7 +91,7 @@ pub check Unloader { worker: Worker }
 pub Unloader is verbs.Caller<Text> {
   checks = ["clerk or conductor"]
   fn admit(take by: SignedIn<Text>, _given: (), edit tx: Tx) -> Unloader {
-    Unloader { worker: take_turn(by, edit tx, [:clerk, :conductor]) }
+    Unloader { worker: admit_and_lock(by, edit tx, [:clerk, :conductor]) }
   }
 }
 
@@ -107,7 +107,7 @@ pub check Reporter { pub readonly worker: Worker }
 pub Reporter is verbs.Caller<Text> {
   checks = ["conductor or dispatcher"]
   fn admit(take by: SignedIn<Text>, _given: (), edit tx: Tx) -> Reporter {
-    Reporter { worker: take_turn(by, edit tx, [:conductor, :dispatcher, :admin]) }
+    Reporter { worker: admit_and_lock(by, edit tx, [:conductor, :dispatcher, :admin]) }
   }
 }
 

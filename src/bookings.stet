@@ -5,11 +5,11 @@ import json { Json }
 import sql { Row }
 import server/db { Tx }
 import ./access { Worker }
-import ./hours { Office, PastHours }
+import ./hours { Office }
 import ./journeys { Journey, LastScan, Plan, deadline }
 import ./kenyan_time { Stamp, Time }
 import ./look_ahead { are_settled, look_aheads }
-import ./offices { PastHoursRow }
+import ./offices
 import ./replanning
 import ./timetable { Room, Stop, Stretch, Timetable }
 
@@ -35,14 +35,15 @@ pub fn rebook(
 ) -> List<Change> {
   parcels = load_parcels(edit tx, parcel_ids, carried_past, corrected)
   first_scan = parcels.map(parcel => parcel.scanned_at.time).min() else return []
-  known = load_offices(edit tx, since: Stamp { time: first_scan })
+  known = offices.all_with_hours_since(edit tx, Stamp { time: first_scan })
   traveling = parcels.filter(parcel => not parcel.has_arrived())
   var changes = reroute(worker, edit tx, known, traveling, now, afresh, corrected)
   changes.sort_by(change => change.parcel.id)
 
   // A parcel that has arrived only has its handling left.
   for parcel in parcels.filter(parcel => parcel.has_arrived()) {
-    collect_at = ready_time(known[parcel.destination_id], parcel.scanned_at.time)
+    ready_at = known[parcel.destination_id].ready_ignoring_storeroom(parcel.scanned_at.time)
+    collect_at = ready_at.map(time => Stamp { time })
     if collect_at == parcel.collect_at { continue }
     set_status(worker, edit tx, parcel.id, :arrived, collect_at)
     changes.push(Change { parcel, collect_at })
@@ -188,31 +189,6 @@ fn set_status(worker: Worker, edit tx: Tx, id: Int, status: Status, collect_at: 
   tx.must_change(
     "update {worker.parcels()} set status = {status}, collect_at = {collect_at} where id = {id}"
   )
-}
-
-data OfficeRow is Row { id: Int, office: Office }
-
-// Every office, with the hours that it has had from this time on.
-fn load_offices(edit tx: Tx, since: Stamp) -> Map<Int, Office> {
-  var known =
-    Map.of(tx.all<OfficeRow>("select * from {access.offices()}"), row => (row.id, row.office))
-  for row in tx.all<PastHoursRow>(
-    "select * from {access.past_hours()} where until > {since} order by id"
-  ) {
-    known[row.office_id].past.push(PastHours { hours: row.hours, until: row.until.time })
-  }
-
-  known
-}
-
-// This leaves out its past hours, so it can't count handling that began before now.
-pub fn find_office(edit tx: Tx, id: Int) -> Office {
-  error.found(tx.find<OfficeRow>(access.offices(), id)).office
-}
-
-// When a parcel that came to its destination at `since` can be collected.
-pub fn ready_time(office: Office, since: Time) -> Stamp? {
-  office.ready_at(since).map(time => Stamp { time })
 }
 
 data StretchRow is Row {

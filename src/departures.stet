@@ -10,6 +10,7 @@ import server/row
 import server/row_ids { Id }
 import server/verbs { Verbs }
 import ./access { Departures, Dispatcher }
+import ./alteration { Alteration }
 import ./kenyan_time { Stamp, Time, day }
 import ./offices
 
@@ -160,9 +161,14 @@ fn add_departure(dispatcher: Dispatcher, edit tx: Tx, new: Schedule) -> Created<
   Created(view(edit tx, id))
 }
 
-// Bookings refer to a stop by its position, so the offices have to stay as they are. This returns
-// whether it alters more than the name.
-pub fn reschedule(dispatcher: Dispatcher, edit tx: Tx, id: Int, new: Schedule, now: Time) -> Bool {
+// Bookings refer to a stop by its position, so the offices have to stay as they are.
+pub fn reschedule(
+  dispatcher: Dispatcher,
+  edit tx: Tx,
+  id: Int,
+  new: Schedule,
+  now: Time,
+) -> Alteration {
   require_running(edit tx, id)
   stored = view(edit tx, id)
   (old_stops, new_stops) = (stored.stops, new.stop_rows(id, now))
@@ -194,7 +200,8 @@ pub fn reschedule(dispatcher: Dispatcher, edit tx: Tx, id: Int, new: Schedule, n
       """)
   }
 
-  new.allowance_grams != stored.allowance_grams
-    or new_stops.map(stop => (stop.arrives_at, stop.leaves_at))
-      != old_stops.map(stop => (stop.arrives_at, stop.leaves_at))
+  has_same_times = new_stops.map(stop => (stop.arrives_at, stop.leaves_at))
+    == old_stops.map(stop => (stop.arrives_at, stop.leaves_at))
+  has_same_allowance = new.allowance_grams == stored.allowance_grams
+  if has_same_times and has_same_allowance { :name_at_most } else { :more_than_name }
 }

@@ -60,8 +60,8 @@ fn change_departure(
   new: departures.Schedule,
 ) -> Rebooked {
   now = kenyan_time.now()
-  is_altered = departures.reschedule(dispatcher, edit tx, id, new, now)
-  if not is_altered { return Rebooked { rebooked: [] } }
+  alteration = departures.reschedule(dispatcher, edit tx, id, new, now)
+  if alteration == :name_at_most { return Rebooked { rebooked: [] } }
   parcel_ids = parcels_on(edit tx, id)
   rebookings.review(dispatcher.worker, edit tx, parcel_ids, now, :departure_change, id)
 }
@@ -73,8 +73,8 @@ fn change_office(
   new: offices.OfficeDetails,
 ) -> Rebooked {
   now = Stamp { time: kenyan_time.now() }
-  is_altered = offices.update(dispatcher, edit tx, id, new, now)
-  if not is_altered { return Rebooked { rebooked: [] } }
+  alteration = offices.update(dispatcher, edit tx, id, new, now)
+  if alteration == :name_at_most { return Rebooked { rebooked: [] } }
   parcel_ids = parcels_that_depend_on(edit tx, id, now)
   rebookings.review(dispatcher.worker, edit tx, parcel_ids, now.time, :office_change)
 }

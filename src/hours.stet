@@ -77,9 +77,9 @@ pub fn Wait.covers(self, at: Time) -> Bool {
   @handled_at <= at and not (@until is some(end) and end <= at)
 }
 
-// This goes by the present hours, as a bus does even if it's overdue.
-pub fn Office.is_open(self, at: Time) -> Bool {
-  claim result == open_at(@hours, at)
+// A bus goes by these even if it's overdue. Handling and collection go by the hours at the time.
+pub fn Office.is_open_by_present_hours(self, at: Time) -> Bool {
+  claim result == open_by_present_hours(self, at)
 
   opening = @hours.on(day_of(at)) else return false
   opening.opens * minute <= at - midnight_before(at) < opening.closes * minute
@@ -143,14 +143,16 @@ fn Office.after_open_seconds(self, since: Time, seconds: Int) -> Time? {
 
 // The first time at which the office is open and has finished handling a parcel that came at
 // `since`. That's the start of the first open second that the handling doesn't need.
-pub fn Office.ready_at(self, since: Time) -> Time? {
-  claim if result is some(at) { was_open(self, at) and is_handled(self, since, at) }
+pub fn Office.ready_ignoring_storeroom(self, since: Time) -> Time? {
+  claim if result is some(at) { open_by_hours_then(self, at) and is_handled(self, since, at) }
   claim every at: Time {
-    if was_open(self, at) and is_handled(self, since, at) { result is some(first) and first <= at }
+    if open_by_hours_then(self, at) and is_handled(self, since, at) {
+      result is some(first) and first <= at
+    }
   }
 
   prove every at: Time {
-    if was_open(self, at) and is_handled(self, since, at) {
+    if open_by_hours_then(self, at) and is_handled(self, since, at) {
       open_seconds(self, since, at + 1) > @handling_minutes * 60
     }
   }
@@ -169,14 +171,14 @@ pub fn Office.wait(self, since: Time, now: Time) -> Wait? {
   if wait.covers(handled_at) { wait } else { none }
 }
 
-// When such a parcel can first be collected.
-pub fn Office.collect_at(self, since: Time, now: Time) -> Time? {
+// When such a parcel can first be collected. With no storeroom, that has to be before midnight.
+pub fn Office.ready_minding_storeroom(self, since: Time, now: Time) -> Time? {
   claim if result is some(at) { may_collect(self, since, now, at) }
   claim every at: Time {
     if may_collect(self, since, now, at) { result is some(first) and first <= at }
   }
 
-  ready_at = try @ready_at(since)
+  ready_at = try @ready_ignoring_storeroom(since)
   if @has_storeroom or ready_at < midnight_after(now) { ready_at } else { none }
 }
 
@@ -189,7 +191,7 @@ pub spec fn may_hand_on(office: Office, since: Int, now: Int, at: Int) -> Bool {
 }
 
 pub spec fn may_collect(office: Office, since: Int, now: Int, at: Int) -> Bool {
-  was_open(office, at) and may_hand_on(office, since, now, at)
+  open_by_hours_then(office, at) and may_hand_on(office, since, now, at)
 }
 
 spec fn is_handled(office: Office, since: Int, at: Int) -> Bool {
@@ -202,15 +204,19 @@ spec fn open_seconds(office: Office, from: Int, to: Int) -> Int {
   decreases max(to - from, 0)
 
   if to <= from { return 0 }
-  open_seconds(office, from, to - 1) + if was_open(office, to - 1) { 1 } else { 0 }
+  open_seconds(office, from, to - 1) + if open_by_hours_then(office, to - 1) { 1 } else { 0 }
 }
 
 // It was open by the hours that it had then. For a time that's to come, those are its present ones.
-pub spec fn was_open(office: Office, at: Int) -> Bool {
-  open_at(office.past.first_where(past => at < past.until)?.hours else office.hours, at)
+pub spec fn open_by_hours_then(office: Office, at: Int) -> Bool {
+  is_within_hours(office.past.first_where(past => at < past.until)?.hours else office.hours, at)
 }
 
-pub spec fn open_at(week: Week, at: Int) -> Bool {
+pub spec fn open_by_present_hours(office: Office, at: Int) -> Bool {
+  is_within_hours(office.hours, at)
+}
+
+spec fn is_within_hours(week: Week, at: Int) -> Bool {
   opening_on(week, date(at)) is some(opening)
     and time_on(date(at), opening.opens) <= at < time_on(date(at), opening.closes)
 }
@@ -236,7 +242,7 @@ spec fn days_closed(week: Week, first: Int) -> Int {
 // adds.
 proof fn one_opening(office: Office, since: Int, from: Int, to: Int, start: Int, end: Int) {
   require since <= from <= to
-  require every at in from..to { was_open(office, at) == (start <= at < end) }
+  require every at in from..to { open_by_hours_then(office, at) == (start <= at < end) }
 
   claim open_seconds(office, since, to)
     == open_seconds(office, since, from) + max(min(end, to) - max(start, from), 0)
@@ -261,7 +267,7 @@ pub proof fn earlier_is_ready_sooner(
   at: Time,
   ready_at: Time,
 ) {
-  require early < late, was_open(office, early)
+  require early < late, open_by_hours_then(office, early)
   require may_collect(office, early, early, at), may_collect(office, late, late, ready_at)
 
   claim any sooner: Time {
@@ -282,7 +288,7 @@ pub proof fn earlier_is_ready_sooner(
 spec fn last_open_second(office: Office, from: Int, to: Int) -> Int {
   decreases max(to - from, 0)
 
-  if to <= from or was_open(office, to - 1) {
+  if to <= from or open_by_hours_then(office, to - 1) {
     to - 1
   } else {
     last_open_second(office, from, to - 1)
@@ -293,12 +299,12 @@ proof fn is_last_open_second(office: Office, from: Int, to: Int) {
   require open_seconds(office, from, to) > 0
 
   spec last = last_open_second(office, from, to)
-  claim from <= last < to and was_open(office, last)
+  claim from <= last < to and open_by_hours_then(office, last)
   claim open_seconds(office, from, last) == open_seconds(office, from, to) - 1
 
   decreases max(to - from, 0)
 
-  if not was_open(office, to - 1) { is_last_open_second(office, from, to - 1) }
+  if not open_by_hours_then(office, to - 1) { is_last_open_second(office, from, to - 1) }
 }
 
 proof fn open_seconds_add_up(office: Office, from: Int, middle: Int, to: Int) {

@@ -25,17 +25,17 @@ test "hours have to be within one day" {
 
 test "an office is open from its opening time until just before it closes" {
   office = day_office(true)
-  expect office.is_open(march(each("01 06:00", "01 17:59", "06 12:00")))
-  expect not office.is_open(march(each("01 05:59", "01 18:00", "07 12:00")))
+  expect office.is_open_by_present_hours(march(each("01 06:00", "01 17:59", "06 12:00")))
+  expect not office.is_open_by_present_hours(march(each("01 05:59", "01 18:00", "07 12:00")))
 }
 
 test "only open hours count as handling time" {
   office = day_office(true)
-  expect office.ready_at(march("01 12:00")) == march("01 12:30")
-  expect office.ready_at(march("01 03:00")) == march("01 06:30")
-  expect office.ready_at(march("01 17:30")) == march("02 06:00")
-  expect office.ready_at(march("06 17:50")) == march("08 06:20")
-  expect Office { ..office, hours: Week {} }.ready_at(march("01 12:00")) is none
+  expect office.ready_ignoring_storeroom(march("01 12:00")) == march("01 12:30")
+  expect office.ready_ignoring_storeroom(march("01 03:00")) == march("01 06:30")
+  expect office.ready_ignoring_storeroom(march("01 17:30")) == march("02 06:00")
+  expect office.ready_ignoring_storeroom(march("06 17:50")) == march("08 06:20")
+  expect Office { ..office, hours: Week {} }.ready_ignoring_storeroom(march("01 12:00")) is none
 }
 
 test "with no storeroom, a wait ends at midnight" {
@@ -51,5 +51,5 @@ test "handling that ends at closing time is done, but collection waits for the o
   office = Office { ..day_office(true), hours: daily("06:00-22:00"), past: [past] }
   since = march("01 17:30")
   expect office.wait(since, since)?.handled_at == march("01 18:00")
-  expect office.ready_at(since) == march("01 19:00")
+  expect office.ready_ignoring_storeroom(since) == march("01 19:00")
 }

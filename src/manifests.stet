@@ -6,8 +6,8 @@ import server/db { Tx }
 import server/http { SignedIn }
 import server/verbs { Verbs }
 import ./access
-import ./bookings
 import ./departures
+import ./offices
 
 pub fn add_routes(edit router: http.Router<Text>) {
   router.query("GET /departures/:id/manifest", show_manifest)
@@ -43,7 +43,8 @@ fn show_manifest(_: SignedIn<Text>, edit tx: Tx, id: Int) -> Manifest {
     // Most stops have no stranded parcel, and their offices aren't read.
     var ask_dispatcher = ending.filter(item => stranded.has(item))
     if not ask_dispatcher.is_empty()
-        and bookings.find_office(edit tx, stop.office_id).is_open(stop.arrives_at.time) {
+        and offices.find_without_past_hours(edit tx, stop.office_id)
+          .is_open_by_present_hours(stop.arrives_at.time) {
       ask_dispatcher.clear()
     }
 

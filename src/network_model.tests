@@ -78,7 +78,7 @@ fn Network.first_spot(self, parcel: Parcel) -> Spot {
 
 fn Network.can_take_in(self, spot: Spot) -> Bool {
   ride = spot.rides.last() else return true
-  @stations[spot.office].is_open(spot.came) and not @end_of(ride).has_left
+  @stations[spot.office].is_open_by_present_hours(spot.came) and not @end_of(ride).has_left
 }
 
 fn Network.can_hand_on(self, spot: Spot, hour: Int) -> Bool {

@@ -1,4 +1,4 @@
-// The routes for offices and their hours.
+// Offices and their hours: their routes, and how the rest of the program reads and changes them.
 
 import error
 import json { Json }
@@ -10,7 +10,8 @@ import server/row
 import server/row_ids { Id }
 import server/verbs { Verbs }
 import ./access { Dispatcher, Offices }
-import ./hours { Minutes, Week }
+import ./alteration { Alteration }
+import ./hours { Minutes, Office, PastHours, Week }
 import ./kenyan_time { Stamp }
 
 pub fn add_routes(edit router: http.Router<Text>) {
@@ -45,14 +46,13 @@ fn add_office(dispatcher: Dispatcher, edit tx: Tx, details: OfficeDetails) -> Cr
   Created(row.required(tx.one<OfficeView>("select * from {offices} where name = {details.name}")))
 }
 
-// Returns whether this alters more than the name.
 pub fn update(
   dispatcher: Dispatcher,
   edit tx: Tx,
   id: Int,
   details: OfficeDetails,
   now: Stamp,
-) -> Bool {
+) -> Alteration {
   stored = error.found(tx.find<Editable>(dispatcher.offices(), id))
   tx.save(dispatcher.offices(), stored, Editable { id, details })
 
@@ -61,10 +61,11 @@ pub fn update(
     tx.insert(dispatcher.past_hours(), PastHoursRow { office_id: id, hours, until: now })
   }
 
-  details != OfficeDetails { ..stored.details, name: details.name }
+  renamed = OfficeDetails { ..stored.details, name: details.name }
+  if details == renamed { :name_at_most } else { :more_than_name }
 }
 
-pub data PastHoursRow is Row { office_id: Int, hours: Week, until: Stamp }
+data PastHoursRow is Row { office_id: Int, hours: Week, until: Stamp }
 
 data Editable is Row { id: Int, details: OfficeDetails }
 
@@ -74,4 +75,28 @@ pub fn require_known(edit tx: Tx, ids: [Int]) {
   if ids.first_where(id => not known.has(id)) is some(id) {
     fail error.bad_request("There's no office {id}.", code: "unknown_office")
   }
+}
+
+// ## As the planner sees them
+
+data OfficeRow is Row { id: Int, office: Office }
+
+// Every office, with the hours that it has had from this time on.
+pub fn all_with_hours_since(edit tx: Tx, since: Stamp) -> Map<Int, Office> {
+  var known = Map.of(
+    tx.all<OfficeRow>("select * from {access.offices()}"),
+    stored => (stored.id, stored.office),
+  )
+  for past in tx.all<PastHoursRow>(
+    "select * from {access.past_hours()} where until > {since} order by id"
+  ) {
+    known[past.office_id].past.push(PastHours { hours: past.hours, until: past.until.time })
+  }
+
+  known
+}
+
+// This can't count handling that began before now.
+pub fn find_without_past_hours(edit tx: Tx, id: Int) -> Office {
+  error.found(tx.find<OfficeRow>(access.offices(), id)).office
 }

@@ -306,7 +306,7 @@ fn move_parcels(
       }
 
       if not is_due[i] { continue }
-      tightest = take_turn(timetable, edit room, journey, edit after, i, now, is_first_round)
+      tightest = search_for_one(timetable, edit room, journey, edit after, i, now, is_first_round)
 
       if tightest is some(was_free) { mark_heavier(edit is_due, has_to_move, before, was_free) }
       is_due[i] = false
@@ -332,7 +332,7 @@ fn mark_heavier(edit is_due: List<Bool>, has_to_move: [Bool], journeys: [Journey
 
 // Searches for one parcel. If it gives up space, this returns the fewest grams that were free on
 // any stretch of that.
-fn take_turn(
+fn search_for_one(
   timetable: Timetable,
   edit room: Room,
   journey: Journey,

@@ -70,7 +70,8 @@ fn unload(unloader: Unloader, edit tx: Tx, id: Int, unloading: Unloading) -> Par
 
   record(worker, edit tx, id, :unloaded, office_id, now)
   if office_id == parcel.destination_id {
-    ready_at = bookings.ready_time(bookings.find_office(edit tx, office_id), now)
+    office = offices.find_without_past_hours(edit tx, office_id)
+    ready_at = office.ready_ignoring_storeroom(now).map(time => Stamp { time })
     bookings.finish(worker, edit tx, id, :arrived, ready_at)
     rebookings.review_arrival(worker, edit tx, parcel, ready_at, now)
   } else {

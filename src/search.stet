@@ -43,7 +43,7 @@ fn narrowed(timetable: Timetable, room: [Int], trip: Trip) -> Room {
 
     if room[index] < trip.grams { continue }
     delivers = stretch.to.office_id == trip.destination_id
-      and timetable.collect_at(Place.aboard(stretch.to)) is not none
+      and timetable.ready_minding_storeroom(Place.aboard(stretch.to)) is not none
     if delivers or useful_offices.has(stretch.to.office_id) {
       useful_offices.add(stretch.from.office_id)
     } else {
@@ -139,7 +139,7 @@ data Trail { route: Route, buses: Int, end: Place, wait: Wait? }
 
 fn Trail.delivery(self, timetable: Timetable, trip: Trip) -> Found? {
   if @end.office_id != trip.destination_id { return none }
-  Found { route: @route, buses: @buses, collect_at: try timetable.collect_at(@end) }
+  Found { route: @route, buses: @buses, collect_at: try timetable.ready_minding_storeroom(@end) }
 }
 
 // The buses and stretches that the parcel has used once it's on the bus at this stop.
@@ -254,7 +254,9 @@ spec fn Trail.is_sound(self, timetable: Timetable, room: [Int], trip: Trip) -> B
   timetable.allows(room, trip, @route)
     and @end == timetable.place_after(trip, @route, @route.size)
     and every at: Time {
-      if timetable.opens(@end.office_id, at) and @waits_at(at) { timetable.may_leave(@end, at) }
+      if timetable.open_by_present_hours(@end.office_id, at) and @waits_at(at) {
+        timetable.may_leave(@end, at)
+      }
     }
 }
 

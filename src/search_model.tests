@@ -50,22 +50,24 @@ fn random_bus(edit rng: Rng) -> List<Call> {
   calls
 }
 
-pub fn Station.is_open(self, hour: Int) -> Bool {
+pub fn Station.is_open_by_present_hours(self, hour: Int) -> Bool {
   (opens, closes) = @open_hours[hour / 24 % 7]
   opens <= hour % 24 < closes
 }
 
-fn Station.is_staffed(self, hour: Int) -> Bool { @diary.get(hour) else @is_open(hour) }
+fn Station.was_open_by_diary(self, hour: Int) -> Bool {
+  @diary.get(hour) else @is_open_by_present_hours(hour)
+}
 
 pub fn Station.change_to(edit self, new: Station, now: Int) {
-  self = Station { ..new, diary: List.filled_by(now, hour => @is_staffed(hour)) }
+  self = Station { ..new, diary: List.filled_by(now, hour => @was_open_by_diary(hour)) }
 }
 
 // The parcel is here at `now`, so only the nights after that count.
 fn Station.can_release(self, came: Int, now: Int, goes: Int) -> Bool {
   var worked = 0
   for hour in came..goes {
-    if @is_staffed(hour) { worked += 1 }
+    if @was_open_by_diary(hour) { worked += 1 }
   }
 
   came <= goes and worked >= @handling_hours and (@has_storeroom or goes / 24 <= now / 24)
@@ -73,14 +75,14 @@ fn Station.can_release(self, came: Int, now: Int, goes: Int) -> Bool {
 
 // A bus goes by the present hours, even if it's overdue.
 pub fn Station.can_hand_on(self, came: Int, now: Int, goes: Int) -> Bool {
-  @is_open(goes) and @can_release(came, now, goes)
+  @is_open_by_present_hours(goes) and @can_release(came, now, goes)
 }
 
 // The first hour at which the parcel can be collected, within 10 weeks.
 pub fn Station.collection_hour(self, came: Int, now: Int) -> Int? {
   for hour in came..came + 24 * 70 {
     if not @has_storeroom and hour / 24 > now / 24 { break }
-    if @is_staffed(hour) and @can_release(came, now, hour) { return hour }
+    if @was_open_by_diary(hour) and @can_release(came, now, hour) { return hour }
   }
 
   none
@@ -113,7 +115,7 @@ fn World.arrivals(
       for off in on + 1..calls.size {
         if not calls[off - 1].has_room_to_next { break }
         Call { station, arrives, has_left, .. } = calls[off]
-        if @stations[station].is_open(arrives) and not has_left {
+        if @stations[station].is_open_by_present_hours(arrives) and not has_left {
           found += @arrivals(station, arrives, buses + 1, stretches + off - on)
         }
       }

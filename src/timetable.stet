@@ -1,6 +1,6 @@
 // The offices and buses as the planner sees them, and which routes a parcel may take through them.
 
-import ./hours { Office, Wait, may_collect, may_hand_on, open_at }
+import ./hours { Office, Wait, may_collect, may_hand_on, open_by_present_hours }
 import ./kenyan_time { Time }
 
 pub data Stop {
@@ -52,7 +52,11 @@ pub fn Trip.has_missed(self, stretch: Stretch) -> Bool {
 // that arrives.
 fn Timetable.receiver(self, place: Place) -> read Office? {
   office = try @offices.get(place.office_id)
-  if place.bus is some(stop) and (stop.has_left or not office.is_open(place.since)) { return none }
+  if place.bus is some(stop)
+      and (stop.has_left or not office.is_open_by_present_hours(place.since)) {
+    return none
+  }
+
   office
 }
 
@@ -61,28 +65,28 @@ fn Timetable.receiver(self, place: Place) -> read Office? {
 pub fn Timetable.wait_at(self, place: Place) -> Wait? {
   claim every at: Time {
     @may_leave(place, at)
-      == (@opens(place.office_id, at) and result is some(wait) and wait.covers(at))
+      == (@open_by_present_hours(place.office_id, at) and result is some(wait) and wait.covers(at))
   }
 
   (try @receiver(place)).wait(place.since, place.now)
 }
 
 // When the parcel could first be collected there.
-pub fn Timetable.collect_at(self, place: Place) -> Time? {
+pub fn Timetable.ready_minding_storeroom(self, place: Place) -> Time? {
   claim if result is some(at) { @may_be_collected(place, at) }
   claim every at: Time {
     if @may_be_collected(place, at) { result is some(first) and first <= at }
   }
 
-  (try @receiver(place)).collect_at(place.since, place.now)
+  (try @receiver(place)).ready_minding_storeroom(place.since, place.now)
 }
 
 pub fn Timetable.can_load_at(self, stop: Stop) -> Bool {
-  claim result == (not stop.has_left and @opens(stop.office_id, stop.leaves_at))
+  claim result == (not stop.has_left and @open_by_present_hours(stop.office_id, stop.leaves_at))
 
   not stop.has_left
     and @offices.get(stop.office_id) is some(office)
-    and office.is_open(stop.leaves_at)
+    and office.is_open_by_present_hours(stop.leaves_at)
 }
 
 // When the parcel can be collected if it takes this route, or none if the route breaks a rule.
@@ -112,7 +116,7 @@ pub fn Timetable.collection_time(self, room: [Int], trip: Trip, route: [Size]) -
   }
 
   if place.office_id != trip.destination_id { return none }
-  @collect_at(place)
+  @ready_minding_storeroom(place)
 }
 
 // ## The rules, as the claims state them
@@ -155,7 +159,7 @@ pub spec fn Timetable.may_board(self, place: Place, stop: Stop) -> Bool {
 pub spec fn Timetable.may_leave(self, place: Place, at: Int) -> Bool {
   @offices.get(place.office_id) is some(office)
     and takes_in(office, place)
-    and open_at(office.hours, at)
+    and open_by_present_hours(office, at)
     and may_hand_on(office, place.since, place.now, at)
 }
 
@@ -167,11 +171,13 @@ pub spec fn Timetable.may_be_collected(self, place: Place, at: Int) -> Bool {
 
 // If the parcel comes by bus, that hasn't left, and the office is open for it.
 spec fn takes_in(office: Office, place: Place) -> Bool {
-  if place.bus is some(stop) { not stop.has_left and open_at(office.hours, place.since) }
+  if place.bus is some(stop) {
+    not stop.has_left and open_by_present_hours(office, place.since)
+  }
 }
 
-pub spec fn Timetable.opens(self, office_id: Int, at: Int) -> Bool {
-  @offices.get(office_id) is some(office) and open_at(office.hours, at)
+pub spec fn Timetable.open_by_present_hours(self, office_id: Int, at: Int) -> Bool {
+  @offices.get(office_id) is some(office) and open_by_present_hours(office, at)
 }
 
 // The route would deliver the parcel at this time, if there were room on every stretch.
@@ -222,8 +228,8 @@ pub proof fn transfers_are_safe(
     and (off == on
       or (off.office_id == on.office_id
         and timetable.offices.get(off.office_id) is some(office)
-        and open_at(office.hours, off.arrives_at)
-        and open_at(office.hours, on.leaves_at)
+        and open_by_present_hours(office, off.arrives_at)
+        and open_by_present_hours(office, on.leaves_at)
         and on.leaves_at - off.arrives_at >= office.handling_minutes * 60
         and (office.has_storeroom or hours.date(on.leaves_at) == hours.date(off.arrives_at))))
 }
