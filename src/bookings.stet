@@ -1,7 +1,6 @@
 // Loads what the planner needs from the database, and saves the plans that it makes.
 
 import error
-import json { Json }
 import sql { Row }
 import server/db { Tx }
 import ./access { Worker }
@@ -10,12 +9,9 @@ import ./journeys { Journey, LastScan, Plan, deadline }
 import ./kenyan_time { Stamp, Time }
 import ./look_ahead { are_settled, look_aheads }
 import ./offices
+import ./parcels { Status }
 import ./replanning
 import ./timetable { Room, Stop, Stretch, Timetable }
-
-pub type Status = booked | stranded | arrived | collected | canceled
-pub Status is Json
-pub Status is Row
 
 // A parcel as it was before its plan changed, and its new time. With none, it's stranded.
 pub data Change { parcel: ParcelRow, collect_at: Stamp? }
@@ -110,6 +106,12 @@ fn reroute(
   }
 
   panic("the last attempt is always saved")
+}
+
+pub fn parcels_on(edit tx: Tx, departure_id: Int) -> List<Int> {
+  tx.all<Int>(
+    "select distinct parcel_id from {access.bookings()} where departure_id = {departure_id}"
+  )
 }
 
 // Gives back the space on the steps of its route that a parcel has got past.

@@ -10,7 +10,8 @@ import ./access { Clerk }
 import ./bookings
 import ./kenyan_time
 import ./offices
-import ./scanning
+import ./parcels { Grams }
+import ./scans
 import ./tracking { ParcelView }
 
 pub fn add_routes(edit router: http.Router<Text>) {
@@ -19,7 +20,6 @@ pub fn add_routes(edit router: http.Router<Text>) {
   router.change("POST /parcels/:id/cancel", cancel)
 }
 
-pub type Grams = Int where 1 <= it <= 100_000_000
 data NewParcel is Json { grams: Grams, destination_id: Int }
 
 // The parcel is scanned in at the clerk's office, and then planned as any other that has no route.
@@ -34,7 +34,7 @@ fn book(clerk: Clerk, edit tx: Tx, new: NewParcel) -> Created<ParcelView> {
     insert into {worker.parcels()} (grams, origin_id, destination_id, status)
     values ({new.grams}, {office_id}, {new.destination_id}, 'stranded') returning id
     """))
-  scanning.record(worker, edit tx, id, :accepted, office_id, now)
+  scans.record(worker, edit tx, id, :accepted, office_id, now)
 
   if not bookings.rebook(worker, edit tx, [id], now).any(change => change.collect_at is not none) {
     fail error.conflict("No buses with room can take it there.", code: "no_route")
@@ -44,23 +44,16 @@ fn book(clerk: Clerk, edit tx: Tx, new: NewParcel) -> Created<ParcelView> {
 }
 
 fn collect(clerk: Clerk, edit tx: Tx, id: Int) -> ParcelView {
-  parcel = tracking.find_with_status(edit tx, id, [:arrived])
-  require_at_counter(clerk, edit tx, id)
-  scanning.record(clerk.worker, edit tx, id, :collected, clerk.office_id, kenyan_time.now())
+  parcel = parcels.find_with_status(edit tx, id, [:arrived])
+  scans.require_at_counter(clerk, edit tx, id)
+  scans.record(clerk.worker, edit tx, id, :collected, clerk.office_id, kenyan_time.now())
   bookings.finish(clerk.worker, edit tx, id, :collected, parcel.collect_at)
   tracking.view(edit tx, id)
 }
 
 fn cancel(clerk: Clerk, edit tx: Tx, id: Int) -> ParcelView {
-  _ = tracking.find_with_status(edit tx, id, [:booked, :stranded])
-  require_at_counter(clerk, edit tx, id)
+  _ = parcels.find_with_status(edit tx, id, [:booked, :stranded])
+  scans.require_at_counter(clerk, edit tx, id)
   bookings.finish(clerk.worker, edit tx, id, :canceled, none)
   tracking.view(edit tx, id)
-}
-
-pub fn require_at_counter(clerk: Clerk, edit tx: Tx, id: Int) {
-  last = tracking.last_scan(edit tx, id)
-  if last.kind == :loaded or last.office_id != clerk.office_id {
-    fail error.conflict("The parcel isn't at your office.", code: "not_here")
-  }
 }

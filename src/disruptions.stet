@@ -5,11 +5,12 @@ import server/db { Tx }
 import server/http
 import server/verbs { Verbs }
 import ./access { Dispatcher }
+import ./bookings
 import ./departures
 import ./kenyan_time { Stamp }
 import ./offices
+import ./parcels
 import ./rebookings { Cause, Rebooked }
-import ./tracking
 
 pub fn add_routes(edit router: http.Router<Text>) {
   router.change("POST /departures/:id/breakdown", report_breakdown)
@@ -42,7 +43,7 @@ fn withdraw(
   )
 
   // Nobody knows where the parcels in its hold will turn up, until they're scanned again.
-  parcel_ids = parcels_on(edit tx, id)
+  parcel_ids = bookings.parcels_on(edit tx, id)
   tx.execute("""
     update {dispatcher.worker.parcels()} set is_provisional = true
     where id = any({parcel_ids}) and {id} = (
@@ -62,7 +63,7 @@ fn change_departure(
   now = kenyan_time.now()
   alteration = departures.reschedule(dispatcher, edit tx, id, new, now)
   if alteration == :name_at_most { return Rebooked { rebooked: [] } }
-  parcel_ids = parcels_on(edit tx, id)
+  parcel_ids = bookings.parcels_on(edit tx, id)
   rebookings.review(dispatcher.worker, edit tx, parcel_ids, now, :departure_change, id)
 }
 
@@ -111,15 +112,11 @@ fn parcels_that_depend_on(edit tx: Tx, office_id: Int, now: Stamp) -> List<Int> 
 
 // For a parcel that has missed its bus, or that a new one could bring sooner.
 fn replan(dispatcher: Dispatcher, edit tx: Tx, id: Int) -> Rebooked {
-  _ = tracking.find_with_status(edit tx, id, [:booked, :stranded])
+  _ = parcels.find_with_status(edit tx, id, [:booked, :stranded])
   rebookings.review(dispatcher.worker, edit tx, [id], kenyan_time.now(), :request)
 }
 
 fn replan_stranded(dispatcher: Dispatcher, edit tx: Tx) -> Rebooked {
   parcel_ids = tx.all<Int>("select id from {access.parcels()} where status = 'stranded'")
   rebookings.review(dispatcher.worker, edit tx, parcel_ids, kenyan_time.now(), :request)
-}
-
-pub fn parcels_on(edit tx: Tx, id: Int) -> List<Int> {
-  tx.all<Int>("select distinct parcel_id from {access.bookings()} where departure_id = {id}")
 }

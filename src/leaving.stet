@@ -10,7 +10,6 @@ import server/verbs { Verbs }
 import ./access { Reporter, Worker }
 import ./bookings { Booking }
 import ./departures
-import ./disruptions
 import ./kenyan_time { Stamp, Time, hour, minute }
 import ./rebookings { Rebooked }
 
@@ -52,7 +51,7 @@ fn report_leaving(reporter: Reporter, edit tx: Tx, id: Int, report: Report) -> R
   var delayed = List<Int>()
   if lateness > grace {
     delay(reporter, edit tx, id, position, Duration.from_seconds(lateness))
-    delayed = disruptions.parcels_on(edit tx, id)
+    delayed = bookings.parcels_on(edit tx, id)
   }
 
   rebook_upset(reporter.worker, edit tx, id, position, delayed, now)

@@ -10,7 +10,7 @@ import server/verbs { Verbs }
 import ./access { Parcels, Worker }
 import ./bookings { Change }
 import ./kenyan_time { Stamp, Time, day_of }
-import ./tracking { Parcel }
+import ./parcels { Parcel }
 
 pub fn add_routes(edit router: http.Router<Text>) {
   router.read("GET /rebookings", list_rebookings)

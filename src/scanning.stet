@@ -5,12 +5,14 @@ import json { Json }
 import server/db { Tx }
 import server/http
 import server/verbs { Verbs }
-import ./access { Conductor, Unloader, Worker }
+import ./access { Conductor, Unloader }
 import ./bookings
 import ./kenyan_time { Stamp, Time }
 import ./offices
+import ./parcels
 import ./rebookings
-import ./tracking { HeldStretch, Parcel, ParcelView, Scan, ScanKind }
+import ./scans
+import ./tracking { HeldStretch, ParcelView }
 
 pub fn add_routes(edit router: http.Router<Text>) {
   router.change("POST /parcels/:id/load", load)
@@ -23,7 +25,7 @@ data Loading is Json { departure_id: Int, office_id: Int }
 fn load(conductor: Conductor, edit tx: Tx, id: Int, loading: Loading) -> ParcelView {
   Loading { departure_id, office_id } = loading
   now = kenyan_time.now()
-  _ = find_in_care(edit tx, id)
+  _ = parcels.find_in_care(edit tx, id)
   held = tracking.held_by(edit tx, id)
   boarded = held.first_where(
     next => next.leg.departure_id == departure_id and next.leg.from_id == office_id
@@ -33,9 +35,9 @@ fn load(conductor: Conductor, edit tx: Tx, id: Int, loading: Loading) -> ParcelV
     fail error.conflict("It's booked for when that bus comes back.", code: "not_booked")
   }
 
-  last = tracking.last_scan(edit tx, id)
+  last = scans.last_scan(edit tx, id)
   if last.departure_id != departure_id or last.office_id != office_id {
-    record(conductor.worker, edit tx, id, :loaded, office_id, now, departure_id)
+    scans.record(conductor.worker, edit tx, id, :loaded, office_id, now, departure_id)
     bookings.release_before(conductor.worker, edit tx, id, boarded.step)
   }
 
@@ -61,14 +63,14 @@ data Unloading is Json { office_id: Int }
 fn unload(unloader: Unloader, edit tx: Tx, id: Int, unloading: Unloading) -> ParcelView {
   (office_id, now) = (unloading.office_id, kenyan_time.now())
   worker = unloader.at(office_id)
-  parcel = find_in_care(edit tx, id)
+  parcel = parcels.find_in_care(edit tx, id)
   offices.require_known(edit tx, [office_id])
 
   // A second scan at the same office doesn't start the handling time again.
-  last = tracking.last_scan(edit tx, id)
+  last = scans.last_scan(edit tx, id)
   if last.kind != :loaded and last.office_id == office_id { return tracking.view(edit tx, id) }
 
-  record(worker, edit tx, id, :unloaded, office_id, now)
+  scans.record(worker, edit tx, id, :unloaded, office_id, now)
   if office_id == parcel.destination_id {
     office = offices.find_without_past_hours(edit tx, office_id)
     ready_at = office.ready_ignoring_storeroom(now).map(time => Stamp { time })
@@ -87,23 +89,4 @@ fn unload(unloader: Unloader, edit tx: Tx, id: Int, unloading: Unloading) -> Par
   }
 
   tracking.view(edit tx, id)
-}
-
-pub fn find_in_care(edit tx: Tx, id: Int) -> Parcel {
-  tracking.find_with_status(edit tx, id, [:booked, :stranded, :arrived])
-}
-
-pub fn record(
-  worker: Worker,
-  edit tx: Tx,
-  parcel_id: Int,
-  kind: ScanKind,
-  office_id: Int,
-  now: Time,
-  departure_id: Int? = none,
-) {
-  at = Stamp { time: now }
-  scan = Scan { parcel_id, kind, office_id, departure_id, account_id: worker.id, at }
-  tx.insert(worker.scans(), scan)
-  tx.must_change("update {worker.parcels()} set is_provisional = false where id = {parcel_id}")
 }

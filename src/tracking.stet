@@ -1,47 +1,20 @@
 // Shows where a parcel has been, and what's booked for it.
 
-import error
 import format
 import json { Json }
 import sql { Row }
 import server/db { Page, Tx }
 import server/http { SignedIn }
 import server/owned
-import server/row
-import server/row_ids { Id }
 import server/verbs { Verbs }
-import ./access { Parcels }
-import ./bookings { Status }
+import ./access
 import ./kenyan_time { Stamp }
+import ./parcels { Parcel, Status }
+import ./scans { Scan }
 
 pub fn add_routes(edit router: http.Router<Text>) {
   router.read("GET /parcels", list_parcels)
   router.query("GET /parcels/:id", show_parcel)
-}
-
-pub data Parcel is Row {
-  id: Id<Parcels>,
-  grams: Int,
-  origin_id: Int,
-  destination_id: Int,
-  status: Status,
-  collect_at: Stamp?,
-  is_provisional: Bool,  // It was last scanned onto a bus that has since been withdrawn.
-}
-
-pub Parcel is Json { writes_null = true }
-
-pub type ScanKind = accepted | loaded | unloaded | collected
-pub ScanKind is Json
-pub ScanKind is Row
-
-pub data Scan is Json, Row {
-  parcel_id: Int,
-  kind: ScanKind,
-  office_id: Int,
-  departure_id: Int? = none,  // the bus that it was loaded onto
-  account_id: Int,
-  at: Stamp,
 }
 
 // A ride on one bus, of one stretch or several.
@@ -55,26 +28,8 @@ pub data Leg is Json, Row {
 
 pub data ParcelView is Json { parcel: format.Flat<Parcel>, legs: List<Leg>, scans: List<Scan> }
 
-fn find(edit tx: Tx, id: Int) -> Parcel { error.found(tx.find<Parcel>(access.parcels(), id)) }
-
-pub fn find_with_status(edit tx: Tx, id: Int, allowed: [Status]) -> Parcel {
-  parcel = find(edit tx, id)
-  if not allowed.has(parcel.status) {
-    fail error.conflict("The parcel's status is {parcel.status}.", code: "wrong_status")
-  }
-
-  parcel
-}
-
-// Every parcel has one, from when it was accepted.
-pub fn last_scan(edit tx: Tx, id: Int) -> Scan {
-  row.required(
-    tx.one<Scan>("select * from {access.scans()} where parcel_id = {id} order by id desc limit 1")
-  )
-}
-
 pub fn view(edit tx: Tx, id: Int) -> ParcelView {
-  parcel = find(edit tx, id)
+  parcel = parcels.find(edit tx, id)
   scans = tx.all<Scan>("select * from {access.scans()} where parcel_id = {id} order by id")
   ParcelView { parcel: format.Flat(parcel), legs: join_legs(held_by(edit tx, id)), scans }
 }

@@ -7,10 +7,10 @@ import server/http
 import server/verbs { Verbs }
 import ./access { Clerk }
 import ./bookings
-import ./counter { Grams }
 import ./kenyan_time
+import ./parcels { Grams }
 import ./rebookings
-import ./scanning
+import ./scans
 import ./tracking { ParcelView }
 
 pub fn add_routes(edit router: http.Router<Text>) {
@@ -23,10 +23,10 @@ fn correct_weight(clerk: Clerk, edit tx: Tx, id: Int, correction: Correction) ->
   // A correction isn't a scan, and this is the only way to write one.
   claim access.Worker.scans never called
 
-  parcel = scanning.find_in_care(edit tx, id)
+  parcel = parcels.find_in_care(edit tx, id)
 
   // The office where it was handed in has the receipt book, wherever the parcel is now.
-  if clerk.office_id != parcel.origin_id { counter.require_at_counter(clerk, edit tx, id) }
+  if clerk.office_id != parcel.origin_id { scans.require_at_counter(clerk, edit tx, id) }
 
   if correction.grams != parcel.grams {
     (worker, now) = (clerk.worker, kenyan_time.now())
