@@ -3,7 +3,7 @@
 import error
 import sql { Row }
 import server/db { Tx }
-import ./access { Worker }
+import ./access { Bookings, Worker }
 import ./hours { Office }
 import ./journeys { Journey, LastScan, Plan, deadline }
 import ./kenyan_time { Stamp, Time }
@@ -11,6 +11,7 @@ import ./look_ahead { are_settled, look_aheads }
 import ./offices
 import ./parcels { Status }
 import ./replanning
+import ./scans
 import ./timetable { Room, Stop, Stretch, Timetable }
 
 // A parcel as it was before its plan changed, and its new time. With none, it's stranded.
@@ -112,6 +113,17 @@ pub fn parcels_on(edit tx: Tx, departure_id: Int) -> List<Int> {
   tx.all<Int>(
     "select distinct parcel_id from {access.bookings()} where departure_id = {departure_id}"
   )
+}
+
+// The last booking of each ride, after which its parcel is to come off the bus. It may have another
+// ride on the same bus later.
+pub fn ride_ends() -> sql.Rows<Bookings> {
+  access.bookings().where("""
+    not exists (
+      select 1 from {access.bookings()} next
+      where next.parcel_id = booking.parcel_id and next.step = booking.step + 1
+        and next.departure_id = booking.departure_id and next.position = booking.position + 1)
+    """)
 }
 
 // Gives back the space on the steps of its route that a parcel has got past.
@@ -282,24 +294,16 @@ fn ParcelRow.has_arrived(self) -> Bool {
   @status == :arrived and @scan_office_id == @destination_id
 }
 
-// These come oldest first, except that the `corrected` one is last. A parcel in a withdrawn bus is
-// taken to be back where it was last scanned, as of the withdrawal.
+// These come oldest first, except that the `corrected` one is last.
 fn load_parcels(edit tx: Tx, ids: [Int], carried_past: [Int], corrected: Int?) -> List<ParcelRow> {
   tx.all<ParcelRow>("""
-    select parcel.id, parcel.grams, parcel.destination_id, parcel.status, parcel.collect_at,
-      parcel.is_provisional, latest.office_id as scan_office_id,
-      coalesce(bus.withdrawn_at, latest.at) as scanned_at,
-      coalesce(latest.kind = 'loaded' and bus.status = 'scheduled', false) as is_aboard,
-      parcel.id = any({carried_past}) as was_carried_past,
-      array(select departure_id from {access.bookings()} where parcel_id = parcel.id order by step) as departure_ids,
-      array(select position from {access.bookings()} where parcel_id = parcel.id order by step) as positions
-    from {access.parcels()}
-    cross join lateral (
-      select * from {access.scans()} where parcel_id = parcel.id order by id desc limit 1
-    ) latest
-    left join {access.departures()} bus on bus.id = latest.departure_id
-    where parcel.id = any({ids})
-    order by parcel.id is not distinct from {corrected}, parcel.id
+    select id, grams, destination_id, status, collect_at, is_provisional,
+      scan_office_id, scanned_at, is_aboard, id = any({carried_past}) as was_carried_past,
+      array(select departure_id from {access.bookings()} where parcel_id = seen.id order by step) as departure_ids,
+      array(select position from {access.bookings()} where parcel_id = seen.id order by step) as positions
+    from {scans.sightings()} seen
+    where id = any({ids})
+    order by id is not distinct from {corrected}, id
     """)
 }
 

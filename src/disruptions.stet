@@ -11,6 +11,7 @@ import ./kenyan_time { Stamp }
 import ./offices
 import ./parcels
 import ./rebookings { Cause, Rebooked }
+import ./scans
 
 pub fn add_routes(edit router: http.Router<Text>) {
   router.change("POST /departures/:id/breakdown", report_breakdown)
@@ -46,9 +47,9 @@ fn withdraw(
   parcel_ids = bookings.parcels_on(edit tx, id)
   tx.execute("""
     update {dispatcher.worker.parcels()} set is_provisional = true
-    where id = any({parcel_ids}) and {id} = (
-      select scan.departure_id from {access.scans()}
-      where scan.parcel_id = parcel.id order by scan.id desc limit 1)
+    where id in (
+      select seen.id from {scans.sightings()} seen
+      where seen.id = any({parcel_ids}) and seen.scan_departure_id = {id})
     """)
 
   rebookings.review(dispatcher.worker, edit tx, parcel_ids, now.time, cause, id)
@@ -91,19 +92,14 @@ fn parcels_that_depend_on(edit tx: Tx, office_id: Int, now: Stamp) -> List<Int> 
     join {access.parcels()} on parcel.id = held.parcel_id
     join {access.stops()} on stop.departure_id = held.departure_id
       and stop.position in (held.position, held.position + 1)
-    where stop.office_id = {office_id} and (parcel.status = 'stranded' or (
-      stop.position = held.position + 1 and not exists (
-        select 1 from {access.bookings()} next
-        where next.parcel_id = held.parcel_id and next.step = held.step + 1
-          and next.departure_id = stop.departure_id and next.position = stop.position)))
+    where stop.office_id = {office_id} and parcel.status = 'stranded'
     union
-    select parcel.id from {access.parcels()}
-    cross join lateral (
-      select * from {access.scans()} where parcel_id = parcel.id order by id desc limit 1
-    ) latest
-    left join {access.departures()} bus on bus.id = latest.departure_id
-    where parcel.status = 'booked' and latest.office_id = {office_id}
-      and bus.status is distinct from 'scheduled'
+    select last.parcel_id from {bookings.ride_ends()} last
+    join {access.stops()} on stop.departure_id = last.departure_id and stop.position = last.position + 1
+    where stop.office_id = {office_id}
+    union
+    select id from {scans.sightings()} seen
+    where status = 'booked' and scan_office_id = {office_id} and not is_aboard
     union
     select id from {access.parcels()}
     where destination_id = {office_id} and status = 'arrived' and (collect_at is null or collect_at > {now})

@@ -12,6 +12,7 @@ import ./bookings { Booking }
 import ./departures
 import ./kenyan_time { Stamp, Time, hour, minute }
 import ./rebookings { Rebooked }
+import ./scans
 
 pub fn add_routes(edit router: http.Router<Text>) {
   router.change("POST /departures/:id/left", report_leaving)
@@ -110,10 +111,9 @@ fn delay(reporter: Reporter, edit tx: Tx, id: Int, position: Int, by: Duration) 
 // now break a rule, so the planner replaces each.
 fn left_behind(edit tx: Tx, id: Int, position: Int) -> List<Int> {
   tx.all<Int>("""
-    select distinct parcel_id from {access.bookings()} held
-    where departure_id = {id} and position <= {position} and {id} is distinct from (
-      select scan.departure_id from {access.scans()}
-      where scan.parcel_id = held.parcel_id order by scan.id desc limit 1)
+    select id from {scans.sightings()} seen
+    where scan_departure_id is distinct from {id} and id in (
+      select parcel_id from {access.bookings()} where departure_id = {id} and position <= {position})
     """)
 }
 
@@ -121,15 +121,9 @@ fn left_behind(edit tx: Tx, id: Int, position: Int) -> List<Int> {
 // route may board the same bus again later, but the parcel is on its first ride.
 fn overrun_rides(edit tx: Tx, id: Int, position: Int) -> List<Booking> {
   tx.all<Booking>("""
-    select distinct on (parcel_id) * from {access.bookings()} held
+    select distinct on (parcel_id) last.* from {bookings.ride_ends()} last
+    join {scans.sightings()} seen on seen.id = parcel_id and scan_departure_id = departure_id
     where departure_id = {id} and position < {position}
-      and not exists (
-        select 1 from {access.bookings()} next
-        where next.parcel_id = held.parcel_id and next.step = held.step + 1
-          and next.departure_id = {id} and next.position = held.position + 1)
-      and {id} = (
-        select scan.departure_id from {access.scans()}
-        where scan.parcel_id = held.parcel_id order by scan.id desc limit 1)
     order by parcel_id, step
     """)
 }

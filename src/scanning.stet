@@ -35,8 +35,8 @@ fn load(conductor: Conductor, edit tx: Tx, id: Int, loading: Loading) -> ParcelV
     fail error.conflict("It's booked for when that bus comes back.", code: "not_booked")
   }
 
-  last = scans.last_scan(edit tx, id)
-  if last.departure_id != departure_id or last.office_id != office_id {
+  seen = scans.last_seen(edit tx, id)
+  if seen.scan_departure_id != departure_id or seen.scan_office_id != office_id {
     scans.record(conductor.worker, edit tx, id, :loaded, office_id, now, departure_id)
     bookings.release_before(conductor.worker, edit tx, id, boarded.step)
   }
@@ -67,8 +67,7 @@ fn unload(unloader: Unloader, edit tx: Tx, id: Int, unloading: Unloading) -> Par
   offices.require_known(edit tx, [office_id])
 
   // A second scan at the same office doesn't start the handling time again.
-  last = scans.last_scan(edit tx, id)
-  if last.kind != :loaded and last.office_id == office_id { return tracking.view(edit tx, id) }
+  if scans.last_seen(edit tx, id).is_in_office(office_id) { return tracking.view(edit tx, id) }
 
   scans.record(worker, edit tx, id, :unloaded, office_id, now)
   if office_id == parcel.destination_id {
