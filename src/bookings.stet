@@ -12,29 +12,19 @@ import ./offices
 import ./parcels { Status }
 import ./replanning
 import ./scans
+import ./standings { Standing, Standings }
 import ./timetable { Room, Stop, Stretch, Timetable }
 
 // A parcel as it was before its plan changed, and its new time. With none, it's stranded.
 pub data Change { parcel: ParcelRow, collect_at: Stamp? }
 
 // Checks these parcels' plans, and replaces each that's missing, breaks a rule or has become later.
-// With `afresh`, it searches again even for a plan that would stand. Those in `carried_past` have
-// just been given to `carry_on`, so each needs a new plan, and counts as changed. If
-// `corrected` is among them, it has been `crowded_out`, so it needs a new route, and goes last.
-pub fn rebook(
-  worker: Worker,
-  edit tx: Tx,
-  parcel_ids: [Int],
-  now: Time,
-  afresh: Bool = false,
-  carried_past: [Int] = [],
-  corrected: Int? = none,
-) -> List<Change> {
-  parcels = load_parcels(edit tx, parcel_ids, carried_past, corrected)
+pub fn rebook(worker: Worker, edit tx: Tx, standings: Standings, now: Time) -> List<Change> {
+  parcels = load_parcels(edit tx, standings)
   first_scan = parcels.map(parcel => parcel.scanned_at.time).min() else return []
   known = offices.all_with_hours_since(edit tx, Stamp { time: first_scan })
   traveling = parcels.filter(parcel => not parcel.has_arrived())
-  var changes = reroute(worker, edit tx, known, traveling, now, afresh, corrected)
+  var changes = reroute(worker, edit tx, known, traveling, standings, now)
   changes.sort_by(change => change.parcel.id)
 
   // A parcel that has arrived only has its handling left.
@@ -54,9 +44,8 @@ fn reroute(
   edit tx: Tx,
   known: Map<Int, Office>,
   parcels: [ParcelRow],
+  standings: Standings,
   now: Time,
-  afresh: Bool,
-  corrected: Int?,
 ) -> List<Change> {
   // However far ahead the timetable is entered, only 14 days of it are asked for.
   claim before load_stretches(_, _, from, to) { from.time == now and to.time <= deadline(now) }
@@ -84,24 +73,12 @@ fn reroute(
     var room: Room = rows.map(row => row.free_grams)
     indexes = indexes_of(rows)
 
-    before = parcels.map(parcel => parcel.journey(indexes))
-    var asked = copy before
-    if afresh {
-      for edit journey in asked {
-        journey.plan.collect_at = none
-        journey.is_waiting = false
-      }
-    }
-
-    if parcels.find_where(parcel => parcel.id == corrected) is some(i) {
-      replanning.give_way(buses, edit room, edit asked, i)
-    }
-
-    after = replanning.rebook(buses, edit room, asked, now) catch replanning.Overloaded(_) {
+    before = parcels.map(parcel => parcel.journey(standings[parcel.id], indexes))
+    after = replanning.rebook(buses, edit room, before, now) catch replanning.Overloaded(_) {
       fail error.conflict("More than that is already aboard.", code: "already_aboard")
     }
 
-    if attempt == look_aheads.size - 1 or are_settled(asked, after, horizon) {
+    if attempt == look_aheads.size - 1 or are_settled(before, after, horizon) {
       return save(worker, edit tx, buses, parcels, before, after)
     }
   }
@@ -156,17 +133,19 @@ pub fn set_weight(worker: Worker, edit tx: Tx, parcel_id: Int, grams: Int) {
 
 // The parcels that need new routes now that this one's weight has changed. It comes last, so it
 // only takes another's place on the bus that it's in.
-pub fn crowded_out(edit tx: Tx, parcel_id: Int, now: Time) -> List<Int> {
+pub fn crowded_out(edit tx: Tx, parcel_id: Int, now: Time) -> Standings {
   ids = on_overbooked_stretches_of(edit tx, parcel_id)
-  if ids.is_empty() { return [] }
+  if ids.is_empty() { return Map() }
 
-  parcels = load_parcels(edit tx, ids, [], corrected: parcel_id)
+  var standings = Standing.ordinary.for_all(ids)
+  standings[parcel_id] = :heavier
+  parcels = load_parcels(edit tx, standings)
   rows = load_stretches(edit tx, ids, Stamp { time: now }, Stamp { time: now })
   buses = Timetable { offices: Map(), stretches: rows.map(row => row.stretch()) }
   var room: Room = rows.map(row => row.free_grams)
   indexes = indexes_of(rows)
 
-  before = parcels.map(parcel => parcel.journey(indexes))
+  before = parcels.map(parcel => parcel.journey(standings[parcel.id], indexes))
   after = replanning.share_room(buses, edit room, before) catch replanning.Overloaded(_) {
     fail error.conflict(
       "At that weight, what's aboard its bus is over the allowance.",
@@ -174,9 +153,9 @@ pub fn crowded_out(edit tx: Tx, parcel_id: Int, now: Time) -> List<Int> {
     )
   }
 
-  var crowded = List<Int>()
+  var crowded: Standings = Map()
   for i, parcel in parcels {
-    if after[i].plan != before[i].plan { crowded.push(parcel.id) }
+    if after[i].plan != before[i].plan { crowded[parcel.id] = before[i].standing }
   }
 
   crowded
@@ -283,7 +262,6 @@ pub data ParcelRow is Row {
   scan_office_id: Int,
   scanned_at: Stamp,
   is_aboard: Bool,
-  was_carried_past: Bool,
   departure_ids: List<Int>,
   positions: List<Int>,
 }
@@ -294,38 +272,32 @@ fn ParcelRow.has_arrived(self) -> Bool {
   @status == :arrived and @scan_office_id == @destination_id
 }
 
-// These come oldest first, except that the `corrected` one is last.
-fn load_parcels(edit tx: Tx, ids: [Int], carried_past: [Int], corrected: Int?) -> List<ParcelRow> {
-  tx.all<ParcelRow>("""
+// These come in the order of their turns.
+fn load_parcels(edit tx: Tx, standings: Standings) -> List<ParcelRow> {
+  var rows = tx.all<ParcelRow>("""
     select id, grams, destination_id, status, collect_at, is_provisional,
-      scan_office_id, scanned_at, is_aboard, id = any({carried_past}) as was_carried_past,
+      scan_office_id, scanned_at, is_aboard,
       array(select departure_id from {access.bookings()} where parcel_id = seen.id order by step) as departure_ids,
       array(select position from {access.bookings()} where parcel_id = seen.id order by step) as positions
     from {scans.sightings()} seen
-    where id = any({ids})
-    order by id is not distinct from {corrected}, id
+    where id = any({standings.keys()})
     """)
+  rows.sort_by(row => (standings[row.id].goes_last, row.id))
+  rows
 }
 
 // A bus that isn't running has no stretches in `indexes`, so it leaves a gap in the route. What's
-// left isn't the route that was promised, and may not begin with the bus that was awaited. Nor was
-// a parcel promised the ride that it's been carried on by.
-fn ParcelRow.journey(self, indexes: Map<(Int, Int), Size>) -> Journey {
+// left may not begin with the bus that was awaited.
+fn ParcelRow.journey(self, standing: Standing, indexes: Map<(Int, Int), Size>) -> Journey {
   held = List.filled_by(@positions.size, step => (@departure_ids[step], @positions[step]))
   route = held.filter_map(key => indexes.get(key))
   Journey {
     grams: @grams,
     destination_id: @destination_id,
     last_scan: LastScan { office_id: @scan_office_id, at: @scanned_at.time, is_aboard: @is_aboard },
-    plan: Plan {
-      route,
-      collect_at: if route.size == held.size and not @was_carried_past {
-        @collect_at?.time
-      } else {
-        none
-      },
-    },
+    plan: Plan { route, collect_at: @collect_at?.time },
     is_waiting: @status == :booked and held.first() is some(first) and indexes.has(first),
+    standing,
   }
 }
 
@@ -343,9 +315,8 @@ fn save(
   for i, parcel in parcels {
     plan = after[i].plan
     status: Status = if plan.collect_at is none { :stranded } else { :booked }
-    has_lost_a_bus = before[i].plan.route.size < parcel.positions.size
     is_same = plan == before[i].plan and status == parcel.status
-    if is_same and not has_lost_a_bus and not parcel.was_carried_past { continue }
+    if is_same and not before[i].standing.is_always_listed { continue }
 
     collect_at = plan.collect_at.map(time => Stamp { time })
     set_status(worker, edit tx, parcel.id, status, collect_at)

@@ -12,6 +12,7 @@ import ./kenyan_time
 import ./offices
 import ./parcels { Grams }
 import ./scans
+import ./standings { Standing }
 import ./tracking { ParcelView }
 
 pub fn add_routes(edit router: http.Router<Text>) {
@@ -36,7 +37,8 @@ fn book(clerk: Clerk, edit tx: Tx, new: NewParcel) -> Created<ParcelView> {
     """))
   scans.record(worker, edit tx, id, :accepted, office_id, now)
 
-  if not bookings.rebook(worker, edit tx, [id], now).any(change => change.collect_at is not none) {
+  changes = bookings.rebook(worker, edit tx, Standing.ordinary.for_all([id]), now)
+  if not changes.any(change => change.collect_at is not none) {
     fail error.conflict("No buses with room can take it there.", code: "no_route")
   }
 

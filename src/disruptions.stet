@@ -12,6 +12,7 @@ import ./offices
 import ./parcels
 import ./rebookings { Cause, Rebooked }
 import ./scans
+import ./standings { Standing }
 
 pub fn add_routes(edit router: http.Router<Text>) {
   router.change("POST /departures/:id/breakdown", report_breakdown)
@@ -52,7 +53,8 @@ fn withdraw(
       where seen.id = any({parcel_ids}) and seen.scan_departure_id = {id})
     """)
 
-  rebookings.review(dispatcher.worker, edit tx, parcel_ids, now.time, cause, id)
+  standings = Standing.lost_bus.for_all(parcel_ids)
+  rebookings.review(dispatcher.worker, edit tx, standings, now.time, cause, id)
 }
 
 fn change_departure(
@@ -64,8 +66,8 @@ fn change_departure(
   now = kenyan_time.now()
   alteration = departures.reschedule(dispatcher, edit tx, id, new, now)
   if alteration == :name_at_most { return Rebooked { rebooked: [] } }
-  parcel_ids = bookings.parcels_on(edit tx, id)
-  rebookings.review(dispatcher.worker, edit tx, parcel_ids, now, :departure_change, id)
+  standings = Standing.ordinary.for_all(bookings.parcels_on(edit tx, id))
+  rebookings.review(dispatcher.worker, edit tx, standings, now, :departure_change, id)
 }
 
 fn change_office(
@@ -77,8 +79,8 @@ fn change_office(
   now = Stamp { time: kenyan_time.now() }
   alteration = offices.update(dispatcher, edit tx, id, new, now)
   if alteration == :name_at_most { return Rebooked { rebooked: [] } }
-  parcel_ids = parcels_that_depend_on(edit tx, id, now)
-  rebookings.review(dispatcher.worker, edit tx, parcel_ids, now.time, :office_change)
+  standings = Standing.ordinary.for_all(parcels_that_depend_on(edit tx, id, now))
+  rebookings.review(dispatcher.worker, edit tx, standings, now.time, :office_change)
 }
 
 // A recheck can cost a parcel its plan just because time has passed, so this has only those that
@@ -109,10 +111,15 @@ fn parcels_that_depend_on(edit tx: Tx, office_id: Int, now: Stamp) -> List<Int> 
 // For a parcel that has missed its bus, or that a new one could bring sooner.
 fn replan(dispatcher: Dispatcher, edit tx: Tx, id: Int) -> Rebooked {
   _ = parcels.find_with_status(edit tx, id, [:booked, :stranded])
-  rebookings.review(dispatcher.worker, edit tx, [id], kenyan_time.now(), :request)
+  replan_all(dispatcher, edit tx, [id])
 }
 
 fn replan_stranded(dispatcher: Dispatcher, edit tx: Tx) -> Rebooked {
   parcel_ids = tx.all<Int>("select id from {access.parcels()} where status = 'stranded'")
-  rebookings.review(dispatcher.worker, edit tx, parcel_ids, kenyan_time.now(), :request)
+  replan_all(dispatcher, edit tx, parcel_ids)
+}
+
+fn replan_all(dispatcher: Dispatcher, edit tx: Tx, parcel_ids: [Int]) -> Rebooked {
+  standings = Standing.replan_asked.for_all(parcel_ids)
+  rebookings.review(dispatcher.worker, edit tx, standings, kenyan_time.now(), :request)
 }

@@ -3,6 +3,7 @@
 import ./hours
 import ./kenyan_time { Time, day }
 import ./search
+import ./standings { Standing }
 import ./timetable { Place, Route, Stretch, Timetable, Trip, fits, room_is_separate }
 
 // A new route has to have its parcel ready within this long of being planned.
@@ -11,18 +12,26 @@ pub const booking_window = 14 * day
 // `is_aboard` means that it was scanned onto a bus that's still running.
 pub data LastScan { office_id: Int, at: Time, is_aboard: Bool }
 
-// The space that a parcel holds. With no `collect_at` it has no way to its destination, and holds
-// only the space that it's riding in.
+// The space that a parcel holds. With no `collect_at` it's stranded, and holds only the space
+// that it's riding in.
 pub data Plan { route: Route, collect_at: Time? }
 
 // If the parcel is aboard, its plan begins with the stretch that it was scanned onto.
-// Otherwise, `is_waiting` says whether a new route may count on the plan's first bus being late.
+// Otherwise, `is_waiting` says whether it's booked, and the plan still has its first bus.
 pub data Journey {
   grams: Size,
   destination_id: Int,
   last_scan: LastScan,
   plan: Plan,
   is_waiting: Bool,
+  standing: Standing,
+}
+
+// The time that the parcel can count on. It's none if it's stranded, or needs a new route.
+pub fn Journey.promise(self) -> Time? {
+  claim result == @promised_at()
+
+  if @standing.keeps_promise { @plan.collect_at } else { none }
 }
 
 pub fn Plan.is_sooner_than(self, other: Plan) -> Bool {
@@ -30,10 +39,10 @@ pub fn Plan.is_sooner_than(self, other: Plan) -> Bool {
 }
 
 // It has the same route, and is no later.
-pub fn Plan.keeps_promise_of(self, earlier: Plan) -> Bool {
-  @route == earlier.route
+pub fn Plan.keeps_promise_of(self, journey: Journey) -> Bool {
+  @route == journey.plan.route
     and @collect_at is some(at)
-    and earlier.collect_at is some(promised)
+    and journey.promise() is some(promised)
     and at <= promised
 }
 
@@ -136,7 +145,7 @@ fn Journey.resume(self, timetable: Timetable, now: Time, not_before: Time) -> (S
 
 // A new route may count on a late bus until that's due at its next stop.
 fn Journey.awaited(self, timetable: Timetable, now: Time) -> Stretch? {
-  if not @is_waiting or @last_scan.is_aboard { return none }
+  if not (@is_waiting and @standing.may_await_bus) or @last_scan.is_aboard { return none }
   first = timetable.stretches[try @plan.route.first()]
   if now <= first.to.arrives_at { first } else { none }
 }
@@ -146,16 +155,21 @@ fn Journey.awaited(self, timetable: Timetable, now: Time) -> Stretch? {
 // The latest collection time that a new route may have.
 pub spec fn deadline(now: Time) -> Int { now + 336 * 3600 }
 
+// Any other parcel's promise has been withdrawn.
+pub spec fn Journey.promised_at(self) -> Time? {
+  if @standing is :ordinary { @plan.collect_at } else { none }
+}
+
 // Its route still keeps the rules and its promise, if there's room.
 pub spec fn Journey.is_on_time(self, timetable: Timetable, now: Time) -> Bool {
-  @plan.collect_at is some(promised) and any at: Time {
+  @promised_at() is some(promised) and any at: Time {
     at <= promised and @can_take(timetable, now, @last_scan.at, @plan.route, at)
   }
 }
 
 // If it was promised a time, the plan is as soon as any that its old route would now give.
 pub spec fn Journey.is_no_worse_off(self, plan: Plan, timetable: Timetable, now: Time) -> Bool {
-  @plan.collect_at is none or every at: Time {
+  @promised_at() is none or every at: Time {
     if @can_take(timetable, now, @last_scan.at, @plan.route, at) { plan.is_ready_by(at) }
   }
 }
@@ -166,7 +180,7 @@ pub spec fn Journey.stands_by(self, plan: Plan, timetable: Timetable, now: Time)
 }
 
 pub spec fn Journey.is_promise_kept_by(self, plan: Plan) -> Bool {
-  plan.route == @plan.route and @plan.collect_at is some(promised) and plan.is_ready_by(promised)
+  plan.route == @plan.route and @promised_at() is some(promised) and plan.is_ready_by(promised)
 }
 
 // The plan is its old route, however late, or else just the bus that it's in.
@@ -228,7 +242,7 @@ pub spec fn Journey.can_book(
 
 // This is the route that it was promised, which it could keep however late, if there were room.
 spec fn Journey.can_keep(self, timetable: Timetable, now: Time, route: [Size], at: Int) -> Bool {
-  @plan.collect_at is not none
+  @promised_at() is not none
     and route == @plan.route
     and @can_take(timetable, now, @last_scan.at, route, at)
 }
@@ -260,6 +274,7 @@ pub spec fn Journey.trip(self, timetable: Timetable, now: Time, not_before: Time
 
   first = timetable.stretch_on(@plan.route, 0)
   is_awaited = @is_waiting
+    and @standing is not :replan_asked
     and not @last_scan.is_aboard
     and first is some(Stretch { to, .. })
     and now <= to.arrives_at
@@ -324,13 +339,14 @@ pub proof fn only_its_own_bus_is_overdue(
   step: Int,
 ) {
   require journey.is_given(plan, timetable, now), plan.collect_at is not none
-  require journey.plan.collect_at is none or plan.route != journey.plan.route
+  require journey.promised_at() is none or plan.route != journey.plan.route
   require journey.bound_size(timetable, now) <= step
 
   claim if timetable.stretch_on(plan.route, step) is some(stretch)
       and stretch.from.leaves_at < now {
     step == 0
       and journey.is_waiting
+      and journey.standing is not :replan_asked
       and timetable.stretch_on(journey.plan.route, 0) == some(stretch)
       and journey.last_scan.office_id == stretch.from.office_id
       and journey.last_scan.at <= stretch.from.leaves_at

@@ -13,6 +13,7 @@ import ./departures
 import ./kenyan_time { Stamp, Time, hour, minute }
 import ./rebookings { Rebooked }
 import ./scans
+import ./standings { Standing }
 
 pub fn add_routes(edit router: http.Router<Text>) {
   router.change("POST /departures/:id/left", report_leaving)
@@ -76,16 +77,16 @@ fn rebook_upset(
   now: Time,
 ) -> Rebooked {
   (missed, rides) = (left_behind(edit tx, id, position), overrun_rides(edit tx, id, position))
-  for last in rides { bookings.carry_on(worker, edit tx, last, position + 1) }
-  carried = rides.map(last => last.parcel_id)
+  var standings = Standing.ordinary.for_all(missed + delayed)
+  for last in rides {
+    bookings.carry_on(worker, edit tx, last, position + 1)
+    standings[last.parcel_id] = :carried_past
+  }
 
-  changes = bookings.rebook(
-    worker,
-    edit tx,
-    missed + carried + delayed,
-    now,
-    carried_past: carried,
-  ) catch error.Error { code: "already_aboard", .. } {
+  changes = bookings.rebook(worker, edit tx, standings, now) catch error.Error {
+    code: "already_aboard",
+    ..,
+  } {
     fail error.conflict(
       "With the parcels that weren't scanned off, the bus is over its allowance.",
       code: "already_aboard",
@@ -94,7 +95,7 @@ fn rebook_upset(
 
   rebookings.list_changes(worker, edit tx, changes, now, id, parcel_id => {
     if missed.has(parcel_id) { return :missed_bus }
-    if carried.has(parcel_id) { :carried_past } else { :departure_change }
+    if standings[parcel_id] == :carried_past { :carried_past } else { :departure_change }
   })
 }
 

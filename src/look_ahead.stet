@@ -18,7 +18,7 @@ pub fn are_settled(before: [Journey], after: [Journey], horizon: Time) -> Bool {
 
   for i, journey in after {
     is_within_horizon = journey.plan.collect_at is some(at) and at <= horizon
-    if not (is_within_horizon or journey.plan.keeps_promise_of(before[i].plan)) { return false }
+    if not (is_within_horizon or journey.plan.keeps_promise_of(before[i])) { return false }
   }
 
   true

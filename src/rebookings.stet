@@ -11,6 +11,7 @@ import ./access { Parcels, Worker }
 import ./bookings { Change }
 import ./kenyan_time { Stamp, Time, day_of }
 import ./parcels { Parcel }
+import ./standings { Standings }
 
 pub fn add_routes(edit router: http.Router<Text>) {
   router.read("GET /rebookings", list_rebookings)
@@ -50,12 +51,12 @@ pub data Rebooked is Json { rebooked: List<Rebooking> }
 pub fn review(
   worker: Worker,
   edit tx: Tx,
-  parcel_ids: [Int],
+  standings: Standings,
   now: Time,
   cause: Cause,
   departure_id: Int? = none,
 ) -> Rebooked {
-  changes = bookings.rebook(worker, edit tx, parcel_ids, now, afresh: cause == :request)
+  changes = bookings.rebook(worker, edit tx, standings, now)
   list_changes(worker, edit tx, changes, now, departure_id, _ => cause)
 }
 

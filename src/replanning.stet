@@ -44,7 +44,7 @@ pub fn rebook(
   claim if succeeds {
     every i, journey in before {
       if result[i].plan.collect_at is some(at) and at > deadline(now) {
-        journey.plan.collect_at is not none and result[i].plan.route == journey.plan.route
+        journey.promised_at() is not none and result[i].plan.route == journey.plan.route
       }
     }
   }
@@ -77,10 +77,11 @@ pub fn rebook(
 
 // Shares out the room on overbooked stretches. What's aboard stays, and then each parcel in turn
 // keeps its plan if that still fits. This returns the journeys, with the others stranded. It goes
-// by weight alone, so it neither rechecks a plan nor searches for one. The last parcel is the one
-// that has become heavier, so it can't count on the room that others give up in making way for it.
+// by weight alone, so it neither rechecks a plan nor searches for one. The heavier parcel
+// can't count on the room that others give up in making way for it.
 pub fn share_room(timetable: Timetable, edit room: Room, before: [Journey]) -> List<Journey> {
   require room.size == timetable.stretches.size
+  require before.last()?.standing == :heavier
 
   claim if succeeds {
     is_within_allowance(room) and is_accounted_for(old room, before, room, result)
@@ -163,21 +164,6 @@ pub fn share_room(timetable: Timetable, edit room: Room, before: [Journey]) -> L
   after
 }
 
-// Has a parcel that's aboard give up its promise and its later buses. Otherwise `rebook` would let
-// it keep those, ahead of the parcels that have made way for it. One that's waiting crowds nobody
-// out, and its route says which bus it's waiting for.
-pub fn give_way(timetable: Timetable, edit room: Room, edit journeys: List<Journey>, i: Size) {
-  claim is_accounted_for(old room, old journeys, room, journeys)
-  claim if (old journeys)[i].last_scan.is_aboard {
-    (old journeys)[i].is_stranded_by(journeys[i].plan, timetable)
-  }
-
-  if not journeys[i].last_scan.is_aboard { return }
-  ride = journeys[i].stranded(timetable)
-  release(edit room, edit journeys, i)
-  reserve(edit room, edit journeys, i, ride)
-}
-
 // Gives back all space but that which parcels are riding in.
 fn keep_space_aboard(
   timetable: Timetable,
@@ -200,8 +186,8 @@ fn keep_space_aboard(
   }
 }
 
-// Puts each parcel back on its old route, if that keeps the rules and has room. `first_room` is
-// what was free before any space was given back.
+// Puts each parcel that holds its space back on its old route, if that keeps the rules and has
+// room. `first_room` is what was free before any space was given back.
 fn confirm_plans(
   timetable: Timetable,
   edit room: Room,
@@ -215,6 +201,12 @@ fn confirm_plans(
 
   claim is_accounted_for(first_room, before, room, after) and is_within_allowance(room)
   claim every i, journey in before { journey.is_held_by(after[i].plan, timetable, now) }
+
+  // A heavier parcel holds none of its later buses while others make way for it.
+  claim every i, journey in before {
+    if journey.standing is :heavier { journey.is_stranded_by(after[i].plan, timetable) }
+  }
+
   claim every i, journey in before {
     if journey.is_on_time(timetable, now) and fits(first_room, journey.plan.route, 0) {
       journey.stands_by(after[i].plan, timetable, now)
@@ -230,6 +222,9 @@ fn confirm_plans(
   for i, journey in before {
     invariant is_accounted_for(first_room, before, room, after) and is_within_allowance(room)
     invariant every k in 0..before.size { before[k].is_held_by(after[k].plan, timetable, now) }
+    invariant every k in 0..before.size {
+      if before[k].standing is :heavier { before[k].is_stranded_by(after[k].plan, timetable) }
+    }
 
     invariant every k in 0..i {
       if fits(first_room, before[k].plan.route, 0) {
@@ -237,6 +232,7 @@ fn confirm_plans(
       }
     }
 
+    if not journey.standing.holds_space { continue }
     held = copy after[i].plan
     release(edit room, edit after, i)
     proof own_space_is_free(first_room, before, room, after, i)
@@ -269,7 +265,7 @@ fn move_parcels(
 
   claim are_no_later(before, old after, after)
 
-  has_to_move = List.filled_by(before.size, i => not after[i].plan.keeps_promise_of(before[i].plan))
+  has_to_move = List.filled_by(before.size, i => not after[i].plan.keeps_promise_of(before[i]))
   var is_due = copy has_to_move, is_first_round = true
   while is_due.has(true) {
     invariant are_no_later(before, old after, after)
@@ -352,7 +348,7 @@ fn search_for_one(
   claim every k in 0..after.size { k == i or after[k].plan == (old after)[k].plan }
   claim journey.is_given(after[i].plan, timetable, now)
   claim journey.has_none_sooner(after[i].plan, timetable, room, now)
-  claim journey.plan.collect_at is none or not (old after)[i].plan.is_sooner_than(after[i].plan)
+  claim journey.promised_at() is none or not (old after)[i].plan.is_sooner_than(after[i].plan)
   claim every index in 0..room.size {
     room[index] <= (old room)[index] or (result is some(was_free) and was_free <= (old room)[index])
   }
@@ -366,7 +362,7 @@ fn search_for_one(
   var found = journey.replanned(timetable, room, now) else journey.stranded(timetable)
 
   // The promised route may be too overdue, or too far off, for the search to find.
-  if journey.plan.collect_at is not none
+  if journey.promise() is not none
       and journey.confirmed(timetable, room, now) is some(own)
       and own.is_sooner_than(found) {
     found = own
@@ -460,7 +456,7 @@ spec fn are_same_weights(before: [Journey], after: [Journey]) -> Bool {
 // No parcel that was promised a time has a later plan than it held.
 spec fn are_no_later(promised: [Journey], held: [Journey], after: [Journey]) -> Bool {
   held.size == promised.size and after.size == promised.size and every i in 0..after.size {
-    if promised[i].plan.collect_at is not none and held[i].plan.collect_at is some(at) {
+    if promised[i].promised_at() is not none and held[i].plan.collect_at is some(at) {
       after[i].plan.is_ready_by(at)
     }
   }

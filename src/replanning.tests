@@ -1,5 +1,6 @@
 import ./hours { march }
 import ./journeys { LastScan }
+import ./standings { Standing }
 import ./timetable { Route, with_buses }
 
 // A kilogram for office 4, which was last scanned at office 1 at noon on Monday.
@@ -10,6 +11,7 @@ fn journey(route: Route, promised: Str?, is_aboard: Bool = false) -> Journey {
     last_scan: LastScan { office_id: 1, at: march("01 12:00"), is_aboard },
     plan: plan(route, promised),
     is_waiting: promised is not none,
+    standing: :ordinary,
   }
 }
 
@@ -58,6 +60,22 @@ test "a promised bus may be late, but a parcel with no promise uses none that sh
     march("01 13:10"),
   )
   expect plans == [plan([0], "01 18:30"), plan([1], "01 19:30")] and room == [1000, 0]
+}
+
+test "only an ordinary parcel keeps its promised bus when another is sooner" {
+  standing = each(Standing.all)
+  var room: Room = [1000, 0]
+  promised = Journey { ..journey([1], "01 19:30"), standing }
+  expect new_plans(two_direct_buses(), edit room, [promised], march("01 12:00"))
+    == [if standing == :ordinary { plan([1], "01 19:30") } else { plan([0], "01 18:30") }]
+}
+
+test "only a heavier parcel's space is free for an older one that has to move" {
+  standing = each(Standing.all)
+  var room: Room = [0, 1000]
+  journeys = [journey([], none), Journey { ..journey([0], "01 18:30"), standing }]
+  plans = new_plans(two_direct_buses(), edit room, journeys, march("01 12:00"))
+  expect plans[if standing == :heavier { 0 } else { 1 }] == plan([0], "01 18:30")
 }
 
 test "a parcel that's aboard gets off early only at a stop that's still ahead" {

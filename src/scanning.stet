@@ -12,6 +12,7 @@ import ./offices
 import ./parcels
 import ./rebookings
 import ./scans
+import ./standings { Standing }
 import ./tracking { HeldStretch, ParcelView }
 
 pub fn add_routes(edit router: http.Router<Text>) {
@@ -84,7 +85,7 @@ fn unload(unloader: Unloader, edit tx: Tx, id: Int, unloading: Unloading) -> Par
 
     if onward is some(next) { bookings.release_before(worker, edit tx, id, next.step) }
 
-    _ = rebookings.review(worker, edit tx, [id], now, :scan)
+    _ = rebookings.review(worker, edit tx, Standing.ordinary.for_all([id]), now, :scan)
   }
 
   tracking.view(edit tx, id)

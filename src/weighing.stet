@@ -33,8 +33,7 @@ fn correct_weight(clerk: Clerk, edit tx: Tx, id: Int, correction: Correction) ->
     bookings.set_weight(worker, edit tx, id, correction.grams)
     crowded = bookings.crowded_out(edit tx, id, now)
     if not crowded.is_empty() {
-      changes = bookings.rebook(worker, edit tx, crowded, now, corrected: id)
-      _ = rebookings.list_changes(worker, edit tx, changes, now, none, _ => :weight_change)
+      _ = rebookings.review(worker, edit tx, crowded, now, :weight_change)
     }
   }
 
