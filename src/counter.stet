@@ -11,6 +11,7 @@ import ./bookings
 import ./kenyan_time
 import ./offices
 import ./parcels { Grams }
+import ./rerouting
 import ./scans
 import ./standings { Standing }
 import ./tracking { ParcelView }
@@ -37,7 +38,7 @@ fn book(clerk: Clerk, edit tx: Tx, new: NewParcel) -> Created<ParcelView> {
     """))
   scans.record(worker, edit tx, id, :accepted, office_id, now)
 
-  changes = bookings.rebook(worker, edit tx, Standing.ordinary.for_all([id]), now)
+  changes = rerouting.rebook(worker, edit tx, Standing.ordinary.for_all([id]), now)
   if not changes.any(change => change.collect_at is not none) {
     fail error.conflict("No buses with room can take it there.", code: "no_route")
   }

@@ -12,6 +12,7 @@ import ./bookings { Booking }
 import ./departures
 import ./kenyan_time { Stamp, Time, hour, minute }
 import ./rebookings { Rebooked }
+import ./rerouting
 import ./scans
 import ./standings { Standing }
 
@@ -79,20 +80,11 @@ fn rebook_upset(
   (missed, rides) = (left_behind(edit tx, id, position), overrun_rides(edit tx, id, position))
   var standings = Standing.ordinary.for_all(missed + delayed)
   for last in rides {
-    bookings.carry_on(worker, edit tx, last, position + 1)
+    carry_on(worker, edit tx, last, position + 1)
     standings[last.parcel_id] = :carried_past
   }
 
-  changes = bookings.rebook(worker, edit tx, standings, now) catch error.Error {
-    code: "already_aboard",
-    ..,
-  } {
-    fail error.conflict(
-      "With the parcels that weren't scanned off, the bus is over its allowance.",
-      code: "already_aboard",
-    )
-  }
-
+  changes = rerouting.rebook(worker, edit tx, standings, now)
   rebookings.list_changes(worker, edit tx, changes, now, id, parcel_id => {
     if missed.has(parcel_id) { return :missed_bus }
     if standings[parcel_id] == :carried_past { :carried_past } else { :departure_change }
@@ -127,4 +119,18 @@ fn overrun_rides(edit tx: Tx, id: Int, position: Int) -> List<Booking> {
     where departure_id = {id} and position < {position}
     order by parcel_id, step
     """)
+}
+
+// Has a parcel's ride, whose last stretch this is, go on to a later stop of the same bus. The rest
+// of its route is given back. This doesn't look for room, so a rebooking has to follow.
+fn carry_on(worker: Worker, edit tx: Tx, last: Booking, to_position: Int) {
+  tx.execute(
+    "delete from {worker.bookings()} where parcel_id = {last.parcel_id} and step > {last.step}"
+  )
+
+  onward = List.filled_by(to_position - last.position - 1, i => {
+    Booking { ..last, step: last.step + 1 + i, position: last.position + 1 + i }
+  })
+
+  _ = tx.insert_all(worker.bookings(), onward)
 }

@@ -8,9 +8,10 @@ import server/owned
 import server/row_ids { Id }
 import server/verbs { Verbs }
 import ./access { Parcels, Worker }
-import ./bookings { Change }
 import ./kenyan_time { Stamp, Time, day_of }
 import ./parcels { Parcel }
+import ./plan_store { Change }
+import ./rerouting
 import ./standings { Standings }
 
 pub fn add_routes(edit router: http.Router<Text>) {
@@ -56,7 +57,7 @@ pub fn review(
   cause: Cause,
   departure_id: Int? = none,
 ) -> Rebooked {
-  changes = bookings.rebook(worker, edit tx, standings, now)
+  changes = rerouting.rebook(worker, edit tx, standings, now)
   list_changes(worker, edit tx, changes, now, departure_id, _ => cause)
 }
 
