@@ -104,9 +104,10 @@ fn delay(reporter: Reporter, edit tx: Tx, id: Int, position: Int, by: Duration) 
 // now break a rule, so the planner replaces each.
 fn left_behind(edit tx: Tx, id: Int, position: Int) -> List<Int> {
   tx.all<Int>("""
-    select id from {scans.sightings()} seen
-    where scan_departure_id is distinct from {id} and id in (
-      select parcel_id from {access.bookings()} where departure_id = {id} and position <= {position})
+    select parcel_id from (
+      select distinct parcel_id from {access.bookings()} where departure_id = {id} and position <= {position}
+    ) held
+    where {id} is distinct from (select scan_departure_id from {scans.sightings()} seen where seen.id = held.parcel_id)
     """)
 }
 
@@ -114,9 +115,9 @@ fn left_behind(edit tx: Tx, id: Int, position: Int) -> List<Int> {
 // route may board the same bus again later, but the parcel is on its first ride.
 fn overrun_rides(edit tx: Tx, id: Int, position: Int) -> List<Booking> {
   tx.all<Booking>("""
-    select distinct on (parcel_id) last.* from {bookings.ride_ends()} last
-    join {scans.sightings()} seen on seen.id = parcel_id and scan_departure_id = departure_id
+    select distinct on (parcel_id) * from {bookings.ride_ends()} last
     where departure_id = {id} and position < {position}
+      and {id} = (select scan_departure_id from {scans.sightings()} seen where seen.id = last.parcel_id)
     order by parcel_id, step
     """)
 }

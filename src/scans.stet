@@ -47,7 +47,8 @@ pub data Sighting is Row {
   is_aboard: Bool,  // That bus is still running.
 }
 
-// Every parcel has one, from when it was accepted.
+// Every parcel has one, from when it was accepted. Pick them out by id or status, since in a join
+// Postgres may look up the last scan of every parcel that there has ever been.
 pub fn sightings() -> sql.Rows<Sighting> {
   """
     select parcel.*, latest.office_id as scan_office_id, latest.departure_id as scan_departure_id,
