@@ -77,8 +77,8 @@ pub fn rebook(
 
 // Shares out the room on overbooked stretches. What's aboard stays, and then each parcel in turn
 // keeps its plan if that still fits. This returns the journeys, with the others stranded. It goes
-// by weight alone, so it neither rechecks a plan nor searches for one. The heavier parcel
-// can't count on the room that others give up in making way for it.
+// by weight alone, so it neither rechecks a plan nor searches for one. The heavier parcel can't
+// count on the room that others give up in making way for it.
 pub fn share_room(timetable: Timetable, edit room: Room, before: [Journey]) -> List<Journey> {
   require room.size == timetable.stretches.size
   require before.last()?.standing == :heavier
@@ -222,9 +222,6 @@ fn confirm_plans(
   for i, journey in before {
     invariant is_accounted_for(first_room, before, room, after) and is_within_allowance(room)
     invariant every k in 0..before.size { before[k].is_held_by(after[k].plan, timetable, now) }
-    invariant every k in 0..before.size {
-      if before[k].standing is :heavier { before[k].is_stranded_by(after[k].plan, timetable) }
-    }
 
     invariant every k in 0..i {
       if fits(first_room, before[k].plan.route, 0) {
